@@ -1,0 +1,19 @@
+// Round numbers for tests, chosen so that the answers can be worked out by hand.
+import time { Date }
+import ./entry { Count, Sawing, Work }
+import ./measures { Cuboid, Cut, Kerf, Thickness }
+
+pub const litre = 1_000_000
+
+// It's 2,000 litres, and each millimetre sawn from its face is 2 of them.
+pub const two_cubic_metres = Cuboid { length: 200, width: 100, height: 100 }
+
+// It's 100 litres.
+pub const offcut = Cuboid { length: 100, width: 50, height: 20 }
+
+pub fn march(day: Int) -> Date { Date.of(2025, 3, day) else panic("March has no such day") }
+
+// Slabs from the whole face of the block.
+pub fn sawn(good: Count, cracked: Count, thickness: Thickness = 40, kerf: Kerf = 10) -> Work {
+  :sawn(Sawing { cut: Cut { length: 200, width: 100, thickness, kerf }, good, cracked })
+}

@@ -1,0 +1,165 @@
+// The state of one block's stone, which each entry in its log moves from one place to another.
+import time { Date }
+import ./entry { Cause, Entry, PieceSale, Sawing, Scrapping, SlabSale }
+import ./measures { Cuboid, Volume }
+import ./tally { Tally }
+
+// The slabs from one sawing.
+pub data Batch { day: Date, sawing: Sawing, sold: Int = 0 } where 0 <= sold <= sawing.good
+
+pub fn Batch.in_stock(self) -> Int { @sawing.good - @sold }
+
+// A reusable piece. `left` goes down as it's sawn or scrapped, but a sale doesn't change it.
+pub data Piece { day: Date, size: Cuboid, left: Volume, is_sold: Bool = false }
+
+pub fn Piece.is_in_stock(self) -> Bool { @left > 0 and not @is_sold }
+
+pub type Refusal =
+  | no_slabs
+  | too_large
+  | too_little_stone(needed: Int, left: Int)
+  | already_finished
+  | too_few_slabs(in_stock: Int)
+  | not_in_stock
+  | too_early(earliest: Date)
+  | id_taken
+
+// Batches and pieces are found by the id of the entry that made them.
+pub type Ledger {
+  pub readonly size: Cuboid,
+  pub readonly bought_on: Date,
+  pub readonly uncut: Volume,
+  pub readonly batches: Map<Int, Batch> = Map(),
+  pub readonly pieces: Map<Int, Piece> = Map(),
+  pub readonly misshapen: Volume = 0,
+  pub readonly flawed: Volume = 0,
+}
+  // No stone appears or disappears.
+  claim @size.volume()
+    == @uncut
+      + @batches.values().sum(batch => batch.sawing.stone())
+      + @pieces.values().sum(piece => piece.left)
+      + @misshapen
+      + @flawed
+
+pub fn Ledger.new(size: Cuboid, bought_on: Date) -> Ledger {
+  Ledger { size, bought_on, uncut: size.volume() }
+}
+
+pub fn Ledger.tally(self) -> Tally {
+  claim result.total() == @size.volume()
+  claim result.uncut == @uncut
+
+  var tally = Tally {
+    pieces: @pieces.values().sum(piece => piece.left),
+    shape: @misshapen,
+    flaws: @flawed,
+    uncut: @uncut,
+  }
+
+  batches = @batches.values()
+  for i, batch in batches {
+    invariant tally.uncut == @uncut
+    invariant tally.total() + batches[i..].sum(later => later.sawing.stone()) == @size.volume()
+
+    Sawing { cut, good, cracked, .. } = batch.sawing
+    tally.slabs += good * cut.slab_volume()
+    tally.flaws += cracked * cut.slab_volume()
+    tally.blade += (good + cracked) * cut.slurry_volume()
+  }
+
+  tally
+}
+
+pub fn Ledger.post(edit self, entry: Entry) {
+  claim if fails { identical(self, old self) }
+  claim @size == old @size and @bought_on == old @bought_on
+  claim if succeeds {
+    @uncut == if entry.work is :finished(_) { 0 } else { old @uncut - entry.work.measured() }
+  }
+
+  if entry.day < @bought_on { fail Refusal.too_early(@bought_on) }
+  if @batches.has(entry.id) or @pieces.has(entry.id) { fail Refusal.id_taken }
+
+  match entry.work {
+    :sawn(sawing) => @saw(entry.id, entry.day, sawing)
+    :set_aside(size) => {
+      @check_room(size)
+      @uncut -= size.volume()
+      @pieces[entry.id] = Piece { day: entry.day, size, left: size.volume() }
+    }
+    :discarded(lump) => {
+      @check_room(lump.size)
+      @write_off(lump.size.volume(), lump.cause)
+    }
+    :finished(cause) => {
+      @check_enough(1)
+      @write_off(@uncut, cause)
+    }
+    :slabs_sold(sale) => @sell_slabs(entry.day, sale)
+    :piece_sold(sale) => @sell_piece(entry.day, sale)
+    :piece_scrapped(scrapping) => @scrap(entry.day, scrapping)
+  }
+}
+
+fn Ledger.check_enough(self, needed: Volume) {
+  if @uncut == 0 { fail Refusal.already_finished }
+  if needed > @uncut { fail Refusal.too_little_stone(needed, @uncut) }
+}
+
+fn Ledger.check_room(self, size: Cuboid) {
+  if not @size.holds(size) { fail Refusal.too_large }
+  @check_enough(size.volume())
+}
+
+fn Ledger.piece_in_stock(self, id: Int, day: Date) -> Piece {
+  piece = @pieces.get(id) else fail Refusal.not_in_stock
+  if not piece.is_in_stock() { fail Refusal.not_in_stock }
+  if day < piece.day { fail Refusal.too_early(piece.day) }
+  piece
+}
+
+fn Ledger.saw(edit self, id: Int, day: Date, sawing: Sawing) {
+  require not @batches.has(id)
+
+  needed = sawing.stone()
+  if needed == 0 { fail Refusal.no_slabs }
+  if sawing.piece is some(piece_id) {
+    piece = @piece_in_stock(piece_id, day)
+    if not sawing.cut.fits_in(piece.size) { fail Refusal.too_large }
+    if needed > piece.left { fail Refusal.too_little_stone(needed, piece.left) }
+    @pieces[piece_id] = Piece { ..piece, left: piece.left - needed }
+  } else {
+    if not sawing.cut.fits_in(@size) { fail Refusal.too_large }
+    @check_enough(needed)
+    @uncut -= needed
+  }
+
+  @batches[id] = Batch { day, sawing }
+}
+
+fn Ledger.write_off(edit self, volume: Volume, cause: Cause) {
+  require volume <= @uncut
+
+  @uncut -= volume
+  if cause == :shape { @misshapen += volume } else { @flawed += volume }
+}
+
+fn Ledger.sell_slabs(edit self, day: Date, sale: SlabSale) {
+  batch = @batches.get(sale.batch) else fail Refusal.not_in_stock
+  if sale.count == 0 { fail Refusal.no_slabs }
+  if sale.count > batch.in_stock() { fail Refusal.too_few_slabs(batch.in_stock()) }
+  if day < batch.day { fail Refusal.too_early(batch.day) }
+  @batches[sale.batch] = Batch { ..batch, sold: batch.sold + sale.count }
+}
+
+fn Ledger.sell_piece(edit self, day: Date, sale: PieceSale) {
+  piece = @piece_in_stock(sale.piece, day)
+  @pieces[sale.piece] = Piece { ..piece, is_sold: true }
+}
+
+fn Ledger.scrap(edit self, day: Date, scrapping: Scrapping) {
+  piece = @piece_in_stock(scrapping.piece, day)
+  @pieces[scrapping.piece] = Piece { ..piece, left: 0 }
+  if scrapping.cause == :shape { @misshapen += piece.left } else { @flawed += piece.left }
+}
