@@ -1,5 +1,6 @@
 // Round numbers for tests, chosen so that the answers can be worked out by hand.
 import time { Date }
+import ./block { Block, Purchase }
 import ./entry { Count, Sawing, Work }
 import ./measures { Cuboid, Cut, Kerf, Thickness }
 
@@ -16,4 +17,23 @@ pub fn march(day: Int) -> Date { Date.of(2025, 3, day) else panic("March has no 
 // Slabs from the whole face of the block.
 pub fn sawn(good: Count, cracked: Count, thickness: Thickness = 40, kerf: Kerf = 10) -> Work {
   :sawn(Sawing { cut: Cut { length: 200, width: 100, thickness, kerf }, good, cracked })
+}
+
+// With its freight, it costs 15,000 rupees.
+pub fn five_tonnes() -> Purchase {
+  Purchase {
+    mark: "B-1",
+    quarry: "Red Hill",
+    bought_on: march(1),
+    weight: 5,
+    price: 2500,
+    freight: 500,
+    size: two_cubic_metres,
+  }
+}
+
+pub fn block_after(works: [Work], purchase: Purchase = five_tonnes()) -> Block {
+  var block = Block(purchase)
+  for work in works { block.apply(:log(purchase.bought_on, work)) }
+  block
 }
