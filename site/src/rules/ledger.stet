@@ -37,7 +37,8 @@ pub type Ledger {
   // No stone appears or disappears.
   claim @size.volume()
     == @uncut
-      + @batches.values().sum(batch => batch.sawing.stone())
+      + @batches.values().sum(batch => batch.sawing.sound_stone())
+      + @batches.values().sum(batch => batch.sawing.cracked_stone())
       + @pieces.values().sum(piece => piece.left)
       + @misshapen
       + @flawed
@@ -46,21 +47,31 @@ pub fn Ledger.new(size: Cuboid, bought_on: Date) -> Ledger {
   Ledger { size, bought_on, uncut: size.volume() }
 }
 
+// The stone that was sawn into good slabs, with their slurry.
+pub fn Ledger.sound_stone(self) -> Volume {
+  @batches.values().sum(batch => batch.sawing.sound_stone())
+}
+
+// The stone that was sawn into rejects, with their slurry.
+pub fn Ledger.cracked_stone(self) -> Volume {
+  @batches.values().sum(batch => batch.sawing.cracked_stone())
+}
+
+pub fn Ledger.pieces_left(self) -> Volume { @pieces.values().sum(piece => piece.left) }
+
 pub fn Ledger.tally(self) -> Tally {
   claim result.total() == @size.volume()
   claim result.uncut == @uncut
 
-  var tally = Tally {
-    pieces: @pieces.values().sum(piece => piece.left),
-    shape: @misshapen,
-    flaws: @flawed,
-    uncut: @uncut,
-  }
+  var tally = Tally { pieces: @pieces_left(), shape: @misshapen, flaws: @flawed, uncut: @uncut }
 
   batches = @batches.values()
   for i, batch in batches {
     invariant tally.uncut == @uncut
-    invariant tally.total() + batches[i..].sum(later => later.sawing.stone()) == @size.volume()
+    invariant tally.total()
+        + batches[i..].sum(later => later.sawing.sound_stone())
+        + batches[i..].sum(later => later.sawing.cracked_stone())
+      == @size.volume()
 
     Sawing { cut, good, cracked, .. } = batch.sawing
     tally.slabs += good * cut.slab_volume()
@@ -71,12 +82,45 @@ pub fn Ledger.tally(self) -> Tally {
   tally
 }
 
-pub fn Ledger.post(edit self, entry: Entry) {
-  claim if fails { identical(self, old self) }
-  claim @size == old @size and @bought_on == old @bought_on
-  claim if succeeds {
-    @uncut == if entry.work is :finished(_) { 0 } else { old @uncut - entry.work.measured() }
+pub spec fn Ledger.left_in(self, piece: Int) -> Int { @pieces.get(piece)?.left else 0 }
+
+// How much of a piece there should be, once an entry has been posted.
+spec fn left_after(before: Ledger, entry: Entry, piece: Int) -> Int {
+  left = before.left_in(piece)
+  match entry.work {
+    :set_aside(size) if entry.id == piece => size.volume()
+    :sawn(sawing) if sawing.piece == piece => left - sawing.sound_stone() - sawing.cracked_stone()
+    :piece_scrapped(scrapping) if scrapping.piece == piece => 0
+    else => left
   }
+}
+
+// How much stone an entry should throw away whole, for one cause.
+spec fn thrown_away(before: Ledger, entry: Entry, cause: Cause) -> Int {
+  match entry.work {
+    :discarded(lump) if lump.cause == cause => lump.size.volume()
+    :finished(given) if given == cause => before.uncut
+    :piece_scrapped(scrapping) if scrapping.cause == cause => before.left_in(scrapping.piece)
+    else => 0
+  }
+}
+
+// All that an entry does to the stone.
+pub spec fn is_posted(before: Ledger, entry: Entry, after: Ledger) -> Bool {
+  uncut = if entry.work is :finished(_) { 0 } else { before.uncut - entry.work.measured() }
+  sound = if entry.work is :sawn(sawing) { sawing.sound_stone() } else { 0 }
+  cracked = if entry.work is :sawn(sawing) { sawing.cracked_stone() } else { 0 }
+  after.size == before.size
+    and after.uncut == uncut
+    and after.sound_stone() == before.sound_stone() + sound
+    and after.cracked_stone() == before.cracked_stone() + cracked
+    and after.misshapen == before.misshapen + thrown_away(before, entry, :shape)
+    and after.flawed == before.flawed + thrown_away(before, entry, :flaws)
+    and every piece: Int { after.left_in(piece) == left_after(before, entry, piece) }
+}
+
+pub fn Ledger.post(edit self, entry: Entry) {
+  claim if fails { identical(self, old self) } else { is_posted(old self, entry, self) }
 
   if entry.day < @bought_on { fail Refusal.too_early(@bought_on) }
   if @batches.has(entry.id) or @pieces.has(entry.id) { fail Refusal.id_taken }

@@ -1,0 +1,124 @@
+// What the stone turned out to be, whatever the yard did with it. Quarries are judged only on this.
+//
+// Sawing thinner turns more of a block into slurry, and so leaves less of it as both good slabs and
+// rejects. A grain forgets that. It knows only how much sound and how much cracked stone went into
+// the saw, so every block can be sawn again on paper into the same standard slab.
+import ./entry { Entry, Sawing }
+import ./ledger { Ledger, is_posted }
+import ./measures { Cut, Volume }
+import ./tally { Percent, Tally }
+
+// Uncut stone has no part in it, since nobody knows yet what's inside.
+pub data Grain {
+  sound: Volume = 0,
+  cracked: Volume = 0,
+  pieces: Volume = 0,
+  misshapen: Volume = 0,
+  flawed: Volume = 0,
+}
+
+pub fn Grain.of(ledger: Ledger) -> Grain {
+  claim result.total() == ledger.size.volume() - ledger.uncut
+
+  Grain {
+    sound: ledger.sound_stone(),
+    cracked: ledger.cracked_stone(),
+    pieces: ledger.pieces_left(),
+    misshapen: ledger.misshapen,
+    flawed: ledger.flawed,
+  }
+}
+
+pub fn Grain.total(self) -> Int { @sound + @cracked + @pieces + @misshapen + @flawed }
+
+pub fn Grain.plus(self, other: Grain) -> Grain {
+  Grain {
+    sound: @sound + other.sound,
+    cracked: @cracked + other.cracked,
+    pieces: @pieces + other.pieces,
+    misshapen: @misshapen + other.misshapen,
+    flawed: @flawed + other.flawed,
+  }
+}
+
+// The tally that this stone would have had, if all its slabs had been the standard one.
+pub fn Grain.resawn(self, standard: Cut) -> Tally {
+  claim result.total() == @total() and result.uncut == 0
+
+  (slabs, rejects) = (left_by_blade(@sound, standard), left_by_blade(@cracked, standard))
+  Tally {
+    slabs,
+    pieces: @pieces,
+    blade: @sound - slabs + @cracked - rejects,
+    shape: @misshapen,
+    flaws: @flawed + rejects,
+  }
+}
+
+fn left_by_blade(stone: Volume, cut: Cut) -> Volume {
+  Int(i128(stone) * cut.thickness.units / (cut.thickness.units + cut.kerf.units))
+}
+
+// The share of the stone that the quarry isn't at fault for, as `resawn` shows it.
+pub fn Grain.quality(self, standard: Cut) -> Percent {
+  tally = @resawn(standard)
+  100 - tally.percent(:shape) - tally.percent(:flaws)
+}
+
+// Two ledgers that differ only in how their stone was sliced.
+spec fn have_same_stone(a: Ledger, b: Ledger) -> Bool {
+  a.size == b.size
+    and a.uncut == b.uncut
+    and a.sound_stone() == b.sound_stone()
+    and a.cracked_stone() == b.cracked_stone()
+    and a.misshapen == b.misshapen
+    and a.flawed == b.flawed
+    and every piece: Int { a.left_in(piece) == b.left_in(piece) }
+}
+
+// The same entry, or two sawings of the same stone with any thickness and any blade.
+spec fn use_same_stone(a: Entry, b: Entry) -> Bool {
+  if a.work is :sawn(x) and b.work is :sawn(y) {
+    x.piece == y.piece
+      and x.sound_stone() == y.sound_stone()
+      and x.cracked_stone() == y.cracked_stone()
+  } else {
+    a == b
+  }
+}
+
+pub proof fn same_stone_has_same_grain(a: Ledger, b: Ledger) {
+  require have_same_stone(a, b)
+  claim Grain.of(a) == Grain.of(b)
+}
+
+// So two logs that differ only in their slicing give the same grain after every entry.
+pub proof fn slicing_keeps_same_stone(
+  a: Ledger,
+  b: Ledger,
+  for_a: Entry,
+  for_b: Entry,
+  next_a: Ledger,
+  next_b: Ledger,
+) {
+  require have_same_stone(a, b) and use_same_stone(for_a, for_b)
+  require is_posted(a, for_a, next_a) and is_posted(b, for_b, next_b)
+  claim have_same_stone(next_a, next_b)
+}
+
+// However much slurry a sawing makes, the quarry is charged nothing for it unless slabs crack.
+pub proof fn clean_sawing_is_never_blamed(
+  before: Ledger,
+  entry: Entry,
+  after: Ledger,
+  standard: Cut,
+) {
+  require entry.work is :sawn(sawing) and sawing.cracked == 0
+  require is_posted(before, entry, after)
+  claim blame(after, standard) == blame(before, standard)
+}
+
+spec fn blame(ledger: Ledger, standard: Cut) -> Int {
+  tally = Grain.of(ledger).resawn(standard)
+  tally.shape + tally.flaws
+}
