@@ -1,0 +1,49 @@
+// Turns weights and areas into rupees.
+import ./measures { Rupees, Tonnes }
+
+// A square foot is exactly 929.0304 square centimetres.
+const square_centimetres_in_10_000_square_feet = 9_290_304
+
+pub type SquareFeet = Decimal(1)
+
+// Returns `value` × `times` ÷ `over`, to the nearest whole number.
+pub fn scaled(value: Int, times: Int, over: Int) -> Int {
+  require over > 0
+
+  Int((i128(value) * times * 2 + over).floor_div(i128(over) * 2))
+}
+
+// Areas are in square centimetres, here and below.
+pub fn square_feet(area: Int) -> SquareFeet {
+  SquareFeet.units(scaled(area, 100_000, square_centimetres_in_10_000_square_feet))
+}
+
+pub fn price_of_area(area: Int, per_square_foot: Rupees) -> Rupees {
+  Rupees.units(
+    scaled(per_square_foot.units * 10_000, area, square_centimetres_in_10_000_square_feet)
+  )
+}
+
+pub fn per_square_foot(amount: Rupees, area: Int) -> Rupees {
+  Rupees.units(scaled(amount.units, square_centimetres_in_10_000_square_feet, area * 10_000))
+}
+
+pub fn price_of_weight(weight: Tonnes, per_tonne: Rupees) -> Rupees {
+  Rupees.units(scaled(per_tonne.units, weight.units, 1000))
+}
+
+pub fn per_tonne(amount: Rupees, weight: Tonnes) -> Rupees {
+  Rupees.units(scaled(amount.units, 1000, weight.units))
+}
+
+pub fn price_of_volume(volume: Int, per_cubic_metre: Rupees) -> Rupees {
+  Rupees.units(scaled(per_cubic_metre.units, volume, 1_000_000_000))
+}
+
+expect square_feet(10_000) == 10.8
+expect price_of_area(10_000, 100) == 1076.39
+expect per_square_foot(1076.39, 10_000) == 100
+expect price_of_weight(2.5, 3000.10) == 7500.25
+expect per_tonne(7500.25, 2.5) == 3000.10
+expect price_of_volume(250_000_000, 3000) == 750
+expect (scaled(5, 1, 2), scaled(-7, 1, 3), scaled(-8, 1, 3)) == (3, -2, -3)
