@@ -5,7 +5,8 @@ import time { Date }
 import unicode
 import ./entry { Entry, Work }
 import ./ledger { Ledger, Refusal }
-import ./measures { Cuboid, Price, Weight }
+import ./measures { Cuboid, Price, Rupees, Weight }
+import ./money
 import ./tally { Tally }
 
 pub type Mark = Text
@@ -25,7 +26,12 @@ pub data Purchase {
   size: Cuboid,
 }
 
+pub fn Purchase.stone_cost(self) -> Rupees { money.price_of_weight(@weight, @price) }
+
+pub fn Purchase.freight_cost(self) -> Rupees { money.price_of_weight(@weight, @freight) }
+
 pub type Block {
+  pub readonly id: Text,
   pub readonly purchase: Purchase,
   pub readonly entries: List<Entry>,
   pub readonly ledger: Ledger,
@@ -35,8 +41,8 @@ pub type Block {
   claim @entries.any(entry => entry.work is :finished(_))
     or @ledger.uncut == @purchase.size.volume() - @entries.sum(entry => entry.work.measured())
 
-pub fn Block.new(purchase: Purchase) -> Block {
-  Block { purchase, entries: [], ledger: Ledger(purchase.size, purchase.bought_on) }
+pub fn Block.new(id: Str, purchase: Purchase) -> Block {
+  Block { id, purchase, entries: [], ledger: Ledger(purchase.size, purchase.bought_on) }
 }
 
 pub fn Block.tally(self) -> Tally {
@@ -76,10 +82,10 @@ fn Block.append(edit self, entry: Entry) {
 
 fn Block.next_id(self) -> Int { (@entries.last()?.id else 0) + 1 }
 
-pub fn replay(purchase: Purchase, entries: [Entry]) -> Block {
+pub fn replay(id: Str, purchase: Purchase, entries: [Entry]) -> Block {
   claim if succeeds { result.purchase == purchase and result.entries == entries }
 
-  var block = Block(purchase)
+  var block = Block(id, purchase)
   for entry in entries { block.append(entry) }
   block
 }
@@ -97,21 +103,23 @@ pub fn Block.apply(edit self, change: Change) {
     :log(day, work) => @append(Entry { id: @next_id(), day, work })
     :correct(corrected) => {
       entries = @entries.map(entry => if entry.id == corrected.id { corrected } else { entry })
-      self = replay(@purchase, entries)
+      self = replay(@id, @purchase, entries)
     }
-    :strike(id) => self = replay(@purchase, @entries.filter(entry => entry.id != id))
-    :correct_purchase(purchase) => self = replay(purchase, @entries)
+    :strike(id) => self = replay(@id, @purchase, @entries.filter(entry => entry.id != id))
+    :correct_purchase(purchase) => self = replay(@id, purchase, @entries)
   }
 }
 
-pub data SavedBlock { purchase: Purchase, entries: List<Entry> }
+pub data SavedBlock { id: Text, purchase: Purchase, entries: List<Entry> }
 
 // Loading posts the log again, so a saved block that breaks the rules is refused.
 pub Block is StandIn {
-  fn stand_in(self) -> SavedBlock { SavedBlock { purchase: @purchase, entries: @entries } }
+  fn stand_in(self) -> SavedBlock {
+    SavedBlock { id: @id, purchase: @purchase, entries: @entries }
+  }
 
   fn from_stand_in(take saved: SavedBlock) -> Block? {
-    replay(saved.purchase, saved.entries) catch _ { return none }
+    replay(saved.id, saved.purchase, saved.entries) catch _ { return none }
   }
 }
 

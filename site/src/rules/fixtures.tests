@@ -33,7 +33,7 @@ pub fn five_tonnes() -> Purchase {
 }
 
 pub fn block_after(works: [Work], purchase: Purchase = five_tonnes()) -> Block {
-  var block = Block(purchase)
+  var block = Block(purchase.mark, purchase)
   for work in works { block.apply(:log(purchase.bought_on, work)) }
   block
 }

@@ -1,0 +1,117 @@
+// Gathers blocks by quarry, and judges each quarry on what its recent ones gave.
+import unicode
+import ./block { Block }
+import ./grain { Grain }
+import ./measures { Rupees, Tonnes }
+import ./money
+import ./outlook { Outlook }
+import ./tally { Percent }
+import ./terms { Terms, Window }
+
+// Some blocks taken together, so that a large one counts for more than a small one.
+pub data Lot {
+  count: Int = 0,
+  grain: Grain = Grain {},
+  weight: Tonnes = 0,
+  stone_cost: Rupees = 0,
+  freight_cost: Rupees = 0,
+}
+
+pub fn Lot.of(blocks: [Block]) -> Lot {
+  var lot = Lot { count: blocks.size }
+  for block in blocks {
+    lot.grain = lot.grain.plus(Grain.of(block.ledger))
+    lot.weight += block.purchase.weight
+    lot.stone_cost += block.purchase.stone_cost()
+    lot.freight_cost += block.purchase.freight_cost()
+  }
+
+  lot
+}
+
+pub fn Lot.outlook(self, terms: Terms) -> Outlook { Outlook.of(@grain, @weight, terms) }
+
+pub fn Lot.cost_per_square_foot(self, terms: Terms) -> Rupees? {
+  @outlook(terms).cost_per_square_foot(@stone_cost + @freight_cost)
+}
+
+// The blocks that a quarry is judged on: the last `count` finished ones to have been bought, with
+// any others from the same day. A partly sawn block would mislead, since most of a block's trim is
+// only written off at the end.
+pub fn recent(blocks: [Block], count: Window) -> List<Block> {
+  claim result.all(block => block.ledger.uncut == 0)
+  claim result.is_empty() == blocks.all(block => block.ledger.uncut > 0)
+
+  finished = blocks.filter(block => block.stage() == :finished)
+  if finished.size <= count { return finished }
+  days = finished.map(block => block.purchase.bought_on.day_number()).sorted()
+  finished.filter(block => block.purchase.bought_on.day_number() >= days[days.size - count])
+}
+
+pub data Assessment {
+  lot: Lot,
+  quality: Percent,
+  change: Percent?,    // In points of quality, since the finished blocks that came before.
+  price_paid: Rupees,  // For a tonne, at the quarry.
+  cost: Rupees?,       // For a usable square foot. It's none if there were no good slabs.
+  ceiling: Int?,
+}
+
+// `blocks` has the oldest first, and `freight` is what the newest cost to carry, for a tonne.
+pub data Quarry { key name: Text, blocks: List<Block>, freight: Rupees, assessment: Assessment? }
+
+fn Quarry.of(take blocks: List<Block>, terms: Terms) -> Quarry {
+  require not blocks.is_empty()
+
+  blocks.sort_by(
+    block => (block.purchase.bought_on, block.purchase.mark.size, block.purchase.mark[..])
+  )
+  (name, freight) = (blocks[0].purchase.quarry, blocks[blocks.size - 1].purchase.freight)
+  assessment = assess(blocks, freight, terms)
+  Quarry { name, blocks, freight, assessment }
+}
+
+fn assess(blocks: [Block], freight: Rupees, terms: Terms) -> Assessment? {
+  judged = recent(blocks, terms.recent_blocks)
+  since = (try judged.first()).purchase.bought_on
+  earlier = blocks.filter(block => block.stage() == :finished and block.purchase.bought_on < since)
+  lot = Lot.of(judged)
+  quality = lot.grain.quality(terms.standard)
+  Assessment {
+    lot,
+    quality,
+    change: if earlier.is_empty() {
+      none
+    } else {
+      quality - Lot.of(earlier).grain.quality(terms.standard)
+    },
+    price_paid: money.per_tonne(lot.stone_cost, lot.weight),
+    cost: lot.cost_per_square_foot(terms),
+    ceiling: lot.outlook(terms).ceiling(freight, terms.margin),
+  }
+}
+
+pub fn Quarry.cost(self) -> Rupees? { (try @assessment).cost }
+
+pub fn Quarry.is_named(self, name: Str) -> Bool {
+  unicode.name_key(@name) == unicode.name_key(name)
+}
+
+// Every quarry, from the cheapest for a usable slab. Those that have no such cost come last.
+pub fn rank(blocks: [Block], terms: Terms) -> List<Quarry> {
+  claim every i in 1..result.size {
+    if result[i].cost() is some(later) {
+      result[i - 1].cost() is some(earlier) and earlier <= later
+    }
+  }
+
+  var groups = Map<Text, List<Block>>()
+  for block in blocks {
+    groups.get_or_insert(unicode.name_key(block.purchase.quarry), []).push(block)
+  }
+
+  var quarries = groups.values().map(group => Quarry.of(group, terms))
+  quarries.sort_by(quarry => quarry.name[..])
+  quarries.sort_by(quarry => (quarry.cost() is none, (quarry.cost() else 0).units))
+  quarries
+}

@@ -1,0 +1,75 @@
+import ./block { Purchase }
+import ./entry { Count, Work }
+import ./fixtures { block_after, five_tonnes, march, sawn }
+import ./measures { Cut, Price }
+
+const yard = Terms {
+  standard: Cut { length: 200, width: 100, thickness: 40, kerf: 10 },
+  selling_rate: 100,
+  sawing_rate: 0,
+  recent_blocks: 2,
+}
+
+fn bought(quarry: Str, day: Int, works: [Work], price: Price = 2500) -> Block {
+  block_after(works, purchase: Purchase { ..five_tonnes(), quarry, bought_on: march(day), price })
+}
+
+// Each good slab is a twentieth of the block, and the rest is flawed.
+fn giving(good: Count) -> List<Work> { [sawn(good, 0), :finished(:flaws)] }
+
+fn assessed(blocks: [Block]) -> Assessment {
+  rank(blocks, yard)[0].assessment else panic("none is finished")
+}
+
+test "the cheapest tonne needn't be the cheapest slab" {
+  blocks = [bought("Cheap", 1, giving(8), price: 1500), bought("Dear", 1, giving(16))]
+
+  // 10,000 rupees for 172.2 sq ft, and 15,000 for 344.4.
+  expect rank(blocks, yard).map(quarry => "{quarry.name} {quarry.cost() else 0}")
+    == ["Dear 43.55", "Cheap 58.06"]
+}
+
+test "a quarry's name is the same in any case, and those with no cost come last" {
+  blocks = [
+    bought("Aravalli", 1, [sawn(5, 0)]),
+    bought("Broken", 1, [:finished(:flaws)]),
+    bought("red hill ", 2, giving(10)),
+    bought("Red Hill", 1, giving(10)),
+  ]
+  expect rank(blocks, yard).map(quarry => "{quarry.name} {quarry.blocks.size}")
+    == ["Red Hill 2", "Aravalli 1", "Broken 1"]
+  expect rank([], yard).is_empty()
+}
+
+test "a quarry is judged on its latest blocks, in whatever order they were logged" {
+  found =
+    assessed([bought("Q", 9, giving(10)), bought("Q", 1, giving(18)), bought("Q", 5, giving(12))])
+  expect (found.lot.count, found.quality, found.change) == (2, 55, some(-35))
+}
+
+test "a load that came on one day isn't split" {
+  found =
+    assessed([bought("Q", 5, giving(10)), bought("Q", 5, giving(14)), bought("Q", 5, giving(12))])
+  expect (found.lot.count, found.quality, found.change) == (3, 60, none)
+}
+
+test "the price paid is averaged by weight, and the ceiling allows for the newest freight" {
+  heavy = Purchase { ..five_tonnes(), weight: 15, price: 1000, freight: 100, bought_on: march(2) }
+  found = assessed([block_after(giving(10), purchase: heavy), block_after(giving(10))])
+  expect found.price_paid == 1375
+  expect found.ceiling == 1622  // 430.556 sq ft × 80 rupees ÷ 20 tonnes − 100
+}
+
+type Few = Int where 0 <= it <= 8
+
+test "a partly sawn block changes nothing about its quarry" (good: Few, cracked: Few) {
+  finished = bought("Q", 1, giving(15))
+  expect assessed([finished, bought("Q", 2, [sawn(good, cracked + 1)])]) == assessed([finished])
+}
+
+test "sawing the same stone thinner changes nothing about its quarry" (good: Few, cracked: Few) {
+  thick = bought("Q", 1, [sawn(good + 1, cracked), :finished(:shape)])
+  thin = bought("Q", 1, [sawn(2 * good + 2, 2 * cracked, thickness: 15), :finished(:shape)])
+  expect thin.tally().blade == 2 * thick.tally().blade
+  expect assessed([thin]) == assessed([thick])
+}
