@@ -10,10 +10,11 @@ import ./money
 import ./tally { Tally }
 
 pub type Mark = Text
-  where not unicode.trim(it).is_empty() and it.char_count() <= 16, "Enter up to 16 characters."
+  where not unicode.trim(it).is_empty() and it.char_count() <= 16, "Enter 1 to 16 characters."
 
 pub type QuarryName = Text
-  where not unicode.trim(it).is_empty() and it.char_count() <= 40, "Enter up to 40 characters."
+  where not unicode.trim(it).is_empty() and it.char_count() <= 40,
+    "Enter a name of 1 to 40 characters."
 
 // `mark` is the number painted on the block. The price and the freight are for a tonne.
 pub data Purchase {

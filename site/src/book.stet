@@ -1,0 +1,44 @@
+// The yard's blocks and terms, which are saved in the browser and shared between its tabs.
+import locale
+import page
+import storage
+import time { Date }
+import unicode
+import ./rules/block { Block, Purchase }
+import ./rules/quarry
+import ./rules/terms { Terms }
+
+live saved_blocks = storage.records<Block>("blocks")
+live saved_terms = storage.slot("terms", Terms {}, area: :unsent)
+
+pub live is_loading = @saved_blocks.is_loading
+pub live blocks = @saved_blocks.all.values()
+pub live yard_terms = @saved_terms.value
+pub live quarries = quarry.rank(@blocks, @yard_terms)
+
+pub var today = local_date()
+
+// The page may be left open in the yard's office for days.
+task follow_the_date {
+  loop {
+    await sleep(1m)
+    @today = local_date()
+  }
+}
+
+fn local_date() -> Date {
+  locale.local_date(Clock.now()) else panic("the clock has no date")
+}
+
+pub fn find(id: Str) -> Block? { @saved_blocks.all.get(id) }
+
+pub fn find_by_mark(mark: Str) -> Block? {
+  @blocks.first_where(block => unicode.name_key(block.purchase.mark) == unicode.name_key(mark))
+}
+
+// Returns the new block's id.
+pub fn add(purchase: Purchase) -> Text {
+  id = page.uuid()
+  @saved_blocks.set(id, Block(id, purchase))
+  id
+}

@@ -1,0 +1,98 @@
+// The details of a block as it was bought.
+import calls
+import editing { Draft }
+import text_search
+import unicode
+import widgets/combobox
+import widgets/dialog
+import ../book
+import ../rules/block { Purchase }
+import ../rules/intake
+import ../rules/measures { Tonnes }
+import ../words
+import ./common { Buttons, DayField, SizeFields }
+
+pub view AddBlockButton() {
+  var is_open = false
+
+  <button class="primary" on.click={@is_open = true}>"Add a block"</button>
+  if @is_open { <PurchaseForm on.close={@is_open = false}/> }
+}
+
+fn suggest(edit draft: Draft<Purchase>) {
+  editing.enter(edit draft.mark, intake.next_mark(book.blocks.map(block => block.purchase.mark)))
+  draft.bought_on.set(book.today)
+  draft.freight.set(0)
+}
+
+view PurchaseForm(on.close) {
+  var draft = Draft<Purchase>.blank().preset((edit new) => suggest(edit new))
+  live matches = book.quarries
+    .map(quarry => quarry.name)
+    .filter(name => text_search.contains(name, @draft.quarry.text()))
+
+  // Freight mostly depends on the road, so it's usually what it was last time.
+  fn pick_quarry(name: Str) {
+    editing.enter(edit @draft.quarry, name)
+    known = book.quarries.first_where(quarry => quarry.is_named(name)) else return
+    if @draft.freight.value() == 0 { @draft.freight.set(known.freight) }
+  }
+
+  fn save(typed: Purchase) {
+    purchase = Purchase {
+      ..typed,
+      mark: unicode.trim(typed.mark),
+      quarry: unicode.trim(typed.quarry),
+    }
+
+    if book.find_by_mark(purchase.mark) is not none {
+      fail calls.invalid("Another block has this number.", field: "mark")
+    }
+
+    id = book.add(purchase)
+    on.close()
+  }
+
+  <dialog.AlertDialog aria-label="Add a block" on.close={on.close()}>
+    <form edits={edit @draft} key="purchase" on.submit={save(form)}>
+      <h2>"Add a block"</h2>
+      <label>
+        "Quarry"
+        <combobox.Combobox
+          text={@draft.quarry.text()}
+          options={@matches}
+          form-part={edit @draft.quarry}
+          on.input={editing.enter(edit @draft.quarry, value)}
+          on.pick={pick_quarry(value)}
+        >
+          view row(name) { {name} }
+        </combobox.Combobox>
+      </label>
+      <div class="fields">
+        <label>"Block number" <input value={edit @draft.mark}/></label>
+        <DayField label="Bought on" day={edit @draft.bought_on}/>
+      </div>
+      <SizeFields size={edit @draft.size}/>
+      <div class="fields three">
+        <label>"Weight (t)" <input inputmode="decimal" value={edit @draft.weight}/></label>
+        <label>"Price (₹/t)" <input inputmode="decimal" value={edit @draft.price}/></label>
+        <label>"Freight (₹/t)" <input inputmode="decimal" value={edit @draft.freight}/></label>
+      </div>
+      if @draft.value() is some(purchase) { <Summary purchase={purchase}/> }
+      <Buttons save="Save block" on.cancel={on.close()}/>
+    </form>
+  </dialog.AlertDialog>
+}
+
+view Summary(purchase: Purchase) {
+  cost = purchase.stone_cost() + purchase.freight_cost()
+
+  <p class="preview">
+    "That's {words.volume(purchase.size.volume())} of stone for {words.rupees(cost)}, delivered."
+  </p>
+  if intake.has_odd_density(purchase) {
+    <p class="alert warning">
+      "Check the weight and size. They come to {words.tonnes(Tonnes.units(intake.density(purchase)))} a cubic metre, and sandstone is about 2.4 t."
+    </p>
+  }
+}

@@ -1,0 +1,61 @@
+import test_tabs { css }
+import ../steps { add_block, fill_in_block, open_empty_book }
+
+with test_tabs
+
+test "a new block is listed, and is still there after a reload" {
+  tab = open_empty_book()
+  fill_in_block(tab, " Red Hill ")
+  expect tab.is_visible("That's 2.000 m³ of stone for ₹15,000, delivered.")
+  tab.click("Save block")
+  tab.reload()
+  tab.visit("/blocks")
+  expect tab.texts(css("tbody td"))
+    == ["B-1", "Red Hill", "1 Mar 2024", "5 t", "₹2,500", "Not sawn"]
+}
+
+test "a half-filled form says what's missing, and saves nothing" {
+  tab = open_empty_book()
+  tab.click("Add a block")
+  tab.type("Length (cm)", "2.5")
+  tab.click("Save block")
+  expect tab.texts(css(".field-error"))
+    == ["Enter a name of 1 to 40 characters.", "Enter a whole number."]
+      + List.filled(4, Text("This is required."))
+  tab.click("Cancel")
+  expect tab.is_visible("No blocks yet. Add one as it comes off the truck.")
+}
+
+test "each block has a number of its own" {
+  tab = open_empty_book()
+  add_block(tab, "Red Hill")
+  fill_in_block(tab, "Red Hill")
+  expect tab.value("Block number") == "B-2"
+  tab.type("Block number", "b-1")
+  tab.click("Save block")
+  expect tab.texts(css(".field-error")) == ["Another block has this number."]
+}
+
+test "a block can't be bought in the future" {
+  tab = open_empty_book()
+  add_block(tab, "Red Hill", day: "2999-01-01")
+  expect tab.count(css(".field-error")) == 1
+}
+
+test "a weight that doesn't suit the size is questioned" {
+  tab = open_empty_book()
+  fill_in_block(tab, "Red Hill")
+  expect not tab.is_visible(css(".alert.warning"))
+  tab.type("Weight (t)", "50")
+  expect tab.has_text(css(".alert.warning"), "They come to 25 t a cubic metre")
+}
+
+test "picking a known quarry fills in its freight" {
+  tab = open_empty_book()
+  add_block(tab, "Red Hill")
+  tab.visit("/blocks")
+  tab.click("Add a block")
+  tab.type("Quarry", "red")
+  tab.click(css("[role=option]"))
+  expect (tab.value("Quarry"), tab.value("Freight (₹/t)")) == ("Red Hill", "500.00")
+}

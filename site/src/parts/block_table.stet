@@ -1,0 +1,60 @@
+import fields
+import locale
+import time { Date }
+import extra/data_table { DataTable }
+import ../rules/block { Block }
+import ../rules/measures { Rupees, Tonnes }
+import ../words
+
+data Row {
+  id: Text,
+  mark: Text,
+  quarry: Text,
+  bought_on: Date,
+  weight: Tonnes,
+  price: Rupees,
+  stage: Text,
+}
+
+Row is fields.Fields
+
+fn Row.of(block: Block) -> Row {
+  bought = block.purchase
+  Row {
+    id: block.id,
+    mark: bought.mark,
+    quarry: bought.quarry,
+    bought_on: bought.bought_on,
+    weight: bought.weight,
+    price: bought.price,
+    stage: block.stage().label,
+  }
+}
+
+pub view BlockTable(blocks: List<Block>) {
+  live rows = blocks.map(Row.of)
+  live columns = [
+    data_table.column("mark", "Block"),
+    data_table.column("quarry", "Quarry", filter: true),
+    data_table.column("bought_on", "Bought"),
+    data_table.column("weight", "Weight"),
+    data_table.column("price", "Price a tonne"),
+    data_table.column("stage", "Stage", filter: true),
+  ]
+  live table = data_table.table(@rows, row => row.id, @columns, default_sort: "-bought_on,-mark")
+
+  <DataTable
+    table={@table}
+    label="Blocks"
+    empty="No blocks yet. Add one as it comes off the truck."
+  >
+    view cell(row, field) {
+      match field {
+        "bought_on" => "{locale.date(row.bought_on)}"
+        "weight" => "{words.tonnes(row.weight)}"
+        "price" => "{words.rupees(row.price)}"
+        else => "{@table.cell_text(row, field)}"
+      }
+    }
+  </DataTable>
+}

@@ -1,0 +1,16 @@
+import ../book
+import ../forms/purchase_form { AddBlockButton }
+import ../parts/block_table { BlockTable }
+import ./layout { Layout }
+
+view Blocks() at "/blocks" in Layout {
+  <title>"Blocks · Yield Book"</title>
+  <header>
+    <hgroup>
+      <h1>"Blocks"</h1>
+      <p>"Every block that the yard has bought, and what has become of it."</p>
+    </hgroup>
+    <AddBlockButton/>
+  </header>
+  <BlockTable blocks={book.blocks}/>
+}

@@ -1,0 +1,16 @@
+// How figures are written, with India's grouping of digits.
+import locale
+import ./rules/measures { Cuboid, Millimetres, Rupees, Tonnes }
+import ./rules/tally { cubic_metres }
+
+pub fn rupees(amount: Rupees) -> Text { locale.money(amount, "INR", decimals: 0) }
+
+pub fn rupees_and_paise(amount: Rupees) -> Text { locale.money(amount, "INR", decimals: 2) }
+
+pub fn tonnes(weight: Tonnes) -> Text { "{locale.number(weight)} t" }
+
+pub fn millimetres(length: Millimetres) -> Text { "{locale.number(length)} mm" }
+
+pub fn volume(stone: Int) -> Text { "{cubic_metres(stone)} m³" }
+
+pub fn size(stone: Cuboid) -> Text { "{stone.length} × {stone.width} × {stone.height} cm" }
