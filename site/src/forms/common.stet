@@ -4,17 +4,28 @@ import time { Date }
 import ../book
 import ../rules/measures { Cuboid }
 
+// A field's error is drawn after its label, and the box keeps the two in one cell of a grid.
+pub view Field(label: Str, children: view(), hint: Str = "") {
+  <div>
+    <label>
+      {label}
+      children()
+      if not hint.is_empty() { <small>{hint}</small> }
+    </label>
+  </div>
+}
+
 pub view SizeFields(edit size: Draft<Cuboid>) {
   <div class="fields three">
-    <label>"Length (cm)" <input inputmode="numeric" value={edit @size.length}/></label>
-    <label>"Width (cm)" <input inputmode="numeric" value={edit @size.width}/></label>
-    <label>"Height (cm)" <input inputmode="numeric" value={edit @size.height}/></label>
+    <Field label="Length (cm)"><input inputmode="numeric" value={edit @size.length}/></Field>
+    <Field label="Width (cm)"><input inputmode="numeric" value={edit @size.width}/></Field>
+    <Field label="Height (cm)"><input inputmode="numeric" value={edit @size.height}/></Field>
   </div>
 }
 
 // The book records what has happened, so a day in the future is a mistake.
 pub view DayField(label: Str, edit day: Draft<Date>) {
-  <label>{label} <input type="date" max={book.today} value={edit @day}/></label>
+  <Field label={label}><input type="date" max={book.today} value={edit @day}/></Field>
 }
 
 pub view Buttons(save: Str, on.cancel) {

@@ -10,7 +10,7 @@ import ../rules/block { Purchase }
 import ../rules/intake
 import ../rules/measures { Tonnes }
 import ../words
-import ./common { Buttons, DayField, SizeFields }
+import ./common { Buttons, DayField, Field, SizeFields }
 
 pub view AddBlockButton() {
   var is_open = false
@@ -69,14 +69,16 @@ view PurchaseForm(on.close) {
         </combobox.Combobox>
       </label>
       <div class="fields">
-        <label>"Block number" <input value={edit @draft.mark}/></label>
+        <Field label="Block number"><input value={edit @draft.mark}/></Field>
         <DayField label="Bought on" day={edit @draft.bought_on}/>
       </div>
       <SizeFields size={edit @draft.size}/>
       <div class="fields three">
-        <label>"Weight (t)" <input inputmode="decimal" value={edit @draft.weight}/></label>
-        <label>"Price (₹/t)" <input inputmode="decimal" value={edit @draft.price}/></label>
-        <label>"Freight (₹/t)" <input inputmode="decimal" value={edit @draft.freight}/></label>
+        <Field label="Weight (t)"><input inputmode="decimal" value={edit @draft.weight}/></Field>
+        <Field label="Price (₹/t)"><input inputmode="decimal" value={edit @draft.price}/></Field>
+        <Field label="Freight (₹/t)">
+          <input inputmode="decimal" value={edit @draft.freight}/>
+        </Field>
       </div>
       if @draft.value() is some(purchase) { <Summary purchase={purchase}/> }
       <Buttons save="Save block" on.cancel={on.close()}/>
