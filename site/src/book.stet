@@ -7,11 +7,14 @@ import unicode
 import ./rules/block { Block, Purchase }
 import ./rules/quarry
 import ./rules/terms { Terms }
+import ./sample
 
 live saved_blocks = storage.records<Block>("blocks")
 live saved_terms = storage.slot("terms", Terms {}, area: :unsent)
+live has_visited = storage.slot("has_visited", false)
 
 pub live is_loading = @saved_blocks.is_loading
+pub live has_sample = @blocks.any(sample.is_sample)
 pub live blocks = @saved_blocks.all.values()
 pub live yard_terms = @saved_terms.value
 pub live quarries = quarry.rank(@blocks, @yard_terms)
@@ -41,4 +44,20 @@ pub fn add(purchase: Purchase) -> Text {
   id = page.uuid()
   @saved_blocks.set(id, Block(id, purchase))
   id
+}
+
+task greet_with_sample {
+  run while not @saved_blocks.is_loading
+
+  if @has_visited.value { return }
+  @has_visited.set(true)
+  if @blocks.is_empty() { add_sample() }
+}
+
+pub fn add_sample() {
+  for block in sample.blocks(@today) { @saved_blocks.set(block.id, block) }
+}
+
+pub fn clear_sample() {
+  for block in @blocks.filter(sample.is_sample) { @saved_blocks.remove(block.id) }
 }

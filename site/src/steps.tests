@@ -3,7 +3,11 @@ import test_tabs { BrowserTab, open_tab }
 
 with test_tabs
 
-pub fn open_empty_book() -> BrowserTab { open_tab("/blocks") }
+pub fn open_empty_book() -> BrowserTab {
+  tab = open_tab("/blocks")
+  tab.click("Start my own book")
+  tab
+}
 
 pub fn type_size(tab: BrowserTab, length: Str, width: Str, height: Str) {
   tab.type("Length (cm)", length)

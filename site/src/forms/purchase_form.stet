@@ -9,6 +9,7 @@ import ../book
 import ../rules/block { Purchase }
 import ../rules/intake
 import ../rules/measures { Tonnes }
+import ../sample
 import ../words
 import ./common { Buttons, DayField, Field, SizeFields }
 
@@ -20,7 +21,8 @@ pub view AddBlockButton() {
 }
 
 fn suggest(edit draft: Draft<Purchase>) {
-  editing.enter(edit draft.mark, intake.next_mark(book.blocks.map(block => block.purchase.mark)))
+  own = book.blocks.filter(block => not sample.is_sample(block))
+  editing.enter(edit draft.mark, intake.next_mark(own.map(block => block.purchase.mark)))
   draft.bought_on.set(book.today)
   draft.freight.set(0)
 }

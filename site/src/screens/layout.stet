@@ -18,6 +18,7 @@ pub view Layout(children: view()) {
       </nav>
     </header>
     <main class="flow">
+      if book.has_sample { <SampleNotice/> }
       if book.is_loading {
         <p class="muted" aria-busy="true">"Opening the book…"</p>
       } else {
@@ -28,4 +29,19 @@ pub view Layout(children: view()) {
   <dialog.ConfirmDialog/>
   <toasts.ToastList/>
   <tooltips.Tooltips/>
+}
+
+view SampleNotice() {
+  <aside class="sample">
+    <p><strong>"This is a sample yard."</strong>" Its figures are made up, so try anything."</p>
+    <button
+      class="small"
+      on.click={
+        book.clear_sample()
+        router.push("/blocks")
+      }
+    >
+      "Start my own book"
+    </button>
+  </aside>
 }
