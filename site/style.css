@@ -5,15 +5,26 @@
 :root {
   --font-heading: "Iowan Old Style", "Palatino Linotype", Palatino, Georgia, "Liberation Serif", serif;
   --radius: 8px;
-  --paper: light-dark(#faf5ec, #1a1613);
+  --background: light-dark(#fbf7f0, #1a1613);
 }
 
-body, .shell { background: var(--paper) }
 h1 { font-size: 2.1rem; line-height: 1.15 }
-h2 { font-size: 1.35rem }
+h2 { font-family: var(--font-heading); font-size: 1.4rem }
+h1 .badge { font-family: var(--font-sans); letter-spacing: 0; vertical-align: middle }
 .brand { font-family: var(--font-heading); font-size: 1.25rem }
 
 /* Fields that sit side by side, such as the three sides of a block. */
 .fields { display: grid; grid-template-columns: repeat(var(--across, 2), minmax(0, 1fr)); gap: 0.75rem; align-items: start }
 .fields.three { --across: 3 }
 .fields input, .fields select { width: 100%; min-width: 0 }
+
+/* Each fate has one color, wherever it's drawn. */
+[data-fate="slabs"] { --fate: #e2a95e }
+[data-fate="pieces"] { --fate: #8fae7c }
+[data-fate="blade"] { --fate: #7e9bb8 }
+[data-fate="shape"] { --fate: #8a6390 }
+[data-fate="flaws"] { --fate: #c0442c }
+[data-fate="uncut"] { --fate: light-dark(#c4b6a4, #85796b) }
+
+.swatch { display: inline-block; flex: none; width: 0.8em; height: 0.8em; border-radius: 3px; background: var(--fate) }
+.card { background: var(--card) }

@@ -3,6 +3,7 @@ import calls { CallError }
 import site
 import ./screens/blocks
 import ./screens/layout { Layout }
+import ./screens/one_block
 
 const config = site.Config { language: "en-IN" }
 

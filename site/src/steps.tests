@@ -1,5 +1,6 @@
 // What a foreman does on the page, for the page tests to share.
-import test_tabs { BrowserTab, open_tab }
+import test_tabs { BrowserTab, css, open_tab }
+import ./rules/tally { Fate }
 
 with test_tabs
 
@@ -30,4 +31,23 @@ pub fn fill_in_block(tab: BrowserTab, quarry: Str, price: Str = "2500", day: Str
 pub fn add_block(tab: BrowserTab, quarry: Str, price: Str = "2500", day: Str = "2024-03-01") {
   fill_in_block(tab, quarry, price: price, day: day)
   tab.click("Save block")
+}
+
+// The cubic metres of slabs, pieces, blade, shape, flaws and uncut stone, and their total.
+pub fn volumes(tab: BrowserTab) -> Text {
+  lines = tab.texts(css(".tally dt + dd")).map(line => line.replace(" m³", ""))
+  "{lines[..6].join(" ")} = {lines[6]}"
+}
+
+// The length of each section of the drawn block, out of 520.
+pub fn drawing(tab: BrowserTab) -> Text {
+  var sections = List<Text>()
+  for fate in Fate.all {
+    front = css(".stone [data-fate={fate.name}] .front")
+    if tab.count(front) == 0 { continue }
+    width = (tab.attribute(front, "width") else "").to_float() else panic("it has no width")
+    sections.push("{fate.name} {width.to_fixed(0)}")
+  }
+
+  sections.join(", ")
 }

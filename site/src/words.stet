@@ -1,6 +1,6 @@
 // How figures are written, with India's grouping of digits.
 import locale
-import ./rules/measures { Cuboid, Millimetres, Rupees, Tonnes }
+import ./rules/measures { Cuboid, Cut, Millimetres, Rupees, Tonnes }
 import ./rules/tally { cubic_metres }
 
 pub fn rupees(amount: Rupees) -> Text { locale.money(amount, "INR", decimals: 0) }
@@ -14,3 +14,7 @@ pub fn millimetres(length: Millimetres) -> Text { "{locale.number(length)} mm" }
 pub fn volume(stone: Int) -> Text { "{cubic_metres(stone)} m³" }
 
 pub fn size(stone: Cuboid) -> Text { "{stone.length} × {stone.width} × {stone.height} cm" }
+
+pub fn slab(cut: Cut) -> Text {
+  "{cut.length} × {cut.width} cm × {millimetres(cut.thickness)}"
+}

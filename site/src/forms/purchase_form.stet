@@ -1,6 +1,7 @@
 // The details of a block as it was bought.
 import calls
 import editing { Draft }
+import router
 import text_search
 import unicode
 import widgets/combobox
@@ -53,6 +54,7 @@ view PurchaseForm(on.close) {
 
     id = book.add(purchase)
     on.close()
+    router.push("/blocks/{id}")
   }
 
   <dialog.AlertDialog aria-label="Add a block" on.close={on.close()}>

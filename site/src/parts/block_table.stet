@@ -2,9 +2,11 @@ import fields
 import locale
 import time { Date }
 import extra/data_table { DataTable }
-import ../rules/block { Block }
+import ../book
+import ../rules/block { Block, Stage }
 import ../rules/measures { Rupees, Tonnes }
 import ../words
+import ./tally_views { TallyBar }
 
 data Row {
   id: Text,
@@ -40,6 +42,7 @@ pub view BlockTable(blocks: List<Block>) {
     data_table.column("weight", "Weight"),
     data_table.column("price", "Price a tonne"),
     data_table.column("stage", "Stage", filter: true),
+    data_table.column("tally", "Where the stone went", has_data: false),
   ]
   live table = data_table.table(@rows, row => row.id, @columns, default_sort: "-bought_on,-mark")
 
@@ -49,7 +52,11 @@ pub view BlockTable(blocks: List<Block>) {
     empty="No blocks yet. Add one as it comes off the truck."
   >
     view cell(row, field) {
+      block = book.find(row.id) else return
       match field {
+        "mark" => <a class="row-link" href="/blocks/{row.id}">{row.mark}</a>
+        "stage" => <StageBadge stage={block.stage()}/>
+        "tally" => <TallyBar tally={block.tally()}/>
         "bought_on" => "{locale.date(row.bought_on)}"
         "weight" => "{words.tonnes(row.weight)}"
         "price" => "{words.rupees(row.price)}"
@@ -57,4 +64,10 @@ pub view BlockTable(blocks: List<Block>) {
       }
     }
   </DataTable>
+}
+
+pub view StageBadge(stage: Stage) {
+  <span class="badge" class.warning={stage == :sawing} class.success={stage == :finished}>
+    {stage.label}
+  </span>
 }

@@ -4,7 +4,7 @@ import json { Json }
 import time { Date }
 import unicode
 import ./entry { Entry, Work }
-import ./ledger { Ledger, Refusal }
+import ./ledger { Batch, Ledger, Piece, Refusal }
 import ./measures { Cuboid, Price, Rupees, Weight }
 import ./money
 import ./tally { Tally }
@@ -56,6 +56,25 @@ pub fn Block.tally(self) -> Tally {
   }
 
   @ledger.tally()
+}
+
+// The stone that no entry has measured. It's what is uncut, or else what finishing wrote off.
+pub fn Block.unmeasured(self) -> Int {
+  @purchase.size.volume() - @entries.sum(entry => entry.work.measured())
+}
+
+// These two are for an id that's in the log, which the ledger has checked.
+pub fn Block.batch(self, id: Int) -> Batch { @ledger.batches.get(id) else panic("no such batch") }
+
+pub fn Block.piece(self, id: Int) -> Piece { @ledger.pieces.get(id) else panic("no such piece") }
+
+pub fn Block.takings_from(self, work: Work) -> Rupees {
+  match work {
+    :slabs_sold(sale) =>
+      money.price_of_area(sale.count * @batch(sale.batch).sawing.cut.area(), sale.rate)
+    :piece_sold(sale) => sale.amount
+    else => 0
+  }
 }
 
 pub table Stage | label: Str {

@@ -1,0 +1,43 @@
+import ../rules/tally { Tally }
+import ../words
+import ./stone { Stone }
+
+// A tally as a drawing, beside the sum that it stands for.
+pub view TallySheet(tally: Tally, whole: Str) {
+  <div class="sheet">
+    <Stone tally={tally}/>
+    <dl class="tally">
+      for share in tally.shares() {
+        <div data-fate={share.fate} class.muted={tally.get(share.fate) == 0}>
+          <dt><span class="swatch"></span>{share.fate.label}</dt>
+          <dd>"{share.volume} m³"</dd>
+          <dd>"{share.percent}%"</dd>
+        </div>
+      }
+      <div class="total">
+        <dt>{whole}</dt>
+        <dd>{words.volume(tally.total())}</dd>
+        <dd>"100.0%"</dd>
+      </div>
+    </dl>
+  </div>
+}
+
+// The same as one thin bar, for a row or a card.
+pub view TallyBar(tally: Tally) {
+  shares = tally.shares().filter(share => share.percent > 0)
+
+  <span
+    class="bar"
+    role="img"
+    aria-label={shares.map(share => "{share.fate.label} {share.percent}%").join(", ")}
+  >
+    for share in shares {
+      <span
+        data-fate={share.fate}
+        data-tip="{share.fate.label}: {share.percent}%"
+        style.width="{share.percent}%"
+      ></span>
+    }
+  </span>
+}
