@@ -28,3 +28,8 @@ h1 .badge { font-family: var(--font-sans); letter-spacing: 0; vertical-align: mi
 
 .swatch { display: inline-block; flex: none; width: 0.8em; height: 0.8em; border-radius: 3px; background: var(--fate) }
 .card { background: var(--card) }
+
+/* What a form will do, shown as it's filled in. */
+.preview { display: grid; gap: 0.5rem; padding: 0.75rem; border-radius: var(--radius); background: var(--muted) }
+.preview p { margin: 0 }
+.preview + .alert { margin-top: 0.5rem }

@@ -4,7 +4,7 @@ import page
 import storage
 import time { Date }
 import unicode
-import ./rules/block { Block, Purchase }
+import ./rules/block { Block, Change, Purchase }
 import ./rules/quarry
 import ./rules/terms { Terms }
 import ./sample
@@ -45,6 +45,8 @@ pub fn add(purchase: Purchase) -> Text {
   @saved_blocks.set(id, Block(id, purchase))
   id
 }
+
+pub fn change(id: Str, wanted: Change) { @saved_blocks.change(id, block => block.apply(wanted)) }
 
 task greet_with_sample {
   run while not @saved_blocks.is_loading

@@ -51,3 +51,35 @@ pub fn drawing(tab: BrowserTab) -> Text {
 
   sections.join(", ")
 }
+
+// With a 10 mm cut, a 40 mm slab takes 100 litres of the block, and a 15 mm slab takes 50.
+pub fn fill_in_sawing(tab: BrowserTab, good: Int, cracked: Int, thickness: Int = 40) {
+  tab.type("Good slabs", "{good}")
+  tab.type("Cracked rejects", "{cracked}")
+  tab.type("Thickness (mm)", "{thickness}")
+  tab.type("Blade cut (mm)", "10")
+}
+
+pub fn saw(tab: BrowserTab, good: Int, cracked: Int, thickness: Int = 40) {
+  tab.click("Log sawing")
+  fill_in_sawing(tab, good, cracked, thickness: thickness)
+  tab.click("Save entry")
+}
+
+// The piece is 100 litres.
+pub fn set_aside(tab: BrowserTab) {
+  tab.click("Set aside a piece")
+  type_size(tab, "100", "50", "20")
+  tab.click("Save entry")
+}
+
+pub fn finish(tab: BrowserTab) {
+  tab.click("Finish the block")
+  tab.click("Save entry")
+}
+
+pub fn open_new_block() -> BrowserTab {
+  tab = open_empty_book()
+  add_block(tab, "Red Hill")
+  tab
+}

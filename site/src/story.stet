@@ -1,6 +1,8 @@
 // Puts a block's log into words.
-import ./rules/block { Block }
+import locale
+import ./rules/block { Block, Change, Conflict }
 import ./rules/entry { Cause, Work }
+import ./rules/ledger { Refusal }
 import ./words
 
 pub data Line { title: Text, detail: Text }
@@ -49,5 +51,43 @@ pub fn line(block: Block, work: Work) -> Line {
       title: "Scrapped a piece for {reason(scrapping.cause)}",
       detail: words.size(block.piece(scrapping.piece).size),
     }
+  }
+}
+
+pub table heading(work: Work) -> Str {
+  :sawn(_)           => "Log sawing"
+  :set_aside(_)      => "Set aside a piece"
+  :discarded(_)      => "Throw out waste"
+  :finished(_)       => "Finish the block"
+  :slabs_sold(_)     => "Sell slabs"
+  :piece_sold(_)     => "Sell a piece"
+  :piece_scrapped(_) => "Scrap a piece"
+}
+
+// Why `change` can't be made to `block`. It names the entry at fault, if that's another one.
+pub fn explain(block: Block, change: Change, conflict: Conflict) -> Text {
+  is_own_fault = match change {
+    :log(_, _) => true
+    :correct(entry) => entry.id == conflict.entry.id
+    :strike(_) | :correct_purchase(_) => false
+  }
+
+  if is_own_fault { return refusal_text(conflict.refusal) }
+  other = line(block, conflict.entry.work).title
+  "That would break “{other}” on {locale.date(conflict.entry.day)}. {refusal_text(conflict.refusal)}"
+}
+
+fn refusal_text(refusal: Refusal) -> Text {
+  match refusal {
+    :no_slabs => "There has to be at least one slab."
+    :too_large => "It's longer or wider than the stone that it comes from."
+    :too_little_stone(needed, left) =>
+      "It needs {words.volume(needed)} of stone, and only {words.volume(left)} is left."
+    :already_finished => "The block has no uncut stone left."
+    :too_few_slabs(in_stock) =>
+      "The batch has only {in_stock.with_noun("slab", "slabs")} left to sell."
+    :not_in_stock => "The stone that it needs isn't in stock."
+    :too_early(earliest) => "The yard didn't have that stone until {locale.date(earliest)}."
+    :id_taken => "It's already in the log."
   }
 }

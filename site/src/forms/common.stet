@@ -2,7 +2,7 @@
 import editing { Draft }
 import time { Date }
 import ../book
-import ../rules/measures { Cuboid }
+import ../rules/measures { Cuboid, Cut }
 
 // A field's error is drawn after its label, and the box keeps the two in one cell of a grid.
 pub view Field(label: Str, children: view(), hint: Str = "") {
@@ -23,14 +23,23 @@ pub view SizeFields(edit size: Draft<Cuboid>) {
   </div>
 }
 
+pub view CutFields(edit cut: Draft<Cut>) {
+  <div class="fields">
+    <Field label="Slab length (cm)"><input inputmode="numeric" value={edit @cut.length}/></Field>
+    <Field label="Slab width (cm)"><input inputmode="numeric" value={edit @cut.width}/></Field>
+    <Field label="Thickness (mm)"><input inputmode="decimal" value={edit @cut.thickness}/></Field>
+    <Field label="Blade cut (mm)"><input inputmode="decimal" value={edit @cut.kerf}/></Field>
+  </div>
+}
+
 // The book records what has happened, so a day in the future is a mistake.
 pub view DayField(label: Str, edit day: Draft<Date>) {
   <Field label={label}><input type="date" max={book.today} value={edit @day}/></Field>
 }
 
-pub view Buttons(save: Str, on.cancel) {
+pub view Buttons(save: Str, can_save: Bool = true, on.cancel) {
   <footer>
     <button type="button" on.click={on.cancel()}>"Cancel"</button>
-    <button class="primary">{save}</button>
+    <button class="primary" disabled={not can_save}>{save}</button>
   </footer>
 }

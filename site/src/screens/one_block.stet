@@ -1,10 +1,14 @@
 // One block: where its stone has gone, and its log.
+import icons { Icon }
 import locale
 import ../book
+import ../forms/entry_form { EntryDialog, Request }
 import ../parts/block_log { BlockLog }
 import ../parts/block_table { StageBadge }
 import ../parts/tally_views { TallySheet }
 import ../rules/block { Block }
+import ../rules/entry { Lump, Work }
+import ../rules/suggest
 import ../words
 import ./layout { Layout }
 
@@ -21,6 +25,8 @@ view BlockScreen(id: Text) at "/blocks/{id}" in Layout {
 }
 
 view BlockSheet(block: Block) {
+  var request: Request? = none
+
   bought = block.purchase
 
   <title>"Block {bought.mark} · Yield Book"</title>
@@ -35,8 +41,33 @@ view BlockSheet(block: Block) {
   </header>
   <div class="card stack">
     <TallySheet tally={block.tally()} whole="Whole block"/>
+    if block.stage() != :finished {
+      <WorkButtons block={block} on.start={@request = :add(value)}/>
+    }
   </div>
   <div class="columns">
     <BlockLog block={block}/>
+  </div>
+  if @request is some(request) {
+    <EntryDialog block={block} request={request} on.close={@request = none}/>
+  }
+}
+
+view WorkButtons(block: Block, on.start: Work) {
+  size = block.purchase.size
+
+  <div class="row work">
+    <button class="primary" on.click={on.start(suggest.sawing(block, book.yard_terms.standard))}>
+      <Icon name={icons.layers}/>"Log sawing"
+    </button>
+    <button on.click={on.start(:set_aside(size))}>
+      <Icon name={icons.brick_wall}/>"Set aside a piece"
+    </button>
+    <button on.click={on.start(:discarded(Lump { size, cause: :shape }))}>
+      <Icon name={icons.shovel}/>"Throw out waste"
+    </button>
+    <button class="end" on.click={on.start(:finished(:shape))}>
+      <Icon name={icons.check}/>"Finish the block"
+    </button>
   </div>
 }

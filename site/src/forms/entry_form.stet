@@ -1,0 +1,72 @@
+// One form for every kind of entry, whether it's new or being corrected.
+import calls
+import editing { Draft }
+import widgets/dialog
+import widgets/toasts
+import ../book
+import ../rules/block { Block, Change }
+import ../rules/entry { Entry, Work }
+import ../story
+import ./common { Buttons, DayField }
+import ./entry_preview { Preview }
+import ./work_fields { WorkFields, clear_unknowns }
+
+// A new entry starts from some suggested work. One that's corrected is found by its id.
+pub type Request = add(Work) | correct(Int)
+
+pub view EntryDialog(block: Block, request: Request, on.close) {
+  match request {
+    :add(work) => <EntryForm
+      block={block}
+      entry={Entry { id: 0, day: book.today, work }}
+      is_new={true}
+      on.close={on.close()}
+    />
+    :correct(id) => for entry in block.entries if entry.id == id {
+      <EntryForm block={block} entry={entry} is_new={false} on.close={on.close()}/>
+    }
+  }
+}
+
+fn change_for(entry: Entry, is_new: Bool) -> Change {
+  if is_new { :log(entry.day, entry.work) } else { :correct(entry) }
+}
+
+// The block as it would be after a change, or the reason why it can't be made.
+type Trial = fits(Block) | refused(Text)
+
+fn try_out(take block: Block, change: Change) -> Trial {
+  block.apply(change) catch conflict { return :refused(story.explain(block, change, conflict)) }
+  :fits(block)
+}
+
+view EntryForm(block: Block, entry: Entry, is_new: Bool, on.close) {
+  var draft = Draft.of(entry).preset((edit new) => if is_new { clear_unknowns(edit new.work) })
+  live trial = @draft.value().map(typed => try_out(block, change_for(typed, is_new)))
+  live title = if is_new { story.heading(entry.work) } else { "Correct this entry" }
+
+  fn save(typed: Entry) {
+    change = change_for(typed, is_new)
+    book.change(block.id, change) catch conflict {
+      fail calls.invalid(story.explain(block, change, conflict))
+    }
+
+    toasts.show("Saved in the log of block {block.purchase.mark}.", kind: :success, duration: 3s)
+    on.close()
+  }
+
+  <dialog.AlertDialog aria-label={@title} on.close={on.close()}>
+    <form edits={edit @draft} key={entry.id} on.submit={save(form)}>
+      <h2>{@title}</h2>
+      <WorkFields work={edit @draft.work}/>
+      <DayField label="Date" day={edit @draft.day}/>
+      <div aria-live="polite">
+        if @trial is some(:refused(reason)) { <p class="alert danger">{reason}</p> }
+        if @trial is some(:fits(after)) and @draft.work.value() is some(work) {
+          <Preview block={after} work={work}/>
+        }
+      </div>
+      <Buttons save="Save entry" can_save={@trial is not some(:refused(_))} on.cancel={on.close()}/>
+    </form>
+  </dialog.AlertDialog>
+}

@@ -1,0 +1,97 @@
+import test_tabs { css, open_tab }
+import ../steps {
+  drawing, fill_in_sawing, finish, open_new_block, saw, set_aside, type_size, volumes,
+}
+
+with test_tabs
+
+const flaws = "Flaws, such as cracks or clay seams"
+
+test "a block is sawn over several entries, and the rest is waste only once it's finished" {
+  tab = open_new_block()
+  saw(tab, 10, 3)
+  set_aside(tab)
+  tab.click("Throw out waste")
+  type_size(tab, "100", "100", "20")
+  tab.click(flaws)
+  tab.click("Save entry")
+  expect tab.texts(css("h1")) == ["Block B-1 Partly sawn"]
+  expect volumes(tab) == "0.800 0.100 0.260 0.000 0.440 0.400 = 2.000"
+  expect tab.texts(css(".tally dd:last-child"))
+    == ["40.0%", "5.0%", "13.0%", "0.0%", "22.0%", "20.0%", "100.0%"]
+  expect drawing(tab) == "slabs 208, pieces 26, blade 68, flaws 114, uncut 104"
+
+  finish(tab)
+  tab.reload()
+  expect volumes(tab) == "0.800 0.100 0.260 0.400 0.440 0.000 = 2.000"
+  expect not tab.is_visible("Log sawing")
+  expect tab.texts(css(".log li > div:first-of-type")) == [
+    "Sawed 10 good slabs and 3 rejects 200 × 100 cm × 40 mm, with a 10 mm cut · 1.300 m³",
+    "Set aside a piece 100 × 50 × 20 cm · 0.100 m³",
+    "Threw out stone for flaws 100 × 100 × 20 cm · 0.200 m³",
+    "Finished the block The last 0.400 m³ was lost to awkward shape",
+  ]
+}
+
+test "the form shows what a sawing will take, and refuses more than there is" {
+  tab = open_new_block()
+  tab.click("Log sawing")
+  fill_in_sawing(tab, 6, 2)
+  expect tab.texts(css(".preview"))
+    == ["This takes 0.800 m³, of which the blade gets 0.160 m³. 1.200 m³ stays uncut."]
+
+  tab.type("Good slabs", "19")
+  expect tab.is_visible("It needs 2.100 m³ of stone, and only 2.000 m³ is left.")
+  expect tab.is_disabled("Save entry")
+  tab.press_in("Good slabs", "enter")
+  tab.click("Cancel")
+  expect volumes(tab) == "0.000 0.000 0.000 0.000 0.000 2.000 = 2.000"
+}
+
+test "the next sawing starts from the last one's size, with no count" {
+  tab = open_new_block()
+  saw(tab, 2, 1, thickness: 15)
+  tab.click("Log sawing")
+  expect (tab.value("Thickness (mm)"), tab.value("Good slabs"), tab.value("Cracked rejects"))
+    == ("15.0", "", "0")
+  tab.click("Save entry")
+  expect tab.texts(css(".field-error")) == ["This is required."]
+}
+
+test "an entry can't be older than its block" {
+  tab = open_new_block()
+  tab.click("Finish the block")
+  tab.type("Date", "2024-02-29")
+  expect tab.is_visible("The yard didn't have that stone until 1 Mar 2024.")
+}
+
+test "writing off much of a block is questioned" {
+  tab = open_new_block()
+  saw(tab, 12, 0)
+  tab.click("Finish the block")
+  expect tab.is_visible("The last 0.800 m³ will count as waste.")
+    and tab.is_visible(css(".alert.warning"))
+  tab.press("escape")
+
+  saw(tab, 1, 0)
+  tab.click("Finish the block")
+  expect not tab.is_visible(css(".alert.warning"))
+  tab.click(flaws)
+  tab.click("Save entry")
+  expect volumes(tab) == "1.040 0.000 0.260 0.000 0.700 0.000 = 2.000"
+}
+
+test "two tabs can't both saw the same stone" {
+  first = open_new_block()
+  second = open_tab(first.address())
+  for tab in [first, second] {
+    tab.click("Log sawing")
+    fill_in_sawing(tab, 15, 0)
+  }
+
+  first.click("Save entry")
+  expect second.is_visible("It needs 1.500 m³ of stone, and only 0.500 m³ is left.")
+  second.type("Good slabs", "4")
+  second.click("Save entry")
+  expect volumes(first) == "1.520 0.000 0.380 0.000 0.000 0.100 = 2.000"
+}

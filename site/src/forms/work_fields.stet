@@ -1,0 +1,51 @@
+// The fields that each kind of work needs.
+import editing { Draft }
+import ../rules/entry { Cause, Sawing, Work }
+import ../rules/measures { Cuboid, Cut }
+import ./common { CutFields, Field, SizeFields }
+
+// Blanks whatever only the foreman can know, so that a guess is never saved by accident.
+pub fn clear_unknowns(edit work: Draft<Work>) {
+  if work.sawn.is_on() { editing.enter(edit work.sawn.good, "") }
+  if work.set_aside.is_on() { clear_size(edit work.set_aside) }
+  if work.discarded.is_on() { clear_size(edit work.discarded.size) }
+}
+
+fn clear_size(edit size: Draft<Cuboid>) {
+  editing.enter(edit size.length, "")
+  editing.enter(edit size.width, "")
+  editing.enter(edit size.height, "")
+}
+
+pub view WorkFields(edit work: Draft<Work>) {
+  if @work.sawn.is_on() {
+    <div class="fields">
+      <Field label="Good slabs"><input inputmode="numeric" value={edit @work.sawn.good}/></Field>
+      <Field label="Cracked rejects">
+        <input inputmode="numeric" value={edit @work.sawn.cracked}/>
+      </Field>
+    </div>
+    <CutFields cut={edit @work.sawn.cut}/>
+  } else if @work.set_aside.is_on() {
+    <p class="muted">"This is sound stone that you can saw or sell later, so it isn't waste."</p>
+    <SizeFields size={edit @work.set_aside}/>
+  } else if @work.discarded.is_on() {
+    <SizeFields size={edit @work.discarded.size}/>
+    <CauseFields legend="Why was it no use?" cause={edit @work.discarded.cause}/>
+  } else if @work.finished.is_on() {
+    <CauseFields legend="Why is the rest no use?" cause={edit @work.finished}/>
+  }
+}
+
+view CauseFields(legend: Str, edit cause: Draft<Cause>) {
+  <fieldset>
+    <legend>{legend}</legend>
+    <label>
+      <input type="radio" value="shape" checked={edit @cause}/>
+      "Awkward shape, such as skin or a wedge"
+    </label>
+    <label>
+      <input type="radio" value="flaws" checked={edit @cause}/>"Flaws, such as cracks or clay seams"
+    </label>
+  </fieldset>
+}
