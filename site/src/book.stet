@@ -4,6 +4,7 @@ import page
 import storage
 import time { Date }
 import unicode
+import widgets/toasts
 import ./rules/block { Block, Change, Purchase }
 import ./rules/quarry
 import ./rules/terms { Terms }
@@ -35,8 +36,10 @@ fn local_date() -> Date {
 
 pub fn find(id: Str) -> Block? { @saved_blocks.all.get(id) }
 
-pub fn find_by_mark(mark: Str) -> Block? {
-  @blocks.first_where(block => unicode.name_key(block.purchase.mark) == unicode.name_key(mark))
+// Whether any block but the one with `own_id` has this mark.
+pub fn is_mark_taken(mark: Str, own_id: Str) -> Bool {
+  wanted = unicode.name_key(mark)
+  @blocks.any(block => block.id != own_id and unicode.name_key(block.purchase.mark) == wanted)
 }
 
 // Returns the new block's id.
@@ -47,6 +50,30 @@ pub fn add(purchase: Purchase) -> Text {
 }
 
 pub fn change(id: Str, wanted: Change) { @saved_blocks.change(id, block => block.apply(wanted)) }
+
+pub fn strike(block: Block, entry_id: Int) {
+  change(block.id, :strike(entry_id))
+  offer_undo("Removed an entry from block {block.purchase.mark}.", block, find(block.id))
+}
+
+pub fn remove(block: Block) {
+  @saved_blocks.remove(block.id)
+  offer_undo("Deleted block {block.purchase.mark}.", block, none)
+}
+
+// Undo puts back the whole block, so it's refused if that would erase anything done since.
+action offer_undo(message: Text, before: Block, after: Block?) {
+  overlap if running
+
+  if not await toasts.show_with_button(message, "Undo") { return }
+  if find(before.id) != after {
+    toasts.show("That can't be undone, because the block has changed since.", kind: :error)
+  } else if is_mark_taken(before.purchase.mark, before.id) {
+    toasts.show("That can't be undone, because another block now has its number.", kind: :error)
+  } else {
+    @saved_blocks.set(before.id, before)
+  }
+}
 
 task greet_with_sample {
   run while not @saved_blocks.is_loading

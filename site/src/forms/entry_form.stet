@@ -15,6 +15,13 @@ import ./work_fields { WorkFields, clear_unknowns }
 pub type Request = add(Work) | correct(Int)
 
 pub view EntryDialog(block: Block, request: Request, on.close) {
+  // Another tab may remove the entry, and then give its id to a new one.
+  task close_if_gone {
+    run while request is :correct(id) and not block.entries.any(entry => entry.id == id)
+
+    await on.close()
+  }
+
   match request {
     :add(work) => <EntryForm
       block={block}

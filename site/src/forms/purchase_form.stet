@@ -7,10 +7,11 @@ import unicode
 import widgets/combobox
 import widgets/dialog
 import ../book
-import ../rules/block { Purchase }
+import ../rules/block { Block, Change, Purchase }
 import ../rules/intake
 import ../rules/measures { Tonnes }
 import ../sample
+import ../story
 import ../words
 import ./common { Buttons, DayField, Field, SizeFields }
 
@@ -18,18 +19,20 @@ pub view AddBlockButton() {
   var is_open = false
 
   <button class="primary" on.click={@is_open = true}>"Add a block"</button>
-  if @is_open { <PurchaseForm on.close={@is_open = false}/> }
+  if @is_open { <PurchaseForm block={none} on.close={@is_open = false}/> }
 }
 
-fn suggest(edit draft: Draft<Purchase>) {
+fn suggest(edit draft: Draft<Purchase?>) {
   own = book.blocks.filter(block => not sample.is_sample(block))
   editing.enter(edit draft.mark, intake.next_mark(own.map(block => block.purchase.mark)))
   draft.bought_on.set(book.today)
   draft.freight.set(0)
 }
 
-view PurchaseForm(on.close) {
-  var draft = Draft<Purchase>.blank().preset((edit new) => suggest(edit new))
+// It corrects `block`, or adds a new one if that's none.
+pub view PurchaseForm(block: Block?, on.close) {
+  var draft = Draft.of(block?.purchase).preset((edit new) => if block is none { suggest(edit new) })
+  live title = if block is none { "Add a block" } else { "Correct this block" }
   live matches = book.quarries
     .map(quarry => quarry.name)
     .filter(name => text_search.contains(name, @draft.quarry.text()))
@@ -48,18 +51,25 @@ view PurchaseForm(on.close) {
       quarry: unicode.trim(typed.quarry),
     }
 
-    if book.find_by_mark(purchase.mark) is not none {
+    if book.is_mark_taken(purchase.mark, block?.id else "") {
       fail calls.invalid("Another block has this number.", field: "mark")
     }
 
-    id = book.add(purchase)
-    on.close()
-    router.push("/blocks/{id}")
+    if block is some(known) {
+      change = Change.correct_purchase(purchase)
+      book.change(known.id, change) catch conflict {
+        fail calls.invalid(story.explain(known, change, conflict))
+      }
+
+      on.close()
+    } else {
+      router.push("/blocks/{book.add(purchase)}")
+    }
   }
 
-  <dialog.AlertDialog aria-label="Add a block" on.close={on.close()}>
+  <dialog.AlertDialog aria-label={@title} on.close={on.close()}>
     <form edits={edit @draft} key="purchase" on.submit={save(form)}>
-      <h2>"Add a block"</h2>
+      <h2>{@title}</h2>
       <label>
         "Quarry"
         <combobox.Combobox

@@ -1,8 +1,11 @@
 // One block: where its stone has gone, and its log.
 import icons { Icon }
 import locale
+import router
+import widgets/menus
 import ../book
 import ../forms/entry_form { EntryDialog, Request }
+import ../forms/purchase_form { PurchaseForm }
 import ../parts/block_log { BlockLog }
 import ../parts/block_table { StageBadge }
 import ../parts/tally_views { TallySheet }
@@ -38,6 +41,7 @@ view BlockSheet(block: Block) {
         " · {words.size(bought.size)} · {words.tonnes(bought.weight)} · bought {locale.date(bought.bought_on)}"
       </p>
     </hgroup>
+    <BlockMenu block={block}/>
   </header>
   <div class="card stack">
     <TallySheet tally={block.tally()} whole="Whole block"/>
@@ -46,10 +50,28 @@ view BlockSheet(block: Block) {
     }
   </div>
   <div class="columns">
-    <BlockLog block={block}/>
+    <BlockLog block={block} on.correct={@request = :correct(value)}/>
   </div>
   if @request is some(request) {
     <EntryDialog block={block} request={request} on.close={@request = none}/>
+  }
+}
+
+view BlockMenu(block: Block) {
+  var is_correcting = false
+
+  fn delete() {
+    book.remove(block)
+    router.replace("/blocks")
+  }
+
+  <menus.Menu>
+    view label() { <Icon name={icons.ellipsis}/>"Change" }
+    <menus.MenuItem on.click={@is_correcting = true}>"Correct the details"</menus.MenuItem>
+    <menus.MenuItem on.click={delete()}>"Delete the block"</menus.MenuItem>
+  </menus.Menu>
+  if @is_correcting {
+    <PurchaseForm block={block} on.close={@is_correcting = false}/>
   }
 }
 

@@ -1,5 +1,5 @@
 import test_tabs { css, open_tab }
-import ../steps { add_block, drawing, open_empty_book, volumes }
+import ../steps { add_block, drawing, open_empty_book, open_new_block, saw, volumes }
 
 with test_tabs
 
@@ -15,4 +15,29 @@ test "a new block is all uncut" {
 
 test "a block that has gone says so" {
   expect open_tab("/blocks/gone").is_visible("This block isn't in the book")
+}
+
+test "a block's size can be corrected, but not to less than has been cut from it" {
+  tab = open_new_block()
+  saw(tab, 10, 0)
+  tab.click("Change")
+  tab.click("Correct the details")
+  tab.type("Height (cm)", "40")
+  tab.click("Save block")
+  expect tab.has_text(css(".form-error"), "It needs 1.000 m³ of stone, and only 0.800 m³ is left.")
+
+  tab.type("Height (cm)", "80")
+  tab.click("Save block")
+  expect volumes(tab) == "0.800 0.000 0.200 0.000 0.000 0.600 = 1.600"
+}
+
+test "a deleted block can be put back, with its log" {
+  tab = open_new_block()
+  saw(tab, 10, 0)
+  tab.click("Change")
+  tab.click("Delete the block")
+  expect tab.is_visible("No blocks yet. Add one as it comes off the truck.")
+  tab.click("Undo")
+  tab.click("B-1")
+  expect volumes(tab) == "0.800 0.000 0.200 0.000 0.000 1.000 = 2.000"
 }

@@ -1,0 +1,58 @@
+import test_tabs { css, open_tab }
+import ../steps { finish, open_new_block, saw, volumes }
+
+with test_tabs
+
+test "correcting an entry works the whole block out again" {
+  tab = open_new_block()
+  saw(tab, 10, 0)
+  finish(tab)
+  tab.click("Correct: Sawed 10 good slabs")
+  expect tab.value("Good slabs") == "10"
+  tab.type("Cracked rejects", "5")
+  tab.click("Save entry")
+  expect volumes(tab) == "0.800 0.000 0.300 0.500 0.400 0.000 = 2.000"
+  expect tab.count(css(".log li")) == 2
+}
+
+test "a correction that breaks a later entry names it" {
+  tab = open_new_block()
+  saw(tab, 10, 0)
+  saw(tab, 8, 0)
+  tab.click("Correct: Sawed 10 good slabs")
+  tab.type("Good slabs", "13")
+  expect tab.has_text(css(".alert"), "That would break “Sawed 8 good slabs”")
+  expect tab.is_disabled("Save entry")
+}
+
+test "reopening a block turns its trim back into uncut stone, and can be undone" {
+  tab = open_new_block()
+  saw(tab, 10, 0)
+  finish(tab)
+  tab.click("Reopen the block")
+  expect volumes(tab) == "0.800 0.000 0.200 0.000 0.000 1.000 = 2.000"
+  tab.click("Undo")
+  expect volumes(tab) == "0.800 0.000 0.200 1.000 0.000 0.000 = 2.000"
+}
+
+test "Undo doesn't erase what another tab has logged since" {
+  tab = open_new_block()
+  saw(tab, 10, 0)
+  tab.click("Remove: Sawed 10 good slabs")
+  saw(open_tab(tab.address()), 5, 0)
+  tab.click("Undo")
+  expect tab.is_visible("That can't be undone, because the block has changed since.")
+  expect volumes(tab) == "0.400 0.000 0.100 0.000 0.000 1.500 = 2.000"
+}
+
+test "a correction closes if another tab removes its entry" {
+  tab = open_new_block()
+  saw(tab, 10, 0)
+  tab.click("Correct: Sawed 10 good slabs")
+  other = open_tab(tab.address())
+  other.click("Remove: Sawed 10 good slabs")
+  expect not tab.is_visible("Save entry")
+
+  saw(other, 5, 0)
+  expect not tab.is_visible("Save entry")
+}
