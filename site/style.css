@@ -33,3 +33,8 @@ h1 .badge { font-family: var(--font-sans); letter-spacing: 0; vertical-align: mi
 .preview { display: grid; gap: 0.5rem; padding: 0.75rem; border-radius: var(--radius); background: var(--muted) }
 .preview p { margin: 0 }
 .preview + .alert { margin-top: 0.5rem }
+
+.list small { white-space: normal }
+
+/* The rows' buttons are on the right, where a toast would cover them. */
+@media (min-width: 761px) { .toasts { --toasts-inset: auto auto 1rem 1rem } }

@@ -83,3 +83,10 @@ pub fn open_new_block() -> BrowserTab {
   add_block(tab, "Red Hill")
   tab
 }
+
+pub fn sell_slabs(tab: BrowserTab, button: Str, count: Str, rate: Str) {
+  tab.click(button)
+  tab.type("Slabs sold", count)
+  tab.type("Rate (₹/sq ft)", rate)
+  tab.click("Save entry")
+}

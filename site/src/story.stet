@@ -3,6 +3,7 @@ import locale
 import ./rules/block { Block, Change, Conflict }
 import ./rules/entry { Cause, Work }
 import ./rules/ledger { Refusal }
+import ./rules/stock { Goods }
 import ./words
 
 pub data Line { title: Text, detail: Text }
@@ -50,6 +51,23 @@ pub fn line(block: Block, work: Work) -> Line {
     :piece_scrapped(scrapping) => Line {
       title: "Scrapped a piece for {reason(scrapping.cause)}",
       detail: words.size(block.piece(scrapping.piece).size),
+    }
+  }
+}
+
+pub fn goods(held: Goods) -> Line {
+  match held {
+    :slabs(batch) => Line {
+      title: batch.in_stock().with_noun("slab", "slabs"),
+      detail: words.slab(batch.sawing.cut),
+    }
+    :piece(piece) if piece.left == piece.size.volume() => Line {
+      title: "A piece",
+      detail: words.size(piece.size),
+    }
+    :piece(piece) => Line {
+      title: "Part of a piece",
+      detail: "{words.volume(piece.left)} left of {words.size(piece.size)}",
     }
   }
 }

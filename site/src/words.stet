@@ -1,6 +1,7 @@
 // How figures are written, with India's grouping of digits.
 import locale
 import ./rules/measures { Cuboid, Cut, Millimetres, Rupees, Tonnes }
+import ./rules/money
 import ./rules/tally { cubic_metres }
 
 pub fn rupees(amount: Rupees) -> Text { locale.money(amount, "INR", decimals: 0) }
@@ -17,4 +18,12 @@ pub fn size(stone: Cuboid) -> Text { "{stone.length} × {stone.width} × {stone.
 
 pub fn slab(cut: Cut) -> Text {
   "{cut.length} × {cut.width} cm × {millimetres(cut.thickness)}"
+}
+
+pub fn area(square_centimetres: Int) -> Text {
+  "{locale.number(money.square_feet(square_centimetres))} sq ft"
+}
+
+pub fn slab_cost(per_square_foot: Rupees?, standard: Cut) -> Text {
+  rupees(money.price_of_area(standard.area(), per_square_foot else return "No slabs"))
 }

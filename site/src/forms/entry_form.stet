@@ -2,7 +2,6 @@
 import calls
 import editing { Draft }
 import widgets/dialog
-import widgets/toasts
 import ../book
 import ../rules/block { Block, Change }
 import ../rules/entry { Entry, Work }
@@ -58,7 +57,6 @@ view EntryForm(block: Block, entry: Entry, is_new: Bool, on.close) {
       fail calls.invalid(story.explain(block, change, conflict))
     }
 
-    toasts.show("Saved in the log of block {block.purchase.mark}.", kind: :success, duration: 3s)
     on.close()
   }
 

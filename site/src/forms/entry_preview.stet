@@ -7,31 +7,45 @@ import ../words
 // Few blocks leave more than this percentage as trim.
 const most_usual_trim = 35
 
-// `block` already has the entry.
+// `block` already has the entry, here and below.
 pub view Preview(block: Block, work: Work) {
-  left = if block.stage() == :finished {
-    "The block is then finished."
-  } else {
-    "{words.volume(block.ledger.uncut)} stays uncut."
-  }
+  is_sale = work is :slabs_sold(_) | :piece_sold(_)
+  trim_percent = block.unmeasured() * 100 / block.purchase.size.volume()
 
   <div class="preview">
-    <TallyBar tally={block.tally()}/>
-    match work {
-      :sawn(sawing) => {
-        slurry = (sawing.good + sawing.cracked) * sawing.cut.slurry_volume()
-        <p>
-          "This takes {words.volume(sawing.stone())}, of which the blade gets {words.volume(slurry)}. {left}"
-        </p>
-      }
-      :finished(_) => <p>"The last {words.volume(block.unmeasured())} will count as waste."</p>
-      else => <p>"This takes {words.volume(work.measured())}. {left}"</p>
-    }
+    if not is_sale { <TallyBar tally={block.tally()}/> }
+    <p>{outcome(block, work)}</p>
   </div>
-  if work is :finished(_)
-      and block.unmeasured() * 100 > block.purchase.size.volume() * most_usual_trim {
+  if work is :finished(_) and trim_percent > most_usual_trim {
     <p class="alert warning">
       "That's a lot of the block, and it counts against the quarry. If any of it can still be used, saw it or set it aside first."
     </p>
   }
+}
+
+fn outcome(block: Block, work: Work) -> Text {
+  match work {
+    :sawn(sawing) => {
+      slurry = words.volume((sawing.good + sawing.cracked) * sawing.cut.slurry_volume())
+      "This takes {words.volume(sawing.stone())}, of which the blade gets {slurry}. {remainder(block, sawing.piece)}"
+    }
+    :set_aside(_) | :discarded(_) =>
+      "This takes {words.volume(work.measured())}. {remainder(block, none)}"
+    :finished(_) => "The last {words.volume(block.unmeasured())} will count as waste."
+    :slabs_sold(sale) => {
+      area = sale.count * block.batch(sale.batch).sawing.cut.area()
+      "That's {words.area(area)} for {words.rupees(block.takings_from(work))}."
+    }
+    :piece_sold(_) => "The piece leaves the yard, and still counts as stone that the block gave."
+    :piece_scrapped(_) => "What's left of the piece will count as waste."
+  }
+}
+
+fn remainder(block: Block, piece: Int?) -> Text {
+  if piece is some(id) {
+    return "{words.volume(block.piece(id).left)} of the piece is left."
+  }
+
+  if block.stage() == :finished { return "The block is then finished." }
+  "{words.volume(block.ledger.uncut)} stays uncut."
 }

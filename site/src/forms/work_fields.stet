@@ -9,6 +9,8 @@ pub fn clear_unknowns(edit work: Draft<Work>) {
   if work.sawn.is_on() { editing.enter(edit work.sawn.good, "") }
   if work.set_aside.is_on() { clear_size(edit work.set_aside) }
   if work.discarded.is_on() { clear_size(edit work.discarded.size) }
+  if work.slabs_sold.is_on() { editing.enter(edit work.slabs_sold.rate, "") }
+  if work.piece_sold.is_on() { editing.enter(edit work.piece_sold.amount, "") }
 }
 
 fn clear_size(edit size: Draft<Cuboid>) {
@@ -34,6 +36,21 @@ pub view WorkFields(edit work: Draft<Work>) {
     <CauseFields legend="Why was it no use?" cause={edit @work.discarded.cause}/>
   } else if @work.finished.is_on() {
     <CauseFields legend="Why is the rest no use?" cause={edit @work.finished}/>
+  } else if @work.slabs_sold.is_on() {
+    <div class="fields">
+      <Field label="Slabs sold">
+        <input inputmode="numeric" value={edit @work.slabs_sold.count}/>
+      </Field>
+      <Field label="Rate (₹/sq ft)">
+        <input inputmode="decimal" value={edit @work.slabs_sold.rate}/>
+      </Field>
+    </div>
+  } else if @work.piece_sold.is_on() {
+    <Field label="Sold for (₹)">
+      <input inputmode="decimal" value={edit @work.piece_sold.amount}/>
+    </Field>
+  } else {
+    <CauseFields legend="Why is it no use?" cause={edit @work.piece_scrapped.cause}/>
   }
 }
 

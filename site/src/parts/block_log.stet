@@ -12,7 +12,7 @@ pub view BlockLog(block: Block, on.correct: Int) {
     }
   }
 
-  <section class="wide">
+  <section>
     <h2>"Log"</h2>
     if block.entries.is_empty() {
       <p class="empty">"Nothing has been cut from this block yet."</p>

@@ -1,6 +1,7 @@
 // The likeliest next entry, to save the foreman some typing.
 import ./block { Block }
-import ./entry { Sawing, Work }
+import ./entry { Sawing, SlabSale, Work }
+import ./ledger { Batch, Piece }
 import ./measures { Cut }
 
 // The saw is usually left as it was. A block's first slabs are the size of its face.
@@ -9,4 +10,13 @@ pub fn sawing(block: Block, standard: Cut) -> Work {
   last = block.ledger.batches.values().last_where(batch => batch.sawing.piece is none)
   cut = last?.sawing.cut else Cut { ..standard, length: size.length, width: size.width }
   :sawn(Sawing { cut, good: 0, cracked: 0 })
+}
+
+pub fn sawing_of_piece(id: Int, piece: Piece, standard: Cut) -> Work {
+  cut = Cut { ..standard, length: piece.size.length, width: piece.size.width }
+  :sawn(Sawing { cut, good: 0, cracked: 0, piece: id })
+}
+
+pub fn slab_sale(id: Int, batch: Batch) -> Work {
+  :slabs_sold(SlabSale { batch: id, count: batch.in_stock(), rate: 0 })
 }

@@ -6,8 +6,10 @@ import widgets/menus
 import ../book
 import ../forms/entry_form { EntryDialog, Request }
 import ../forms/purchase_form { PurchaseForm }
+import ../parts/block_figures { BlockFigures }
 import ../parts/block_log { BlockLog }
 import ../parts/block_table { StageBadge }
+import ../parts/stock_views { BlockStock }
 import ../parts/tally_views { TallySheet }
 import ../rules/block { Block }
 import ../rules/entry { Lump, Work }
@@ -49,8 +51,10 @@ view BlockSheet(block: Block) {
       <WorkButtons block={block} on.start={@request = :add(value)}/>
     }
   </div>
+  <BlockFigures block={block}/>
   <div class="columns">
     <BlockLog block={block} on.correct={@request = :correct(value)}/>
+    <BlockStock block={block} on.start={@request = :add(value)}/>
   </div>
   if @request is some(request) {
     <EntryDialog block={block} request={request} on.close={@request = none}/>

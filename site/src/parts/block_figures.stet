@@ -1,0 +1,41 @@
+import ../book
+import ../rules/block { Block }
+import ../rules/quarry { Lot }
+import ../rules/stock
+import ../words
+
+pub view BlockFigures(block: Block) {
+  bought = block.purchase
+  output = stock.output([block])
+
+  <dl class="stats">
+    <div>
+      <dt>"Cost, delivered"</dt>
+      <dd>{words.rupees(bought.stone_cost() + bought.freight_cost())}</dd>
+      <dd>"{words.rupees(bought.price)} + {words.rupees(bought.freight)} freight a tonne"</dd>
+    </div>
+    <div>
+      <dt>"Good slabs"</dt>
+      <dd>"{output.good}"</dd>
+      <dd>"{words.area(output.area)}, and {output.cracked.with_noun("reject", "rejects")}"</dd>
+    </div>
+    <div>
+      <dt>"Sales so far"</dt>
+      <dd>{words.rupees(output.takings)}</dd>
+      <dd>"{output.unsold.with_noun("slab", "slabs")} still to sell"</dd>
+    </div>
+    <div>
+      <dt>"Cost of a standard slab"</dt>
+      if block.stage() == :finished {
+        lot = Lot.of([block])
+        <dd>
+          {words.slab_cost(lot.cost_per_square_foot(book.yard_terms), book.yard_terms.standard)}
+        </dd>
+        <dd>"{lot.grain.quality(book.yard_terms.standard)}% sound stone"</dd>
+      } else {
+        <dd>"—"</dd>
+        <dd>"Known once the block is finished"</dd>
+      }
+    </div>
+  </dl>
+}

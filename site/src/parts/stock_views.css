@@ -1,0 +1,1 @@
+.buttons { display: inline-flex; flex: none; gap: 0.25rem }

@@ -1,0 +1,64 @@
+import ../book
+import ../rules/block { Block }
+import ../rules/entry { PieceSale, Scrapping, Work }
+import ../rules/stock { Item }
+import ../rules/suggest
+import ../story
+
+pub view BlockStock(block: Block, on.start: Work) {
+  items = stock.items(block)
+
+  <section>
+    <h2>"In the yard"</h2>
+    if items.is_empty() {
+      <p class="empty">"No slabs or pieces from this block are in stock."</p>
+    }
+    <ul class="list stock" tabindex="-1">
+      for item in items {
+        line = story.goods(item.goods)
+        <li>
+          <div><span>{line.title}</span><small>{line.detail}</small></div>
+          <StockButtons item={item} name="{line.title}, {line.detail}" on.start={on.start(value)}/>
+        </li>
+      }
+    </ul>
+  </section>
+}
+
+// `name` tells a screen reader which row's buttons these are.
+pub view StockButtons(item: Item, name: Str, on.start: Work) {
+  <span class="buttons">
+    match item.goods {
+      :slabs(batch) => <button
+        class="small"
+        aria-label="Sell {name}"
+        on.click={on.start(suggest.slab_sale(item.id, batch))}
+      >
+        "Sell"
+      </button>
+      :piece(piece) => {
+        <button
+          class="small ghost"
+          aria-label="Scrap {name}"
+          on.click={on.start(:piece_scrapped(Scrapping { piece: item.id, cause: :shape }))}
+        >
+          "Scrap"
+        </button>
+        <button
+          class="small ghost"
+          aria-label="Saw {name}"
+          on.click={on.start(suggest.sawing_of_piece(item.id, piece, book.yard_terms.standard))}
+        >
+          "Saw"
+        </button>
+        <button
+          class="small"
+          aria-label="Sell {name}"
+          on.click={on.start(:piece_sold(PieceSale { piece: item.id, amount: 0 }))}
+        >
+          "Sell"
+        </button>
+      }
+    }
+  </span>
+}

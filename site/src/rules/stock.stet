@@ -1,0 +1,48 @@
+// What a block has given, and how much of that is still in the yard.
+import ./block { Block }
+import ./ledger { Batch, Piece }
+import ./measures { Rupees }
+
+pub type Goods = slabs(Batch) | piece(Piece)
+
+// `id` is the entry that made the goods.
+pub data Item { key id: Int, goods: Goods }
+
+pub fn items(block: Block) -> List<Item> {
+  var found = List<Item>()
+  for id, batch in block.ledger.batches {
+    if batch.in_stock() > 0 { found.push(Item { id, goods: :slabs(batch) }) }
+  }
+
+  for id, piece in block.ledger.pieces {
+    if piece.is_in_stock() { found.push(Item { id, goods: :piece(piece) }) }
+  }
+
+  found
+}
+
+// The areas are in square centimetres.
+pub data Output {
+  good: Int = 0,
+  cracked: Int = 0,
+  area: Int = 0,
+  unsold: Int = 0,
+  unsold_area: Int = 0,
+  takings: Rupees = 0,
+}
+
+pub fn output(blocks: [Block]) -> Output {
+  var sum = Output {}
+  for block in blocks {
+    sum.takings += block.entries.sum(entry => block.takings_from(entry.work))
+    for _, batch in block.ledger.batches {
+      sum.good += batch.sawing.good
+      sum.cracked += batch.sawing.cracked
+      sum.area += batch.sawing.good * batch.sawing.cut.area()
+      sum.unsold += batch.in_stock()
+      sum.unsold_area += batch.in_stock() * batch.sawing.cut.area()
+    }
+  }
+
+  sum
+}
