@@ -6,15 +6,12 @@ import widgets/tooltips
 import ../book
 
 pub view Layout(children: view()) {
-  live section = router.segments().first() else ""
-
   <div class="shell">
     <header>
       <a class="brand" href="/"><img src="/icon.svg" alt="" width="28" height="28"/>"Yield Book"</a>
       <nav>
-        <a href="/blocks" aria-current={if @section == "blocks" { "page" }}>
-          <Icon name={icons.box}/>"Blocks"
-        </a>
+        <NavLink to="/blocks" sections={["blocks"]}><Icon name={icons.box}/>"Blocks"</NavLink>
+        <NavLink to="/stock" sections={["stock"]}><Icon name={icons.layers}/>"Stock"</NavLink>
       </nav>
     </header>
     <main class="flow">
@@ -29,6 +26,12 @@ pub view Layout(children: view()) {
   <dialog.ConfirmDialog/>
   <toasts.ToastList/>
   <tooltips.Tooltips/>
+}
+
+// It's marked as current while the address starts with one of `sections`.
+view NavLink(to: Href, sections: [Str], children: view()) {
+  is_current = sections.has(router.segments().first() else "")
+  <a href={to} aria-current={if is_current { "page" }}>children()</a>
 }
 
 view SampleNotice() {
