@@ -26,6 +26,16 @@ h1 .badge { font-family: var(--font-sans); letter-spacing: 0; vertical-align: mi
 [data-fate="flaws"] { --fate: #c0442c }
 [data-fate="uncut"] { --fate: light-dark(#c4b6a4, #85796b) }
 
+/* So does each quarry. */
+[data-color="1"] { --quarry: light-dark(#c9508a, #ee8fb9) }
+[data-color="2"] { --quarry: light-dark(#3f6fb0, #86b0ec) }
+[data-color="3"] { --quarry: light-dark(#16826f, #52c7b0) }
+[data-color="4"] { --quarry: light-dark(#b8481f, #f08d64) }
+[data-color="5"] { --quarry: light-dark(#7454c0, #b29df0) }
+[data-color="6"] { --quarry: light-dark(#94730a, #dcbb4e) }
+[data-color="7"] { --quarry: light-dark(#56636e, #a8b5c0) }
+[data-color="8"] { --quarry: light-dark(#55861c, #9acd62) }
+
 .swatch { display: inline-block; flex: none; width: 0.8em; height: 0.8em; border-radius: 3px; background: var(--fate) }
 .card { background: var(--card) }
 

@@ -4,6 +4,7 @@ import site
 import ./screens/blocks
 import ./screens/layout { Layout }
 import ./screens/one_block
+import ./screens/quarries
 import ./screens/yard_stock
 
 const config = site.Config { language: "en-IN" }

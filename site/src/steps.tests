@@ -5,7 +5,7 @@ import ./rules/tally { Fate }
 with test_tabs
 
 pub fn open_empty_book() -> BrowserTab {
-  tab = open_tab("/blocks")
+  tab = open_tab("/")
   tab.click("Start my own book")
   tab
 }
@@ -89,4 +89,18 @@ pub fn sell_slabs(tab: BrowserTab, button: Str, count: Str, rate: Str) {
   tab.type("Slabs sold", count)
   tab.type("Rate (₹/sq ft)", rate)
   tab.click("Save entry")
+}
+
+// Of its twenty 100-litre slices, those that aren't sawn are lost to shape.
+pub fn add_finished_block(
+  tab: BrowserTab,
+  quarry: Str,
+  good: Int,
+  cracked: Int,
+  price: Str = "2500",
+  day: Str = "2024-03-01",
+) {
+  add_block(tab, quarry, price: price, day: day)
+  saw(tab, good, cracked)
+  finish(tab)
 }

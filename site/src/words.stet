@@ -27,3 +27,7 @@ pub fn area(square_centimetres: Int) -> Text {
 pub fn slab_cost(per_square_foot: Rupees?, standard: Cut) -> Text {
   rupees(money.price_of_area(standard.area(), per_square_foot else return "No slabs"))
 }
+
+pub fn ceiling(per_tonne: Int?) -> Text {
+  "Pay at most {rupees(Rupees(per_tonne else return "No price keeps your margin"))} a tonne"
+}

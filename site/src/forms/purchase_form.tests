@@ -16,6 +16,7 @@ test "a new block is listed, and is still there after a reload" {
 
 test "a half-filled form says what's missing, and saves nothing" {
   tab = open_empty_book()
+  tab.click("Blocks")
   tab.click("Add a block")
   tab.type("Length (cm)", "2.5")
   tab.click("Save block")

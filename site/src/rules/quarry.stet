@@ -57,6 +57,8 @@ pub data Assessment {
   ceiling: Int?,
 }
 
+pub fn Assessment.is_overpriced(self) -> Bool { @price_paid > Rupees(@ceiling else return true) }
+
 // `blocks` has the oldest first, and `freight` is what the newest cost to carry, for a tonne.
 pub data Quarry { key name: Text, blocks: List<Block>, freight: Rupees, assessment: Assessment? }
 
@@ -114,4 +116,11 @@ pub fn rank(blocks: [Block], terms: Terms) -> List<Quarry> {
   quarries.sort_by(quarry => quarry.name[..])
   quarries.sort_by(quarry => (quarry.cost() is none, (quarry.cost() else 0).units))
   quarries
+}
+
+// What a quarry seems to cost, for a tonne, and what it does cost, for a usable square foot.
+pub data Offer { key name: Text, price: Rupees, cost: Rupees }
+
+pub fn Quarry.offer(self) -> Offer? {
+  Offer { name: @name, price: (try @assessment).price_paid, cost: try @cost() }
 }

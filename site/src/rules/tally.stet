@@ -1,13 +1,13 @@
 // Where some stone has gone. Every cubic millimetre has exactly one of six fates.
 import ./measures { Volume }
 
-pub table Fate | label: Str        | is_waste: Bool {
-  slabs        | "Slabs"           | false
-  pieces       | "Reusable pieces" | false
-  blade        | "Blade"           | true
-  shape        | "Awkward shape"   | true
-  flaws        | "Flaws"           | true
-  uncut        | "Uncut"           | false
+pub table Fate | label: Str {
+  slabs        | "Slabs"
+  pieces       | "Reusable pieces"
+  blade        | "Blade"
+  shape        | "Awkward shape"
+  flaws        | "Flaws"
+  uncut        | "Uncut"
 }
 
 pub data Tally {

@@ -10,6 +10,7 @@ pub view Layout(children: view()) {
     <header>
       <a class="brand" href="/"><img src="/icon.svg" alt="" width="28" height="28"/>"Yield Book"</a>
       <nav>
+        <NavLink to="/" sections={["", "quarry"]}><Icon name={icons.mountain}/>"Quarries"</NavLink>
         <NavLink to="/blocks" sections={["blocks"]}><Icon name={icons.box}/>"Blocks"</NavLink>
         <NavLink to="/stock" sections={["stock"]}><Icon name={icons.layers}/>"Stock"</NavLink>
       </nav>
@@ -31,7 +32,10 @@ pub view Layout(children: view()) {
 // It's marked as current while the address starts with one of `sections`.
 view NavLink(to: Href, sections: [Str], children: view()) {
   is_current = sections.has(router.segments().first() else "")
-  <a href={to} aria-current={if is_current { "page" }}>children()</a>
+
+  <a href={to} aria-current={if is_current { "page" }}>
+    children()
+  </a>
 }
 
 view SampleNotice() {
@@ -41,7 +45,7 @@ view SampleNotice() {
       class="small"
       on.click={
         book.clear_sample()
-        router.push("/blocks")
+        router.push("/")
       }
     >
       "Start my own book"

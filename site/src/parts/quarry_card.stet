@@ -1,0 +1,60 @@
+import icons { Icon }
+import ../book
+import ../rules/quarry { Assessment, Quarry }
+import ../rules/tally { Fate, Percent }
+import ../words
+import ./quarry_name { QuarryName }
+import ./tally_views { TallyBar }
+
+// A smaller change in quality than this is just the luck of the blocks.
+const least_real_change: Percent = 3
+
+pub view QuarryCard(quarry: Quarry) {
+  <article class="card stack">
+    <h3><QuarryName name={quarry.name}/></h3>
+    if quarry.assessment is some(found) {
+      <Findings found={found}/>
+    } else {
+      <p class="muted">
+        "It has {quarry.blocks.size.with_noun("block", "blocks")} in the yard, and will be judged once one is finished."
+      </p>
+    }
+  </article>
+}
+
+view Findings(found: Assessment) {
+  standard = book.yard_terms.standard
+  tally = found.lot.grain.resawn(standard)
+
+  <p class="cost">
+    <strong>{words.slab_cost(found.cost, standard)}</strong>
+    if found.cost is some(cost) {
+      <span class="muted">" a slab · {words.rupees_and_paise(cost)} a sq ft"</span>
+    }
+  </p>
+  <TallyBar tally={tally}/>
+  <dl class="fates">
+    for fate in Fate.all if fate != :uncut {
+      <div data-fate={fate}>
+        <dt><span class="swatch"></span>{fate.label}</dt><dd>"{tally.percent(fate)}%"</dd>
+      </div>
+    }
+  </dl>
+  <p class="quality"><span>"{found.quality}% sound"</span><Trend change={found.change}/></p>
+  <div class="ceiling" class.is-over={found.is_overpriced()}>
+    <strong>{words.ceiling(found.ceiling)}</strong>
+    <small>"You've been paying {words.rupees(found.price_paid)}"</small>
+  </div>
+}
+
+pub view Trend(change: Percent?) {
+  points = change else return
+
+  if points >= least_real_change {
+    <span class="badge success"><Icon name={icons.trending_up}/>"Up {points} points"</span>
+  } else if -points >= least_real_change {
+    <span class="badge danger"><Icon name={icons.trending_down}/>"Down {-points} points"</span>
+  } else {
+    <span class="badge">"Steady"</span>
+  }
+}

@@ -1,0 +1,56 @@
+// The first screen, which says whose stone is really cheapest.
+import ../book
+import ../forms/purchase_form { AddBlockButton }
+import ../headline
+import ../parts/crossover { Crossover }
+import ../parts/quarry_card { QuarryCard }
+import ../parts/stone { Stone }
+import ../rules/tally { Tally }
+import ../words
+import ./layout { Layout }
+
+view Quarries() at "/" in Layout {
+  <title>"Yield Book"</title>
+  if book.quarries.is_empty() { <Welcome/> } else { <Comparison/> }
+}
+
+view Comparison() {
+  live offers = book.quarries.filter_map(quarry => quarry.offer())
+  live news = headline.write(@offers, book.yard_terms.standard)
+
+  <div class="lead">
+    <div class="stack">
+      <h1>{@news.title}</h1>
+      <p>{@news.detail}</p>
+      <div class="row"><AddBlockButton/></div>
+    </div>
+    if @offers.size > 1 { <Crossover offers={@offers}/> }
+  </div>
+  <section>
+    <hgroup>
+      <h2>"Quarry by quarry"</h2>
+      <p>
+        "Each is judged on its last {book.yard_terms.recent_blocks.with_noun("finished block", "finished blocks")}, sawn again on paper into slabs of {words.slab(book.yard_terms.standard)}. So cutting thinner never counts against a quarry."
+      </p>
+    </hgroup>
+    <div class="cards">
+      for quarry in book.quarries { <QuarryCard quarry={quarry}/> }
+    </div>
+  </section>
+}
+
+view Welcome() {
+  <div class="lead">
+    <div class="stack">
+      <h1>"Which quarry's stone is really cheapest?"</h1>
+      <p>
+        "You buy by the tonne, and find the cracks on the saw. Log each block and what's cut from it, and this book shows what a usable slab costs from each quarry, and the most to pay for the next load."
+      </p>
+      <div class="row">
+        <AddBlockButton/>
+        <button on.click={book.add_sample()}>"Explore a sample yard"</button>
+      </div>
+    </div>
+    <Stone tally={Tally { slabs: 44, pieces: 7, blade: 10, shape: 12, flaws: 9, uncut: 18 }}/>
+  </div>
+}

@@ -1,0 +1,61 @@
+import test_tabs { css }
+import ../steps { add_block, add_finished_block, finish, open_empty_book, saw }
+
+with test_tabs
+
+// The standard slab takes 39.96 litres and covers 11.625 sq ft, so 100 litres saw into 29.092 sq
+// ft.
+test "the dearer tonne turns out to be the cheaper slab" {
+  tab = open_empty_book()
+  add_finished_block(tab, "Bargain", 8, 7, price: "1500")
+  add_finished_block(tab, "Red Hill", 16, 2)
+  tab.click("Quarries")
+  expect tab.texts(css("h1")) == ["Red Hill is really cheapest, at ₹532 a usable slab"]
+  expect tab.texts(css(".by-tonne li")) == ["Bargain ₹1,500", "Red Hill ₹2,500"]
+  expect tab.texts(css(".by-slab li")) == ["Red Hill ₹532", "Bargain ₹761"]
+  expect tab.attribute(css(".crossover path:first-of-type"), "d") == "M0 1C5 1 5 3 10 3"
+
+  // Red Hill: (15,000 + 523.65 × 12) ÷ 465.47 sq ft, and (465.47 × 60 − 6,283.78) ÷ 5 − 500.
+  // Bargain: (10,000 + 436.37 × 12) ÷ 232.73 sq ft, and (232.73 × 60 − 5,236.49) ÷ 5 − 500.
+  expect tab.texts(css(".cost")) == ["₹532 a slab · ₹45.73 a sq ft", "₹761 a slab · ₹65.47 a sq ft"]
+  expect tab.texts(css(".ceiling")) == [
+    "Pay at most ₹3,828 a tonne You've been paying ₹2,500",
+    "Pay at most ₹1,245 a tonne You've been paying ₹1,500",
+  ]
+  expect tab.texts(css(".is-over small")) == ["You've been paying ₹1,500"]
+  expect tab.texts(css(".fates")) == [
+    "Slabs 64.9% Reusable pieces 0.0% Blade 17.0% Awkward shape 10.0% Flaws 8.1%",
+    "Slabs 32.4% Reusable pieces 0.0% Blade 14.2% Awkward shape 25.0% Flaws 28.4%",
+  ]
+  expect tab.texts(css(".quality")) == ["81.9% sound", "46.6% sound"]
+}
+
+test "the same stone gets the same card, however thin it was sawn" {
+  tab = open_empty_book()
+  add_finished_block(tab, "Thick", 16, 2)
+  add_block(tab, "Thin")
+  saw(tab, 32, 4, thickness: 15)
+  finish(tab)
+  tab.click("Quarries")
+  cards = tab.texts(css(".cards article"))
+  expect cards[1] == cards[0].replace("Thick", "Thin")
+  expect tab.texts(css("h1")) == ["Thick and Thin tie, at ₹532 a usable slab"]
+}
+
+test "a quarry isn't judged on a partly sawn block, and one that gave nothing has no price" {
+  tab = open_empty_book()
+  add_block(tab, "Aravalli")
+  saw(tab, 1, 3)
+  add_finished_block(tab, "Rubble", 0, 5)
+  tab.click("Quarries")
+  expect tab.texts(css("h1")) == ["No quarry can be priced yet"]
+  expect tab.is_visible("It has 1 block in the yard, and will be judged once one is finished.")
+  expect tab.texts(css(".cost")) == ["No slabs"]
+  expect tab.texts(css(".is-over strong")) == ["No price keeps your margin"]
+}
+
+test "an empty book offers the sample again" {
+  tab = open_empty_book()
+  tab.click("Explore a sample yard")
+  expect tab.count(css(".cards article")) == 4
+}
