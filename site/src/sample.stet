@@ -15,7 +15,7 @@ table Source | label: Str | price: Int | freight: Int | flaws: (Int, Int) | shap
   karauli | "Karauli Red"   | 2300 | 450 | (14, 50) | (15, 19) | 40
   dholpur | "Dholpur Beige" | 3150 | 500 | (9, 6)   | (11, 9)  | 20
   bijolia | "Bijolia Grey"  | 2750 | 650 | (22, 7)  | (33, 20) | 30
-  bansi   | "Bansi Pink"    | 3750 | 400 | (11, 12) | (13, 14) | 30
+  bansi   | "Bansi Pink"    | 3500 | 400 | (18, 14) | (18, 16) | 30
 }
 
 pub fn is_sample(block: Block) -> Bool { block.id.starts_with(id_prefix) }

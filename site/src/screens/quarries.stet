@@ -3,8 +3,10 @@ import ../book
 import ../forms/purchase_form { AddBlockButton }
 import ../headline
 import ../parts/crossover { Crossover }
+import ../parts/quality_chart { QualityChart }
 import ../parts/quarry_card { QuarryCard }
 import ../parts/stone { Stone }
+import ../parts/tally_views { TallyBar }
 import ../rules/tally { Tally }
 import ../words
 import ./layout { Layout }
@@ -35,6 +37,29 @@ view Comparison() {
     </hgroup>
     <div class="cards">
       for quarry in book.quarries { <QuarryCard quarry={quarry}/> }
+    </div>
+  </section>
+  <QualityChart quarries={book.quarries}/>
+  <OpenBlocks/>
+}
+
+// The foreman's way back to the blocks that still need logging.
+view OpenBlocks() {
+  live open = book.blocks
+    .filter(block => block.stage() != :finished)
+    .sorted_by(block => block.purchase.bought_on)
+
+  if @open.is_empty() { return }
+  <section>
+    <h2>"Still to finish"</h2>
+    <div class="cards">
+      for block in @open key block.id {
+        <a class="card stack open" href="/blocks/{block.id}">
+          <span><strong>{block.purchase.mark}</strong>" · {block.purchase.quarry}"</span>
+          <TallyBar tally={block.tally()}/>
+          <small class="muted">"{words.volume(block.ledger.uncut)} uncut"</small>
+        </a>
+      }
     </div>
   </section>
 }

@@ -50,6 +50,7 @@ test "a quarry isn't judged on a partly sawn block, and one that gave nothing ha
   tab.click("Quarries")
   expect tab.texts(css("h1")) == ["No quarry can be priced yet"]
   expect tab.is_visible("It has 1 block in the yard, and will be judged once one is finished.")
+  expect tab.texts(css(".open")) == ["B-1 · Aravalli 1.600 m³ uncut"]
   expect tab.texts(css(".cost")) == ["No slabs"]
   expect tab.texts(css(".is-over strong")) == ["No price keeps your margin"]
 }
