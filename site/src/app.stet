@@ -4,6 +4,7 @@ import site
 import ./screens/blocks
 import ./screens/layout { Layout }
 import ./screens/one_block
+import ./screens/one_quarry
 import ./screens/quarries
 import ./screens/yard_stock
 

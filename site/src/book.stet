@@ -5,8 +5,8 @@ import storage
 import time { Date }
 import unicode
 import widgets/toasts
-import ./rules/block { Block, Change, Purchase }
-import ./rules/quarry
+import ./rules/block { Block, Change, Purchase, QuarryName }
+import ./rules/quarry { Quarry }
 import ./rules/terms { Terms }
 import ./sample
 
@@ -36,6 +36,14 @@ fn local_date() -> Date {
 
 pub fn find(id: Str) -> Block? { @saved_blocks.all.get(id) }
 
+pub fn find_quarry(name: Str) -> Quarry? { @quarries.first_where(quarry => quarry.is_named(name)) }
+
+// A quarry keeps its spelling, unless the block with `own_id` is its only one.
+pub fn spelling_of(name: Str, own_id: Str = "") -> Text {
+  if find_quarry(name) is some(known) and known.blocks.any(block => block.id != own_id) { return known.name }
+  unicode.trim(name)
+}
+
 // Whether any block but the one with `own_id` has this mark.
 pub fn is_mark_taken(mark: Str, own_id: Str) -> Bool {
   wanted = unicode.name_key(mark)
@@ -50,6 +58,14 @@ pub fn add(purchase: Purchase) -> Text {
 }
 
 pub fn change(id: Str, wanted: Change) { @saved_blocks.change(id, block => block.apply(wanted)) }
+
+pub fn rename_quarry(renamed: Quarry, name: QuarryName) {
+  for block in renamed.blocks {
+    change(block.id, :correct_purchase(Purchase { ..block.purchase, quarry: name })) catch _ {
+      panic("no entry depends on the quarry's name")
+    }
+  }
+}
 
 pub fn strike(block: Block, entry_id: Int) {
   change(block.id, :strike(entry_id))

@@ -40,7 +40,7 @@ pub view PurchaseForm(block: Block?, on.close) {
   // Freight mostly depends on the road, so it's usually what it was last time.
   fn pick_quarry(name: Str) {
     editing.enter(edit @draft.quarry, name)
-    known = book.quarries.first_where(quarry => quarry.is_named(name)) else return
+    known = book.find_quarry(name) else return
     if @draft.freight.value() == 0 { @draft.freight.set(known.freight) }
   }
 
@@ -48,7 +48,7 @@ pub view PurchaseForm(block: Block?, on.close) {
     purchase = Purchase {
       ..typed,
       mark: unicode.trim(typed.mark),
-      quarry: unicode.trim(typed.quarry),
+      quarry: book.spelling_of(typed.quarry, own_id: block?.id else ""),
     }
 
     if book.is_mark_taken(purchase.mark, block?.id else "") {

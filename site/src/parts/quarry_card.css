@@ -13,3 +13,4 @@ p { margin: 0 }
 .ceiling { display: grid; margin-top: auto; padding: 0.6rem 0.75rem; border-radius: var(--radius); background: var(--success-soft); color: var(--success) }
 .ceiling.is-over { background: var(--destructive-soft); color: var(--destructive) }
 .ceiling small { color: inherit }
+h3 a { color: inherit }

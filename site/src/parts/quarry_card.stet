@@ -11,7 +11,7 @@ const least_real_change: Percent = 3
 
 pub view QuarryCard(quarry: Quarry) {
   <article class="card stack">
-    <h3><QuarryName name={quarry.name}/></h3>
+    <h3><a href="/quarry?name={quarry.name}"><QuarryName name={quarry.name}/></a></h3>
     if quarry.assessment is some(found) {
       <Findings found={found}/>
     } else {

@@ -39,7 +39,7 @@ view BlockSheet(block: Block) {
     <hgroup>
       <h1>"Block {bought.mark} " <StageBadge stage={block.stage()}/></h1>
       <p>
-        {bought.quarry}
+        <a href="/quarry?name={bought.quarry}">{bought.quarry}</a>
         " · {words.size(bought.size)} · {words.tonnes(bought.weight)} · bought {locale.date(bought.bought_on)}"
       </p>
     </hgroup>

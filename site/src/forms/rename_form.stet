@@ -1,0 +1,37 @@
+// Renames a quarry on all its blocks, which is also how two spellings are made one.
+import router
+import unicode
+import widgets/dialog
+import ../book
+import ../rules/block { QuarryName }
+import ../rules/quarry { Quarry }
+import ./common { Buttons, Field }
+
+pub view RenameButton(quarry: Quarry) {
+  var is_open = false
+
+  <button on.click={@is_open = true}>"Rename"</button>
+  if @is_open { <RenameForm quarry={quarry} on.close={@is_open = false}/> }
+}
+
+view RenameForm(quarry: Quarry, on.close) {
+  var typed = quarry.name
+  live other = book.find_quarry(@typed).map(found => found.name)
+  live will_merge = @other is some(name) and name != quarry.name
+
+  fn save(name: QuarryName) {
+    spelling = if @will_merge { book.spelling_of(name) } else { Text(unicode.trim(name)) }
+    book.rename_quarry(quarry, spelling)
+    router.replace("/quarry?name={spelling}")
+    on.close()
+  }
+
+  <dialog.AlertDialog aria-label="Rename this quarry" on.close={on.close()}>
+    <form on.submit={save(form)}>
+      <h2>"Rename this quarry"</h2>
+      <Field label="Name"><input name="name" value={quarry.name} on.input={@typed = value}/></Field>
+      if @will_merge { <p class="alert warning">"Another quarry has this name, so the two will become one."</p> }
+      <Buttons save={if @will_merge { "Merge them" } else { "Save name" }} on.cancel={on.close()}/>
+    </form>
+  </dialog.AlertDialog>
+}

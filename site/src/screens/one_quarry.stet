@@ -1,0 +1,74 @@
+// One quarry: what its recent stone gave, how that has changed, and its blocks.
+import ../book
+import ../forms/rename_form { RenameButton }
+import ../parts/block_table { BlockTable }
+import ../parts/quality_chart { QualityChart }
+import ../parts/quarry_card { Trend }
+import ../parts/quarry_name { QuarryName }
+import ../parts/tally_views { TallySheet }
+import ../rules/block { Block }
+import ../rules/quarry { Assessment, recent }
+import ../words
+import ./layout { Layout }
+
+// The name is in the query, since a path can't hold every name.
+view QuarryScreen(name: Text = "") at "/quarry" in Layout {
+  <title>"{name} · Yield Book"</title>
+  if book.find_quarry(name) is some(quarry) {
+    <header>
+      <hgroup>
+        <h1><QuarryName name={quarry.name}/>" " <Trend change={quarry.assessment?.change}/></h1>
+        <p>
+          "{quarry.blocks.size.with_noun("block", "blocks")} bought, weighing {words.tonnes(quarry.blocks.sum(block => block.purchase.weight))}"
+        </p>
+      </hgroup>
+      <RenameButton key={quarry.name} quarry={quarry}/>
+    </header>
+    if quarry.assessment is some(found) { <RecentStone blocks={quarry.blocks} found={found}/> }
+    <QualityChart quarries={[quarry]}/>
+    <section>
+      <h2>"Blocks"</h2>
+      <BlockTable blocks={quarry.blocks}/>
+    </section>
+  } else {
+    <div class="empty">
+      <h1>"No block is from this quarry"</h1>
+      <a href="/">"See all the quarries"</a>
+    </div>
+  }
+}
+
+view RecentStone(blocks: List<Block>, found: Assessment) {
+  standard = book.yard_terms.standard
+  slurry = recent(blocks, book.yard_terms.recent_blocks).sum(block => block.tally().blade)
+
+  <div class="card stack">
+    <TallySheet
+      tally={found.lot.grain.resawn(standard)}
+      whole={found.lot.count.with_noun("recent block", "recent blocks")}
+    />
+    <p class="muted note">
+      "This is the stone as if it had all been sawn to {words.millimetres(standard.thickness)}. As it was really sawn, the blade took {words.volume(slurry)}, and that's the yard's doing."
+    </p>
+  </div>
+  <dl class="stats">
+    <div>
+      <dt>"Sound stone"</dt><dd>"{found.quality}%"</dd><dd>"All but awkward shape and flaws"</dd>
+    </div>
+    <div>
+      <dt>"Slab from a tonne"</dt>
+      <dd>{words.area(found.lot.outlook(book.yard_terms).for_load(1).area)}</dd>
+      <dd>"Usable, at the standard thickness"</dd>
+    </div>
+    <div>
+      <dt>"Cost of a standard slab"</dt>
+      <dd>{words.slab_cost(found.cost, standard)}</dd>
+      <dd>"With freight and sawing, less pieces"</dd>
+    </div>
+    <div>
+      <dt>"Price paid a tonne"</dt>
+      <dd>{words.rupees(found.price_paid)}</dd>
+      <dd class.danger={found.is_overpriced()}>{words.ceiling(found.ceiling)}</dd>
+    </div>
+  </dl>
+}

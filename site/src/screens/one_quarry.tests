@@ -1,0 +1,44 @@
+import test_tabs { css, open_tab }
+import ../steps { add_block, add_finished_block, drawing, finish, open_empty_book, saw, volumes }
+
+with test_tabs
+
+test "a quarry's stone is shown at the standard thickness, beside what the blade really took" {
+  tab = open_empty_book()
+  add_block(tab, "R&D / Sons?")
+  saw(tab, 32, 4, thickness: 15)
+  finish(tab)
+  add_block(tab, "r&d / sons?")
+  tab.click("R&D / Sons?")
+  expect tab.texts(css("header hgroup p")) == ["2 blocks bought, weighing 10 t"]
+
+  // 30 parts in 37 of the 1,600 sound and 200 cracked litres survive the standard blade.
+  expect volumes(tab) == "1.297 0.000 0.341 0.200 0.162 0.000 = 2.000"
+  expect drawing(tab) == "slabs 337, blade 89, shape 52, flaws 42"
+  expect tab.has_text(css(".note"), "the blade took 0.720 m³")
+  expect tab.texts(css(".stats dt + dd")) == ["81.9%", "93.1 sq ft", "₹532", "₹2,500"]
+  expect tab.count(css("tbody tr")) == 2
+}
+
+test "two spellings of a quarry are merged by renaming one" {
+  tab = open_empty_book()
+  add_block(tab, "Red Hill")
+  add_block(tab, "Red Hil")
+  tab.click("Red Hil")
+  tab.click("Rename")
+  tab.type("Name", " ")
+  tab.click("Save name")
+  expect tab.is_visible("Enter a name of 1 to 40 characters.")
+  tab.type("Name", "red hill")
+  tab.click("Merge them")
+  expect tab.texts(css("h1")) == ["Red Hill"]
+  expect tab.texts(css("tbody td:nth-child(2)")) == ["Red Hill", "Red Hill"]
+}
+
+test "the sample's quarries show which way they're going" {
+  tab = open_tab("/")
+  expect tab.texts(css(".quality .badge")).map(badge => badge.first_bytes(2))
+    == ["St", "Up", "St", "Do"]
+  tab.visit("/quarry?name=Nowhere")
+  expect tab.is_visible("No block is from this quarry")
+}
