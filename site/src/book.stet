@@ -40,7 +40,10 @@ pub fn find_quarry(name: Str) -> Quarry? { @quarries.first_where(quarry => quarr
 
 // A quarry keeps its spelling, unless the block with `own_id` is its only one.
 pub fn spelling_of(name: Str, own_id: Str = "") -> Text {
-  if find_quarry(name) is some(known) and known.blocks.any(block => block.id != own_id) { return known.name }
+  if find_quarry(name) is some(known) and known.blocks.any(block => block.id != own_id) {
+    return known.name
+  }
+
   unicode.trim(name)
 }
 

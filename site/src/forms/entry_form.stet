@@ -1,6 +1,7 @@
 // One form for every kind of entry, whether it's new or being corrected.
 import calls
 import editing { Draft }
+import form_state
 import widgets/dialog
 import ../book
 import ../rules/block { Block, Change }
@@ -51,8 +52,8 @@ view EntryForm(block: Block, entry: Entry, is_new: Bool, on.close) {
   live trial = @draft.value().map(typed => try_out(block, change_for(typed, is_new)))
   live title = if is_new { story.heading(entry.work) } else { "Correct this entry" }
 
-  fn save(typed: Entry) {
-    change = change_for(typed, is_new)
+  fn save(edited: calls.Edit<Entry>) {
+    change = change_for(form_state.typed(edited), is_new)
     book.change(block.id, change) catch conflict {
       fail calls.invalid(story.explain(block, change, conflict))
     }
@@ -62,7 +63,10 @@ view EntryForm(block: Block, entry: Entry, is_new: Bool, on.close) {
 
   <dialog.AlertDialog aria-label={@title} on.close={on.close()}>
     <form edits={edit @draft} key={entry.id} on.submit={save(form)}>
-      <h2>{@title}</h2>
+      <hgroup>
+        <h2>{@title}</h2>
+        <p>"Block {block.purchase.mark}, from {block.purchase.quarry}"</p>
+      </hgroup>
       <WorkFields work={edit @draft.work}/>
       <DayField label="Date" day={edit @draft.day}/>
       <div aria-live="polite">

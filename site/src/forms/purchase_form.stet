@@ -1,6 +1,7 @@
 // The details of a block as it was bought.
 import calls
 import editing { Draft }
+import form_state
 import router
 import text_search
 import unicode
@@ -26,58 +27,67 @@ fn suggest(edit draft: Draft<Purchase?>) {
   own = book.blocks.filter(block => not sample.is_sample(block))
   editing.enter(edit draft.mark, intake.next_mark(own.map(block => block.purchase.mark)))
   draft.bought_on.set(book.today)
-  draft.freight.set(0)
 }
+
+// Trims what was typed, and refuses a number that any block but the one with `own_id` has.
+fn tidy(typed: Purchase, own_id: Str) -> Purchase {
+  if book.is_mark_taken(typed.mark, own_id) {
+    fail calls.invalid("Another block has this number.", field: "mark")
+  }
+
+  Purchase {
+    ..typed,
+    mark: unicode.trim(typed.mark),
+    quarry: book.spelling_of(typed.quarry, own_id: own_id),
+  }
+}
+
+fn add(typed: Purchase) { router.push("/blocks/{book.add(tidy(typed, ""))}") }
 
 // It corrects `block`, or adds a new one if that's none.
 pub view PurchaseForm(block: Block?, on.close) {
   var draft = Draft.of(block?.purchase).preset((edit new) => if block is none { suggest(edit new) })
+  var suggested_freight = ""
   live title = if block is none { "Add a block" } else { "Correct this block" }
   live matches = book.quarries
     .map(quarry => quarry.name)
     .filter(name => text_search.contains(name, @draft.quarry.text()))
 
   // Freight mostly depends on the road, so it's usually what it was last time.
-  fn pick_quarry(name: Str) {
+  fn enter_quarry(name: Str) {
     editing.enter(edit @draft.quarry, name)
     known = book.find_quarry(name) else return
-    if @draft.freight.value() == 0 { @draft.freight.set(known.freight) }
+    if @draft.freight.text().is_empty() or @draft.freight.text() == @suggested_freight {
+      @draft.freight.set(known.freight)
+      @suggested_freight = @draft.freight.text()
+    }
   }
 
-  fn save(typed: Purchase) {
-    purchase = Purchase {
-      ..typed,
-      mark: unicode.trim(typed.mark),
-      quarry: book.spelling_of(typed.quarry, own_id: block?.id else ""),
+  fn correct(known: Block, edited: calls.Edit<Purchase>) {
+    change = Change.correct_purchase(tidy(form_state.typed(edited), known.id))
+    book.change(known.id, change) catch conflict {
+      fail calls.invalid(story.explain(known, change, conflict))
     }
 
-    if book.is_mark_taken(purchase.mark, block?.id else "") {
-      fail calls.invalid("Another block has this number.", field: "mark")
-    }
-
-    if block is some(known) {
-      change = Change.correct_purchase(purchase)
-      book.change(known.id, change) catch conflict {
-        fail calls.invalid(story.explain(known, change, conflict))
-      }
-
-      on.close()
-    } else {
-      router.push("/blocks/{book.add(purchase)}")
-    }
+    on.close()
   }
 
   <dialog.AlertDialog aria-label={@title} on.close={on.close()}>
-    <form edits={edit @draft} key="purchase" on.submit={save(form)}>
+    <form
+      edits={edit @draft}
+      key="purchase"
+      on.submit={if block is some(known) { correct(known, form) } else { add(form) }}
+    >
       <h2>{@title}</h2>
       <label>
         "Quarry"
         <combobox.Combobox
           text={@draft.quarry.text()}
           options={@matches}
+          no_options="This will be a new quarry."
           form-part={edit @draft.quarry}
-          on.input={editing.enter(edit @draft.quarry, value)}
-          on.pick={pick_quarry(value)}
+          on.input={enter_quarry(value)}
+          on.pick={enter_quarry(value)}
         >
           view row(name) { {name} }
         </combobox.Combobox>

@@ -22,7 +22,7 @@ test "a half-filled form says what's missing, and saves nothing" {
   tab.click("Save block")
   expect tab.texts(css(".field-error"))
     == ["Enter a name of 1 to 40 characters.", "Enter a whole number."]
-      + List.filled(4, Text("This is required."))
+      + List.filled(5, Text("This is required."))
   tab.click("Cancel")
   expect tab.is_visible("No blocks yet. Add one as it comes off the truck.")
 }
@@ -59,4 +59,14 @@ test "picking a known quarry fills in its freight" {
   tab.type("Quarry", "red")
   tab.click(css("[role=option]"))
   expect (tab.value("Quarry"), tab.value("Freight (₹/t)")) == ("Red Hill", "500.00")
+
+  tab.type("Freight (₹/t)", "620")
+  tab.type("Quarry", "red hill")
+  expect tab.value("Freight (₹/t)") == "620"
+}
+
+test "a price can be typed with its comma" {
+  tab = open_empty_book()
+  fill_in_block(tab, "Red Hill", price: "2,500")
+  expect tab.is_visible("That's 2.000 m³ of stone for ₹15,000, delivered.")
 }

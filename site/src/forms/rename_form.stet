@@ -11,7 +11,9 @@ pub view RenameButton(quarry: Quarry) {
   var is_open = false
 
   <button on.click={@is_open = true}>"Rename"</button>
-  if @is_open { <RenameForm quarry={quarry} on.close={@is_open = false}/> }
+  if @is_open {
+    <RenameForm quarry={quarry} on.close={@is_open = false}/>
+  }
 }
 
 view RenameForm(quarry: Quarry, on.close) {
@@ -27,10 +29,13 @@ view RenameForm(quarry: Quarry, on.close) {
   }
 
   <dialog.AlertDialog aria-label="Rename this quarry" on.close={on.close()}>
+    // allow(unchecked-edit): The form is keyed by the name, so it closes if another tab changes that.
     <form on.submit={save(form)}>
       <h2>"Rename this quarry"</h2>
       <Field label="Name"><input name="name" value={quarry.name} on.input={@typed = value}/></Field>
-      if @will_merge { <p class="alert warning">"Another quarry has this name, so the two will become one."</p> }
+      if @will_merge {
+        <p class="alert warning">"Another quarry has this name, so the two will become one."</p>
+      }
       <Buttons save={if @will_merge { "Merge them" } else { "Save name" }} on.cancel={on.close()}/>
     </form>
   </dialog.AlertDialog>
