@@ -48,3 +48,10 @@ h1 .badge { font-family: var(--font-sans); letter-spacing: 0; vertical-align: mi
 
 /* The rows' buttons are on the right, where a toast would cover them. */
 @media (min-width: 761px) { .toasts { --toasts-inset: auto auto 1rem 1rem } }
+
+/* A column of figures, ruled as in an account book. */
+.sum { display: block; margin: 0; font-variant-numeric: tabular-nums }
+.sum > div { display: grid; grid-template-columns: 1fr auto; gap: 0.5rem; padding: 0.4rem 0 }
+.sum dt { display: flex; gap: 0.5rem; align-items: center; color: inherit; font-size: inherit }
+.sum dd { margin: 0; text-align: end }
+.sum .total { margin-top: 0.25rem; border-top: 1px solid; border-bottom: 3px double; font-weight: 600 }

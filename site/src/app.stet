@@ -3,6 +3,7 @@ import calls { CallError }
 import site
 import ./screens/blocks
 import ./screens/layout { Layout }
+import ./screens/next_load
 import ./screens/one_block
 import ./screens/one_quarry
 import ./screens/quarries

@@ -13,7 +13,7 @@ pub view QuarryCard(quarry: Quarry) {
   <article class="card stack">
     <h3><a href="/quarry?name={quarry.name}"><QuarryName name={quarry.name}/></a></h3>
     if quarry.assessment is some(found) {
-      <Findings found={found}/>
+      <Findings name={quarry.name} found={found}/>
     } else {
       <p class="muted">
         "It has {quarry.blocks.size.with_noun("block", "blocks")} in the yard, and will be judged once one is finished."
@@ -22,7 +22,7 @@ pub view QuarryCard(quarry: Quarry) {
   </article>
 }
 
-view Findings(found: Assessment) {
+view Findings(name: Str, found: Assessment) {
   standard = book.yard_terms.standard
   tally = found.lot.grain.resawn(standard)
 
@@ -41,10 +41,10 @@ view Findings(found: Assessment) {
     }
   </dl>
   <p class="quality"><span>"{found.quality}% sound"</span><Trend change={found.change}/></p>
-  <div class="ceiling" class.is-over={found.is_overpriced()}>
+  <a href="/next-load?from={name}" class="ceiling" class.is-over={found.is_overpriced()}>
     <strong>{words.ceiling(found.ceiling)}</strong>
     <small>"You've been paying {words.rupees(found.price_paid)}"</small>
-  </div>
+  </a>
 }
 
 pub view Trend(change: Percent?) {

@@ -6,7 +6,7 @@ import ./stone { Stone }
 pub view TallySheet(tally: Tally, whole: Str) {
   <div class="sheet">
     <Stone tally={tally}/>
-    <dl class="tally">
+    <dl class="sum tally">
       for share in tally.shares() {
         <div data-fate={share.fate} class.muted={tally.get(share.fate) == 0}>
           <dt><span class="swatch"></span>{share.fate.label}</dt>

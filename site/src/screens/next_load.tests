@@ -1,0 +1,83 @@
+import test_tabs { BrowserTab, css }
+import ../steps { add_finished_block, open_empty_book, open_new_block, sell_slabs }
+
+with test_tabs
+
+// A zone's width or the marker's place, as a whole percentage.
+fn gauge(tab: BrowserTab, part: Str) -> Text {
+  style = tab.attribute(css(".gauge {part}"), "style") else ""
+  ((style.cut(':').1 else "").cut('%').0.trim().to_float() else panic("no percentage")).to_fixed(0)
+}
+
+// The two blocks weigh 10 tonnes, and give 872.75 sq ft of good slab from 1,047.30 sawn.
+fn open_two_blocks() -> BrowserTab {
+  tab = open_empty_book()
+  add_finished_block(tab, "Red Hill", 14, 4)
+  add_finished_block(tab, "Red Hill", 16, 2, price: "2600", day: "2024-03-02")
+  tab
+}
+
+test "an asking price is weighed against the quarry's recent stone" {
+  tab = open_two_blocks()
+  sell_slabs(tab, "Sell 16 slabs, 200 × 100 cm × 40 mm", "1", "99")
+  tab.click("Next load")
+  expect tab.value("Asking price (₹/t)") == "2600"
+  expect not tab.has_text(css("form"), "You last sold")  // That sale wasn't of standard slabs.
+  expect tab.texts(css(".advice h2")) == ["Pay at most ₹3,479 a tonne"]
+  expect tab.texts(css(".prices dd")) == ["₹4,788", "₹3,130"]
+  expect tab.texts(css(".forecast > div")) == [
+    "About 188 standard slabs ₹1,63,641",
+    "Reusable pieces ₹0",
+    "Stone -₹65,000",
+    "Freight -₹12,500",
+    "Sawing, with the rejects -₹31,419",
+    "Profit ₹54,722",
+  ]
+  expect (gauge(tab, ".keeps"), gauge(tab, ".thin"), gauge(tab, "b")) == ("58", "22", "43")
+
+  for (price, verdict) in [
+    ("3479", "worth buying"), ("3480", "misses"), ("4788", "misses"), ("4789", "loses money"),
+  ] {
+    tab.type("Asking price (₹/t)", price)
+    expect tab.has_text(css(".advice .alert"), verdict)
+  }
+}
+
+test "freight and the selling rate move the ceiling, and a blank figure gives none" {
+  tab = open_two_blocks()
+  tab.click("Next load")
+  tab.type("Freight (₹/t)", "800")
+  expect tab.is_visible("Pay at most ₹3,179 a tonne")
+  tab.type("Its slabs sell at (₹/sq ft)", "100")
+  expect tab.is_visible("Pay at most ₹4,925 a tonne")
+  tab.type("Its slabs sell at (₹/sq ft)", "0")
+  expect tab.is_visible("No price keeps your margin") and tab.is_visible("Loss")
+  for weight in ["", "0", "lots"] {
+    tab.type("Load (t)", weight)
+    expect not tab.is_visible(css(".advice"))
+  }
+}
+
+test "each quarry starts from its own figures, and is compared with the best of the others" {
+  tab = open_empty_book()
+  add_finished_block(tab, "Bargain", 8, 7, price: "1500")
+  add_finished_block(tab, "Red Hill", 16, 2)
+  tab.click("Quarries")
+  tab.click(css(".is-over"))
+  expect (tab.value("Quarry"), tab.value("Asking price (₹/t)")) == ("Bargain", "1500")
+
+  // (232.73 sq ft × 45.73 − 5,236.49) ÷ 5 − 500
+  expect tab.texts(css(".prices > div:last-child"))
+    == ["To match the cost of Red Hill's slabs ₹581"]
+  tab.type("Quarry", "Red Hill")
+  expect tab.value("Asking price (₹/t)") == "2500"
+  expect tab.is_visible("Pay at most ₹3,828 a tonne")
+}
+
+test "no load is priced before a block is finished" {
+  tab = open_new_block()
+  tab.click("Next load")
+  expect tab.is_visible(
+    "A load is priced from the quarry's finished blocks, and there are none yet."
+  )
+}
