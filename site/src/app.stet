@@ -7,6 +7,7 @@ import ./screens/next_load
 import ./screens/one_block
 import ./screens/one_quarry
 import ./screens/quarries
+import ./screens/settings
 import ./screens/yard_stock
 
 const config = site.Config { language: "en-IN" }

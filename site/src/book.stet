@@ -34,6 +34,8 @@ fn local_date() -> Date {
   locale.local_date(Clock.now()) else panic("the clock has no date")
 }
 
+pub fn set_terms(new: Terms) { @saved_terms.set(new) }
+
 pub fn find(id: Str) -> Block? { @saved_blocks.all.get(id) }
 
 pub fn find_quarry(name: Str) -> Quarry? { @quarries.first_where(quarry => quarry.is_named(name)) }
