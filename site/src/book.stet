@@ -5,16 +5,19 @@ import storage
 import time { Date }
 import unicode
 import widgets/toasts
+import ./rules/backup { Backup }
 import ./rules/block { Block, Change, Purchase, QuarryName }
 import ./rules/quarry { Quarry }
 import ./rules/terms { Terms }
 import ./sample
 
-live saved_blocks = storage.records<Block>("blocks")
+live saved_blocks = storage.records<Block>("blocks", shows_notice: false)
 live saved_terms = storage.slot("terms", Terms {}, area: :unsent)
 live has_visited = storage.slot("has_visited", false)
 
 pub live is_loading = @saved_blocks.is_loading
+pub live cannot_save = @saved_blocks.has_failed or @saved_blocks.is_unavailable
+pub live unreadable_count = @saved_blocks.unreadable.size
 pub live has_sample = @blocks.any(sample.is_sample)
 pub live blocks = @saved_blocks.all.values()
 pub live yard_terms = @saved_terms.value
@@ -94,6 +97,12 @@ action offer_undo(message: Text, before: Block, after: Block?) {
   } else {
     @saved_blocks.set(before.id, before)
   }
+}
+
+pub fn restore(from: Backup) {
+  for id in @saved_blocks.all.keys() + @saved_blocks.unreadable { @saved_blocks.remove(id) }
+  for block in from.blocks { @saved_blocks.set(block.id, block) }
+  set_terms(from.yard_terms)
 }
 
 task greet_with_sample {

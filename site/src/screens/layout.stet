@@ -18,6 +18,7 @@ pub view Layout(children: view()) {
       </nav>
     </header>
     <main class="flow">
+      <StorageWarnings/>
       if book.has_sample { <SampleNotice/> }
       if book.is_loading {
         <p class="muted" aria-busy="true">"Opening the book…"</p>
@@ -53,4 +54,17 @@ view SampleNotice() {
       "Start my own book"
     </button>
   </aside>
+}
+
+view StorageWarnings() {
+  if book.cannot_save {
+    <p class="alert danger" role="alert">
+      "This browser couldn't save your changes. Download a backup from Settings before you close the page."
+    </p>
+  }
+  if book.unreadable_count > 0 {
+    <p class="alert warning" role="alert">
+      "The figures leave out {book.unreadable_count.with_noun("saved block", "saved blocks")} that couldn't be read. Restoring a backup will mend that."
+    </p>
+  }
 }

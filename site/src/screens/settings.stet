@@ -1,4 +1,5 @@
 import ../forms/terms_form { TermsForm }
+import ../parts/safekeeping { Safekeeping }
 import ./layout { Layout }
 
 view Settings() at "/settings" in Layout {
@@ -13,6 +14,7 @@ view Settings() at "/settings" in Layout {
     <TermsForm/>
     <div class="stack">
       <Method/>
+      <Safekeeping/>
     </div>
   </div>
 }

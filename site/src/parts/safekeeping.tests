@@ -1,0 +1,69 @@
+import test_tabs { BrowserTab, css, open_tab }
+import ../steps { open_empty_book, open_new_block, saw, sell_slabs, set_aside, volumes }
+
+with test_tabs
+
+fn download(tab: BrowserTab, button: Str) -> Text {
+  tab.click("Settings")
+  tab.click(button)
+  (tab.downloads().last() else panic("nothing was downloaded")).text()
+}
+
+fn choose_backup(tab: BrowserTab, text: Str) {
+  tab.click("Settings")
+  tab.add_file("backup.json", "application/json", text.bytes)
+  tab.type(css("input[type=file]"), "backup.json")
+}
+
+test "a backup carries the book to another browser, and replaces what was there" {
+  office = open_new_block()
+  saw(office, 10, 3)
+  office.click("Settings")
+  for margin in ["30", "35"] {
+    office.type("Margin on slab sales (%)", margin)
+    office.click("Save terms")
+  }
+
+  text = download(office, "Download a backup")
+  phone = open_tab("/", browser: "phone")
+  choose_backup(phone, text)
+  expect phone.has_text(css("dialog"), "It has 1 block. They'll replace the 36 blocks")
+  phone.click("Cancel")
+  expect phone.is_visible("Start my own book")
+
+  choose_backup(phone, text)
+  phone.click("Replace my book")
+  expect phone.value("Margin on slab sales (%)") == "35"
+  phone.visit("/blocks")
+  expect phone.count(css("tbody tr")) == 1
+  phone.click("B-1")
+  expect volumes(phone) == "0.800 0.000 0.260 0.000 0.240 0.700 = 2.000"
+}
+
+test "a backup that has more slabs than stone is refused" {
+  tab = open_new_block()
+  saw(tab, 10, 3)
+  text = download(tab, "Download a backup")
+  choose_backup(tab, text.replace(`"good":10`, `"good":18`))
+  expect tab.is_visible("That isn't a Yield Book backup, or it's damaged. Nothing has changed.")
+  expect download(tab, "Download a backup") == text
+}
+
+test "the spreadsheet has each block's figures" {
+  tab = open_new_block()
+  saw(tab, 10, 3)
+  set_aside(tab)
+  sell_slabs(tab, "Sell 10 slabs, 200 × 100 cm × 40 mm", "4", "90")
+  expect download(tab, "Export a spreadsheet").replace(`"`, "").lines()[1].trim()
+    == "B-1,Red Hill,2024-03-01,Partly sawn,5.000,2500.00,500.00,10,3,7750.02,2.000,0.800,0.100,0.260,0.000,0.240,0.600"
+}
+
+test "the page says when it can't save, or can't read what it saved" {
+  tab = open_empty_book()
+  tab.store_file("blocks/broken", "not a block".bytes)
+  expect tab.has_text(css("[role=alert]"), "leave out 1 saved block")
+
+  tab.set_storage_full(true)
+  tab.click("Explore a sample yard")
+  expect tab.has_text(css(".alert.danger"), "This browser couldn't save your changes.")
+}
