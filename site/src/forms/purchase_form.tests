@@ -11,7 +11,7 @@ test "a new block is listed, and is still there after a reload" {
   tab.reload()
   tab.visit("/blocks")
   expect tab.texts(css("tbody td"))
-    == ["B-1", "Red Hill", "1 Mar 2024", "5 t", "₹2,500", "Not sawn", ""]
+    == ["B-1", "Red Hill", "1 Mar 2024", "5 t", "₹2,500", "Not sawn", "", "", ""]
 }
 
 test "a half-filled form says what's missing, and saves nothing" {

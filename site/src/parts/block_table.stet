@@ -5,6 +5,9 @@ import extra/data_table { DataTable }
 import ../book
 import ../rules/block { Block, Stage }
 import ../rules/measures { Rupees, Tonnes }
+import ../rules/quarry { Lot }
+import ../rules/tally { Percent }
+import ../rules/terms { Terms }
 import ../words
 import ./tally_views { TallyBar }
 
@@ -16,13 +19,15 @@ data Row {
   weight: Tonnes,
   price: Rupees,
   stage: Text,
+  quality: Percent? = none,
+  cost: Rupees? = none,
 }
 
 Row is fields.Fields
 
-fn Row.of(block: Block) -> Row {
+fn Row.of(block: Block, yard: Terms) -> Row {
   bought = block.purchase
-  Row {
+  var row = Row {
     id: block.id,
     mark: bought.mark,
     quarry: bought.quarry,
@@ -31,10 +36,18 @@ fn Row.of(block: Block) -> Row {
     price: bought.price,
     stage: block.stage().label,
   }
+
+  if block.stage() == :finished {
+    lot = Lot.of([block])
+    row.quality = lot.grain.quality(yard.standard)
+    row.cost = lot.cost_per_square_foot(yard)
+  }
+
+  row
 }
 
 pub view BlockTable(blocks: List<Block>) {
-  live rows = blocks.map(Row.of)
+  live rows = blocks.map(block => Row.of(block, book.yard_terms))
   live columns = [
     data_table.column("mark", "Block"),
     data_table.column("quarry", "Quarry", filter: true),
@@ -43,8 +56,10 @@ pub view BlockTable(blocks: List<Block>) {
     data_table.column("price", "Price a tonne"),
     data_table.column("stage", "Stage", filter: true),
     data_table.column("tally", "Where the stone went", has_data: false),
+    data_table.column("quality", "Sound"),
+    data_table.column("cost", "Cost a slab"),
   ]
-  live table = data_table.table(@rows, row => row.id, @columns, default_sort: "-bought_on,-mark")
+  live table = data_table.table(@rows, row => row.id, @columns, default_sort: "-bought_on")
 
   <DataTable
     table={@table}
@@ -55,6 +70,8 @@ pub view BlockTable(blocks: List<Block>) {
       block = book.find(row.id) else return
       match field {
         "mark" => <a class="row-link" href="/blocks/{row.id}">{row.mark}</a>
+        "quality" => if row.quality is some(quality) { "{quality}%" }
+        "cost" => if row.quality is not none { "{words.slab_cost(row.cost, book.yard_terms.standard)}" }
         "stage" => <StageBadge stage={block.stage()}/>
         "tally" => <TallyBar tally={block.tally()}/>
         "bought_on" => "{locale.date(row.bought_on)}"

@@ -5,3 +5,4 @@
 
 .bar { display: flex; gap: 1px; min-width: 8rem; height: var(--bar-height, 0.75rem); overflow: hidden; border-radius: 4px }
 .bar span { background: var(--fate) }
+.legend { --gap: 0.25rem 1.25rem; font-size: 0.85rem }

@@ -1,4 +1,4 @@
-import ../rules/tally { Tally }
+import ../rules/tally { Fate, Tally }
 import ../words
 import ./stone { Stone }
 
@@ -40,4 +40,10 @@ pub view TallyBar(tally: Tally) {
       ></span>
     }
   </span>
+}
+
+pub view Legend() {
+  <div class="row legend muted">
+    for fate in Fate.all { <span data-fate={fate}><span class="swatch"></span>" {fate.label}"</span> }
+  </div>
 }

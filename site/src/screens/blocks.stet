@@ -1,6 +1,7 @@
 import ../book
 import ../forms/purchase_form { AddBlockButton }
 import ../parts/block_table { BlockTable }
+import ../parts/tally_views { Legend }
 import ./layout { Layout }
 
 view Blocks() at "/blocks" in Layout {
@@ -12,5 +13,6 @@ view Blocks() at "/blocks" in Layout {
     </hgroup>
     <AddBlockButton/>
   </header>
+  <Legend/>
   <BlockTable blocks={book.blocks}/>
 }

@@ -75,7 +75,7 @@ view BlockMenu(block: Block) {
     <menus.MenuItem on.click={delete()}>"Delete the block"</menus.MenuItem>
   </menus.Menu>
   if @is_correcting {
-    <PurchaseForm block={block} on.close={@is_correcting = false}/>
+    <PurchaseForm block={copy block} on.close={@is_correcting = false}/>
   }
 }
 

@@ -17,7 +17,7 @@ test "a quarry's stone is shown at the standard thickness, beside what the blade
   expect drawing(tab) == "slabs 337, blade 89, shape 52, flaws 42"
   expect tab.has_text(css(".note"), "the blade took 0.720 m³")
   expect tab.texts(css(".stats dt + dd")) == ["81.9%", "93.1 sq ft", "₹532", "₹2,500"]
-  expect tab.count(css("tbody tr")) == 2
+  expect tab.texts(css("tbody td:nth-last-child(-n+2)")).sorted() == ["", "", "81.9%", "₹532"]
 }
 
 test "two spellings of a quarry are merged by renaming one" {
