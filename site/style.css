@@ -5,12 +5,14 @@
 :root {
   --font-heading: "Iowan Old Style", "Palatino Linotype", Palatino, Georgia, "Liberation Serif", serif;
   --radius: 8px;
-  --background: light-dark(#fbf7f0, #1a1613);
+  --background: light-dark(#fbf7f0, #171310);
+  --card: light-dark(#fff, #221d19);
 }
 
 h1 { font-size: 2.1rem; line-height: 1.15 }
 h2 { font-family: var(--font-heading); font-size: 1.4rem }
 h1 .badge { font-family: var(--font-sans); letter-spacing: 0; vertical-align: middle }
+hgroup, .sum dt { overflow-wrap: anywhere }
 .brand { font-family: var(--font-heading); font-size: 1.25rem }
 
 /* Fields that sit side by side, such as the three sides of a block. */

@@ -11,4 +11,4 @@ b { font-variant-numeric: tabular-nums }
 svg { grid-area: 2 / 2; width: 100%; height: 0; min-height: 100% }
 path { fill: none; stroke: var(--quarry); stroke-width: 3; vector-effect: non-scaling-stroke }
 
-@media (max-width: 520px) { li { flex-direction: column; justify-content: center; padding: 0.4rem 0 } }
+@media (max-width: 520px) { li { flex-flow: column nowrap; justify-content: center; padding: 0.4rem 0 } }

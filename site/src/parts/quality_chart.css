@@ -12,3 +12,5 @@ figcaption { --gap: 0.25rem 1.25rem; justify-content: center }
 polyline { fill: none; stroke: var(--quarry); stroke-width: 2.5; stroke-linejoin: round; vector-effect: non-scaling-stroke }
 .dot { width: 13px; height: 13px; border: 2px solid var(--card); border-radius: 50%; background: var(--quarry); translate: -50% -50% }
 .dot:hover { scale: 1.35 }
+
+@media (max-width: 520px) { .month { width: min-content; white-space: normal; line-height: 1.1; text-align: center } }

@@ -6,7 +6,7 @@ p { margin: 0 }
 
 .fates { display: grid; grid-template-columns: 1fr; gap: 0.25rem; margin: 0 }
 .fates div, .quality { display: flex; gap: 0.5rem; align-items: center; justify-content: space-between }
-.fates dt { display: flex; gap: 0.5rem; align-items: center }
+.fates dt { display: flex; padding: 0; font-size: inherit; gap: 0.5rem; align-items: center }
 .fates dd { margin: 0; font-variant-numeric: tabular-nums }
 .quality { min-height: 2.25rem; padding-top: 0.5rem; border-top: 1px solid var(--border); font-weight: 600 }
 

@@ -12,3 +12,5 @@ pattern path { fill: none; stroke: rgb(40 20 5 / 0.3); stroke-width: 1.2 }
 [data-fate="shape"] .texture { fill: url(#hatching) }
 [data-fate="flaws"] .texture { fill: url(#cracks) }
 [data-fate="uncut"] .texture { fill: url(#bedding) }
+
+@media (max-width: 520px) { text { display: none } }

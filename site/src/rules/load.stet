@@ -1,13 +1,15 @@
 // Advice on a load that a quarry is offering.
 import ./block { Block }
-import ./measures { Price, Rupees, Thickness, Weight }
+import ./measures { Price, Rupees, Thickness, Tonnes }
 import ./money
 import ./outlook { Outlook, Quote, Verdict }
 import ./quarry { Lot, Quarry, recent }
 import ./terms { Terms }
 
+pub type Tonnage = Int where 1 <= it <= 1000, "Enter whole tonnes, from 1 to 1000."
+
 // The price and the freight are for a tonne.
-pub data Load { price: Quote, weight: Weight, freight: Price }
+pub data Load { price: Quote, weight: Tonnage, freight: Price }
 
 // The money is in whole rupees, so that the sum that's shown adds up.
 pub data Forecast { slabs: Int, sales: Int, pieces: Int, stone: Int, freight: Int, sawing: Int }
@@ -35,7 +37,7 @@ pub fn advise(quarry: Quarry, load: Load, terms: Terms) -> Advice? {
     break_even: outlook.ceiling(load.freight, 0),
     cautious,
     verdict: outlook.judge(load.price, load.freight, terms.margin),
-    forecast: forecast(outlook.for_load(load.weight), load, terms),
+    forecast: forecast(outlook.for_load(Tonnes(load.weight)), load, terms),
   }
 }
 
@@ -44,8 +46,8 @@ fn forecast(outlook: Outlook, load: Load, terms: Terms) -> Forecast {
     slabs: money.scaled(outlook.area, 1, terms.standard.area()),
     sales: outlook.sales.to_int(:half_up),
     pieces: outlook.pieces.to_int(:half_up),
-    stone: money.price_of_weight(load.weight, Rupees(load.price)).to_int(:half_up),
-    freight: money.price_of_weight(load.weight, load.freight).to_int(:half_up),
+    stone: money.price_of_weight(outlook.weight, Rupees(load.price)).to_int(:half_up),
+    freight: money.price_of_weight(outlook.weight, load.freight).to_int(:half_up),
     sawing: outlook.sawing.to_int(:half_up),
   }
 }

@@ -2,8 +2,8 @@
 import ../book
 import ../forms/common { Field }
 import ../parts/advice { AdviceSheet }
-import ../rules/load { Load }
-import ../rules/measures { Price, Weight }
+import ../rules/load { Load, Tonnage }
+import ../rules/measures { Price }
 import ../rules/outlook { Quote }
 import ../rules/quarry { Quarry }
 import ../rules/terms { Terms }
@@ -11,7 +11,7 @@ import ../words
 import ./layout { Layout }
 
 // A full truck.
-const usual_load: Weight = 25
+const usual_load: Tonnage = 25
 
 view NextLoad(edit from: Text = "") at "/next-load" in Layout {
   live judged = book.quarries.filter(quarry => quarry.assessment is not none)
@@ -41,7 +41,7 @@ view NextLoad(edit from: Text = "") at "/next-load" in Layout {
 
 view Calculator(quarry: Quarry, children: view()) {
   var price: Quote? = Quote.of(quarry.blocks.last()?.purchase.price.to_int(:half_up) else 0)
-  var weight: Weight? = usual_load
+  var weight: Tonnage? = usual_load
   var freight: Price? = Price.of(quarry.freight)
   var selling_rate: Price? = book.yard_terms.selling_rate
 
@@ -50,7 +50,7 @@ view Calculator(quarry: Quarry, children: view()) {
       children()
       <Field label="Asking price (₹/t)"><input inputmode="numeric" value={edit @price}/></Field>
       <div class="fields">
-        <Field label="Load (t)"><input inputmode="decimal" value={edit @weight}/></Field>
+        <Field label="Load (t)"><input inputmode="numeric" value={edit @weight}/></Field>
         <Field label="Freight (₹/t)"><input inputmode="decimal" value={edit @freight}/></Field>
       </div>
       <Field label="Its slabs sell at (₹/sq ft)">
@@ -67,7 +67,7 @@ view Calculator(quarry: Quarry, children: view()) {
       />
     } else {
       <p class="empty">
-        "Fill in all four figures, with the price in whole rupees and a load of up to 200 tonnes."
+        "Fill in all four figures, with the price in whole rupees and the load in whole tonnes."
       </p>
     }
   </div>

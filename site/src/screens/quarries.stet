@@ -6,7 +6,7 @@ import ../parts/crossover { Crossover }
 import ../parts/quality_chart { QualityChart }
 import ../parts/quarry_card { QuarryCard }
 import ../parts/stone { Stone }
-import ../parts/tally_views { TallyBar }
+import ../parts/tally_views { Legend, TallyBar }
 import ../rules/tally { Tally }
 import ../words
 import ./layout { Layout }
@@ -77,6 +77,23 @@ view Welcome() {
         <button on.click={book.add_sample()}>"Explore a sample yard"</button>
       </div>
     </div>
-    <Stone tally={Tally { slabs: 44, pieces: 7, blade: 10, shape: 12, flaws: 9, uncut: 18 }}/>
+    <div class="stack">
+      <Stone tally={Tally { slabs: 44, pieces: 7, blade: 10, shape: 12, flaws: 9, uncut: 18 }}/>
+      <Legend/>
+    </div>
+  </div>
+  <div class="columns">
+    <section>
+      <h2>"1. Add each block"</h2>
+      <p class="muted">"Note its quarry, price, weight and size as it comes off the truck."</p>
+    </section>
+    <section>
+      <h2>"2. Log the sawing"</h2>
+      <p class="muted">"Count good slabs and rejects as they're cut. The book works out what the blade took."</p>
+    </section>
+    <section>
+      <h2>"3. Finish it"</h2>
+      <p class="muted">"Once only trim is left, finish the block, and it counts toward its quarry's price."</p>
+    </section>
   </div>
 }
