@@ -36,9 +36,13 @@ test "terms that make no sense aren't saved" {
   tab.click("Settings")
   tab.type("Margin on slab sales (%)", "100")
   tab.type("Thickness (mm)", "0")
+  tab.type("Slabs sell at (₹/sq ft)", "1000000")
   tab.click("Save terms")
-  expect tab.texts(css(".field-error"))
-    == ["Enter a thickness from 5 to 500 mm.", "Enter a whole percentage from 0 to 90."]
+  expect tab.texts(css(".field-error")) == [
+    "Enter a thickness from 5 to 500 mm.",
+    "Enter from 0 to 10,000 rupees.",
+    "Enter a whole percentage from 0 to 90.",
+  ]
   tab.reload()
   expect tab.value("Margin on slab sales (%)") == "20"
 }

@@ -1,6 +1,6 @@
 // What the foreman writes in a block's log.
 import time { Date }
-import ./measures { Cuboid, Cut, Price, Volume }
+import ./measures { Cuboid, Cut, Price, Rate, Volume }
 
 // Stone that's thrown away whole is lost for one of these reasons. Blade loss isn't among them,
 // since it's never entered. It follows from the cuts.
@@ -21,7 +21,7 @@ pub fn Sawing.stone(self) -> Volume { @sound_stone() + @cracked_stone() }
 pub data Lump { size: Cuboid, cause: Cause }
 
 // `batch` is the entry that logged the sawing, and `rate` is for a square foot.
-pub data SlabSale { batch: Int, count: Count, rate: Price }
+pub data SlabSale { batch: Int, count: Count, rate: Rate }
 
 pub data PieceSale { piece: Int, amount: Price }
 

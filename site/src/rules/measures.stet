@@ -17,6 +17,9 @@ pub type Weight = Tonnes where 0.01 <= it <= 200, "Enter a weight from 0.01 to 2
 pub type Rupees = Decimal(2)
 pub type Price = Rupees where 0 <= it <= 1_000_000, "Enter from 0 to 10,00,000 rupees."
 
+// For a square foot. The limit is far above any real rate, and keeps a load's worth within an Int.
+pub type Rate = Rupees where 0 <= it <= 10_000, "Enter from 0 to 10,000 rupees."
+
 // The size of a block or a piece.
 pub data Cuboid { length: Centimetres, width: Centimetres, height: Centimetres }
 

@@ -20,7 +20,7 @@ pub fn square_feet(area: Int) -> SquareFeet {
 
 pub fn price_of_area(area: Int, per_square_foot: Rupees) -> Rupees {
   Rupees.units(
-    scaled(per_square_foot.units * 10_000, area, square_centimetres_in_10_000_square_feet)
+    scaled(per_square_foot.units, area * 10_000, square_centimetres_in_10_000_square_feet)
   )
 }
 

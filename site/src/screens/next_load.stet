@@ -3,7 +3,7 @@ import ../book
 import ../forms/common { Field }
 import ../parts/advice { AdviceSheet }
 import ../rules/load { Load, Tonnage }
-import ../rules/measures { Price }
+import ../rules/measures { Price, Rate }
 import ../rules/outlook { Quote }
 import ../rules/quarry { Quarry }
 import ../rules/terms { Terms }
@@ -43,7 +43,7 @@ view Calculator(quarry: Quarry, children: view()) {
   var price: Quote? = Quote.of(quarry.blocks.last()?.purchase.price.to_int(:half_up) else 0)
   var weight: Tonnage? = usual_load
   var freight: Price? = Price.of(quarry.freight)
-  var selling_rate: Price? = book.yard_terms.selling_rate
+  var selling_rate: Rate? = book.yard_terms.selling_rate
 
   <div class="calculator">
     <form class="card" on.submit={}>
