@@ -9,6 +9,21 @@ import ../book
 import ../rules/backup { Backup }
 
 pub view Safekeeping() {
+  var chosen: Backup? = none
+
+  action read_backup(file: File) {
+    skip if running
+
+    text = (await Files.read_text(file)) else ""
+    @chosen = json.try_decode<Backup>(text)
+    if @chosen is none {
+      toasts.show(
+        "That isn't a Yield Book backup, or it's damaged. Nothing has changed.",
+        kind: :error,
+      )
+    }
+  }
+
   <h2>"Keep a copy"</h2>
   <p class="muted">"The book lives only in this browser, so download a backup now and then."</p>
   <div class="row">
@@ -16,7 +31,7 @@ pub view Safekeeping() {
     <uploads.FileButton
       accept=".json"
       multiple={false}
-      on.files={for file in value { restore(file) }}
+      on.files={for file in value { read_backup(file) }}
     >
       <Icon name={icons.upload}/>"Restore a backup"
     </uploads.FileButton>
@@ -26,6 +41,9 @@ pub view Safekeeping() {
       <Icon name={icons.sheet}/>"Export a spreadsheet"
     </button>
   </div>
+  if @chosen is some(chosen) {
+    <RestoreQuestion chosen={chosen} on.close={@chosen = none}/>
+  }
 }
 
 fn download_backup() {
@@ -33,28 +51,23 @@ fn download_backup() {
   Files.download(File([text], "yield-book-{book.today}.json"))
 }
 
-action restore(file: File) {
-  skip if running
-
-  text = (await Files.read_text(file)) else ""
-  found = json.try_decode<Backup>(text) else {
-    toasts.show(
-      "That isn't a Yield Book backup, or it's damaged. Nothing has changed.",
-      kind: :error,
-    )
-    return
-  }
-
-  detail = "It has {blocks(found.blocks.size)}. They'll replace the {blocks(book.blocks.size)} and the settings that are here now."
-  if await dialog.confirm(
-    "Restore this backup?",
-    detail: detail,
-    accept: "Replace my book",
-    is_destructive: true,
-  ) {
-    book.restore(found)
+view RestoreQuestion(chosen: Backup, on.close) {
+  fn restore() {
+    book.restore(chosen)
     toasts.show("The backup is restored.", kind: :success)
+    on.close()
   }
+
+  <dialog.AlertDialog class="confirm" aria-label="Restore this backup?" on.close={on.close()}>
+    <h2>"Restore this backup?"</h2>
+    <p>
+      "It has {blocks(chosen.blocks.size)}. They'll replace the {blocks(book.blocks.size)} and the settings that are here now."
+    </p>
+    <div class="confirm-buttons">
+      <button on.click={on.close()}>"Cancel"</button>
+      <button class="danger" on.click={restore()}>"Replace my book"</button>
+    </div>
+  </dialog.AlertDialog>
 }
 
 fn blocks(count: Int) -> Text { count.with_noun("block", "blocks") }

@@ -1,6 +1,5 @@
 import icons { Icon }
 import router
-import widgets/dialog
 import widgets/toasts
 import widgets/tooltips
 import ../book
@@ -27,7 +26,6 @@ pub view Layout(children: view()) {
       }
     </main>
   </div>
-  <dialog.ConfirmDialog/>
   <toasts.ToastList/>
   <tooltips.Tooltips/>
 }
