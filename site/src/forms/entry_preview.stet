@@ -26,7 +26,7 @@ pub view Preview(block: Block, work: Work) {
 fn outcome(block: Block, work: Work) -> Text {
   match work {
     :sawn(sawing) => {
-      slurry = words.volume((sawing.good + sawing.cracked) * sawing.cut.slurry_volume())
+      slurry = words.volume(sawing.slurry())
       "This takes {words.volume(sawing.stone())}, of which the blade gets {slurry}. {remainder(block, sawing.piece)}"
     }
     :set_aside(_) | :discarded(_) =>

@@ -8,6 +8,7 @@ import ../words
 
 pub view AdviceSheet(quarry: Quarry, offer: Load, yard: Terms) {
   advice = load.advise(quarry, offer, yard) else return
+
   <div class="advice stack">
     <h2>{words.ceiling(advice.ceiling)}</h2>
     <p
@@ -25,7 +26,10 @@ pub view AdviceSheet(quarry: Quarry, offer: Load, yard: Terms) {
         <h3>"Other prices to know"</h3>
         <dl class="sum prices">
           <div><dt>"To just break even"</dt><dd>{price_text(advice.break_even)}</dd></div>
-          <div><dt>"To keep your margin on its worst recent block"</dt><dd>{price_text(advice.cautious)}</dd></div>
+          <div>
+            <dt>"To keep your margin on its worst recent block"</dt>
+            <dd>{price_text(advice.cautious)}</dd>
+          </div>
           <RivalPrice quarry={quarry} freight={offer.freight}/>
         </dl>
       </div>
@@ -50,6 +54,7 @@ fn outcome(verdict: Verdict, margin: Int) -> Text {
 view Gauge(advice: Advice, price: Int) {
   (ceiling, limit) = (advice.ceiling else 0, advice.break_even else 0)
   percent_a_rupee = 80.0 / F64(max(1, max(limit, price)))
+
   <div class="gauge" aria-hidden="true">
     <b style.left="{F64(price) * percent_a_rupee}%">{whole(price)}</b>
     <span class="keeps" style.width="{F64(ceiling) * percent_a_rupee}%">"Keeps your margin"</span>
@@ -63,19 +68,31 @@ view RivalPrice(quarry: Quarry, freight: Rupees) {
   others = book.quarries.filter(other => other.name != quarry.name)
   rival = others.filter_map(other => other.offer()).first() else return
   outlook = (quarry.assessment else return).lot.outlook(book.yard_terms)
-  <div><dt>"To match the cost of {rival.name}'s slabs"</dt><dd>{price_text(outlook.price_to_match(rival.cost, freight))}</dd></div>
+
+  <div>
+    <dt>"To match the cost of {rival.name}'s slabs"</dt>
+    <dd>{price_text(outlook.price_to_match(rival.cost, freight))}</dd>
+  </div>
 }
 
 view ForecastSum(forecast: Forecast) {
   <div>
     <h3>"What the load should bring"</h3>
     <dl class="sum forecast">
-      <div><dt>"About {forecast.slabs.with_noun("standard slab", "standard slabs")}"</dt><dd>{whole(forecast.sales)}</dd></div>
+      <div>
+        <dt>"About {forecast.slabs.with_noun("standard slab", "standard slabs")}"</dt>
+        <dd>{whole(forecast.sales)}</dd>
+      </div>
       <div><dt>"Reusable pieces"</dt><dd>{whole(forecast.pieces)}</dd></div>
       <div><dt>"Stone"</dt><dd>{whole(-forecast.stone)}</dd></div>
       <div><dt>"Freight"</dt><dd>{whole(-forecast.freight)}</dd></div>
       <div><dt>"Sawing, with the rejects"</dt><dd>{whole(-forecast.sawing)}</dd></div>
-      <div class="total"><dt>if forecast.profit() < 0 { "Loss" } else { "Profit" }</dt><dd>{whole(forecast.profit())}</dd></div>
+      <div class="total">
+        <dt>
+          if forecast.profit() < 0 { "Loss" } else { "Profit" }
+        </dt>
+        <dd>{whole(forecast.profit())}</dd>
+      </div>
     </dl>
   </div>
 }

@@ -71,7 +71,9 @@ pub view BlockTable(blocks: List<Block>) {
       match field {
         "mark" => <a class="row-link" href="/blocks/{row.id}">{row.mark}</a>
         "quality" => if row.quality is some(quality) { "{quality}%" }
-        "cost" => if row.quality is not none { "{words.slab_cost(row.cost, book.yard_terms.standard)}" }
+        "cost" => if row.quality is not none {
+          "{words.slab_cost(row.cost, book.yard_terms.standard)}"
+        }
         "stage" => <StageBadge stage={block.stage()}/>
         "tally" => <TallyBar tally={block.tally()}/>
         "bought_on" => "{locale.date(row.bought_on)}"

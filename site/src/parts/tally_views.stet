@@ -44,6 +44,8 @@ pub view TallyBar(tally: Tally) {
 
 pub view Legend() {
   <div class="row legend muted">
-    for fate in Fate.all { <span data-fate={fate}><span class="swatch"></span>" {fate.label}"</span> }
+    for fate in Fate.all {
+      <span data-fate={fate}><span class="swatch"></span>" {fate.label}"</span>
+    }
   </div>
 }

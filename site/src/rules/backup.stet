@@ -12,7 +12,8 @@ pub data Backup { yard_terms: Terms, blocks: List<Block> }
 pub Backup is Json { is_saved = true }
 
 fn has_distinct_ids(blocks: [Block]) -> Bool {
-  Set.of(blocks.map(block => block.id)).size == blocks.size and blocks.all(block => not block.id.is_empty())
+  Set.of(blocks.map(block => block.id)).size == blocks.size
+    and blocks.all(block => not block.id.is_empty())
 }
 
 const headings: List<Text> = [

@@ -18,6 +18,9 @@ pub fn Sawing.cracked_stone(self) -> Volume { @cracked * @cut.bite() }
 
 pub fn Sawing.stone(self) -> Volume { @sound_stone() + @cracked_stone() }
 
+// A reject costs a pass of the blade, just as a good slab does.
+pub fn Sawing.slurry(self) -> Volume { (@good + @cracked) * @cut.slurry_volume() }
+
 pub data Lump { size: Cuboid, cause: Cause }
 
 // `batch` is the entry that logged the sawing, and `rate` is for a square foot.

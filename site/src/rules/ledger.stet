@@ -61,13 +61,19 @@ pub fn Ledger.pieces_left(self) -> Volume { @pieces.values().sum(piece => piece.
 
 pub fn Ledger.tally(self) -> Tally {
   claim result.total() == @size.volume()
-  claim result.uncut == @uncut
+  claim result.uncut == @uncut and result.shape == @misshapen and result.pieces == @pieces_left()
+  claim result.slabs
+    == @batches.values().sum(batch => batch.sawing.good * batch.sawing.cut.slab_volume())
+  claim result.blade == @batches.values().sum(batch => batch.sawing.slurry())
 
   var tally = Tally { pieces: @pieces_left(), shape: @misshapen, flaws: @flawed, uncut: @uncut }
 
   batches = @batches.values()
   for i, batch in batches {
-    invariant tally.uncut == @uncut
+    invariant tally.uncut == @uncut and tally.shape == @misshapen and tally.pieces == @pieces_left()
+    invariant tally.slabs
+      == batches[..i].sum(done => done.sawing.good * done.sawing.cut.slab_volume())
+    invariant tally.blade == batches[..i].sum(done => done.sawing.slurry())
     invariant tally.total()
         + batches[i..].sum(later => later.sawing.sound_stone())
         + batches[i..].sum(later => later.sawing.cracked_stone())
@@ -76,7 +82,7 @@ pub fn Ledger.tally(self) -> Tally {
     Sawing { cut, good, cracked, .. } = batch.sawing
     tally.slabs += good * cut.slab_volume()
     tally.flaws += cracked * cut.slab_volume()
-    tally.blade += (good + cracked) * cut.slurry_volume()
+    tally.blade += batch.sawing.slurry()
   }
 
   tally
@@ -165,6 +171,11 @@ fn Ledger.piece_in_stock(self, id: Int, day: Date) -> Piece {
 
 fn Ledger.saw(edit self, id: Int, day: Date, sawing: Sawing) {
   require not @batches.has(id)
+
+  // A sawing that the block has room for is never refused.
+  claim if sawing.piece is none {
+    succeeds == (sawing.cut.fits_in(@size) and 0 < sawing.stone() <= old @uncut)
+  }
 
   needed = sawing.stone()
   if needed == 0 { fail Refusal.no_slabs }

@@ -12,8 +12,12 @@ pub view Layout(children: view()) {
         <NavLink to="/" sections={["", "quarry"]}><Icon name={icons.mountain}/>"Quarries"</NavLink>
         <NavLink to="/blocks" sections={["blocks"]}><Icon name={icons.box}/>"Blocks"</NavLink>
         <NavLink to="/stock" sections={["stock"]}><Icon name={icons.layers}/>"Stock"</NavLink>
-        <NavLink to="/next-load" sections={["next-load"]}><Icon name={icons.truck}/>"Next load"</NavLink>
-        <NavLink to="/settings" sections={["settings"]}><Icon name={icons.settings_2}/>"Settings"</NavLink>
+        <NavLink to="/next-load" sections={["next-load"]}>
+          <Icon name={icons.truck}/>"Next load"
+        </NavLink>
+        <NavLink to="/settings" sections={["settings"]}>
+          <Icon name={icons.settings_2}/>"Settings"
+        </NavLink>
       </nav>
     </header>
     <main class="flow">

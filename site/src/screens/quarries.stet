@@ -89,11 +89,15 @@ view Welcome() {
     </section>
     <section>
       <h2>"2. Log the sawing"</h2>
-      <p class="muted">"Count good slabs and rejects as they're cut. The book works out what the blade took."</p>
+      <p class="muted">
+        "Count good slabs and rejects as they're cut. The book works out what the blade took."
+      </p>
     </section>
     <section>
       <h2>"3. Finish it"</h2>
-      <p class="muted">"Once only trim is left, finish the block, and it counts toward its quarry's price."</p>
+      <p class="muted">
+        "Once only trim is left, finish the block, and it counts toward its quarry's price."
+      </p>
     </section>
   </div>
 }

@@ -23,12 +23,20 @@ view Method() {
   <h2>"How the book reckons"</h2>
   <dl class="method">
     <dt>"Every block adds up"</dt>
-    <dd>"Its measured volume is all slabs, pieces, waste or uncut stone. The last is never waste until you finish the block."</dd>
+    <dd>
+      "Its measured volume is all slabs, pieces, waste or uncut stone. The last is never waste until you finish the block."
+    </dd>
     <dt>"The blade is the yard's loss"</dt>
-    <dd>"Each slab, good or cracked, costs one cut across its face. Thinner slabs mean more cuts, so the book saws each finished block again on paper, into the standard slab, before it compares quarries."</dd>
+    <dd>
+      "Each slab, good or cracked, costs one cut across its face. Thinner slabs mean more cuts, so the book saws each finished block again on paper, into the standard slab, before it compares quarries."
+    </dd>
     <dt>"The cost of a usable slab"</dt>
-    <dd>"That's the stone, its freight and its sawing, less the worth of the pieces, shared among the good slabs."</dd>
+    <dd>
+      "That's the stone, its freight and its sawing, less the worth of the pieces, shared among the good slabs."
+    </dd>
     <dt>"The most to pay"</dt>
-    <dd>"That's the highest price for a tonne that still leaves your margin, if the next load is like the quarry's recent blocks and its freight is like the last."</dd>
+    <dd>
+      "That's the highest price for a tonne that still leaves your margin, if the next load is like the quarry's recent blocks and its freight is like the last."
+    </dd>
   </dl>
 }
