@@ -1,5 +1,5 @@
 import test_tabs { css }
-import ../steps { add_block, add_finished_block, open_empty_book, saw }
+import ../steps { add_block, add_finished_block, open_empty_book, percents, saw }
 
 test "the line has a point for each day's finished blocks, in order of date" with test_tabs {
   tab = open_empty_book()
@@ -12,6 +12,9 @@ test "the line has a point for each day's finished blocks, in order of date" wit
 
   // They're 3 and 20 days into April, and 15 and 50 points down a scale of 60.
   expect tab.attribute(css("polyline"), "points") == "10.0,25.0 66.7,83.3"
+  expect (percents(tab, ".dot:first-of-type"), percents(tab, ".dot:last-of-type"))
+    == ("10 25", "67 83")
+  expect (percents(tab, ".level:nth-of-type(2)"), percents(tab, ".month")) == ("33", "0")
   expect tab.texts(css(".level")) == ["100%", "80%", "60%", "40%"]
   expect tab.texts(css(".month")) == ["Apr 2024"]
   expect tab.attribute(css(".dot:first-of-type"), "aria-label")

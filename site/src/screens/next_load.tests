@@ -1,13 +1,9 @@
 import test_tabs { BrowserTab, css }
-import ../steps { add_finished_block, open_empty_book, open_new_block, sell_slabs }
+import ../steps {
+  add_finished_block, finish, open_empty_book, open_new_block, percents, saw, sell_slabs, set_aside,
+}
 
 with test_tabs
-
-// A zone's width or the marker's place, as a whole percentage.
-fn gauge(tab: BrowserTab, part: Str) -> Text {
-  style = tab.attribute(css(".gauge {part}"), "style") else ""
-  ((style.cut(':').1 else "").cut('%').0.trim().to_float() else panic("no percentage")).to_fixed(0)
-}
 
 // The two blocks weigh 10 tonnes, and give 872.75 sq ft of good slab from 1,047.30 sawn.
 fn open_two_blocks() -> BrowserTab {
@@ -33,7 +29,8 @@ test "an asking price is weighed against the quarry's recent stone" {
     "Sawing, with the rejects -₹31,419",
     "Profit ₹54,722",
   ]
-  expect (gauge(tab, ".keeps"), gauge(tab, ".thin"), gauge(tab, "b")) == ("58", "22", "43")
+  expect (percents(tab, ".keeps"), percents(tab, ".thin"), percents(tab, ".gauge b"))
+    == ("58", "22", "43")
 
   for (price, verdict) in [
     ("3479", "worth buying"), ("3480", "misses"), ("4788", "misses"), ("4789", "loses money"),
@@ -80,4 +77,19 @@ test "no load is priced before a block is finished" {
   expect tab.is_visible(
     "A load is priced from the quarry's finished blocks, and there are none yet."
   )
+}
+
+test "pieces add to a load's worth, and the last sale of standard slabs is recalled" {
+  tab = open_new_block()
+  saw(tab, 20, 0, thickness: 30)
+  set_aside(tab)
+  finish(tab)
+  sell_slabs(tab, "Sell 20 slabs, 200 × 100 cm × 30 mm", "5", "81.5")
+  tab.click("Next load")
+  tab.type("Load (t)", "5")
+  expect tab.is_visible("You last sold its 30 mm slabs at ₹81.50 a sq ft.")
+
+  // The 1,600 sound litres give 465.47 sq ft, and the piece is a tenth of a cubic metre.
+  expect tab.texts(css(".forecast dd"))
+    == ["₹34,910", "₹300", "-₹12,500", "-₹2,500", "-₹5,586", "₹14,624"]
 }

@@ -1,5 +1,5 @@
 import test_tabs { css }
-import ../steps { add_block, add_finished_block, finish, open_empty_book, saw }
+import ../steps { add_block, add_finished_block, finish, open_empty_book, percents, saw }
 
 with test_tabs
 
@@ -27,6 +27,7 @@ test "the dearer tonne turns out to be the cheaper slab" {
     "Slabs 64.9% Reusable pieces 0.0% Blade 17.0% Awkward shape 10.0% Flaws 8.1%",
     "Slabs 32.4% Reusable pieces 0.0% Blade 14.2% Awkward shape 25.0% Flaws 28.4%",
   ]
+  expect percents(tab, "article:last-child .bar [data-fate=flaws]") == "28"
   expect tab.texts(css(".quality")) == ["81.9% sound", "46.6% sound"]
 }
 
