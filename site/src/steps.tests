@@ -108,6 +108,8 @@ pub fn add_finished_block(
 // The percentages in an element's style, such as its width or its place, to the nearest whole one.
 pub fn percents(tab: BrowserTab, selector: Str) -> Text {
   style = tab.attribute(css(selector), "style") else panic("it has no style")
-  numbers = style.split(';').list().filter_map(rule => (try rule.cut(':').1).replace("%", "").trim().to_float())
+  numbers = style.split(';')
+    .list()
+    .filter_map(rule => (try rule.cut(':').1).replace("%", "").trim().to_float())
   numbers.map(number => number.to_fixed(0)).join(" ")
 }
