@@ -25,7 +25,7 @@ A host has to serve the site at its top, and answer every address with index.htm
 
 The rules are in site/src/rules, which has no vars or views.
 
-**Slabs, pieces, waste and uncut stone always add up to the block's volume.** That's proved to the cubic millimetre for every block that can exist, including one that's been corrected or loaded from a file. So is that the rounded volumes and percentages of a tally add up, that a refused change leaves the block as it was, and that a sawing isn't refused for lack of room when it fits. (ledger.stet, block.stet, tally.stet)
+**Slabs, pieces, waste and uncut stone always add up to the block's volume.** That's proved to the cubic millimetre for every block that can exist, including one that's been corrected or loaded from a file. So is that the rounded volumes and percentages of a tally add up, that a refused change leaves the block as it was, and that sawing from a block isn't refused for lack of room when it fits. (ledger.stet, block.stet, tally.stet)
 
 **A partly sawn block never has its uncut stone counted as waste.** It's proved that until a block has a "finish" entry, all the stone that its entries haven't measured off is uncut, and its waste is no more than they have measured. It's also proved that the blocks picked to judge a quarry on have no uncut stone. That they're the latest ones is only tested. (block.stet, quarry.stet)
 
