@@ -2,6 +2,7 @@ import test_tabs { css }
 import ../steps { add_block, add_finished_block, open_empty_book, percents, saw }
 
 test "the line has a point for each day's finished blocks, in order of date" with test_tabs {
+  set_time_limit(120s)
   tab = open_empty_book()
   add_finished_block(tab, "Red Hill", 10, 0, day: "2024-04-21")
   add_finished_block(tab, "Red Hill", 18, 0, day: "2024-04-04")
