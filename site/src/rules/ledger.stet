@@ -125,7 +125,38 @@ pub spec fn is_posted(before: Ledger, entry: Entry, after: Ledger) -> Bool {
     and every piece: Int { after.left_in(piece) == left_after(before, entry, piece) }
 }
 
+spec fn Ledger.has_room_for(self, size: Cuboid) -> Bool {
+  @size.holds(size) and size.volume() <= @uncut
+}
+
+// Whether some of a piece is in the yard, unsold, on a day.
+spec fn Ledger.can_use(self, id: Int, day: Date) -> Bool {
+  @pieces.get(id) is some(piece) and piece.left > 0 and not piece.is_sold and piece.day <= day
+}
+
+// Whether the stone that an entry needs is there on its day.
+pub spec fn Ledger.allows(self, entry: Entry) -> Bool {
+  is_new = not @batches.has(entry.id) and not @pieces.has(entry.id)
+  is_new and @bought_on <= entry.day and match entry.work {
+    :sawn(sawing) => sawing.good + sawing.cracked > 0 and match sawing.piece {
+      none => sawing.cut.fits_in(@size) and sawing.stone() <= @uncut
+      some(id) => @can_use(id, entry.day)
+        and sawing.cut.fits_in(@pieces[id].size)
+        and sawing.stone() <= @pieces[id].left
+    }
+    :set_aside(size) => @has_room_for(size)
+    :discarded(lump) => @has_room_for(lump.size)
+    :finished(_) => @uncut > 0
+    :slabs_sold(sale) => @batches.get(sale.batch) is some(batch)
+      and 0 < sale.count <= batch.sawing.good - batch.sold
+      and batch.day <= entry.day
+    :piece_sold(sale) => @can_use(sale.piece, entry.day)
+    :piece_scrapped(scrapping) => @can_use(scrapping.piece, entry.day)
+  }
+}
+
 pub fn Ledger.post(edit self, entry: Entry) {
+  claim succeeds == (old self).allows(entry)
   claim if fails { identical(self, old self) } else { is_posted(old self, entry, self) }
 
   if entry.day < @bought_on { fail Refusal.too_early(@bought_on) }
@@ -171,11 +202,6 @@ fn Ledger.piece_in_stock(self, id: Int, day: Date) -> Piece {
 
 fn Ledger.saw(edit self, id: Int, day: Date, sawing: Sawing) {
   require not @batches.has(id)
-
-  // A sawing that the block has room for is never refused.
-  claim if sawing.piece is none {
-    succeeds == (sawing.cut.fits_in(@size) and 0 < sawing.stone() <= old @uncut)
-  }
 
   needed = sawing.stone()
   if needed == 0 { fail Refusal.no_slabs }

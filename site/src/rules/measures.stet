@@ -27,8 +27,23 @@ pub fn Cuboid.volume(self) -> Volume { @length * @width * @height * 1000 }
 
 // Whether `other` fits inside, once it's turned the right way.
 pub fn Cuboid.holds(self, other: Cuboid) -> Bool {
+  spec a = other.length
+  spec b = other.width
+  spec c = other.height
+  claim result
+    == (@spans(a, b, c)
+      or @spans(a, c, b)
+      or @spans(b, a, c)
+      or @spans(b, c, a)
+      or @spans(c, a, b)
+      or @spans(c, b, a))
+
   (mine, theirs) = (@longest_first(), other.longest_first())
   theirs.0 <= mine.0 and theirs.1 <= mine.1 and theirs.2 <= mine.2
+}
+
+spec fn Cuboid.spans(self, length: Int, width: Int, height: Int) -> Bool {
+  length <= @length and width <= @width and height <= @height
 }
 
 fn Cuboid.longest_first(self) -> (Int, Int, Int) {
@@ -51,7 +66,18 @@ pub fn Cut.slurry_volume(self) -> Volume { @area() * @kerf.units * 10 }
 pub fn Cut.bite(self) -> Volume { @slab_volume() + @slurry_volume() }
 
 pub fn Cut.fits_in(self, stone: Cuboid) -> Bool {
+  claim result
+    == (@lies_in(stone.length, stone.width, stone.height)
+      or @lies_in(stone.width, stone.height, stone.length)
+      or @lies_in(stone.height, stone.length, stone.width))
+
   stone.holds(Cuboid { length: @length, width: @width, height: @thickness.units.ceil_div(100) })
+}
+
+// Whether a slab can be cut from a face of `a` by `b` centimetres, with `depth` of stone behind it.
+spec fn Cut.lies_in(self, a: Int, b: Int, depth: Int) -> Bool {
+  ((@length <= a and @width <= b) or (@length <= b and @width <= a))
+    and @thickness.units <= depth * 100
 }
 
 test "a cubic metre is a billion cubic millimetres" {
