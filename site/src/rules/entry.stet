@@ -49,4 +49,14 @@ pub fn Work.measured(self) -> Volume {
   }
 }
 
+// The piece that the work saws, sells or scraps.
+pub spec fn Work.piece(self) -> Int? {
+  match self {
+    :sawn(sawing) => sawing.piece
+    :piece_sold(sale) => sale.piece
+    :piece_scrapped(scrapping) => scrapping.piece
+    else => none
+  }
+}
+
 pub data Entry { key id: Int, day: Date, work: Work }

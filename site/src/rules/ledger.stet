@@ -111,18 +111,53 @@ spec fn thrown_away(before: Ledger, entry: Entry, cause: Cause) -> Int {
   }
 }
 
-// All that an entry does to the stone.
+// A sawing makes a batch, and a sale takes its count from the batch that it names. Nothing else
+// makes or changes one.
+spec fn is_batch_posted(before: Batch?, entry: Entry, id: Int, after: Batch?) -> Bool {
+  match entry.work {
+    :sawn(sawing) if entry.id == id => after == Batch { day: entry.day, sawing }
+    :slabs_sold(sale) if sale.batch == id => before is some(was)
+      and after is some(now)
+      and now.day == was.day
+      and now.sawing == was.sawing
+      and now.sold == was.sold + sale.count
+    else => after == before
+  }
+}
+
+// A piece keeps the day and the size that it was set aside with, and only its own sale sells it.
+spec fn is_piece_posted(before: Piece?, entry: Entry, id: Int, after: Piece?) -> Bool {
+  if entry.work is :set_aside(size) and entry.id == id {
+    return after == Piece { day: entry.day, size, left: size.volume() }
+  }
+
+  was = before else return after is none
+  is_selling = entry.work is :piece_sold(sale) and sale.piece == id
+  after is some(now)
+    and now.day == was.day
+    and now.size == was.size
+    and now.is_sold == (was.is_sold or is_selling)
+}
+
+// All that an entry does to the stone and the stock.
 pub spec fn is_posted(before: Ledger, entry: Entry, after: Ledger) -> Bool {
   uncut = if entry.work is :finished(_) { 0 } else { before.uncut - entry.work.measured() }
   sound = if entry.work is :sawn(sawing) { sawing.sound_stone() } else { 0 }
   cracked = if entry.work is :sawn(sawing) { sawing.cracked_stone() } else { 0 }
   after.size == before.size
+    and after.bought_on == before.bought_on
     and after.uncut == uncut
     and after.sound_stone() == before.sound_stone() + sound
     and after.cracked_stone() == before.cracked_stone() + cracked
     and after.misshapen == before.misshapen + thrown_away(before, entry, :shape)
     and after.flawed == before.flawed + thrown_away(before, entry, :flaws)
-    and every piece: Int { after.left_in(piece) == left_after(before, entry, piece) }
+    and (every id: Int { after.left_in(id) == left_after(before, entry, id) })
+    and (every id: Int {
+      is_batch_posted(before.batches.get(id), entry, id, after.batches.get(id))
+    })
+    and every id: Int {
+      is_piece_posted(before.pieces.get(id), entry, id, after.pieces.get(id))
+    }
 }
 
 spec fn Ledger.has_room_for(self, size: Cuboid) -> Bool {
@@ -158,6 +193,13 @@ pub spec fn Ledger.allows(self, entry: Entry) -> Bool {
 pub fn Ledger.post(edit self, entry: Entry) {
   claim succeeds == (old self).allows(entry)
   claim if fails { identical(self, old self) } else { is_posted(old self, entry, self) }
+
+  // Once a piece is sold or used up, no entry can name it, and it stays as it is.
+  claim every id, piece in old @pieces {
+    if piece.is_sold or piece.left == 0 {
+      @pieces.get(id) == piece and (fails or entry.work.piece() != id)
+    }
+  }
 
   if entry.day < @bought_on { fail Refusal.too_early(@bought_on) }
   if @batches.has(entry.id) or @pieces.has(entry.id) { fail Refusal.id_taken }
