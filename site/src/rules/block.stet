@@ -4,10 +4,13 @@ import json { Json }
 import time { Date }
 import unicode
 import ./entry { Entry, Work }
-import ./ledger { Batch, Ledger, Piece, Refusal }
+import ./ledger { Batch, Ledger, Piece, Refusal, is_posted }
+import ./logged
 import ./measures { Cuboid, Price, Rupees, Weight }
 import ./money
 import ./tally { Tally }
+
+part proofs/block
 
 pub type Mark = Text
   where not unicode.trim(it).is_empty() and it.char_count() <= 16, "Enter 1 to 16 characters."
@@ -31,12 +34,28 @@ pub fn Purchase.stone_cost(self) -> Rupees { money.price_of_weight(@weight, @pri
 
 pub fn Purchase.freight_cost(self) -> Rupees { money.price_of_weight(@weight, @freight) }
 
+// The ledger that a log gives. It's none if one of its entries isn't allowed where it stands.
+pub spec fn ledger_for(purchase: Purchase, log: [Entry]) -> Ledger? {
+  // No two entries share an id, so a correction or a removal names at most one.
+  claim if result is not none {
+    every j in 0..log.size {
+      every i in 0..j { log[i].id < log[j].id }
+    }
+  }
+
+  last = log.last() else return Ledger(purchase.size, purchase.bought_on)
+  earlier = log[..log.size - 1]
+  if last.id <= (earlier.last()?.id else 0) { return none }
+  (try ledger_for(purchase, earlier)).after(last)
+}
+
 pub type Block {
   pub readonly id: Text,
   pub readonly purchase: Purchase,
   pub readonly entries: List<Entry>,
   pub readonly ledger: Ledger,
 }
+  claim identical(ledger_for(@purchase, @entries), some(@ledger))
   claim @ledger.size == @purchase.size
   // Until the foreman finishes a block, all the stone that hasn't been measured off it is uncut.
   claim @entries.any(entry => entry.work is :finished(_))
@@ -44,6 +63,48 @@ pub type Block {
 
 pub fn Block.new(id: Str, purchase: Purchase) -> Block {
   Block { id, purchase, entries: [], ledger: Ledger(purchase.size, purchase.bought_on) }
+}
+
+// Each kind of stone in a ledger is as much as the log says.
+pub spec fn has_stone_of(ledger: Ledger, purchase: Purchase, log: [Entry]) -> Bool {
+  whole = purchase.size.volume()
+  ledger.uncut == logged.uncut(whole, log)
+    and ledger.sound_stone() == logged.sound_stone(log)
+    and ledger.cracked_stone() == logged.cracked_stone(log)
+    and ledger.slabs() == logged.slabs(log)
+    and ledger.slurry() == logged.slurry(log)
+    and ledger.misshapen == logged.thrown_away(whole, log, :shape)
+    and ledger.flawed == logged.thrown_away(whole, log, :flaws)
+    and every id: Int { ledger.left_in(id) == logged.left_in(log, id) }
+}
+
+// A ledger has a batch or a piece for just the entries that made one, with just their sales.
+spec fn has_stock_of(ledger: Ledger, log: [Entry]) -> Bool {
+  (every entry in log {
+    if entry.work is :sawn(_) { ledger.batches.has(entry.id) }
+  })
+    and (every entry in log {
+      if entry.work is :set_aside(_) { ledger.pieces.has(entry.id) }
+    })
+    and (every id, batch in ledger.batches {
+      log.has(Entry { id, day: batch.day, work: :sawn(batch.sawing) })
+    })
+    and (every id, piece in ledger.pieces {
+      log.has(Entry { id, day: piece.day, work: :set_aside(piece.size) })
+    })
+    and (every id: Int {
+      (ledger.batches.get(id)?.sold else 0) == logged.slabs_sold(log, id)
+    })
+    and every id: Int {
+      (ledger.pieces.get(id)?.is_sold else false) == logged.is_sold(log, id)
+    }
+}
+
+pub proof fn follows_its_log(block: Block) {
+  claim has_stone_of(block.ledger, block.purchase, block.entries)
+  claim has_stock_of(block.ledger, block.entries)
+
+  ledger_follows_log(block.purchase, block.entries, block.ledger)
 }
 
 pub fn Block.tally(self) -> Tally {
@@ -55,6 +116,14 @@ pub fn Block.tally(self) -> Tally {
     result.uncut == whole - measured and result.blade + result.shape + result.flaws <= measured
   }
 
+  // Every line is what the log says. That leaves just one amount for the pieces.
+  claim result.uncut == logged.uncut(whole, @entries)
+  claim result.slabs == logged.slabs(@entries)
+  claim result.blade == logged.slurry(@entries)
+  claim result.shape == logged.thrown_away(whole, @entries, :shape)
+  claim result.flaws == logged.thrown_away(whole, @entries, :flaws) + logged.rejects(@entries)
+
+  proof follows_its_log(self)
   @ledger.tally()
 }
 
@@ -93,7 +162,8 @@ pub data Conflict { entry: Entry, refusal: Refusal }
 
 fn Block.append(edit self, entry: Entry) {
   claim if fails { identical(self, old self) } else { @entries == old @entries + [entry] }
-  claim @purchase == old @purchase
+  claim @purchase == old @purchase and @id == old @id
+  claim succeeds == (ledger_for(old @purchase, old @entries + [entry]) is not none)
 
   if entry.id < @next_id() { fail Conflict { entry, refusal: :id_taken } }
   @ledger.post(entry) catch refusal { fail Conflict { entry, refusal } }
@@ -103,7 +173,10 @@ fn Block.append(edit self, entry: Entry) {
 fn Block.next_id(self) -> Int { (@entries.last()?.id else 0) + 1 }
 
 pub fn replay(id: Str, purchase: Purchase, entries: [Entry]) -> Block {
-  claim if succeeds { result.purchase == purchase and result.entries == entries }
+  claim succeeds == (ledger_for(purchase, entries) is not none)
+  claim if succeeds {
+    result.id == id and result.purchase == purchase and result.entries == entries
+  }
 
   var block = Block(id, purchase)
   for entry in entries { block.append(entry) }
@@ -116,8 +189,34 @@ pub type Change =
   | strike(id: Int)
   | correct_purchase(Purchase)
 
+// The log that a change asks for.
+spec fn Block.log_after(self, change: Change) -> [Entry] {
+  match change {
+    :log(day, work) => @entries + [Entry { id: @next_id(), day, work }]
+    :correct(new) => @entries.map(entry => if entry.id == new.id { new } else { entry })
+    :strike(id) => @entries.filter(entry => entry.id != id)
+    :correct_purchase(_) => @entries
+  }
+}
+
 pub fn Block.apply(edit self, change: Change) {
-  claim if fails { identical(self, old self) }
+  spec wanted = (old self).log_after(change)
+  spec bought = if change is :correct_purchase(new) { new } else { old @purchase }
+  claim succeeds == (ledger_for(bought, wanted) is not none)
+  claim if fails { identical(self, old self) } else { @purchase == bought and @entries == wanted }
+  claim @id == old @id
+
+  // A new entry needs only the stone for it.
+  claim if change is :log(day, work) {
+    succeeds == (old @ledger).allows(Entry { id: (old self).next_id(), day, work })
+  }
+
+  // No entry is lost or altered, but for the one that the change names.
+  claim every entry in old @entries {
+    @entries.has(entry)
+      or change == :strike(entry.id)
+      or (change is :correct(new) and new.id == entry.id)
+  }
 
   match change {
     :log(day, work) => @append(Entry { id: @next_id(), day, work })

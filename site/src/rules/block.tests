@@ -41,6 +41,16 @@ test "a saved block is checked as it's loaded" {
   expect json.try_decode<Block>(saved.replace(`"id":2`, `"id":1`)) is none
 }
 
+// It has every kind of entry, and was written by the page's first version.
+const first_version: [u8] = embed "golden/block.json"
+
+test "a block that was saved by the first version still loads" {
+  block = json.decode<Block>(first_version.utf8_lossy())
+  expect block.purchase == five_tonnes() and block.entries.size == 9
+  expect block.tally().shares().map(share => share.volume.units) == [260, 100, 85, 1300, 255, 0]
+  expect (block.batch(1).in_stock(), block.piece(3).is_sold) == (1, true)
+}
+
 // The numbers are small, so that steps often fit and often name an entry that exists.
 type Few = Int where 0 <= it <= 4
 

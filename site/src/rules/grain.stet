@@ -19,11 +19,14 @@ pub data Grain {
 
 pub fn Grain.of(ledger: Ledger) -> Grain {
   claim result.total() == ledger.size.volume() - ledger.uncut
+  claim result.sound == ledger.sound_stone() and result.cracked == ledger.cracked_stone()
+  claim result.misshapen == ledger.misshapen and result.flawed == ledger.flawed
 
+  batches = ledger.batches.values()
   Grain {
-    sound: ledger.sound_stone(),
-    cracked: ledger.cracked_stone(),
-    pieces: ledger.pieces_left(),
+    sound: batches.sum(batch => batch.sawing.sound_stone()),
+    cracked: batches.sum(batch => batch.sawing.cracked_stone()),
+    pieces: ledger.pieces.values().sum(piece => piece.left),
     misshapen: ledger.misshapen,
     flawed: ledger.flawed,
   }

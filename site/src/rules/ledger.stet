@@ -48,25 +48,30 @@ pub fn Ledger.new(size: Cuboid, bought_on: Date) -> Ledger {
 }
 
 // The stone that was sawn into good slabs, with their slurry.
-pub fn Ledger.sound_stone(self) -> Volume {
+pub spec fn Ledger.sound_stone(self) -> Int {
   @batches.values().sum(batch => batch.sawing.sound_stone())
 }
 
 // The stone that was sawn into rejects, with their slurry.
-pub fn Ledger.cracked_stone(self) -> Volume {
+pub spec fn Ledger.cracked_stone(self) -> Int {
   @batches.values().sum(batch => batch.sawing.cracked_stone())
 }
 
-pub fn Ledger.pieces_left(self) -> Volume { @pieces.values().sum(piece => piece.left) }
+pub spec fn Ledger.pieces_left(self) -> Int { @pieces.values().sum(piece => piece.left) }
+
+pub spec fn Ledger.slabs(self) -> Int {
+  @batches.values().sum(batch => batch.sawing.good * batch.sawing.cut.slab_volume())
+}
+
+pub spec fn Ledger.slurry(self) -> Int { @batches.values().sum(batch => batch.sawing.slurry()) }
 
 pub fn Ledger.tally(self) -> Tally {
   claim result.total() == @size.volume()
   claim result.uncut == @uncut and result.shape == @misshapen and result.pieces == @pieces_left()
-  claim result.slabs
-    == @batches.values().sum(batch => batch.sawing.good * batch.sawing.cut.slab_volume())
-  claim result.blade == @batches.values().sum(batch => batch.sawing.slurry())
+  claim result.slabs == @slabs() and result.blade == @slurry()
 
-  var tally = Tally { pieces: @pieces_left(), shape: @misshapen, flaws: @flawed, uncut: @uncut }
+  pieces = @pieces.values().sum(piece => piece.left)
+  var tally = Tally { pieces, shape: @misshapen, flaws: @flawed, uncut: @uncut }
 
   batches = @batches.values()
   for i, batch in batches {
@@ -144,11 +149,15 @@ pub spec fn is_posted(before: Ledger, entry: Entry, after: Ledger) -> Bool {
   uncut = if entry.work is :finished(_) { 0 } else { before.uncut - entry.work.measured() }
   sound = if entry.work is :sawn(sawing) { sawing.sound_stone() } else { 0 }
   cracked = if entry.work is :sawn(sawing) { sawing.cracked_stone() } else { 0 }
+  slabs = if entry.work is :sawn(sawing) { sawing.good * sawing.cut.slab_volume() } else { 0 }
+  slurry = if entry.work is :sawn(sawing) { sawing.slurry() } else { 0 }
   after.size == before.size
     and after.bought_on == before.bought_on
     and after.uncut == uncut
     and after.sound_stone() == before.sound_stone() + sound
     and after.cracked_stone() == before.cracked_stone() + cracked
+    and after.slabs() == before.slabs() + slabs
+    and after.slurry() == before.slurry() + slurry
     and after.misshapen == before.misshapen + thrown_away(before, entry, :shape)
     and after.flawed == before.flawed + thrown_away(before, entry, :flaws)
     and (every id: Int { after.left_in(id) == left_after(before, entry, id) })
@@ -223,6 +232,16 @@ pub fn Ledger.post(edit self, entry: Entry) {
     :piece_sold(sale) => @sell_piece(entry.day, sale)
     :piece_scrapped(scrapping) => @scrap(entry.day, scrapping)
   }
+}
+
+// Posts to a copy, for claims, which can't call a function that edits. It's none if that's refused.
+pub fn Ledger.after(self, entry: Entry) -> Ledger? {
+  claim (result is not none) == @allows(entry)
+  claim if result is some(next) { is_posted(self, entry, next) }
+
+  var next = self
+  next.post(entry) catch _ { return none }
+  next
 }
 
 fn Ledger.check_enough(self, needed: Volume) {

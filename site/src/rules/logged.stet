@@ -1,0 +1,62 @@
+// What a log says, read from its entries alone, with no ledger. It's only for claims, which hold a
+// block's tally and stock to it. `whole` is the volume of the block.
+import ./entry { Cause, Entry, Sawing }
+
+spec fn sawn(log: [Entry], amount: fn(Sawing) -> Int) -> Int {
+  log.sum(entry => if entry.work is :sawn(sawing) { amount(sawing) } else { 0 })
+}
+
+pub spec fn sound_stone(log: [Entry]) -> Int { sawn(log, sawing => sawing.sound_stone()) }
+
+pub spec fn cracked_stone(log: [Entry]) -> Int { sawn(log, sawing => sawing.cracked_stone()) }
+
+pub spec fn slabs(log: [Entry]) -> Int {
+  sawn(log, sawing => sawing.good * sawing.cut.slab_volume())
+}
+
+pub spec fn rejects(log: [Entry]) -> Int {
+  sawn(log, sawing => sawing.cracked * sawing.cut.slab_volume())
+}
+
+pub spec fn slurry(log: [Entry]) -> Int { sawn(log, sawing => sawing.slurry()) }
+
+pub spec fn uncut(whole: Int, log: [Entry]) -> Int {
+  if log.any(entry => entry.work is :finished(_)) { return 0 }
+  whole - log.sum(entry => entry.work.measured())
+}
+
+// What's left of one piece, whether or not it has been sold.
+pub spec fn left_in(log: [Entry], piece: Int) -> Int {
+  last = log.last() else return 0
+  left = left_in(log[..log.size - 1], piece)
+  match last.work {
+    :set_aside(size) if last.id == piece => size.volume()
+    :sawn(sawing) if sawing.piece == piece => left - sawing.stone()
+    :piece_scrapped(scrapping) if scrapping.piece == piece => 0
+    else => left
+  }
+}
+
+// The stone that was thrown away whole, for one cause.
+pub spec fn thrown_away(whole: Int, log: [Entry], cause: Cause) -> Int {
+  last = log.last() else return 0
+  earlier = log[..log.size - 1]
+  thrown_away(whole, earlier, cause) + match last.work {
+    :discarded(lump) if lump.cause == cause => lump.size.volume()
+    :finished(given) if given == cause => uncut(whole, earlier)
+    :piece_scrapped(scrapping) if scrapping.cause == cause => left_in(earlier, scrapping.piece)
+    else => 0
+  }
+}
+
+pub spec fn slabs_sold(log: [Entry], batch: Int) -> Int {
+  log.sum(entry => if entry.work is :slabs_sold(sale) and sale.batch == batch {
+    sale.count
+  } else {
+    0
+  })
+}
+
+pub spec fn is_sold(log: [Entry], piece: Int) -> Bool {
+  log.any(entry => entry.work is :piece_sold(sale) and sale.piece == piece)
+}

@@ -1,0 +1,71 @@
+part of block
+
+proof fn ledger_follows_log(purchase: Purchase, log: [Entry], ledger: Ledger) {
+  require identical(ledger_for(purchase, log), some(ledger))
+  claim has_stone_of(ledger, purchase, log)
+  claim has_stock_of(ledger, log)
+
+  earlier = log[..max(0, log.size - 1)]
+  if log.last() is some(last) and ledger_for(purchase, earlier) is some(before) {
+    ledger_follows_log(purchase, earlier, before)
+    prove before.allows(last) and is_posted(before, last, ledger)
+    prove log == earlier + [last]
+    posting_follows_stone(purchase, earlier, before, last, ledger)
+    posting_follows_stock(earlier, before, last, ledger)
+  }
+}
+
+proof fn posting_follows_stone(
+  purchase: Purchase,
+  log: [Entry],
+  before: Ledger,
+  entry: Entry,
+  after: Ledger,
+) {
+  require has_stone_of(before, purchase, log)
+  require before.allows(entry) and is_posted(before, entry, after)
+  claim has_stone_of(after, purchase, log + [entry])
+
+  whole = purchase.size.volume()
+  next = log + [entry]
+  prove next[..next.size - 1] == log
+  prove after.uncut == logged.uncut(whole, next)
+  prove after.sound_stone() == logged.sound_stone(next)
+  prove after.cracked_stone() == logged.cracked_stone(next)
+  prove after.slabs() == logged.slabs(next)
+  prove after.slurry() == logged.slurry(next)
+  prove after.misshapen == logged.thrown_away(whole, next, :shape)
+  prove after.flawed == logged.thrown_away(whole, next, :flaws)
+  prove every id: Int { after.left_in(id) == logged.left_in(next, id) }
+}
+
+proof fn posting_follows_stock(log: [Entry], before: Ledger, entry: Entry, after: Ledger) {
+  require has_stock_of(before, log)
+  require before.allows(entry) and is_posted(before, entry, after)
+  claim has_stock_of(after, log + [entry])
+
+  next = log + [entry]
+  prove every e in next {
+    if e.work is :sawn(_) { after.batches.has(e.id) }
+  }
+
+  prove every e in next {
+    if e.work is :set_aside(_) { after.pieces.has(e.id) }
+  }
+
+  prove every id, batch in after.batches {
+    next.has(Entry { id, day: batch.day, work: :sawn(batch.sawing) })
+  }
+
+  prove every id, piece in after.pieces {
+    next.has(Entry { id, day: piece.day, work: :set_aside(piece.size) })
+  }
+
+  prove every id: Int {
+    (after.batches.get(id)?.sold else 0) == logged.slabs_sold(next, id)
+  }
+
+  prove every id: Int {
+    (after.pieces.get(id)?.is_sold else false) == logged.is_sold(next, id)
+  }
+}
