@@ -6,9 +6,22 @@ const square_centimetres_in_10_000_square_feet = 9_290_304
 
 pub type SquareFeet = Decimal(1)
 
+// The whole number that's nearest to a fraction. A half goes up.
+pub spec fn nearest(top: Int, bottom: Int) -> Int {
+  claim if bottom > 0 { -bottom < 2 * (result * bottom - top) <= bottom }
+
+  if bottom > 0 { (2 * top + bottom).floor_div(2 * bottom) } else { 0 }
+}
+
+pub proof fn nearest_keeps_order(less: Int, more: Int, bottom: Int) {
+  require less <= more
+  claim nearest(less, bottom) <= nearest(more, bottom)
+}
+
 // Returns `value` × `times` ÷ `over`, to the nearest whole number.
 pub fn scaled(value: Int, times: Int, over: Int) -> Int {
   require over > 0
+  claim result == nearest(value * times, over)
 
   Int((i128(value) * times * 2 + over).floor_div(i128(over) * 2))
 }

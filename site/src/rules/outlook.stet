@@ -1,15 +1,36 @@
 // What a weight of stone is worth to the yard, and so what can be paid for it.
 import ./grain { Grain }
 import ./measures { Cut, Rupees, Tonnes }
-import ./money
+import ./money { nearest }
 import ./terms { Margin, Terms }
 
 // `area` is the usable standard slab that the stone gives, in square centimetres.
 pub data Outlook { weight: Tonnes, area: Int, sales: Rupees, pieces: Rupees, sawing: Rupees }
   where weight > 0 and area >= 0 and sales >= 0
 
+// The square centimetres of slab that stone gives, if each takes its thickness and one cut.
+spec fn face_of(stone: Int, cut: Cut) -> Int {
+  nearest(stone, (cut.thickness.units + cut.kerf.units) * 10)
+}
+
+// In paise, for square centimetres at a rate for a square foot, whose side is 30.48 cm.
+spec fn worth(area: Int, rate: Rupees) -> Int {
+  nearest(area * rate.units * 100 * 100, 3048 * 3048)
+}
+
+// Only sound stone is sold as slabs, but cracked stone costs as much to saw.
+spec fn Outlook.is_for(self, grain: Grain, terms: Terms) -> Bool {
+  @area == face_of(grain.sound, terms.standard)
+    and @sales.units == worth(@area, terms.selling_rate)
+    and @sawing.units
+      == worth(face_of(grain.sound + grain.cracked, terms.standard), terms.sawing_rate)
+    and @pieces.units == nearest(grain.pieces * terms.piece_rate.units, 1000 * 1000 * 1000)
+}
+
 // It's given a grain and no tally, so the yard's own choice of thickness can't reach a price.
 pub fn Outlook.of(grain: Grain, weight: Tonnes, terms: Terms) -> Outlook {
+  claim result.weight == weight and result.is_for(grain, terms)
+
   area = area_from(grain.sound, terms.standard)
   sawn_area = area_from(grain.sound + grain.cracked, terms.standard)
   Outlook {
@@ -22,6 +43,8 @@ pub fn Outlook.of(grain: Grain, weight: Tonnes, terms: Terms) -> Outlook {
 }
 
 fn area_from(stone: Int, standard: Cut) -> Int {
+  claim result == face_of(stone, standard)
+
   money.scaled(stone, standard.area(), standard.bite())
 }
 
@@ -39,6 +62,10 @@ pub fn Outlook.for_load(self, weight: Tonnes) -> Outlook {
 
 // What a usable square foot costs, if `paid` bought and carried the stone.
 pub fn Outlook.cost_per_square_foot(self, paid: Rupees) -> Rupees? {
+  spec net = paid.units + @sawing.units - @pieces.units
+  claim (result is none) == (@area == 0)
+  claim if result is some(cost) { cost.units == nearest(net * 3048 * 3048, @area * 100 * 100) }
+
   if @area == 0 { return none }
   money.per_square_foot(paid + @sawing - @pieces, @area)
 }
@@ -67,6 +94,35 @@ pub fn Outlook.ceiling(self, freight: Rupees, margin: Margin) -> Int? {
 
   budget = i128(@sales.units) * (100 - margin) * 10 + i128((@pieces - @sawing).units) * 1000
   @price_within(budget, freight)
+}
+
+// Stone never becomes worth more by turning out cracked, or by giving fewer pieces.
+pub proof fn cracks_never_raise_the_ceiling(
+  better: Grain,
+  worse: Grain,
+  weight: Tonnes,
+  freight: Rupees,
+  terms: Terms,
+) {
+  require weight > 0 and worse.sound <= better.sound and worse.pieces <= better.pieces
+  require worse.sound + worse.cracked >= better.sound + better.cracked
+  claim if Outlook.of(better, weight, terms) returns good
+      and Outlook.of(worse, weight, terms) returns bad {
+    (bad.ceiling(freight, terms.margin) else -1) <= (good.ceiling(freight, terms.margin) else -1)
+  }
+
+  if Outlook.of(better, weight, terms) returns good
+      and Outlook.of(worse, weight, terms) returns bad {
+    pitch = (terms.standard.thickness.units + terms.standard.kerf.units) * 10
+    money.nearest_keeps_order(worse.sound, better.sound, pitch)
+    money.nearest_keeps_order(better.sound + better.cracked, worse.sound + worse.cracked, pitch)
+    prove bad.sales <= good.sales
+    prove bad.sawing >= good.sawing
+    prove bad.pieces <= good.pieces
+    if bad.ceiling(freight, terms.margin) is some(price) {
+      prove keeps_margin(good, price, freight, terms.margin)
+    }
+  }
 }
 
 // The most whole rupees for a tonne at which a usable square foot costs no more than `rival`.
