@@ -17,10 +17,19 @@ pub data Grain {
   flawed: Volume = 0,
 }
 
+pub spec fn grain_in(ledger: Ledger) -> Grain {
+  Grain {
+    sound: ledger.sound_stone(),
+    cracked: ledger.cracked_stone(),
+    pieces: ledger.pieces_left(),
+    misshapen: ledger.misshapen,
+    flawed: ledger.flawed,
+  }
+}
+
 pub fn Grain.of(ledger: Ledger) -> Grain {
   claim result.total() == ledger.size.volume() - ledger.uncut
-  claim result.sound == ledger.sound_stone() and result.cracked == ledger.cracked_stone()
-  claim result.misshapen == ledger.misshapen and result.flawed == ledger.flawed
+  claim result == grain_in(ledger)
 
   batches = ledger.batches.values()
   Grain {

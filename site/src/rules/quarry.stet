@@ -1,12 +1,16 @@
 // Gathers blocks by quarry, and judges each quarry on what its recent ones gave.
+import time
 import unicode
 import ./block { Block }
+import ./evidence { Evidence, evidence_of }
 import ./grain { Grain }
 import ./measures { Rupees, Tonnes }
-import ./money
+import ./money { nearest }
 import ./outlook { Outlook }
 import ./tally { Percent }
 import ./terms { Terms, Window }
+
+part proofs/quarry
 
 // Some blocks taken together, so that a large one counts for more than a small one.
 pub data Lot {
@@ -17,9 +21,28 @@ pub data Lot {
   freight_cost: Rupees = 0,
 }
 
+pub spec fn Lot.is_total_of(self, all: [Evidence]) -> Bool {
+  @count == all.size
+    and @grain.sound == all.sum(one => one.grain.sound)
+    and @grain.cracked == all.sum(one => one.grain.cracked)
+    and @grain.pieces == all.sum(one => one.grain.pieces)
+    and @grain.misshapen == all.sum(one => one.grain.misshapen)
+    and @grain.flawed == all.sum(one => one.grain.flawed)
+    and @weight.units == all.sum(one => one.purchase.weight.units)
+    and @stone_cost.units
+      == all.sum(one => nearest(one.purchase.price.units * one.purchase.weight.units, 1000))
+    and @freight_cost.units
+      == all.sum(one => nearest(one.purchase.freight.units * one.purchase.weight.units, 1000))
+}
+
 pub fn Lot.of(blocks: [Block]) -> Lot {
-  var lot = Lot { count: blocks.size }
-  for block in blocks {
+  claim result.is_total_of(evidence_of(blocks))
+
+  var lot = Lot {}
+  for i, block in blocks {
+    invariant lot.is_total_of(evidence_of(blocks[..i]))
+
+    lot.count += 1
     lot.grain = lot.grain.plus(Grain.of(block.ledger))
     lot.weight += block.purchase.weight
     lot.stone_cost += block.purchase.stone_cost()
@@ -39,13 +62,33 @@ pub fn Lot.cost_per_square_foot(self, terms: Terms) -> Rupees? {
 // any others from the same day. A partly sawn block would mislead, since most of a block's trim is
 // only written off at the end.
 pub fn recent(blocks: [Block], count: Window) -> List<Block> {
+  claim identical(
+    result,
+    blocks.filter(block => Evidence.of(block).is_recent(evidence_of(blocks), count)),
+  )
   claim result.all(block => block.ledger.uncut == 0)
   claim result.is_empty() == blocks.all(block => block.ledger.uncut > 0)
 
+  // A quarry is never judged on fewer blocks than it could be, or on old ones in place of new.
+  claim result.size >= min(count, blocks.count(block => block.ledger.uncut == 0))
+  claim every picked in result {
+    every other in blocks {
+      if other.ledger.uncut == 0 and other.purchase.bought_on >= picked.purchase.bought_on {
+        result.any(block => identical(block, other))
+      }
+    }
+  }
+
   finished = blocks.filter(block => block.stage() == :finished)
-  if finished.size <= count { return finished }
+  if finished.size <= count {
+    proof all_are_recent(blocks, count)
+    return finished
+  }
+
   days = finished.map(block => block.purchase.bought_on.day_number()).sorted()
-  finished.filter(block => block.purchase.bought_on.day_number() >= days[days.size - count])
+  cutoff = days[days.size - count]
+  proof recent_from_cutoff(blocks, count, days, cutoff)
+  finished.filter(block => block.purchase.bought_on.day_number() >= cutoff)
 }
 
 pub data Assessment {

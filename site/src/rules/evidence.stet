@@ -1,0 +1,23 @@
+// All that may count for or against a quarry, for claims. A ranking is proved to follow from this
+// alone, and it says nothing of how thin any slab was.
+import ./block { Block, Purchase }
+import ./grain { Grain, grain_in }
+
+pub data Evidence { purchase: Purchase, is_finished: Bool, grain: Grain }
+
+pub spec fn Evidence.of(block: Block) -> Evidence {
+  Evidence {
+    purchase: block.purchase,
+    is_finished: block.ledger.uncut == 0,
+    grain: grain_in(block.ledger),
+  }
+}
+
+pub spec fn evidence_of(blocks: [Block]) -> [Evidence] { blocks.map(block => Evidence.of(block)) }
+
+// A finished block is recent until `count` others, which were bought on later days, are finished.
+pub spec fn Evidence.is_recent(self, among: [Evidence], count: Int) -> Bool {
+  @is_finished
+    and among.count(other => other.is_finished and other.purchase.bought_on > @purchase.bought_on)
+      < count
+}
