@@ -58,6 +58,10 @@ pub fn Lot.cost_per_square_foot(self, terms: Terms) -> Rupees? {
   @outlook(terms).cost_per_square_foot(@stone_cost + @freight_cost)
 }
 
+pub fn Lot.ceiling(self, freight: Rupees, terms: Terms) -> Int? {
+  @outlook(terms).ceiling(freight, terms.margin)
+}
+
 // The blocks that a quarry is judged on: the last `count` finished ones to have been bought, with
 // any others from the same day. A partly sawn block would mislead, since most of a block's trim is
 // only written off at the end.
@@ -105,8 +109,16 @@ pub fn Assessment.is_overpriced(self) -> Bool { @price_paid > Rupees(@ceiling el
 // `blocks` has the oldest first, and `freight` is what the newest cost to carry, for a tonne.
 pub data Quarry { key name: Text, blocks: List<Block>, freight: Rupees, assessment: Assessment? }
 
+spec fn is_oldest_first(blocks: [Block]) -> Bool {
+  every j in 0..blocks.size {
+    every i in 0..j { blocks[i].purchase.bought_on <= blocks[j].purchase.bought_on }
+  }
+}
+
 fn Quarry.of(take blocks: List<Block>, terms: Terms) -> Quarry {
   require not blocks.is_empty()
+  claim is_permutation(result.blocks, old blocks)
+  claim is_assessed(result.assessment, evidence_of(result.blocks), result.freight, terms)
 
   blocks.sort_by(
     block => (block.purchase.bought_on, block.purchase.mark.size, block.purchase.mark[..])
@@ -116,10 +128,44 @@ fn Quarry.of(take blocks: List<Block>, terms: Terms) -> Quarry {
   Quarry { name, blocks, freight, assessment }
 }
 
+spec fn Lot.has_quality(self, tenths: Int, terms: Terms) -> Bool {
+  @grain.quality(terms.standard) returns _ and @grain.quality(terms.standard).units == tenths
+}
+
+// Whether these are the findings on a quarry whose blocks gave `all`. Every figure comes from the
+// total of the recent ones, and only `change` looks further back.
+pub spec fn is_assessed(
+  assessment: Assessment?,
+  all: [Evidence],
+  freight: Rupees,
+  terms: Terms,
+) -> Bool {
+  found = assessment else return all.all(one => not one.is_finished)
+  lot = found.lot
+  earlier = all.filter(one => one.is_finished and not one.is_recent(all, terms.recent_blocks))
+  all.any(one => one.is_finished)
+    and lot.is_total_of(all.filter(one => one.is_recent(all, terms.recent_blocks)))
+    and lot.has_quality(found.quality.units, terms)
+    and found.price_paid.units == nearest(lot.stone_cost.units * 1000, lot.weight.units)
+    and found.cost == lot.cost_per_square_foot(terms)
+    and found.ceiling == lot.ceiling(freight, terms)
+    and match found.change {
+      none => earlier.is_empty()
+      some(change) => not earlier.is_empty() and any before: Lot {
+        before.is_total_of(earlier)
+          and before.has_quality(found.quality.units - change.units, terms)
+      }
+    }
+}
+
 fn assess(blocks: [Block], freight: Rupees, terms: Terms) -> Assessment? {
+  proved require is_oldest_first(blocks)
+  claim is_assessed(result, evidence_of(blocks), freight, terms)
+
   judged = recent(blocks, terms.recent_blocks)
   since = (try judged.first()).purchase.bought_on
   earlier = blocks.filter(block => block.stage() == :finished and block.purchase.bought_on < since)
+  proof splits_by_recency(blocks, terms.recent_blocks, since)
   lot = Lot.of(judged)
   quality = lot.grain.quality(terms.standard)
   Assessment {
@@ -132,7 +178,7 @@ fn assess(blocks: [Block], freight: Rupees, terms: Terms) -> Assessment? {
     },
     price_paid: money.per_tonne(lot.stone_cost, lot.weight),
     cost: lot.cost_per_square_foot(terms),
-    ceiling: lot.outlook(terms).ceiling(freight, terms.margin),
+    ceiling: lot.ceiling(freight, terms),
   }
 }
 

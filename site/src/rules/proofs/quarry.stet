@@ -100,3 +100,37 @@ proof fn filter_twice<T: Exact>(
   require every item in items { both(item) == (first(item) and second(item)) }
   claim identical(items.filter(first).filter(second), items.filter(both))
 }
+
+// The finished blocks from before the oldest recent one are just those that aren't recent.
+proof fn splits_by_recency(blocks: [Block], count: Int, since: time.Date) {
+  spec all = evidence_of(blocks)
+  spec judged = blocks.filter(block => Evidence.of(block).is_recent(all, count))
+
+  require is_oldest_first(blocks) and judged.size > 0 and since == judged[0].purchase.bought_on
+
+  claim evidence_of(judged) == all.filter(one => one.is_recent(all, count))
+  claim evidence_of(
+    blocks.filter(block => block.stage() == :finished and block.purchase.bought_on < since)
+  ) == all.filter(one => one.is_finished and not one.is_recent(all, count))
+
+  prove every block in judged { since <= block.purchase.bought_on }
+  prove every one in all {
+    one.is_recent(all, count) == (one.is_finished and since <= one.purchase.bought_on)
+  }
+
+  evidence_of_some(
+    blocks,
+    block => Evidence.of(block).is_recent(all, count),
+    one => one.is_recent(all, count),
+  )
+  evidence_of_some(
+    blocks,
+    block => block.stage() == :finished and block.purchase.bought_on < since,
+    one => one.is_finished and not one.is_recent(all, count),
+  )
+}
+
+proof fn evidence_of_some(blocks: [Block], keeps: fn(Block) -> Bool, counts: fn(Evidence) -> Bool) {
+  require every block in blocks { keeps(block) == counts(Evidence.of(block)) }
+  claim evidence_of(blocks.filter(keeps)) == evidence_of(blocks).filter(counts)
+}
