@@ -1,7 +1,7 @@
 // Gathers blocks by quarry, and judges each quarry on what its recent ones gave.
 import time
 import unicode
-import ./block { Block }
+import ./block { Block, Purchase }
 import ./evidence { Evidence, evidence_of }
 import ./grain { Grain }
 import ./measures { Rupees, Tonnes }
@@ -115,15 +115,43 @@ spec fn is_oldest_first(blocks: [Block]) -> Bool {
   }
 }
 
+// Of blocks that were bought on one day, the newest has the highest mark, so B-10 follows B-9. If
+// a backup has a mark twice, it's the one with the dearer freight, which gives the safer price.
+spec fn is_newer(a: Purchase, b: Purchase) -> Bool {
+  (a.bought_on, a.mark.size, a.mark[..], a.freight.units)
+    > (b.bought_on, b.mark.size, b.mark[..], b.freight.units)
+}
+
+pub spec fn is_newest_freight(freight: Rupees, all: [Evidence]) -> Bool {
+  any newest in all {
+    newest.purchase.freight == freight
+      and every other in all { not is_newer(other.purchase, newest.purchase) }
+  }
+}
+
+pub spec fn Quarry.follows_its_blocks(self, terms: Terms) -> Bool {
+  not @blocks.is_empty()
+    and is_oldest_first(@blocks)
+    and @name == @blocks[0].purchase.quarry
+    and is_newest_freight(@freight, evidence_of(@blocks))
+    and is_assessed(@assessment, evidence_of(@blocks), @freight, terms)
+}
+
 fn Quarry.of(take blocks: List<Block>, terms: Terms) -> Quarry {
   require not blocks.is_empty()
   claim is_permutation(result.blocks, old blocks)
-  claim is_assessed(result.assessment, evidence_of(result.blocks), result.freight, terms)
+  claim result.follows_its_blocks(terms)
 
   blocks.sort_by(
-    block => (block.purchase.bought_on, block.purchase.mark.size, block.purchase.mark[..])
+    block => (
+      block.purchase.bought_on,
+      block.purchase.mark.size,
+      block.purchase.mark[..],
+      block.purchase.freight.units,
+    )
   )
   (name, freight) = (blocks[0].purchase.quarry, blocks[blocks.size - 1].purchase.freight)
+  proof last_is_newest(blocks)
   assessment = assess(blocks, freight, terms)
   Quarry { name, blocks, freight, assessment }
 }
@@ -188,6 +216,21 @@ pub fn Quarry.is_named(self, name: Str) -> Bool {
   unicode.name_key(@name) == unicode.name_key(name)
 }
 
+pub spec fn Quarry.should_have(self, block: Block) -> Bool {
+  unicode.name_key(block.purchase.quarry) == unicode.name_key(@name)
+}
+
+// Every block is under the one quarry that has its name, once, and under no other.
+pub spec fn share_out(quarries: [Quarry], blocks: [Block]) -> Bool {
+  (every block in blocks {
+    any quarry in quarries { quarry.should_have(block) }
+  })
+    and quarries.all_distinct(quarry => unicode.name_key(quarry.name))
+    and every quarry in quarries {
+      is_permutation(quarry.blocks, blocks.filter(block => quarry.should_have(block)))
+    }
+}
+
 // Every quarry, from the cheapest for a usable slab. Those that have no such cost come last.
 pub fn rank(blocks: [Block], terms: Terms) -> List<Quarry> {
   claim every i in 1..result.size {
@@ -196,12 +239,12 @@ pub fn rank(blocks: [Block], terms: Terms) -> List<Quarry> {
     }
   }
 
-  var groups = Map<Text, List<Block>>()
-  for block in blocks {
-    groups.get_or_insert(unicode.name_key(block.purchase.quarry), []).push(block)
-  }
+  claim share_out(result, blocks)
+  claim every quarry in result { quarry.follows_its_blocks(terms) }
 
+  groups = blocks.group_by(block => unicode.name_key(block.purchase.quarry))
   var quarries = groups.values().map(group => Quarry.of(group, terms))
+  proof groups_share_out_blocks(blocks, groups, quarries)
   quarries.sort_by(quarry => quarry.name[..])
   quarries.sort_by(quarry => (quarry.cost() is none, (quarry.cost() else 0).units))
   quarries

@@ -60,6 +60,67 @@ test "the price paid is averaged by weight, and the ceiling allows for the newes
   expect found.ceiling == 1622  // 430.556 sq ft × 80 rupees ÷ 20 tonnes − 100
 }
 
+test "of one day's blocks, the highest mark gives the freight, in whatever order they come" {
+  blocks = [("B-9", Price(900)), ("B-10", 300), ("B-10", 400), ("B-8", 800)].map(
+    ((mark, freight)) => block_after(giving(10), purchase: Purchase {
+      ..five_tonnes(),
+      mark,
+      freight,
+    })
+  )
+  expect rank(blocks, yard)[0].freight == 400
+  expect rank(blocks.reversed(), yard)[0].freight == 400
+}
+
+table Source | typed: Str  | quarry: Str {
+  hill       | "Red Hill"  | "red hill"
+  hill_again | " RED HILL" | "red hill"
+  vale       | "Vale"      | "vale"
+}
+
+type Day = Int where 1 <= it <= 4
+type Slices = Int where 1 <= it <= 19
+data Bought { source: Source, day: Day, good: Slices, is_finished: Bool }
+type Book = List<Bought> where it.size <= 10
+
+// Takes whole days, from the latest, until there are enough blocks.
+fn judged_plainly(own: [Bought]) -> List<Bought> {
+  var picked = List<Bought>()
+  for day in reverse 1..5 {
+    if picked.size < yard.recent_blocks {
+      picked += own.filter(one => one.is_finished and one.day == day)
+    }
+  }
+
+  picked
+}
+
+test "the ranking agrees with a plain model" (book: Book) {
+  blocks = book.map(
+    one => bought(
+      one.source.typed,
+      one.day,
+      if one.is_finished { giving(one.good) } else { [sawn(one.good, 0)] },
+    )
+  )
+  ranked = rank(blocks, yard)
+  expect ranked.size == Set.of(book.map(one => Text(one.source.quarry))).size
+  for quarry in ranked {
+    own = book.filter(one => one.source.quarry == quarry.name.trim().lower_ascii())
+    judged = judged_plainly(own)
+    expect quarry.blocks.size == own.size
+    expect (quarry.assessment?.lot.count else 0) == judged.size
+    found = quarry.assessment else continue
+
+    // A slab is 5% of a block and 21.5278 sq ft, which earns 80 rupees a sq ft after the margin.
+    slabs = F64(judged.sum(one => Int(one.good))) / F64(judged.size)
+    expect (F64(found.quality) - 5.0 * slabs).abs() < 0.1
+    expect (F64(found.cost else 0) - 15_000.0 / (21.5278 * slabs)).abs() < 0.01
+    ceiling = (21.527821 * slabs * 80.0 / 5.0 - 500.0).floor()
+    expect F64(found.ceiling else -1) == max(ceiling, -1.0)
+  }
+}
+
 type Few = Int where 0 <= it <= 8
 
 test "a partly sawn block changes nothing about its quarry" (good: Few, cracked: Few) {

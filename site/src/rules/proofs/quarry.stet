@@ -134,3 +134,61 @@ proof fn evidence_of_some(blocks: [Block], keeps: fn(Block) -> Bool, counts: fn(
   require every block in blocks { keeps(block) == counts(Evidence.of(block)) }
   claim evidence_of(blocks.filter(keeps)) == evidence_of(blocks).filter(counts)
 }
+
+proof fn last_is_newest(blocks: [Block]) {
+  spec last = blocks.size - 1
+
+  require blocks.size > 0
+  require every block in blocks { not is_newer(block.purchase, blocks[last].purchase) }
+
+  claim is_newest_freight(blocks[last].purchase.freight, evidence_of(blocks))
+
+  newest = Evidence.of(blocks[last])
+  prove evidence_of(blocks)[last] == newest
+  prove every other in evidence_of(blocks) { not is_newer(other.purchase, newest.purchase) }
+}
+
+proof fn groups_share_out_blocks(
+  blocks: [Block],
+  groups: Map<Text, List<Block>>,
+  quarries: [Quarry],
+) {
+  require every block in blocks { unicode.name_key(block.purchase.quarry) returns _ }
+  require every block in blocks { groups.has(unicode.name_key(block.purchase.quarry)) }
+  require every name, group in groups {
+    identical(group, blocks.filter(block => unicode.name_key(block.purchase.quarry) == name))
+  }
+
+  require quarries.size == groups.size
+  require every i, quarry in quarries {
+    is_permutation(quarry.blocks, groups.entry_list()[i].value)
+      and quarry.blocks.size > 0
+      and quarry.name == quarry.blocks[0].purchase.quarry
+  }
+
+  claim share_out(quarries, blocks)
+
+  pairs = groups.entry_list()
+  prove every i, quarry in quarries { unicode.name_key(quarry.name) returns _ } by {
+    prove every block in pairs[i].value { unicode.name_key(block.purchase.quarry) returns _ }
+    prove every block in quarry.blocks { unicode.name_key(block.purchase.quarry) returns _ }
+  }
+
+  prove every i, quarry in quarries { unicode.name_key(quarry.name) == pairs[i].key } by {
+    prove identical(
+      pairs[i].value,
+      blocks.filter(block => unicode.name_key(block.purchase.quarry) == pairs[i].key),
+    )
+    prove every block in pairs[i].value { unicode.name_key(block.purchase.quarry) == pairs[i].key }
+    prove every block in quarry.blocks { unicode.name_key(block.purchase.quarry) == pairs[i].key }
+    prove unicode.name_key(quarry.blocks[0].purchase.quarry) == pairs[i].key
+  }
+
+  prove every block in blocks {
+    any quarry in quarries { quarry.should_have(block) }
+  } by {
+    prove any i in 0..pairs.size { pairs[i].key == unicode.name_key(block.purchase.quarry) }
+  }
+
+  prove quarries.all_distinct(quarry => unicode.name_key(quarry.name))
+}
