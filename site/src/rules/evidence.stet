@@ -21,3 +21,28 @@ pub spec fn Evidence.is_recent(self, among: [Evidence], count: Int) -> Bool {
     and among.count(other => other.is_finished and other.purchase.bought_on > @purchase.bought_on)
       < count
 }
+
+pub spec fn recent_among(all: [Evidence], count: Int) -> [Evidence] {
+  all.filter(one => one.is_recent(all, count))
+}
+
+pub proof fn evidence_of_recent(blocks: [Block], count: Int) {
+  spec all = evidence_of(blocks)
+  claim evidence_of(blocks.filter(block => Evidence.of(block).is_recent(all, count)))
+    == recent_among(all, count)
+
+  evidence_of_some(
+    blocks,
+    block => Evidence.of(block).is_recent(all, count),
+    one => one.is_recent(all, count),
+  )
+}
+
+pub proof fn evidence_of_some(
+  blocks: [Block],
+  keeps: fn(Block) -> Bool,
+  counts: fn(Evidence) -> Bool,
+) {
+  require every block in blocks { keeps(block) == counts(Evidence.of(block)) }
+  claim evidence_of(blocks.filter(keeps)) == evidence_of(blocks).filter(counts)
+}

@@ -1,5 +1,6 @@
 // Advice on a load that a quarry is offering.
 import ./block { Block }
+import ./evidence { evidence_of, evidence_of_recent, recent_among }
 import ./measures { Price, Rupees, Thickness, Tonnes }
 import ./money
 import ./outlook { Outlook, Quote, Verdict }
@@ -27,13 +28,39 @@ pub data Advice {
 
 // It's none until one of the quarry's blocks is finished.
 pub fn advise(quarry: Quarry, load: Load, terms: Terms) -> Advice? {
+  // At a quarry's own freight and the yard's own terms, the ceiling is the one on its card.
+  claim if quarry.follows_its_blocks(terms) and load.freight == quarry.freight {
+    match quarry.assessment {
+      some(found) => result is some(advice) and advice.ceiling == found.ceiling
+      none => result is none
+    }
+  }
+
+  // At any other freight or rate, it still comes from the same stone.
+  claim if result is some(advice)
+      and quarry.assessment is some(found)
+      and found.lot.is_total_of(recent_among(evidence_of(quarry.blocks), terms.recent_blocks)) {
+    advice.ceiling == found.lot.ceiling(load.freight, terms)
+  }
+
+  // The verdict agrees with the prices that are shown beside it.
+  claim if result is some(advice) {
+    (advice.verdict == :worth_buying) == (load.price <= (advice.ceiling else -1))
+      and (advice.verdict == :loses_money) == (load.price > (advice.break_even else -1))
+  }
+
   judged = recent(quarry.blocks, terms.recent_blocks)
-  each_alone =
-    judged.map(block => Lot.of([block]).outlook(terms).ceiling(load.freight, terms.margin))
+  proof evidence_of_recent(quarry.blocks, terms.recent_blocks)
+  each_alone = judged.map(block => Lot.of([block]).ceiling(load.freight, terms))
   cautious = try each_alone.min_by(ceiling => ceiling else -1)
-  outlook = Lot.of(judged).outlook(terms)
+  lot = Lot.of(judged)
+  prove if quarry.assessment is some(found) and found.lot.is_total_of(evidence_of(judged)) {
+    found.lot == lot
+  }
+
+  outlook = lot.outlook(terms)
   Advice {
-    ceiling: outlook.ceiling(load.freight, terms.margin),
+    ceiling: lot.ceiling(load.freight, terms),
     break_even: outlook.ceiling(load.freight, 0),
     cautious,
     verdict: outlook.judge(load.price, load.freight, terms.margin),

@@ -19,7 +19,7 @@ spec fn worth(area: Int, rate: Rupees) -> Int {
 }
 
 // Only sound stone is sold as slabs, but cracked stone costs as much to saw.
-spec fn Outlook.is_for(self, grain: Grain, terms: Terms) -> Bool {
+pub spec fn Outlook.is_for(self, grain: Grain, terms: Terms) -> Bool {
   @area == face_of(grain.sound, terms.standard)
     and @sales.units == worth(@area, terms.selling_rate)
     and @sawing.units
@@ -60,11 +60,16 @@ pub fn Outlook.for_load(self, weight: Tonnes) -> Outlook {
   }
 }
 
+// There's a cost unless there's no slab, and it bears `paid` paise and the sawing, less the pieces.
+pub spec fn Outlook.has_cost(self, cost: Rupees?, paid: Int) -> Bool {
+  each_foot = cost else return @area == 0
+  net = paid + @sawing.units - @pieces.units
+  @area > 0 and each_foot.units == nearest(net * 3048 * 3048, @area * 100 * 100)
+}
+
 // What a usable square foot costs, if `paid` bought and carried the stone.
 pub fn Outlook.cost_per_square_foot(self, paid: Rupees) -> Rupees? {
-  spec net = paid.units + @sawing.units - @pieces.units
-  claim (result is none) == (@area == 0)
-  claim if result is some(cost) { cost.units == nearest(net * 3048 * 3048, @area * 100 * 100) }
+  claim @has_cost(result, paid.units)
 
   if @area == 0 { return none }
   money.per_square_foot(paid + @sawing - @pieces, @area)
@@ -76,7 +81,7 @@ spec fn exact_profit(outlook: Outlook, price: Int, freight: Rupees) -> Int {
     - (price * 100 + freight.units) * outlook.weight.units
 }
 
-spec fn keeps_margin(outlook: Outlook, price: Int, freight: Rupees, margin: Margin) -> Bool {
+pub spec fn keeps_margin(outlook: Outlook, price: Int, freight: Rupees, margin: Margin) -> Bool {
   exact_profit(outlook, price, freight) * 100 >= outlook.sales.units * 1000 * margin
 }
 

@@ -2,11 +2,11 @@
 import time
 import unicode
 import ./block { Block, Purchase }
-import ./evidence { Evidence, evidence_of }
+import ./evidence { Evidence, evidence_of, evidence_of_recent, evidence_of_some, recent_among }
 import ./grain { Grain }
 import ./measures { Rupees, Tonnes }
 import ./money { nearest }
-import ./outlook { Outlook }
+import ./outlook { Outlook, keeps_margin }
 import ./tally { Percent }
 import ./terms { Terms, Window }
 
@@ -52,13 +52,24 @@ pub fn Lot.of(blocks: [Block]) -> Lot {
   lot
 }
 
-pub fn Lot.outlook(self, terms: Terms) -> Outlook { Outlook.of(@grain, @weight, terms) }
+pub fn Lot.outlook(self, terms: Terms) -> Outlook {
+  claim result.weight == @weight and result.is_for(@grain, terms)
+
+  Outlook.of(@grain, @weight, terms)
+}
 
 pub fn Lot.cost_per_square_foot(self, terms: Terms) -> Rupees? {
+  claim @outlook(terms).has_cost(result, @stone_cost.units + @freight_cost.units)
+
   @outlook(terms).cost_per_square_foot(@stone_cost + @freight_cost)
 }
 
 pub fn Lot.ceiling(self, freight: Rupees, terms: Terms) -> Int? {
+  spec highest = result else -1
+  claim result is none
+    or (highest >= 0 and keeps_margin(@outlook(terms), highest, freight, terms.margin))
+  claim not keeps_margin(@outlook(terms), highest + 1, freight, terms.margin)
+
   @outlook(terms).ceiling(freight, terms.margin)
 }
 
@@ -172,18 +183,21 @@ pub spec fn is_assessed(
   lot = found.lot
   earlier = all.filter(one => one.is_finished and not one.is_recent(all, terms.recent_blocks))
   all.any(one => one.is_finished)
-    and lot.is_total_of(all.filter(one => one.is_recent(all, terms.recent_blocks)))
+    and lot.is_total_of(recent_among(all, terms.recent_blocks))
     and lot.has_quality(found.quality.units, terms)
     and found.price_paid.units == nearest(lot.stone_cost.units * 1000, lot.weight.units)
     and found.cost == lot.cost_per_square_foot(terms)
     and found.ceiling == lot.ceiling(freight, terms)
-    and match found.change {
-      none => earlier.is_empty()
-      some(change) => not earlier.is_empty() and any before: Lot {
-        before.is_total_of(earlier)
-          and before.has_quality(found.quality.units - change.units, terms)
-      }
-    }
+    and is_change(found.change, found.quality, earlier, terms)
+}
+
+spec fn is_change(change: Percent?, now: Percent, earlier: [Evidence], terms: Terms) -> Bool {
+  opaque
+
+  points = change else return earlier.is_empty()
+  not earlier.is_empty() and any before: Lot {
+    before.is_total_of(earlier) and before.has_quality(now.units - points.units, terms)
+  }
 }
 
 fn assess(blocks: [Block], freight: Rupees, terms: Terms) -> Assessment? {
@@ -194,20 +208,26 @@ fn assess(blocks: [Block], freight: Rupees, terms: Terms) -> Assessment? {
   since = (try judged.first()).purchase.bought_on
   earlier = blocks.filter(block => block.stage() == :finished and block.purchase.bought_on < since)
   proof splits_by_recency(blocks, terms.recent_blocks, since)
+  proof evidence_of_recent(blocks, terms.recent_blocks)
   lot = Lot.of(judged)
+  prove lot.is_total_of(recent_among(evidence_of(blocks), terms.recent_blocks))
+  prove evidence_of(blocks).any(one => one.is_finished)
   quality = lot.grain.quality(terms.standard)
   Assessment {
     lot,
     quality,
-    change: if earlier.is_empty() {
-      none
-    } else {
-      quality - Lot.of(earlier).grain.quality(terms.standard)
-    },
+    change: change_since(earlier, quality, terms),
     price_paid: money.per_tonne(lot.stone_cost, lot.weight),
     cost: lot.cost_per_square_foot(terms),
     ceiling: lot.ceiling(freight, terms),
   }
+}
+
+fn change_since(earlier: [Block], now: Percent, terms: Terms) -> Percent? {
+  claim is_change(result, now, evidence_of(earlier), terms)
+
+  if earlier.is_empty() { return none }
+  now - Lot.of(earlier).grain.quality(terms.standard)
 }
 
 pub fn Quarry.cost(self) -> Rupees? { (try @assessment).cost }

@@ -1,6 +1,7 @@
 import test_tabs { BrowserTab, css }
 import ../steps {
-  add_finished_block, finish, open_empty_book, open_new_block, percents, saw, sell_slabs, set_aside,
+  add_finished_block, fill_in_block, finish, open_empty_book, open_new_block, percents, saw,
+  sell_slabs, set_aside,
 }
 
 with test_tabs
@@ -69,6 +70,29 @@ test "each quarry starts from its own figures, and is compared with the best of 
   tab.type("Quarry", "Red Hill")
   expect tab.value("Asking price (₹/t)") == "2500"
   expect tab.is_visible("Pay at most ₹3,828 a tonne")
+}
+
+test "a card's ceiling is the one that its link opens on" {
+  tab = open_two_blocks()
+  fill_in_block(tab, "Red Hill", day: "2024-03-03")
+  tab.type("Freight (₹/t)", "800.50")
+  tab.click("Save block")
+  tab.click("Settings")
+  tab.type("Slabs sell at (₹/sq ft)", "100")
+  tab.type("Margin on slab sales (%)", "30")
+  tab.type(css("form > div:last-of-type input"), "1")  // The blocks to judge a quarry on.
+  tab.click("Save terms")
+
+  // The second block alone, with the third's freight: (465.47 sq ft × 70 − 6,283.78) ÷ 5 − 800.50.
+  ceiling = "Pay at most ₹4,459 a tonne"
+  tab.click("Quarries")
+  expect tab.texts(css(".ceiling strong")) == [ceiling]
+  tab.click(css(".ceiling"))
+  expect tab.texts(css(".advice h2")) == [ceiling]
+  tab.reload()
+  expect tab.texts(css(".advice h2")) == [ceiling]
+  tab.visit("/quarry?name=Red+Hill")
+  expect tab.is_visible(ceiling)
 }
 
 test "no load is priced before a block is finished" {

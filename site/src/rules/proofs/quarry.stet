@@ -108,7 +108,6 @@ proof fn splits_by_recency(blocks: [Block], count: Int, since: time.Date) {
 
   require is_oldest_first(blocks) and judged.size > 0 and since == judged[0].purchase.bought_on
 
-  claim evidence_of(judged) == all.filter(one => one.is_recent(all, count))
   claim evidence_of(
     blocks.filter(block => block.stage() == :finished and block.purchase.bought_on < since)
   ) == all.filter(one => one.is_finished and not one.is_recent(all, count))
@@ -120,19 +119,9 @@ proof fn splits_by_recency(blocks: [Block], count: Int, since: time.Date) {
 
   evidence_of_some(
     blocks,
-    block => Evidence.of(block).is_recent(all, count),
-    one => one.is_recent(all, count),
-  )
-  evidence_of_some(
-    blocks,
     block => block.stage() == :finished and block.purchase.bought_on < since,
     one => one.is_finished and not one.is_recent(all, count),
   )
-}
-
-proof fn evidence_of_some(blocks: [Block], keeps: fn(Block) -> Bool, counts: fn(Evidence) -> Bool) {
-  require every block in blocks { keeps(block) == counts(Evidence.of(block)) }
-  claim evidence_of(blocks.filter(keeps)) == evidence_of(blocks).filter(counts)
 }
 
 proof fn last_is_newest(blocks: [Block]) {
