@@ -78,7 +78,7 @@ pub fn Grain.quality(self, standard: Cut) -> Percent {
 }
 
 // Two ledgers that differ only in how their stone was sliced.
-spec fn have_same_stone(a: Ledger, b: Ledger) -> Bool {
+pub spec fn have_same_stone(a: Ledger, b: Ledger) -> Bool {
   a.size == b.size
     and a.uncut == b.uncut
     and a.sound_stone() == b.sound_stone()
@@ -88,20 +88,21 @@ spec fn have_same_stone(a: Ledger, b: Ledger) -> Bool {
     and every piece: Int { a.left_in(piece) == b.left_in(piece) }
 }
 
-// The same entry, or two sawings of the same stone with any thickness and any blade.
-spec fn use_same_stone(a: Entry, b: Entry) -> Bool {
+// The same entry, or two sawings of the same stone with any thickness and any blade. Those give
+// different slabs, so any two sales of slabs will do too.
+pub spec fn use_same_stone(a: Entry, b: Entry) -> Bool {
   if a.work is :sawn(x) and b.work is :sawn(y) {
     x.piece == y.piece
       and x.sound_stone() == y.sound_stone()
       and x.cracked_stone() == y.cracked_stone()
   } else {
-    a == b
+    a == b or (a.work is :slabs_sold(_) and b.work is :slabs_sold(_))
   }
 }
 
 pub proof fn same_stone_has_same_grain(a: Ledger, b: Ledger) {
   require have_same_stone(a, b)
-  claim Grain.of(a) == Grain.of(b)
+  claim grain_in(a) == grain_in(b)
 }
 
 // So two logs that differ only in their slicing give the same grain after every entry.

@@ -270,6 +270,36 @@ pub fn rank(blocks: [Block], terms: Terms) -> List<Quarry> {
   quarries
 }
 
+pub spec fn have_same_findings(a: [Quarry], b: [Quarry]) -> Bool {
+  every first in a {
+    every second in b {
+      if first.is_named(second.name) returns true {
+        first.freight == second.freight and first.assessment == second.assessment
+      }
+    }
+  }
+}
+
+// Nothing about a block counts but its purchase, its grain and whether it's finished.
+pub proof fn same_evidence_gives_same_findings(a: [Block], b: [Block], terms: Terms) {
+  require evidence_of(a) == evidence_of(b)
+  claim if rank(a, terms) returns first and rank(b, terms) returns second {
+    have_same_findings(first, second)
+  }
+
+  if rank(a, terms) returns ours and rank(b, terms) returns others {
+    prove every first in ours {
+      every second in others {
+        if first.is_named(second.name) returns true {
+          first.freight == second.freight and first.assessment == second.assessment
+        }
+      }
+    } by {
+      same_quarry_has_same_findings(a, b, first, second, terms)
+    }
+  }
+}
+
 // What a quarry seems to cost, for a tonne, and what it does cost, for a usable square foot.
 pub data Offer { key name: Text, price: Rupees, cost: Rupees }
 

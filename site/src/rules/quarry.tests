@@ -1,7 +1,7 @@
 import ./block { Purchase }
 import ./entry { Count, Work }
 import ./fixtures { block_after, five_tonnes, march, sawn }
-import ./measures { Cut, Price }
+import ./measures { Cut, Kerf, Price, Thickness }
 
 const yard = Terms {
   standard: Cut { length: 200, width: 100, thickness: 40, kerf: 10 },
@@ -133,4 +133,31 @@ test "sawing the same stone thinner changes nothing about its quarry" (good: Few
   thin = bought("Q", 1, [sawn(2 * good + 2, 2 * cracked, thickness: 15), :finished(:shape)])
   expect thin.tally().blade == 2 * thick.tally().blade
   expect assessed([thin]) == assessed([thick])
+}
+
+type Thin = Thickness where it <= 20
+type Narrow = Kerf where it <= 6
+type Times = Int where 2 <= it <= 3
+type Slabs = Int where 0 <= it <= 5
+
+test "any thickness and any blade leave the whole ranking as it was" (
+  thickness: Thin,
+  kerf: Narrow,
+  other_kerf: Narrow,
+  times: Times,
+  good: Slabs,
+  cracked: Slabs,
+) {
+  thicker = (thickness + kerf) * times - other_kerf
+  logs: List<Work> = [
+    sawn((good + 1) * times, cracked * times, thickness: thickness, kerf: kerf),
+    sawn(good + 1, cracked, thickness: thicker, kerf: other_kerf),
+  ]
+  rankings = logs.map(sawing => {
+    blocks = [1, 2, 3].map(day => bought("Q", day, [sawing, :finished(:shape)]))
+      + [bought("Rival", 1, giving(4))]
+    rank(blocks, yard).map(quarry => (quarry.name, quarry.assessment))
+  })
+
+  expect rankings[0] == rankings[1]
 }

@@ -181,3 +181,111 @@ proof fn groups_share_out_blocks(
 
   prove quarries.all_distinct(quarry => unicode.name_key(quarry.name))
 }
+
+proof fn same_quarry_has_same_findings(
+  a: [Block],
+  b: [Block],
+  first: Quarry,
+  second: Quarry,
+  terms: Terms,
+) {
+  require evidence_of(a) == evidence_of(b)
+  require unicode.name_key(first.name) == unicode.name_key(second.name)
+  require is_permutation(first.blocks, a.filter(block => first.should_have(block)))
+  require is_permutation(second.blocks, b.filter(block => second.should_have(block)))
+  require first.follows_its_blocks(terms) and second.follows_its_blocks(terms)
+  claim first.freight == second.freight and first.assessment == second.assessment
+
+  key = unicode.name_key(first.name)
+  evidence_of_some(
+    a,
+    block => first.should_have(block),
+    one => unicode.name_key(one.purchase.quarry) == key,
+  )
+  evidence_of_some(
+    b,
+    block => second.should_have(block),
+    one => unicode.name_key(one.purchase.quarry) == key,
+  )
+  permutation_map(
+    first.blocks,
+    a.filter(block => first.should_have(block)),
+    block => Evidence.of(block),
+  )
+  permutation_map(
+    second.blocks,
+    b.filter(block => second.should_have(block)),
+    block => Evidence.of(block),
+  )
+  (mine, theirs) = (evidence_of(first.blocks), evidence_of(second.blocks))
+  prove is_permutation(mine, theirs)
+  one_newest_freight(mine, theirs, first.freight, second.freight)
+  one_assessment(mine, theirs, first.assessment, second.assessment, first.freight, terms)
+}
+
+proof fn one_newest_freight(a: [Evidence], b: [Evidence], first: Rupees, second: Rupees) {
+  require is_permutation(a, b) and is_newest_freight(first, a) and is_newest_freight(second, b)
+  claim first == second
+}
+
+proof fn one_assessment(
+  a: [Evidence],
+  b: [Evidence],
+  first: Assessment?,
+  second: Assessment?,
+  freight: Rupees,
+  terms: Terms,
+) {
+  require is_permutation(a, b)
+  require is_assessed(first, a, freight, terms) and is_assessed(second, b, freight, terms)
+  claim first == second
+
+  count = terms.recent_blocks
+  prove every one in a { one.is_recent(a, count) == one.is_recent(b, count) }
+  filter_same(a, one => one.is_recent(a, count), one => one.is_recent(b, count))
+  permutation_filter(a, b, one => one.is_recent(b, count))
+  filter_same(
+    a,
+    one => one.is_finished and not one.is_recent(a, count),
+    one => one.is_finished and not one.is_recent(b, count),
+  )
+  permutation_filter(a, b, one => one.is_finished and not one.is_recent(b, count))
+  prove (first is none) == (second is none)
+  if first is some(mine) and second is some(theirs) {
+    one_total(recent_among(a, count), recent_among(b, count), mine.lot, theirs.lot)
+    prove mine.quality == theirs.quality
+    one_change(
+      a.filter(one => one.is_finished and not one.is_recent(a, count)),
+      b.filter(one => one.is_finished and not one.is_recent(b, count)),
+      mine.change,
+      theirs.change,
+      mine.quality,
+      terms,
+    )
+  }
+}
+
+proof fn one_total(a: [Evidence], b: [Evidence], first: Lot, second: Lot) {
+  require is_permutation(a, b) and first.is_total_of(a) and second.is_total_of(b)
+  claim first == second
+}
+
+proof fn one_change(
+  a: [Evidence],
+  b: [Evidence],
+  first: Percent?,
+  second: Percent?,
+  now: Percent,
+  terms: Terms,
+) {
+  require is_permutation(a, b)
+    and is_change(first, now, a, terms)
+    and is_change(second, now, b, terms)
+  claim first == second
+
+  prove every mine: Lot {
+    every theirs: Lot {
+      if mine.is_total_of(a) and theirs.is_total_of(b) { mine == theirs }
+    }
+  }
+}

@@ -1,0 +1,59 @@
+// The proof that thinner slabs are never blamed on the quarry, from a block's log to the ranking.
+import ./block { Block, Purchase, ledger_for }
+import ./entry { Entry }
+import ./evidence { Evidence, evidence_of }
+import ./grain {
+  have_same_stone, same_stone_has_same_grain, slicing_keeps_same_stone, use_same_stone,
+}
+import ./ledger { Ledger, is_posted }
+import ./quarry { have_same_findings, rank, same_evidence_gives_same_findings }
+import ./terms { Terms }
+
+pub spec fn differ_only_in_slicing(a: Block, b: Block) -> Bool {
+  a.purchase == b.purchase and are_alike(a.entries, b.entries)
+}
+
+spec fn are_alike(a: [Entry], b: [Entry]) -> Bool {
+  a.size == b.size and every i in 0..a.size { use_same_stone(a[i], b[i]) }
+}
+
+// Saw any of a yard's blocks to other thicknesses or with other blades, and each quarry keeps its
+// quality, its cost and its highest price.
+pub proof fn slicing_never_counts_against_a_quarry(a: [Block], b: [Block], terms: Terms) {
+  require a.size == b.size and every i in 0..a.size { differ_only_in_slicing(a[i], b[i]) }
+  claim if rank(a, terms) returns first and rank(b, terms) returns second {
+    have_same_findings(first, second)
+  }
+
+  prove every i in 0..a.size { Evidence.of(a[i]) == Evidence.of(b[i]) } by {
+    alike_logs_leave_same_stone(a[i].purchase, a[i].entries, b[i].entries, a[i].ledger, b[i].ledger)
+    same_stone_has_same_grain(a[i].ledger, b[i].ledger)
+  }
+
+  prove evidence_of(a) == evidence_of(b)
+
+  same_evidence_gives_same_findings(a, b, terms)
+}
+
+proof fn alike_logs_leave_same_stone(
+  purchase: Purchase,
+  a: [Entry],
+  b: [Entry],
+  from_a: Ledger,
+  from_b: Ledger,
+) {
+  require are_alike(a, b)
+  require identical(ledger_for(purchase, a), some(from_a))
+    and identical(ledger_for(purchase, b), some(from_b))
+  claim have_same_stone(from_a, from_b)
+
+  last = a.size - 1
+  if last >= 0
+      and ledger_for(purchase, a[..last]) is some(before_a)
+      and ledger_for(purchase, b[..last]) is some(before_b) {
+    alike_logs_leave_same_stone(purchase, a[..last], b[..last], before_a, before_b)
+    prove is_posted(before_a, a[last], from_a)
+    prove is_posted(before_b, b[last], from_b)
+    slicing_keeps_same_stone(before_a, before_b, a[last], b[last], from_a, from_b)
+  }
+}
