@@ -53,9 +53,15 @@ pub fn Grain.plus(self, other: Grain) -> Grain {
   }
 }
 
+spec fn without_slurry(stone: Int, cut: Cut) -> Int {
+  stone * cut.thickness.units / (cut.thickness.units + cut.kerf.units)
+}
+
 // The tally that this stone would have had, if all its slabs had been the standard one.
 pub fn Grain.resawn(self, standard: Cut) -> Tally {
   claim result.total() == @total() and result.uncut == 0
+  claim result.pieces == @pieces and result.slabs == without_slurry(@sound, standard)
+  claim result.shape == @misshapen and result.flaws == @flawed + without_slurry(@cracked, standard)
 
   (slabs, rejects) = (left_by_blade(@sound, standard), left_by_blade(@cracked, standard))
   Tally {
@@ -73,6 +79,12 @@ fn left_by_blade(stone: Volume, cut: Cut) -> Volume {
 
 // The share of the stone that the quarry isn't at fault for, as `resawn` shows it.
 pub fn Grain.quality(self, standard: Cut) -> Percent {
+  // Two lines are rounded, so it's within two tenths of a point.
+  spec at_fault = @misshapen + @flawed + without_slurry(@cracked, standard)
+  claim if @total() > 0 {
+    (result.units * @total() - 1000 * (@total() - at_fault)).abs() < 2 * @total()
+  }
+
   tally = @resawn(standard)
   100 - tally.percent(:shape) - tally.percent(:flaws)
 }

@@ -254,8 +254,8 @@ pub spec fn share_out(quarries: [Quarry], blocks: [Block]) -> Bool {
 // Every quarry, from the cheapest for a usable slab. Those that have no such cost come last.
 pub fn rank(blocks: [Block], terms: Terms) -> List<Quarry> {
   claim every i in 1..result.size {
-    if result[i].cost() is some(later) {
-      result[i - 1].cost() is some(earlier) and earlier <= later
+    if result[i].assessment is some(Assessment { cost: some(later), .. }) {
+      result[i - 1].assessment is some(Assessment { cost: some(earlier), .. }) and earlier <= later
     }
   }
 

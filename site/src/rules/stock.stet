@@ -9,6 +9,23 @@ pub type Goods = slabs(Batch) | piece(Piece)
 pub data Item { key id: Int, goods: Goods }
 
 pub fn items(block: Block) -> List<Item> {
+  // All that's unsold is listed, and nothing else.
+  spec ledger = block.ledger
+  claim every item in result {
+    match item.goods {
+      :slabs(batch) => ledger.batches.get(item.id) == batch and batch.sold < batch.sawing.good
+      :piece(piece) => ledger.pieces.get(item.id) == piece and piece.left > 0 and not piece.is_sold
+    }
+  }
+
+  claim every id, batch in ledger.batches {
+    batch.sold == batch.sawing.good or result.has(Item { id, goods: :slabs(batch) })
+  }
+
+  claim every id, piece in ledger.pieces {
+    piece.left == 0 or piece.is_sold or result.has(Item { id, goods: :piece(piece) })
+  }
+
   var found = List<Item>()
   for id, batch in block.ledger.batches {
     if batch.in_stock() > 0 { found.push(Item { id, goods: :slabs(batch) }) }

@@ -54,6 +54,9 @@ pub fn Tally.shares(self) -> List<Share> {
   }
 
   claim if @total() > 0 { result.sum(share => share.percent.units) == 1000 }
+  claim every share in result {
+    (share.percent.units * @total() - 1000 * @get(share.fate)).abs() < @total()
+  }
 
   weights: List<Int> = [@slabs, @pieces, @blade, @shape, @flaws, @uncut]
   volumes = cubic_metres(@total()).split_by_weights(weights) else return []
@@ -61,7 +64,14 @@ pub fn Tally.shares(self) -> List<Share> {
   List.filled_by(6, i => Share { fate: Fate.all[i], volume: volumes[i], percent: percents[i] })
 }
 
-pub fn Tally.percent(self, fate: Fate) -> Percent { @shares().get(Int(fate))?.percent else 0 }
+pub fn Tally.percent(self, fate: Fate) -> Percent {
+  // It's within a tenth of a point.
+  claim if @total() > 0 {
+    (result.units * @total() - 1000 * @get(fate)).abs() < @total()
+  }
+
+  @shares().get(Int(fate))?.percent else 0
+}
 
 test "thirds are rounded so that they still add up" {
   tally = Tally { slabs: 333_333_333, blade: 333_333_333, uncut: 333_333_334 }
