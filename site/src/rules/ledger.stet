@@ -144,8 +144,12 @@ spec fn is_piece_posted(before: Piece?, entry: Entry, id: Int, after: Piece?) ->
     and now.is_sold == (was.is_sold or is_selling)
 }
 
-// All that an entry does to the stone and the stock.
+// All that an entry does.
 pub spec fn is_posted(before: Ledger, entry: Entry, after: Ledger) -> Bool {
+  is_stone_posted(before, entry, after) and is_stock_posted(before, entry, after)
+}
+
+spec fn is_stone_posted(before: Ledger, entry: Entry, after: Ledger) -> Bool {
   uncut = if entry.work is :finished(_) { 0 } else { before.uncut - entry.work.measured() }
   sound = if entry.work is :sawn(sawing) { sawing.sound_stone() } else { 0 }
   cracked = if entry.work is :sawn(sawing) { sawing.cracked_stone() } else { 0 }
@@ -160,7 +164,10 @@ pub spec fn is_posted(before: Ledger, entry: Entry, after: Ledger) -> Bool {
     and after.slurry() == before.slurry() + slurry
     and after.misshapen == before.misshapen + thrown_away(before, entry, :shape)
     and after.flawed == before.flawed + thrown_away(before, entry, :flaws)
-    and (every id: Int { after.left_in(id) == left_after(before, entry, id) })
+}
+
+spec fn is_stock_posted(before: Ledger, entry: Entry, after: Ledger) -> Bool {
+  (every id: Int { after.left_in(id) == left_after(before, entry, id) })
     and (every id: Int {
       is_batch_posted(before.batches.get(id), entry, id, after.batches.get(id))
     })
@@ -201,7 +208,9 @@ pub spec fn Ledger.allows(self, entry: Entry) -> Bool {
 
 pub fn Ledger.post(edit self, entry: Entry) {
   claim succeeds == (old self).allows(entry)
-  claim if fails { identical(self, old self) } else { is_posted(old self, entry, self) }
+  claim if fails { identical(self, old self) }
+  claim if succeeds { is_stone_posted(old self, entry, self) }
+  claim if succeeds { is_stock_posted(old self, entry, self) }
 
   // Once a piece is sold or used up, no entry can name it, and it stays as it is.
   claim every id, piece in old @pieces {
@@ -263,6 +272,9 @@ fn Ledger.piece_in_stock(self, id: Int, day: Date) -> Piece {
 
 fn Ledger.saw(edit self, id: Int, day: Date, sawing: Sawing) {
   require not @batches.has(id)
+  claim if succeeds {
+    is_stone_posted(old self, Entry { id, day, work: :sawn(sawing) }, self)
+  }
 
   needed = sawing.stone()
   if needed == 0 { fail Refusal.no_slabs }
@@ -288,6 +300,9 @@ fn Ledger.write_off(edit self, volume: Volume, cause: Cause) {
 }
 
 fn Ledger.sell_slabs(edit self, day: Date, sale: SlabSale) {
+  claim @sound_stone() == old @sound_stone() and @cracked_stone() == old @cracked_stone()
+  claim @slabs() == old @slabs() and @slurry() == old @slurry()
+
   batch = @batches.get(sale.batch) else fail Refusal.not_in_stock
   if sale.count == 0 { fail Refusal.no_slabs }
   if sale.count > batch.in_stock() { fail Refusal.too_few_slabs(batch.in_stock()) }
