@@ -30,8 +30,6 @@ pub proof fn slicing_never_counts_against_a_quarry(a: [Block], b: [Block], terms
     same_stone_has_same_grain(a[i].ledger, b[i].ledger)
   }
 
-  prove evidence_of(a) == evidence_of(b)
-
   same_evidence_gives_same_findings(a, b, terms)
 }
 
@@ -52,8 +50,6 @@ proof fn alike_logs_leave_same_stone(
       and ledger_for(purchase, a[..last]) is some(before_a)
       and ledger_for(purchase, b[..last]) is some(before_b) {
     alike_logs_leave_same_stone(purchase, a[..last], b[..last], before_a, before_b)
-    prove is_posted(before_a, a[last], from_a)
-    prove is_posted(before_b, b[last], from_b)
     slicing_keeps_same_stone(before_a, before_b, a[last], b[last], from_a, from_b)
   }
 }

@@ -8,8 +8,6 @@ proof fn ledger_follows_log(purchase: Purchase, log: [Entry], ledger: Ledger) {
   earlier = log[..max(0, log.size - 1)]
   if log.last() is some(last) and ledger_for(purchase, earlier) is some(before) {
     ledger_follows_log(purchase, earlier, before)
-    prove before.allows(last) and is_posted(before, last, ledger)
-    prove log == earlier + [last]
     posting_follows_stone(purchase, earlier, before, last, ledger)
     posting_follows_stock(earlier, before, last, ledger)
   }

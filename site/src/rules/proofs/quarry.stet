@@ -12,7 +12,6 @@ proof fn all_are_recent(blocks: [Block], count: Int) {
     Evidence.of(block).is_recent(evidence_of(blocks), count) == (block.stage() == :finished)
   } by {
     recent_by_days(blocks, block, count)
-    prove if block.stage() == :finished { finished_days(blocks).has(day_of(block)) }
   }
 }
 
@@ -80,15 +79,6 @@ proof fn few_are_later(days: [time.DayNumber], count: Int, day: Int) {
   }
 
   claim (days.count(other => other > day) < count) == (day >= days[days.size - count])
-
-  at = days.size - count
-  if day >= days[at] {
-    prove days == days[..at + 1] + days[at + 1..]
-    prove days[..at + 1].count(other => other > day) == 0
-  } else {
-    prove days == days[..at] + days[at..]
-    prove days[at..].count(other => other > day) == count
-  }
 }
 
 proof fn filter_twice<T: Exact>(
@@ -134,7 +124,6 @@ proof fn last_is_newest(blocks: [Block]) {
 
   newest = Evidence.of(blocks[last])
   prove evidence_of(blocks)[last] == newest
-  prove every other in evidence_of(blocks) { not is_newer(other.purchase, newest.purchase) }
 }
 
 proof fn groups_share_out_blocks(
@@ -241,16 +230,7 @@ proof fn one_assessment(
   claim first == second
 
   count = terms.recent_blocks
-  prove every one in a { one.is_recent(a, count) == one.is_recent(b, count) }
   filter_same(a, one => one.is_recent(a, count), one => one.is_recent(b, count))
-  permutation_filter(a, b, one => one.is_recent(b, count))
-  filter_same(
-    a,
-    one => one.is_finished and not one.is_recent(a, count),
-    one => one.is_finished and not one.is_recent(b, count),
-  )
-  permutation_filter(a, b, one => one.is_finished and not one.is_recent(b, count))
-  prove (first is none) == (second is none)
   if first is some(mine) and second is some(theirs) {
     one_total(recent_among(a, count), recent_among(b, count), mine.lot, theirs.lot)
     prove mine.quality == theirs.quality
@@ -282,10 +262,4 @@ proof fn one_change(
     and is_change(first, now, a, terms)
     and is_change(second, now, b, terms)
   claim first == second
-
-  prove every mine: Lot {
-    every theirs: Lot {
-      if mine.is_total_of(a) and theirs.is_total_of(b) { mine == theirs }
-    }
-  }
 }
