@@ -44,6 +44,8 @@ pub type Ledger {
       + @flawed
 
 pub fn Ledger.new(size: Cuboid, bought_on: Date) -> Ledger {
+  claim result.size == size and result.bought_on == bought_on and result.uncut == size.volume()
+
   Ledger { size, bought_on, uncut: size.volume() }
 }
 
