@@ -23,24 +23,41 @@ A host has to serve the site at its top, and answer every address with index.htm
 
 ## The rules, and what's proved
 
-The rules are in site/src/rules, which has no vars or views.
+The rules are in site/src/rules, which has no vars or views. Longer proofs are in its proofs/ folder.
 
-**Slabs, pieces, waste and uncut stone always add up to the block's volume.** That's proved to the cubic millimetre for every block that can exist, including one that's been corrected or loaded from a file. So is that the rounded volumes and percentages of a tally add up, that a refused change leaves the block as it was, and that sawing from a block isn't refused for lack of room when it fits. (ledger.stet, block.stet, tally.stet)
+**Slabs, pieces, waste and uncut stone always add up to the block's volume.** That's proved to the cubic millimetre for every block that can exist, including one that's been corrected or loaded from a file. So is that its slabs, its pieces and each cause of waste are just what its log says, and that the rounded volumes and percentages of a tally add up. (ledger.stet, block.stet, logged.stet, tally.stet)
 
-**A partly sawn block never has its uncut stone counted as waste.** It's proved that until a block has a "finish" entry, all the stone that its entries haven't measured off is uncut, and its waste is no more than they have measured. It's also proved that the blocks picked to judge a quarry on have no uncut stone. That they're the latest ones is only tested. (block.stet, quarry.stet)
+**A partly sawn block never has its uncut stone counted as waste.** It's proved that until a block has a "finish" entry, all the stone that its entries haven't measured off is uncut, and its waste is no more than they have measured. It's also proved that a block with any uncut stone has no part in its quarry's quality or cost. Only its freight can reach the highest price. (block.stet, quarry.stet)
 
-**Blade losses from thinner slabs are never blamed on the quarry.** A quarry is judged on its *grain*: how much sound and how much cracked stone went into the saw, and how much was set aside or thrown out. That's sawn again on paper into one standard slab. It's proved that two logs which differ only in how the same stone was sliced keep the same grain after each entry, and that a sawing with no rejects adds nothing to the shape and flaws that a quarry is charged with. That quality, cost and price then come out the same is only tested. (grain.stet)
+**Blade losses from thinner slabs are never blamed on the quarry.** A quarry is judged on its *grain*: how much sound and how much cracked stone went into the saw, and how much was set aside or thrown out. That's sawn again on paper into one standard slab. It's proved that if two books differ only in how the same stone was sliced, at any thickness and with any blade, each quarry gets the same quality, trend, cost and highest price in both. "The same stone" means that the logs match entry for entry, and that each sawing takes the same sound and cracked volumes. If thinner slabs leave the foreman more or less trim, that does count. It's also proved that a sawing with no rejects adds nothing to the shape and flaws that a quarry is charged with. (slicing.stet, grain.stet, evidence.stet)
 
-**The highest price keeps your margin.** Given what a weight of stone is expected to sell for and cost to saw, it's proved that the price is the highest whole rupee that keeps the margin, that it never loses money, and that the verdict on an asking price agrees with it. It's proved that quarries are listed in order of cost. Working out those expected sales and costs is only tested. (outlook.stet, quarry.stet)
+**An entry is accepted just when the stone for it is there.** That's proved for sawing, pieces, waste, finishing and sales: it has to fit, there has to be enough left, and its date can't be before the yard had that stone. Which reason a refusal gives is only tested. (ledger.stet, block.stet, measures.stet)
 
-Also only tested: turning measurements into volumes, whether a slab fits, the other prices on Next load, and all that the page draws and saves. The ledger is compared with a plain model on generated logs, and the page tests read back figures that were worked out by hand.
+**Nothing is sold twice.** It's proved that a sale takes just its count from just its batch, that no batch sells more than its good slabs, that a sold piece can't be sawn, scrapped or sold again, and that a block's stock lists all that's unsold and nothing else. What the sales brought in is only tested. (ledger.stet, stock.stet)
+
+**A correction or a removal touches only the entry that it names.** It's proved that the others stay as they were and in their order, that the change is accepted just when every entry can still stand, and that a refused one leaves the block as it was. Undo, deleting a block and restoring a backup replace whole blocks, and are only tested. (block.stet)
+
+**Each quarry is judged on its own latest finished blocks.** It's proved that every block is listed once, under the quarry that has its name, and that quarries are in order of cost. So is that a quarry's figures come from the total of just its latest finished blocks, and that its quality is right to within 0.2 of a point. Which spellings count as one name is only tested. (quarry.stet, evidence.stet, grain.stet)
+
+**The highest price keeps your margin.** It's proved that the expected sales, sawing and cost follow from the grain and your rates, to the nearest square centimetre and paisa. So is that the price is the highest whole rupee that keeps the margin, that it never loses money, that stone turning out cracked never raises it, and that the verdict on an asking price agrees with it. At the same freight and rates, it's proved that Next load gives the price on the quarry's card. That the screen opens on that freight and those rates is only tested. (outlook.stet, quarry.stet, load.stet)
+
+**Where the proofs stop.** They cover calls that finish, so they don't rule out an overflow, and the most extreme figures that the forms take are only tested. The limits on a measurement or a price are checked as it's typed or loaded. These are only tested too:
+
+- turning measurements into volumes
+- the forecast, the worst-block price and the rival's price on Next load
+- the quality chart, the headline, the yard's totals and the spreadsheet
+- all that the page draws and saves, and two tabs at once
+
+The ledger and the ranking are each compared with a plain model on generated books, and the page tests read back figures that were worked out by hand.
+
+A block's claims are part of its saved type, so changing them or `ledger_for` needs `stet accept`, which takes some minutes.
 
 ## What the brief left open
 
 - **A reject's cut counts as blade loss,** both in a block's tally and in its quarry's. A quarry's tally is at the standard thickness, so it differs from the sum of its blocks' if they were sawn to another.
 - **Each slab costs one pass of the blade** across its face. Cuts that square a block count with its trim.
 - **A block's volume is length × width × height,** so the air around a lumpy one ends up as awkward shape. Prices go by weight, and aren't affected.
-- **A quarry is judged on its last four finished blocks,** with any others bought the same day. A partly sawn block would flatter it, since most trim is written off last. Its highest price allows for the freight of its newest block, finished or not.
+- **A quarry is judged on its last four finished blocks,** with any others bought the same day. A partly sawn block would flatter it, since most trim is written off last. Its highest price allows for the freight of its newest block, finished or not. Among one day's blocks that's the one with the highest mark, or if a mark is there twice, the dearer.
 - **Prices use the rates in Settings, and not past sales,** because thin slabs sell for less, and that isn't the quarry's doing. Next load recalls the last sale of standard slabs, and takes another rate.
 - **Sold slabs and pieces stay in the tally,** as stone that the block gave.
 - A slab that's broken in the yard after it was logged has no entry of its own.
