@@ -1,4 +1,4 @@
-import test_tabs { css }
+import test_tabs { css, open_tab }
 import ../steps { fill_in_sawing, finish, open_new_block, saw, sell_slabs, set_aside, volumes }
 
 with test_tabs
@@ -60,4 +60,16 @@ test "a piece is sawn into slabs, and the rest of it scrapped" {
   tab.click("Scrap Part of a piece, 0.025 m³ left of 100 × 50 × 20 cm")
   tab.click("Save entry")
   expect volumes(tab) == "0.040 0.000 0.015 0.025 0.020 1.900 = 2.000"
+}
+
+test "a sale isn't booked to slabs that another tab has logged in place of the chosen ones" {
+  tab = open_new_block()
+  saw(tab, 10, 0)
+  tab.click(ten_slabs)
+  tab.type("Rate (₹/sq ft)", "90")
+  other = open_tab(tab.address())
+  other.click("Remove: Sawed 10 good slabs")
+  saw(other, 12, 0, thickness: 15)
+  expect not tab.is_visible("Save entry")
+  expect tab.texts(css(".stock li > div")) == ["12 slabs 200 × 100 cm × 15 mm"]
 }
