@@ -1,6 +1,11 @@
+import json
 import test_tabs { css, open_tab }
+import ../rules/entry { Sawing }
+import ../rules/fixtures { block_after }
+import ../rules/measures { Centimetres, Cuboid, Cut }
 import ../steps {
-  drawing, fill_in_sawing, finish, open_new_block, saw, set_aside, type_size, volumes,
+  drawing, fill_in_sawing, finish, open_empty_book, open_new_block, saw, set_aside, type_size,
+  volumes,
 }
 
 with test_tabs
@@ -94,4 +99,43 @@ test "two tabs can't both saw the same stone" {
   second.type("Good slabs", "4")
   second.click("Save entry")
   expect volumes(first) == "1.520 0.000 0.380 0.000 0.000 0.100 = 2.000"
+}
+
+// A saved block that has given a piece, or else two slabs, of each length.
+fn saved_with(is_piece: Bool, lengths: [Centimetres]) -> Text {
+  var works = List<Work>()
+  for length in lengths {
+    cut = Cut { length, width: 50, thickness: 40, kerf: 10 }
+    works.push(
+      if is_piece {
+        :set_aside(Cuboid { length, width: 50, height: 20 })
+      } else {
+        :sawn(Sawing { cut, good: 2, cracked: 0 })
+      }
+    )
+  }
+
+  json.encode(block_after(works))
+}
+
+table Use    | is_piece: Bool | button: Str {
+  sell_slabs | false          | "Sell 2 slabs"
+  sell_piece | true           | "Sell A piece"
+  saw_piece  | true           | "Saw A piece"
+  scrap      | true           | "Scrap A piece"
+}
+
+test "a form for any goods stays open just while the entry that made them stands" {
+  set_time_limit(120s)
+  use = each(Use.all)
+  tab = open_empty_book()
+  tab.store_file("blocks/B-1", saved_with(use.is_piece, [100]).bytes)
+  tab.visit(each("/blocks/B-1", "/stock"))
+  tab.click(css("button[aria-label^='{use.button}']"))
+
+  // A tab that's in the background may hear of a removal and a new entry at once.
+  tab.store_file("blocks/B-1", saved_with(use.is_piece, [100, 80]).bytes)
+  expect tab.is_visible("Save entry")
+  tab.store_file("blocks/B-1", saved_with(use.is_piece, [90]).bytes)
+  expect not tab.is_visible("Save entry")
 }
