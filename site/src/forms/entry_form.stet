@@ -3,6 +3,7 @@ import calls
 import editing { Draft }
 import form_state
 import widgets/dialog
+import widgets/toasts
 import ../book
 import ../rules/block { Block, Change }
 import ../rules/entry { Entry, Work }
@@ -15,10 +16,14 @@ import ./work_fields { WorkFields, clear_unknowns }
 pub type Request = add(Work) | correct(Int)
 
 pub view EntryDialog(block: Block, request: Request, on.close) {
-  // Another tab may remove the entry, and then give its id to a new one.
-  task close_if_gone {
-    run while request is :correct(id) and not block.entries.any(entry => entry.id == id)
+  var source = if request is :add(work) { source_of(block, work) } else { none }
 
+  // Another tab may remove the entry that this is about, and then give its id to a new one.
+  task close_if_gone {
+    run while (request is :correct(id) and not block.entries.any(entry => entry.id == id))
+      or (@source is some(source) and not block.entries.has(source))
+
+    toasts.show("Another tab has changed that entry, so nothing was saved.", kind: :warning)
     await on.close()
   }
 
@@ -33,6 +38,19 @@ pub view EntryDialog(block: Block, request: Request, on.close) {
       <EntryForm block={block} entry={entry} is_new={false} on.close={on.close()}/>
     }
   }
+}
+
+// The entry that made the slabs or the piece that the work uses.
+fn source_of(block: Block, work: Work) -> Entry? {
+  id = match work {
+    :sawn(sawing) => try sawing.piece
+    :slabs_sold(sale) => sale.batch
+    :piece_sold(sale) => sale.piece
+    :piece_scrapped(scrapping) => scrapping.piece
+    :set_aside(_) | :discarded(_) | :finished(_) => return none
+  }
+
+  block.entries.first_where(entry => entry.id == id)
 }
 
 fn change_for(entry: Entry, is_new: Bool) -> Change {
