@@ -61,3 +61,14 @@ test "an empty book offers the sample again" {
   tab.click("Explore a sample yard")
   expect tab.count(css(".cards article")) == 4
 }
+
+test "the headline doesn't deny that a quarry with no slabs charged less" {
+  tab = open_empty_book()
+  add_finished_block(tab, "Rubble", 0, 5, price: "900")
+  add_finished_block(tab, "Red Hill", 16, 2)
+  add_finished_block(tab, "Bluff", 14, 2, price: "2600")
+  tab.click("Quarries")
+  expect tab.texts(css(".ceiling small")).has("You've been paying ₹900")
+  expect tab.texts(css(".lead h1 + p"))
+    == ["Of the quarries that have given slabs, none charges less for a tonne, either."]
+}
