@@ -1,4 +1,9 @@
+import json
 import test_tabs { css }
+import ../rules/block { Purchase }
+import ../rules/entry { Work }
+import ../rules/fixtures { block_after, five_tonnes, sawn }
+import ../rules/measures { Price }
 import ../steps { add_block, add_finished_block, finish, open_empty_book, percents, saw }
 
 with test_tabs
@@ -71,4 +76,35 @@ test "the headline doesn't deny that a quarry with no slabs charged less" {
   expect tab.texts(css(".ceiling small")).has("You've been paying ₹900")
   expect tab.texts(css(".lead h1 + p"))
     == ["Of the quarries that have given slabs, none charges less for a tonne, either."]
+}
+
+fn saved_block(quarry: Str, price: Price, works: [Work]) -> Text {
+  json.encode(block_after(works, purchase: Purchase {
+    ..five_tonnes(),
+    mark: quarry,
+    quarry,
+    price,
+  }))
+}
+
+test "whichever quarry is left out of the comparison, the headline is true of the whole book" {
+  set_time_limit(120s)
+  unpriced: List<List<Work>> = [[], [sawn(5, 0)], [sawn(0, 20)], [:finished(:flaws)]]
+  is_best_cheaper = each(true, false)
+  tab = open_empty_book()
+  for (name, text) in [
+    ("Out", saved_block("Out", 900, each(unpriced))),
+    ("Best", saved_block("Best", 2500, [sawn(20, 0)])),
+    ("Worse", saved_block("Worse", if is_best_cheaper { 2600 } else { 2000 }, [sawn(10, 10)])),
+  ] {
+    tab.store_file("blocks/{name}", text.bytes)
+  }
+
+  expect tab.texts(css(".lead h1 + p"))[0].starts_with(
+    if is_best_cheaper {
+      "Of the quarries that have given slabs, none charges less"
+    } else {
+      "Worse looks cheaper, at ₹2,000 a tonne."
+    }
+  )
 }
