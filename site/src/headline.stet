@@ -4,7 +4,8 @@ import ./rules/quarry { Offer }
 import ./story { Line }
 import ./words
 
-// `offers` has the cheapest slab first.
+// `offers` has the cheapest slab first. A quarry that has no cost for a slab isn't in it, and may
+// have the lowest price of all.
 pub fn write(offers: [Offer], standard: Cut) -> Line {
   best = offers.first() else return Line {
     title: "No quarry can be priced yet",
@@ -25,11 +26,14 @@ pub fn write(offers: [Offer], standard: Cut) -> Line {
 
   lure = offers.min_by(offer => offer.price.units) else panic("there are two offers")
   if lure.name == best.name {
-    return Line { title, detail: "No quarry charges less for a tonne, either." }
+    return Line {
+      title,
+      detail: "Of the quarries that can be priced, none charges less for a tonne, either.",
+    }
   }
 
   Line {
     title,
-    detail: "{lure.name} looks cheapest, at {words.rupees(lure.price)} a tonne. After freight and waste, its slabs cost {words.slab_cost(lure.cost, standard)} each.",
+    detail: "{lure.name} looks cheaper, at {words.rupees(lure.price)} a tonne. After freight and waste, its slabs cost {words.slab_cost(lure.cost, standard)} each.",
   }
 }

@@ -21,9 +21,9 @@ test "one quarry has nothing to be compared with" {
 
 test "a low price is only called misleading if it is" {
   expect said([offer("A", 3000, 50), offer("B", 3000, 60)])
-    == "A is really cheapest, at ₹538 a usable slab. No quarry charges less for a tonne, either."
+    == "A is really cheapest, at ₹538 a usable slab. Of the quarries that can be priced, none charges less for a tonne, either."
   expect said([offer("A", 3000, 50), offer("B", 2900, 55), offer("C", 2000, 60)]).ends_with(
-    "C looks cheapest, at ₹2,000 a tonne. After freight and waste, its slabs cost ₹646 each."
+    "C looks cheaper, at ₹2,000 a tonne. After freight and waste, its slabs cost ₹646 each."
   )
 }
 

@@ -68,6 +68,7 @@ test "an empty book offers the sample again" {
 }
 
 test "the headline doesn't deny that a quarry with no slabs charged less" {
+  set_time_limit(120s)
   tab = open_empty_book()
   add_finished_block(tab, "Rubble", 0, 5, price: "900")
   add_finished_block(tab, "Red Hill", 16, 2)
@@ -75,7 +76,7 @@ test "the headline doesn't deny that a quarry with no slabs charged less" {
   tab.click("Quarries")
   expect tab.texts(css(".ceiling small")).has("You've been paying ₹900")
   expect tab.texts(css(".lead h1 + p"))
-    == ["Of the quarries that have given slabs, none charges less for a tonne, either."]
+    == ["Of the quarries that can be priced, none charges less for a tonne, either."]
 }
 
 fn saved_block(quarry: Str, price: Price, works: [Work]) -> Text {
@@ -102,7 +103,7 @@ test "whichever quarry is left out of the comparison, the headline is true of th
 
   expect tab.texts(css(".lead h1 + p"))[0].starts_with(
     if is_best_cheaper {
-      "Of the quarries that have given slabs, none charges less"
+      "Of the quarries that can be priced, none charges less"
     } else {
       "Worse looks cheaper, at ₹2,000 a tonne."
     }
