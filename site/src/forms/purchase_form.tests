@@ -70,3 +70,13 @@ test "a price can be typed with its comma" {
   fill_in_block(tab, "Red Hill", price: "2,500")
   expect tab.is_visible("That's 2.000 m³ of stone for ₹15,000, delivered.")
 }
+
+test "a new quarry doesn't keep the freight of one whose name it starts with" {
+  tab = open_empty_book()
+  add_block(tab, "Red Hill")
+  tab.visit("/blocks")
+  tab.click("Add a block")
+  tab.type("Quarry", "Red Hill")
+  tab.type("Quarry", "Red Hill North")
+  expect tab.value("Freight (₹/t)") == ""
+}
