@@ -1,4 +1,7 @@
+import json
 import test_tabs { css }
+import ../rules/fixtures { five_tonnes }
+import ../rules/measures { Price }
 import ../steps { add_block, fill_in_block, open_empty_book }
 
 with test_tabs
@@ -79,4 +82,30 @@ test "a new quarry doesn't keep the freight of one whose name it starts with" {
   tab.type("Quarry", "Red Hill")
   tab.type("Quarry", "Red Hill North")
   expect tab.value("Freight (₹/t)") == ""
+}
+
+table Name | typed: Str  | freight: Str {
+  hill     | "Red Hill"  | "500.00"
+  vale     | "vale"      | "650.00"
+  unknown  | "Vale East" | ""
+}
+
+test "the freight is the named quarry's or else blank, unless the foreman has typed one" {
+  set_time_limit(120s)
+  tab = open_empty_book()
+  for (quarry, freight) in [("Red Hill", Price(500)), ("Vale", 650)] {
+    saved = Block(quarry, Purchase { ..five_tonnes(), mark: quarry, quarry, freight })
+    tab.store_file("blocks/{quarry}", json.encode(saved).bytes)
+  }
+
+  tab.click("Add a block")
+  is_typed = each(false, true)
+  if is_typed { tab.type("Freight (₹/t)", "620") }
+  for first in Name.all {
+    for second in Name.all {
+      tab.type("Quarry", first.typed)
+      tab.type("Quarry", second.typed)
+      expect tab.value("Freight (₹/t)") == if is_typed { "620" } else { second.freight }
+    }
+  }
 }
