@@ -56,11 +56,15 @@ pub view PurchaseForm(block: Block?, on.close) {
   // Freight mostly depends on the road, so it's usually what it was last time.
   fn enter_quarry(name: Str) {
     editing.enter(edit @draft.quarry, name)
-    known = book.find_quarry(name) else return
-    if @draft.freight.text().is_empty() or @draft.freight.text() == @suggested_freight {
+    typed = @draft.freight.text()
+    if not typed.is_empty() and typed != @suggested_freight { return }
+    if book.find_quarry(name) is some(known) {
       @draft.freight.set(known.freight)
-      @suggested_freight = @draft.freight.text()
+    } else {
+      editing.enter(edit @draft.freight, "")
     }
+
+    @suggested_freight = @draft.freight.text()
   }
 
   fn correct(known: Block, edited: calls.Edit<Purchase>) {
