@@ -1,4 +1,4 @@
-import test_tabs { BrowserTab, css }
+import test_tabs { BrowserTab, css, open_tab }
 import ../steps {
   add_finished_block, fill_in_block, finish, open_empty_book, open_new_block, percents, saw,
   sell_slabs, set_aside,
@@ -116,4 +116,15 @@ test "pieces add to a load's worth, and the last sale of standard slabs is recal
   // The 1,600 sound litres give 465.47 sq ft, and the piece is a tenth of a cubic metre.
   expect tab.texts(css(".forecast dd"))
     == ["₹34,910", "₹300", "-₹12,500", "-₹2,500", "-₹5,586", "₹14,624"]
+}
+
+test "an open calculator follows a selling rate that another tab saves" {
+  tab = open_two_blocks()
+  tab.click("Next load")
+  other = open_tab("/settings")
+  other.type("Slabs sell at (₹/sq ft)", "50")
+  other.click("Save terms")
+
+  // (872.75 sq ft × 40 − 12,567.57) ÷ 10 − 500
+  expect tab.texts(css(".advice h2")) == ["Pay at most ₹1,734 a tonne"]
 }
