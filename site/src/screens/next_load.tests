@@ -128,3 +128,32 @@ test "an open calculator follows a selling rate that another tab saves" {
   // (872.75 sq ft × 40 − 12,567.57) ÷ 10 − 500
   expect tab.texts(css(".advice h2")) == ["Pay at most ₹1,734 a tonne"]
 }
+
+test "an open calculator keeps to the card's price, and keeps what's typed, whatever another tab does" {
+  set_time_limit(180s)
+  tab = open_two_blocks()
+  tab.click("Next load")
+  tab.type("Asking price (₹/t)", "3000")
+  other = open_tab("/")
+  for (field, text) in [
+    ("Freight (₹/t)", "800"),
+    ("Slabs sell at (₹/sq ft)", "90"),
+    ("Sawing costs (₹/sq ft)", "20"),
+    ("Margin on slab sales (%)", "5"),
+    ("Thickness (mm)", "25"),
+  ] {
+    before = tab.texts(css(".advice h2"))
+    is_new_block = field == "Freight (₹/t)"
+    if is_new_block {
+      fill_in_block(other, "Red Hill", price: "2700", day: "2024-03-03")
+    } else {
+      other.click("Settings")
+    }
+
+    other.type(field, text)
+    other.click(if is_new_block { "Save block" } else { "Save terms" })
+    other.click("Quarries")
+    expect (field, tab.texts(css(".advice h2"))) == (field, other.texts(css(".ceiling strong")))
+    expect tab.texts(css(".advice h2")) != before and tab.value("Asking price (₹/t)") == "3000"
+  }
+}
