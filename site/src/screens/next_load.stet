@@ -1,10 +1,10 @@
 // Weighs a quarry's asking price against what its stone has been giving.
+import editing { Draft }
 import ../book
 import ../forms/common { Field }
 import ../parts/advice { AdviceSheet }
 import ../rules/load { Load, Tonnage }
-import ../rules/measures { Price, Rate }
-import ../rules/outlook { Quote }
+import ../rules/measures { Rate }
 import ../rules/quarry { Quarry }
 import ../rules/terms { Terms }
 import ../words
@@ -39,32 +39,43 @@ view NextLoad(edit from: Text = "") at "/next-load" in Layout {
   }
 }
 
+data Figures { offer: Load, selling_rate: Rate }
+
+fn usual_figures(quarry: Quarry, yard: Terms) -> Figures {
+  newest = quarry.blocks.last() else panic("a quarry has a block")
+  price = newest.purchase.price.to_int(:half_up)
+  Figures {
+    offer: Load { price, weight: usual_load, freight: quarry.freight },
+    selling_rate: yard.selling_rate,
+  }
+}
+
 view Calculator(quarry: Quarry, children: view()) {
-  var price: Quote? = Quote.of(quarry.blocks.last()?.purchase.price.to_int(:half_up) else 0)
-  var weight: Tonnage? = usual_load
-  var freight: Price? = Price.of(quarry.freight)
-  var selling_rate: Rate? = book.yard_terms.selling_rate
+  // As a draft, each figure follows the book until it's typed over.
+  var draft = Draft.of(usual_figures(quarry, book.yard_terms))
 
   <div class="calculator">
-    <form class="card" on.submit={}>
+    // allow(unchecked-edit): These figures are only tried out, and are never saved.
+    <form class="card" edits={edit @draft} key={quarry.name} on.submit={}>
       children()
-      <Field label="Asking price (₹/t)"><input inputmode="numeric" value={edit @price}/></Field>
+      <Field label="Asking price (₹/t)">
+        <input inputmode="numeric" value={edit @draft.offer.price}/>
+      </Field>
       <div class="fields">
-        <Field label="Load (t)"><input inputmode="numeric" value={edit @weight}/></Field>
-        <Field label="Freight (₹/t)"><input inputmode="decimal" value={edit @freight}/></Field>
+        <Field label="Load (t)">
+          <input inputmode="numeric" value={edit @draft.offer.weight}/>
+        </Field>
+        <Field label="Freight (₹/t)">
+          <input inputmode="decimal" value={edit @draft.offer.freight}/>
+        </Field>
       </div>
       <Field label="Its slabs sell at (₹/sq ft)">
-        <input inputmode="decimal" value={edit @selling_rate}/>
+        <input inputmode="decimal" value={edit @draft.selling_rate}/>
       </Field>
       <LatestSale quarry={quarry}/>
     </form>
-    if (@price, @weight, @freight, @selling_rate)
-        is (some(price), some(weight), some(freight), some(selling_rate)) {
-      <AdviceSheet
-        quarry={quarry}
-        offer={Load { price, weight, freight }}
-        yard={Terms { ..book.yard_terms, selling_rate }}
-      />
+    if @draft.value() is some(Figures { offer, selling_rate }) {
+      <AdviceSheet quarry={quarry} offer={offer} yard={Terms { ..book.yard_terms, selling_rate }}/>
     } else {
       <p class="empty">
         "Fill in all four figures, with the price in whole rupees and the load in whole tonnes."
