@@ -157,3 +157,14 @@ test "an open calculator keeps to the card's price, and keeps what's typed, what
     expect tab.texts(css(".advice h2")) != before and tab.value("Asking price (₹/t)") == "3000"
   }
 }
+
+test "the arrow keys go through the quarries, and each starts from its own figures" {
+  tab = open_tab("/next-load")
+  tab.type("Asking price (₹/t)", "1")
+  tab.focus("Quarry")
+  for (name, price) in [("Bijolia Grey", "2850"), ("Bansi Pink", "3600"), ("Karauli Red", "2400")] {
+    tab.press("down")
+    expect tab.is_focused("Quarry")
+    expect (tab.value("Quarry"), tab.value("Asking price (₹/t)")) == (name, price)
+  }
+}
