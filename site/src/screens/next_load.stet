@@ -25,7 +25,7 @@ view NextLoad(edit from: Text = "") at "/next-load" in Layout {
     </hgroup>
   </header>
   if @chosen is some(quarry) {
-    <Calculator key={quarry.name} quarry={quarry}>
+    <Calculator quarry={quarry}>
       <Field label="Quarry">
         <select value={quarry.name} on.change={@from = value}>
           for other in @judged { <option value={other.name}>{other.name}</option> }
@@ -52,28 +52,31 @@ fn usual_figures(quarry: Quarry, yard: Terms) -> Figures {
 
 view Calculator(quarry: Quarry, children: view()) {
   // As a draft, each figure follows the book until it's typed over.
+  // allow(unchecked-edit): These figures are only tried out, and are never saved.
   var draft = Draft.of(usual_figures(quarry, book.yard_terms))
 
   <div class="calculator">
-    // allow(unchecked-edit): These figures are only tried out, and are never saved.
-    <form class="card" edits={edit @draft} key={quarry.name} on.submit={}>
+    <div class="card stack">
+      // The form is drawn afresh for each quarry, so what chooses one would lose the focus in it.
       children()
-      <Field label="Asking price (₹/t)">
-        <input inputmode="numeric" value={edit @draft.offer.price}/>
-      </Field>
-      <div class="fields">
-        <Field label="Load (t)">
-          <input inputmode="numeric" value={edit @draft.offer.weight}/>
+      <form edits={edit @draft} key={quarry.name} on.submit={}>
+        <Field label="Asking price (₹/t)">
+          <input inputmode="numeric" value={edit @draft.offer.price}/>
         </Field>
-        <Field label="Freight (₹/t)">
-          <input inputmode="decimal" value={edit @draft.offer.freight}/>
+        <div class="fields">
+          <Field label="Load (t)">
+            <input inputmode="numeric" value={edit @draft.offer.weight}/>
+          </Field>
+          <Field label="Freight (₹/t)">
+            <input inputmode="decimal" value={edit @draft.offer.freight}/>
+          </Field>
+        </div>
+        <Field label="Its slabs sell at (₹/sq ft)">
+          <input inputmode="decimal" value={edit @draft.selling_rate}/>
         </Field>
-      </div>
-      <Field label="Its slabs sell at (₹/sq ft)">
-        <input inputmode="decimal" value={edit @draft.selling_rate}/>
-      </Field>
-      <LatestSale quarry={quarry}/>
-    </form>
+        <LatestSale quarry={quarry}/>
+      </form>
+    </div>
     if @draft.value() is some(Figures { offer, selling_rate }) {
       <AdviceSheet quarry={quarry} offer={offer} yard={Terms { ..book.yard_terms, selling_rate }}/>
     } else {

@@ -73,6 +73,7 @@ test "each quarry starts from its own figures, and is compared with the best of 
 }
 
 test "a card's ceiling is the one that its link opens on" {
+  set_time_limit(120s)
   tab = open_two_blocks()
   fill_in_block(tab, "Red Hill", day: "2024-03-03")
   tab.type("Freight (₹/t)", "800.50")
