@@ -67,3 +67,10 @@ test "the page says when it can't save, or can't read what it saved" {
   tab.click("Explore a sample yard")
   expect tab.has_text(css(".alert.danger"), "This browser couldn't save your changes.")
 }
+
+test "the page says when its prices aren't from the rates that were saved" {
+  tab = open_new_block()
+  tab.store(:unsent, "terms", `{"selling_rate":50,"margin":95}`)
+  tab.visit("/")
+  expect tab.texts(css("main [role=alert]")).any(text => text.contains("settings couldn't be read"))
+}
