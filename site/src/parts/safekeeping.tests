@@ -74,3 +74,37 @@ test "the page says when its prices aren't from the rates that were saved" {
   tab.visit("/")
   expect tab.texts(css("main [role=alert]")).any(text => text.contains("settings couldn't be read"))
 }
+
+fn save_margin(tab: BrowserTab) {
+  tab.click("Settings")
+  tab.type("Margin on slab sales (%)", "35")
+  tab.click("Save terms")
+}
+
+type Fault = unreadable | full
+
+test "trouble with the blocks or the settings is shown on every screen, and never called a success" {
+  set_time_limit(120s)
+  (is_block, fault) = (each(true, false), each(Fault.all))
+  tab = open_new_block()
+  expect tab.count(css("main [role=alert]")) == 0
+  tab.set_storage_full(fault == :full)
+  match (is_block, fault) {
+    (true, :unreadable) => tab.store_file("blocks/broken", "not a block".bytes)
+    (false, :unreadable) => tab.store(:unsent, "terms", "not terms")
+    (true, :full) => saw(tab, 1, 0)
+    (false, :full) => save_margin(tab)
+  }
+
+  expect not tab.has_text(css(".toasts"), "Saved")
+  for screen in ["Quarries", "Blocks", "Stock", "Next load", "Settings"] {
+    tab.click(screen)
+    expect tab.count(css("main [role=alert]")) == 1
+  }
+
+  // Saving the settings again mends them.
+  if is_block { return }
+  tab.set_storage_full(false)
+  save_margin(tab)
+  expect tab.has_text(css(".toasts"), "Saved") and tab.count(css("main [role=alert]")) == 0
+}
