@@ -12,12 +12,13 @@ import ./rules/terms { Terms }
 import ./sample
 
 live saved_blocks = storage.records<Block>("blocks", shows_notice: false)
-live saved_terms = storage.slot("terms", Terms {}, area: :unsent)
+live saved_terms = storage.slot("terms", Terms {}, area: :unsent, shows_notice: false)
 live has_visited = storage.slot("has_visited", false)
 
 pub live is_loading = @saved_blocks.is_loading
-pub live cannot_save = @saved_blocks.has_failed or @saved_blocks.is_unavailable
+pub live cannot_save = @saved_blocks.has_failed or @saved_blocks.is_unavailable or @saved_terms.has_failed
 pub live unreadable_count = @saved_blocks.unreadable.size
+pub live has_unreadable_terms = @saved_terms.is_unreadable
 pub live has_sample = @blocks.any(sample.is_sample)
 pub live blocks = @saved_blocks.all.values()
 pub live yard_terms = @saved_terms.value
@@ -37,7 +38,11 @@ fn local_date() -> Date {
   locale.local_date(Clock.now()) else panic("the clock has no date")
 }
 
-pub fn set_terms(new: Terms) { @saved_terms.set(new) }
+// Returns false if the browser couldn't save them.
+pub fn set_terms(new: Terms) -> Bool {
+  @saved_terms.set(new)
+  not @saved_terms.has_failed
+}
 
 pub fn find(id: Str) -> Block? { @saved_blocks.all.get(id) }
 
@@ -102,7 +107,7 @@ action offer_undo(message: Text, before: Block, after: Block?) {
 pub fn restore(from: Backup) {
   for id in @saved_blocks.all.keys() + @saved_blocks.unreadable { @saved_blocks.remove(id) }
   for block in from.blocks { @saved_blocks.set(block.id, block) }
-  set_terms(from.yard_terms)
+  @saved_terms.set(from.yard_terms)
 }
 
 task greet_with_sample {

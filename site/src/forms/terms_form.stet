@@ -10,8 +10,9 @@ pub view TermsForm() {
   var draft = Draft.of(book.yard_terms)
 
   fn save(edited: calls.Edit<Terms>) {
-    book.set_terms(form_state.typed(edited))
-    toasts.show("Saved. Every quarry has been priced again.", kind: :success)
+    if book.set_terms(form_state.typed(edited)) {
+      toasts.show("Saved. Every quarry has been priced again.", kind: :success)
+    }
   }
 
   <form class="card" edits={edit @draft} key="terms" on.submit={save(form)}>

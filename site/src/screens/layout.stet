@@ -64,6 +64,11 @@ view StorageWarnings() {
       "This browser couldn't save your changes. Download a backup from Settings before you close the page."
     </p>
   }
+  if book.has_unreadable_terms {
+    <p class="alert warning" role="alert">
+      "Your settings couldn't be read, so the prices use guesses. Save your own in Settings, or restore a backup."
+    </p>
+  }
   if book.unreadable_count > 0 {
     <p class="alert warning" role="alert">
       "The figures leave out {book.unreadable_count.with_noun("saved block", "saved blocks")} that couldn't be read. Restoring a backup will mend that."
