@@ -108,3 +108,10 @@ test "trouble with the blocks or the settings is shown on every screen, and neve
   save_margin(tab)
   expect tab.has_text(css(".toasts"), "Saved") and tab.count(css("main [role=alert]")) == 0
 }
+
+test "restoring says that it will erase a block that couldn't be read" {
+  tab = open_empty_book()
+  tab.store_file("blocks/broken", "not a block".bytes)
+  choose_backup(tab, download(tab, "Download a backup"))
+  expect tab.has_text(css("dialog"), "It will also erase 1 saved block that couldn't be read")
+}
