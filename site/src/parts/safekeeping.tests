@@ -1,4 +1,6 @@
 import test_tabs { BrowserTab, css, open_tab }
+import ../rules/block { Block }
+import ../rules/fixtures { five_tonnes }
 import ../steps { open_empty_book, open_new_block, saw, sell_slabs, set_aside, volumes }
 
 with test_tabs
@@ -114,4 +116,22 @@ test "restoring says that it will erase a block that couldn't be read" {
   tab.store_file("blocks/broken", "not a block".bytes)
   choose_backup(tab, download(tab, "Download a backup"))
   expect tab.has_text(css("dialog"), "It will also erase 1 saved block that couldn't be read")
+}
+
+test "the question before a restore counts every saved block that goes" {
+  set_time_limit(120s)
+  tab = open_empty_book()
+  empty = download(tab, "Download a backup")
+  for (readable, unreadable) in [(0, 0), (2, 0), (0, 1), (1, 3)] {
+    for i in 0..readable + unreadable {
+      text = if i < readable { json.encode(Block("{i}", five_tonnes())) } else { "not a block" }
+      tab.store_file("blocks/{i}", text.bytes)
+    }
+
+    choose_backup(tab, empty)
+    counts = tab.texts(css("dialog p")).join(" ").words().list().filter_map(word => word.to_int())
+    tab.click("Replace my book")
+    expect counts.sum() == readable + unreadable
+    for i in 0..readable + unreadable { expect tab.stored_file("blocks/{i}") is none }
+  }
 }
