@@ -63,6 +63,11 @@ view RestoreQuestion(chosen: Backup, on.close) {
     <p>
       "It has {blocks(chosen.blocks.size)}. They'll replace the {blocks(book.blocks.size)} and the settings that are here now."
     </p>
+    if book.unreadable_count > 0 {
+      <p class="alert warning">
+        "It will also erase {book.unreadable_count.with_noun("saved block", "saved blocks")} that couldn't be read, which only an older backup can bring back."
+      </p>
+    }
     <div class="confirm-buttons">
       <button on.click={on.close()}>"Cancel"</button>
       <button class="danger" on.click={restore()}>"Replace my book"</button>

@@ -71,7 +71,7 @@ view StorageWarnings() {
   }
   if book.unreadable_count > 0 {
     <p class="alert warning" role="alert">
-      "The figures leave out {book.unreadable_count.with_noun("saved block", "saved blocks")} that couldn't be read. Restoring a backup will mend that."
+      "The figures leave out {book.unreadable_count.with_noun("saved block", "saved blocks")} that couldn't be read. So will any new backup, but restoring an older one may mend that."
     </p>
   }
 }
