@@ -1,4 +1,6 @@
-import test_tabs { css, open_tab }
+import json
+import test_tabs { BrowserTab, css, open_tab }
+import ../rules/fixtures { five_tonnes }
 import ../steps { finish, open_new_block, saw, volumes }
 
 with test_tabs
@@ -55,4 +57,19 @@ test "a correction closes if another tab removes its entry" {
 
   saw(other, 5, 0)
   expect not tab.is_visible("Save entry")
+}
+
+// The forms refuse a mark that's taken, but a backup can have one twice.
+fn open_block_with_twin() -> BrowserTab {
+  tab = open_new_block()
+  tab.store_file("blocks/twin", json.encode(Block("twin", five_tonnes())).bytes)
+  saw(tab, 10, 0)
+  tab
+}
+
+test "an entry's removal can be undone, though its block shares a mark" {
+  tab = open_block_with_twin()
+  tab.click("Remove: Sawed 10 good slabs")
+  tab.click("Undo")
+  expect volumes(tab) == "0.800 0.000 0.200 0.000 0.000 1.000 = 2.000"
 }
