@@ -1,7 +1,7 @@
 import json
 import test_tabs { BrowserTab, css, open_tab }
 import ../rules/fixtures { five_tonnes }
-import ../steps { finish, open_new_block, saw, volumes }
+import ../steps { finish, open_new_block, saw, set_aside, volumes }
 
 with test_tabs
 
@@ -72,4 +72,24 @@ test "an entry's removal can be undone, though its block shares a mark" {
   tab.click("Remove: Sawed 10 good slabs")
   tab.click("Undo")
   expect volumes(tab) == "0.800 0.000 0.200 0.000 0.000 1.000 = 2.000"
+}
+
+test "whatever is removed, an Undo straight after puts back just what was saved" {
+  set_time_limit(120s)
+  tab = if each(true, false) { open_block_with_twin() } else { open_new_block() }
+  set_aside(tab)
+  finish(tab)
+  key = tab.address().replace("/blocks", "blocks")
+  saved = tab.stored_file(key) else panic("the block is saved")
+  removals: List<List<Text>> = [
+    ["Remove: Set aside a piece"],
+    ["Reopen the block"],
+    ["Change", "Delete the block"],
+  ]
+  for clicks in removals {
+    for button in clicks { tab.click(button) }
+    expect tab.stored_file(key) != saved
+    tab.click("Undo")
+    expect tab.stored_file(key) == saved
+  }
 }
