@@ -94,10 +94,12 @@ pub fn remove(block: Block) {
 action offer_undo(message: Text, before: Block, after: Block?) {
   overlap if running
 
+  // A backup can have a mark twice, and putting that back as it was does no harm.
+  was_shared = is_mark_taken(before.purchase.mark, before.id)
   if not await toasts.show_with_button(message, "Undo") { return }
   if find(before.id) != after {
     toasts.show("That can't be undone, because the block has changed since.", kind: :error)
-  } else if is_mark_taken(before.purchase.mark, before.id) {
+  } else if not was_shared and is_mark_taken(before.purchase.mark, before.id) {
     toasts.show("That can't be undone, because another block now has its number.", kind: :error)
   } else {
     @saved_blocks.set(before.id, before)
