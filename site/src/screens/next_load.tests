@@ -169,3 +169,11 @@ test "the arrow keys go through the quarries, and each starts from its own figur
     expect (tab.value("Quarry"), tab.value("Asking price (₹/t)")) == (name, price)
   }
 }
+
+test "a load that loses money isn't summed up as a profit" {
+  tab = open_tab("/next-load?from=Bijolia+Grey")
+  tab.type("Load (t)", "1")
+  tab.type("Asking price (₹/t)", "4341")
+  expect tab.has_text(css(".advice .alert"), "loses money")
+  expect tab.texts(css(".forecast .total")) == ["About even ₹1"]
+}
