@@ -16,7 +16,10 @@ live saved_terms = storage.slot("terms", Terms {}, area: :unsent, shows_notice: 
 live has_visited = storage.slot("has_visited", false)
 
 pub live is_loading = @saved_blocks.is_loading
-pub live cannot_save = @saved_blocks.has_failed or @saved_blocks.is_unavailable or @saved_terms.has_failed
+
+pub live cannot_save =
+  @saved_blocks.has_failed or @saved_blocks.is_unavailable or @saved_terms.has_failed
+
 pub live unreadable_count = @saved_blocks.unreadable.size
 pub live has_unreadable_terms = @saved_terms.is_unreadable
 pub live has_sample = @blocks.any(sample.is_sample)

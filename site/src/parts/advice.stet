@@ -88,9 +88,7 @@ view ForecastSum(forecast: Forecast) {
       <div><dt>"Freight"</dt><dd>{whole(-forecast.freight)}</dd></div>
       <div><dt>"Sawing, with the rejects"</dt><dd>{whole(-forecast.sawing)}</dd></div>
       <div class="total">
-        <dt>
-          if forecast.profit() < 0 { "Loss" } else { "Profit" }
-        </dt>
+        <dt>{forecast.balance().label}</dt>
         <dd>{whole(forecast.profit())}</dd>
       </div>
     </dl>

@@ -17,6 +17,15 @@ pub data Forecast { slabs: Int, sales: Int, pieces: Int, stone: Int, freight: In
 
 pub fn Forecast.profit(self) -> Int { @sales + @pieces - @stone - @freight - @sawing }
 
+pub table Balance | label: Str {
+  profit          | "Profit"
+  loss            | "Loss"
+}
+
+pub fn Forecast.balance(self) -> Balance {
+  if @profit() < 0 { :loss } else { :profit }
+}
+
 // The prices are the most to pay for a tonne, and are none if even free stone wouldn't do.
 pub data Advice {
   ceiling: Int?,
@@ -47,6 +56,12 @@ pub fn advise(quarry: Quarry, load: Load, terms: Terms) -> Advice? {
   claim if result is some(advice) {
     (advice.verdict == :worth_buying) == (load.price <= (advice.ceiling else -1))
       and (advice.verdict == :loses_money) == (load.price > (advice.break_even else -1))
+  }
+
+  // Nor does the forecast ever contradict it.
+  claim if result is some(advice) and advice.forecast.balance() returns balance {
+    (balance != :profit or advice.verdict != :loses_money)
+      and (balance != :loss or advice.verdict == :loses_money)
   }
 
   judged = recent(quarry.blocks, terms.recent_blocks)
