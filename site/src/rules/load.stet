@@ -3,7 +3,7 @@ import ./block { Block }
 import ./evidence { evidence_of, evidence_of_recent, recent_among }
 import ./measures { Price, Rupees, Thickness, Tonnes }
 import ./money
-import ./outlook { Outlook, Quote, Verdict }
+import ./outlook { Outlook, Quote, Verdict, exact_profit }
 import ./quarry { Lot, Quarry, recent }
 import ./terms { Terms }
 
@@ -20,9 +20,14 @@ pub fn Forecast.profit(self) -> Int { @sales + @pieces - @stone - @freight - @sa
 pub table Balance | label: Str {
   profit          | "Profit"
   loss            | "Loss"
+  even            | "About even"
 }
 
+// Four of its lines are rounded, which can move their sum by two rupees.
 pub fn Forecast.balance(self) -> Balance {
+  claim (result == :even) == (-2 <= @profit() <= 2)
+
+  if -2 <= @profit() <= 2 { return :even }
   if @profit() < 0 { :loss } else { :profit }
 }
 
@@ -79,12 +84,18 @@ pub fn advise(quarry: Quarry, load: Load, terms: Terms) -> Advice? {
     break_even: outlook.ceiling(load.freight, 0),
     cautious,
     verdict: outlook.judge(load.price, load.freight, terms.margin),
-    forecast: forecast(outlook.for_load(Tonnes(load.weight)), load, terms),
+    forecast: forecast(outlook, load, terms),
   }
 }
 
-fn forecast(outlook: Outlook, load: Load, terms: Terms) -> Forecast {
-  Forecast {
+// `known` is the outlook for the stone that has been sawn.
+fn forecast(known: Outlook, load: Load, terms: Terms) -> Forecast {
+  spec exact = exact_profit(known, load.price, load.freight)
+  spec profit = result.sales + result.pieces - result.stone - result.freight - result.sawing
+  claim (profit <= 2 or exact > 0) and (profit >= -2 or exact < 0)
+
+  outlook = known.for_load(Tonnes(load.weight))
+  found = Forecast {
     slabs: money.scaled(outlook.area, 1, terms.standard.area()),
     sales: outlook.sales.to_int(:half_up),
     pieces: outlook.pieces.to_int(:half_up),
@@ -92,6 +103,21 @@ fn forecast(outlook: Outlook, load: Load, terms: Terms) -> Forecast {
     freight: money.price_of_weight(outlook.weight, load.freight).to_int(:half_up),
     sawing: outlook.sawing.to_int(:half_up),
   }
+
+  // In paise, before the lines are rounded to rupees.
+  spec paise = outlook.sales.units
+    + outlook.pieces.units
+    - outlook.sawing.units
+    - (load.price * 100 + load.freight.units) * load.weight
+  prove found.stone == load.price * load.weight
+  prove (found.freight * 100 - load.freight.units * load.weight).abs() <= 50
+  prove (
+    (found.sales + found.pieces - found.stone - found.freight - found.sawing) * 100 - paise
+  ).abs() <= 200
+  prove (paise * known.weight.units - exact * load.weight).abs() <= 2 * known.weight.units
+  prove paise <= 2 or exact * load.weight > 0
+  prove paise >= -2 or exact * load.weight < 0
+  found
 }
 
 // The rate for a square foot in the latest sale of slabs this thick.

@@ -76,7 +76,7 @@ pub fn Outlook.cost_per_square_foot(self, paid: Rupees) -> Rupees? {
 }
 
 // The profit at a price for a tonne, in thousandths of a paisa so that nothing is rounded.
-spec fn exact_profit(outlook: Outlook, price: Int, freight: Rupees) -> Int {
+pub spec fn exact_profit(outlook: Outlook, price: Int, freight: Rupees) -> Int {
   (outlook.sales.units + outlook.pieces.units - outlook.sawing.units) * 1000
     - (price * 100 + freight.units) * outlook.weight.units
 }
