@@ -21,3 +21,21 @@ test "the line has a point for each day's finished blocks, in order of date" wit
   expect tab.attribute(css(".dot:first-of-type"), "aria-label")
     == "Red Hill, 4 Apr 2024: 85.0% sound, from 2 blocks"
 }
+
+test "each point's figures can be read with only a keyboard" with test_tabs {
+  set_time_limit(120s)
+  tab = open_empty_book()
+  add_finished_block(tab, "Red Hill", 18, 0, day: "2024-04-04")
+  add_finished_block(tab, "Red Hill", 16, 0, day: "2024-04-04")
+  add_finished_block(tab, "Vale", 10, 0, day: "2024-04-21")
+  figures: List<Text> = [
+    "Red Hill, 4 Apr 2024: 85.0% sound, from 2 blocks",
+    "Vale, 21 Apr 2024: 50.0% sound, from 1 block",
+  ]
+  for (address, count) in [("/", 2), ("/quarry?name=Red+Hill", 1)] {
+    tab.visit(address)
+    expect tab.count(css(".dot")) == count and not tab.is_visible(css("details ul"))
+    tab.press_in("The chart's figures", "enter")
+    expect tab.is_visible(css("details ul")) and tab.texts(css("details li")) == figures[..count]
+  }
+}
