@@ -37,7 +37,20 @@ pub view QualityChart(quarries: List<Quarry>) {
         </figcaption>
       }
     </figure>
+    // The points' tooltips need a pointer, and there are too many for each to be a tab stop.
+    <details>
+      <summary>"The chart's figures"</summary>
+      <ul>
+        for series in @lines {
+          for delivery in series.deliveries { <li>{describe(series.name, delivery)}</li> }
+        }
+      </ul>
+    </details>
   </section>
+}
+
+fn describe(name: Str, delivery: Delivery) -> Text {
+  "{name}, {locale.date(delivery.day)}: {delivery.quality}% sound, from {delivery.count.with_noun("block", "blocks")}"
 }
 
 view Axes(scales: Scales) {
@@ -61,7 +74,7 @@ view Line(series: Series, scales: Scales) {
       <polyline points={points.join(" ")}/>
     </svg>
     for delivery in series.deliveries {
-      label = "{series.name}, {locale.date(delivery.day)}: {delivery.quality}% sound, from {delivery.count.with_noun("block", "blocks")}"
+      label = describe(series.name, delivery)
       <span
         class="dot"
         role="img"
