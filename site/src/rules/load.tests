@@ -43,3 +43,43 @@ test "the largest and smallest figures that the forms take can be priced" {
   expect advise(ranked, Load { price: 1_000_000, weight: 1000, freight: price }, yard) is not none
   if ranked.cost() is some(cost) { expect money.price_of_area(yard.standard.area(), cost) >= 0 }
 }
+
+type Slices = Int where 0 <= it <= 9
+type Freight = Int where 0 <= it <= 2000
+type Sawings = List<(Slices, Slices)> where 1 <= it.size <= 4
+
+// What a 5-tonne block leaves to pay for a tonne, if a good square foot brings in `rate`. Each of
+// its slabs is 21.5278 sq ft, and costs 12 rupees a square foot to saw.
+fn left_for_stone(good: Int, cracked: Int, rate: F64, freight: Int) -> F64 {
+  21.527821 * (F64(good) * rate - F64(good + cracked) * 12.0) / 5.0 - F64(freight)
+}
+
+// A price is rounded down to a rupee, from amounts that were rounded to a paisa.
+fn is_price_for(price: Int?, left: F64) -> Bool {
+  whole = price else return left < 0.01
+  left - 1.01 < F64(whole) < left + 0.01
+}
+
+test "a load's other prices and its forecast agree with a plain model" (
+  sawings: Sawings,
+  freight: Freight,
+  weight: Tonnage,
+) {
+  yard = Terms { standard: Cut { length: 200, width: 100, thickness: 40, kerf: 10 } }
+  counts = sawings.map(((good, cracked)) => (good + 1, Int(cracked)))
+  blocks = counts.map(((good, cracked)) => block_after([sawn(good, cracked), :finished(:shape)]))
+  offer = Load { price: 1000, weight, freight: Rupees(freight) }
+  advice = advise(quarry.rank(blocks, yard)[0], offer, yard) else panic("its blocks are finished")
+
+  lefts = [75.0, 60.0, 50.0].map(
+    rate => counts.map(((good, cracked)) => left_for_stone(good, cracked, rate, freight))
+  )
+  means = lefts.map(each_block => each_block.sum() / F64(counts.size))
+  expect is_price_for(advice.break_even, means[0])
+  expect is_price_for(advice.cautious, lefts[1].min() else panic("it has a block"))
+  expect is_price_for(Lot.of(blocks).outlook(yard).price_to_match(50, offer.freight), means[2])
+
+  // Its lines are rounded to a rupee, from a block's amounts that were rounded to a paisa.
+  profit = (means[0] - 1000.0) * F64(weight)
+  expect (F64(advice.forecast.profit()) - profit).abs() <= 2.1 + 0.003 * F64(weight)
+}
