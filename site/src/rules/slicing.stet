@@ -1,4 +1,4 @@
-// The proof that thinner slabs are never blamed on the quarry, from a block's log to the ranking.
+// The proof that the blade's loss is never blamed on the quarry, from a block's log to the ranking.
 import ./block { Block, Purchase, ledger_for }
 import ./entry { Entry }
 import ./evidence { Evidence, evidence_of }
@@ -17,8 +17,8 @@ spec fn are_alike(a: [Entry], b: [Entry]) -> Bool {
   a.size == b.size and every i in 0..a.size { use_same_stone(a[i], b[i]) }
 }
 
-// Saw any of a yard's blocks to other thicknesses or with other blades, and each quarry keeps its
-// quality, its cost and its highest price.
+// Saw the same stone to other thicknesses or with other blades, leaving the same trim, and each
+// quarry keeps its quality, its cost and its highest price.
 pub proof fn slicing_never_counts_against_a_quarry(a: [Block], b: [Block], terms: Terms) {
   require a.size == b.size and every i in 0..a.size { differ_only_in_slicing(a[i], b[i]) }
   claim if rank(a, terms) returns first and rank(b, terms) returns second {
