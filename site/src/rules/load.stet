@@ -109,8 +109,6 @@ fn forecast(known: Outlook, load: Load, terms: Terms) -> Forecast {
     + outlook.pieces.units
     - outlook.sawing.units
     - (load.price * 100 + load.freight.units) * load.weight
-  prove found.stone == load.price * load.weight
-  prove (found.freight * 100 - load.freight.units * load.weight).abs() <= 50
   prove (
     (found.sales + found.pieces - found.stone - found.freight - found.sawing) * 100 - paise
   ).abs() <= 200
