@@ -4,6 +4,19 @@ A sandstone yard's log. It follows each block through sawing and sale, and shows
 
 It's written in Stet, whose pages are experimental. It has been tried only in Chromium.
 
+## Questions for the owner
+
+The spec doesn't settle these, and no proof rules them out. Settle the first three before relying on the figures. The examples are a 2 m³, 5-tonne block at the starting rates.
+
+1. **Should a piece that's waiting for the saw lower its quarry's price?** It's valued at the rate for pieces, and its block counts as finished. Setting half of a good block aside takes the highest price from ₹4,527 to ₹2,334 a tonne, until that half is sawn. If pieces are rated above what the stone cost, a slab's cost can even be below nothing, and rank first. The alternative is to value an unsold piece as the slabs that it would give.
+2. **Should cracked stone ever count as sound?** Quality is all but shape and flaws, and a reject's cut is blade loss. So a block whose every slab cracks is "18.9% sound". One with 10 good slabs and 10 rejects (59.5%) beats one with 11 good slabs and the rest trim (55.0%). Costs and prices aren't affected. The alternative is to count only the stone that gave good slabs or pieces.
+3. **Should real blocks be kept apart from the sample?** One that's added under a sample quarry's name is judged along with the made-up ones. "Start my own book" keeps every block that was added, even as a trial, and erases every sample block, even one that was corrected into a real one. The alternative is a separate book for the sample.
+4. **Should the last sliver of a block count against its quarry?** It's trim, and its size depends on the thickness. A flawless block gives ₹5,080 at 30 mm, ₹5,040 at 25 mm and ₹4,912 at 50 mm. The alternative is to excuse up to one slab's worth. Thin slabs that crack on the saw count as flaws too.
+5. **Does the yard need an entry for a slab that breaks after it's logged?** Correcting it to a reject blames the quarry, and selling it for nothing is recalled as the last rate.
+6. **Should dates be checked against each other?** Entries count in the order that they're made. So a block's finish, or a piece's sale, can be dated before its last sawing. The log then reads oddly, but no figure changes.
+7. **Should the forms' limits be tighter?** They take figures that overflow together. A 4 m cube that gives one 1 cm tile, sawn at ₹10,000 a square foot, breaks the rival's price on Next load. A backup that's been edited to have the largest possible entry id leaves a block that takes no more entries.
+8. **Is Undo enough for a deleted block?** It lasts ten seconds, and nothing asks first. Nor does anything ask before a half-filled form is left, or remind anyone to make a backup, though a browser may clear what a site has saved.
+
 ## Using it
 
 1. **Add a block** as it arrives, with its quarry, size, weight, price and freight.
@@ -33,22 +46,22 @@ The rules are in site/src/rules, which has no vars or views. Longer proofs are i
 
 **An entry is accepted just when the stone for it is there.** That's proved for sawing, pieces, waste, finishing and sales: it has to fit, there has to be enough left, and its date can't be before the yard had that stone. Which reason a refusal gives is only tested. (ledger.stet, block.stet, measures.stet)
 
-**Nothing is sold twice.** It's proved that a sale takes just its count from just its batch, that no batch sells more than its good slabs, that a sold piece can't be sawn, scrapped or sold again, and that a block's stock lists all that's unsold and nothing else. What the sales brought in is only tested. (ledger.stet, stock.stet)
+**Nothing is sold twice.** It's proved that a sale takes just its count from just its batch, that no batch sells more than its good slabs, that no entry made after a piece's sale can saw, scrap or sell it, and that a block's stock lists all that's unsold and nothing else. What the sales brought in is only tested. So is that a form closes if another tab changes the entry that made its slabs or its piece. (ledger.stet, stock.stet)
 
 **A correction or a removal touches only the entry that it names.** It's proved that the others stay as they were and in their order, that the change is accepted just when every entry can still stand, and that a refused one leaves the block as it was. Undo, deleting a block and restoring a backup replace whole blocks, and are only tested. (block.stet)
 
-**Each quarry is judged on its own latest finished blocks.** It's proved that every block is listed once, under the quarry that has its name, and that quarries are in order of cost. So is that a quarry's figures come from the total of just its latest finished blocks, and that its quality is right to within 0.2 of a point. Which spellings count as one name is only tested. (quarry.stet, evidence.stet, grain.stet)
+**Each quarry is judged on its own latest finished blocks.** It's proved that every block is listed once, under the quarry that has its name, and that quarries are in order of cost. So is that a quarry's figures come from the total of just its latest finished blocks, and that its quality is all but its shape and flaws, to within 0.2 of a point. Which spellings count as one name is only tested. (quarry.stet, evidence.stet, grain.stet)
 
-**The highest price keeps your margin.** It's proved that the expected sales, sawing and cost follow from the grain and your rates, to the nearest square centimetre and paisa. So is that the price is the highest whole rupee that keeps the margin, that it never loses money, that stone turning out cracked never raises it, and that the verdict on an asking price agrees with it. At the same freight and rates, it's proved that Next load gives the price on the quarry's card. That the screen opens on that freight and those rates is only tested. (outlook.stet, quarry.stet, load.stet)
+**The highest price keeps your margin.** It's proved that the expected sales, sawing and cost follow from the grain and your rates, to the nearest square centimetre and paisa. So is that the price is the highest whole rupee that keeps the margin, that it never loses money, that stone turning out cracked never raises it, and that the verdict on an asking price agrees with it. The forecast is proved never to say "Profit" of a load that loses money, or "Loss" of one that doesn't. Within two rupees, it says "About even". At the same freight and rates, it's proved that Next load gives the price on the quarry's card. That the screen opens on that freight and those rates, and follows them until they're typed over, is only tested. (outlook.stet, quarry.stet, load.stet)
 
-**Where the proofs stop.** They cover calls that finish, so they don't rule out an overflow, and the most extreme figures that the forms take are only tested. The limits on a measurement or a price are checked as it's typed or loaded. These are only tested too:
+**Where the proofs stop.** They cover calls that finish, so they don't rule out an overflow, and the most extreme figures that the forms take can cause one (question 7). The limits on a measurement or a price are checked as it's typed or loaded. These are only tested too:
 
 - turning measurements into volumes
-- the forecast, the worst-block price and the rival's price on Next load
+- the forecast's amounts, the worst-block price and the rival's price on Next load
 - the quality chart, the headline, the yard's totals and the spreadsheet
 - all that the page draws and saves, and two tabs at once
 
-The ledger and the ranking are each compared with a plain model on generated books, and the page tests read back figures that were worked out by hand.
+The ledger, the ranking and Next load's other prices are each compared with a plain model on generated books, and the page tests read back figures that were worked out by hand.
 
 A block's claims are part of its saved type, so changing them or `ledger_for` needs `stet accept`, which takes some minutes.
 
@@ -60,7 +73,7 @@ A block's claims are part of its saved type, so changing them or `ledger_for` ne
 - **A quarry is judged on its last four finished blocks,** with any others bought the same day. A partly sawn block would flatter it, since most trim is written off last. Its highest price allows for the freight of its newest block, finished or not. Among one day's blocks that's the one with the highest mark, or if a mark is there twice, the dearer.
 - **Prices use the rates in Settings, and not past sales,** because thin slabs sell for less, and that isn't the quarry's doing. Next load recalls the last sale of standard slabs, and takes another rate.
 - **Sold slabs and pieces stay in the tally,** as stone that the block gave.
-- A slab that's broken in the yard after it was logged has no entry of its own.
+- **What can't be read is left out, with a warning on every screen.** Such settings give way to the starting guesses. Such a block is in no new backup, and restoring one erases it, after saying so.
 
 ## Stet's parts
 
@@ -69,4 +82,4 @@ It uses the look, extra/data_table, icons, uploads' file button, and the dialog,
 - **extra/undo** keeps versions of one value, and here each block is its own record, which other tabs may change. Undo is a toast that puts one block back.
 - **dialog.confirm** declined its own question when Settings was opened by its address, so restoring a backup asks with an AlertDialog.
 - **widgets/tabs** isn't needed, since each screen has an address.
-- **extra/data_table** isn't used for a block's log or for the short sums, which have a fixed order and nothing to sort or filter.
+- **extra/data_table** isn't used for a block's log, the chart's figures or the short sums, which have a fixed order and nothing to sort or filter.
