@@ -12,6 +12,8 @@ pub view TermsForm() {
   fn save(edited: calls.Edit<Terms>) {
     if book.set_terms(form_state.typed(edited)) {
       toasts.show("Saved. Every quarry has been priced again.", kind: :success)
+    } else {
+      toasts.show("This browser couldn't keep those terms.", kind: :error)
     }
   }
 

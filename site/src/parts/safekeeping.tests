@@ -99,6 +99,7 @@ test "trouble with the blocks or the settings is shown on every screen, and neve
   }
 
   expect not tab.has_text(css(".toasts"), "Saved")
+  expect tab.has_text(css(".toasts"), "couldn't keep") == (fault == :full and not is_block)
   for screen in ["Quarries", "Blocks", "Stock", "Next load", "Settings"] {
     tab.click(screen)
     expect tab.count(css("main [role=alert]")) == 1
