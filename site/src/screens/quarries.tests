@@ -1,9 +1,9 @@
 import json
-import test_tabs { css }
+import test_tabs { BrowserTab, css }
 import ../rules/block { Purchase }
-import ../rules/entry { Work }
+import ../rules/entry { Count, PieceSale, Sawing, Work }
 import ../rules/fixtures { block_after, five_tonnes, sawn }
-import ../rules/measures { Price }
+import ../rules/measures { Cuboid, Cut, Price }
 import ../steps { add_block, add_finished_block, finish, open_empty_book, percents, saw }
 
 with test_tabs
@@ -108,4 +108,50 @@ test "whichever quarry is left out of the comparison, the headline is true of th
       "Worse looks cheaper, at ₹2,000 a tonne."
     }
   )
+}
+
+// Each takes 74 litres.
+fn thirties(good: Count, cracked: Count) -> Work { sawn(good, cracked, thickness: 30, kerf: 7) }
+
+// It's as much stone as ten of those.
+const big_piece = Work.set_aside(Cuboid { length: 200, width: 100, height: 37 })
+
+// Makes this the book's only block, with the rest of it lost to shape, and reads its quarry's card.
+fn card_after(tab: BrowserTab, works: [Work]) -> Text {
+  tab.store_file("blocks/Q", saved_block("Q", 2500, works + [:finished(:shape)]).bytes)
+  tab.texts(css(".cost strong, .quality, .ceiling strong")).join(", ")
+}
+
+test "a quarry's card is the same whether a big piece is sawn, kept or sold" {
+  tab = open_empty_book()
+  card = "₹477, 88.8% sound, Pay at most ₹4,460 a tonne"
+  expect card_after(tab, [thirties(24, 0)]) == card
+  expect card_after(tab, [thirties(14, 0), big_piece]) == card
+  expect tab.texts(css(".fates dd"))[..2] == ["42.0%", "37.0%"]
+
+  sale = Work.piece_sold(PieceSale { piece: 2, amount: 2000 })
+  expect card_after(tab, [thirties(14, 0), big_piece, sale]) == card
+  cut = Cut { length: 200, width: 100, thickness: 30, kerf: 7 }
+  sawing = Work.sawn(Sawing { cut, good: 10, cracked: 0, piece: 2 })
+  expect card_after(tab, [thirties(14, 0), big_piece, sawing]) == card
+}
+
+test "a piece keeps its own rate if no standard slab fits it, or if nothing was sawn" {
+  tab = open_empty_book()
+  stubby = Work.set_aside(Cuboid { length: 100, width: 100, height: 74 })
+  expect card_after(tab, [thirties(14, 0), stubby])
+    == "₹632, 88.8% sound, Pay at most ₹2,837 a tonne"
+  expect card_after(tab, [:set_aside(Cuboid { length: 200, width: 100, height: 90 })])
+    == "No slabs, 90.0% sound, Pay at most ₹580 a tonne"
+}
+
+test "a big piece cracks on paper as the sawn stone did, but not in the tally" {
+  tab = open_empty_book()
+  logs: List<List<Work>> = [[thirties(12, 12)], [thirties(7, 7), big_piece]]
+  for works in logs {
+    _ = card_after(tab, works)
+    expect tab.texts(css(".cost strong, .ceiling strong")) == ["₹954", "Pay at most ₹1,360 a tonne"]
+  }
+
+  expect tab.texts(css(".fates dd")) == ["21.0%", "37.0%", "9.8%", "11.2%", "21.0%"]
 }
