@@ -1,5 +1,5 @@
 import ./block { Purchase }
-import ./entry { Sawing, SlabSale, Work }
+import ./entry { PieceSale, Sawing, SlabSale, Work }
 import ./measures { Cuboid, Cut, Rate }
 import ./fixtures { block_after, five_tonnes, march, sawn }
 
@@ -82,4 +82,85 @@ test "a load's other prices and its forecast agree with a plain model" (
   // Its lines are rounded to a rupee, from a block's amounts that were rounded to a paisa.
   profit = (means[0] - 1000.0) * F64(weight)
   expect (F64(advice.forecast.profit()) - profit).abs() <= 2.1 + 0.003 * F64(weight)
+}
+
+// The standard slab below is 180 × 60 cm × 40 mm, and takes 54 litres with its cut. These pieces
+// are 60 cm wide, and fall on both sides of each of those limits.
+type Length = Int where 179 <= it <= 181
+type Height = Int where 3 <= it <= 8
+type Few = Int where 0 <= it <= 2
+data Kept { length: Length, height: Height, good: Few, cracked: Few, is_sold: Bool }
+type Pieces = List<Kept> where it.size <= 3
+data Worked { good: Few, cracked: Few, pieces: Pieces }
+type Worklist = List<Worked> where 1 <= it.size <= 3
+
+// A slab from the block takes 100 litres, and one from a piece takes 6.
+fn block_for(worked: Worked) -> Block {
+  var works = List<Work>()
+  if worked.good + worked.cracked > 0 { works.push(sawn(worked.good, worked.cracked)) }
+  for Kept { length, height, good, cracked, is_sold } in worked.pieces {
+    works.push(:set_aside(Cuboid { length, width: 60, height }))
+    piece = works.size
+    cut = Cut { length: 60, width: 50, thickness: 15, kerf: 5 }
+    if good + cracked > 0 { works.push(:sawn(Sawing { cut, good, cracked, piece })) }
+    if is_sold { works.push(:piece_sold(PieceSale { piece, amount: 2000 })) }
+  }
+
+  block_after(works + [:finished(:shape)])
+}
+
+// What some blocks give, priced together at the starting rates, in square feet and rupees.
+data Yield { feet: F64, pieces: F64, sawing: F64, tonnes: F64 }
+
+fn plain_yield(blocks: [Worked]) -> Yield {
+  kept = blocks.flat_map(block => block.pieces)
+  sound = F64(blocks.sum(block => block.good * 100) + kept.sum(piece => piece.good * 6))
+  sawn_litres =
+    sound + F64(blocks.sum(block => block.cracked * 100) + kept.sum(piece => piece.cracked * 6))
+  var as_slabs = 0.0, as_pieces = 0.0
+  for piece in kept {
+    left = F64(piece.length * 60 * piece.height - (piece.good + piece.cracked) * 6000) / 1000.0
+    if piece.length >= 180 and piece.height >= 4 and left >= 54.0 and sawn_litres > 0.0 {
+      as_slabs += left
+    } else {
+      as_pieces += left
+    }
+  }
+
+  feet = (sawn_litres + as_slabs) * 0.21527821
+  Yield {
+    feet: if sound > 0.0 { feet * sound / sawn_litres } else { 0.0 },
+    pieces: as_pieces * 3.0,
+    sawing: feet * 12.0,
+    tonnes: 5.0 * F64(blocks.size),
+  }
+}
+
+fn Yield.for_a_tonne(self, rate: F64) -> F64 { (@feet * rate + @pieces - @sawing) / @tonnes }
+
+test "whatever pieces are kept, sawn or sold, every price agrees with a plain model" (
+  worked: Worklist,
+) {
+  yard = Terms { standard: Cut { length: 180, width: 60, thickness: 40, kerf: 10 } }
+  ranked = quarry.rank(worked.map(block_for), yard)[0]
+  offer = Load { price: 0, weight: 10, freight: 0 }
+  advice = advise(ranked, offer, yard) else panic("its blocks are finished")
+
+  all = plain_yield(worked)
+  each_alone = worked.map(block => plain_yield([block]).for_a_tonne(60.0))
+  expect is_price_for(advice.ceiling, all.for_a_tonne(60.0))
+  expect is_price_for(advice.break_even, all.for_a_tonne(75.0))
+  expect is_price_for(advice.cautious, each_alone.min() else panic("it has a block"))
+  expect is_price_for(ranked.assessment?.ceiling, all.for_a_tonne(60.0) - 500.0)
+
+  // The area is rounded to a square centimetre, and the forecast to a rupee.
+  Forecast { sales, pieces, sawing, .. } = advice.forecast
+  for (shown, exact) in [(sales, all.feet * 75.0), (pieces, all.pieces), (sawing, all.sawing)] {
+    expect (F64(shown) - exact * 10.0 / all.tonnes).abs() < 0.6
+  }
+
+  expect (ranked.cost() is none) == (all.feet == 0.0)
+  cost = ranked.cost() else return
+  net = all.tonnes * 3000.0 + all.sawing - all.pieces
+  expect (net / F64(cost) - all.feet).abs() < 0.0006 + all.feet * 0.0001
 }
