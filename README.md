@@ -67,6 +67,8 @@ A block's claims are part of its saved type, so changing them or `ledger_for` ne
 
 ## What the brief left open
 
+- **A big piece is priced as standard slabs.** It's big if the standard slab fits the size that it was set aside at, and what's left is at least one standard slab with its cut. Selling it makes no difference. On paper it pays for its sawing, and turns out sound and cracked in the same proportion, by volume, as all the stone really sawn from the blocks being priced together. That's a quarry's recent blocks, or one block alone for its own cost and for the worst-block price. If nothing was sawn from them, it keeps the rate for pieces, as every smaller piece does.
+- **Such a piece's cracks are a guess, and no trim is allowed for.** It changes money alone: a slab's cost, the ranking, every price and the forecast. In tallies, quality, Stock and "Slab from a tonne" it's still a piece.
 - **A reject's cut counts as blade loss,** both in a block's tally and in its quarry's. A quarry's tally is at the standard thickness, so it differs from the sum of its blocks' if they were sawn to another.
 - **Each slab costs one pass of the blade** across its face. Cuts that square a block count with its trim.
 - **A block's volume is length × width × height,** so the air around a lumpy one ends up as awkward shape. Prices go by weight, and aren't affected.

@@ -38,6 +38,9 @@ pub view TermsForm() {
         <input inputmode="numeric" value={edit @draft.margin}/>
       </Field>
     </div>
+    <small class="muted">
+      "A piece that's big enough for a standard slab is priced as slabs instead, unless nothing was sawn from the blocks being priced."
+    </small>
     <Field
       label="Finished blocks to judge a quarry on"
       hint="Fewer follow a change sooner, and more smooth out luck."

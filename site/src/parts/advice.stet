@@ -92,5 +92,8 @@ view ForecastSum(forecast: Forecast) {
         <dd>{whole(forecast.profit())}</dd>
       </div>
     </dl>
+    <small class="muted">
+      "Pieces that are big enough count among the slabs, if any of the stone has been sawn."
+    </small>
   </div>
 }

@@ -27,7 +27,7 @@ pub view BlockFigures(block: Block) {
     <div>
       <dt>"Cost of a standard slab"</dt>
       if block.stage() == :finished {
-        lot = Lot.of([block])
+        lot = Lot.of([block], book.yard_terms.standard)
         <dd>
           {words.slab_cost(lot.cost_per_square_foot(book.yard_terms), book.yard_terms.standard)}
         </dd>

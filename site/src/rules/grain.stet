@@ -5,7 +5,8 @@
 // the saw, so every block can be sawn again on paper into the same standard slab.
 import ./entry { Entry, Sawing }
 import ./ledger { Ledger, is_posted }
-import ./measures { Cut, Volume }
+import ./measures { Cuboid, Cut, Volume }
+import ./money { nearest }
 import ./tally { Percent, Tally }
 
 // Uncut stone has no part in it, since nobody knows yet what's inside.
@@ -51,6 +52,41 @@ pub fn Grain.plus(self, other: Grain) -> Grain {
     misshapen: @misshapen + other.misshapen,
     flawed: @flawed + other.flawed,
   }
+}
+
+// What's left of a piece, sold or not, and the size that it was set aside at.
+pub data Remnant { size: Cuboid, left: Volume }
+
+pub fn remnants(ledger: Ledger) -> List<Remnant> {
+  ledger.pieces.values().map(piece => Remnant { size: piece.size, left: piece.left })
+}
+
+// The stone in the pieces that could still give a standard slab.
+pub fn big_pieces(kept: [Remnant], standard: Cut) -> Volume {
+  kept.sum(piece => if standard.fits_in(piece.size) and piece.left >= standard.bite() {
+    piece.left
+  } else {
+    0
+  })
+}
+
+// The grain that prices come from. On paper, `big` of the pieces goes into the saw too, and cracks
+// as the stone that was really sawn did. If none was, there's nothing to go by.
+pub fn Grain.with_pieces_sawn(self, big: Volume) -> Grain {
+  require big <= @pieces
+  claim result.total() == @total() and result.misshapen == @misshapen and result.flawed == @flawed
+  claim result.sound >= @sound and result.cracked >= @cracked
+  claim if @sound + @cracked == 0 {
+    result == self
+  } else {
+    result.pieces == @pieces - big
+      and result.sound == @sound + nearest(big * @sound, @sound + @cracked)
+  }
+
+  sawn = @sound + @cracked
+  if sawn == 0 { return self }
+  sound = money.scaled(big, @sound, sawn)
+  Grain { ..self, sound: @sound + sound, cracked: @cracked + big - sound, pieces: @pieces - big }
 }
 
 spec fn without_slurry(stone: Int, cut: Cut) -> Int {

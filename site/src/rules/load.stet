@@ -53,7 +53,10 @@ pub fn advise(quarry: Quarry, load: Load, terms: Terms) -> Advice? {
   // At any other freight or rate, it still comes from the same stone.
   claim if result is some(advice)
       and quarry.assessment is some(found)
-      and found.lot.is_total_of(recent_among(evidence_of(quarry.blocks), terms.recent_blocks)) {
+      and found.lot.is_total_of(
+        recent_among(evidence_of(quarry.blocks), terms.recent_blocks),
+        terms.standard,
+      ) {
     advice.ceiling == found.lot.ceiling(load.freight, terms)
   }
 
@@ -71,10 +74,11 @@ pub fn advise(quarry: Quarry, load: Load, terms: Terms) -> Advice? {
 
   judged = recent(quarry.blocks, terms.recent_blocks)
   proof evidence_of_recent(quarry.blocks, terms.recent_blocks)
-  each_alone = judged.map(block => Lot.of([block]).ceiling(load.freight, terms))
+  each_alone = judged.map(block => Lot.of([block], terms.standard).ceiling(load.freight, terms))
   cautious = try each_alone.min_by(ceiling => ceiling else -1)
-  lot = Lot.of(judged)
-  prove if quarry.assessment is some(found) and found.lot.is_total_of(evidence_of(judged)) {
+  lot = Lot.of(judged, terms.standard)
+  prove if quarry.assessment is some(found)
+      and found.lot.is_total_of(evidence_of(judged), terms.standard) {
     found.lot == lot
   }
 

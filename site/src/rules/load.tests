@@ -77,7 +77,10 @@ test "a load's other prices and its forecast agree with a plain model" (
   means = lefts.map(each_block => each_block.sum() / F64(counts.size))
   expect is_price_for(advice.break_even, means[0])
   expect is_price_for(advice.cautious, lefts[1].min() else panic("it has a block"))
-  expect is_price_for(Lot.of(blocks).outlook(yard).price_to_match(50, offer.freight), means[2])
+  expect is_price_for(
+    Lot.of(blocks, yard.standard).outlook(yard).price_to_match(50, offer.freight),
+    means[2],
+  )
 
   // Its lines are rounded to a rupee, from a block's amounts that were rounded to a paisa.
   profit = (means[0] - 1000.0) * F64(weight)

@@ -3,8 +3,8 @@ import time
 import unicode
 import ./block { Block, Purchase }
 import ./evidence { Evidence, evidence_of, evidence_of_recent, evidence_of_some, recent_among }
-import ./grain { Grain }
-import ./measures { Rupees, Tonnes }
+import ./grain { Grain, big_pieces, remnants }
+import ./measures { Cut, Rupees, Tonnes, Volume }
 import ./money { nearest }
 import ./outlook { Outlook, keeps_margin }
 import ./tally { Percent }
@@ -16,18 +16,20 @@ part proofs/quarry
 pub data Lot {
   count: Int = 0,
   grain: Grain = Grain {},
+  big_pieces: Volume = 0,  // As much of the grain's pieces as could give standard slabs.
   weight: Tonnes = 0,
   stone_cost: Rupees = 0,
   freight_cost: Rupees = 0,
 }
 
-pub spec fn Lot.is_total_of(self, all: [Evidence]) -> Bool {
+pub spec fn Lot.is_total_of(self, all: [Evidence], standard: Cut) -> Bool {
   @count == all.size
     and @grain.sound == all.sum(one => one.grain.sound)
     and @grain.cracked == all.sum(one => one.grain.cracked)
     and @grain.pieces == all.sum(one => one.grain.pieces)
     and @grain.misshapen == all.sum(one => one.grain.misshapen)
     and @grain.flawed == all.sum(one => one.grain.flawed)
+    and @big_pieces == all.sum(one => big_pieces(one.pieces, standard))
     and @weight.units == all.sum(one => one.purchase.weight.units)
     and @stone_cost.units
       == all.sum(one => nearest(one.purchase.price.units * one.purchase.weight.units, 1000))
@@ -35,15 +37,16 @@ pub spec fn Lot.is_total_of(self, all: [Evidence]) -> Bool {
       == all.sum(one => nearest(one.purchase.freight.units * one.purchase.weight.units, 1000))
 }
 
-pub fn Lot.of(blocks: [Block]) -> Lot {
-  claim result.is_total_of(evidence_of(blocks))
+pub fn Lot.of(blocks: [Block], standard: Cut) -> Lot {
+  claim result.is_total_of(evidence_of(blocks), standard)
 
   var lot = Lot {}
   for i, block in blocks {
-    invariant lot.is_total_of(evidence_of(blocks[..i]))
+    invariant lot.is_total_of(evidence_of(blocks[..i]), standard)
 
     lot.count += 1
     lot.grain = lot.grain.plus(Grain.of(block.ledger))
+    lot.big_pieces += big_pieces(remnants(block.ledger), standard)
     lot.weight += block.purchase.weight
     lot.stone_cost += block.purchase.stone_cost()
     lot.freight_cost += block.purchase.freight_cost()
@@ -53,9 +56,9 @@ pub fn Lot.of(blocks: [Block]) -> Lot {
 }
 
 pub fn Lot.outlook(self, terms: Terms) -> Outlook {
-  claim result.weight == @weight and result.is_for(@grain, terms)
+  claim result.weight == @weight and result.is_for(@grain.with_pieces_sawn(@big_pieces), terms)
 
-  Outlook.of(@grain, @weight, terms)
+  Outlook.of(@grain.with_pieces_sawn(@big_pieces), @weight, terms)
 }
 
 pub fn Lot.cost_per_square_foot(self, terms: Terms) -> Rupees? {
@@ -183,7 +186,7 @@ pub spec fn is_assessed(
   lot = found.lot
   earlier = all.filter(one => one.is_finished and not one.is_recent(all, terms.recent_blocks))
   all.any(one => one.is_finished)
-    and lot.is_total_of(recent_among(all, terms.recent_blocks))
+    and lot.is_total_of(recent_among(all, terms.recent_blocks), terms.standard)
     and lot.has_quality(found.quality.units, terms)
     and found.price_paid.units == nearest(lot.stone_cost.units * 1000, lot.weight.units)
     and found.cost == lot.cost_per_square_foot(terms)
@@ -196,7 +199,8 @@ spec fn is_change(change: Percent?, now: Percent, earlier: [Evidence], terms: Te
 
   points = change else return earlier.is_empty()
   not earlier.is_empty() and any before: Lot {
-    before.is_total_of(earlier) and before.has_quality(now.units - points.units, terms)
+    before.is_total_of(earlier, terms.standard)
+      and before.has_quality(now.units - points.units, terms)
   }
 }
 
@@ -209,8 +213,8 @@ fn assess(blocks: [Block], freight: Rupees, terms: Terms) -> Assessment? {
   earlier = blocks.filter(block => block.stage() == :finished and block.purchase.bought_on < since)
   proof splits_by_recency(blocks, terms.recent_blocks, since)
   proof evidence_of_recent(blocks, terms.recent_blocks)
-  lot = Lot.of(judged)
-  prove lot.is_total_of(recent_among(evidence_of(blocks), terms.recent_blocks))
+  lot = Lot.of(judged, terms.standard)
+  prove lot.is_total_of(recent_among(evidence_of(blocks), terms.recent_blocks), terms.standard)
   prove evidence_of(blocks).any(one => one.is_finished)
   quality = lot.grain.quality(terms.standard)
   Assessment {
@@ -227,7 +231,7 @@ fn change_since(earlier: [Block], now: Percent, terms: Terms) -> Percent? {
   claim is_change(result, now, evidence_of(earlier), terms)
 
   if earlier.is_empty() { return none }
-  now - Lot.of(earlier).grain.quality(terms.standard)
+  now - Lot.of(earlier, terms.standard).grain.quality(terms.standard)
 }
 
 pub fn Quarry.cost(self) -> Rupees? { (try @assessment).cost }
@@ -280,7 +284,7 @@ pub spec fn have_same_findings(a: [Quarry], b: [Quarry]) -> Bool {
   }
 }
 
-// Nothing about a block counts but its purchase, its grain and whether it's finished.
+// Nothing about a block counts but its purchase, its grain, its pieces and whether it's finished.
 pub proof fn same_evidence_gives_same_findings(a: [Block], b: [Block], terms: Terms) {
   require evidence_of(a) == evidence_of(b)
   claim if rank(a, terms) returns first and rank(b, terms) returns second {

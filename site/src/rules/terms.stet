@@ -9,7 +9,7 @@ pub data Terms {
   standard: Cut = Cut { length: 180, width: 60, thickness: 30, kerf: 7 },
   selling_rate: Rate = 75,   // For a square foot of standard slab.
   sawing_rate: Rate = 12,    // For a square foot, whether the slab comes out good or cracked.
-  piece_rate: Price = 3000,  // For a cubic metre of reusable pieces.
+  piece_rate: Price = 3000,  // For a cubic metre of the pieces that aren't priced as slabs.
   margin: Margin = 20,       // The profit that the yard wants, as a percentage of its slab sales.
   recent_blocks: Window = 4,
 }

@@ -7,6 +7,7 @@ import ../parts/quarry_card { Trend }
 import ../parts/quarry_name { QuarryName }
 import ../parts/tally_views { TallySheet }
 import ../rules/block { Block }
+import ../rules/outlook { Outlook }
 import ../rules/quarry { Assessment, recent }
 import ../words
 import ./layout { Layout }
@@ -42,6 +43,9 @@ view RecentStone(blocks: List<Block>, found: Assessment) {
   standard = book.yard_terms.standard
   slurry = recent(blocks, book.yard_terms.recent_blocks).sum(block => block.tally().blade)
 
+  // Big pieces count as slabs only in money, so this leaves them as they are.
+  really_sawn = Outlook.of(found.lot.grain, found.lot.weight, book.yard_terms)
+
   <div class="card stack">
     <TallySheet
       tally={found.lot.grain.resawn(standard)}
@@ -57,13 +61,15 @@ view RecentStone(blocks: List<Block>, found: Assessment) {
     </div>
     <div>
       <dt>"Slab from a tonne"</dt>
-      <dd>{words.area(found.lot.outlook(book.yard_terms).for_load(1).area)}</dd>
-      <dd>"Usable, at the standard thickness"</dd>
+      <dd>{words.area(really_sawn.for_load(1).area)}</dd>
+      <dd>"Usable, at the standard thickness, without pieces"</dd>
     </div>
     <div>
       <dt>"Cost of a standard slab"</dt>
       <dd>{words.slab_cost(found.cost, standard)}</dd>
-      <dd>"With freight and sawing, less pieces"</dd>
+      <dd>
+        "With freight and sawing. Big pieces count as slabs, and the others' worth is taken off"
+      </dd>
     </div>
     <div>
       <dt>"Price paid a tonne"</dt>

@@ -1,5 +1,7 @@
 import test_tabs { css, open_tab }
-import ../steps { add_block, add_finished_block, drawing, finish, open_empty_book, saw, volumes }
+import ../steps {
+  add_block, add_finished_block, drawing, finish, open_empty_book, saw, type_size, volumes,
+}
 
 with test_tabs
 
@@ -41,4 +43,36 @@ test "the sample's quarries show which way they're going" {
     == ["St", "Up", "St", "Do"]
   tab.visit("/quarry?name=Nowhere")
   expect tab.is_visible("No block is from this quarry")
+}
+
+test "a big piece is slabs in every price, and a piece everywhere else" {
+  tab = open_empty_book()
+  add_block(tab, "Red Hill")
+
+  // With its cut, each takes as much stone as a standard slab's 37 mm.
+  saw(tab, 14, 0, thickness: 27)
+  tab.click("Set aside a piece")
+  type_size(tab, "200", "100", "37")
+  tab.click("Save entry")
+  finish(tab)
+  expect tab.texts(css(".stats > div"))[3] == "Cost of a standard slab ₹477 88.8% sound stone"
+  expect tab.texts(css(".stock li span:first-child")) == ["14 slabs", "A piece"]
+
+  // The 1,036 litres that were sawn are 301.39 sq ft, and with the piece's 740 they're 516.67.
+  tab.click("Red Hill")
+  expect volumes(tab) == "0.840 0.740 0.196 0.224 0.000 0.000 = 2.000"
+  expect tab.texts(css(".stats dt + dd")) == ["88.8%", "60.3 sq ft", "₹477", "₹2,500"]
+  expect tab.texts(css("tbody td:last-child")) == ["₹477"]
+  tab.click("Next load")
+  tab.type("Load (t)", "5")
+  expect tab.texts(css(".prices dd")) == ["₹6,010", "₹4,460"]
+  expect tab.texts(css(".forecast dd"))
+    == ["₹38,750", "₹0", "-₹12,500", "-₹2,500", "-₹6,200", "₹17,550"]
+
+  // No slab this wide fits it.
+  tab.click("Settings")
+  tab.type("Slab width (cm)", "101")
+  tab.click("Save terms")
+  tab.click("Quarries")
+  expect tab.texts(css(".ceiling strong")) == ["Pay at most ₹2,837 a tonne"]
 }

@@ -32,7 +32,7 @@ view Comparison() {
     <hgroup>
       <h2>"Quarry by quarry"</h2>
       <p>
-        "Each is judged on its last {book.yard_terms.recent_blocks.with_noun("finished block", "finished blocks")}, sawn again on paper into slabs of {words.slab(book.yard_terms.standard)}. So the blade's loss from cutting thinner never counts against a quarry. The prices use "
+        "Each is judged on its last {book.yard_terms.recent_blocks.with_noun("finished block", "finished blocks")}, sawn again on paper into slabs of {words.slab(book.yard_terms.standard)}. So the blade's loss from cutting thinner never counts against a quarry. Pieces that are big enough are priced as those slabs too. The prices use "
         <a href="/settings">"your rates and margin"</a>"."
       </p>
     </hgroup>

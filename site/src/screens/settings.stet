@@ -32,7 +32,11 @@ view Method() {
     </dd>
     <dt>"The cost of a usable slab"</dt>
     <dd>
-      "That's the stone, its freight and its sawing, less the worth of the pieces, shared among the good slabs."
+      "That's the stone, its freight and its sawing, less the worth of the small pieces, shared among the good slabs."
+    </dd>
+    <dt>"Big pieces are priced as slabs"</dt>
+    <dd>
+      "A piece is big if the standard slab fits the size that it was set aside at, and what's left is at least one such slab with its cut. Sold or not, it's sawn on paper, pays for its sawing, and cracks in the same proportion as the stone really sawn from the blocks being priced. If none was, it keeps the rate for pieces. Everywhere but in money, it's still a piece."
     </dd>
     <dt>"The most to pay"</dt>
     <dd>

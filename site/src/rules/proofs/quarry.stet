@@ -232,7 +232,7 @@ proof fn one_assessment(
   count = terms.recent_blocks
   filter_same(a, one => one.is_recent(a, count), one => one.is_recent(b, count))
   if first is some(mine) and second is some(theirs) {
-    one_total(recent_among(a, count), recent_among(b, count), mine.lot, theirs.lot)
+    one_total(recent_among(a, count), recent_among(b, count), mine.lot, theirs.lot, terms.standard)
     prove mine.quality == theirs.quality
     one_change(
       a.filter(one => one.is_finished and not one.is_recent(a, count)),
@@ -245,8 +245,10 @@ proof fn one_assessment(
   }
 }
 
-proof fn one_total(a: [Evidence], b: [Evidence], first: Lot, second: Lot) {
-  require is_permutation(a, b) and first.is_total_of(a) and second.is_total_of(b)
+proof fn one_total(a: [Evidence], b: [Evidence], first: Lot, second: Lot, standard: Cut) {
+  require is_permutation(a, b)
+    and first.is_total_of(a, standard)
+    and second.is_total_of(b, standard)
   claim first == second
 }
 
