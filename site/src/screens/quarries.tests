@@ -155,3 +155,12 @@ test "a big piece cracks on paper as the sawn stone did, but not in the tally" {
 
   expect tab.texts(css(".fates dd")) == ["21.0%", "37.0%", "9.8%", "11.2%", "21.0%"]
 }
+
+test "only stone that gave good slabs or pieces is called sound" {
+  tab = open_empty_book()
+  expect card_after(tab, [thirties(0, 27)]).contains(", 0.0% sound")
+  expect tab.texts(css(".fates dd")) == ["0.0%", "0.0%", "18.9%", "0.1%", "81.0%"]
+  expect card_after(tab, [thirties(10, 10)]).contains(", 37.0% sound")
+  expect card_after(tab, [thirties(11, 0)]).contains(", 40.7% sound")
+  expect card_after(tab, [thirties(7, 7), big_piece]).contains(", 62.9% sound")
+}
