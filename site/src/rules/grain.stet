@@ -125,6 +125,15 @@ pub fn Grain.quality(self, standard: Cut) -> Percent {
   100 - tally.percent(:shape) - tally.percent(:flaws)
 }
 
+// Stone that gave no good slab and no piece never adds to quality, however it was lost.
+pub proof fn lost_stone_never_adds_to_quality(better: Grain, worse: Grain, standard: Cut) {
+  require worse.sound + worse.pieces <= better.sound + better.pieces
+  require worse.total() >= better.total() > 0
+  claim if better.quality(standard) returns high and worse.quality(standard) returns low {
+    low <= high and (worse.sound + worse.pieces > 0 or low == 0)
+  }
+}
+
 // Two ledgers that differ only in how their stone was sliced.
 pub spec fn have_same_stone(a: Ledger, b: Ledger) -> Bool {
   a.size == b.size
