@@ -69,7 +69,8 @@ A block's claims are part of its saved type, so changing them or `ledger_for` ne
 
 - **A big piece is priced as standard slabs.** It's big if the standard slab fits the size that it was set aside at, and what's left is at least one standard slab with its cut. Selling it makes no difference. On paper it pays for its sawing, and turns out sound and cracked in the same proportion, by volume, as all the stone really sawn from the blocks being priced together. That's a quarry's recent blocks, or one block alone for its own cost and for the worst-block price. If nothing was sawn from them, it keeps the rate for pieces, as every smaller piece does.
 - **Such a piece's cracks are a guess, and no trim is allowed for.** It changes money alone: a slab's cost, the ranking, every price and the forecast. In tallies, quality, Stock and "Slab from a tonne" it's still a piece.
-- **A reject's cut counts as blade loss,** both in a block's tally and in its quarry's. A quarry's tally is at the standard thickness, so it differs from the sum of its blocks' if they were sawn to another.
+- **Quality is the share of the stone that gave good slabs, with their cuts, or remains as pieces,** sold or not. That goes for blocks, quarries, trends and the chart.
+- **A reject's cut counts as blade loss,** both in a block's tally and in its quarry's, though it isn't sound. A quarry's tally is at the standard thickness, so it differs from the sum of its blocks' if they were sawn to another.
 - **Each slab costs one pass of the blade** across its face. Cuts that square a block count with its trim.
 - **A block's volume is length × width × height,** so the air around a lumpy one ends up as awkward shape. Prices go by weight, and aren't affected.
 - **A quarry is judged on its last four finished blocks,** with any others bought the same day. A partly sawn block would flatter it, since most trim is written off last. Its highest price allows for the freight of its newest block, finished or not. Among one day's blocks that's the one with the highest mark, or if a mark is there twice, the dearer.

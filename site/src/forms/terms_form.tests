@@ -28,7 +28,7 @@ test "new terms price every quarry again, and are kept" {
   // Only the later block counts. Its 16 slabs cost 15,000 rupees, and sell for 34,444.51.
   expect tab.texts(css("h1")) == ["Red Hill costs ₹938 a usable slab"]
   expect tab.texts(css(".ceiling strong")) == ["Pay at most ₹2,944 a tonne"]
-  expect tab.texts(css(".quality")) == ["82.0% sound Up 32.0 points"]
+  expect tab.texts(css(".quality")) == ["80.0% sound Up 30.0 points"]
 }
 
 test "terms that make no sense aren't saved" {

@@ -31,7 +31,7 @@ pub view BlockFigures(block: Block) {
         <dd>
           {words.slab_cost(lot.cost_per_square_foot(book.yard_terms), book.yard_terms.standard)}
         </dd>
-        <dd>"{lot.grain.quality(book.yard_terms.standard)}% sound stone"</dd>
+        <dd>"{lot.grain.quality()}% sound stone"</dd>
       } else {
         <dd>"—"</dd>
         <dd>"Known once the block is finished"</dd>

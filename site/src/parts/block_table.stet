@@ -39,7 +39,7 @@ fn Row.of(block: Block, yard: Terms) -> Row {
 
   if block.stage() == :finished {
     lot = Lot.of([block], yard.standard)
-    row.quality = lot.grain.quality(yard.standard)
+    row.quality = lot.grain.quality()
     row.cost = lot.cost_per_square_foot(yard)
   }
 

@@ -23,7 +23,7 @@ pub view QualityChart(quarries: List<Quarry>) {
     <hgroup>
       <h2>"Quality over time"</h2>
       <p>
-        "The share of each delivery that was sound stone. Only awkward shape and flaws count against it."
+        "The share of each delivery that was sound stone, which gave good slabs, with their cuts, or remains as pieces."
       </p>
     </hgroup>
     <figure class="card">

@@ -22,12 +22,12 @@ test "a block's figures follow its slabs through to their sale" {
   expect tab.count(css(".stock li")) == 1
 
   // At 37 mm a slab, the 1,000 sound litres give 25.025 standard slabs, and sawing all 1,300 costs
-  // 4,538 rupees. So each costs (15,000 + 4,538 − 300) ÷ 25.025. Shape took 30%, and flaws 12.2%.
+  // 4,538 rupees. So each costs (15,000 + 4,538 − 300) ÷ 25.025. With the piece, 1,100 are sound.
   expect tab.texts(css(".stats > div")) == [
     "Cost, delivered ₹15,000 ₹2,500 + ₹500 freight a tonne",
     "Good slabs 10 215.3 sq ft, and 3 rejects",
     "Sales so far ₹8,200 6 slabs still to sell",
-    "Cost of a standard slab ₹769 57.8% sound stone",
+    "Cost of a standard slab ₹769 55.0% sound stone",
   ]
 }
 

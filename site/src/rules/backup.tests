@@ -18,7 +18,7 @@ fn findings(text: Str) -> List<Text>? {
 
 test "a backup is read with its terms, and its quarries are priced" {
   // (344.445 sq ft × 75 − 430.556 × 10) ÷ 5 − 400, and (69.965 × 75 − 91.493 × 10 + 200) ÷ 5 − 500.
-  expect findings(two_quarries.utf8_lossy()) == ["करौली 84.0% 3905", "Red Hill 22.3% 406"]
+  expect findings(two_quarries.utf8_lossy()) == ["करौली 80.0% 3905", "Red Hill 21.3% 406"]
 }
 
 test "a backup with one id twice is refused, since one block would replace the other" {

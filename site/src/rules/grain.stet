@@ -113,23 +113,19 @@ fn left_by_blade(stone: Volume, cut: Cut) -> Volume {
   Int(i128(stone) * cut.thickness.units / (cut.thickness.units + cut.kerf.units))
 }
 
-// The share of the stone that the quarry isn't at fault for, as `resawn` shows it.
-pub fn Grain.quality(self, standard: Cut) -> Percent {
-  // Two lines are rounded, so it's within two tenths of a point.
-  spec at_fault = @misshapen + @flawed + without_slurry(@cracked, standard)
-  claim if @total() > 0 {
-    (result.units * @total() - 1000 * (@total() - at_fault)).abs() < 2 * @total()
-  }
+// The share of the stone that gave good slabs, with their cuts, or remains as pieces.
+pub fn Grain.quality(self) -> Percent {
+  require @total() > 0
+  claim result.units == nearest((@sound + @pieces) * 1000, @total())
 
-  tally = @resawn(standard)
-  100 - tally.percent(:shape) - tally.percent(:flaws)
+  Percent.units(money.scaled(@sound + @pieces, 1000, @total()))
 }
 
 // Stone that gave no good slab and no piece never adds to quality, however it was lost.
-pub proof fn lost_stone_never_adds_to_quality(better: Grain, worse: Grain, standard: Cut) {
+pub proof fn lost_stone_never_adds_to_quality(better: Grain, worse: Grain) {
   require worse.sound + worse.pieces <= better.sound + better.pieces
   require worse.total() >= better.total() > 0
-  claim if better.quality(standard) returns high and worse.quality(standard) returns low {
+  claim if better.quality() returns high and worse.quality() returns low {
     low <= high and (worse.sound + worse.pieces > 0 or low == 0)
   }
 }
@@ -186,7 +182,11 @@ pub proof fn clean_sawing_is_never_blamed(
   require entry.work is :sawn(sawing) and sawing.cracked == 0
   require is_posted(before, entry, after)
   claim blame(after, standard) == blame(before, standard)
+  claim unsound(grain_in(after)) == unsound(grain_in(before))
 }
+
+// All that counts against quality.
+spec fn unsound(grain: Grain) -> Int { grain.total() - grain.sound - grain.pieces }
 
 spec fn blame(ledger: Ledger, standard: Cut) -> Int {
   tally = Grain.of(ledger).resawn(standard)

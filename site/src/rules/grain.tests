@@ -10,20 +10,20 @@ test "a block that was sawn to the standard keeps its own tally" {
   block = block_after([sawn(12, 3), :set_aside(offcut), :finished(:shape)])
   expect Grain.of(block.ledger).resawn(standard) == block.tally()
 
-  // It lost 400 litres to shape and 240 to flaws.
-  expect Grain.of(block.ledger).quality(standard) == 68
+  // Its good slabs took 1,200 litres, and the piece is 100.
+  expect Grain.of(block.ledger).quality() == 65
 }
 
 test "the same stone sawn thinner makes twice the slurry, and gets the same quality" {
   thin = block_after([sawn(24, 6, thickness: 15), :set_aside(offcut), :finished(:shape)])
   expect thin.tally().blade == 600 * litre
   expect Grain.of(thin.ledger).resawn(standard).blade == 300 * litre
-  expect Grain.of(thin.ledger).quality(standard) == 68
+  expect Grain.of(thin.ledger).quality() == 65
 }
 
 test "uncut stone doesn't lower the quality" {
-  expect grain_after([sawn(2, 0)]).quality(standard) == 100
-  expect grain_after([sawn(3, 1)]).quality(standard) == 80
+  expect grain_after([sawn(2, 0)]).quality() == 100
+  expect grain_after([sawn(3, 1)]).quality() == 75
 }
 
 type Few = Int where 0 <= it <= 6
@@ -43,4 +43,5 @@ test "a wider blade never counts against the quarry" (
     grain_after([sawn(good + 1, cracked, thickness: thickness, kerf: max(a, b)), :finished(rest)])
   (before, later) = (narrow.resawn(standard), wide.resawn(standard))
   expect later.shape + later.flaws <= before.shape + before.flaws
+  expect wide.quality() >= narrow.quality()
 }

@@ -19,7 +19,7 @@ pub fn deliveries(quarry: Quarry, standard: Cut) -> List<Delivery> {
   by_day.map((day, blocks) => Delivery {
     day,
     count: blocks.size,
-    quality: Lot.of(blocks, standard).grain.quality(standard),
+    quality: Lot.of(blocks, standard).grain.quality(),
   })
 }
 

@@ -170,8 +170,8 @@ fn Quarry.of(take blocks: List<Block>, terms: Terms) -> Quarry {
   Quarry { name, blocks, freight, assessment }
 }
 
-spec fn Lot.has_quality(self, tenths: Int, terms: Terms) -> Bool {
-  @grain.quality(terms.standard) returns _ and @grain.quality(terms.standard).units == tenths
+spec fn Lot.has_quality(self, tenths: Int) -> Bool {
+  @grain.quality() returns _ and @grain.quality().units == tenths
 }
 
 // Whether these are the findings on a quarry whose blocks gave `all`. Every figure comes from the
@@ -187,7 +187,7 @@ pub spec fn is_assessed(
   earlier = all.filter(one => one.is_finished and not one.is_recent(all, terms.recent_blocks))
   all.any(one => one.is_finished)
     and lot.is_total_of(recent_among(all, terms.recent_blocks), terms.standard)
-    and lot.has_quality(found.quality.units, terms)
+    and lot.has_quality(found.quality.units)
     and found.price_paid.units == nearest(lot.stone_cost.units * 1000, lot.weight.units)
     and found.cost == lot.cost_per_square_foot(terms)
     and found.ceiling == lot.ceiling(freight, terms)
@@ -199,8 +199,7 @@ spec fn is_change(change: Percent?, now: Percent, earlier: [Evidence], terms: Te
 
   points = change else return earlier.is_empty()
   not earlier.is_empty() and any before: Lot {
-    before.is_total_of(earlier, terms.standard)
-      and before.has_quality(now.units - points.units, terms)
+    before.is_total_of(earlier, terms.standard) and before.has_quality(now.units - points.units)
   }
 }
 
@@ -216,7 +215,7 @@ fn assess(blocks: [Block], freight: Rupees, terms: Terms) -> Assessment? {
   lot = Lot.of(judged, terms.standard)
   prove lot.is_total_of(recent_among(evidence_of(blocks), terms.recent_blocks), terms.standard)
   prove evidence_of(blocks).any(one => one.is_finished)
-  quality = lot.grain.quality(terms.standard)
+  quality = lot.grain.quality()
   Assessment {
     lot,
     quality,
@@ -231,7 +230,7 @@ fn change_since(earlier: [Block], now: Percent, terms: Terms) -> Percent? {
   claim is_change(result, now, evidence_of(earlier), terms)
 
   if earlier.is_empty() { return none }
-  now - Lot.of(earlier, terms.standard).grain.quality(terms.standard)
+  now - Lot.of(earlier, terms.standard).grain.quality()
 }
 
 pub fn Quarry.cost(self) -> Rupees? { (try @assessment).cost }

@@ -57,7 +57,9 @@ view RecentStone(blocks: List<Block>, found: Assessment) {
   </div>
   <dl class="stats">
     <div>
-      <dt>"Sound stone"</dt><dd>"{found.quality}%"</dd><dd>"All but awkward shape and flaws"</dd>
+      <dt>"Sound stone"</dt>
+      <dd>"{found.quality}%"</dd>
+      <dd>"Good slabs with their cuts, and pieces"</dd>
     </div>
     <div>
       <dt>"Slab from a tonne"</dt>

@@ -18,8 +18,10 @@ test "a quarry's stone is shown at the standard thickness, beside what the blade
   expect volumes(tab) == "1.297 0.000 0.341 0.200 0.162 0.000 = 2.000"
   expect drawing(tab) == "slabs 337, blade 89, shape 52, flaws 42"
   expect tab.has_text(css(".note"), "the blade took 0.720 m³")
-  expect tab.texts(css(".stats dt + dd")) == ["81.9%", "93.1 sq ft", "₹532", "₹2,500"]
-  expect tab.texts(css("tbody td:nth-last-child(-n+2)")).sorted() == ["", "", "81.9%", "₹532"]
+  expect tab.texts(css(".stats dt + dd")) == ["80.0%", "93.1 sq ft", "₹532", "₹2,500"]
+  expect tab.texts(css("tbody td:nth-last-child(-n+2)")).sorted() == ["", "", "80.0%", "₹532"]
+  expect tab.attribute(css(".dot"), "aria-label")
+    == "R&D / Sons?, 1 Mar 2024: 80.0% sound, from 1 block"
 }
 
 test "two spellings of a quarry are merged by renaming one" {

@@ -33,7 +33,7 @@ test "the dearer tonne turns out to be the cheaper slab" {
     "Slabs 32.4% Reusable pieces 0.0% Blade 14.2% Awkward shape 25.0% Flaws 28.4%",
   ]
   expect percents(tab, "article:last-child .bar [data-fate=flaws]") == "28"
-  expect tab.texts(css(".quality")) == ["81.9% sound", "46.6% sound"]
+  expect tab.texts(css(".quality")) == ["80.0% sound", "40.0% sound"]
 }
 
 test "the same stone gets the same card, however thin it was sawn" {

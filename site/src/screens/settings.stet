@@ -30,6 +30,10 @@ view Method() {
     <dd>
       "Each slab, good or cracked, costs one cut across its face. Thinner slabs mean more cuts, so the book saws each finished block again on paper, into the standard slab, before it compares quarries."
     </dd>
+    <dt>"Sound stone"</dt>
+    <dd>
+      "Quality is the share of the stone that gave good slabs, with their cuts, or remains as pieces, sold or not. A reject's cut is under Blade in a tally, but it isn't sound."
+    </dd>
     <dt>"The cost of a usable slab"</dt>
     <dd>
       "That's the stone, its freight and its sawing, less the worth of the small pieces, shared among the good slabs."
