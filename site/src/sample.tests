@@ -1,7 +1,10 @@
 import test_tabs { BrowserTab, css, open_tab }
+import ./rules/fixtures { five_tonnes }
 import ./rules/quarry
 import ./rules/terms { Terms }
-import ./steps { add_block, fill_in_block, saw }
+import ./steps { add_block, fill_in_block, restore, saw }
+
+with test_tabs
 
 test "the sample shows that the cheapest tonne can be the dearest slab" {
   made = blocks(Date.of(2027, 1, 9) else panic("that's a date"))
@@ -10,7 +13,7 @@ test "the sample shows that the cheapest tonne can be the dearest slab" {
   expect made.any(block => block.stage() == :sawing)
 }
 
-test "clearing the sample keeps the yard's own blocks, and it doesn't come back" with test_tabs {
+test "clearing the sample keeps the yard's own blocks, and it doesn't come back" {
   tab = open_tab("/blocks")
   expect tab.is_visible("1–25 of 36")
   add_block(tab, "Red Hill")
@@ -23,7 +26,7 @@ test "clearing the sample keeps the yard's own blocks, and it doesn't come back"
 
 const clearing = "Saving your own block clears the sample yard."
 
-test "saving a block of my own clears the sample, and the form says so first" with test_tabs {
+test "saving a block of my own clears the sample, and the form says so first" {
   set_time_limit(120s)
   tab = open_tab("/")
   fill_in_block(tab, "Dholpur Beige")
@@ -49,7 +52,7 @@ test "saving a block of my own clears the sample, and the form says so first" wi
   expect tab.is_visible("Save block") and not tab.is_visible(clearing)
 }
 
-test "a sample block's purchase can't be corrected, but its log is free to try" with test_tabs {
+test "a sample block's purchase can't be corrected, but its log is free to try" {
   set_time_limit(120s)
   tab = open_tab("/blocks/sample-34")
   expect tab.texts(css("h1")) == ["Block S-35 Partly sawn"]
@@ -66,4 +69,73 @@ test "a sample block's purchase can't be corrected, but its log is free to try" 
   tab.click("Bijolia Grey")
   expect tab.is_disabled("Rename")
     and tab.has_text(css("main"), "can't be renamed, since it will be erased")
+}
+
+// A sample block's mark starts with S, and one of the yard's own with B.
+fn block_marked(mark: Str) -> Block {
+  id = if mark.starts_with("S") { "sample-{mark}" } else { Text(mark) }
+  Block(id, Purchase { ..five_tonnes(), mark })
+}
+
+fn open_book(marks: [Str]) -> BrowserTab {
+  tab = open_tab("/settings")
+  restore(tab, marks.map(block_marked))
+  tab
+}
+
+// The yard's own marks, and then "sample" if there's any of that.
+fn contents(tab: BrowserTab) -> Text {
+  tab.click("Blocks")
+  marks = tab.texts(css(".row-link")).sorted()
+  own = marks.filter(mark => not mark.starts_with("S"))
+  (if own == marks { own } else { own + ["sample"] }).join(" ")
+}
+
+fn delete(tab: BrowserTab, mark: Str) {
+  tab.click("Blocks")
+  tab.click(mark)
+  tab.click("Change")
+  tab.click("Delete the block")
+}
+
+// Every way to put blocks in the book but Undo, with what the book then has.
+table Filling    | gives: Str {
+  add            | "B-1"
+  explore        | "sample"
+  restore_own    | "B-7"
+  restore_sample | "sample"
+}
+
+fn fill(tab: BrowserTab, how: Filling) {
+  match how {
+    :add => add_block(tab, "Red Hill")
+    :explore => {
+      if tab.is_visible("Start my own book") { tab.click("Start my own book") }
+      tab.click("Quarries")
+      tab.click("Explore a sample yard")
+    }
+    :restore_own => restore(tab, [block_marked("B-7")])
+    :restore_sample => restore(tab, [block_marked("S-7")])
+  }
+}
+
+test "whatever is put in the book or put back, in either tab, it's all mine or all sample" {
+  set_time_limit(180s)
+  (was_sample, how) = (each(true, false), each(Filling.all))
+  tab = if was_sample { open_book(["S-98", "S-99"]) } else { open_book(["B-9"]) }
+  delete(tab, if was_sample { "S-99" } else { "B-9" })
+  other = open_tab("/blocks")
+  fill(other, how)
+  expect contents(other) == how.gives
+
+  // A block of mine always comes back, and a made-up one only joins its own kind.
+  tab.click("Undo")
+  expect contents(other)
+    == if was_sample {
+      Text(how.gives)
+    } else if how.gives == "sample" {
+      "B-9"
+    } else {
+      "{how.gives} B-9"
+    }
 }

@@ -1,6 +1,10 @@
 // What a foreman does on the page, for the page tests to share.
+import json
 import test_tabs { BrowserTab, css, open_tab }
+import ./rules/backup { Backup }
+import ./rules/block { Block }
 import ./rules/tally { Fate }
+import ./rules/terms { Terms }
 
 with test_tabs
 
@@ -112,4 +116,21 @@ pub fn percents(tab: BrowserTab, selector: Str) -> Text {
     .list()
     .filter_map(rule => (try rule.cut(':').1).replace("%", "").trim().to_float())
   numbers.map(number => number.to_fixed(0)).join(" ")
+}
+
+pub fn download(tab: BrowserTab, button: Str) -> Text {
+  tab.click("Settings")
+  tab.click(button)
+  (tab.downloads().last() else panic("nothing was downloaded")).text()
+}
+
+pub fn choose_backup(tab: BrowserTab, text: Str) {
+  tab.click("Settings")
+  tab.add_file("backup.json", "application/json", text.bytes)
+  tab.type(css("input[type=file]"), "backup.json")
+}
+
+pub fn restore(tab: BrowserTab, blocks: List<Block>, yard_terms: Terms = Terms {}) {
+  choose_backup(tab, json.encode(Backup { yard_terms, blocks }))
+  tab.click("Replace my book")
 }

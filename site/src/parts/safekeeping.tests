@@ -1,21 +1,9 @@
 import test_tabs { BrowserTab, css, open_tab }
 import ../rules/block { Block }
 import ../rules/fixtures { five_tonnes }
-import ../steps { open_empty_book, open_new_block, saw, sell_slabs, set_aside, volumes }
+import ../steps { choose_backup, download, open_empty_book, open_new_block, saw, sell_slabs, set_aside, volumes }
 
 with test_tabs
-
-fn download(tab: BrowserTab, button: Str) -> Text {
-  tab.click("Settings")
-  tab.click(button)
-  (tab.downloads().last() else panic("nothing was downloaded")).text()
-}
-
-fn choose_backup(tab: BrowserTab, text: Str) {
-  tab.click("Settings")
-  tab.add_file("backup.json", "application/json", text.bytes)
-  tab.type(css("input[type=file]"), "backup.json")
-}
 
 test "a backup carries the book to another browser, and replaces what was there" {
   office = open_new_block()
