@@ -1,5 +1,7 @@
+import json
 import test_tabs { css, open_tab }
-import ./steps { add_finished_block }
+import ./rules/block { Purchase }
+import ./rules/fixtures { block_after, five_tonnes, sawn }
 
 with test_tabs
 
@@ -12,11 +14,15 @@ test "every screen fits a phone, even with the longest name" {
   set_time_limit(120s)
   tab = open_tab("/")
   name = "W".repeat(40)
-  add_finished_block(tab, name, 19, 0, price: "100")
-  block = tab.address()
+
+  // It's stored as in an older book, since the form would clear the sample's quarries.
+  bought = Purchase { ..five_tonnes(), quarry: name, price: 100 }
+  saved = block_after([sawn(19, 0), :finished(:shape)], purchase: bought)
+  tab.store_file("blocks/B-1", json.encode(saved).bytes)
   tab.resize(360, 740)
   for address in [
-    block,
+    "/blocks/B-1",
+    "/blocks/sample-34",
     "/",
     "/quarry?name={name}",
     "/blocks",

@@ -1,3 +1,4 @@
+import json
 import test_tabs { BrowserTab, css, open_tab }
 import ./rules/fixtures { five_tonnes }
 import ./rules/quarry
@@ -13,14 +14,23 @@ test "the sample shows that the cheapest tonne can be the dearest slab" {
   expect made.any(block => block.stage() == :sawing)
 }
 
-test "clearing the sample keeps the yard's own blocks, and it doesn't come back" {
+test "an older book keeps both kinds until the sample is cleared, which keeps mine for good" {
+  set_time_limit(120s)
   tab = open_tab("/blocks")
   expect tab.is_visible("1–25 of 36")
-  add_block(tab, "Red Hill")
-  tab.click("Start my own book")
-  tab.visit("/blocks")
+  tab.store_file("blocks/B-9", json.encode(block_marked("B-9")).bytes)
+  tab.visit("/blocks/B-9")
+  delete_open_block(tab)
+  tab.click("Undo")
+  tab.visit("/blocks/B-9")
+  saw(tab, 1, 0)
+  tab.click("Blocks")
+  expect tab.is_visible("1–25 of 37")
+
+  is_adding = each(true, false)
+  if is_adding { add_block(tab, "Red Hill") } else { tab.click("Start my own book") }
   tab.reload()
-  expect tab.texts(css("tbody td:nth-child(2)")) == ["Red Hill"]
+  expect contents(tab) == if is_adding { "B-10 B-9" } else { "B-9" }
   expect not tab.is_visible("Start my own book")
 }
 
@@ -91,9 +101,7 @@ fn contents(tab: BrowserTab) -> Text {
   (if own == marks { own } else { own + ["sample"] }).join(" ")
 }
 
-fn delete(tab: BrowserTab, mark: Str) {
-  tab.click("Blocks")
-  tab.click(mark)
+fn delete_open_block(tab: BrowserTab) {
   tab.click("Change")
   tab.click("Delete the block")
 }
@@ -123,7 +131,8 @@ test "whatever is put in the book or put back, in either tab, it's all mine or a
   set_time_limit(180s)
   (was_sample, how) = (each(true, false), each(Filling.all))
   tab = if was_sample { open_book(["S-98", "S-99"]) } else { open_book(["B-9"]) }
-  delete(tab, if was_sample { "S-99" } else { "B-9" })
+  tab.visit(if was_sample { "/blocks/sample-S-99" } else { "/blocks/B-9" })
+  delete_open_block(tab)
   other = open_tab("/blocks")
   fill(other, how)
   expect contents(other) == how.gives
@@ -138,4 +147,38 @@ test "whatever is put in the book or put back, in either tab, it's all mine or a
     } else {
       "{how.gives} B-9"
     }
+}
+
+test "Undo doesn't bring a sample block back to an older book whose sample has been cleared" {
+  tab = open_book(["B-9", "S-98", "S-99"])
+  tab.visit("/blocks/sample-S-99")
+  delete_open_block(tab)
+  tab.click("Start my own book")
+  tab.click("Undo")
+  expect tab.is_visible("That can't be undone, because the book now has blocks of your own.")
+  expect contents(tab) == "B-9"
+}
+
+test "renaming an older book's quarry leaves its sample blocks as they were" {
+  tab = open_book(["B-9", "S-99"])
+  tab.visit("/quarry?name=Red+Hill")
+  tab.click("Rename")
+  tab.type("Name", "Vale")
+  tab.click("Save name")
+  expect tab.texts(css("h1, .row-link")) == ["Vale", "B-9"]
+  tab.visit("/quarry?name=Red+Hill")
+  expect tab.texts(css("h1, .row-link")) == ["Red Hill", "S-99"]
+}
+
+test "my first block takes no number, spelling or freight from the sample" {
+  tab = open_book(["S-99"])
+  tab.click("Blocks")
+  tab.click("Add a block")
+  tab.type("Quarry", "Red Hill")
+  expect tab.value("Freight (₹/t)") == ""
+
+  fill_in_block(tab, "RED HILL")
+  tab.type("Block number", "S-99")
+  tab.click("Save block")
+  expect tab.texts(css("h1, hgroup a")) == ["Block S-99 Not sawn", "RED HILL"]
 }

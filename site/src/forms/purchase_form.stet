@@ -11,7 +11,6 @@ import ../book
 import ../rules/block { Block, Change, Purchase }
 import ../rules/intake
 import ../rules/measures { Tonnes }
-import ../sample
 import ../story
 import ../words
 import ./common { Buttons, DayField, Field, SizeFields }
@@ -24,8 +23,10 @@ pub view AddBlockButton() {
 }
 
 fn suggest(edit draft: Draft<Purchase?>) {
-  own = book.blocks.filter(block => not sample.is_sample(block))
-  editing.enter(edit draft.mark, intake.next_mark(own.map(block => block.purchase.mark)))
+  editing.enter(
+    edit draft.mark,
+    intake.next_mark(book.own_blocks.map(block => block.purchase.mark)),
+  )
   draft.bought_on.set(book.today)
 }
 
@@ -49,7 +50,7 @@ pub view PurchaseForm(block: Block?, on.close) {
   var draft = Draft.of(block?.purchase).preset((edit new) => if block is none { suggest(edit new) })
   var suggested_freight = ""
   live title = if block is none { "Add a block" } else { "Correct this block" }
-  live matches = book.quarries
+  live matches = book.own_quarries
     .map(quarry => quarry.name)
     .filter(name => text_search.contains(name, @draft.quarry.text()))
 
@@ -58,7 +59,7 @@ pub view PurchaseForm(block: Block?, on.close) {
     editing.enter(edit @draft.quarry, name)
     typed = @draft.freight.text()
     if not typed.is_empty() and typed != @suggested_freight { return }
-    if book.find_quarry(name) is some(known) {
+    if book.find_own_quarry(name) is some(known) {
       @draft.freight.set(known.freight)
     } else {
       editing.enter(edit @draft.freight, "")
@@ -83,6 +84,9 @@ pub view PurchaseForm(block: Block?, on.close) {
       on.submit={if block is some(known) { correct(known, form) } else { add(form) }}
     >
       <h2>{@title}</h2>
+      if block is none and book.has_sample {
+        <p class="alert warning">"Saving your own block clears the sample yard."</p>
+      }
       <label>
         "Quarry"
         <combobox.Combobox

@@ -5,12 +5,13 @@ import widgets/dialog
 import ../book
 import ../rules/block { QuarryName }
 import ../rules/quarry { Quarry }
+import ../sample
 import ./common { Buttons, Field }
 
 pub view RenameButton(quarry: Quarry) {
   var is_open = false
 
-  <button on.click={@is_open = true}>"Rename"</button>
+  <button disabled={quarry.blocks.all(sample.is_sample)} on.click={@is_open = true}>"Rename"</button>
   if @is_open {
     <RenameForm quarry={quarry} on.close={@is_open = false}/>
   }
@@ -33,6 +34,9 @@ view RenameForm(quarry: Quarry, on.close) {
     <form on.submit={save(form)}>
       <h2>"Rename this quarry"</h2>
       <Field label="Name"><input name="name" value={quarry.name} on.input={@typed = value}/></Field>
+      if quarry.blocks.any(sample.is_sample) {
+        <p class="muted">"Only your own blocks get the new name. The sample ones keep theirs."</p>
+      }
       if @will_merge {
         <p class="alert warning">"Another quarry has this name, so the two will become one."</p>
       }

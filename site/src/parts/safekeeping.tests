@@ -1,7 +1,9 @@
 import test_tabs { BrowserTab, css, open_tab }
 import ../rules/block { Block }
 import ../rules/fixtures { five_tonnes }
-import ../steps { choose_backup, download, open_empty_book, open_new_block, saw, sell_slabs, set_aside, volumes }
+import ../steps {
+  choose_backup, download, open_empty_book, open_new_block, saw, sell_slabs, set_aside, volumes,
+}
 
 with test_tabs
 

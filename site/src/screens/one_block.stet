@@ -14,6 +14,7 @@ import ../parts/tally_views { TallySheet }
 import ../rules/block { Block }
 import ../rules/entry { Lump, Work }
 import ../rules/suggest
+import ../sample
 import ../words
 import ./layout { Layout }
 
@@ -45,6 +46,11 @@ view BlockSheet(block: Block) {
     </hgroup>
     <BlockMenu block={block}/>
   </header>
+  if sample.is_sample(block) {
+    <p class="muted">
+      "A sample block's details can't be corrected, since it will be erased when you start your own book. Its log is free to try."
+    </p>
+  }
   <div class="card stack">
     <TallySheet tally={block.tally()} whole="Whole block"/>
     if block.stage() != :finished {
@@ -71,7 +77,9 @@ view BlockMenu(block: Block) {
 
   <menus.Menu>
     view label() { <Icon name={icons.ellipsis}/>"Change" }
-    <menus.MenuItem on.click={@is_correcting = true}>"Correct the details"</menus.MenuItem>
+    <menus.MenuItem disabled={sample.is_sample(block)} on.click={@is_correcting = true}>
+      "Correct the details"
+    </menus.MenuItem>
     <menus.MenuItem on.click={delete()}>"Delete the block"</menus.MenuItem>
   </menus.Menu>
   if @is_correcting {

@@ -9,6 +9,7 @@ import ../parts/tally_views { TallySheet }
 import ../rules/block { Block }
 import ../rules/outlook { Outlook }
 import ../rules/quarry { Assessment, recent }
+import ../sample
 import ../words
 import ./layout { Layout }
 
@@ -25,6 +26,9 @@ view QuarryScreen(name: Text = "") at "/quarry" in Layout {
       </hgroup>
       <RenameButton key={quarry.name} quarry={quarry}/>
     </header>
+    if quarry.blocks.all(sample.is_sample) {
+      <p class="muted">"A sample quarry can't be renamed, since it will be erased when you start your own book."</p>
+    }
     if quarry.assessment is some(found) { <RecentStone blocks={quarry.blocks} found={found}/> }
     <QualityChart quarries={[quarry]}/>
     <section>
