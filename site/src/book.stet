@@ -140,7 +140,8 @@ action offer_undo(message: Text, before: Block, after: Block?) {
 
 // Whether the book has blocks, and none of them is real or made up as this one is.
 fn would_mix(block: Block) -> Bool {
-  not @blocks.is_empty() and @blocks.all(other => sample.is_sample(other) != sample.is_sample(block))
+  not @blocks.is_empty()
+    and @blocks.all(other => sample.is_sample(other) != sample.is_sample(block))
 }
 
 pub fn restore(from: Backup) {

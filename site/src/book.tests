@@ -1,6 +1,10 @@
 import json
 import test_tabs { css, open_tab }
 import ./rules/block { replay }
+import ./rules/entry { Sawing, Work }
+import ./rules/fixtures { block_after, five_tonnes, sawn }
+import ./rules/measures { Cuboid, Cut }
+import ./steps { choose_backup, restore_book, saw, volumes }
 
 with test_tabs
 
@@ -33,4 +37,45 @@ test "a book of a thousand blocks opens, and takes a new entry" {
   expect tab.texts(css("h1")) == ["Block 7-S-36 Finished"]
   tab.click("Quarries")
   expect tab.count(css(".cards article")) == 4
+}
+
+const tile = Cut { length: 1, width: 1, thickness: 5, kerf: 0.5 }
+
+test "a rival whose one slab cost a fortune can still be matched" {
+  face = Cut { length: 400, width: 400, thickness: 30, kerf: 7 }
+  size = Cuboid { length: 400, width: 400, height: 400 }
+  logs: List<(Text, List<Work>)> = [
+    ("Big", [:sawn(Sawing { cut: face, good: 100, cracked: 0 })]),
+    (
+      "Tile",
+      [
+        :sawn(Sawing { cut: face, good: 0, cracked: 100 }),
+        :sawn(Sawing { cut: tile, good: 1, cracked: 0 }),
+      ],
+    ),
+  ]
+  cubes = logs.map(((name, works)) => block_after(works + [:finished(:shape)], purchase: Purchase {
+    ..five_tonnes(),
+    mark: name,
+    quarry: name,
+    weight: 150,
+    size,
+  }))
+
+  tab = open_tab("/settings")
+  standard = Cut { length: 180, width: 60, thickness: 5, kerf: 0.5 }
+  restore_book(tab, cubes, yard_terms: Terms { standard, sawing_rate: 10_000 })
+  tab.visit("/next-load?from=Big")
+  expect tab.texts(css(".prices dt")).last() == "To match the cost of Tile's slabs"
+}
+
+test "a restored block whose entry has the largest id takes another" {
+  text = json.encode(Backup { yard_terms: Terms {}, blocks: [block_after([sawn(1, 0)])] })
+  tab = open_tab("/settings")
+  choose_backup(tab, text.replace(`"id":1,`, `"id":9223372036854775807,`))
+  tab.click("Replace my book")
+  tab.visit("/blocks/B-1")
+  saw(tab, 2, 0)
+  tab.reload()
+  expect volumes(tab) == "0.240 0.000 0.060 0.000 0.000 1.700 = 2.000"
 }

@@ -3,7 +3,7 @@ import test_tabs { BrowserTab, css, open_tab }
 import ./rules/fixtures { five_tonnes }
 import ./rules/quarry
 import ./rules/terms { Terms }
-import ./steps { add_block, fill_in_block, restore, saw }
+import ./steps { add_block, fill_in_block, restore_book, saw }
 
 with test_tabs
 
@@ -89,7 +89,7 @@ fn block_marked(mark: Str) -> Block {
 
 fn open_book(marks: [Str]) -> BrowserTab {
   tab = open_tab("/settings")
-  restore(tab, marks.map(block_marked))
+  restore_book(tab, marks.map(block_marked))
   tab
 }
 
@@ -122,8 +122,8 @@ fn fill(tab: BrowserTab, how: Filling) {
       tab.click("Quarries")
       tab.click("Explore a sample yard")
     }
-    :restore_own => restore(tab, [block_marked("B-7")])
-    :restore_sample => restore(tab, [block_marked("S-7")])
+    :restore_own => restore_book(tab, [block_marked("B-7")])
+    :restore_sample => restore_book(tab, [block_marked("S-7")])
   }
 }
 

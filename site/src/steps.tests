@@ -130,7 +130,7 @@ pub fn choose_backup(tab: BrowserTab, text: Str) {
   tab.type(css("input[type=file]"), "backup.json")
 }
 
-pub fn restore(tab: BrowserTab, blocks: List<Block>, yard_terms: Terms = Terms {}) {
+pub fn restore_book(tab: BrowserTab, blocks: List<Block>, yard_terms: Terms = Terms {}) {
   choose_backup(tab, json.encode(Backup { yard_terms, blocks }))
   tab.click("Replace my book")
 }

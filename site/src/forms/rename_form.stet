@@ -11,7 +11,9 @@ import ./common { Buttons, Field }
 pub view RenameButton(quarry: Quarry) {
   var is_open = false
 
-  <button disabled={quarry.blocks.all(sample.is_sample)} on.click={@is_open = true}>"Rename"</button>
+  <button disabled={quarry.blocks.all(sample.is_sample)} on.click={@is_open = true}>
+    "Rename"
+  </button>
   if @is_open {
     <RenameForm quarry={quarry} on.close={@is_open = false}/>
   }

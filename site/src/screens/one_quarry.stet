@@ -27,7 +27,9 @@ view QuarryScreen(name: Text = "") at "/quarry" in Layout {
       <RenameButton key={quarry.name} quarry={quarry}/>
     </header>
     if quarry.blocks.all(sample.is_sample) {
-      <p class="muted">"A sample quarry can't be renamed, since it will be erased when you start your own book."</p>
+      <p class="muted">
+        "A sample quarry can't be renamed, since it will be erased when you start your own book."
+      </p>
     }
     if quarry.assessment is some(found) { <RecentStone blocks={quarry.blocks} found={found}/> }
     <QualityChart quarries={[quarry]}/>
