@@ -1,7 +1,13 @@
 import json
-import test_tabs { css, open_tab }
-import ./rules/block { Purchase }
-import ./rules/fixtures { block_after, five_tonnes, sawn }
+import test_tabs { BrowserTab, css, open_tab }
+import time { Date }
+import ./rules/backup { Backup }
+import ./rules/block { Block, Purchase, replay }
+import ./rules/entry { Entry, PieceSale, Sawing, Scrapping, SlabSale, Work }
+import ./rules/fixtures { Extreme, block_after, five_tonnes, giants, march, offcut, sawn, speck }
+import ./rules/measures { Cut, Price, Weight }
+import ./rules/terms { Terms }
+import ./steps { choose_backup, download, restore_book, saw, volumes }
 
 with test_tabs
 
@@ -39,4 +45,92 @@ test "every screen fits a phone, even with the longest name" {
 test "clicking and typing at random breaks nothing" {
   set_time_limit(180s)
   for address in ["/", "/blocks/sample-34", "/next-load"] { open_tab(address).run_random_steps(50) }
+}
+
+// A panic on any of them fails the test. Every quarry has to have a finished block.
+fn visit_every_screen(tab: BrowserTab, quarries: [Str]) {
+  for name in quarries {
+    tab.visit("/next-load?from={name}")
+    tab.type("Load (t)", "1000")
+    expect tab.count(css(".forecast dd")) == 6
+    tab.visit("/quarry?name={name}")
+    expect tab.count(css(".dot")) > 0
+    tab.click(css("tr:first-child .row-link"))
+    expect tab.count(css(".stats > div")) == 4
+  }
+
+  for screen in ["Quarries", "Blocks", "Stock"] {
+    tab.click(screen)
+    expect tab.count(css("h1")) == 1
+  }
+
+  expect not download(tab, "Export a spreadsheet").is_empty()
+}
+
+test "every screen works on the most extreme blocks and terms that the forms take" {
+  set_time_limit(180s)
+  (weight, price) = each((Weight(0.01), Price(0)), (Weight(200), Price(1_000_000)))
+  standard = Cut { ..speck, length: 1000, width: 1000 }
+  yard_terms = each(
+    Terms { standard, selling_rate: 0, sawing_rate: 10_000, piece_rate: 0 },
+    Terms { standard, selling_rate: 10_000, sawing_rate: 0, piece_rate: 1_000_000 },
+  )
+  blocks = Extreme.all.flat_map(gives => giants(gives, 6, weight, price))
+  tab = open_tab("/settings")
+  restore_book(tab, blocks, yard_terms: yard_terms)
+  visit_every_screen(tab, Extreme.all.map(gives => gives.name))
+}
+
+test "every screen works on the first and last days of the calendar" {
+  set_time_limit(120s)
+  blocks = ["0000-01-01", "9999-12-31"].map(day => block_after([sawn(20, 0)], purchase: Purchase {
+    ..five_tonnes(),
+    mark: day,
+    bought_on: Date.parse(day) else panic("that's a date"),
+  }))
+
+  tab = open_tab("/settings")
+  restore_book(tab, blocks)
+  visit_every_screen(tab, ["Red Hill"])
+}
+
+test "a block's id is refused just if no address could hold it" {
+  set_time_limit(120s)
+  id = each(".", "..", "...", "%2e", "a/../b?c#d")
+  block = block_after([sawn(20, 0)])
+  tab = open_tab("/settings")
+  blocks: List<Block> = [replay(id, block.purchase, block.entries)]
+  choose_backup(tab, json.encode(Backup { yard_terms: Terms {}, blocks }))
+  is_refused = tab.has_text(css(".toasts"), "it's damaged. Nothing has changed.")
+  expect is_refused == (id == "." or id == "..")
+  if is_refused { return }
+  tab.click("Replace my book")
+  visit_every_screen(tab, ["Red Hill"])
+}
+
+test "whatever ids a restored log has, it keeps its stock and goes on taking entries" {
+  set_time_limit(180s)
+  last = each(Int.max_value(), Int.max_value() - 1, 1_000_000_000_000, 999_999_999_999)
+  cut = Cut { length: 100, width: 50, thickness: 40, kerf: 10 }
+  works: List<Work> = [
+    :set_aside(offcut),
+    :set_aside(offcut),
+    :sawn(Sawing { cut, good: 3, cracked: 0, piece: last - 5 }),
+    :slabs_sold(SlabSale { batch: last - 3, count: 1, rate: 70 }),
+    :piece_sold(PieceSale { piece: last - 4, amount: 100 }),
+    :piece_scrapped(Scrapping { piece: last - 5, cause: :flaws }),
+  ]
+  log = List.filled_by(6, i => Entry { id: last - 5 + i, day: march(2), work: works[i] })
+  tab = open_tab("/settings")
+  restore_book(tab, [replay("B-1", five_tonnes(), log)])
+  tab.visit("/blocks/B-1")
+  saw(tab, 4, 0)
+  saw(tab, 5, 0)
+
+  // What it then saves can be restored too.
+  choose_backup(tab, download(tab, "Download a backup"))
+  tab.click("Replace my book")
+  tab.visit("/blocks/B-1")
+  expect volumes(tab) == "0.780 0.100 0.195 0.000 0.025 0.900 = 2.000"
+  expect tab.texts(css(".stock li > div > span")) == ["2 slabs", "4 slabs", "5 slabs"]
 }

@@ -2,7 +2,7 @@ import json
 import test_tabs { css, open_tab }
 import ./rules/block { replay }
 import ./rules/entry { Sawing, Work }
-import ./rules/fixtures { block_after, five_tonnes, sawn }
+import ./rules/fixtures { block_after, five_tonnes, sawn, speck }
 import ./rules/measures { Cuboid, Cut }
 import ./steps { choose_backup, restore_book, saw, volumes }
 
@@ -39,8 +39,6 @@ test "a book of a thousand blocks opens, and takes a new entry" {
   expect tab.count(css(".cards article")) == 4
 }
 
-const tile = Cut { length: 1, width: 1, thickness: 5, kerf: 0.5 }
-
 test "a rival whose one slab cost a fortune can still be matched" {
   face = Cut { length: 400, width: 400, thickness: 30, kerf: 7 }
   size = Cuboid { length: 400, width: 400, height: 400 }
@@ -50,7 +48,7 @@ test "a rival whose one slab cost a fortune can still be matched" {
       "Tile",
       [
         :sawn(Sawing { cut: face, good: 0, cracked: 100 }),
-        :sawn(Sawing { cut: tile, good: 1, cracked: 0 }),
+        :sawn(Sawing { cut: speck, good: 1, cracked: 0 }),
       ],
     ),
   ]

@@ -39,6 +39,7 @@ test "a saved block is checked as it's loaded" {
   expect json.try_decode<Block>(saved) == block
   expect json.try_decode<Block>(saved.replace(`"good":10`, `"good":19`)) is none
   expect json.try_decode<Block>(saved.replace(`"id":2`, `"id":1`)) is none
+  expect json.try_decode<Block>(saved.replace(`"id":1`, `"id":9223372036854775807`)) is none
 }
 
 // It has every kind of entry, and was written by the page's first version.

@@ -2,7 +2,7 @@
 import time { Date }
 import ./block { Block, Purchase }
 import ./entry { Count, Sawing, Work }
-import ./measures { Cuboid, Cut, Kerf, Thickness }
+import ./measures { Cuboid, Cut, Kerf, Price, Thickness, Weight }
 
 pub const litre = 1_000_000
 
@@ -36,4 +36,35 @@ pub fn block_after(works: [Work], purchase: Purchase = five_tonnes()) -> Block {
   var block = Block(purchase.mark, purchase)
   for work in works { block.apply(:log(purchase.bought_on, work)) }
   block
+}
+
+// The smallest slab that the forms take.
+pub const speck = Cut { length: 1, width: 1, thickness: 5, kerf: 0.5 }
+
+// The ends of what the largest block can give.
+pub type Extreme = sound | cracked | pieces
+
+// One day's finished 10 m cubes, from a quarry that's named for what they gave. The first also
+// gives one speck, which may then bear the cost of them all.
+pub fn giants(gives: Extreme, count: Int, weight: Weight, price: Price) -> List<Block> {
+  cut = Cut { length: 1000, width: 1000, thickness: 60, kerf: 30 }
+  bulk: Work = match gives {
+    :sound => :sawn(Sawing { cut, good: 111, cracked: 0 })
+    :cracked => :sawn(Sawing { cut, good: 0, cracked: 111 })
+    :pieces => :set_aside(Cuboid { length: 999, width: 999, height: 999 })
+  }
+
+  size = Cuboid { length: 1000, width: 1000, height: 1000 }
+  bought = Purchase { ..five_tonnes(), quarry: gives.name, weight, price, freight: price, size }
+  List.filled_by(count, i => {
+    var works: List<Work> = [bulk]
+    if i == 0 {
+      works.push(:sawn(Sawing { cut: speck, good: 1, cracked: 0 }))
+    }
+
+    block_after(works + [:finished(:shape)], purchase: Purchase {
+      ..bought,
+      mark: "{gives.name}-{i}",
+    })
+  })
 }

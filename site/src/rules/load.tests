@@ -1,7 +1,7 @@
 import ./block { Purchase }
 import ./entry { PieceSale, Sawing, SlabSale, Work }
 import ./measures { Cuboid, Cut, Rate }
-import ./fixtures { block_after, five_tonnes, march, sawn }
+import ./fixtures { Extreme, block_after, five_tonnes, giants, march, sawn, speck }
 
 fn sold(batch: Int, rate: Rate) -> Work { :slabs_sold(SlabSale { batch, count: 1, rate }) }
 
@@ -42,6 +42,22 @@ test "the largest and smallest figures that the forms take can be priced" {
   ranked = quarry.rank([block], yard)[0]
   expect advise(ranked, Load { price: 1_000_000, weight: 1000, freight: price }, yard) is not none
   if ranked.cost() is some(cost) { expect money.price_of_area(yard.standard.area(), cost) >= 0 }
+}
+
+test "a slab that bears the cost of thousands of the largest blocks can still be matched" {
+  set_time_limit(120s)
+  count = each(1, 6000)
+  yard = Terms { standard: speck, sawing_rate: 10_000 }
+  ranked = quarry.rank(Extreme.all.flat_map(gives => giants(gives, count, 0.01, 0)), yard)
+  expect ranked[2].name == "cracked"
+  rival = ranked[2].cost() else panic("it gave a slab")
+  sound = ranked.first_where(one => one.name == "sound")?.assessment else panic("it's finished")
+  price = sound.lot.outlook(yard).price_to_match(rival, 0) else panic("it's cheaper")
+
+  // A block's 999 m³ saw into this many square feet, and the speck is one square centimetre.
+  feet = 999e9 / 550.0 / 929.0304
+  rival_cost = F64(count) * feet * 10_000.0 * 929.0304
+  expect (F64(price) / ((rival_cost - 10_000.0) * feet / 0.01) - 1.0).abs() < 1e-8
 }
 
 type Slices = Int where 0 <= it <= 9
