@@ -65,6 +65,7 @@ test "a rival whose one slab cost a fortune can still be matched" {
   restore_book(tab, cubes, yard_terms: Terms { standard, sawing_rate: 10_000 })
   tab.visit("/next-load?from=Big")
   expect tab.texts(css(".prices dt")).last() == "To match the cost of Tile's slabs"
+  expect tab.texts(css(".prices dd")).last() == "₹83,16,97,70,26,49,587"
 }
 
 test "a restored block whose entry has the largest id takes another" {

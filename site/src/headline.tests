@@ -6,7 +6,9 @@ with Intl = messages.English {}
 // It's 10.76 square feet.
 const square_metre = Cut { length: 100, width: 100, thickness: 30, kerf: 7 }
 
-fn offer(name: Str, price: Rupees, cost: Rupees) -> Offer { Offer { name, price, cost } }
+fn offer(name: Str, price: Rupees, cost: Rupees) -> Offer {
+  Offer { name, price, cost: cost.units }
+}
 
 fn said(offers: [Offer]) -> Text {
   line = write(offers, square_metre)

@@ -1,10 +1,12 @@
 // How figures are written, with India's grouping of digits.
 import locale
 import ./rules/measures { Cuboid, Cut, Millimetres, Rupees, Tonnes }
-import ./rules/money
+import ./rules/money { Paise }
 import ./rules/tally { cubic_metres }
 
 pub fn rupees(amount: Rupees) -> Text { locale.money(amount, "INR", decimals: 0) }
+
+pub fn whole_rupees(amount: i128) -> Text { locale.money(amount, "INR", decimals: 0) }
 
 pub fn rupees_and_paise(amount: Rupees) -> Text { locale.money(amount, "INR", decimals: 2) }
 
@@ -24,8 +26,13 @@ pub fn area(square_centimetres: Int) -> Text {
   "{locale.number(money.square_feet(square_centimetres))} sq ft"
 }
 
-pub fn slab_cost(per_square_foot: Rupees?, standard: Cut) -> Text {
-  rupees(money.price_of_area(standard.area(), per_square_foot else return "No slabs"))
+pub fn slab_cost(per_square_foot: Paise?, standard: Cut) -> Text {
+  cost = money.cost_of_area(standard.area(), per_square_foot else return "No slabs")
+  rupees(Rupees.units(Int.of(cost) else return whole_rupees(cost / 100)))
+}
+
+pub fn square_foot_cost(cost: Paise) -> Text {
+  rupees_and_paise(Rupees.units(Int.of(cost) else return whole_rupees(cost / 100)))
 }
 
 pub fn ceiling(per_tonne: Int?) -> Text {

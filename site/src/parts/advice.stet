@@ -4,7 +4,7 @@ import ../rules/measures { Rupees }
 import ../rules/outlook { Verdict }
 import ../rules/quarry { Quarry }
 import ../rules/terms { Terms }
-import ../words
+import ../words { whole_rupees }
 
 pub view AdviceSheet(quarry: Quarry, offer: Load, yard: Terms) {
   advice = load.advise(quarry, offer, yard) else return
@@ -18,7 +18,7 @@ pub view AdviceSheet(quarry: Quarry, offer: Load, yard: Terms) {
       class.warning={advice.verdict == :thin_margin}
       class.danger={advice.verdict == :loses_money}
     >
-      "At {whole(offer.price)}, {outcome(advice.verdict, yard.margin)}"
+      "At {whole_rupees(offer.price)}, {outcome(advice.verdict, yard.margin)}"
     </p>
     <Gauge advice={advice} price={offer.price}/>
     <div class="columns">
@@ -38,9 +38,7 @@ pub view AdviceSheet(quarry: Quarry, offer: Load, yard: Terms) {
   </div>
 }
 
-fn whole(amount: Int) -> Text { words.rupees(Rupees(amount)) }
-
-fn price_text(price: Int?) -> Text { whole(price else return "No price") }
+fn price_text(price: i128?) -> Text { whole_rupees(price else return "No price") }
 
 fn outcome(verdict: Verdict, margin: Int) -> Text {
   match verdict {
@@ -56,7 +54,7 @@ view Gauge(advice: Advice, price: Int) {
   percent_a_rupee = 80.0 / F64(max(1, max(limit, price)))
 
   <div class="gauge" aria-hidden="true">
-    <b style.left="{F64(price) * percent_a_rupee}%">{whole(price)}</b>
+    <b style.left="{F64(price) * percent_a_rupee}%">{whole_rupees(price)}</b>
     <span class="keeps" style.width="{F64(ceiling) * percent_a_rupee}%">"Keeps your margin"</span>
     <span class="thin" style.width="{F64(limit - ceiling) * percent_a_rupee}%">"Thin"</span>
     <span class="loses">"Loss"</span>
@@ -81,15 +79,15 @@ view ForecastSum(forecast: Forecast) {
     <dl class="sum forecast">
       <div>
         <dt>"About {forecast.slabs.with_noun("standard slab", "standard slabs")}"</dt>
-        <dd>{whole(forecast.sales)}</dd>
+        <dd>{whole_rupees(forecast.sales)}</dd>
       </div>
-      <div><dt>"Reusable pieces"</dt><dd>{whole(forecast.pieces)}</dd></div>
-      <div><dt>"Stone"</dt><dd>{whole(-forecast.stone)}</dd></div>
-      <div><dt>"Freight"</dt><dd>{whole(-forecast.freight)}</dd></div>
-      <div><dt>"Sawing, with the rejects"</dt><dd>{whole(-forecast.sawing)}</dd></div>
+      <div><dt>"Reusable pieces"</dt><dd>{whole_rupees(forecast.pieces)}</dd></div>
+      <div><dt>"Stone"</dt><dd>{whole_rupees(-forecast.stone)}</dd></div>
+      <div><dt>"Freight"</dt><dd>{whole_rupees(-forecast.freight)}</dd></div>
+      <div><dt>"Sawing, with the rejects"</dt><dd>{whole_rupees(-forecast.sawing)}</dd></div>
       <div class="total">
         <dt>{forecast.balance().label}</dt>
-        <dd>{whole(forecast.profit())}</dd>
+        <dd>{whole_rupees(forecast.profit())}</dd>
       </div>
     </dl>
     <small class="muted">

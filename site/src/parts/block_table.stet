@@ -20,7 +20,7 @@ data Row {
   price: Rupees,
   stage: Text,
   quality: Percent? = none,
-  cost: Rupees? = none,
+  cost: Int? = none,  // In paise for a square foot. One block's always fits.
 }
 
 Row is fields.Fields
@@ -40,7 +40,7 @@ fn Row.of(block: Block, yard: Terms) -> Row {
   if block.stage() == :finished {
     lot = Lot.of([block], yard.standard)
     row.quality = lot.grain.quality()
-    row.cost = lot.cost_per_square_foot(yard)
+    row.cost = lot.cost_per_square_foot(yard).map(paise => Int(paise))
   }
 
   row

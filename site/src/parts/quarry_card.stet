@@ -29,7 +29,7 @@ view Findings(name: Str, found: Assessment) {
   <p class="cost">
     <strong>{words.slab_cost(found.cost, standard)}</strong>
     if found.cost is some(cost) {
-      <span class="muted">" a slab · {words.rupees_and_paise(cost)} a sq ft"</span>
+      <span class="muted">" a slab · {words.square_foot_cost(cost)} a sq ft"</span>
     }
   </p>
   <TallyBar tally={tally}/>

@@ -41,7 +41,7 @@ test "the largest and smallest figures that the forms take can be priced" {
 
   ranked = quarry.rank([block], yard)[0]
   expect advise(ranked, Load { price: 1_000_000, weight: 1000, freight: price }, yard) is not none
-  if ranked.cost() is some(cost) { expect money.price_of_area(yard.standard.area(), cost) >= 0 }
+  if ranked.cost() is some(cost) { expect money.cost_of_area(yard.standard.area(), cost) >= 0 }
 }
 
 test "a slab that bears the cost of thousands of the largest blocks can still be matched" {
@@ -71,7 +71,7 @@ fn left_for_stone(good: Int, cracked: Int, rate: F64, freight: Int) -> F64 {
 }
 
 // A price is rounded down to a rupee, from amounts that were rounded to a paisa.
-fn is_price_for(price: Int?, left: F64) -> Bool {
+fn is_price_for(price: i128?, left: F64) -> Bool {
   whole = price else return left < 0.01
   left - 1.01 < F64(whole) < left + 0.01
 }
@@ -94,7 +94,7 @@ test "a load's other prices and its forecast agree with a plain model" (
   expect is_price_for(advice.break_even, means[0])
   expect is_price_for(advice.cautious, lefts[1].min() else panic("it has a block"))
   expect is_price_for(
-    Lot.of(blocks, yard.standard).outlook(yard).price_to_match(50, offer.freight),
+    Lot.of(blocks, yard.standard).outlook(yard).price_to_match(50_00, offer.freight),
     means[2],
   )
 
@@ -181,5 +181,5 @@ test "whatever pieces are kept, sawn or sold, every price agrees with a plain mo
   expect (ranked.cost() is none) == (all.feet == 0.0)
   cost = ranked.cost() else return
   net = all.tonnes * 3000.0 + all.sawing - all.pieces
-  expect (net / F64(cost) - all.feet).abs() < 0.0006 + all.feet * 0.0001
+  expect (net * 100.0 / F64(cost) - all.feet).abs() < 0.0006 + all.feet * 0.0001
 }

@@ -1,7 +1,7 @@
 // What a weight of stone is worth to the yard, and so what can be paid for it.
 import ./grain { Grain }
 import ./measures { Cut, Rupees, Tonnes }
-import ./money { nearest }
+import ./money { Paise, nearest }
 import ./terms { Margin, Terms }
 
 // `area` is the usable standard slab that the stone gives, in square centimetres.
@@ -61,14 +61,14 @@ pub fn Outlook.for_load(self, weight: Tonnes) -> Outlook {
 }
 
 // There's a cost unless there's no slab, and it bears `paid` paise and the sawing, less the pieces.
-pub spec fn Outlook.has_cost(self, cost: Rupees?, paid: Int) -> Bool {
+pub spec fn Outlook.has_cost(self, cost: Paise?, paid: Int) -> Bool {
   each_foot = cost else return @area == 0
   net = paid + @sawing.units - @pieces.units
-  @area > 0 and each_foot.units == nearest(net * 3048 * 3048, @area * 100 * 100)
+  @area > 0 and each_foot == nearest(net * 3048 * 3048, @area * 100 * 100)
 }
 
 // What a usable square foot costs, if `paid` bought and carried the stone.
-pub fn Outlook.cost_per_square_foot(self, paid: Rupees) -> Rupees? {
+pub fn Outlook.cost_per_square_foot(self, paid: Rupees) -> Paise? {
   claim @has_cost(result, paid.units)
 
   if @area == 0 { return none }
@@ -98,7 +98,7 @@ pub fn Outlook.ceiling(self, freight: Rupees, margin: Margin) -> Int? {
   claim if result is some(price) { price >= 0 and exact_profit(self, price, freight) >= 0 }
 
   budget = i128(@sales.units) * (100 - margin) * 10 + i128((@pieces - @sawing).units) * 1000
-  @price_within(budget, freight)
+  Int(try @price_within(budget, freight))
 }
 
 // Stone never becomes worth more by turning out cracked, or by giving fewer pieces.
@@ -131,17 +131,17 @@ pub proof fn cracks_never_raise_the_ceiling(
 }
 
 // The most whole rupees for a tonne at which a usable square foot costs no more than `rival`.
-pub fn Outlook.price_to_match(self, rival: Rupees, freight: Rupees) -> Int? {
+pub fn Outlook.price_to_match(self, rival: Paise, freight: Rupees) -> i128? {
   if @area == 0 { return none }
-  budget = money.price_of_area(@area, rival) + @pieces - @sawing
-  @price_within(i128(budget.units) * 1000, freight)
+  budget = money.cost_of_area(@area, rival) + (@pieces - @sawing).units
+  @price_within(budget * 1000, freight)
 }
 
 // `budget` has to buy and carry all the stone, and is in thousandths of a paisa.
-fn Outlook.price_within(self, budget: i128, freight: Rupees) -> Int? {
+fn Outlook.price_within(self, budget: i128, freight: Rupees) -> i128? {
   for_stone = budget - i128(freight.units) * @weight.units
   if for_stone < 0 { return none }
-  Int(for_stone / (i128(@weight.units) * 100))
+  for_stone / (i128(@weight.units) * 100)
 }
 
 pub type Quote = Int where 0 <= it <= 1_000_000, "Enter whole rupees, from 0 to 10,00,000."

@@ -25,7 +25,7 @@ test "only good slabs are sold, but cracked ones are sawn too" {
 }
 
 test "a usable square foot bears the whole cost, less the pieces" {
-  expect five_tonnes().cost_per_square_foot(15_000) == 69.40  // 17,929.17 ÷ 258.334
+  expect five_tonnes().cost_per_square_foot(15_000) == 69_40  // 17,929.17 ÷ 258.334
 }
 
 test "the ceiling leaves the margin after sawing and freight" {
@@ -42,8 +42,8 @@ test "a quote is judged against the ceiling and the break-even price" {
 }
 
 test "the price that matches a rival gives the rival's cost" {
-  expect five_tonnes().price_to_match(60, 500) == 2014  // (15,500.03 + 300 − 3,229.17) ÷ 5 − 500
-  expect five_tonnes().price_to_match(10, 500) is none
+  expect five_tonnes().price_to_match(60_00, 500) == 2014  // (15,500.03 + 300 − 3,229.17) ÷ 5 − 500
+  expect five_tonnes().price_to_match(10_00, 500) is none
 }
 
 test "a larger load gives more of everything" {
@@ -55,5 +55,5 @@ test "stone that gave no slab has no cost for one, and isn't worth carrying" {
   rubble = Outlook.of(Grain { flawed: 2000 * litre }, 5, yard)
   expect rubble.cost_per_square_foot(15_000) is none
   expect rubble.ceiling(500, 20) is none
-  expect rubble.price_to_match(60, 0) is none
+  expect rubble.price_to_match(60_00, 0) is none
 }

@@ -5,7 +5,7 @@ import ./block { Block, Purchase }
 import ./evidence { Evidence, evidence_of, evidence_of_recent, evidence_of_some, recent_among }
 import ./grain { Grain, big_pieces, remnants }
 import ./measures { Cut, Rupees, Tonnes, Volume }
-import ./money { nearest }
+import ./money { Paise, nearest }
 import ./outlook { Outlook, keeps_margin }
 import ./tally { Percent }
 import ./terms { Terms, Window }
@@ -61,7 +61,7 @@ pub fn Lot.outlook(self, terms: Terms) -> Outlook {
   Outlook.of(@grain.with_pieces_sawn(@big_pieces), @weight, terms)
 }
 
-pub fn Lot.cost_per_square_foot(self, terms: Terms) -> Rupees? {
+pub fn Lot.cost_per_square_foot(self, terms: Terms) -> Paise? {
   claim @outlook(terms).has_cost(result, @stone_cost.units + @freight_cost.units)
 
   @outlook(terms).cost_per_square_foot(@stone_cost + @freight_cost)
@@ -114,7 +114,7 @@ pub data Assessment {
   quality: Percent,
   change: Percent?,    // In points of quality, since the finished blocks that came before.
   price_paid: Rupees,  // For a tonne, at the quarry.
-  cost: Rupees?,       // For a usable square foot. It's none if there were no good slabs.
+  cost: Paise?,        // For a usable square foot. It's none if there were no good slabs.
   ceiling: Int?,
 }
 
@@ -233,7 +233,7 @@ fn change_since(earlier: [Block], now: Percent, terms: Terms) -> Percent? {
   now - Lot.of(earlier, terms.standard).grain.quality()
 }
 
-pub fn Quarry.cost(self) -> Rupees? { (try @assessment).cost }
+pub fn Quarry.cost(self) -> Paise? { (try @assessment).cost }
 
 pub fn Quarry.is_named(self, name: Str) -> Bool {
   unicode.name_key(@name) == unicode.name_key(name)
@@ -269,7 +269,7 @@ pub fn rank(blocks: [Block], terms: Terms) -> List<Quarry> {
   var quarries = groups.values().map(group => Quarry.of(group, terms))
   proof groups_share_out_blocks(blocks, groups, quarries)
   quarries.sort_by(quarry => quarry.name[..])
-  quarries.sort_by(quarry => (quarry.cost() is none, (quarry.cost() else 0).units))
+  quarries.sort_by(quarry => (quarry.cost() is none, quarry.cost() else 0))
   quarries
 }
 
@@ -304,7 +304,7 @@ pub proof fn same_evidence_gives_same_findings(a: [Block], b: [Block], terms: Te
 }
 
 // What a quarry seems to cost, for a tonne, and what it does cost, for a usable square foot.
-pub data Offer { key name: Text, price: Rupees, cost: Rupees }
+pub data Offer { key name: Text, price: Rupees, cost: Paise }
 
 pub fn Quarry.offer(self) -> Offer? {
   Offer { name: @name, price: (try @assessment).price_paid, cost: try @cost() }

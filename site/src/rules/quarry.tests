@@ -26,7 +26,7 @@ test "the cheapest tonne needn't be the cheapest slab" {
 
   // 10,000 rupees for 172.2 sq ft, and 15,000 for 344.4.
   expect rank(blocks, yard).map(quarry => "{quarry.name} {quarry.cost() else 0}")
-    == ["Dear 43.55", "Cheap 58.06"]
+    == ["Dear 4355", "Cheap 5806"]
 }
 
 test "a quarry's name is the same in any case, and those with no cost come last" {
@@ -115,7 +115,7 @@ test "the ranking agrees with a plain model" (book: Book) {
     // A slab is 5% of a block and 21.5278 sq ft, which earns 80 rupees a sq ft after the margin.
     slabs = F64(judged.sum(one => Int(one.good))) / F64(judged.size)
     expect (F64(found.quality) - 5.0 * slabs).abs() < 0.1
-    expect (F64(found.cost else 0) - 15_000.0 / (21.5278 * slabs)).abs() < 0.01
+    expect (F64(found.cost else 0) / 100.0 - 15_000.0 / (21.5278 * slabs)).abs() < 0.01
     ceiling = (21.527821 * slabs * 80.0 / 5.0 - 500.0).floor()
     expect F64(found.ceiling else -1) == max(ceiling, -1.0)
   }
