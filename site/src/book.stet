@@ -24,6 +24,7 @@ pub live unreadable_count = @saved_blocks.unreadable.size
 pub live has_unreadable_terms = @saved_terms.is_unreadable
 pub live has_sample = @blocks.any(sample.is_sample)
 pub live blocks = @saved_blocks.all.values()
+live short_of_ids = @blocks.filter(block => block.is_short_of_ids())
 pub live yard_terms = @saved_terms.value
 pub live quarries = quarry.rank(@blocks, @yard_terms)
 
@@ -148,6 +149,13 @@ pub fn restore(from: Backup) {
   for id in @saved_blocks.all.keys() + @saved_blocks.unreadable { @saved_blocks.remove(id) }
   for block in from.blocks { @saved_blocks.set(block.id, block) }
   @saved_terms.set(from.yard_terms)
+}
+
+// It isn't part of restoring, since an earlier version of the page may have restored the block.
+task keep_ids_to_spare {
+  restart on @short_of_ids
+
+  for block in @short_of_ids { @saved_blocks.set(block.id, block.renumbered()) }
 }
 
 task greet_with_sample {

@@ -69,10 +69,17 @@ test "a rival whose one slab cost a fortune can still be matched" {
 }
 
 test "a restored block whose entry has the largest id takes another" {
-  text = json.encode(Backup { yard_terms: Terms {}, blocks: [block_after([sawn(1, 0)])] })
+  (block, largest) = (block_after([sawn(1, 0)]), `"id":9223372036854775807,`)
+  text = json.encode(Backup { yard_terms: Terms {}, blocks: [block] })
   tab = open_tab("/settings")
-  choose_backup(tab, text.replace(`"id":1,`, `"id":9223372036854775807,`))
-  tab.click("Replace my book")
+  if each(true, false) {
+    choose_backup(tab, text.replace(`"id":1,`, largest))
+    tab.click("Replace my book")
+  } else {
+    // An earlier version of the page restored it.
+    tab.store_file("blocks/B-1", json.encode(block).replace(`"id":1,`, largest).bytes)
+  }
+
   tab.visit("/blocks/B-1")
   saw(tab, 2, 0)
   tab.reload()

@@ -165,12 +165,14 @@ fn Block.append(edit self, entry: Entry) {
   claim @purchase == old @purchase and @id == old @id
   claim succeeds == (ledger_for(old @purchase, old @entries + [entry]) is not none)
 
-  if entry.id < @next_id() { fail Conflict { entry, refusal: :id_taken } }
+  if entry.id <= @last_id() { fail Conflict { entry, refusal: :id_taken } }
   @ledger.post(entry) catch refusal { fail Conflict { entry, refusal } }
   @entries.push(entry)
 }
 
-fn Block.next_id(self) -> Int { (@entries.last()?.id else 0) + 1 }
+fn Block.last_id(self) -> Int { @entries.last()?.id else 0 }
+
+fn Block.next_id(self) -> Int { @last_id() + 1 }
 
 pub fn replay(id: Str, purchase: Purchase, entries: [Entry]) -> Block {
   claim succeeds == (ledger_for(purchase, entries) is not none)
@@ -227,6 +229,17 @@ pub fn Block.apply(edit self, change: Change) {
     :strike(id) => self = replay(@id, @purchase, @entries.filter(entry => entry.id != id))
     :correct_purchase(purchase) => self = replay(@id, purchase, @entries)
   }
+}
+
+// No log is this long, so the id comes from a backup that was edited, and the next may not exist.
+pub fn Block.is_short_of_ids(self) -> Bool { @last_id() > 1_000_000_000_000 }
+
+// The same block, with its log numbered from 1.
+pub fn Block.renumbered(self) -> Block {
+  var numbers = Map<Int, Int>()
+  for i, entry in @entries { numbers[entry.id] = i + 1 }
+  log = @entries.map(entry => entry.renumbered(id => numbers.get(id) else panic("it's in the log")))
+  replay(@id, @purchase, log) catch _ { panic("no entry depends on its number") }
 }
 
 pub data SavedBlock { id: Text, purchase: Purchase, entries: List<Entry> }

@@ -125,4 +125,12 @@ test "the tally agrees with a plain model, and survives saving" (steps: List<Ste
   }
 
   expect json.try_decode<Block>(json.encode(block)) == block
+
+  // Removals leave gaps in the ids, and closing them changes nothing else.
+  closed = block.renumbered()
+  expect closed.entries.map(entry => entry.id) == List.filled_by(block.entries.size, i => i + 1)
+  expect closed.tally() == block.tally()
+  expect closed.ledger.batches.values().map(batch => batch.sold)
+    == block.ledger.batches.values().map(batch => batch.sold)
+  expect closed.ledger.pieces.values() == block.ledger.pieces.values()
 }

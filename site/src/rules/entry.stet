@@ -60,3 +60,16 @@ pub spec fn Work.piece(self) -> Int? {
 }
 
 pub data Entry { key id: Int, day: Date, work: Work }
+
+// The same entry, with a new id for itself and for the entry that it names.
+pub fn Entry.renumbered(self, new_id: fn(Int) -> Int) -> Entry {
+  work: Work = match @work {
+    :sawn(sawing) => :sawn(Sawing { ..sawing, piece: sawing.piece.map(new_id) })
+    :slabs_sold(sale) => :slabs_sold(SlabSale { ..sale, batch: new_id(sale.batch) })
+    :piece_sold(sale) => :piece_sold(PieceSale { ..sale, piece: new_id(sale.piece) })
+    :piece_scrapped(scrap) => :piece_scrapped(Scrapping { ..scrap, piece: new_id(scrap.piece) })
+    :set_aside(_) | :discarded(_) | :finished(_) => @work
+  }
+
+  Entry { id: new_id(@id), day: @day, work }
+}
