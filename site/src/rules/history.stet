@@ -25,7 +25,7 @@ pub fn deliveries(quarry: Quarry, standard: Cut) -> List<Delivery> {
 
 // Time runs from the start of the first month to the end of the last, and quality from `floor`
 // to 100.
-pub data Scales { start: Date, end: Date, months: Int, floor: Int }
+pub data Scales { start: Date, days: Int, months: Int, floor: Int }
 
 pub fn Scales.around(shown: [Delivery]) -> Scales? {
   start = (try shown.min_by(delivery => delivery.day)).day.with_day(1)
@@ -34,7 +34,7 @@ pub fn Scales.around(shown: [Delivery]) -> Scales? {
   months = start.months_until(last) + 1
   Scales {
     start,
-    end: try start.plus_months(months),
+    days: time.days_between(start, last.with_day(1)) + time.days_in_month(last.year, last.month),
     months,
     floor: min(worst.units / 200 * 20, 60),
   }
@@ -46,7 +46,7 @@ fn Scales.month(self, index: Int) -> Date {
 
 // These two are percentages of the chart's size, from its top left.
 pub fn Scales.across(self, day: Date) -> F64 {
-  100.0 * F64(time.days_between(@start, day)) / F64(time.days_between(@start, @end))
+  100.0 * F64(time.days_between(@start, day)) / F64(@days)
 }
 
 pub fn Scales.down(self, quality: Percent) -> F64 { 100.0 * F64(100 - quality) / F64(100 - @floor) }
