@@ -96,13 +96,20 @@ test "every screen works on the first and last days of the calendar" {
 
 test "a block's id is refused just if no address could hold it" {
   set_time_limit(120s)
-  id = each(".", "..", "...", "%2e", "a/../b?c#d")
+  (id, has_address) = each(
+    (".", false),
+    ("..", false),
+    ("a/../b?c#d", false),
+    ("...", true),
+    ("%2e", true),
+    ("a/b?c#d", true),
+  )
   block = block_after([sawn(20, 0)])
   tab = open_tab("/settings")
   blocks: List<Block> = [replay(id, block.purchase, block.entries)]
   choose_backup(tab, json.encode(Backup { yard_terms: Terms {}, blocks }))
   is_refused = tab.has_text(css(".toasts"), "it's damaged. Nothing has changed.")
-  expect is_refused == (id == "." or id == "..")
+  expect is_refused == not has_address
   if is_refused { return }
   tab.click("Replace my book")
   visit_every_screen(tab, ["Red Hill"])

@@ -15,7 +15,7 @@ pub view Safekeeping() {
     skip if running
 
     text = (await Files.read_text(file)) else ""
-    @chosen = json.try_decode<Backup>(text)
+    @chosen = Backup.read(text)
     if @chosen is none {
       toasts.show(
         "That isn't a Yield Book backup, or it's damaged. Nothing has changed.",

@@ -16,6 +16,17 @@ fn has_distinct_ids(blocks: [Block]) -> Bool {
     and blocks.all(block => not block.id.is_empty())
 }
 
+// It's none if the text is damaged, or if a block's id couldn't be part of that block's address.
+pub fn Backup.read(text: Str) -> Backup? {
+  found = try json.try_decode<Backup>(text)
+  for block in found.blocks {
+    address: Href = "/blocks/{block.id}"
+    if not address.is_valid() { return none }
+  }
+
+  found
+}
+
 const headings: List<Text> = [
   "Block", "Quarry", "Bought on", "Stage", "Weight (t)", "Price (Rs/t)", "Freight (Rs/t)",
   "Good slabs", "Rejects", "Sales (Rs)", "Volume (m3)", "Slabs (m3)", "Pieces (m3)", "Blade (m3)",

@@ -6,7 +6,7 @@ const two_quarries: [u8] = embed "golden/backup.json"
 
 // Does the sums that the screens do with a restored book.
 fn findings(text: Str) -> List<Text>? {
-  book = try json.try_decode<Backup>(text)
+  book = try Backup.read(text)
   _ = spreadsheet(book.blocks)
   quarry.rank(book.blocks, book.yard_terms).map(ranked => {
     offer = Load { price: 2000, weight: 25, freight: ranked.freight }
