@@ -1,16 +1,16 @@
 // All that may count for or against a quarry, for claims. A ranking is proved to follow from this
 // alone, and it says nothing of how thin any slab was, or of what has been sold.
 import ./block { Block, Purchase }
-import ./grain { Grain, Remnant, grain_in, remnants }
+import ./grain { Grain, Remnant, grain_in, remnants_in }
 
-pub data Evidence { purchase: Purchase, is_finished: Bool, grain: Grain, pieces: List<Remnant> }
+pub spec data Evidence { purchase: Purchase, is_finished: Bool, grain: Grain, pieces: [Remnant] }
 
 pub spec fn Evidence.of(block: Block) -> Evidence {
   Evidence {
     purchase: block.purchase,
     is_finished: block.ledger.uncut == 0,
     grain: grain_in(block.ledger),
-    pieces: remnants(block.ledger),
+    pieces: remnants_in(block.ledger),
   }
 }
 

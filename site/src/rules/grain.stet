@@ -57,12 +57,31 @@ pub fn Grain.plus(self, other: Grain) -> Grain {
 // What's left of a piece, sold or not, and the size that it was set aside at.
 pub data Remnant { size: Cuboid, left: Volume }
 
-pub fn remnants(ledger: Ledger) -> List<Remnant> {
+pub spec fn remnants_in(ledger: Ledger) -> [Remnant] {
   ledger.pieces.values().map(piece => Remnant { size: piece.size, left: piece.left })
+}
+
+pub fn remnants(ledger: Ledger) -> List<Remnant> {
+  claim result == remnants_in(ledger)
+
+  ledger.pieces.values().map(piece => Remnant { size: piece.size, left: piece.left })
+}
+
+// A slab has to fit the piece as it was set aside, and what's left has to cover a slab and its cut.
+pub spec fn big_stone_in(kept: [Remnant], standard: Cut) -> Int {
+  one_slab =
+    standard.length * standard.width * (standard.thickness.units + standard.kerf.units) * 10
+  kept.sum(piece => if standard.fits_in(piece.size) and piece.left >= one_slab {
+    piece.left
+  } else {
+    0
+  })
 }
 
 // The stone in the pieces that could still give a standard slab.
 pub fn big_pieces(kept: [Remnant], standard: Cut) -> Volume {
+  claim result == big_stone_in(kept, standard)
+
   kept.sum(piece => if standard.fits_in(piece.size) and piece.left >= standard.bite() {
     piece.left
   } else {
@@ -138,6 +157,8 @@ pub spec fn have_same_stone(a: Ledger, b: Ledger) -> Bool {
     and a.cracked_stone() == b.cracked_stone()
     and a.misshapen == b.misshapen
     and a.flawed == b.flawed
+    and a.pieces.keys() == b.pieces.keys()
+    and (every piece: Int { a.pieces.get(piece)?.size == b.pieces.get(piece)?.size })
     and every piece: Int { a.left_in(piece) == b.left_in(piece) }
 }
 
@@ -156,6 +177,7 @@ pub spec fn use_same_stone(a: Entry, b: Entry) -> Bool {
 pub proof fn same_stone_has_same_grain(a: Ledger, b: Ledger) {
   require have_same_stone(a, b)
   claim grain_in(a) == grain_in(b)
+  claim remnants_in(a) == remnants_in(b)
 }
 
 // So two logs that differ only in their slicing give the same grain after every entry.

@@ -148,7 +148,14 @@ spec fn is_piece_posted(before: Piece?, entry: Entry, id: Int, after: Piece?) ->
 
 // All that an entry does.
 pub spec fn is_posted(before: Ledger, entry: Entry, after: Ledger) -> Bool {
-  is_stone_posted(before, entry, after) and is_stock_posted(before, entry, after)
+  is_stone_posted(before, entry, after)
+    and is_stock_posted(before, entry, after)
+    and keeps_pieces_in_order(before, entry, after)
+}
+
+spec fn keeps_pieces_in_order(before: Ledger, entry: Entry, after: Ledger) -> Bool {
+  ids = before.pieces.keys()
+  after.pieces.keys() == if entry.work is :set_aside(_) { ids + [entry.id] } else { ids }
 }
 
 spec fn is_stone_posted(before: Ledger, entry: Entry, after: Ledger) -> Bool {
@@ -213,6 +220,7 @@ pub fn Ledger.post(edit self, entry: Entry) {
   claim if fails { identical(self, old self) }
   claim if succeeds { is_stone_posted(old self, entry, self) }
   claim if succeeds { is_stock_posted(old self, entry, self) }
+  claim if succeeds { keeps_pieces_in_order(old self, entry, self) }
 
   // Once a piece is sold or used up, no entry can name it, and it stays as it is.
   claim every id, piece in old @pieces {

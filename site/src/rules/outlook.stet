@@ -1,6 +1,6 @@
 // What a weight of stone is worth to the yard, and so what can be paid for it.
 import ./grain { Grain }
-import ./measures { Cut, Rupees, Tonnes }
+import ./measures { Cut, Rupees, Tonnes, Volume }
 import ./money { Paise, nearest }
 import ./terms { Margin, Terms }
 
@@ -127,6 +127,17 @@ pub proof fn cracks_never_raise_the_ceiling(
     if bad.ceiling(freight, terms.margin) is some(price) {
       prove keeps_margin(good, price, freight, terms.margin)
     }
+  }
+}
+
+// Nor does it by way of its big pieces, which crack on paper as it did.
+pub proof fn cracks_never_help_big_pieces(better: Grain, worse: Grain, big: Volume) {
+  require big <= worse.pieces <= better.pieces and worse.sound <= better.sound
+  require worse.sound + worse.cracked >= better.sound + better.cracked
+  claim if better.with_pieces_sawn(big) returns good and worse.with_pieces_sawn(big) returns bad {
+    bad.sound <= good.sound
+      and bad.pieces <= good.pieces
+      and bad.sound + bad.cracked >= good.sound + good.cracked
   }
 }
 

@@ -3,7 +3,7 @@ import time
 import unicode
 import ./block { Block, Purchase }
 import ./evidence { Evidence, evidence_of, evidence_of_recent, evidence_of_some, recent_among }
-import ./grain { Grain, big_pieces, remnants }
+import ./grain { Grain, big_pieces, big_stone_in, remnants }
 import ./measures { Cut, Rupees, Tonnes, Volume }
 import ./money { Paise, nearest }
 import ./outlook { Outlook, keeps_margin }
@@ -29,7 +29,7 @@ pub spec fn Lot.is_total_of(self, all: [Evidence], standard: Cut) -> Bool {
     and @grain.pieces == all.sum(one => one.grain.pieces)
     and @grain.misshapen == all.sum(one => one.grain.misshapen)
     and @grain.flawed == all.sum(one => one.grain.flawed)
-    and @big_pieces == all.sum(one => big_pieces(one.pieces, standard))
+    and @big_pieces == all.sum(one => big_stone_in(one.pieces, standard))
     and @weight.units == all.sum(one => one.purchase.weight.units)
     and @stone_cost.units
       == all.sum(one => nearest(one.purchase.price.units * one.purchase.weight.units, 1000))
@@ -171,7 +171,7 @@ fn Quarry.of(take blocks: List<Block>, terms: Terms) -> Quarry {
 }
 
 spec fn Lot.has_quality(self, tenths: Int) -> Bool {
-  @grain.quality() returns _ and @grain.quality().units == tenths
+  @grain.total() > 0 and @grain.quality() returns _ and @grain.quality().units == tenths
 }
 
 // Whether these are the findings on a quarry whose blocks gave `all`. Every figure comes from the
@@ -254,6 +254,16 @@ pub spec fn share_out(quarries: [Quarry], blocks: [Block]) -> Bool {
     }
 }
 
+fn gather(blocks: [Block], terms: Terms) -> List<Quarry> {
+  claim every quarry in result { quarry.follows_its_blocks(terms) }
+  claim share_out(result, blocks)
+
+  groups = blocks.group_by(block => unicode.name_key(block.purchase.quarry))
+  quarries = groups.values().map(group => Quarry.of(group, terms))
+  proof groups_share_out_blocks(blocks, groups, quarries)
+  quarries
+}
+
 // Every quarry, from the cheapest for a usable slab. Those that have no such cost come last.
 pub fn rank(blocks: [Block], terms: Terms) -> List<Quarry> {
   claim every i in 1..result.size {
@@ -265,11 +275,11 @@ pub fn rank(blocks: [Block], terms: Terms) -> List<Quarry> {
   claim share_out(result, blocks)
   claim every quarry in result { quarry.follows_its_blocks(terms) }
 
-  groups = blocks.group_by(block => unicode.name_key(block.purchase.quarry))
-  var quarries = groups.values().map(group => Quarry.of(group, terms))
-  proof groups_share_out_blocks(blocks, groups, quarries)
+  var quarries = gather(blocks, terms)
+  spec unsorted = quarries
   quarries.sort_by(quarry => quarry.name[..])
   quarries.sort_by(quarry => (quarry.cost() is none, quarry.cost() else 0))
+  proof findings_survive_sorting(unsorted, quarries, terms)
   quarries
 }
 
@@ -298,6 +308,9 @@ pub proof fn same_evidence_gives_same_findings(a: [Block], b: [Block], terms: Te
         }
       }
     } by {
+      prove is_permutation(first.blocks, a.filter(block => first.should_have(block)))
+      prove first.follows_its_blocks(terms)
+      prove second.follows_its_blocks(terms)
       same_quarry_has_same_findings(a, b, first, second, terms)
     }
   }

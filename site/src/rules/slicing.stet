@@ -1,4 +1,5 @@
-// The proof that the blade's loss is never blamed on the quarry, from a block's log to the ranking.
+// The proofs that the yard's own choices never count for or against a quarry, from a block's log to
+// the ranking. Those are how thin it saws, and whether it sells a piece.
 import ./block { Block, Purchase, ledger_for }
 import ./entry { Entry }
 import ./evidence { Evidence, evidence_of }
@@ -31,6 +32,35 @@ pub proof fn slicing_never_counts_against_a_quarry(a: [Block], b: [Block], terms
   }
 
   same_evidence_gives_same_findings(a, b, terms)
+}
+
+// The second is the first, or the first with one more entry, which sells a piece.
+pub spec fn differ_only_in_a_sale(a: Block, b: Block) -> Bool {
+  a.purchase == b.purchase
+    and (a.entries == b.entries
+      or (b.entries.last() is some(sale)
+        and sale.work is :piece_sold(_)
+        and b.entries == a.entries + [sale]))
+}
+
+// Sell a piece, at any price, and each quarry keeps its quality, its cost and its highest price.
+pub proof fn selling_a_piece_changes_no_quarry(a: [Block], b: [Block], terms: Terms) {
+  require a.size == b.size and every i in 0..a.size { differ_only_in_a_sale(a[i], b[i]) }
+  claim if rank(a, terms) returns first and rank(b, terms) returns second {
+    have_same_findings(first, second)
+  }
+
+  prove every i in 0..a.size { Evidence.of(a[i]) == Evidence.of(b[i]) } by {
+    sale_leaves_same_stone(a[i], b[i])
+    same_stone_has_same_grain(a[i].ledger, b[i].ledger)
+  }
+
+  same_evidence_gives_same_findings(a, b, terms)
+}
+
+proof fn sale_leaves_same_stone(a: Block, b: Block) {
+  require differ_only_in_a_sale(a, b)
+  claim have_same_stone(a.ledger, b.ledger)
 }
 
 proof fn alike_logs_leave_same_stone(

@@ -171,6 +171,12 @@ proof fn groups_share_out_blocks(
   prove quarries.all_distinct(quarry => unicode.name_key(quarry.name))
 }
 
+proof fn findings_survive_sorting(unsorted: [Quarry], sorted: [Quarry], terms: Terms) {
+  require is_permutation(unsorted, sorted)
+  require every quarry in unsorted { quarry.follows_its_blocks(terms) }
+  claim every quarry in sorted { quarry.follows_its_blocks(terms) }
+}
+
 proof fn same_quarry_has_same_findings(
   a: [Block],
   b: [Block],
