@@ -310,7 +310,6 @@ pub proof fn same_evidence_gives_same_findings(a: [Block], b: [Block], terms: Te
     } by {
       prove is_permutation(first.blocks, a.filter(block => first.should_have(block)))
       prove first.follows_its_blocks(terms)
-      prove second.follows_its_blocks(terms)
       same_quarry_has_same_findings(a, b, first, second, terms)
     }
   }
