@@ -12,7 +12,7 @@
 h1 { font-size: 2.1rem; line-height: 1.15 }
 h2 { font-family: var(--font-heading); font-size: 1.4rem }
 h1 .badge { font-family: var(--font-sans); letter-spacing: 0; vertical-align: middle }
-hgroup, .sum dt { overflow-wrap: anywhere }
+hgroup, .sum dt, .stats dd { overflow-wrap: anywhere }
 .brand { font-family: var(--font-heading); font-size: 1.25rem }
 
 /* Fields that sit side by side, such as the three sides of a block. */

@@ -81,6 +81,23 @@ test "every screen works on the most extreme blocks and terms that the forms tak
   visit_every_screen(tab, Extreme.all.map(gives => gives.name))
 }
 
+test "even an absurd cost fits a phone" {
+  set_time_limit(120s)
+  tab = open_tab("/settings")
+  yard_terms = Terms { standard: Cut { ..speck, length: 1000, width: 1000 }, sawing_rate: 10_000 }
+  restore_book(
+    tab,
+    Extreme.all.flat_map(gives => giants(gives, 6, 0.01, 0)),
+    yard_terms: yard_terms,
+  )
+  tab.resize(360, 740)
+  for address in ["/", "/quarry?name=cracked", "/next-load?from=sound", "/blocks/cracked-0"] {
+    tab.visit(address)
+    expect tab.count(css("h1")) == 1
+    expect (address, tab.overflows_horizontally(css("html"))) == (address, false)
+  }
+}
+
 test "every screen works on the first and last days of the calendar" {
   set_time_limit(120s)
   blocks = ["0000-01-01", "9999-12-31"].map(day => block_after([sawn(20, 0)], purchase: Purchase {

@@ -1,6 +1,7 @@
 article { --gap: 0.75rem; --bar-height: 1.25rem; position: relative }
 h3 { font-size: 1.05rem }
 p { margin: 0 }
+.cost { overflow-wrap: anywhere }
 .cost strong { font-family: var(--font-heading); font-size: 1.9rem; line-height: 1 }
 .cost span { font-size: 0.85rem }
 
