@@ -10,7 +10,8 @@ It's written in Stet, whose pages are experimental. It has been tried only in Ch
 2. On the block's page, **log sawing** (good slabs and cracked rejects), **set aside** reusable pieces, and **throw out** lumps for their shape or their flaws. The blade's loss is worked out for you.
 3. **Finish the block** once only trim is left. It then counts toward its quarry.
 4. Sell slabs, and sell, saw or scrap pieces, from the block or from **Stock**.
-5. **Quarries** ranks them and charts their quality. **Next load** weighs an asking price.
+5. Log slabs that **broke**, and **cut down** good ones, from the same two places. Rejects and broken slabs are cut down from the block's page.
+6. **Quarries** ranks them and charts their quality. **Next load** weighs an asking price.
 
 Put your own rates, margin and standard slab in **Settings**, since the ones it starts with are guesses. Backups and a spreadsheet are there too. Any entry can be corrected or removed, unless a later one depends on it.
 
@@ -67,7 +68,11 @@ A block's claims are part of its saved type, so changing them, `ledger_for` or h
 - **The last sliver of a block counts against its quarry,** as trim, though its size depends on the thickness. So do thin slabs that crack on the saw, as flaws.
 - **A very high rate for pieces can give a cost below nothing,** which ranks first.
 - **Entries count in the order that they're made,** whatever their dates.
-- **There's no entry for a slab that breaks after it's logged.**
+- **A slab that shows a hidden crack becomes one of its batch's rejects,** everywhere. One that breaks in handling is "Lost in the yard" in its block's tally, and still a good slab for its quarry, whose page gives that loss apart.
+- **Cutting down makes a new batch of good slabs,** with the old thickness and saw cut. Each has to be smaller in area than the old slab, and they have to fit it in rows and columns, all the same way round. What's saved from rejects becomes sound stone, with its share of the saw's cut. What's saved from broken slabs leaves "Lost in the yard", and the offcuts of good slabs go there. Other offcuts stay where they were, and can't be cut again.
+- **Prices allow nothing for the yard's losses or for edge cutting,** neither its cost nor its blade. **Small slabs are priced by area like any others,** however small they are.
+- **Breaking and cutting down can't be dated before the batch was made.** That's the only limit on the past, so a cutting may be dated before the breakage that it follows in the log.
+- **A block's "Good slabs" are those sold or in stock,** and its rejects are the cracked slabs not yet cut down. The spreadsheet agrees. "Lost in the yard" is its last column, so the older ones haven't moved.
 - **Each slab costs one pass of the blade** across its face. Cuts that square a block count with its trim.
 - **A block's volume is length × width × height,** so the air around a lumpy one ends up as awkward shape. Prices go by weight, and aren't affected.
 - **A quarry is judged on its last four finished blocks,** with any others bought the same day. A partly sawn block would flatter it, since most trim is written off last. Its highest price allows for the freight of its newest block, finished or not. Among one day's blocks that's the one with the highest mark, or if a mark is there twice, the dearer.
