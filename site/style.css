@@ -26,6 +26,7 @@ hgroup, .sum dt, .stats dd { overflow-wrap: anywhere }
 [data-fate="blade"] { --fate: #7e9bb8 }
 [data-fate="shape"] { --fate: #8a6390 }
 [data-fate="flaws"] { --fate: #c0442c }
+[data-fate="lost"] { --fate: #2f8580 }
 [data-fate="uncut"] { --fate: light-dark(#c4b6a4, #85796b) }
 
 /* So does each quarry. */

@@ -155,6 +155,6 @@ test "whatever ids a restored log has, it keeps its stock and goes on taking ent
   choose_backup(tab, download(tab, "Download a backup"))
   tab.click("Replace my book")
   tab.visit("/blocks/B-1")
-  expect volumes(tab) == "0.780 0.100 0.195 0.000 0.025 0.900 = 2.000"
+  expect volumes(tab) == "0.780 0.100 0.195 0.000 0.025 0.000 0.900 = 2.000"
   expect tab.texts(css(".stock li > div > span")) == ["2 slabs", "4 slabs", "5 slabs"]
 }

@@ -83,5 +83,5 @@ test "a restored block whose entry has the largest id takes another" {
   tab.visit("/blocks/B-1")
   saw(tab, 2, 0)
   tab.reload()
-  expect volumes(tab) == "0.240 0.000 0.060 0.000 0.000 1.700 = 2.000"
+  expect volumes(tab) == "0.240 0.000 0.060 0.000 0.000 0.000 1.700 = 2.000"
 }

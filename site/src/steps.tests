@@ -37,10 +37,12 @@ pub fn add_block(tab: BrowserTab, quarry: Str, price: Str = "2500", day: Str = "
   tab.click("Save block")
 }
 
-// The cubic metres of slabs, pieces, blade, shape, flaws and uncut stone, and their total.
+// The cubic metres of slabs, pieces, blade, shape, flaws, what the yard lost (which a quarry has no
+// line for) and uncut stone, and their total.
 pub fn volumes(tab: BrowserTab) -> Text {
   lines = tab.texts(css(".tally dt + dd")).map(line => line.replace(" m³", ""))
-  "{lines[..6].join(" ")} = {lines[6]}"
+  last = lines.size - 1
+  "{lines[..last].join(" ")} = {lines[last]}"
 }
 
 // The length of each section of the drawn block, out of 520.

@@ -21,14 +21,14 @@ test "a block is sawn over several entries, and the rest is waste only once it's
   tab.click(flaws)
   tab.click("Save entry")
   expect tab.texts(css("h1")) == ["Block B-1 Partly sawn"]
-  expect volumes(tab) == "0.800 0.100 0.260 0.000 0.440 0.400 = 2.000"
+  expect volumes(tab) == "0.800 0.100 0.260 0.000 0.440 0.000 0.400 = 2.000"
   expect tab.texts(css(".tally dd:last-child"))
-    == ["40.0%", "5.0%", "13.0%", "0.0%", "22.0%", "20.0%", "100.0%"]
+    == ["40.0%", "5.0%", "13.0%", "0.0%", "22.0%", "0.0%", "20.0%", "100.0%"]
   expect drawing(tab) == "slabs 208, pieces 26, blade 68, flaws 114, uncut 104"
 
   finish(tab)
   tab.reload()
-  expect volumes(tab) == "0.800 0.100 0.260 0.400 0.440 0.000 = 2.000"
+  expect volumes(tab) == "0.800 0.100 0.260 0.400 0.440 0.000 0.000 = 2.000"
   expect not tab.is_visible("Log sawing")
   expect tab.texts(css(".log li > div:first-of-type")) == [
     "Sawed 10 good slabs and 3 rejects 200 × 100 cm × 40 mm, with a 10 mm cut · 1.300 m³",
@@ -50,7 +50,7 @@ test "the form shows what a sawing will take, and refuses more than there is" {
   expect tab.is_disabled("Save entry")
   tab.press_in("Good slabs", "enter")
   tab.click("Cancel")
-  expect volumes(tab) == "0.000 0.000 0.000 0.000 0.000 2.000 = 2.000"
+  expect volumes(tab) == "0.000 0.000 0.000 0.000 0.000 0.000 2.000 = 2.000"
 }
 
 test "the next sawing starts from the last one's size, with no count" {
@@ -83,7 +83,7 @@ test "writing off much of a block is questioned" {
   expect not tab.is_visible(css(".alert.warning"))
   tab.click(flaws)
   tab.click("Save entry")
-  expect volumes(tab) == "1.040 0.000 0.260 0.000 0.700 0.000 = 2.000"
+  expect volumes(tab) == "1.040 0.000 0.260 0.000 0.700 0.000 0.000 = 2.000"
 }
 
 test "two tabs can't both saw the same stone" {
@@ -98,7 +98,7 @@ test "two tabs can't both saw the same stone" {
   expect second.is_visible("It needs 1.500 m³ of stone, and only 0.500 m³ is left.")
   second.type("Good slabs", "4")
   second.click("Save entry")
-  expect volumes(first) == "1.520 0.000 0.380 0.000 0.000 0.100 = 2.000"
+  expect volumes(first) == "1.520 0.000 0.380 0.000 0.000 0.000 0.100 = 2.000"
 }
 
 // A saved block that has given a piece, or else two slabs, of each length.

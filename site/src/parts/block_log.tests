@@ -13,7 +13,7 @@ test "correcting an entry works the whole block out again" {
   expect tab.value("Good slabs") == "10"
   tab.type("Cracked rejects", "5")
   tab.click("Save entry")
-  expect volumes(tab) == "0.800 0.000 0.300 0.500 0.400 0.000 = 2.000"
+  expect volumes(tab) == "0.800 0.000 0.300 0.500 0.400 0.000 0.000 = 2.000"
   expect tab.count(css(".log li")) == 2
 }
 
@@ -32,9 +32,9 @@ test "reopening a block turns its trim back into uncut stone, and can be undone"
   saw(tab, 10, 0)
   finish(tab)
   tab.click("Reopen the block")
-  expect volumes(tab) == "0.800 0.000 0.200 0.000 0.000 1.000 = 2.000"
+  expect volumes(tab) == "0.800 0.000 0.200 0.000 0.000 0.000 1.000 = 2.000"
   tab.click("Undo")
-  expect volumes(tab) == "0.800 0.000 0.200 1.000 0.000 0.000 = 2.000"
+  expect volumes(tab) == "0.800 0.000 0.200 1.000 0.000 0.000 0.000 = 2.000"
 }
 
 test "Undo doesn't erase what another tab has logged since" {
@@ -44,7 +44,7 @@ test "Undo doesn't erase what another tab has logged since" {
   saw(open_tab(tab.address()), 5, 0)
   tab.click("Undo")
   expect tab.is_visible("That can't be undone, because the block has changed since.")
-  expect volumes(tab) == "0.400 0.000 0.100 0.000 0.000 1.500 = 2.000"
+  expect volumes(tab) == "0.400 0.000 0.100 0.000 0.000 0.000 1.500 = 2.000"
 }
 
 test "a correction closes if another tab removes its entry" {
@@ -71,7 +71,7 @@ test "an entry's removal can be undone, though its block shares a mark" {
   tab = open_block_with_twin()
   tab.click("Remove: Sawed 10 good slabs")
   tab.click("Undo")
-  expect volumes(tab) == "0.800 0.000 0.200 0.000 0.000 1.000 = 2.000"
+  expect volumes(tab) == "0.800 0.000 0.200 0.000 0.000 0.000 1.000 = 2.000"
 }
 
 test "whatever is removed, an Undo straight after puts back just what was saved" {

@@ -34,7 +34,7 @@ view Findings(name: Str, found: Assessment) {
   </p>
   <TallyBar tally={tally}/>
   <dl class="fates">
-    for fate in Fate.all if fate != :uncut {
+    for fate in Fate.all if fate is not :lost | :uncut {
       <div data-fate={fate}>
         <dt><span class="swatch"></span>{fate.label}</dt><dd>"{tally.percent(fate)}%"</dd>
       </div>

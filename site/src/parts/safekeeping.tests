@@ -29,7 +29,7 @@ test "a backup carries the book to another browser, and replaces what was there"
   phone.visit("/blocks")
   expect phone.count(css("tbody tr")) == 1
   phone.click("B-1")
-  expect volumes(phone) == "0.800 0.000 0.260 0.000 0.240 0.700 = 2.000"
+  expect volumes(phone) == "0.800 0.000 0.260 0.000 0.240 0.000 0.700 = 2.000"
 }
 
 test "a backup that has more slabs than stone is refused" {
@@ -47,7 +47,7 @@ test "the spreadsheet has each block's figures" {
   set_aside(tab)
   sell_slabs(tab, "Sell 10 slabs, 200 × 100 cm × 40 mm", "4", "90")
   expect download(tab, "Export a spreadsheet").replace(`"`, "").lines()[1].trim()
-    == "B-1,Red Hill,2024-03-01,Partly sawn,5.000,2500.00,500.00,10,3,7750.02,2.000,0.800,0.100,0.260,0.000,0.240,0.600"
+    == "B-1,Red Hill,2024-03-01,Partly sawn,5.000,2500.00,500.00,10,3,7750.02,2.000,0.800,0.100,0.260,0.000,0.240,0.600,0.000"
 }
 
 test "the page says when it can't save, or can't read what it saved" {

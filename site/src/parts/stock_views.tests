@@ -55,11 +55,11 @@ test "a piece is sawn into slabs, and the rest of it scrapped" {
   fill_in_sawing(tab, 2, 1)
   expect tab.has_text(css(".preview"), "0.025 m³ of the piece is left.")
   tab.click("Save entry")
-  expect volumes(tab) == "0.040 0.025 0.015 0.000 0.020 1.900 = 2.000"
+  expect volumes(tab) == "0.040 0.025 0.015 0.000 0.020 0.000 1.900 = 2.000"
 
   tab.click("Scrap Part of a piece, 0.025 m³ left of 100 × 50 × 20 cm")
   tab.click("Save entry")
-  expect volumes(tab) == "0.040 0.000 0.015 0.025 0.020 1.900 = 2.000"
+  expect volumes(tab) == "0.040 0.000 0.015 0.025 0.020 0.000 1.900 = 2.000"
 }
 
 test "a sale isn't booked to slabs that another tab has logged in place of the chosen ones" {

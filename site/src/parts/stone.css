@@ -11,6 +11,7 @@ pattern path { fill: none; stroke: rgb(40 20 5 / 0.3); stroke-width: 1.2 }
 [data-fate="blade"] .texture { fill: url(#slurry) }
 [data-fate="shape"] .texture { fill: url(#hatching) }
 [data-fate="flaws"] .texture { fill: url(#cracks) }
+[data-fate="lost"] .texture { fill: url(#shards) }
 [data-fate="uncut"] .texture { fill: url(#bedding) }
 
 @media (max-width: 520px) { text { display: none } }

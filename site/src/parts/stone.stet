@@ -25,7 +25,7 @@ fn sections(tally: Tally) -> List<Section> {
 pub view Stone(tally: Tally) {
   <svg
     class="stone"
-    viewBox="-6 -62 650 244"
+    viewBox="-6 -62 662 244"
     role="img"
     aria-label="The block, divided by what became of it"
   >
@@ -73,6 +73,9 @@ view Textures() {
     </pattern>
     <pattern id="cracks" width="58" height="75" patternUnits="userSpaceOnUse">
       <path d="M12 0l8 14-9 12 13 15-6 18-6 16M24 41l14 5 6 13M20 14l16-4 9 11 9 2"/>
+    </pattern>
+    <pattern id="shards" width="24" height="24" patternUnits="userSpaceOnUse">
+      <path d="M2 9l4-7 4 6zM14 15l8 1-5 6z"/>
     </pattern>
     <pattern id="bedding" width="160" height="50" patternUnits="userSpaceOnUse">
       <path d="M0 8q40-8 80 0t80 0M0 22q40 5 80 0t80 0M0 41q40-4 80 0t80 0"/>

@@ -2,12 +2,13 @@ import ../rules/tally { Fate, Tally }
 import ../words
 import ./stone { Stone }
 
-// A tally as a drawing, beside the sum that it stands for.
-pub view TallySheet(tally: Tally, whole: Str) {
+// A tally as a drawing, beside the sum that it stands for. A quarry's has no line for what
+// the yard lost, since for the quarry that's still good slab.
+pub view TallySheet(tally: Tally, whole: Str, is_quarry: Bool = false) {
   <div class="sheet">
     <Stone tally={tally}/>
     <dl class="sum tally">
-      for share in tally.shares() {
+      for share in tally.shares() if not is_quarry or share.fate != :lost {
         <div data-fate={share.fate} class.muted={tally.get(share.fate) == 0}>
           <dt><span class="swatch"></span>{share.fate.label}</dt>
           <dd>"{share.volume} m³"</dd>

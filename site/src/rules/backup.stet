@@ -30,7 +30,7 @@ pub fn Backup.read(text: Str) -> Backup? {
 const headings: List<Text> = [
   "Block", "Quarry", "Bought on", "Stage", "Weight (t)", "Price (Rs/t)", "Freight (Rs/t)",
   "Good slabs", "Rejects", "Sales (Rs)", "Volume (m3)", "Slabs (m3)", "Pieces (m3)", "Blade (m3)",
-  "Shape (m3)", "Flaws (m3)", "Uncut (m3)",
+  "Shape (m3)", "Flaws (m3)", "Uncut (m3)", "Lost in the yard (m3)",
 ]
 
 pub fn spreadsheet(blocks: [Block]) -> Text {
@@ -50,5 +50,7 @@ fn row(block: Block) -> List<Text> {
     "{cubic_metres(bought.size.volume())}",
   ]
 
-  cells + block.tally().shares().map(share => "{share.volume}")
+  // The newest column is the last, so that a formula written for an older sheet still works.
+  shares = block.tally().shares().sorted_by(share => share.fate == :lost)
+  cells + shares.map(share => "{share.volume}")
 }

@@ -48,7 +48,7 @@ const first_version: [u8] = embed "golden/block.json"
 test "a block that was saved by the first version still loads" {
   block = json.decode<Block>(first_version.utf8_lossy())
   expect block.purchase == five_tonnes() and block.entries.size == 9
-  expect block.tally().shares().map(share => share.volume.units) == [260, 100, 85, 1300, 255, 0]
+  expect block.tally().shares().map(share => share.volume.units) == [260, 100, 85, 1300, 255, 0, 0]
   expect (block.batch(1).in_stock(), block.piece(3).is_sold) == (1, true)
 }
 
@@ -114,7 +114,7 @@ fn model(entries: [Entry]) -> List<Int> {
     }
   }
 
-  [slabs, pieces.values().sum(), blade, lost.get(:shape) else 0, lost.get(:flaws) else 0, uncut]
+  [slabs, pieces.values().sum(), blade, lost.get(:shape) else 0, lost.get(:flaws) else 0, 0, uncut]
 }
 
 test "the tally agrees with a plain model, and survives saving" (steps: List<Step>) {

@@ -114,7 +114,7 @@ spec fn without_slurry(stone: Int, cut: Cut) -> Int {
 
 // The tally that this stone would have had, if all its slabs had been the standard one.
 pub fn Grain.resawn(self, standard: Cut) -> Tally {
-  claim result.total() == @total() and result.uncut == 0
+  claim result.total() == @total() and result.uncut == 0 and result.lost == 0
   claim result.pieces == @pieces and result.slabs == without_slurry(@sound, standard)
   claim result.shape == @misshapen and result.flaws == @flawed + without_slurry(@cracked, standard)
 

@@ -9,7 +9,7 @@ fn ledger_after(works: [Work]) -> Ledger {
   ledger
 }
 
-// Slabs, pieces, blade, shape, flaws and uncut.
+// Slabs, pieces, blade, shape, flaws, lost in the yard and uncut.
 fn litres_after(works: [Work]) -> List<Int> {
   ledger_after(works).tally().shares().map(share => share.volume.units)
 }
@@ -23,7 +23,7 @@ fn tiles(piece: Int, good: Count, cracked: Count) -> Work {
 fn sold(batch: Int, count: Count) -> Work { :slabs_sold(SlabSale { batch, count, rate: 70 }) }
 
 test "the blade is charged for every cut, including those that made rejects" {
-  expect litres_after([sawn(6, 2)]) == [480, 0, 160, 0, 160, 1200]
+  expect litres_after([sawn(6, 2)]) == [480, 0, 160, 0, 160, 0, 1200]
 }
 
 test "what's left stays uncut until the block is finished" {
@@ -33,13 +33,13 @@ test "what's left stays uncut until the block is finished" {
     :discarded(Lump { size: offcut, cause: :shape }),
     :discarded(Lump { size: offcut, cause: :flaws }),
   ]
-  expect litres_after(works) == [480, 100, 160, 100, 260, 900]
-  expect litres_after(works + [:finished(:shape)]) == [480, 100, 160, 1000, 260, 0]
-  expect litres_after(works + [:finished(:flaws)]) == [480, 100, 160, 100, 1160, 0]
+  expect litres_after(works) == [480, 100, 160, 100, 260, 0, 900]
+  expect litres_after(works + [:finished(:shape)]) == [480, 100, 160, 1000, 260, 0, 0]
+  expect litres_after(works + [:finished(:flaws)]) == [480, 100, 160, 100, 1160, 0, 0]
 }
 
 test "a block gives all its stone, and no more" {
-  expect litres_after([sawn(20, 0)]) == [1600, 0, 400, 0, 0, 0]
+  expect litres_after([sawn(20, 0)]) == [1600, 0, 400, 0, 0, 0, 0]
   expect ledger_after([sawn(19, 0), sawn(1, 1)]) fails :too_little_stone(200_000_000, 100_000_000)
   expect ledger_after([sawn(20, 0), :set_aside(offcut)]) fails :already_finished
   expect ledger_after([:finished(:shape), :finished(:flaws)]) fails :already_finished
@@ -59,9 +59,9 @@ test "nothing is larger than the stone that it came from" {
 
 test "a piece can be sawn and then scrapped, even after its block is finished" {
   works: List<Work> = [:set_aside(offcut), :finished(:shape), tiles(1, 2, 1)]
-  expect litres_after(works) == [40, 25, 15, 1900, 20, 0]
+  expect litres_after(works) == [40, 25, 15, 1900, 20, 0, 0]
   expect litres_after(works + [:piece_scrapped(Scrapping { piece: 1, cause: :flaws })])
-    == [40, 0, 15, 1900, 45, 0]
+    == [40, 0, 15, 1900, 45, 0, 0]
   expect ledger_after(works + [tiles(1, 2, 0)]) fails :too_little_stone(50_000_000, 25_000_000)
 }
 

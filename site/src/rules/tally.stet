@@ -1,4 +1,4 @@
-// Where some stone has gone. Every cubic millimetre has exactly one of six fates.
+// Where some stone has gone. Every cubic millimetre has exactly one of seven fates.
 import ./measures { Volume }
 
 pub table Fate | label: Str {
@@ -7,6 +7,7 @@ pub table Fate | label: Str {
   blade        | "Blade"
   shape        | "Awkward shape"
   flaws        | "Flaws"
+  lost         | "Lost in the yard"
   uncut        | "Uncut"
 }
 
@@ -16,12 +17,13 @@ pub data Tally {
   blade: Volume = 0,
   shape: Volume = 0,
   flaws: Volume = 0,
+  lost: Volume = 0,
   uncut: Volume = 0,
 }
 
 pub fn Tally.total(self) -> Int { @slabs + @pieces + @waste() + @uncut }
 
-pub fn Tally.waste(self) -> Int { @blade + @shape + @flaws }
+pub fn Tally.waste(self) -> Int { @blade + @shape + @flaws + @lost }
 
 pub fn Tally.get(self, fate: Fate) -> Volume {
   match fate {
@@ -30,6 +32,7 @@ pub fn Tally.get(self, fate: Fate) -> Volume {
     :blade => @blade
     :shape => @shape
     :flaws => @flaws
+    :lost => @lost
     :uncut => @uncut
   }
 }
@@ -58,10 +61,10 @@ pub fn Tally.shares(self) -> List<Share> {
     (share.percent.units * @total() - 1000 * @get(share.fate)).abs() < @total()
   }
 
-  weights: List<Int> = [@slabs, @pieces, @blade, @shape, @flaws, @uncut]
+  weights: List<Int> = [@slabs, @pieces, @blade, @shape, @flaws, @lost, @uncut]
   volumes = cubic_metres(@total()).split_by_weights(weights) else return []
   percents = Percent(100).split_by_weights(weights) else return []
-  List.filled_by(6, i => Share { fate: Fate.all[i], volume: volumes[i], percent: percents[i] })
+  List.filled_by(7, i => Share { fate: Fate.all[i], volume: volumes[i], percent: percents[i] })
 }
 
 pub fn Tally.percent(self, fate: Fate) -> Percent {
@@ -75,8 +78,9 @@ pub fn Tally.percent(self, fate: Fate) -> Percent {
 
 test "thirds are rounded so that they still add up" {
   tally = Tally { slabs: 333_333_333, blade: 333_333_333, uncut: 333_333_334 }
-  expect tally.shares().map(share => "{share.volume} {share.percent}")
-    == ["0.333 33.3", "0.000 0.0", "0.333 33.3", "0.000 0.0", "0.000 0.0", "0.334 33.4"]
+  expect tally.shares().map(share => "{share.volume} {share.percent}") == [
+    "0.333 33.3", "0.000 0.0", "0.333 33.3", "0.000 0.0", "0.000 0.0", "0.000 0.0", "0.334 33.4",
+  ]
 }
 
 test "each line shows its own fate, to within a litre" (
@@ -86,8 +90,9 @@ test "each line shows its own fate, to within a litre" (
   d: u32,
   e: u32,
   f: u32,
+  g: u32,
 ) {
-  tally = Tally { slabs: a, pieces: b, blade: c, shape: d, flaws: e, uncut: f }
+  tally = Tally { slabs: a, pieces: b, blade: c, shape: d, flaws: e, lost: f, uncut: g }
   for share in tally.shares() {
     expect (share.volume.units * 1_000_000 - tally.get(share.fate)).abs() <= 1_500_000
     if tally.get(share.fate) == 0 { expect share.volume == 0 and share.percent == 0 }

@@ -8,7 +8,7 @@ test "a new block is all uncut" {
   add_block(tab, "Red Hill")
   expect tab.texts(css("h1")) == ["Block B-1 Not sawn"]
   expect tab.texts(css("hgroup p")) == ["Red Hill · 200 × 100 × 100 cm · 5 t · bought 1 Mar 2024"]
-  expect volumes(tab) == "0.000 0.000 0.000 0.000 0.000 2.000 = 2.000"
+  expect volumes(tab) == "0.000 0.000 0.000 0.000 0.000 0.000 2.000 = 2.000"
   expect drawing(tab) == "uncut 520"
   expect tab.is_visible("Nothing has been cut from this block yet.")
 }
@@ -28,7 +28,7 @@ test "a block's size can be corrected, but not to less than has been cut from it
 
   tab.type("Height (cm)", "80")
   tab.click("Save block")
-  expect volumes(tab) == "0.800 0.000 0.200 0.000 0.000 0.600 = 1.600"
+  expect volumes(tab) == "0.800 0.000 0.200 0.000 0.000 0.000 0.600 = 1.600"
 }
 
 test "a deleted block can be put back, with its log" {
@@ -39,7 +39,7 @@ test "a deleted block can be put back, with its log" {
   expect tab.is_visible("No blocks yet. Add one as it comes off the truck.")
   tab.click("Undo")
   tab.click("B-1")
-  expect volumes(tab) == "0.800 0.000 0.200 0.000 0.000 1.000 = 2.000"
+  expect volumes(tab) == "0.800 0.000 0.200 0.000 0.000 0.000 1.000 = 2.000"
 }
 
 test "a deleted block isn't put back if its number has been given to another" {

@@ -56,6 +56,7 @@ view RecentStone(blocks: List<Block>, found: Assessment) {
     <TallySheet
       tally={found.lot.grain.resawn(standard)}
       whole={found.lot.count.with_noun("recent block", "recent blocks")}
+      is_quarry={true}
     />
     <p class="muted note">
       "This is the stone as if it had all been sawn to {words.millimetres(standard.thickness)}. As it was really sawn, the blade took {words.volume(slurry)}, and that's the yard's doing."

@@ -78,7 +78,9 @@ view Welcome() {
       </div>
     </div>
     <div class="stack">
-      <Stone tally={Tally { slabs: 44, pieces: 7, blade: 10, shape: 12, flaws: 9, uncut: 18 }}/>
+      <Stone
+        tally={Tally { slabs: 41, pieces: 7, blade: 10, shape: 12, flaws: 9, lost: 3, uncut: 18 }}
+      />
       <Legend/>
     </div>
   </div>
