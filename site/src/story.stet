@@ -42,7 +42,7 @@ pub fn line(block: Block, work: Work) -> Line {
     }
     :slabs_sold(sale) => Line {
       title: "Sold {sale.count.with_noun("slab", "slabs")} for {words.rupees(block.takings_from(work))}",
-      detail: "{words.slab(block.batch(sale.batch).sawing.cut)}, at {words.rupees_and_paise(sale.rate)} a sq ft",
+      detail: "{words.slab(block.batch(sale.batch).cut)}, at {words.rupees_and_paise(sale.rate)} a sq ft",
     }
     :piece_sold(sale) => Line {
       title: "Sold a piece for {words.rupees(sale.amount)}",
@@ -58,8 +58,8 @@ pub fn line(block: Block, work: Work) -> Line {
 pub fn goods(held: Goods) -> Line {
   match held {
     :slabs(batch) => Line {
-      title: batch.in_stock().with_noun("slab", "slabs"),
-      detail: words.slab(batch.sawing.cut),
+      title: batch.in_stock.with_noun("slab", "slabs"),
+      detail: words.slab(batch.cut),
     }
     :piece(piece) if piece.left == piece.size.volume() => Line {
       title: "A piece",

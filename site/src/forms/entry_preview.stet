@@ -33,7 +33,7 @@ fn outcome(block: Block, work: Work) -> Text {
       "This takes {words.volume(work.measured())}. {remainder(block, none)}"
     :finished(_) => "The last {words.volume(block.unmeasured())} will count as waste."
     :slabs_sold(sale) => {
-      area = sale.count * block.batch(sale.batch).sawing.cut.area()
+      area = sale.count * block.batch(sale.batch).cut.area()
       "That's {words.area(area)} for {words.rupees(block.takings_from(work))}."
     }
     :piece_sold(_) => "The piece leaves the yard, and still counts as stone that the block gave."

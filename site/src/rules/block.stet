@@ -3,8 +3,9 @@
 import json { Json }
 import time { Date }
 import unicode
+import ./batch { Batch }
 import ./entry { Entry, Work }
-import ./ledger { Batch, Ledger, Piece, Refusal, is_posted }
+import ./ledger { Ledger, Piece, Refusal, is_posted }
 import ./logged
 import ./measures { Cuboid, Price, Rupees, Weight }
 import ./money
@@ -86,14 +87,19 @@ spec fn has_stock_of(ledger: Ledger, log: [Entry]) -> Bool {
     and (every entry in log {
       if entry.work is :set_aside(_) { ledger.pieces.has(entry.id) }
     })
-    and (every id, batch in ledger.batches {
-      log.has(Entry { id, day: batch.day, work: :sawn(batch.sawing) })
-    })
+    and (every id: Int { ledger.batches.get(id)?.day == logged.made_on(log, id) })
+    and (every id: Int { ledger.batches.get(id)?.cut == logged.cut_of(log, id) })
     and (every id, piece in ledger.pieces {
       log.has(Entry { id, day: piece.day, work: :set_aside(piece.size) })
     })
     and (every id: Int {
       (ledger.batches.get(id)?.sold else 0) == logged.slabs_sold(log, id)
+    })
+    and (every id: Int {
+      (ledger.batches.get(id)?.in_stock else 0) == logged.slabs_in_stock(log, id)
+    })
+    and (every id: Int {
+      (ledger.batches.get(id)?.rejects else 0) == logged.rejects_left(log, id)
     })
     and every id: Int {
       (ledger.pieces.get(id)?.is_sold else false) == logged.is_sold(log, id)
@@ -139,8 +145,7 @@ pub fn Block.piece(self, id: Int) -> Piece { @ledger.pieces.get(id) else panic("
 
 pub fn Block.takings_from(self, work: Work) -> Rupees {
   match work {
-    :slabs_sold(sale) =>
-      money.price_of_area(sale.count * @batch(sale.batch).sawing.cut.area(), sale.rate)
+    :slabs_sold(sale) => money.price_of_area(sale.count * @batch(sale.batch).cut.area(), sale.rate)
     :piece_sold(sale) => sale.amount
     else => 0
   }

@@ -49,7 +49,7 @@ test "a block that was saved by the first version still loads" {
   block = json.decode<Block>(first_version.utf8_lossy())
   expect block.purchase == five_tonnes() and block.entries.size == 9
   expect block.tally().shares().map(share => share.volume.units) == [260, 100, 85, 1300, 255, 0, 0]
-  expect (block.batch(1).in_stock(), block.piece(3).is_sold) == (1, true)
+  expect (block.batch(1).in_stock, block.piece(3).is_sold) == (1, true)
 }
 
 // The numbers are small, so that steps often fit and often name an entry that exists.

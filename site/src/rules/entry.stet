@@ -8,6 +8,9 @@ pub type Cause = shape | flaws
 
 pub type Count = Int where 0 <= it <= 5000, "Enter a whole number from 0 to 5000."
 
+// Some of a batch's slabs.
+pub type Slabs = Int where it >= 0, "Enter a whole number of slabs."
+
 // A run of slabs of one size. `piece` is the entry that set aside the piece they were cut from, or
 // none if they came from the block itself.
 pub data Sawing { cut: Cut, good: Count, cracked: Count, piece: Int? = none }

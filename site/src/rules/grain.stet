@@ -34,8 +34,8 @@ pub fn Grain.of(ledger: Ledger) -> Grain {
 
   batches = ledger.batches.values()
   Grain {
-    sound: batches.sum(batch => batch.sawing.sound_stone()),
-    cracked: batches.sum(batch => batch.sawing.cracked_stone()),
+    sound: batches.sum(batch => batch.sound_stone()),
+    cracked: batches.sum(batch => batch.cracked_stone()),
     pieces: ledger.pieces.values().sum(piece => piece.left),
     misshapen: ledger.misshapen,
     flawed: ledger.flawed,

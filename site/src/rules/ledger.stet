@@ -1,13 +1,9 @@
 // The state of one block's stone, which each entry in its log moves from one place to another.
 import time { Date }
+import ./batch { Batch }
 import ./entry { Cause, Entry, PieceSale, Sawing, Scrapping, SlabSale }
 import ./measures { Cuboid, Volume }
 import ./tally { Tally }
-
-// The slabs from one sawing.
-pub data Batch { day: Date, sawing: Sawing, sold: Int = 0 } where 0 <= sold <= sawing.good
-
-pub fn Batch.in_stock(self) -> Int { @sawing.good - @sold }
 
 // A reusable piece. `left` goes down as it's sawn or scrapped, but a sale doesn't change it.
 pub data Piece { day: Date, size: Cuboid, left: Volume, is_sold: Bool = false }
@@ -37,8 +33,8 @@ pub type Ledger {
   // No stone appears or disappears.
   claim @size.volume()
     == @uncut
-      + @batches.values().sum(batch => batch.sawing.sound_stone())
-      + @batches.values().sum(batch => batch.sawing.cracked_stone())
+      + @batches.values().sum(batch => batch.sound_stone())
+      + @batches.values().sum(batch => batch.cracked_stone())
       + @pieces.values().sum(piece => piece.left)
       + @misshapen
       + @flawed
@@ -50,22 +46,18 @@ pub fn Ledger.new(size: Cuboid, bought_on: Date) -> Ledger {
 }
 
 // The stone that was sawn into good slabs, with their slurry.
-pub spec fn Ledger.sound_stone(self) -> Int {
-  @batches.values().sum(batch => batch.sawing.sound_stone())
-}
+pub spec fn Ledger.sound_stone(self) -> Int { @batches.values().sum(batch => batch.sound_stone()) }
 
 // The stone that was sawn into rejects, with their slurry.
 pub spec fn Ledger.cracked_stone(self) -> Int {
-  @batches.values().sum(batch => batch.sawing.cracked_stone())
+  @batches.values().sum(batch => batch.cracked_stone())
 }
 
 pub spec fn Ledger.pieces_left(self) -> Int { @pieces.values().sum(piece => piece.left) }
 
-pub spec fn Ledger.slabs(self) -> Int {
-  @batches.values().sum(batch => batch.sawing.good * batch.sawing.cut.slab_volume())
-}
+pub spec fn Ledger.slabs(self) -> Int { @batches.values().sum(batch => batch.slabs()) }
 
-pub spec fn Ledger.slurry(self) -> Int { @batches.values().sum(batch => batch.sawing.slurry()) }
+pub spec fn Ledger.slurry(self) -> Int { @batches.values().sum(batch => batch.slurry()) }
 
 pub fn Ledger.tally(self) -> Tally {
   claim result.total() == @size.volume()
@@ -78,18 +70,16 @@ pub fn Ledger.tally(self) -> Tally {
   batches = @batches.values()
   for i, batch in batches {
     invariant tally.uncut == @uncut and tally.shape == @misshapen and tally.pieces == @pieces_left()
-    invariant tally.slabs
-      == batches[..i].sum(done => done.sawing.good * done.sawing.cut.slab_volume())
-    invariant tally.blade == batches[..i].sum(done => done.sawing.slurry())
+    invariant tally.slabs == batches[..i].sum(done => done.slabs())
+    invariant tally.blade == batches[..i].sum(done => done.slurry())
     invariant tally.total()
-        + batches[i..].sum(later => later.sawing.sound_stone())
-        + batches[i..].sum(later => later.sawing.cracked_stone())
+        + batches[i..].sum(later => later.sound_stone())
+        + batches[i..].sum(later => later.cracked_stone())
       == @size.volume()
 
-    Sawing { cut, good, cracked, .. } = batch.sawing
-    tally.slabs += good * cut.slab_volume()
-    tally.flaws += cracked * cut.slab_volume()
-    tally.blade += batch.sawing.slurry()
+    tally.slabs += batch.slabs()
+    tally.flaws += batch.flaws()
+    tally.blade += batch.slurry()
   }
 
   tally
@@ -122,11 +112,16 @@ spec fn thrown_away(before: Ledger, entry: Entry, cause: Cause) -> Int {
 // makes or changes one.
 spec fn is_batch_posted(before: Batch?, entry: Entry, id: Int, after: Batch?) -> Bool {
   match entry.work {
-    :sawn(sawing) if entry.id == id => after == Batch { day: entry.day, sawing }
+    :sawn(sawing) if entry.id == id => after is some(now)
+      and now.day == entry.day
+      and now.cut == sawing.cut
+      and (now.in_stock, now.sold, now.rejects) == (sawing.good, 0, sawing.cracked)
     :slabs_sold(sale) if sale.batch == id => before is some(was)
       and after is some(now)
       and now.day == was.day
-      and now.sawing == was.sawing
+      and now.cut == was.cut
+      and now.rejects == was.rejects
+      and now.in_stock == was.in_stock - sale.count
       and now.sold == was.sold + sale.count
     else => after == before
   }
@@ -208,7 +203,7 @@ pub spec fn Ledger.allows(self, entry: Entry) -> Bool {
     :discarded(lump) => @has_room_for(lump.size)
     :finished(_) => @uncut > 0
     :slabs_sold(sale) => @batches.get(sale.batch) is some(batch)
-      and 0 < sale.count <= batch.sawing.good - batch.sold
+      and 0 < sale.count <= batch.in_stock
       and batch.day <= entry.day
     :piece_sold(sale) => @can_use(sale.piece, entry.day)
     :piece_scrapped(scrapping) => @can_use(scrapping.piece, entry.day)
@@ -299,7 +294,7 @@ fn Ledger.saw(edit self, id: Int, day: Date, sawing: Sawing) {
     @uncut -= needed
   }
 
-  @batches[id] = Batch { day, sawing }
+  @batches[id] = Batch.sawn(day, sawing)
 }
 
 fn Ledger.write_off(edit self, volume: Volume, cause: Cause) {
@@ -315,9 +310,9 @@ fn Ledger.sell_slabs(edit self, day: Date, sale: SlabSale) {
 
   batch = @batches.get(sale.batch) else fail Refusal.not_in_stock
   if sale.count == 0 { fail Refusal.no_slabs }
-  if sale.count > batch.in_stock() { fail Refusal.too_few_slabs(batch.in_stock()) }
+  if sale.count > batch.in_stock { fail Refusal.too_few_slabs(batch.in_stock) }
   if day < batch.day { fail Refusal.too_early(batch.day) }
-  @batches[sale.batch] = Batch { ..batch, sold: batch.sold + sale.count }
+  @batches[sale.batch] = batch.after_sale(sale.count)
 }
 
 fn Ledger.sell_piece(edit self, day: Date, sale: PieceSale) {

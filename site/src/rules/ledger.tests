@@ -66,7 +66,7 @@ test "a piece can be sawn and then scrapped, even after its block is finished" {
 }
 
 test "only good slabs are sold, and only once" {
-  expect ledger_after([sawn(6, 2), sold(1, 4)]).batches.get(1)?.in_stock() == 2
+  expect ledger_after([sawn(6, 2), sold(1, 4)]).batches.get(1)?.in_stock == 2
   expect ledger_after([sawn(6, 2), sold(1, 4), sold(1, 3)]) fails :too_few_slabs(2)
   expect ledger_after([sawn(6, 2), sold(7, 1)]) fails :not_in_stock
   expect ledger_after([sawn(6, 2), sold(1, 0)]) fails :no_slabs

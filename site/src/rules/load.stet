@@ -126,7 +126,7 @@ fn forecast(known: Outlook, load: Load, terms: Terms) -> Forecast {
 pub fn latest_rate(blocks: [Block], thickness: Thickness) -> Rupees? {
   sales = blocks.flat_map(block => block.entries.filter_map(entry => {
     :slabs_sold(sale) = entry.work else return none
-    if block.batch(sale.batch).sawing.cut.thickness != thickness { return none }
+    if block.batch(sale.batch).cut.thickness != thickness { return none }
     (entry.day, sale.rate)
   }))
 

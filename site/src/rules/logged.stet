@@ -1,6 +1,8 @@
 // What a log says, read from its entries alone, with no ledger. It's only for claims, which hold a
 // block's tally and stock to it. `whole` is the volume of the block.
+import time { Date }
 import ./entry { Cause, Entry, Sawing }
+import ./measures { Cut }
 
 spec fn sawn(log: [Entry], amount: fn(Sawing) -> Int) -> Int {
   log.sum(entry => if entry.work is :sawn(sawing) { amount(sawing) } else { 0 })
@@ -47,6 +49,37 @@ pub spec fn thrown_away(whole: Int, log: [Entry], cause: Cause) -> Int {
     :piece_scrapped(scrapping) if scrapping.cause == cause => left_in(earlier, scrapping.piece)
     else => 0
   }
+}
+
+// These two are none if no entry made such a batch.
+pub spec fn made_on(log: [Entry], batch: Int) -> Date? {
+  last = try log.last()
+  if last.id == batch and last.work is :sawn(_) { return last.day }
+  made_on(log[..log.size - 1], batch)
+}
+
+pub spec fn cut_of(log: [Entry], batch: Int) -> Cut? {
+  last = try log.last()
+  earlier = log[..log.size - 1]
+  match last.work {
+    :sawn(sawing) if last.id == batch => sawing.cut
+    else => cut_of(earlier, batch)
+  }
+}
+
+pub spec fn slabs_in_stock(log: [Entry], batch: Int) -> Int {
+  log.sum(entry => match entry.work {
+    :sawn(sawing) if entry.id == batch => sawing.good
+    :slabs_sold(sale) if sale.batch == batch => -sale.count
+    else => 0
+  })
+}
+
+pub spec fn rejects_left(log: [Entry], batch: Int) -> Int {
+  log.sum(entry => match entry.work {
+    :sawn(sawing) if entry.id == batch => sawing.cracked
+    else => 0
+  })
 }
 
 pub spec fn slabs_sold(log: [Entry], batch: Int) -> Int {

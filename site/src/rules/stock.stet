@@ -1,6 +1,7 @@
 // What a block has given, and how much of that is still in the yard.
+import ./batch { Batch }
 import ./block { Block }
-import ./ledger { Batch, Piece }
+import ./ledger { Piece }
 import ./measures { Rupees }
 
 pub type Goods = slabs(Batch) | piece(Piece)
@@ -13,13 +14,13 @@ pub fn items(block: Block) -> List<Item> {
   spec ledger = block.ledger
   claim every item in result {
     match item.goods {
-      :slabs(batch) => ledger.batches.get(item.id) == batch and batch.sold < batch.sawing.good
+      :slabs(batch) => ledger.batches.get(item.id) == batch and batch.in_stock > 0
       :piece(piece) => ledger.pieces.get(item.id) == piece and piece.left > 0 and not piece.is_sold
     }
   }
 
   claim every id, batch in ledger.batches {
-    batch.sold == batch.sawing.good or result.has(Item { id, goods: :slabs(batch) })
+    batch.in_stock == 0 or result.has(Item { id, goods: :slabs(batch) })
   }
 
   claim every id, piece in ledger.pieces {
@@ -28,7 +29,7 @@ pub fn items(block: Block) -> List<Item> {
 
   var found = List<Item>()
   for id, batch in block.ledger.batches {
-    if batch.in_stock() > 0 { found.push(Item { id, goods: :slabs(batch) }) }
+    if batch.in_stock > 0 { found.push(Item { id, goods: :slabs(batch) }) }
   }
 
   for id, piece in block.ledger.pieces {
@@ -53,11 +54,11 @@ pub fn output(blocks: [Block]) -> Output {
   for block in blocks {
     sum.takings += block.entries.sum(entry => block.takings_from(entry.work))
     for _, batch in block.ledger.batches {
-      sum.good += batch.sawing.good
-      sum.cracked += batch.sawing.cracked
-      sum.area += batch.sawing.good * batch.sawing.cut.area()
-      sum.unsold += batch.in_stock()
-      sum.unsold_area += batch.in_stock() * batch.sawing.cut.area()
+      sum.good += batch.good()
+      sum.cracked += batch.rejects
+      sum.area += batch.good_area()
+      sum.unsold += batch.in_stock
+      sum.unsold_area += batch.in_stock * batch.cut.area()
     }
   }
 

@@ -1,14 +1,18 @@
 // The likeliest next entry, to save the foreman some typing.
+import ./batch { Batch }
 import ./block { Block }
 import ./entry { Sawing, SlabSale, Work }
-import ./ledger { Batch, Piece }
+import ./ledger { Piece }
 import ./measures { Cut }
 
 // The saw is usually left as it was. A block's first slabs are the size of its face.
 pub fn sawing(block: Block, standard: Cut) -> Work {
   size = block.purchase.size
-  last = block.ledger.batches.values().last_where(batch => batch.sawing.piece is none)
-  cut = last?.sawing.cut else Cut { ..standard, length: size.length, width: size.width }
+  cuts = block.entries.filter_map(entry => {
+    if entry.work is :sawn(Sawing { cut, piece: none, .. }) { some(cut) } else { none }
+  })
+
+  cut = cuts.last() else Cut { ..standard, length: size.length, width: size.width }
   :sawn(Sawing { cut, good: 0, cracked: 0 })
 }
 
@@ -18,5 +22,5 @@ pub fn sawing_of_piece(id: Int, piece: Piece, standard: Cut) -> Work {
 }
 
 pub fn slab_sale(id: Int, batch: Batch) -> Work {
-  :slabs_sold(SlabSale { batch: id, count: batch.in_stock(), rate: 0 })
+  :slabs_sold(SlabSale { batch: id, count: batch.in_stock, rate: 0 })
 }

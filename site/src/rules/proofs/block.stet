@@ -51,9 +51,8 @@ proof fn posting_follows_stock(log: [Entry], before: Ledger, entry: Entry, after
     if e.work is :set_aside(_) { after.pieces.has(e.id) }
   }
 
-  prove every id, batch in after.batches {
-    next.has(Entry { id, day: batch.day, work: :sawn(batch.sawing) })
-  }
+  prove every id: Int { after.batches.get(id)?.day == logged.made_on(next, id) }
+  prove every id: Int { after.batches.get(id)?.cut == logged.cut_of(next, id) }
 
   prove every id, piece in after.pieces {
     next.has(Entry { id, day: piece.day, work: :set_aside(piece.size) })
