@@ -52,6 +52,16 @@ pub fn line(block: Block, work: Work) -> Line {
       title: "Scrapped a piece for {reason(scrapping.cause)}",
       detail: words.size(block.piece(scrapping.piece).size),
     }
+    :slabs_broke(breakage) => {
+      (slabs, cut) = (breakage.count.with_noun("slab", "slabs"), block.batch(breakage.batch).cut)
+      Line {
+        title: match breakage.fault {
+          :hidden_crack => "Found a hidden crack in {slabs}"
+          :handling => "Broke {slabs} in handling"
+        },
+        detail: "{words.slab(cut)} · {words.volume(breakage.count * cut.slab_volume())}",
+      }
+    }
   }
 }
 
@@ -80,6 +90,7 @@ pub table heading(work: Work) -> Str {
   :slabs_sold(_)     => "Sell slabs"
   :piece_sold(_)     => "Sell a piece"
   :piece_scrapped(_) => "Scrap a piece"
+  :slabs_broke(_) => "Slabs broke"
 }
 
 // Why `change` can't be made to `block`. It names the entry at fault, if that's another one.

@@ -45,6 +45,7 @@ fn source_of(block: Block, work: Work) -> Entry? {
   id = match work {
     :sawn(sawing) => try sawing.piece
     :slabs_sold(sale) => sale.batch
+    :slabs_broke(breakage) => breakage.batch
     :piece_sold(sale) => sale.piece
     :piece_scrapped(scrapping) => scrapping.piece
     :set_aside(_) | :discarded(_) | :finished(_) => return none

@@ -38,6 +38,13 @@ fn outcome(block: Block, work: Work) -> Text {
     }
     :piece_sold(_) => "The piece leaves the yard, and still counts as stone that the block gave."
     :piece_scrapped(_) => "What's left of the piece will count as waste."
+    :slabs_broke(breakage) => {
+      stone = words.volume(breakage.count * block.batch(breakage.batch).cut.slab_volume())
+      match breakage.fault {
+        :hidden_crack => "{stone} goes to flaws, and counts against the quarry."
+        :handling => "{stone} is lost in the yard, and doesn't count against the quarry."
+      }
+    }
   }
 }
 

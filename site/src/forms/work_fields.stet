@@ -11,6 +11,10 @@ pub fn clear_unknowns(edit work: Draft<Work>) {
   if work.discarded.is_on() { clear_size(edit work.discarded.size) }
   if work.slabs_sold.is_on() { editing.enter(edit work.slabs_sold.rate, "") }
   if work.piece_sold.is_on() { editing.enter(edit work.piece_sold.amount, "") }
+  if work.slabs_broke.is_on() {
+    editing.enter(edit work.slabs_broke.count, "")
+    editing.enter(edit work.slabs_broke.fault, "")
+  }
 }
 
 fn clear_size(edit size: Draft<Cuboid>) {
@@ -49,6 +53,21 @@ pub view WorkFields(edit work: Draft<Work>) {
     <Field label="Sold for (₹)">
       <input inputmode="decimal" value={edit @work.piece_sold.amount}/>
     </Field>
+  } else if @work.slabs_broke.is_on() {
+    <Field label="Slabs that broke">
+      <input inputmode="numeric" value={edit @work.slabs_broke.count}/>
+    </Field>
+    <fieldset>
+      <legend>"Why did they break?"</legend>
+      <label>
+        <input type="radio" value="hidden_crack" checked={edit @work.slabs_broke.fault}/>
+        "A hidden crack, which is the quarry's fault"
+      </label>
+      <label>
+        <input type="radio" value="handling" checked={edit @work.slabs_broke.fault}/>
+        "Handling, which is the yard's"
+      </label>
+    </fieldset>
   } else {
     <CauseFields legend="Why is it no use?" cause={edit @work.piece_scrapped.cause}/>
   }

@@ -29,13 +29,22 @@ pub view BlockStock(block: Block, on.start: Work) {
 pub view StockButtons(item: Item, name: Str, on.start: Work) {
   <span class="buttons">
     match item.goods {
-      :slabs(batch) => <button
-        class="small"
-        aria-label="Sell {name}"
-        on.click={on.start(suggest.slab_sale(item.id, batch))}
-      >
-        "Sell"
-      </button>
+      :slabs(batch) => {
+        <button
+          class="small ghost"
+          aria-label="Slabs broke: {name}"
+          on.click={on.start(suggest.breakage(item.id))}
+        >
+          "Broke"
+        </button>
+        <button
+          class="small"
+          aria-label="Sell {name}"
+          on.click={on.start(suggest.slab_sale(item.id, batch))}
+        >
+          "Sell"
+        </button>
+      }
       :piece(piece) => {
         <button
           class="small ghost"

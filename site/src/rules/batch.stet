@@ -1,6 +1,6 @@
 // Slabs of one size that one entry made, and where each of them is now.
 import time { Date }
-import ./entry { Sawing, Slabs }
+import ./entry { Fault, Place, Sawing, Slabs }
 import ./measures { Cut, Volume }
 
 pub type Batch {
@@ -10,9 +10,20 @@ pub type Batch {
   pub readonly in_stock: Slabs,
   pub readonly sold: Slabs = 0,
   pub readonly rejects: Slabs = 0,
+  pub readonly broken: Slabs = 0,  // In handling.
 }
   // Every slab is in just one place.
-  claim @made == @in_stock + @sold + @rejects
+  claim @made == @in_stock + @sold + @rejects + @broken
+
+pub spec fn count_in(held: Batch?, place: Place) -> Int {
+  batch = held else return 0
+  match place {
+    :in_stock => batch.in_stock
+    :sold => batch.sold
+    :rejects => batch.rejects
+    :broken => batch.broken
+  }
+}
 
 pub fn Batch.sawn(day: Date, sawing: Sawing) -> Batch {
   Sawing { cut, good, cracked, .. } = sawing
@@ -25,22 +36,38 @@ pub fn Batch.after_sale(self, count: Slabs) -> Batch {
   Batch { ..self, in_stock: @in_stock - count, sold: @sold + count }
 }
 
+pub fn Batch.after_breakage(self, count: Slabs, fault: Fault) -> Batch {
+  require count <= @in_stock
+
+  match fault {
+    :hidden_crack => Batch { ..self, in_stock: @in_stock - count, rejects: @rejects + count }
+    :handling => Batch { ..self, in_stock: @in_stock - count, broken: @broken + count }
+  }
+}
+
 pub fn Batch.good(self) -> Slabs { @in_stock + @sold }
 
-// These two are in square centimetres.
+// These three are in square centimetres.
 pub fn Batch.good_area(self) -> Int { @good() * @cut.area() }
 
 fn Batch.cracked_area(self) -> Int { @rejects * @cut.area() }
 
-// These three are the batch's part of its block's tally.
+fn Batch.lost_area(self) -> Int { @broken * @cut.area() }
+
+// These four are the batch's part of its block's tally.
 pub fn Batch.slabs(self) -> Volume { @good_area() * @cut.thickness.units * 10 }
 
 pub fn Batch.flaws(self) -> Volume { @cracked_area() * @cut.thickness.units * 10 }
 
-pub fn Batch.slurry(self) -> Volume { (@good_area() + @cracked_area()) * @cut.kerf.units * 10 }
+pub fn Batch.lost(self) -> Volume { @lost_area() * @cut.thickness.units * 10 }
+
+pub fn Batch.slurry(self) -> Volume {
+  (@good_area() + @cracked_area() + @lost_area()) * @cut.kerf.units * 10
+}
 
 // These two are the same stone as its quarry is judged, where a slab goes with its cut.
-pub fn Batch.sound_stone(self) -> Volume { @with_cut(@good_area()) }
+// What the yard lost was sound.
+pub fn Batch.sound_stone(self) -> Volume { @with_cut(@good_area() + @lost_area()) }
 
 pub fn Batch.cracked_stone(self) -> Volume { @with_cut(@cracked_area()) }
 

@@ -3,8 +3,8 @@
 import json { Json }
 import time { Date }
 import unicode
-import ./batch { Batch }
-import ./entry { Entry, Work }
+import ./batch { Batch, count_in }
+import ./entry { Entry, Place, Work }
 import ./ledger { Ledger, Piece, Refusal, is_posted }
 import ./logged
 import ./measures { Cuboid, Price, Rupees, Weight }
@@ -74,12 +74,14 @@ pub spec fn has_stone_of(ledger: Ledger, purchase: Purchase, log: [Entry]) -> Bo
     and ledger.cracked_stone() == logged.cracked_stone(log)
     and ledger.slabs() == logged.slabs(log)
     and ledger.slurry() == logged.slurry(log)
+    and ledger.lost() == logged.shifted(log).lost
     and ledger.misshapen == logged.thrown_away(whole, log, :shape)
     and ledger.flawed == logged.thrown_away(whole, log, :flaws)
     and every id: Int { ledger.left_in(id) == logged.left_in(log, id) }
 }
 
-// A ledger has a batch or a piece for just the entries that made one, with just their sales.
+// A ledger has a batch or a piece for just the entries that made one, with just what the log
+// then did to it.
 spec fn has_stock_of(ledger: Ledger, log: [Entry]) -> Bool {
   (every entry in log {
     if entry.work is :sawn(_) { ledger.batches.has(entry.id) }
@@ -93,13 +95,9 @@ spec fn has_stock_of(ledger: Ledger, log: [Entry]) -> Bool {
       log.has(Entry { id, day: piece.day, work: :set_aside(piece.size) })
     })
     and (every id: Int {
-      (ledger.batches.get(id)?.sold else 0) == logged.slabs_sold(log, id)
-    })
-    and (every id: Int {
-      (ledger.batches.get(id)?.in_stock else 0) == logged.slabs_in_stock(log, id)
-    })
-    and (every id: Int {
-      (ledger.batches.get(id)?.rejects else 0) == logged.rejects_left(log, id)
+      every place: Place {
+        count_in(ledger.batches.get(id), place) == logged.slabs_in(log, id, place)
+      }
     })
     and every id: Int {
       (ledger.pieces.get(id)?.is_sold else false) == logged.is_sold(log, id)
@@ -116,16 +114,24 @@ pub proof fn follows_its_log(block: Block) {
 pub fn Block.tally(self) -> Tally {
   spec whole = @purchase.size.volume()
   spec measured = @entries.sum(entry => entry.work.measured())
-  claim result.slabs + result.pieces + result.blade + result.shape + result.flaws + result.uncut
+  claim result.slabs
+      + result.pieces
+      + result.blade
+      + result.shape
+      + result.flaws
+      + result.lost
+      + result.uncut
     == whole
   claim if not @entries.any(entry => entry.work is :finished(_)) {
-    result.uncut == whole - measured and result.blade + result.shape + result.flaws <= measured
+    result.uncut == whole - measured
+      and result.blade + result.shape + result.flaws + result.lost <= measured
   }
 
   // Every line is what the log says. That leaves just one amount for the pieces.
   claim result.uncut == logged.uncut(whole, @entries)
   claim result.slabs == logged.slabs(@entries)
   claim result.blade == logged.slurry(@entries)
+  claim result.lost == logged.shifted(@entries).lost
   claim result.shape == logged.thrown_away(whole, @entries, :shape)
   claim result.flaws == logged.thrown_away(whole, @entries, :flaws) + logged.rejects(@entries)
 

@@ -1,4 +1,4 @@
-import ./entry { Cause, Lump, PieceSale, Sawing, Scrapping, SlabSale }
+import ./entry { Breakage, Cause, Fault, Lump, PieceSale, Sawing, Scrapping, SlabSale }
 import ./fixtures { block_after, five_tonnes, litre, march, offcut, sawn }
 import ./measures { Cut }
 
@@ -64,6 +64,7 @@ type Step =
   | sell(batch: Few, count: Few)
   | sell_piece(Few)
   | scrap(Few, Cause)
+  | break_slabs(batch: Few, count: Few, fault: Fault)
   | strike(Few)
 
 fn change_for(step: Step) -> Change {
@@ -77,6 +78,7 @@ fn change_for(step: Step) -> Change {
     :sell(batch, count) => :slabs_sold(SlabSale { batch, count, rate: 70 })
     :sell_piece(piece) => :piece_sold(PieceSale { piece, amount: 100 })
     :scrap(piece, cause) => :piece_scrapped(Scrapping { piece, cause })
+    :break_slabs(batch, count, fault) => :slabs_broke(Breakage { batch, count, fault })
     :strike(id) => return :strike(id)
   }
 
@@ -85,13 +87,15 @@ fn change_for(step: Step) -> Change {
 
 // Adds up a log in litres, with none of the ledger's code. The order is that of a tally.
 fn model(entries: [Entry]) -> List<Int> {
-  var slabs = 0, blade = 0, uncut = 2000
+  var slabs = 0, blade = 0, in_yard = 0, uncut = 2000
+  var slab_litres = Map<Int, Int>()
   var lost = Map<Cause, Int>(), pieces = Map<Int, Int>()
   for entry in entries {
     match entry.work {
       :sawn(Sawing { cut, good, cracked, piece }) => {
         slab = cut.length * cut.width * cut.thickness.units / 100_000
         slurry = cut.length * cut.width * cut.kerf.units / 100_000
+        slab_litres[entry.id] = slab
         slabs += good * slab
         lost.get_or_insert(:flaws, 0) += cracked * slab
         blade += (good + cracked) * slurry
@@ -110,11 +114,24 @@ fn model(entries: [Entry]) -> List<Int> {
       :piece_scrapped(Scrapping { piece, cause }) => {
         lost.get_or_insert(cause, 0) += pieces.swap_remove(piece) else panic("it was set aside")
       }
+      :slabs_broke(Breakage { batch, count, fault }) => {
+        stone = count * slab_litres[batch]
+        slabs -= stone
+        if fault == :handling { in_yard += stone } else { lost.get_or_insert(:flaws, 0) += stone }
+      }
       :slabs_sold(_) | :piece_sold(_) => {}
     }
   }
 
-  [slabs, pieces.values().sum(), blade, lost.get(:shape) else 0, lost.get(:flaws) else 0, 0, uncut]
+  [
+    slabs,
+    pieces.values().sum(),
+    blade,
+    lost.get(:shape) else 0,
+    lost.get(:flaws) else 0,
+    in_yard,
+    uncut,
+  ]
 }
 
 test "the tally agrees with a plain model, and survives saving" (steps: List<Step>) {
@@ -130,7 +147,6 @@ test "the tally agrees with a plain model, and survives saving" (steps: List<Ste
   closed = block.renumbered()
   expect closed.entries.map(entry => entry.id) == List.filled_by(block.entries.size, i => i + 1)
   expect closed.tally() == block.tally()
-  expect closed.ledger.batches.values().map(batch => batch.sold)
-    == block.ledger.batches.values().map(batch => batch.sold)
+  expect closed.ledger.batches.values() == block.ledger.batches.values()
   expect closed.ledger.pieces.values() == block.ledger.pieces.values()
 }

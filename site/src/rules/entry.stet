@@ -33,6 +33,11 @@ pub data PieceSale { piece: Int, amount: Price }
 
 pub data Scrapping { piece: Int, cause: Cause }
 
+// A hidden crack is the quarry's fault, and handling is the yard's.
+pub type Fault = hidden_crack | handling
+
+pub data Breakage { batch: Int, count: Slabs, fault: Fault }
+
 pub type Work =
   | sawn(Sawing)
   | set_aside(Cuboid)
@@ -41,6 +46,7 @@ pub type Work =
   | slabs_sold(SlabSale)
   | piece_sold(PieceSale)
   | piece_scrapped(Scrapping)
+  | slabs_broke(Breakage)
 
 // The stone that the foreman measured off the block. Finishing has no measurements.
 pub fn Work.measured(self) -> Volume {
@@ -62,7 +68,61 @@ pub spec fn Work.piece(self) -> Int? {
   }
 }
 
+// The batch that the work takes slabs from.
+pub fn Work.batch(self) -> Int? {
+  match self {
+    :slabs_sold(sale) => sale.batch
+    :slabs_broke(breakage) => breakage.batch
+    else => none
+  }
+}
+
+// Stone that leaves the good slabs after they were sawn, for a block's flaws or as lost in the
+// yard. `cracked` is the same stone as `flaws`, with its share of the saw's cut.
+pub spec data Shift { flaws: Int = 0, cracked: Int = 0, lost: Int = 0 }
+
+// `from` is the size of the slabs that the work takes.
+pub spec fn Work.shift(self, from: Cut?) -> Shift {
+  slab = from else return Shift {}
+  match self {
+    :slabs_broke(Breakage { count, fault: :hidden_crack, .. }) => Shift {
+      flaws: count * slab.slab_volume(),
+      cracked: count * slab.bite(),
+    }
+    :slabs_broke(Breakage { count, fault: :handling, .. }) => Shift {
+      lost: count * slab.slab_volume(),
+    }
+    else => Shift {}
+  }
+}
+
 pub data Entry { key id: Int, day: Date, work: Work }
+
+// Everywhere that a slab can be.
+pub spec type Place = in_stock | sold | rejects | broken
+
+// How many slabs the entry puts in one place of one batch. It's below zero if it takes them away.
+pub spec fn Entry.moves(self, batch: Int, place: Place) -> Int {
+  match @work {
+    :sawn(sawing) if @id == batch => match place {
+      :in_stock => sawing.good
+      :rejects => sawing.cracked
+      else => 0
+    }
+    :slabs_sold(sale) if sale.batch == batch => moving(sale.count, :in_stock, :sold, place)
+    :slabs_broke(broke) if broke.batch == batch => moving(
+      broke.count,
+      :in_stock,
+      if broke.fault == :handling { :broken } else { :rejects },
+      place,
+    )
+    else => 0
+  }
+}
+
+spec fn moving(count: Int, from: Place, to: Place, place: Place) -> Int {
+  if place == to { count } else if place == from { -count } else { 0 }
+}
 
 // The same entry, with a new id for itself and for the entry that it names.
 pub fn Entry.renumbered(self, new_id: fn(Int) -> Int) -> Entry {
@@ -71,6 +131,7 @@ pub fn Entry.renumbered(self, new_id: fn(Int) -> Int) -> Entry {
     :slabs_sold(sale) => :slabs_sold(SlabSale { ..sale, batch: new_id(sale.batch) })
     :piece_sold(sale) => :piece_sold(PieceSale { ..sale, piece: new_id(sale.piece) })
     :piece_scrapped(scrap) => :piece_scrapped(Scrapping { ..scrap, piece: new_id(scrap.piece) })
+    :slabs_broke(broke) => :slabs_broke(Breakage { ..broke, batch: new_id(broke.batch) })
     :set_aside(_) | :discarded(_) | :finished(_) => @work
   }
 

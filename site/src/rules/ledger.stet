@@ -1,8 +1,10 @@
 // The state of one block's stone, which each entry in its log moves from one place to another.
 import time { Date }
-import ./batch { Batch }
-import ./entry { Cause, Entry, PieceSale, Sawing, Scrapping, SlabSale }
-import ./measures { Cuboid, Volume }
+import ./batch { Batch, count_in }
+import ./entry {
+  Breakage, Cause, Entry, PieceSale, Place, Sawing, Scrapping, SlabSale, Slabs, Work,
+}
+import ./measures { Cuboid, Cut, Volume }
 import ./tally { Tally }
 
 // A reusable piece. `left` goes down as it's sawn or scrapped, but a sale doesn't change it.
@@ -45,10 +47,10 @@ pub fn Ledger.new(size: Cuboid, bought_on: Date) -> Ledger {
   Ledger { size, bought_on, uncut: size.volume() }
 }
 
-// The stone that was sawn into good slabs, with their slurry.
+// The stone that gave good slabs, with their slurry, whatever the yard then lost of it.
 pub spec fn Ledger.sound_stone(self) -> Int { @batches.values().sum(batch => batch.sound_stone()) }
 
-// The stone that was sawn into rejects, with their slurry.
+// The stone that turned out cracked, with its slurry.
 pub spec fn Ledger.cracked_stone(self) -> Int {
   @batches.values().sum(batch => batch.cracked_stone())
 }
@@ -57,12 +59,14 @@ pub spec fn Ledger.pieces_left(self) -> Int { @pieces.values().sum(piece => piec
 
 pub spec fn Ledger.slabs(self) -> Int { @batches.values().sum(batch => batch.slabs()) }
 
+pub spec fn Ledger.lost(self) -> Int { @batches.values().sum(batch => batch.lost()) }
+
 pub spec fn Ledger.slurry(self) -> Int { @batches.values().sum(batch => batch.slurry()) }
 
 pub fn Ledger.tally(self) -> Tally {
   claim result.total() == @size.volume()
   claim result.uncut == @uncut and result.shape == @misshapen and result.pieces == @pieces_left()
-  claim result.slabs == @slabs() and result.blade == @slurry()
+  claim result.slabs == @slabs() and result.blade == @slurry() and result.lost == @lost()
 
   pieces = @pieces.values().sum(piece => piece.left)
   var tally = Tally { pieces, shape: @misshapen, flaws: @flawed, uncut: @uncut }
@@ -72,6 +76,7 @@ pub fn Ledger.tally(self) -> Tally {
     invariant tally.uncut == @uncut and tally.shape == @misshapen and tally.pieces == @pieces_left()
     invariant tally.slabs == batches[..i].sum(done => done.slabs())
     invariant tally.blade == batches[..i].sum(done => done.slurry())
+    invariant tally.lost == batches[..i].sum(done => done.lost())
     invariant tally.total()
         + batches[i..].sum(later => later.sound_stone())
         + batches[i..].sum(later => later.cracked_stone())
@@ -79,6 +84,7 @@ pub fn Ledger.tally(self) -> Tally {
 
     tally.slabs += batch.slabs()
     tally.flaws += batch.flaws()
+    tally.lost += batch.lost()
     tally.blade += batch.slurry()
   }
 
@@ -108,23 +114,20 @@ spec fn thrown_away(before: Ledger, entry: Entry, cause: Cause) -> Int {
   }
 }
 
-// A sawing makes a batch, and a sale takes its count from the batch that it names. Nothing else
-// makes or changes one.
-spec fn is_batch_posted(before: Batch?, entry: Entry, id: Int, after: Batch?) -> Bool {
-  match entry.work {
-    :sawn(sawing) if entry.id == id => after is some(now)
-      and now.day == entry.day
-      and now.cut == sawing.cut
-      and (now.in_stock, now.sold, now.rejects) == (sawing.good, 0, sawing.cracked)
-    :slabs_sold(sale) if sale.batch == id => before is some(was)
-      and after is some(now)
-      and now.day == was.day
-      and now.cut == was.cut
-      and now.rejects == was.rejects
-      and now.in_stock == was.in_stock - sale.count
-      and now.sold == was.sold + sale.count
-    else => after == before
-  }
+// The size of the slabs that some work takes.
+pub spec fn Ledger.cut_for(self, work: Work) -> Cut? { @batches.get(try work.batch())?.cut }
+
+// A sawing makes a batch, which keeps its day and its size. An entry moves just the slabs that it
+// says, in just the batch that it names.
+spec fn is_batch_posted(before: Ledger, entry: Entry, id: Int, after: Batch?) -> Bool {
+  was = before.batches.get(id)
+  (every place: Place {
+    count_in(after, place) == count_in(was, place) + entry.moves(id, place)
+  })
+    and match entry.work {
+      :sawn(sawing) if entry.id == id => after?.day == entry.day and after?.cut == sawing.cut
+      else => after?.day == was?.day and after?.cut == was?.cut
+    }
 }
 
 // A piece keeps the day and the size that it was set aside with, and only its own sale sells it.
@@ -159,12 +162,14 @@ spec fn is_stone_posted(before: Ledger, entry: Entry, after: Ledger) -> Bool {
   cracked = if entry.work is :sawn(sawing) { sawing.cracked_stone() } else { 0 }
   slabs = if entry.work is :sawn(sawing) { sawing.good * sawing.cut.slab_volume() } else { 0 }
   slurry = if entry.work is :sawn(sawing) { sawing.slurry() } else { 0 }
+  shift = entry.work.shift(before.cut_for(entry.work))
   after.size == before.size
     and after.bought_on == before.bought_on
     and after.uncut == uncut
-    and after.sound_stone() == before.sound_stone() + sound
-    and after.cracked_stone() == before.cracked_stone() + cracked
-    and after.slabs() == before.slabs() + slabs
+    and after.sound_stone() == before.sound_stone() + sound - shift.cracked
+    and after.cracked_stone() == before.cracked_stone() + cracked + shift.cracked
+    and after.slabs() == before.slabs() + slabs - shift.flaws - shift.lost
+    and after.lost() == before.lost() + shift.lost
     and after.slurry() == before.slurry() + slurry
     and after.misshapen == before.misshapen + thrown_away(before, entry, :shape)
     and after.flawed == before.flawed + thrown_away(before, entry, :flaws)
@@ -172,9 +177,7 @@ spec fn is_stone_posted(before: Ledger, entry: Entry, after: Ledger) -> Bool {
 
 spec fn is_stock_posted(before: Ledger, entry: Entry, after: Ledger) -> Bool {
   (every id: Int { after.left_in(id) == left_after(before, entry, id) })
-    and (every id: Int {
-      is_batch_posted(before.batches.get(id), entry, id, after.batches.get(id))
-    })
+    and (every id: Int { is_batch_posted(before, entry, id, after.batches.get(id)) })
     and every id: Int {
       is_piece_posted(before.pieces.get(id), entry, id, after.pieces.get(id))
     }
@@ -187,6 +190,10 @@ spec fn Ledger.has_room_for(self, size: Cuboid) -> Bool {
 // Whether some of a piece is in the yard, unsold, on a day.
 spec fn Ledger.can_use(self, id: Int, day: Date) -> Bool {
   @pieces.get(id) is some(piece) and piece.left > 0 and not piece.is_sold and piece.day <= day
+}
+
+spec fn Ledger.has_slabs(self, id: Int, place: Place, count: Int, day: Date) -> Bool {
+  @batches.get(id) is some(batch) and 0 < count <= count_in(batch, place) and batch.day <= day
 }
 
 // Whether the stone that an entry needs is there on its day.
@@ -202,9 +209,8 @@ pub spec fn Ledger.allows(self, entry: Entry) -> Bool {
     :set_aside(size) => @has_room_for(size)
     :discarded(lump) => @has_room_for(lump.size)
     :finished(_) => @uncut > 0
-    :slabs_sold(sale) => @batches.get(sale.batch) is some(batch)
-      and 0 < sale.count <= batch.in_stock
-      and batch.day <= entry.day
+    :slabs_sold(sale) => @has_slabs(sale.batch, :in_stock, sale.count, entry.day)
+    :slabs_broke(breakage) => @has_slabs(breakage.batch, :in_stock, breakage.count, entry.day)
     :piece_sold(sale) => @can_use(sale.piece, entry.day)
     :piece_scrapped(scrapping) => @can_use(scrapping.piece, entry.day)
   }
@@ -245,6 +251,7 @@ pub fn Ledger.post(edit self, entry: Entry) {
     :slabs_sold(sale) => @sell_slabs(entry.day, sale)
     :piece_sold(sale) => @sell_piece(entry.day, sale)
     :piece_scrapped(scrapping) => @scrap(entry.day, scrapping)
+    :slabs_broke(breakage) => @break_slabs(entry.day, breakage)
   }
 }
 
@@ -273,6 +280,14 @@ fn Ledger.piece_in_stock(self, id: Int, day: Date) -> Piece {
   if not piece.is_in_stock() { fail Refusal.not_in_stock }
   if day < piece.day { fail Refusal.too_early(piece.day) }
   piece
+}
+
+fn Ledger.batch_with(self, id: Int, count: Slabs, day: Date) -> Batch {
+  batch = @batches.get(id) else fail Refusal.not_in_stock
+  if count == 0 { fail Refusal.no_slabs }
+  if count > batch.in_stock { fail Refusal.too_few_slabs(batch.in_stock) }
+  if day < batch.day { fail Refusal.too_early(batch.day) }
+  batch
 }
 
 fn Ledger.saw(edit self, id: Int, day: Date, sawing: Sawing) {
@@ -306,13 +321,15 @@ fn Ledger.write_off(edit self, volume: Volume, cause: Cause) {
 
 fn Ledger.sell_slabs(edit self, day: Date, sale: SlabSale) {
   claim @sound_stone() == old @sound_stone() and @cracked_stone() == old @cracked_stone()
-  claim @slabs() == old @slabs() and @slurry() == old @slurry()
+  claim @slabs() == old @slabs() and @slurry() == old @slurry() and @lost() == old @lost()
 
-  batch = @batches.get(sale.batch) else fail Refusal.not_in_stock
-  if sale.count == 0 { fail Refusal.no_slabs }
-  if sale.count > batch.in_stock { fail Refusal.too_few_slabs(batch.in_stock) }
-  if day < batch.day { fail Refusal.too_early(batch.day) }
+  batch = @batch_with(sale.batch, sale.count, day)
   @batches[sale.batch] = batch.after_sale(sale.count)
+}
+
+fn Ledger.break_slabs(edit self, day: Date, breakage: Breakage) {
+  batch = @batch_with(breakage.batch, breakage.count, day)
+  @batches[breakage.batch] = batch.after_breakage(breakage.count, breakage.fault)
 }
 
 fn Ledger.sell_piece(edit self, day: Date, sale: PieceSale) {

@@ -1,23 +1,43 @@
 // What a log says, read from its entries alone, with no ledger. It's only for claims, which hold a
 // block's tally and stock to it. `whole` is the volume of the block.
 import time { Date }
-import ./entry { Cause, Entry, Sawing }
+import ./entry { Cause, Entry, Place, Sawing, Shift, Work }
 import ./measures { Cut }
 
 spec fn sawn(log: [Entry], amount: fn(Sawing) -> Int) -> Int {
   log.sum(entry => if entry.work is :sawn(sawing) { amount(sawing) } else { 0 })
 }
 
-pub spec fn sound_stone(log: [Entry]) -> Int { sawn(log, sawing => sawing.sound_stone()) }
+// The size of the slabs that some work would take, if it came next.
+pub spec fn cut_for(log: [Entry], work: Work) -> Cut? { cut_of(log, try work.batch()) }
 
-pub spec fn cracked_stone(log: [Entry]) -> Int { sawn(log, sawing => sawing.cracked_stone()) }
+pub spec fn shifted(log: [Entry]) -> Shift {
+  last = log.last() else return Shift {}
+  earlier = log[..log.size - 1]
+  (sum, more) = (shifted(earlier), last.work.shift(cut_for(earlier, last.work)))
+  Shift {
+    flaws: sum.flaws + more.flaws,
+    cracked: sum.cracked + more.cracked,
+    lost: sum.lost + more.lost,
+  }
+}
+
+pub spec fn sound_stone(log: [Entry]) -> Int {
+  sawn(log, sawing => sawing.sound_stone()) - shifted(log).cracked
+}
+
+pub spec fn cracked_stone(log: [Entry]) -> Int {
+  sawn(log, sawing => sawing.cracked_stone()) + shifted(log).cracked
+}
 
 pub spec fn slabs(log: [Entry]) -> Int {
   sawn(log, sawing => sawing.good * sawing.cut.slab_volume())
+    - shifted(log).flaws
+    - shifted(log).lost
 }
 
 pub spec fn rejects(log: [Entry]) -> Int {
-  sawn(log, sawing => sawing.cracked * sawing.cut.slab_volume())
+  sawn(log, sawing => sawing.cracked * sawing.cut.slab_volume()) + shifted(log).flaws
 }
 
 pub spec fn slurry(log: [Entry]) -> Int { sawn(log, sawing => sawing.slurry()) }
@@ -67,27 +87,8 @@ pub spec fn cut_of(log: [Entry], batch: Int) -> Cut? {
   }
 }
 
-pub spec fn slabs_in_stock(log: [Entry], batch: Int) -> Int {
-  log.sum(entry => match entry.work {
-    :sawn(sawing) if entry.id == batch => sawing.good
-    :slabs_sold(sale) if sale.batch == batch => -sale.count
-    else => 0
-  })
-}
-
-pub spec fn rejects_left(log: [Entry], batch: Int) -> Int {
-  log.sum(entry => match entry.work {
-    :sawn(sawing) if entry.id == batch => sawing.cracked
-    else => 0
-  })
-}
-
-pub spec fn slabs_sold(log: [Entry], batch: Int) -> Int {
-  log.sum(entry => if entry.work is :slabs_sold(sale) and sale.batch == batch {
-    sale.count
-  } else {
-    0
-  })
+pub spec fn slabs_in(log: [Entry], batch: Int, place: Place) -> Int {
+  log.sum(entry => entry.moves(batch, place))
 }
 
 pub spec fn is_sold(log: [Entry], piece: Int) -> Bool {

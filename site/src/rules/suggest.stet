@@ -1,7 +1,7 @@
 // The likeliest next entry, to save the foreman some typing.
 import ./batch { Batch }
 import ./block { Block }
-import ./entry { Sawing, SlabSale, Work }
+import ./entry { Breakage, Sawing, SlabSale, Work }
 import ./ledger { Piece }
 import ./measures { Cut }
 
@@ -23,4 +23,8 @@ pub fn sawing_of_piece(id: Int, piece: Piece, standard: Cut) -> Work {
 
 pub fn slab_sale(id: Int, batch: Batch) -> Work {
   :slabs_sold(SlabSale { batch: id, count: batch.in_stock, rate: 0 })
+}
+
+pub fn breakage(id: Int) -> Work {
+  :slabs_broke(Breakage { batch: id, count: 0, fault: :handling })
 }

@@ -47,7 +47,8 @@ view QuarryScreen(name: Text = "") at "/quarry" in Layout {
 
 view RecentStone(blocks: List<Block>, found: Assessment) {
   standard = book.yard_terms.standard
-  slurry = recent(blocks, book.yard_terms.recent_blocks).sum(block => block.tally().blade)
+  tallies = recent(blocks, book.yard_terms.recent_blocks).map(block => block.tally())
+  (slurry, lost) = (tallies.sum(tally => tally.blade), tallies.sum(tally => tally.lost))
 
   // Big pieces count as slabs only in money, so this leaves them as they are.
   really_sawn = Outlook.of(found.lot.grain, found.lot.weight, book.yard_terms)
@@ -60,6 +61,9 @@ view RecentStone(blocks: List<Block>, found: Assessment) {
     />
     <p class="muted note">
       "This is the stone as if it had all been sawn to {words.millimetres(standard.thickness)}. As it was really sawn, the blade took {words.volume(slurry)}, and that's the yard's doing."
+    </p>
+    <p class="muted lost">
+      "The yard lost {words.volume(lost)} of this stone after it was sawn. For the quarry, that's still good slab."
     </p>
   </div>
   <dl class="stats">

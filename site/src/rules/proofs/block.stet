@@ -59,7 +59,9 @@ proof fn posting_follows_stock(log: [Entry], before: Ledger, entry: Entry, after
   }
 
   prove every id: Int {
-    (after.batches.get(id)?.sold else 0) == logged.slabs_sold(next, id)
+    every place: Place {
+      count_in(after.batches.get(id), place) == logged.slabs_in(next, id, place)
+    }
   }
 
   prove every id: Int {
