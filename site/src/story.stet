@@ -1,7 +1,7 @@
 // Puts a block's log into words.
 import locale
 import ./rules/block { Block, Change, Conflict }
-import ./rules/entry { Cause, Work }
+import ./rules/entry { Cause, Pile, Work }
 import ./rules/ledger { Refusal }
 import ./rules/stock { Goods }
 import ./words
@@ -11,6 +11,14 @@ pub data Line { title: Text, detail: Text }
 table reason(cause: Cause) -> Str {
   :shape => "awkward shape"
   :flaws => "flaws"
+}
+
+pub fn slabs(pile: Pile, count: Int) -> Text {
+  match pile {
+    :good => count.with_noun("good slab", "good slabs")
+    :rejects => count.with_noun("reject", "rejects")
+    :broken => count.with_noun("broken slab", "broken slabs")
+  }
 }
 
 pub fn line(block: Block, work: Work) -> Line {
@@ -53,13 +61,20 @@ pub fn line(block: Block, work: Work) -> Line {
       detail: words.size(block.piece(scrapping.piece).size),
     }
     :slabs_broke(breakage) => {
-      (slabs, cut) = (breakage.count.with_noun("slab", "slabs"), block.batch(breakage.batch).cut)
+      (count, cut) = (breakage.count.with_noun("slab", "slabs"), block.batch(breakage.batch).cut)
       Line {
         title: match breakage.fault {
-          :hidden_crack => "Found a hidden crack in {slabs}"
-          :handling => "Broke {slabs} in handling"
+          :hidden_crack => "Found a hidden crack in {count}"
+          :handling => "Broke {count} in handling"
         },
         detail: "{words.slab(cut)} · {words.volume(breakage.count * cut.slab_volume())}",
+      }
+    }
+    :cut_down(cutting) => {
+      from = block.batch(cutting.batch).cut
+      Line {
+        title: "Cut down {slabs(cutting.pile, cutting.count)} into {cutting.made().with_noun("slab", "slabs")}",
+        detail: "{words.slab(cutting.new_cut(from))}, from {from.length} × {from.width} cm",
       }
     }
   }
@@ -90,7 +105,8 @@ pub table heading(work: Work) -> Str {
   :slabs_sold(_)     => "Sell slabs"
   :piece_sold(_)     => "Sell a piece"
   :piece_scrapped(_) => "Scrap a piece"
-  :slabs_broke(_) => "Slabs broke"
+  :slabs_broke(_)    => "Slabs broke"
+  :cut_down(_)       => "Cut down"
 }
 
 // Why `change` can't be made to `block`. It names the entry at fault, if that's another one.
@@ -115,6 +131,12 @@ fn refusal_text(refusal: Refusal) -> Text {
     :already_finished => "The block has no uncut stone left."
     :too_few_slabs(in_stock) =>
       "The batch has only {in_stock.with_noun("slab", "slabs")} left to sell."
+    :too_few_rejects(left) => "The batch has only {slabs(:rejects, left)} left to cut down."
+    :too_few_broken(left) => "The batch has only {slabs(:broken, left)} left to cut down."
+    :not_smaller => "The new slabs have to be smaller than the old one."
+    :does_not_fit(0) => "That size doesn't fit in the old slab, either way round."
+    :does_not_fit(most) =>
+      "The old slab has room for only {most} of that size, in rows and columns."
     :not_in_stock => "The stone that it needs isn't in stock."
     :too_early(earliest) => "The yard didn't have that stone until {locale.date(earliest)}."
     :id_taken => "It's already in the log."

@@ -44,8 +44,7 @@ pub view EntryDialog(block: Block, request: Request, on.close) {
 fn source_of(block: Block, work: Work) -> Entry? {
   id = match work {
     :sawn(sawing) => try sawing.piece
-    :slabs_sold(sale) => sale.batch
-    :slabs_broke(breakage) => breakage.batch
+    :slabs_sold(_) | :slabs_broke(_) | :cut_down(_) => try work.batch()
     :piece_sold(sale) => sale.piece
     :piece_scrapped(scrapping) => scrapping.piece
     :set_aside(_) | :discarded(_) | :finished(_) => return none

@@ -2,6 +2,7 @@
 import ../parts/tally_views { TallyBar }
 import ../rules/block { Block }
 import ../rules/entry { Work }
+import ../story
 import ../words
 
 // Few blocks leave more than this percentage as trim.
@@ -44,6 +45,16 @@ fn outcome(block: Block, work: Work) -> Text {
         :hidden_crack => "{stone} goes to flaws, and counts against the quarry."
         :handling => "{stone} is lost in the yard, and doesn't count against the quarry."
       }
+    }
+    :cut_down(cutting) => {
+      area = words.area(cutting.made() * cutting.length * cutting.width)
+      effect = match cutting.pile {
+        :good => "The offcuts are lost in the yard."
+        :rejects => "What's saved leaves flaws, and counts as sound stone."
+        :broken => "What's saved is no longer lost in the yard."
+      }
+
+      "That makes {story.slabs(:good, cutting.made())}, covering {area}. {effect}"
     }
   }
 }

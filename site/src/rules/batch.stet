@@ -1,7 +1,10 @@
 // Slabs of one size that one entry made, and where each of them is now.
 import time { Date }
-import ./entry { Fault, Place, Sawing, Slabs }
+import ./entry { Cutting, Fault, Pile, Place, Sawing, Slabs }
 import ./measures { Cut, Volume }
+
+// In square centimetres, of the batch's thickness.
+type Area = Int where it >= 0
 
 pub type Batch {
   pub readonly day: Date,
@@ -11,9 +14,12 @@ pub type Batch {
   pub readonly sold: Slabs = 0,
   pub readonly rejects: Slabs = 0,
   pub readonly broken: Slabs = 0,  // In handling.
+  pub readonly cut_down: Slabs = 0,
+  cracked_offcuts: Area = 0,  // From rejects that were cut down.
+  lost_offcuts: Area = 0,     // From good and broken slabs.
 }
   // Every slab is in just one place.
-  claim @made == @in_stock + @sold + @rejects + @broken
+  claim @made == @in_stock + @sold + @rejects + @broken + @cut_down
 
 pub spec fn count_in(held: Batch?, place: Place) -> Int {
   batch = held else return 0
@@ -22,6 +28,7 @@ pub spec fn count_in(held: Batch?, place: Place) -> Int {
     :sold => batch.sold
     :rejects => batch.rejects
     :broken => batch.broken
+    :cut_down => batch.cut_down
   }
 }
 
@@ -45,14 +52,45 @@ pub fn Batch.after_breakage(self, count: Slabs, fault: Fault) -> Batch {
   }
 }
 
+pub fn Batch.count(self, pile: Pile) -> Slabs {
+  match pile {
+    :good => @in_stock
+    :rejects => @rejects
+    :broken => @broken
+  }
+}
+
+// Returns what's left of this batch, which keeps the offcuts, and the batch of smaller slabs.
+pub fn Batch.after_cutting(self, day: Date, cutting: Cutting) -> (Batch, Batch) {
+  require cutting.count <= @count(cutting.pile)
+  require cutting.per_slab <= @cut.room_for(cutting.length, cutting.width)
+
+  (count, made, cut) = (cutting.count, cutting.made(), cutting.new_cut(@cut))
+  offcuts = count * (@cut.area() - cutting.per_slab * cut.area())
+  var rest = self
+  rest.cut_down += count
+  match cutting.pile {
+    :good => rest.in_stock -= count
+    :rejects => rest.rejects -= count
+    :broken => rest.broken -= count
+  }
+
+  if cutting.pile == :rejects {
+    rest.cracked_offcuts += offcuts
+  } else {
+    rest.lost_offcuts += offcuts
+  }
+
+  (rest, Batch { day, cut, made, in_stock: made })
+}
+
 pub fn Batch.good(self) -> Slabs { @in_stock + @sold }
 
-// These three are in square centimetres.
-pub fn Batch.good_area(self) -> Int { @good() * @cut.area() }
+pub fn Batch.good_area(self) -> Area { @good() * @cut.area() }
 
-fn Batch.cracked_area(self) -> Int { @rejects * @cut.area() }
+fn Batch.cracked_area(self) -> Area { @rejects * @cut.area() + @cracked_offcuts }
 
-fn Batch.lost_area(self) -> Int { @broken * @cut.area() }
+fn Batch.lost_area(self) -> Area { @broken * @cut.area() + @lost_offcuts }
 
 // These four are the batch's part of its block's tally.
 pub fn Batch.slabs(self) -> Volume { @good_area() * @cut.thickness.units * 10 }
@@ -71,6 +109,6 @@ pub fn Batch.sound_stone(self) -> Volume { @with_cut(@good_area() + @lost_area()
 
 pub fn Batch.cracked_stone(self) -> Volume { @with_cut(@cracked_area()) }
 
-fn Batch.with_cut(self, area: Int) -> Volume {
+fn Batch.with_cut(self, area: Area) -> Volume {
   area * (@cut.thickness.units + @cut.kerf.units) * 10
 }

@@ -84,7 +84,7 @@ pub spec fn has_stone_of(ledger: Ledger, purchase: Purchase, log: [Entry]) -> Bo
 // then did to it.
 spec fn has_stock_of(ledger: Ledger, log: [Entry]) -> Bool {
   (every entry in log {
-    if entry.work is :sawn(_) { ledger.batches.has(entry.id) }
+    if entry.work is :sawn(_) | :cut_down(_) { ledger.batches.has(entry.id) }
   })
     and (every entry in log {
       if entry.work is :set_aside(_) { ledger.pieces.has(entry.id) }

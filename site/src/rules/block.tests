@@ -1,5 +1,7 @@
-import ./entry { Breakage, Cause, Fault, Lump, PieceSale, Sawing, Scrapping, SlabSale }
-import ./fixtures { block_after, five_tonnes, litre, march, offcut, sawn }
+import ./entry {
+  Breakage, Cause, Cutting, Fault, Lump, PieceSale, Pile, Sawing, Scrapping, SlabSale,
+}
+import ./fixtures { block_after, cut_down, five_tonnes, litre, march, offcut, sawn }
 import ./measures { Cut }
 
 test "a block is finished once no stone is left uncut" {
@@ -65,6 +67,7 @@ type Step =
   | sell_piece(Few)
   | scrap(Few, Cause)
   | break_slabs(batch: Few, count: Few, fault: Fault)
+  | cut_slabs(batch: Few, count: Few, pile: Pile)
   | strike(Few)
 
 fn change_for(step: Step) -> Change {
@@ -79,6 +82,7 @@ fn change_for(step: Step) -> Change {
     :sell_piece(piece) => :piece_sold(PieceSale { piece, amount: 100 })
     :scrap(piece, cause) => :piece_scrapped(Scrapping { piece, cause })
     :break_slabs(batch, count, fault) => :slabs_broke(Breakage { batch, count, fault })
+    :cut_slabs(batch, count, pile) => cut_down(batch, count, pile, (100, 20), per_slab: 2)
     :strike(id) => return :strike(id)
   }
 
@@ -88,7 +92,7 @@ fn change_for(step: Step) -> Change {
 // Adds up a log in litres, with none of the ledger's code. The order is that of a tally.
 fn model(entries: [Entry]) -> List<Int> {
   var slabs = 0, blade = 0, in_yard = 0, uncut = 2000
-  var slab_litres = Map<Int, Int>()
+  var slab_litres = Map<Int, Int>(), millimetres = Map<Int, Int>()
   var lost = Map<Cause, Int>(), pieces = Map<Int, Int>()
   for entry in entries {
     match entry.work {
@@ -96,6 +100,7 @@ fn model(entries: [Entry]) -> List<Int> {
         slab = cut.length * cut.width * cut.thickness.units / 100_000
         slurry = cut.length * cut.width * cut.kerf.units / 100_000
         slab_litres[entry.id] = slab
+        millimetres[entry.id] = cut.thickness.units / 10
         slabs += good * slab
         lost.get_or_insert(:flaws, 0) += cracked * slab
         blade += (good + cracked) * slurry
@@ -118,6 +123,16 @@ fn model(entries: [Entry]) -> List<Int> {
         stone = count * slab_litres[batch]
         slabs -= stone
         if fault == :handling { in_yard += stone } else { lost.get_or_insert(:flaws, 0) += stone }
+      }
+      :cut_down(Cutting { batch, pile, count, .. }) => {
+        slab_litres[entry.id] = millimetres[batch] / 5
+        saved = count * 2 * slab_litres[entry.id]
+        slabs += saved
+        if pile == :rejects { lost.get_or_insert(:flaws, 0) -= saved } else { in_yard -= saved }
+        if pile == :good {
+          slabs -= count * slab_litres[batch]
+          in_yard += count * slab_litres[batch]
+        }
       }
       :slabs_sold(_) | :piece_sold(_) => {}
     }

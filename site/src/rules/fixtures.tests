@@ -1,8 +1,8 @@
 // Round numbers for tests, chosen so that the answers can be worked out by hand.
 import time { Date }
 import ./block { Block, Purchase }
-import ./entry { Count, Sawing, Work }
-import ./measures { Cuboid, Cut, Kerf, Price, Thickness, Weight }
+import ./entry { Breakage, Count, Cutting, Fault, Pile, Sawing, Slabs, Work }
+import ./measures { Centimetres, Cuboid, Cut, Kerf, Price, Thickness, Weight }
 
 pub const litre = 1_000_000
 
@@ -17,6 +17,20 @@ pub fn march(day: Int) -> Date { Date.of(2025, 3, day) else panic("March has no 
 // Slabs from the whole face of the block.
 pub fn sawn(good: Count, cracked: Count, thickness: Thickness = 40, kerf: Kerf = 10) -> Work {
   :sawn(Sawing { cut: Cut { length: 200, width: 100, thickness, kerf }, good, cracked })
+}
+
+pub fn broke(batch: Int, count: Slabs, fault: Fault) -> Work {
+  :slabs_broke(Breakage { batch, count, fault })
+}
+
+pub fn cut_down(
+  batch: Int,
+  count: Slabs,
+  pile: Pile,
+  size: (Centimetres, Centimetres),
+  per_slab: Slabs = 1,
+) -> Work {
+  :cut_down(Cutting { batch, pile, count, length: size.0, width: size.1, per_slab })
 }
 
 // With its freight, it costs 15,000 rupees.

@@ -2,7 +2,7 @@
 import time { Date }
 import ./batch { Batch, count_in }
 import ./entry {
-  Breakage, Cause, Entry, PieceSale, Place, Sawing, Scrapping, SlabSale, Slabs, Work,
+  Breakage, Cause, Cutting, Entry, PieceSale, Pile, Place, Sawing, Scrapping, SlabSale, Slabs, Work,
 }
 import ./measures { Cuboid, Cut, Volume }
 import ./tally { Tally }
@@ -18,6 +18,10 @@ pub type Refusal =
   | too_little_stone(needed: Int, left: Int)
   | already_finished
   | too_few_slabs(in_stock: Int)
+  | too_few_rejects(left: Int)
+  | too_few_broken(left: Int)
+  | not_smaller
+  | does_not_fit(most: Int)
   | not_in_stock
   | too_early(earliest: Date)
   | id_taken
@@ -117,8 +121,8 @@ spec fn thrown_away(before: Ledger, entry: Entry, cause: Cause) -> Int {
 // The size of the slabs that some work takes.
 pub spec fn Ledger.cut_for(self, work: Work) -> Cut? { @batches.get(try work.batch())?.cut }
 
-// A sawing makes a batch, which keeps its day and its size. An entry moves just the slabs that it
-// says, in just the batch that it names.
+// A sawing or a cutting makes a batch, which keeps its day and its size. An entry moves just the
+// slabs that it says, in just the batch that it names.
 spec fn is_batch_posted(before: Ledger, entry: Entry, id: Int, after: Batch?) -> Bool {
   was = before.batches.get(id)
   (every place: Place {
@@ -126,6 +130,8 @@ spec fn is_batch_posted(before: Ledger, entry: Entry, id: Int, after: Batch?) ->
   })
     and match entry.work {
       :sawn(sawing) if entry.id == id => after?.day == entry.day and after?.cut == sawing.cut
+      :cut_down(cutting) if entry.id == id => after?.day == entry.day
+        and after?.cut == before.cut_for(entry.work).map(from => cutting.new_cut(from))
       else => after?.day == was?.day and after?.cut == was?.cut
     }
 }
@@ -211,6 +217,11 @@ pub spec fn Ledger.allows(self, entry: Entry) -> Bool {
     :finished(_) => @uncut > 0
     :slabs_sold(sale) => @has_slabs(sale.batch, :in_stock, sale.count, entry.day)
     :slabs_broke(breakage) => @has_slabs(breakage.batch, :in_stock, breakage.count, entry.day)
+    :cut_down(cutting) => @has_slabs(cutting.batch, cutting.pile.place(), cutting.count, entry.day)
+      and cutting.length * cutting.width < @batches[cutting.batch].cut.area()
+      and 0
+        < cutting.per_slab
+        <= @batches[cutting.batch].cut.room_for(cutting.length, cutting.width)
     :piece_sold(sale) => @can_use(sale.piece, entry.day)
     :piece_scrapped(scrapping) => @can_use(scrapping.piece, entry.day)
   }
@@ -252,6 +263,7 @@ pub fn Ledger.post(edit self, entry: Entry) {
     :piece_sold(sale) => @sell_piece(entry.day, sale)
     :piece_scrapped(scrapping) => @scrap(entry.day, scrapping)
     :slabs_broke(breakage) => @break_slabs(entry.day, breakage)
+    :cut_down(cutting) => @cut_down(entry.id, entry.day, cutting)
   }
 }
 
@@ -282,10 +294,18 @@ fn Ledger.piece_in_stock(self, id: Int, day: Date) -> Piece {
   piece
 }
 
-fn Ledger.batch_with(self, id: Int, count: Slabs, day: Date) -> Batch {
+fn Ledger.batch_with(self, id: Int, pile: Pile, count: Slabs, day: Date) -> Batch {
   batch = @batches.get(id) else fail Refusal.not_in_stock
   if count == 0 { fail Refusal.no_slabs }
-  if count > batch.in_stock { fail Refusal.too_few_slabs(batch.in_stock) }
+  left = batch.count(pile)
+  if count > left {
+    fail match pile {
+      :good => Refusal.too_few_slabs(left)
+      :rejects => Refusal.too_few_rejects(left)
+      :broken => Refusal.too_few_broken(left)
+    }
+  }
+
   if day < batch.day { fail Refusal.too_early(batch.day) }
   batch
 }
@@ -323,13 +343,26 @@ fn Ledger.sell_slabs(edit self, day: Date, sale: SlabSale) {
   claim @sound_stone() == old @sound_stone() and @cracked_stone() == old @cracked_stone()
   claim @slabs() == old @slabs() and @slurry() == old @slurry() and @lost() == old @lost()
 
-  batch = @batch_with(sale.batch, sale.count, day)
+  batch = @batch_with(sale.batch, :good, sale.count, day)
   @batches[sale.batch] = batch.after_sale(sale.count)
 }
 
 fn Ledger.break_slabs(edit self, day: Date, breakage: Breakage) {
-  batch = @batch_with(breakage.batch, breakage.count, day)
+  batch = @batch_with(breakage.batch, :good, breakage.count, day)
   @batches[breakage.batch] = batch.after_breakage(breakage.count, breakage.fault)
+}
+
+fn Ledger.cut_down(edit self, id: Int, day: Date, cutting: Cutting) {
+  require not @batches.has(id)
+
+  batch = @batch_with(cutting.batch, cutting.pile, cutting.count, day)
+  if cutting.per_slab == 0 { fail Refusal.no_slabs }
+  most = batch.cut.room_for(cutting.length, cutting.width)
+  if most > 0 and cutting.length * cutting.width >= batch.cut.area() { fail Refusal.not_smaller }
+  if cutting.per_slab > most { fail Refusal.does_not_fit(most) }
+  (rest, smaller) = batch.after_cutting(day, cutting)
+  @batches[cutting.batch] = rest
+  @batches[id] = smaller
 }
 
 fn Ledger.sell_piece(edit self, day: Date, sale: PieceSale) {

@@ -74,7 +74,7 @@ pub spec fn thrown_away(whole: Int, log: [Entry], cause: Cause) -> Int {
 // These two are none if no entry made such a batch.
 pub spec fn made_on(log: [Entry], batch: Int) -> Date? {
   last = try log.last()
-  if last.id == batch and last.work is :sawn(_) { return last.day }
+  if last.id == batch and last.work is :sawn(_) | :cut_down(_) { return last.day }
   made_on(log[..log.size - 1], batch)
 }
 
@@ -83,6 +83,7 @@ pub spec fn cut_of(log: [Entry], batch: Int) -> Cut? {
   earlier = log[..log.size - 1]
   match last.work {
     :sawn(sawing) if last.id == batch => sawing.cut
+    :cut_down(cutting) if last.id == batch => cutting.new_cut(try cut_of(earlier, cutting.batch))
     else => cut_of(earlier, batch)
   }
 }

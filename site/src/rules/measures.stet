@@ -74,6 +74,32 @@ pub fn Cut.fits_in(self, stone: Cuboid) -> Bool {
   stone.holds(Cuboid { length: @length, width: @width, height: @thickness.units.ceil_div(100) })
 }
 
+// The most slabs of a size that one of these gives in rows and columns, all the same way round.
+pub fn Cut.room_for(self, length: Centimetres, width: Centimetres) -> Int {
+  claim every rows: Int {
+    every columns: Int {
+      if @has_grid(rows, columns, length, width) { rows * columns <= result }
+    }
+  }
+
+  claim any rows: Int {
+    any columns: Int {
+      @has_grid(rows, columns, length, width) and rows * columns == result
+    }
+  }
+
+  claim result * length * width <= @area()
+
+  max((@length / length) * (@width / width), (@width / length) * (@length / width))
+}
+
+spec fn Cut.has_grid(self, rows: Int, columns: Int, length: Int, width: Int) -> Bool {
+  rows >= 0
+    and columns >= 0
+    and ((rows * length <= @length and columns * width <= @width)
+      or (rows * length <= @width and columns * width <= @length))
+}
+
 // Whether a slab can be cut from a face of `a` by `b` centimetres, with `depth` of stone behind it.
 spec fn Cut.lies_in(self, a: Int, b: Int, depth: Int) -> Bool {
   ((@length <= a and @width <= b) or (@length <= b and @width <= a))

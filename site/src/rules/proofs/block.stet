@@ -44,7 +44,7 @@ proof fn posting_follows_stock(log: [Entry], before: Ledger, entry: Entry, after
 
   next = log + [entry]
   prove every e in next {
-    if e.work is :sawn(_) { after.batches.has(e.id) }
+    if e.work is :sawn(_) | :cut_down(_) { after.batches.has(e.id) }
   }
 
   prove every e in next {
