@@ -97,6 +97,18 @@ pub fn goods(held: Goods) -> Line {
   }
 }
 
+// Which slabs a breakage or a cutting takes. It's none for other work, or if their batch has gone.
+pub fn slabs_taken(block: Block, work: Work) -> Text? {
+  pile: Pile = match work {
+    :slabs_broke(_) => :good
+    :cut_down(cutting) => cutting.pile
+    else => return none
+  }
+
+  batch = try block.ledger.batches.get(try work.batch())
+  "The batch has {slabs(pile, batch.count(pile))} of {words.slab(batch.cut)} left."
+}
+
 pub table heading(work: Work) -> Str {
   :sawn(_)           => "Log sawing"
   :set_aside(_)      => "Set aside a piece"

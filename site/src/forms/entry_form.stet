@@ -16,12 +16,12 @@ import ./work_fields { WorkFields, clear_unknowns }
 pub type Request = add(Work) | correct(Int)
 
 pub view EntryDialog(block: Block, request: Request, on.close) {
-  var source = if request is :add(work) { source_of(block, work) } else { none }
+  var sources = if request is :add(work) { sources_of(block, work) } else { [] }
 
   // Another tab may remove the entry that this is about, and then give its id to a new one.
   task close_if_gone {
     run while (request is :correct(id) and not block.entries.any(entry => entry.id == id))
-      or (@source is some(source) and not block.entries.has(source))
+      or @sources.any(source => not block.entries.has(source))
 
     toasts.show("Another tab has changed that entry, so nothing was saved.", kind: :warning)
     await on.close()
@@ -51,6 +51,17 @@ fn source_of(block: Block, work: Work) -> Entry? {
   }
 
   block.entries.first_where(entry => entry.id == id)
+}
+
+// Slabs that were cut down get their thickness from further back, so those entries count too.
+fn sources_of(block: Block, work: Work) -> List<Entry> {
+  var found = List<Entry>(), next = source_of(block, work)
+  while next is some(source) {
+    found.push(source)
+    next = if source.work is :cut_down(_) { source_of(block, source.work) } else { none }
+  }
+
+  found
 }
 
 fn change_for(entry: Entry, is_new: Bool) -> Change {
@@ -85,6 +96,7 @@ view EntryForm(block: Block, entry: Entry, is_new: Bool, on.close) {
         <h2>{@title}</h2>
         <p>"Block {block.purchase.mark}, from {block.purchase.quarry}"</p>
       </hgroup>
+      if story.slabs_taken(block, entry.work) is some(taken) { <p class="muted">{taken}</p> }
       <WorkFields work={edit @draft.work}/>
       <DayField label="Date" day={edit @draft.day}/>
       <div aria-live="polite">

@@ -121,6 +121,7 @@ fn saved_with(is_piece: Bool, lengths: [Centimetres]) -> Text {
 table Use    | is_piece: Bool | button: Str {
   sell_slabs | false          | "Sell 2 slabs"
   breakage   | false          | "Slabs broke: 2 slabs"
+  cutting    | false          | "Cut down 2 slabs"
   sell_piece | true           | "Sell A piece"
   saw_piece  | true           | "Saw A piece"
   scrap      | true           | "Scrap A piece"

@@ -15,6 +15,12 @@ pub fn clear_unknowns(edit work: Draft<Work>) {
     editing.enter(edit work.slabs_broke.count, "")
     editing.enter(edit work.slabs_broke.fault, "")
   }
+
+  if work.cut_down.is_on() {
+    editing.enter(edit work.cut_down.count, "")
+    editing.enter(edit work.cut_down.length, "")
+    editing.enter(edit work.cut_down.width, "")
+  }
 }
 
 fn clear_size(edit size: Draft<Cuboid>) {
@@ -68,6 +74,21 @@ pub view WorkFields(edit work: Draft<Work>) {
         "Handling, which is the yard's"
       </label>
     </fieldset>
+  } else if @work.cut_down.is_on() {
+    <div class="fields">
+      <Field label="Slabs cut down">
+        <input inputmode="numeric" value={edit @work.cut_down.count}/>
+      </Field>
+      <Field label="New slabs from each">
+        <input inputmode="numeric" value={edit @work.cut_down.per_slab}/>
+      </Field>
+      <Field label="New length (cm)">
+        <input inputmode="numeric" value={edit @work.cut_down.length}/>
+      </Field>
+      <Field label="New width (cm)">
+        <input inputmode="numeric" value={edit @work.cut_down.width}/>
+      </Field>
+    </div>
   } else {
     <CauseFields legend="Why is it no use?" cause={edit @work.piece_scrapped.cause}/>
   }

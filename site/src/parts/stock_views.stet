@@ -4,6 +4,7 @@ import ../rules/entry { PieceSale, Scrapping, Work }
 import ../rules/stock { Item }
 import ../rules/suggest
 import ../story
+import ../words
 
 pub view BlockStock(block: Block, on.start: Work) {
   items = stock.items(block)
@@ -22,7 +23,31 @@ pub view BlockStock(block: Block, on.start: Work) {
         </li>
       }
     </ul>
+    <SpoiledSlabs block={block} on.start={on.start(value)}/>
   </section>
+}
+
+view SpoiledSlabs(block: Block, on.start: Work) {
+  piles = stock.spoiled(block)
+
+  if piles.is_empty() { return }
+  <h3>"Can still be cut down"</h3>
+  <ul class="list spoiled" tabindex="-1">
+    for one in piles key (one.id, one.pile) {
+      (slabs, size) = (story.slabs(one.pile, one.batch.count(one.pile)), words.slab(one.batch.cut))
+      <li>
+        <div><span>{slabs}</span><small>{size}</small></div>
+        <CutDownButton
+          name="{slabs}, {size}"
+          on.click={on.start(suggest.cutting(one.id, one.batch, one.pile))}
+        />
+      </li>
+    }
+  </ul>
+}
+
+view CutDownButton(name: Str, on.click) {
+  <button class="small ghost" aria-label="Cut down {name}" on.click={on.click()}>"Cut down"</button>
 }
 
 // `name` tells a screen reader which row's buttons these are.
@@ -37,6 +62,7 @@ pub view StockButtons(item: Item, name: Str, on.start: Work) {
         >
           "Broke"
         </button>
+        <CutDownButton name={name} on.click={on.start(suggest.cutting(item.id, batch, :good))}/>
         <button
           class="small"
           aria-label="Sell {name}"

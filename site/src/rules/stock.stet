@@ -1,6 +1,7 @@
 // What a block has given, and how much of that is still in the yard.
-import ./batch { Batch }
+import ./batch { Batch, count_in }
 import ./block { Block }
+import ./entry { Pile }
 import ./ledger { Piece }
 import ./measures { Rupees }
 
@@ -34,6 +35,31 @@ pub fn items(block: Block) -> List<Item> {
 
   for id, piece in block.ledger.pieces {
     if piece.is_in_stock() { found.push(Item { id, goods: :piece(piece) }) }
+  }
+
+  found
+}
+
+// Rejects or broken slabs, which can't be sold until they've been cut down.
+pub data Spoiled { id: Int, batch: Batch, pile: Pile }
+
+pub fn spoiled(block: Block) -> List<Spoiled> {
+  // All that's left of them is listed, and nothing else.
+  claim every one in result {
+    block.ledger.batches.get(one.id) == one.batch
+      and one.pile != :good
+      and count_in(one.batch, one.pile.place()) > 0
+  }
+
+  claim every id, batch in block.ledger.batches {
+    (batch.rejects == 0 or result.has(Spoiled { id, batch, pile: :rejects }))
+      and (batch.broken == 0 or result.has(Spoiled { id, batch, pile: :broken }))
+  }
+
+  var found = List<Spoiled>()
+  for id, batch in block.ledger.batches {
+    if batch.rejects > 0 { found.push(Spoiled { id, batch, pile: :rejects }) }
+    if batch.broken > 0 { found.push(Spoiled { id, batch, pile: :broken }) }
   }
 
   found

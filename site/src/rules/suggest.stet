@@ -1,7 +1,7 @@
 // The likeliest next entry, to save the foreman some typing.
 import ./batch { Batch }
 import ./block { Block }
-import ./entry { Breakage, Sawing, SlabSale, Work }
+import ./entry { Breakage, Cutting, Pile, Sawing, SlabSale, Work }
 import ./ledger { Piece }
 import ./measures { Cut }
 
@@ -27,4 +27,9 @@ pub fn slab_sale(id: Int, batch: Batch) -> Work {
 
 pub fn breakage(id: Int) -> Work {
   :slabs_broke(Breakage { batch: id, count: 0, fault: :handling })
+}
+
+pub fn cutting(id: Int, batch: Batch, pile: Pile) -> Work {
+  Cut { length, width, .. } = batch.cut
+  :cut_down(Cutting { batch: id, pile, count: batch.count(pile), length, width, per_slab: 1 })
 }

@@ -56,7 +56,7 @@ view YardStock() at "/stock" in Layout {
     data_table.column("quarry", "Quarry", filter: true),
     data_table.column("mark", "Block"),
     data_table.column("cut_on", "Cut on"),
-    data_table.actions_column("Actions", width: 190),
+    data_table.actions_column("Actions", width: 230),
   ]
   live table =
     data_table.table(@rows, row => "{row.block_id}/{row.item_id}", @columns, default_sort: "cut_on")
