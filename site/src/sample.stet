@@ -2,7 +2,7 @@
 import random
 import time { Date }
 import ./rules/block { Block, Purchase }
-import ./rules/entry { Lump, PieceSale, Sawing, SlabSale, Work }
+import ./rules/entry { Breakage, Cutting, Fault, Lump, PieceSale, Pile, Sawing, SlabSale, Work }
 import ./rules/measures { Cuboid, Cut, Millimetres, Rupees, Tonnes }
 
 const id_prefix = "sample-"
@@ -83,16 +83,28 @@ fn plan(edit rng: random.Rng, source: Source, round: Int, size: Cuboid) -> List<
   flaws = drift(source.flaws, round) + rng.below(7) - 3
   first = sawing(size, source.thickness, sawable * 3 / 5, flaws)
   second = sawing(size, 30, sawable - first.stone(), flaws)
+  (fault, pile) = if round % 2 == 0 {
+    (Fault.handling, Pile.broken)
+  } else {
+    (Fault.hidden_crack, Pile.rejects)
+  }
+
   var works: List<Work> = [
     :discarded(Lump { size: skin, cause: :shape }),
     :sawn(first),
     :sawn(second),
     :set_aside(piece),
-    :slabs_sold(sale(edit rng, 2, first)),
+    :slabs_sold(sale(edit rng, 2, first, first.good)),
     :finished(:shape),
+    :slabs_broke(Breakage { batch: 3, count: 2, fault }),
+    :cut_down(Cutting { batch: 3, pile, count: 1, length: 90, width: 60, per_slab: 2 }),
   ]
 
-  if round < rounds - 2 { works.push(:slabs_sold(sale(edit rng, 3, second))) }
+  if round < rounds - 2 {
+    works.push(:slabs_sold(sale(edit rng, 3, second, second.good - 2)))
+    works.push(:slabs_sold(SlabSale { batch: 8, count: 2, rate: 70 }))
+  }
+
   if round < rounds - 3 { works.push(:piece_sold(PieceSale { piece: 4, amount: 400 })) }
   works
 }
@@ -110,7 +122,7 @@ fn sawing(size: Cuboid, thickness: Int, stone: Int, flaws: Int) -> Sawing {
   Sawing { cut, good: count - cracked, cracked }
 }
 
-fn sale(edit rng: random.Rng, batch: Int, sawn: Sawing) -> SlabSale {
+fn sale(edit rng: random.Rng, batch: Int, sawn: Sawing, count: Int) -> SlabSale {
   rate = 16 + sawn.cut.thickness.units / 5 + rng.below(5) - 2
-  SlabSale { batch, count: sawn.good, rate: Rupees(rate) }
+  SlabSale { batch, count, rate: Rupees(rate) }
 }

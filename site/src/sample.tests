@@ -14,6 +14,18 @@ test "the sample shows that the cheapest tonne can be the dearest slab" {
   expect made.any(block => block.stage() == :sawing)
 }
 
+test "each sample quarry shows slabs that broke for both causes, and some that were cut down" {
+  for source in quarry.rank(blocks(Date.of(2027, 1, 9) else panic("that's a date")), Terms {}) {
+    works =
+      quarry.recent(source.blocks, 4).flat_map(block => block.entries.map(entry => entry.work))
+    for fault in Fault.all {
+      expect works.any(work => work is :slabs_broke(breakage) and breakage.fault == fault)
+    }
+
+    expect works.any(work => work is :cut_down(_))
+  }
+}
+
 test "an older book keeps both kinds until the sample is cleared, which keeps mine for good" {
   set_time_limit(120s)
   tab = open_tab("/blocks")
