@@ -96,7 +96,9 @@ view EntryForm(block: Block, entry: Entry, is_new: Bool, on.close) {
         <h2>{@title}</h2>
         <p>"Block {block.purchase.mark}, from {block.purchase.quarry}"</p>
       </hgroup>
-      if story.slabs_taken(block, entry.work) is some(taken) { <p class="muted">{taken}</p> }
+      if is_new and story.slabs_taken(block, entry.work) is some(taken) {
+        <p class="muted">{taken}</p>
+      }
       <WorkFields work={edit @draft.work}/>
       <DayField label="Date" day={edit @draft.day}/>
       <div aria-live="polite">

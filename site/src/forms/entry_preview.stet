@@ -50,7 +50,7 @@ fn outcome(block: Block, work: Work) -> Text {
       area = words.area(cutting.made() * cutting.length * cutting.width)
       effect = match cutting.pile {
         :good => "The offcuts are lost in the yard."
-        :rejects => "What's saved leaves flaws, and counts as sound stone."
+        :rejects => "What's saved now counts as sound stone, and not as flaws."
         :broken => "What's saved is no longer lost in the yard."
       }
 
