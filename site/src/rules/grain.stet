@@ -163,14 +163,17 @@ pub spec fn have_same_stone(a: Ledger, b: Ledger) -> Bool {
 }
 
 // The same entry, or two sawings of the same stone with any thickness and any blade. Those give
-// different slabs, so any two sales of slabs will do too.
-pub spec fn use_same_stone(a: Entry, b: Entry) -> Bool {
+// different slabs, so any two entries that take slabs will do too, if they find as much stone
+// cracked, or save as much from rejects. `from_a` and `from_b` are the sizes of those slabs.
+pub spec fn use_same_stone(a: Entry, from_a: Cut?, b: Entry, from_b: Cut?) -> Bool {
   if a.work is :sawn(x) and b.work is :sawn(y) {
     x.piece == y.piece
       and x.sound_stone() == y.sound_stone()
       and x.cracked_stone() == y.cracked_stone()
+  } else if a.work.batch() is not none and b.work.batch() is not none {
+    a.work.shift(from_a).cracked == b.work.shift(from_b).cracked
   } else {
-    a == b or (a.work is :slabs_sold(_) and b.work is :slabs_sold(_))
+    a == b
   }
 }
 
@@ -189,7 +192,8 @@ pub proof fn slicing_keeps_same_stone(
   next_a: Ledger,
   next_b: Ledger,
 ) {
-  require have_same_stone(a, b) and use_same_stone(for_a, for_b)
+  require have_same_stone(a, b)
+  require use_same_stone(for_a, a.cut_for(for_a.work), for_b, b.cut_for(for_b.work))
   require is_posted(a, for_a, next_a) and is_posted(b, for_b, next_b)
   claim have_same_stone(next_a, next_b)
 }

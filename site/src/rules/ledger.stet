@@ -1,8 +1,9 @@
 // The state of one block's stone, which each entry in its log moves from one place to another.
 import time { Date }
-import ./batch { Batch, count_in }
+import ./batch { Batch, count_in, is_shifted, one_batch_shifts }
 import ./entry {
-  Breakage, Cause, Cutting, Entry, PieceSale, Pile, Place, Sawing, Scrapping, SlabSale, Slabs, Work,
+  Breakage, Cause, Cutting, Entry, PieceSale, Pile, Place, Sawing, Scrapping, Shift, SlabSale,
+  Slabs, Work,
 }
 import ./measures { Cuboid, Cut, Volume }
 import ./tally { Tally }
@@ -234,6 +235,11 @@ pub fn Ledger.post(edit self, entry: Entry) {
   claim if succeeds { is_stock_posted(old self, entry, self) }
   claim if succeeds { keeps_pieces_in_order(old self, entry, self) }
 
+  // Nothing that's done with slabs changes the uncut stone, or what the blade took.
+  claim if entry.work is :slabs_broke(_) | :cut_down(_) {
+    @uncut == old @uncut and @slurry() == old @slurry()
+  }
+
   // Once a piece is sold or used up, no entry can name it, and it stays as it is.
   claim every id, piece in old @pieces {
     if piece.is_sold or piece.left == 0 {
@@ -348,12 +354,23 @@ fn Ledger.sell_slabs(edit self, day: Date, sale: SlabSale) {
 }
 
 fn Ledger.break_slabs(edit self, day: Date, breakage: Breakage) {
+  claim if succeeds {
+    is_stone_posted(old self, Entry { id: 0, day, work: :slabs_broke(breakage) }, self)
+  }
+
   batch = @batch_with(breakage.batch, :good, breakage.count, day)
-  @batches[breakage.batch] = batch.after_breakage(breakage.count, breakage.fault)
+  spec shift = Work.slabs_broke(breakage).shift(batch.cut)
+  prove (old self).cut_for(:slabs_broke(breakage)) == batch.cut
+  rest = batch.after_breakage(breakage)
+  replace_batch(edit @batches, breakage.batch, rest)
+  proof one_batch_shifts((old @batches).values(), @batches.values(), batch, rest, [], shift)
 }
 
 fn Ledger.cut_down(edit self, id: Int, day: Date, cutting: Cutting) {
   require not @batches.has(id)
+  claim if succeeds {
+    is_stone_posted(old self, Entry { id, day, work: :cut_down(cutting) }, self)
+  }
 
   batch = @batch_with(cutting.batch, cutting.pile, cutting.count, day)
   if cutting.per_slab == 0 { fail Refusal.no_slabs }
@@ -361,8 +378,25 @@ fn Ledger.cut_down(edit self, id: Int, day: Date, cutting: Cutting) {
   if most > 0 and cutting.length * cutting.width >= batch.cut.area() { fail Refusal.not_smaller }
   if cutting.per_slab > most { fail Refusal.does_not_fit(most) }
   (rest, smaller) = batch.after_cutting(day, cutting)
-  @batches[cutting.batch] = rest
+  replace_batch(edit @batches, cutting.batch, rest)
+  spec older = @batches.values()
+  proof one_batch_shifts(
+    (old @batches).values(),
+    older,
+    batch,
+    rest,
+    [smaller],
+    Work.cut_down(cutting).shift(batch.cut),
+  )
   @batches[id] = smaller
+  prove @batches.values() == older + [smaller]
+}
+
+fn replace_batch(edit batches: Map<Int, Batch>, id: Int, new: Batch) {
+  require batches.has(id)
+  claim is_shifted((old batches).values() + [new], Shift {}, batches.values() + [(old batches)[id]])
+
+  batches[id] = new
 }
 
 fn Ledger.sell_piece(edit self, day: Date, sale: PieceSale) {

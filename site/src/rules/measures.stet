@@ -90,6 +90,8 @@ pub fn Cut.room_for(self, length: Centimetres, width: Centimetres) -> Int {
 
   claim result * length * width <= @area()
 
+  prove @has_grid(@length / length, @width / width, length, width)
+  prove @has_grid(@width / length, @length / width, length, width)
   max((@length / length) * (@width / width), (@width / length) * (@length / width))
 }
 

@@ -82,7 +82,7 @@ pub fn output(blocks: [Block]) -> Output {
     for _, batch in block.ledger.batches {
       sum.good += batch.good()
       sum.cracked += batch.rejects
-      sum.area += batch.good_area()
+      sum.area += batch.good_area
       sum.unsold += batch.in_stock
       sum.unsold_area += batch.in_stock * batch.cut.area()
     }

@@ -13,6 +13,13 @@ proof fn ledger_follows_log(purchase: Purchase, log: [Entry], ledger: Ledger) {
   }
 }
 
+pub proof fn knows_its_cuts(purchase: Purchase, log: [Entry], ledger: Ledger, work: Work) {
+  require identical(ledger_for(purchase, log), some(ledger))
+  claim ledger.cut_for(work) == logged.cut_for(log, work)
+
+  ledger_follows_log(purchase, log, ledger)
+}
+
 proof fn posting_follows_stone(
   purchase: Purchase,
   log: [Entry],
@@ -21,6 +28,7 @@ proof fn posting_follows_stone(
   after: Ledger,
 ) {
   require has_stone_of(before, purchase, log)
+  require before.cut_for(entry.work) == logged.cut_for(log, entry.work)
   require before.allows(entry) and is_posted(before, entry, after)
   claim has_stone_of(after, purchase, log + [entry])
 
@@ -32,6 +40,7 @@ proof fn posting_follows_stone(
   prove after.cracked_stone() == logged.cracked_stone(next)
   prove after.slabs() == logged.slabs(next)
   prove after.slurry() == logged.slurry(next)
+  prove after.lost() == logged.shifted(next).lost
   prove after.misshapen == logged.thrown_away(whole, next, :shape)
   prove after.flawed == logged.thrown_away(whole, next, :flaws)
   prove every id: Int { after.left_in(id) == logged.left_in(next, id) }
