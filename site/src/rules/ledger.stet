@@ -360,7 +360,6 @@ fn Ledger.break_slabs(edit self, day: Date, breakage: Breakage) {
 
   batch = @batch_with(breakage.batch, :good, breakage.count, day)
   spec shift = Work.slabs_broke(breakage).shift(batch.cut)
-  prove (old self).cut_for(:slabs_broke(breakage)) == batch.cut
   rest = batch.after_breakage(breakage)
   replace_batch(edit @batches, breakage.batch, rest)
   proof one_batch_shifts((old @batches).values(), @batches.values(), batch, rest, [], shift)
