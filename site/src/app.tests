@@ -4,8 +4,10 @@ import time { Date }
 import ./rules/backup { Backup }
 import ./rules/block { Block, Purchase, replay }
 import ./rules/entry { Entry, PieceSale, Sawing, Scrapping, SlabSale, Work }
-import ./rules/fixtures { Extreme, block_after, five_tonnes, giants, march, offcut, sawn, speck }
-import ./rules/measures { Cut, Price, Weight }
+import ./rules/fixtures {
+  Extreme, block_after, broke, cut_down, five_tonnes, giants, march, offcut, sawn, speck,
+}
+import ./rules/measures { Cuboid, Cut, Price, Weight }
 import ./rules/terms { Terms }
 import ./steps { choose_backup, download, restore_book, saw, volumes }
 
@@ -157,4 +159,29 @@ test "whatever ids a restored log has, it keeps its stock and goes on taking ent
   tab.visit("/blocks/B-1")
   expect volumes(tab) == "0.780 0.100 0.195 0.000 0.025 0.000 0.900 = 2.000"
   expect tab.texts(css(".stock li > div > span")) == ["2 slabs", "4 slabs", "5 slabs"]
+}
+
+test "every screen works on the most slabs that one block can be cut down to" {
+  set_time_limit(180s)
+  size = Cuboid { length: 1000, width: 1000, height: 1000 }
+  cut = Cut { ..speck, length: 1000, width: 1000 }
+  block = block_after(
+    [
+      :sawn(Sawing { cut, good: 0, cracked: 1818 }),
+      :finished(:shape),
+      cut_down(1, 1818, :rejects, (1, 1), per_slab: 1_000_000),
+      broke(3, 818_000_000, :handling),
+    ],
+    purchase: Purchase { ..five_tonnes(), size },
+  )
+  tab = open_tab("/settings")
+  restore_book(tab, [block])
+  tab.click("Stock")
+  tab.click(css("button[aria-label^=Sell]"))
+  tab.type("Rate (₹/sq ft)", "10000")
+  tab.click("Save entry")
+  tab.visit("/blocks/B-1")
+  expect volumes(tab) == "500.000 0.000 90.900 0.100 0.000 409.000 0.000 = 1000.000"
+  expect tab.has_text(css(".stats"), "₹10,76,39,10,417")
+  visit_every_screen(tab, ["Red Hill"])
 }

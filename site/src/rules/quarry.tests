@@ -1,7 +1,7 @@
 import ./block { Purchase }
 import ./entry { Count, Work }
-import ./fixtures { block_after, five_tonnes, march, sawn }
-import ./measures { Cut, Kerf, Price, Thickness }
+import ./fixtures { block_after, broke, cut_down, five_tonnes, march, sawn }
+import ./measures { Cuboid, Cut, Kerf, Price, Thickness }
 
 const yard = Terms {
   standard: Cut { length: 200, width: 100, thickness: 40, kerf: 10 },
@@ -160,4 +160,23 @@ test "any thickness and any blade leave the whole ranking as it was" (
   })
 
   expect rankings[0] == rankings[1]
+}
+
+// The piece is big, so it's priced as slabs that crack as the others did.
+fn judged_with_a_piece(works: [Work]) -> Assessment {
+  rest: List<Work> = [:set_aside(Cuboid { length: 200, width: 100, height: 10 }), :finished(:shape)]
+  assessed([bought("Q", 1, giving(9)), bought("Q", 2, giving(7)), bought("Q", 3, works + rest)])
+}
+
+test "a quarry is judged as if the saw had shown what was later found or saved" (found: Few) {
+  expect judged_with_a_piece([sawn(9, 4), broke(1, found + 1, :hidden_crack)])
+    == judged_with_a_piece([sawn(8 - found, 5 + found)])
+
+  // Half of each of four rejects is as much as two whole slabs, or four of half the thickness.
+  saved = judged_with_a_piece([sawn(found + 2, 2)])
+  expect judged_with_a_piece([sawn(found, 4), cut_down(1, 4, :rejects, (100, 100))]) == saved
+  expect judged_with_a_piece([
+    sawn(2 * found, 8, thickness: 15),
+    cut_down(1, 8, :rejects, (100, 100)),
+  ]) == saved
 }
