@@ -30,17 +30,21 @@ The rules are in site/src/rules, which has no vars or views. Longer proofs are i
 
 **A partly sawn block never has its uncut stone counted as waste.** It's proved that until a block has a "finish" entry, all the stone that its entries haven't measured off is uncut, and its waste is no more than they have measured. It's also proved that a block with any uncut stone has no part in its quarry's quality or cost. Only its freight can reach the highest price. (block.stet, quarry.stet)
 
-**Blade losses from thinner slabs are never blamed on the quarry.** A quarry is judged on its *grain*: how much sound and how much cracked stone went into the saw, and how much was set aside or thrown out. That's sawn again on paper into one standard slab. The pieces' sizes count too, but only in money. It's proved that if two books differ only in how the same stone was sliced, at any thickness and with any blade, each quarry gets the same quality, trend, cost and highest price in both. "The same stone" means that the logs match entry for entry, and that each sawing takes the same sound and cracked volumes. If thinner slabs leave the foreman more or less trim, that does count. It's also proved that a sawing with no rejects adds nothing to the stone that counts against a quarry. (slicing.stet, grain.stet, evidence.stet)
+**Blade losses from thinner slabs are never blamed on the quarry.** A quarry is judged on its *grain*: how much sound and how much cracked stone went into the saw, and how much was set aside or thrown out. That's sawn again on paper into one standard slab. The pieces' sizes count too, but only in money. It's proved that if two books differ only in how the same stone was sliced, at any thickness and with any blade, each quarry gets the same quality, trend, cost and highest price in both. "The same stone" means that the logs match entry for entry, that each sawing takes the same sound and cracked volumes, and that the same volumes are later found cracked or saved from rejects. If thinner slabs leave the foreman more or less trim, that does count. It's also proved that a sawing with no rejects adds nothing to the stone that counts against a quarry. (slicing.stet, grain.stet, evidence.stet)
 
 **Selling a piece never changes a quarry's figures.** It's proved that logging a piece's sale, at any price, leaves each quarry's quality, trend, cost and highest price as they were. A piece is never waste until it's scrapped or sawn, since each cause of waste is proved to be just what the log says. (slicing.stet, block.stet)
+
+**What the yard breaks or trims never changes a quarry's figures.** It's proved that logging slabs broken in handling, or cutting down good or broken ones, leaves each quarry's quality, trend, cost and highest price as they were. It's also proved that a hidden crack moves just those slabs, with their cuts, from sound stone to cracked, and that cutting down rejects moves back just the new slabs, with theirs. The loss that a quarry's page gives is only tested. (slicing.stet, entry.stet, block.stet)
+
+**Every slab is in just one place:** in stock, sold, a reject, broken or cut down. That's proved, and so is that each batch has in each place just what the log says, with the thickness and cut of the sawing that it came from. It's also proved that cutting down never makes stone, that neither it nor a breakage changes a block's uncut stone or its blade loss, and that the list of what can still be cut down has all the rejects and broken slabs, and nothing else. A block's totals of good slabs and rejects are only tested. (batch.stet, ledger.stet, block.stet, stock.stet)
 
 **Stone that gave no good slab and no piece never adds to quality.** That's proved, and so is that quality is the share that gave good slabs, with their cuts, or remains as pieces, to the nearest tenth of a point. (grain.stet)
 
 **Nothing mixes sample blocks with your own,** short of opening an older book or backup that has both. That's only tested, for each way to fill the book and to undo a deletion, with two tabs open. A browser has no lock between tabs, so it doesn't cover two that save in the same instant. (site/src/book.stet)
 
-**An entry is accepted just when the stone for it is there.** That's proved for sawing, pieces, waste, finishing and sales: it has to fit, there has to be enough left, and its date can't be before the yard had that stone. Which reason a refusal gives is only tested. (ledger.stet, block.stet, measures.stet)
+**An entry is accepted just when the stone for it is there.** That's proved for sawing, pieces, waste, finishing, sales, breakages and cuttings: it has to fit, there has to be enough left, and its date can't be before the yard had that stone. Slabs that are cut down have to be smaller, and are proved to fit just when some rows and columns of them do. Which reason a refusal gives is only tested. (ledger.stet, block.stet, measures.stet)
 
-**Nothing is sold twice.** It's proved that a sale takes just its count from just its batch, that no batch sells more than its good slabs, that no entry made after a piece's sale can saw, scrap or sell it, and that a block's stock lists all that's unsold and nothing else. What the sales brought in is only tested. So is that a form closes if another tab changes the entry that made its slabs or its piece. (ledger.stet, stock.stet)
+**Nothing is sold twice.** It's proved that a sale takes just its count from just its batch, that no batch sells more than its good slabs, that no entry made after a piece's sale can saw, scrap or sell it, and that a block's stock lists all that's unsold and nothing else. What the sales brought in is only tested. So is that a form closes if another tab changes the entry that made its slabs or its piece, or one that those slabs were cut down from. (ledger.stet, stock.stet)
 
 **A correction or a removal touches only the entry that it names.** It's proved that the others stay as they were and in their order, that the change is accepted just when every entry can still stand, and that a refused one leaves the block as it was. Undo, deleting a block and restoring a backup replace whole blocks, and are only tested. (block.stet)
 
@@ -55,7 +59,7 @@ The rules are in site/src/rules, which has no vars or views. Longer proofs are i
 - the quality chart, the headline, the yard's totals and the spreadsheet
 - all that the page draws and saves, and two tabs at once
 
-The ledger, the ranking, the pricing of pieces and Next load's other prices are each compared with a plain model on generated books, and the page tests read back figures that were worked out by hand.
+The ledger, each slab's fate, the ranking, the pricing of pieces and Next load's other prices are each compared with a plain model on generated books, and the page tests read back figures that were worked out by hand.
 
 A block's claims are part of its saved type, so changing them, `ledger_for` or how a log is replayed needs `stet accept`, which takes some minutes.
 
@@ -63,7 +67,7 @@ A block's claims are part of its saved type, so changing them, `ledger_for` or h
 
 - **A big piece is priced as standard slabs.** It's big if the standard slab fits the size that it was set aside at, and what's left is at least one standard slab with its cut. Selling it makes no difference. On paper it pays for its sawing, and turns out sound and cracked in the same proportion, by volume, as all the stone really sawn from the blocks being priced together. That's a quarry's recent blocks, or one block alone for its own cost and for the worst-block price. If nothing was sawn from them, it keeps the rate for pieces, as every smaller piece does.
 - **Such a piece's cracks are a guess, and no trim is allowed for.** It changes money alone: a slab's cost, the ranking, every price and the forecast. In tallies, quality, Stock and "Slab from a tonne" it's still a piece.
-- **Quality is the share of the stone that gave good slabs, with their cuts, or remains as pieces,** sold or not. That goes for blocks, quarries, trends and the chart.
+- **Quality is the share of the stone that gave good slabs, with their cuts, or remains as pieces,** sold or not. A slab that the yard then lost still counts, and one that showed a crack doesn't. That goes for blocks, quarries, trends and the chart.
 - **A reject's cut counts as blade loss,** both in a block's tally and in its quarry's, though it isn't sound. A quarry's tally is at the standard thickness, so it differs from the sum of its blocks' if they were sawn to another.
 - **The last sliver of a block counts against its quarry,** as trim, though its size depends on the thickness. So do thin slabs that crack on the saw, as flaws.
 - **A very high rate for pieces can give a cost below nothing,** which ranks first.
@@ -71,6 +75,7 @@ A block's claims are part of its saved type, so changing them, `ledger_for` or h
 - **A slab that shows a hidden crack becomes one of its batch's rejects,** everywhere. One that breaks in handling is "Lost in the yard" in its block's tally, and still a good slab for its quarry, whose page gives that loss apart.
 - **Cutting down makes a new batch of good slabs,** with the old thickness and saw cut. Each has to be smaller in area than the old slab, and they have to fit it in rows and columns, all the same way round. What's saved from rejects becomes sound stone, with its share of the saw's cut. What's saved from broken slabs leaves "Lost in the yard", and the offcuts of good slabs go there. Other offcuts stay where they were, and can't be cut again.
 - **Prices allow nothing for the yard's losses or for edge cutting,** neither its cost nor its blade. **Small slabs are priced by area like any others,** however small they are.
+- **A breakage's form starts with no cause chosen,** since that decides who's blamed. Correcting a cutting can't change which slabs it took, so remove it and log it again.
 - **Breaking and cutting down can't be dated before the batch was made.** That's the only limit on the past, so a cutting may be dated before the breakage that it follows in the log.
 - **A block's "Good slabs" are those sold or in stock,** and its rejects are the cracked slabs not yet cut down. The spreadsheet agrees. "Lost in the yard" is its last column, so the older ones haven't moved.
 - **Each slab costs one pass of the blade** across its face. Cuts that square a block count with its trim.
