@@ -171,9 +171,15 @@ test "the arrow keys go through the quarries, and each starts from its own figur
 }
 
 test "a load that loses money isn't summed up as a profit" {
-  tab = open_tab("/next-load?from=Bijolia+Grey")
+  set_time_limit(120s)
+  tab = open_empty_book()
+  add_finished_block(tab, "Red Hill", 15, 0)
+  tab.click("Next load")
+
+  // 6,545.6 − 1,047.3 − 4,998 − 500.49 is a loss, but the rounded lines come to a rupee.
   tab.type("Load (t)", "1")
-  tab.type("Asking price (₹/t)", "4341")
+  tab.type("Freight (₹/t)", "500.49")
+  tab.type("Asking price (₹/t)", "4998")
   expect tab.has_text(css(".advice .alert"), "loses money")
   expect tab.texts(css(".forecast .total")) == ["About even ₹1"]
 }
