@@ -81,7 +81,7 @@ A block's claims are part of its saved type, so changing them, `ledger_for` or h
 - **Each slab costs one pass of the blade** across its face. Cuts that square a block count with its trim.
 - **A block's volume is length × width × height,** so the air around a lumpy one ends up as awkward shape. Prices go by weight, and aren't affected.
 - **A quarry is judged on its last four finished blocks,** with any others bought the same day. A partly sawn block would flatter it, since most trim is written off last. Its highest price allows for the freight of its newest block, finished or not. Among one day's blocks that's the one with the highest mark, or if a mark is there twice, the dearer.
-- **Prices use the rates in Settings, and not past sales,** because thin slabs sell for less, and that isn't the quarry's doing. Next load recalls the last sale of standard slabs, and takes another rate.
+- **Prices use the rates in Settings, and not past sales,** because thin slabs sell for less, and that isn't the quarry's doing. Next load recalls the last sale of slabs of the standard thickness, cut down or not, and takes another rate.
 - **Sold slabs and pieces stay in the tally,** as stone that the block gave.
 - **A deleted block has a ten-second Undo,** and nothing asks first.
 - **Saving a block of your own clears the sample,** and the form says so first. It takes no number, spelling or freight from the sample. A sample block's purchase can't be corrected, nor its quarry renamed, but its log is free to try.
