@@ -78,6 +78,11 @@ A block's claims are part of its saved type, so changing them, `ledger_for` or h
 - **A breakage's form starts with no cause chosen,** since that decides who's blamed. Correcting a cutting can't change which slabs it took, so remove it and log it again.
 - **Breaking and cutting down can't be dated before the batch was made.** That's the only limit on the past, so a cutting may be dated before the breakage that it follows in the log.
 - **A block's "Good slabs" are those sold or in stock,** and its rejects are the cracked slabs not yet cut down. The spreadsheet agrees. "Lost in the yard" is its last column, so the older ones haven't moved.
+- **A block's "Paid for waste" is its delivered cost, times the share of its volume that its tally calls waste:** the blade, awkward shape, flaws and what's lost in the yard. Uncut stone isn't waste, so a partly sawn block shows its waste so far. Sawing charges and sales play no part.
+- **That's rounded to the nearest rupee, unless it would then be more than the block cost.** So a block of ₹100.60 that was all wasted shows ₹100, beside a cost that's shown as ₹101.
+- **Each kind of waste that the block has gets whole rupees, which add up to that.** Each is rounded down, and the rupees left over go to those that lost most by it, so each is within a rupee of its exact amount.
+- **A quarry's "Waste costs … a tonne" is what was paid for the waste in the blocks that it's judged on, divided by their weight,** to the nearest rupee. Each block counts at its own price and freight, and isn't rounded to a rupee first. Its waste is as in the quarry's tally: the blade, awkward shape and flaws at the standard thickness and cut, with pieces left as pieces. Thinner slabs and the yard's losses are the yard's doing, so they move a block's figure and never its quarry's, and the blocks' pages needn't add up to it.
+- **"Most wasteful" marks the card that shows the highest of those figures.** None is marked if another card shows the same rupees, or if only one quarry is judged.
 - **Each slab costs one pass of the blade** across its face. Cuts that square a block count with its trim.
 - **A block's volume is length × width × height,** so the air around a lumpy one ends up as awkward shape. Prices go by weight, and aren't affected.
 - **A quarry is judged on its last four finished blocks,** with any others bought the same day. A partly sawn block would flatter it, since most trim is written off last. Its highest price allows for the freight of its newest block, finished or not. Among one day's blocks that's the one with the highest mark, or if a mark is there twice, the dearer.
