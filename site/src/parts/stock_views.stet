@@ -47,7 +47,7 @@ view SpoiledSlabs(block: Block, on.start: Work) {
 }
 
 view CutDownButton(name: Str, on.click) {
-  <button class="small ghost" aria-label="Cut down {name}" on.click={on.click()}>"Cut down"</button>
+  <button class="small" aria-label="Cut down {name}" on.click={on.click()}>"Cut down"</button>
 }
 
 // `name` tells a screen reader which row's buttons these are.
@@ -56,7 +56,7 @@ pub view StockButtons(item: Item, name: Str, on.start: Work) {
     match item.goods {
       :slabs(batch) => {
         <button
-          class="small ghost"
+          class="small"
           aria-label="Slabs broke: {name}"
           on.click={on.start(suggest.breakage(item.id))}
         >
@@ -64,7 +64,7 @@ pub view StockButtons(item: Item, name: Str, on.start: Work) {
         </button>
         <CutDownButton name={name} on.click={on.start(suggest.cutting(item.id, batch, :good))}/>
         <button
-          class="small"
+          class="small primary"
           aria-label="Sell {name}"
           on.click={on.start(suggest.slab_sale(item.id, batch))}
         >
@@ -73,21 +73,21 @@ pub view StockButtons(item: Item, name: Str, on.start: Work) {
       }
       :piece(piece) => {
         <button
-          class="small ghost"
+          class="small"
           aria-label="Scrap {name}"
           on.click={on.start(:piece_scrapped(Scrapping { piece: item.id, cause: :shape }))}
         >
           "Scrap"
         </button>
         <button
-          class="small ghost"
+          class="small"
           aria-label="Saw {name}"
           on.click={on.start(suggest.sawing_of_piece(item.id, piece, book.yard_terms.standard))}
         >
           "Saw"
         </button>
         <button
-          class="small"
+          class="small primary"
           aria-label="Sell {name}"
           on.click={on.start(:piece_sold(PieceSale { piece: item.id, amount: 0 }))}
         >

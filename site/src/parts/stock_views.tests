@@ -73,3 +73,17 @@ test "a sale isn't booked to slabs that another tab has logged in place of the c
   expect not tab.is_visible("Save entry")
   expect tab.texts(css(".stock li > div")) == ["12 slabs 200 × 100 cm × 15 mm"]
 }
+
+test "everything that's done with stock looks like a button, and only Sell stands out" {
+  set_time_limit(120s)
+  tab = open_new_block()
+  saw(tab, 10, 3)
+  set_aside(tab)
+  expect tab.texts(css(".spoiled button:not(.ghost, .primary)")) == ["Cut down"]
+  for address in [tab.address(), "/stock"] {
+    tab.visit(address)
+    expect tab.texts(css(".buttons button:not(.ghost, .primary)")).sorted()
+      == ["Broke", "Cut down", "Saw", "Scrap"]
+    expect tab.texts(css(".buttons .primary")) == ["Sell", "Sell"]
+  }
+}
