@@ -58,7 +58,7 @@ fn visit_every_screen(tab: BrowserTab, quarries: [Str]) {
     tab.visit("/quarry?name={name}")
     expect tab.count(css(".dot")) > 0
     tab.click(css("tr:first-child .row-link"))
-    expect tab.count(css(".stats > div")) == 4
+    expect tab.count(css(".stats > div")) == 5
   }
 
   for screen in ["Quarries", "Blocks", "Stock"] {

@@ -2,6 +2,7 @@ import ../book
 import ../rules/block { Block }
 import ../rules/quarry { Lot }
 import ../rules/stock
+import ../rules/waste { Bill }
 import ../words
 
 pub view BlockFigures(block: Block) {
@@ -11,7 +12,7 @@ pub view BlockFigures(block: Block) {
   <dl class="stats">
     <div>
       <dt>"Cost, delivered"</dt>
-      <dd>{words.rupees(bought.stone_cost() + bought.freight_cost())}</dd>
+      <dd>{words.rupees(bought.delivered_cost())}</dd>
       <dd>"{words.rupees(bought.price)} + {words.rupees(bought.freight)} freight a tonne"</dd>
     </div>
     <div>
@@ -37,5 +38,22 @@ pub view BlockFigures(block: Block) {
         <dd>"Known once the block is finished"</dd>
       }
     </div>
+    <PaidForWaste block={block}/>
   </dl>
+}
+
+view PaidForWaste(block: Block) {
+  bill = Bill.of(block)
+
+  <div class="waste">
+    <dt>"Paid for waste"</dt>
+    <dd>{words.whole_rupees(bill.rupees)}</dd>
+    for charge in bill.charges {
+      <dd class="charge" data-fate={charge.fate}>
+        <span class="swatch"></span>"{charge.fate.label} "
+        <span class="amount">{words.whole_rupees(charge.rupees)}</span>
+      </dd>
+    }
+    if block.stage() != :finished { <dd>"So far. Uncut stone isn't waste"</dd> }
+  </div>
 }

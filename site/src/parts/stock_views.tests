@@ -28,6 +28,7 @@ test "a block's figures follow its slabs through to their sale" {
     "Good slabs 10 215.3 sq ft, and 3 rejects",
     "Sales so far ₹8,200 6 slabs still to sell",
     "Cost of a standard slab ₹769 55.0% sound stone",
+    "Paid for waste ₹8,250 Blade ₹1,950 Awkward shape ₹4,500 Flaws ₹1,800",
   ]
 }
 

@@ -8,7 +8,7 @@ import ./entry { Entry, Place, Work }
 import ./ledger { Ledger, Piece, Refusal, is_posted }
 import ./logged
 import ./measures { Cuboid, Price, Rupees, Weight }
-import ./money
+import ./money { nearest }
 import ./tally { Tally }
 
 part proofs/block
@@ -34,6 +34,13 @@ pub data Purchase {
 pub fn Purchase.stone_cost(self) -> Rupees { money.price_of_weight(@weight, @price) }
 
 pub fn Purchase.freight_cost(self) -> Rupees { money.price_of_weight(@weight, @freight) }
+
+pub fn Purchase.delivered_cost(self) -> Rupees {
+  claim result.units
+    == nearest(@price.units * @weight.units, 1000) + nearest(@freight.units * @weight.units, 1000)
+
+  @stone_cost() + @freight_cost()
+}
 
 // The ledger that a log gives. It's none if one of its entries isn't allowed where it stands.
 pub spec fn ledger_for(purchase: Purchase, log: [Entry]) -> Ledger? {

@@ -1,0 +1,84 @@
+// What waste costs in rupees, with the figures that the yard's owner worked out.
+import test_tabs { BrowserTab, css }
+import ./steps { add_block, finish, open_empty_book, open_new_block, sell_slabs, type_size }
+
+with test_tabs
+
+// The form starts at 200 × 100 cm × 30 mm, with a 7 mm cut.
+fn saw(tab: BrowserTab, good: Int, cracked: Int) {
+  tab.click("Log sawing")
+  tab.type("Good slabs", "{good}")
+  tab.type("Cracked rejects", "{cracked}")
+  tab.click("Save entry")
+}
+
+fn press(tab: BrowserTab, start_of_label: Str) {
+  tab.click(css("button[aria-label^='{start_of_label}']"))
+}
+
+fn paid(tab: BrowserTab) -> Text { tab.texts(css(".stats .waste > *")).join(", ") }
+
+test "a block's waste is paid for as it's made" {
+  set_time_limit(120s)
+  tab = open_new_block()
+  expect paid(tab) == "Paid for waste, ₹0, So far. Uncut stone isn't waste"
+  saw(tab, 24, 0)
+  expect paid(tab) == "Paid for waste, ₹2,520, Blade ₹2,520, So far. Uncut stone isn't waste"
+  finish(tab)
+  expect paid(tab) == "Paid for waste, ₹4,200, Blade ₹2,520, Awkward shape ₹1,680"
+}
+
+test "cutting down rejects takes back some of their cost, until it's removed" {
+  set_time_limit(120s)
+  tab = open_new_block()
+  saw(tab, 12, 12)
+  finish(tab)
+  half_cracked = "Paid for waste, ₹9,600, Blade ₹2,520, Awkward shape ₹1,680, Flaws ₹5,400"
+  expect paid(tab) == half_cracked
+
+  press(tab, "Cut down 12 rejects")
+  tab.type("Slabs cut down", "12")
+  tab.type("New slabs from each", "1")
+  tab.type("New length (cm)", "120")
+  tab.type("New width (cm)", "100")
+  tab.click("Save entry")
+  expect paid(tab) == "Paid for waste, ₹6,360, Blade ₹2,520, Awkward shape ₹1,680, Flaws ₹2,160"
+
+  press(tab, "Remove: Cut down")
+  expect paid(tab) == half_cracked
+}
+
+test "a piece isn't waste, kept or sold, until it's scrapped" {
+  set_time_limit(120s)
+  tab = open_new_block()
+  saw(tab, 14, 0)
+  tab.click("Set aside a piece")
+  type_size(tab, "200", "100", "37")
+  tab.click("Save entry")
+  finish(tab)
+  with_piece = "Paid for waste, ₹3,150, Blade ₹1,470, Awkward shape ₹1,680"
+  expect paid(tab) == with_piece
+
+  sell_slabs(tab, "Sell 14 slabs, 200 × 100 cm × 30 mm", "14", "75")
+  press(tab, "Sell A piece")
+  tab.type("Sold for (₹)", "2000")
+  tab.click("Save entry")
+  expect tab.is_visible("No slabs or pieces from this block are in stock.")
+  expect paid(tab) == with_piece
+
+  press(tab, "Remove: Sold a piece")
+  press(tab, "Scrap A piece")
+  tab.click("Flaws, such as cracks or clay seams")
+  tab.click("Save entry")
+  expect paid(tab) == "Paid for waste, ₹8,700, Blade ₹1,470, Awkward shape ₹1,680, Flaws ₹5,550"
+}
+
+// Exactly, they're 2,521.68, 1,681.12 and 5,403.60.
+test "the kinds of waste are rounded so that they add up" {
+  set_time_limit(120s)
+  tab = open_empty_book()
+  add_block(tab, "Red Hill", price: "2502")
+  saw(tab, 12, 12)
+  finish(tab)
+  expect paid(tab) == "Paid for waste, ₹9,606, Blade ₹2,522, Awkward shape ₹1,681, Flaws ₹5,403"
+}
