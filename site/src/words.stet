@@ -38,3 +38,5 @@ pub fn square_foot_cost(cost: Paise) -> Text {
 pub fn ceiling(per_tonne: Int?) -> Text {
   "Pay at most {rupees(Rupees(per_tonne else return "No price keeps your margin"))} a tonne"
 }
+
+pub fn waste(per_tonne: i128) -> Text { "Waste costs {whole_rupees(per_tonne)} a tonne" }

@@ -11,6 +11,8 @@ p { margin: 0 }
 .fates dd { margin: 0; font-variant-numeric: tabular-nums }
 .quality { min-height: 2.25rem; padding-top: 0.5rem; border-top: 1px solid var(--border); font-weight: 600 }
 
+.waste { font-weight: 600 }
+
 .ceiling { display: grid; margin-top: auto; padding: 0.6rem 0.75rem; border-radius: var(--radius); background: var(--success-soft); color: var(--success); text-decoration: none }
 .ceiling:hover strong { text-decoration: underline }
 .ceiling.is-over { background: var(--destructive-soft); color: var(--destructive) }

@@ -41,6 +41,7 @@ view Findings(name: Str, found: Assessment) {
     }
   </dl>
   <p class="quality"><span>"{found.quality}% sound"</span><Trend change={found.change}/></p>
+  <p class="waste">{words.waste(found.waste)}</p>
   <a href="/next-load?from={name}" class="ceiling" class.is-over={found.is_overpriced()}>
     <strong>{words.ceiling(found.ceiling)}</strong>
     <small>"You've been paying {words.rupees(found.price_paid)}"</small>

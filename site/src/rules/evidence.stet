@@ -1,7 +1,9 @@
 // All that may count for or against a quarry, for claims. A ranking is proved to follow from this
 // alone, and it says nothing of how thin any slab was, or of what has been sold.
 import ./block { Block, Purchase }
-import ./grain { Grain, Remnant, grain_in, remnants_in }
+import ./grain { Grain, Remnant, grain_in, remnants_in, without_slurry }
+import ./measures { Cut }
+import ./money { nearest }
 
 pub spec data Evidence { purchase: Purchase, is_finished: Bool, grain: Grain, pieces: [Remnant] }
 
@@ -15,6 +17,15 @@ pub spec fn Evidence.of(block: Block) -> Evidence {
 }
 
 pub spec fn evidence_of(blocks: [Block]) -> [Evidence] { blocks.map(block => Evidence.of(block)) }
+
+// What was paid for the stone that gives neither standard slabs nor pieces, at the block's own
+// price and freight. It's in thousandths of a paisa, rounded up.
+pub spec fn Evidence.waste_cost(self, standard: Cut) -> Int {
+  Purchase { price, freight, weight, size, .. } = @purchase
+  paise = nearest(price.units * weight.units, 1000) + nearest(freight.units * weight.units, 1000)
+  wasted = @grain.total() - @grain.pieces - without_slurry(@grain.sound, standard)
+  (paise * 1000 * wasted).ceil_div(size.volume())
+}
 
 // A finished block is recent until `count` others, which were bought on later days, are finished.
 pub spec fn Evidence.is_recent(self, among: [Evidence], count: Int) -> Bool {

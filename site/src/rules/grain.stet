@@ -108,7 +108,7 @@ pub fn Grain.with_pieces_sawn(self, big: Volume) -> Grain {
   Grain { ..self, sound: @sound + sound, cracked: @cracked + big - sound, pieces: @pieces - big }
 }
 
-spec fn without_slurry(stone: Int, cut: Cut) -> Int {
+pub spec fn without_slurry(stone: Int, cut: Cut) -> Int {
   stone * cut.thickness.units / (cut.thickness.units + cut.kerf.units)
 }
 

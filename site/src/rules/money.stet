@@ -29,7 +29,7 @@ pub fn scaled(value: Int, times: Int, over: Int) -> Int {
   Int(wide_scaled(value, times, over))
 }
 
-fn wide_scaled(value: i128, times: i128, over: i128) -> i128 {
+pub fn wide_scaled(value: i128, times: i128, over: i128) -> i128 {
   require over > 0
   claim result == nearest(value * times, over)
 

@@ -20,6 +20,7 @@ pub data Lot {
   weight: Tonnes = 0,
   stone_cost: Rupees = 0,
   freight_cost: Rupees = 0,
+  waste_cost: i128 = 0,  // In thousandths of a paisa.
 }
 
 pub spec fn Lot.is_total_of(self, all: [Evidence], standard: Cut) -> Bool {
@@ -35,6 +36,7 @@ pub spec fn Lot.is_total_of(self, all: [Evidence], standard: Cut) -> Bool {
       == all.sum(one => nearest(one.purchase.price.units * one.purchase.weight.units, 1000))
     and @freight_cost.units
       == all.sum(one => nearest(one.purchase.freight.units * one.purchase.weight.units, 1000))
+    and @waste_cost == all.sum(one => one.waste_cost(standard))
 }
 
 pub fn Lot.of(blocks: [Block], standard: Cut) -> Lot {
@@ -44,15 +46,24 @@ pub fn Lot.of(blocks: [Block], standard: Cut) -> Lot {
   for i, block in blocks {
     invariant lot.is_total_of(evidence_of(blocks[..i]), standard)
 
+    stone = Grain.of(block.ledger)
     lot.count += 1
-    lot.grain = lot.grain.plus(Grain.of(block.ledger))
+    lot.grain = lot.grain.plus(stone)
     lot.big_pieces += big_pieces(remnants(block.ledger), standard)
     lot.weight += block.purchase.weight
     lot.stone_cost += block.purchase.stone_cost()
     lot.freight_cost += block.purchase.freight_cost()
+    lot.waste_cost += waste_cost(block.purchase, stone, standard)
   }
 
   lot
+}
+
+// It's given a grain and no tally, so thin slabs and the yard's losses can't reach it. Rounding up
+// keeps a total that comes to just half a rupee a tonne from falling short of that.
+fn waste_cost(bought: Purchase, stone: Grain, standard: Cut) -> i128 {
+  whole = bought.size.volume()
+  (i128(bought.delivered_cost().units) * 1000 * stone.resawn(standard).waste() + whole - 1) / whole
 }
 
 pub fn Lot.outlook(self, terms: Terms) -> Outlook {
@@ -116,6 +127,7 @@ pub data Assessment {
   price_paid: Rupees,  // For a tonne, at the quarry.
   cost: Paise?,        // For a usable square foot. It's none if there were no good slabs.
   ceiling: Int?,
+  waste: i128,  // The whole rupees that were paid for waste, for each tonne bought.
 }
 
 pub fn Assessment.is_overpriced(self) -> Bool { @price_paid > Rupees(@ceiling else return true) }
@@ -191,6 +203,7 @@ pub spec fn is_assessed(
     and found.price_paid.units == nearest(lot.stone_cost.units * 1000, lot.weight.units)
     and found.cost == lot.cost_per_square_foot(terms)
     and found.ceiling == lot.ceiling(freight, terms)
+    and found.waste == nearest(lot.waste_cost, lot.weight.units * 100)
     and is_change(found.change, found.quality, earlier, terms)
 }
 
@@ -223,6 +236,7 @@ fn assess(blocks: [Block], freight: Rupees, terms: Terms) -> Assessment? {
     price_paid: money.per_tonne(lot.stone_cost, lot.weight),
     cost: lot.cost_per_square_foot(terms),
     ceiling: lot.ceiling(freight, terms),
+    waste: money.wide_scaled(lot.waste_cost, 1, lot.weight.units * 100),
   }
 }
 

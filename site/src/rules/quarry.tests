@@ -1,7 +1,7 @@
 import ./block { Purchase }
 import ./entry { Count, Work }
-import ./fixtures { block_after, broke, cut_down, five_tonnes, march, sawn }
-import ./measures { Cuboid, Cut, Kerf, Price, Thickness }
+import ./fixtures { block_after, broke, cut_down, five_tonnes, giants, march, sawn }
+import ./measures { Cuboid, Cut, Kerf, Price, Thickness, Weight }
 
 const yard = Terms {
   standard: Cut { length: 200, width: 100, thickness: 40, kerf: 10 },
@@ -118,6 +118,9 @@ test "the ranking agrees with a plain model" (book: Book) {
     expect (F64(found.cost else 0) / 100.0 - 15_000.0 / (21.5278 * slabs)).abs() < 0.01
     ceiling = (21.527821 * slabs * 80.0 / 5.0 - 500.0).floor()
     expect F64(found.ceiling else -1) == max(ceiling, -1.0)
+
+    // Without its cut, a slab is 4% of a block, and all the rest is waste at 3,000 a tonne.
+    expect F64(found.waste) == (3000.0 - 120.0 * slabs).round()
   }
 }
 
@@ -179,4 +182,48 @@ test "a quarry is judged as if the saw had shown what was later found or saved" 
     sawn(2 * found, 8, thickness: 15),
     cut_down(1, 8, :rejects, (100, 100)),
   ]) == saved
+}
+
+type Height = Int where 100 <= it <= 150
+type Heavy = Weight where it >= 1
+data Varied { height: Height, weight: Heavy, price: Price, freight: Price, good: Slices }
+type Delivery = List<Varied> where 1 <= it.size <= 5
+
+test "each block's waste counts at its own size, price and freight" (delivery: Delivery) {
+  var blocks = List<Block>(), paid = 0.0, tonnes = 0.0
+  for one in delivery {
+    Varied { height, weight, price, freight, good } = one
+    size = Cuboid { length: 200, width: 100, height }
+    purchase = Purchase { ..five_tonnes(), size, weight, price, freight }
+    blocks.push(block_after(giving(good), purchase: purchase))
+    paid += F64(price + freight) * F64(weight) * F64(height - 4 * good) / F64(height)
+    tonnes += F64(weight)
+  }
+
+  // A block's stone and its freight are each paid for to the paisa.
+  expect (F64(assessed(blocks).waste) - paid / tonnes).abs() <= 0.51
+}
+
+test "a quarry's waste is rounded only once, and a half goes up" {
+  // It wastes 4.40 rupees, which the block's page shows as 4.
+  light = Purchase { ..five_tonnes(), weight: 0.01, price: 1700 }
+  expect assessed([block_after([sawn(20, 0)], purchase: light)]).waste == 440
+
+  // Each wastes a third of its cost, and together that's 301.50 rupees for 3 tonnes.
+  size = Cuboid { length: 200, width: 100, height: 120 }
+  thirds = [Price(301), 301, 302.50].map(
+    price => block_after([sawn(20, 0), :finished(:shape)], purchase: Purchase {
+      ..five_tonnes(),
+      size,
+      weight: 1,
+      price,
+      freight: 0,
+    })
+  )
+  expect assessed(thirds).waste == 101
+}
+
+test "waste is priced for thousands of the dearest and largest blocks" {
+  set_time_limit(120s)
+  expect assessed(giants(:cracked, 6000, 200, 1_000_000)).waste == 2_000_000
 }

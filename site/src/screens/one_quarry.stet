@@ -59,6 +59,10 @@ view RecentStone(blocks: List<Block>, found: Assessment) {
       whole={found.lot.count.with_noun("recent block", "recent blocks")}
       is_quarry={true}
     />
+    <p>
+      <strong class="waste">{words.waste(found.waste)}</strong>
+      ". That's what you paid for the blade, awkward shape and flaws shown here, with freight."
+    </p>
     <p class="muted note">
       "This is the stone as if it had all been sawn to {words.millimetres(standard.thickness)}. As it was really sawn, the blade took {words.volume(slurry)}, and that's the yard's doing."
     </p>
