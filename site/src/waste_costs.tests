@@ -1,5 +1,5 @@
 // What waste costs in rupees, with the figures that the yard's owner worked out.
-import test_tabs { BrowserTab, css }
+import test_tabs { BrowserTab, css, open_tab }
 import ./steps {
   add_block, fill_in_block, finish, open_empty_book, open_new_block, sell_slabs, type_size,
 }
@@ -126,6 +126,42 @@ test "a quarry's waste is that of the blocks that it's judged on, each at its ow
   tab.click("Save terms")
   tab.back()
   expect quarry_line(tab) == "Waste costs ₹1,280 a tonne"
+}
+
+test "the one card with the highest figure is marked, and the cards keep their order" {
+  set_time_limit(180s)
+  tab = open_empty_book()
+  for (name, price, good) in [("A", "2500", 24), ("B", "2500", 12), ("C", "800", 12)] {
+    add_block(tab, name, price: price)
+    saw(tab, good, 24 - good)
+    finish(tab)
+  }
+
+  // This tab only watches, and has to follow the other at once.
+  cards = open_tab("/")
+  shown = css("article h3, .waste")
+  expect cards.texts(shown) == [
+    "A",
+    "Waste costs ₹840 a tonne",
+    "C",
+    "Waste costs ₹832 a tonne",
+    "B",
+    "Waste costs ₹1,920 a tonne Most wasteful",
+  ]
+
+  tab.click("Blocks")
+  tab.click("B-2")
+  tab.click("Change")
+  tab.click("Delete the block")
+  expect cards.texts(shown)
+    == ["A", "Waste costs ₹840 a tonne Most wasteful", "C", "Waste costs ₹832 a tonne"]
+
+  tab.click("B-3")
+  tab.click("Change")
+  tab.click("Correct the details")
+  tab.type("Price (₹/t)", "812.50")
+  tab.click("Save block")
+  expect cards.texts(shown) == ["A", "Waste costs ₹840 a tonne", "C", "Waste costs ₹840 a tonne"]
 }
 
 test "thin slabs and the yard's losses cost the block more, and never its quarry" {

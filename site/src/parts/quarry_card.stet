@@ -9,11 +9,11 @@ import ./tally_views { TallyBar }
 // A smaller change in quality than this is just the luck of the blocks.
 const least_real_change: Percent = 3
 
-pub view QuarryCard(quarry: Quarry) {
+pub view QuarryCard(quarry: Quarry, is_most_wasteful: Bool) {
   <article class="card stack">
     <h3><a href="/quarry?name={quarry.name}"><QuarryName name={quarry.name}/></a></h3>
     if quarry.assessment is some(found) {
-      <Findings name={quarry.name} found={found}/>
+      <Findings name={quarry.name} found={found} is_most_wasteful={is_most_wasteful}/>
     } else {
       <p class="muted">
         "It has {quarry.blocks.size.with_noun("block", "blocks")} in the yard, and will be judged once one is finished."
@@ -22,7 +22,7 @@ pub view QuarryCard(quarry: Quarry) {
   </article>
 }
 
-view Findings(name: Str, found: Assessment) {
+view Findings(name: Str, found: Assessment, is_most_wasteful: Bool) {
   standard = book.yard_terms.standard
   tally = found.lot.grain.resawn(standard)
 
@@ -41,7 +41,10 @@ view Findings(name: Str, found: Assessment) {
     }
   </dl>
   <p class="quality"><span>"{found.quality}% sound"</span><Trend change={found.change}/></p>
-  <p class="waste">{words.waste(found.waste)}</p>
+  <p class="waste">
+    "{words.waste(found.waste)} "
+    if is_most_wasteful { <span class="badge warning">"Most wasteful"</span> }
+  </p>
   <a href="/next-load?from={name}" class="ceiling" class.is-over={found.is_overpriced()}>
     <strong>{words.ceiling(found.ceiling)}</strong>
     <small>"You've been paying {words.rupees(found.price_paid)}"</small>

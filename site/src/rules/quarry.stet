@@ -297,6 +297,26 @@ pub fn rank(blocks: [Block], terms: Terms) -> List<Quarry> {
   quarries
 }
 
+// Whether the quarry at `at` is judged, and wastes more than every other that is, and one other is.
+spec fn wastes_most(quarries: [Quarry], at: Int) -> Bool {
+  found = quarries.get(at)?.assessment else return false
+  (any i, other in quarries { i != at and other.assessment is not none })
+    and every i, other in quarries {
+      if i != at and other.assessment is some(theirs) { theirs.waste < found.waste }
+    }
+}
+
+// Its place in the list. Figures are compared as they're shown, in whole rupees.
+pub fn most_wasteful(quarries: [Quarry]) -> Int? {
+  claim every at: Int { (result == at) == wastes_most(quarries, at) }
+
+  figures = quarries.map(quarry => quarry.assessment?.waste)
+  highest = try figures.filter_map(figure => figure).max()
+  if figures.count(figure => figure is not none) < 2 { return none }
+  if figures.count(figure => figure == highest) > 1 { return none }
+  figures.find(highest)
+}
+
 pub spec fn have_same_findings(a: [Quarry], b: [Quarry]) -> Bool {
   every first in a {
     every second in b {

@@ -227,3 +227,20 @@ test "waste is priced for thousands of the dearest and largest blocks" {
   set_time_limit(120s)
   expect assessed(giants(:cracked, 6000, 200, 1_000_000)).waste == 2_000_000
 }
+
+fn marked(blocks: [Block]) -> Text {
+  ranked = rank(blocks, yard)
+  ranked[most_wasteful(ranked) else return "none"].name
+}
+
+test "a quarry is most wasteful only beside another that's judged, and with no equal" {
+  (bad, good) = (bought("Bad", 1, giving(5)), bought("Good", 1, giving(15)))
+  expect marked([]) == "none"
+  expect marked([bad, bought("Open", 1, [sawn(0, 19)])]) == "none"
+  expect marked([bad, good, bought("Also good", 1, giving(15))]) == "Bad"
+  expect marked([bad, good, bought("Rubble", 1, [:finished(:flaws)])]) == "Rubble"
+
+  // Bad wastes 2,400 rupees a tonne, and these 2,400.40 and 2,400.80.
+  expect marked([bad, good, bought("Close", 1, giving(5), price: 2500.50)]) == "none"
+  expect marked([bad, good, bought("Worse", 1, giving(5), price: 2501)]) == "Worse"
+}

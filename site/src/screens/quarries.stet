@@ -7,6 +7,7 @@ import ../parts/quality_chart { QualityChart }
 import ../parts/quarry_card { QuarryCard }
 import ../parts/stone { Stone }
 import ../parts/tally_views { Legend, TallyBar }
+import ../rules/quarry { most_wasteful }
 import ../rules/tally { Tally }
 import ../words
 import ./layout { Layout }
@@ -19,6 +20,7 @@ view Quarries() at "/" in Layout {
 view Comparison() {
   live offers = book.quarries.filter_map(quarry => quarry.offer())
   live news = headline.write(@offers, book.yard_terms.standard)
+  live worst = most_wasteful(book.quarries)
 
   <div class="lead">
     <div class="stack">
@@ -37,7 +39,9 @@ view Comparison() {
       </p>
     </hgroup>
     <div class="cards">
-      for quarry in book.quarries { <QuarryCard quarry={quarry}/> }
+      for i, quarry in book.quarries {
+        <QuarryCard quarry={quarry} is_most_wasteful={@worst == i}/>
+      }
     </div>
   </section>
   <QualityChart quarries={book.quarries}/>
