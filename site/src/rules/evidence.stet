@@ -21,9 +21,12 @@ pub spec fn evidence_of(blocks: [Block]) -> [Evidence] { blocks.map(block => Evi
 // What was paid for the stone that gives neither standard slabs nor pieces, at the block's own
 // price and freight. It's in thousandths of a paisa, rounded up.
 pub spec fn Evidence.waste_cost(self, standard: Cut) -> Int {
+  opaque
+
   Purchase { price, freight, weight, size, .. } = @purchase
   paise = nearest(price.units * weight.units, 1000) + nearest(freight.units * weight.units, 1000)
-  wasted = @grain.total() - @grain.pieces - without_slurry(@grain.sound, standard)
+  Grain { sound, cracked, misshapen, flawed, .. } = @grain
+  wasted = sound - without_slurry(sound, standard) + cracked + misshapen + flawed
   (paise * 1000 * wasted).ceil_div(size.volume())
 }
 

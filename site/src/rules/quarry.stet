@@ -46,24 +46,27 @@ pub fn Lot.of(blocks: [Block], standard: Cut) -> Lot {
   for i, block in blocks {
     invariant lot.is_total_of(evidence_of(blocks[..i]), standard)
 
-    stone = Grain.of(block.ledger)
     lot.count += 1
-    lot.grain = lot.grain.plus(stone)
+    lot.grain = lot.grain.plus(Grain.of(block.ledger))
     lot.big_pieces += big_pieces(remnants(block.ledger), standard)
     lot.weight += block.purchase.weight
     lot.stone_cost += block.purchase.stone_cost()
     lot.freight_cost += block.purchase.freight_cost()
-    lot.waste_cost += waste_cost(block.purchase, stone, standard)
+    lot.waste_cost += waste_cost(block, standard)
+    prove evidence_of(blocks[..i + 1]) == evidence_of(blocks[..i]) + [Evidence.of(block)]
+    prove lot.waste_cost == evidence_of(blocks[..i + 1]).sum(one => one.waste_cost(standard))
   }
 
   lot
 }
 
-// It's given a grain and no tally, so thin slabs and the yard's losses can't reach it. Rounding up
+// It goes by the block's grain, so thin slabs and the yard's losses can't reach it. Rounding up
 // keeps a total that comes to just half a rupee a tonne from falling short of that.
-fn waste_cost(bought: Purchase, stone: Grain, standard: Cut) -> i128 {
-  whole = bought.size.volume()
-  (i128(bought.delivered_cost().units) * 1000 * stone.resawn(standard).waste() + whole - 1) / whole
+fn waste_cost(block: Block, standard: Cut) -> i128 {
+  claim result == Evidence.of(block).waste_cost(standard)
+
+  (wasted, whole) = (Grain.of(block.ledger).resawn(standard).waste(), block.purchase.size.volume())
+  (i128(block.purchase.delivered_cost().units) * 1000 * wasted + whole - 1) / whole
 }
 
 pub fn Lot.outlook(self, terms: Terms) -> Outlook {

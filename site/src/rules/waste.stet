@@ -13,47 +13,101 @@ pub fn Bill.of(block: Block) -> Bill {
   spec paise = block.purchase.delivered_cost().units
   spec whole = block.purchase.size.volume()
   spec tally = block.tally()
-  claim result.rupees == min(
-    nearest(paise * (whole - tally.slabs - tally.pieces - tally.uncut), 100 * whole),
-    paise / 100,
-  )
-  claim result.charges.sum(charge => charge.rupees) == result.rupees
+  spec wasted = whole - tally.slabs - tally.pieces - tally.uncut
+  claim result.rupees == min(nearest(paise * wasted, 100 * whole), paise / 100)
   claim 0 <= result.rupees * 100 <= paise
-
-  // Just the kinds of waste that it has are charged, each to within a rupee.
-  claim every fate: Fate {
-    result.charges.count(charge => charge.fate == fate)
-      == if fate is :slabs | :pieces | :uncut or tally.get(fate) == 0 { 0 } else { 1 }
-  }
-
-  claim every charge in result.charges {
-    (charge.rupees * 100 * whole - paise * tally.get(charge.fate)).abs() < 100 * whole
-  }
+  claim result.charges.sum(charge => charge.rupees) == result.rupees
+  claim are_fair(result.charges, tally, paise)
 
   bill_for(block.tally(), block.purchase.delivered_cost())
 }
 
-const kinds: [Fate] = [:blade, :shape, :flaws, :lost]
+// Each kind of waste that a tally has is charged once, to within a rupee, and nothing else is.
+spec fn are_fair(charges: [Charge], tally: Tally, paise: Int) -> Bool {
+  over = 100 * tally.total()
+  (every fate: Fate {
+    charges.count(charge => charge.fate == fate)
+      == if fate is :slabs | :pieces | :uncut or tally.get(fate) == 0 { 0 } else { 1 }
+  }) and every charge in charges { is_near(charge.rupees, paise * tally.get(charge.fate), over) }
+}
+
+// Whether `rounded` is less than one away from `top` ÷ `over`.
+spec fn is_near(rounded: Int, top: Int, over: Int) -> Bool {
+  claim if result and top == 0 { rounded == 0 }
+
+  -over < rounded * over - top < over
+}
 
 fn bill_for(tally: Tally, cost: Rupees) -> Bill {
-  over = 100 * tally.total()
+  proved require cost >= 0
+  claim result.rupees
+    == min(nearest(cost.units * tally.waste(), 100 * tally.total()), cost.units / 100)
+  claim result.charges.sum(charge => charge.rupees) == result.rupees
+  claim are_fair(result.charges, tally, cost.units)
+
+  (paise, over) = (i128(cost.units), 100 * tally.total())
 
   // Rounding up could take a block that's all waste past what it cost.
   rupees = min(money.scaled(cost.units, tally.waste(), over), cost.units / 100)
-  shares = round_to_total(kinds.map(fate => i128(cost.units) * tally.get(fate)), over, rupees)
-  charges = List.filled_by(kinds.size, i => Charge { fate: kinds[i], rupees: shares[i] })
+  prove paise * tally.waste() <= paise * tally.total()
+  prove is_near(rupees, cost.units * tally.waste(), over)
+  shares = round_to_total(
+    [paise * tally.blade, paise * tally.shape, paise * tally.flaws, paise * tally.lost],
+    over,
+    rupees,
+  )
+  prove shares[0] + shares[1] + shares[2] + shares[3] == rupees
+  charges = [
+    Charge { fate: :blade, rupees: shares[0] },
+    Charge { fate: :shape, rupees: shares[1] },
+    Charge { fate: :flaws, rupees: shares[2] },
+    Charge { fate: :lost, rupees: shares[3] },
+  ]
+  prove is_near(shares[0], cost.units * tally.blade, over)
+  prove is_near(shares[1], cost.units * tally.shape, over)
+  prove is_near(shares[2], cost.units * tally.flaws, over)
+  prove is_near(shares[3], cost.units * tally.lost, over)
+  prove every charge in charges {
+    is_near(charge.rupees, cost.units * tally.get(charge.fate), over)
+  }
+
+  prove every charge in charges { tally.get(charge.fate) > 0 or charge.rupees == 0 }
   Bill { rupees, charges: charges.filter(charge => tally.get(charge.fate) > 0) }
 }
 
 // Rounds down each of `tops` ÷ `over`, and gives what's then missing from `total` to those that
 // lost most. Sharing out the rounded total by weight could leave one more than a rupee out.
 fn round_to_total(tops: [i128], over: Int, total: Int) -> List<Int> {
-  var rounded = tops.map(top => Int(top / over))
+  proved require over > 0 and tops.all(top => top >= 0)
+  proved require is_near(total, tops.sum(), over)
+  claim result.size == tops.size and result.sum() == total
+  claim every i, top in tops { is_near(result[i], top, over) }
+
+  var rounded = List<Int>(), losses = List<Int>()
+  for at, top in tops {
+    invariant are_rounded(tops[..at], over, rounded, losses) and losses.sum() >= 0
+
+    rounded.push(Int(top / over))
+    losses.push(Int(top % over))
+  }
+
   while rounded.sum() < total {
-    losses = List.filled_by(tops.size, i => tops[i] - i128(rounded[i]) * over)
+    invariant are_rounded(tops, over, rounded, losses) and rounded.sum() <= total
+
     most = losses.max() else panic("something is missing")
-    rounded[losses.find(most) else panic("it's one of them")] += 1
+    at = losses.find(most) else panic("it's one of them")
+    rounded[at] += 1
+    losses[at] -= over
   }
 
   rounded
+}
+
+spec fn are_rounded(tops: [i128], over: Int, rounded: [Int], losses: [Int]) -> Bool {
+  rounded.size == tops.size
+    and losses.size == tops.size
+    and rounded.sum() * over + losses.sum() == tops.sum()
+    and every i, top in tops {
+      rounded[i] * over + losses[i] == top and losses[i].abs() < over
+    }
 }
