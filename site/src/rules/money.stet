@@ -36,6 +36,13 @@ pub fn wide_scaled(value: i128, times: i128, over: i128) -> i128 {
   (value * times * 2 + over).floor_div(over * 2)
 }
 
+pub fn share_rounded_up(amount: Int, part: Int, whole: Int) -> Int {
+  require amount >= 0 and 0 <= part <= whole and whole > 0
+  claim result == (amount * part).ceil_div(whole) and 0 <= result <= amount
+
+  Int((i128(amount) * part + whole - 1) / whole)
+}
+
 // Areas are in square centimetres, here and below.
 pub fn square_feet(area: Int) -> SquareFeet {
   SquareFeet.units(scaled(area, 100_000, square_centimetres_in_10_000_square_feet))

@@ -62,11 +62,18 @@ pub fn Lot.of(blocks: [Block], standard: Cut) -> Lot {
 
 // It goes by the block's grain, so thin slabs and the yard's losses can't reach it. Rounding up
 // keeps a total that comes to just half a rupee a tonne from falling short of that.
-fn waste_cost(block: Block, standard: Cut) -> i128 {
+fn waste_cost(block: Block, standard: Cut) -> Int {
   claim result == Evidence.of(block).waste_cost(standard)
 
-  (wasted, whole) = (Grain.of(block.ledger).resawn(standard).waste(), block.purchase.size.volume())
-  (i128(block.purchase.delivered_cost().units) * 1000 * wasted + whole - 1) / whole
+  // A quarry is never charged for more than its stone cost.
+  claim 0 <= result <= block.purchase.delivered_cost().units * 1000
+
+  wasted = Grain.of(block.ledger).resawn(standard).waste()
+  money.share_rounded_up(
+    block.purchase.delivered_cost().units * 1000,
+    wasted,
+    block.purchase.size.volume(),
+  )
 }
 
 pub fn Lot.outlook(self, terms: Terms) -> Outlook {

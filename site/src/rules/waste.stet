@@ -49,24 +49,18 @@ fn bill_for(tally: Tally, cost: Rupees) -> Bill {
 
   // Rounding up could take a block that's all waste past what it cost.
   rupees = min(money.scaled(cost.units, tally.waste(), over), cost.units / 100)
-  prove paise * tally.waste() <= paise * tally.total()
   prove is_near(rupees, cost.units * tally.waste(), over)
   shares = round_to_total(
     [paise * tally.blade, paise * tally.shape, paise * tally.flaws, paise * tally.lost],
     over,
     rupees,
   )
-  prove shares[0] + shares[1] + shares[2] + shares[3] == rupees
   charges = [
     Charge { fate: :blade, rupees: shares[0] },
     Charge { fate: :shape, rupees: shares[1] },
     Charge { fate: :flaws, rupees: shares[2] },
     Charge { fate: :lost, rupees: shares[3] },
   ]
-  prove is_near(shares[0], cost.units * tally.blade, over)
-  prove is_near(shares[1], cost.units * tally.shape, over)
-  prove is_near(shares[2], cost.units * tally.flaws, over)
-  prove is_near(shares[3], cost.units * tally.lost, over)
   prove every charge in charges {
     is_near(charge.rupees, cost.units * tally.get(charge.fate), over)
   }
