@@ -24,44 +24,60 @@ A host has to serve the site at its top, and answer every address with index.htm
 
 ## The rules, and what's proved
 
-The rules are in site/src/rules, which has no vars or views. Longer proofs are in its proofs/ folder.
+The rules are in site/src/rules, which has no vars or views. Longer proofs are in its proofs/ folder. Below, *a quarry's figures* are its quality, its trend, its cost for a slab, its cost of waste and its highest price.
 
-**Slabs, pieces, waste and uncut stone always add up to the block's volume.** That's proved to the cubic millimetre for every block that can exist, including one that's been corrected or loaded from a file. So is that its slabs, its pieces and each cause of waste are just what its log says, and that the rounded volumes and percentages of a tally add up. (ledger.stet, block.stet, logged.stet, tally.stet)
+**Slabs, pieces, waste and uncut stone always add up to the block's volume.** That's proved to the cubic millimetre for every block, even one that's been corrected or loaded from a file. It's also proved that each line of a block's tally is just what its log says, and that the rounded volumes and percentages add up. (ledger.stet, block.stet, logged.stet, tally.stet)
 
-**A partly sawn block never has its uncut stone counted as waste.** It's proved that until a block has a "finish" entry, all the stone that its entries haven't measured off is uncut, and its waste is no more than they have measured. It's also proved that a block with any uncut stone has no part in its quarry's quality, cost or cost of waste. Only its freight can reach the highest price. (block.stet, quarry.stet)
+**A partly sawn block never has its uncut stone counted as waste.** It's proved that until you finish a block, all the stone that its entries haven't measured off is uncut. It's also proved that a block with any uncut stone has no part in its quarry's figures, except that the highest price allows for its freight if it's the newest. (block.stet, quarry.stet)
 
-**Blade losses from thinner slabs are never blamed on the quarry.** A quarry is judged on its *grain*: how much sound and how much cracked stone went into the saw, and how much was set aside or thrown out. That's sawn again on paper into one standard slab. The pieces' sizes count too, but only in money. It's proved that if two books differ only in how the same stone was sliced, at any thickness and with any blade, each quarry gets the same quality, trend, cost, cost of waste and highest price in both. "The same stone" means that the logs match entry for entry, that each sawing takes the same sound and cracked volumes, and that the same volumes are later found cracked or saved from rejects. If thinner slabs leave the foreman more or less trim, that does count. It's also proved that a sawing with no rejects adds nothing to the stone that counts against a quarry. (slicing.stet, grain.stet, evidence.stet)
+**Blade losses from thinner slabs are never blamed on the quarry.** A quarry is judged as if its stone had been sawn into the standard slab. It's proved that slicing the same stone to any thickness, with any blade, gives each quarry the same figures. "The same stone" means that the logs match entry for entry, with the same volumes sawn sound, found cracked and saved from rejects. So if thinner slabs leave more trim, or crack more, that does count. It's also proved that a sawing with no rejects adds nothing to the stone that counts against quality. The blade's loss at the standard thickness does count in a quarry's cost of waste, even for flawless stone. (slicing.stet, grain.stet, evidence.stet)
 
-**Selling a piece never changes a quarry's figures.** It's proved that logging a piece's sale, at any price, leaves each quarry's quality, trend, cost, cost of waste and highest price as they were. A piece is never waste until it's scrapped or sawn, since each cause of waste is proved to be just what the log says. (slicing.stet, block.stet)
+**Selling a piece never changes a quarry's figures.** That's proved for logging a sale at any price. So is that a piece isn't waste until it's scrapped or sawn. (slicing.stet, block.stet)
 
-**What the yard breaks or trims never changes a quarry's figures.** It's proved that logging slabs broken in handling, or cutting down good or broken ones, leaves each quarry's quality, trend, cost, cost of waste and highest price as they were. It's also proved that a hidden crack moves just those slabs, with their cuts, from sound stone to cracked, and that cutting down rejects moves back just the new slabs, with theirs. The loss that a quarry's page gives is only tested. (slicing.stet, entry.stet, block.stet)
+**What the yard breaks or trims never changes a quarry's figures.** That's proved for logging slabs broken in handling, and for cutting down good or broken ones. Hidden cracks and rejects do count. It's proved that a hidden crack moves just those slabs, with their cuts, from sound stone to cracked, and that cutting down rejects moves back just the new slabs, with theirs. The total of the yard's losses on a quarry's page is only tested. (slicing.stet, entry.stet, block.stet)
 
-**Every slab is in just one place:** in stock, sold, a reject, broken or cut down. That's proved, and so is that each batch has in each place just what the log says, with the thickness and cut of the sawing that it came from. It's also proved that cutting down never makes stone, that neither it nor a breakage changes a block's uncut stone or its blade loss, and that the list of what can still be cut down has all the rejects and broken slabs, and nothing else. A block's totals of good slabs and rejects are only tested. (batch.stet, ledger.stet, block.stet, stock.stet)
+**Every slab is in just one place:** in stock, sold, a reject, broken or cut down. It's proved that each batch's counts are just what the log says, and that its slabs keep the thickness and cut that they were sawn with. It's also proved that cutting down never makes stone, and that neither it nor a breakage changes a block's uncut stone or blade loss. So is that "Can still be cut down" lists all the rejects and broken slabs, and nothing else. A block's totals of good slabs and rejects are only tested. (batch.stet, ledger.stet, block.stet, stock.stet)
 
 **Stone that gave no good slab and no piece never adds to quality.** That's proved, and so is that quality is the share that gave good slabs, with their cuts, or remains as pieces, to the nearest tenth of a point. (grain.stet)
 
-**Nothing mixes sample blocks with your own,** short of opening an older book or backup that has both. That's only tested, for each way to fill the book and to undo a deletion, with two tabs open. A browser has no lock between tabs, so it doesn't cover two that save in the same instant. (site/src/book.stet)
+**Nothing mixes sample blocks with your own,** short of opening an older book or backup that has both. That's only tested, for each way to fill the book and to undo a deletion, with two tabs open. (site/src/book.stet)
 
-**An entry is accepted just when the stone for it is there.** That's proved for sawing, pieces, waste, finishing, sales, breakages and cuttings: it has to fit, there has to be enough left, and its date can't be before the yard had that stone. Slabs that are cut down have to be smaller, and are proved to fit just when some rows and columns of them do. Which reason a refusal gives is only tested. (ledger.stet, block.stet, measures.stet)
+**An entry is accepted just when the stone for it is there.** For every kind of entry, it's proved that this means three things:
 
-**Nothing is sold twice.** It's proved that a sale takes just its count from just its batch, that no batch sells more than its good slabs, that no entry made after a piece's sale can saw, scrap or sell it, and that a block's stock lists all that's unsold and nothing else. What the sales brought in is only tested. So is that a form closes if another tab changes the entry that made its slabs or its piece, or one that those slabs were cut down from. (ledger.stet, stock.stet)
+- It takes some stone or slabs, and at least that much is left.
+- The size fits the block as it was bought, or the piece as it was set aside. The book doesn't know the shape of what's left. Slabs that are cut down have to be smaller, and fit the old slab in rows and columns.
+- The date isn't before the block was bought, or before the piece or the batch was made.
 
-**A correction or a removal touches only the entry that it names.** It's proved that the others stay as they were and in their order, that the change is accepted just when every entry can still stand, and that a refused one leaves the block as it was. Undo, deleting a block and restoring a backup replace whole blocks, and are only tested. (block.stet)
+The reason that a refusal gives, and a form's refusal of a future date, are only tested. (ledger.stet, block.stet, measures.stet)
 
-**Each quarry is judged on its own latest finished blocks.** It's proved that every block is listed once, under the quarry that has its name, and that quarries are in order of cost. So is that a quarry's figures come from the total of just its latest finished blocks. Which spellings count as one name is only tested. (quarry.stet, evidence.stet, grain.stet)
+**Nothing is sold twice.** It's proved that a sale takes just its count from just its batch, and that no batch sells more than its good slabs. So is that a sold piece can't then be sawn, scrapped or sold, and that a block's stock lists all that's unsold and nothing else. What the sales brought in is only tested. So is that a form closes if another tab changes the slabs or the piece that it was opened for. (ledger.stet, stock.stet)
 
-**The highest price keeps your margin.** It's proved that the expected sales, sawing and cost follow from the grain and your rates, to the nearest square centimetre and paisa, once just the big pieces have been sawn on paper and have cracked in proportion. So is that the price is the highest whole rupee that keeps the margin, that it never loses money, that more cracks never raise it while the big pieces stay the same, and that the verdict on an asking price agrees with it. The forecast is proved never to say "Profit" of a load that loses money, or "Loss" of one that doesn't. Within two rupees, it says "About even". At the same freight and rates, it's proved that Next load gives the price on the quarry's card. That the screen opens on that freight and those rates, and follows them until they're typed over, is only tested. (grain.stet, outlook.stet, quarry.stet, load.stet)
+**A correction or a removal touches only the entry that it names.** It's proved that the others stay as they were written, in their order, that the change is accepted just when every entry can still stand, and that a refused one changes nothing. What the others come to can still change. Correcting a slab's size reprices its sales, and stone that's freed in a block that you've finished becomes waste, which counts against the quarry. Undo, deleting a block and restoring a backup are only tested. (block.stet)
 
-**A block's amounts for waste add up to its "Paid for waste", which is never more than its delivered cost.** That's proved, and so is that it's the nearest rupee that isn't more, that uncut stone has no part in it, and that just the kinds of waste that the block has are listed, each within a rupee of its exact amount. Which kind gets a spare rupee is only tested. (waste.stet)
+**Each quarry is judged on its own latest finished blocks,** by the day that they were bought. It's proved that its figures come from the total of just those blocks, except that the trend compares them with its earlier ones, and the highest price allows for its newest freight. It's also proved that every block is listed once, under the quarry that has its name, and that the quarry with the cheapest slab comes first. Which spellings count as one name is only tested. (quarry.stet, evidence.stet, grain.stet)
 
-**A quarry's cost of waste comes from just the blocks that it's judged on.** It's proved that each counts at its own price and freight, sawn on paper to the standard thickness, and never for more than it cost, and that their total is divided by their weight, to the nearest rupee. It's also proved that a quarry is picked as most wasteful just when another is judged too, and every other that's judged has a lower figure. That the mark is drawn on its card is only tested. (evidence.stet, quarry.stet)
+**The highest price keeps your margin,** if the next load is like the recent blocks and sells at your rates. These are proved:
 
-**Where the proofs stop.** They cover calls that finish, so they don't rule out an overflow. That every screen works on whatever a form or a restore accepts is tested, with the most extreme sizes, rates, dates and ids, and the prices with 6,000 of the largest blocks from each of three quarries. The limits on a measurement or a price are checked as it's typed or loaded. These are only tested too:
+- The expected sales, sawing and cost follow from that stone and those rates. Big pieces are taken to crack as the sawn slabs did, which is a guess.
+- The price is the highest whole rupee that keeps the margin, and paying it loses no money on those figures.
+- Turning good slabs into rejects never raises it. That doesn't cover flaws that are thrown out unsawn, so of two quarries with big pieces, the more flawed can get the higher price.
+- The verdict on an asking price agrees with it. The forecast never says "Profit" of a load that loses money, or "Loss" of one that doesn't. Within two rupees, it says "About even".
+- At the same freight and rates, Next load gives the price on the quarry's card.
+
+That Next load opens on that freight and those rates, and follows them until they're typed over, is only tested. (grain.stet, outlook.stet, quarry.stet, load.stet)
+
+**A block's amounts for waste add up to its "Paid for waste", which is never more than its delivered cost.** That's proved, and so is that uncut stone has no part in it, and that it's rounded to the nearest rupee unless that would pass the cost. It's also proved that just the kinds of waste that the block has are listed, each within a rupee of its exact amount. Which kind gets a spare rupee is only tested. (waste.stet)
+
+**A quarry's cost of waste comes from just the blocks that it's judged on.** It's proved that each counts at its own price and freight, at the standard thickness, and never for more than it cost, and that their total is divided by their weight, to the nearest rupee. It's also proved that a quarry is picked as "Most wasteful" just when two or more are judged, and it alone has the highest figure. (evidence.stet, quarry.stet)
+
+**Where the proofs stop.** They don't rule out a crash on a number that's too large. Tests cover that, by taking every screen through the most extreme sizes, rates, dates and ids that a form or a restore accepts, and by pricing 6,000 of the largest blocks from each of three quarries. The limits on a measurement or a price are checked as it's typed or loaded. These are only tested too:
 
 - turning measurements into volumes
 - the forecast's amounts, the worst-block price and the rival's price on Next load
 - the quality chart, the headline, the yard's totals and the spreadsheet
 - all that the page draws and saves, and two tabs at once
+
+None of these rules covers two tabs that save in the same instant, when one tab's entry can be lost without a word. REVIEWS.md has that and other known gaps, with examples.
 
 The ledger, each slab's fate, the ranking, the pricing of pieces and Next load's other prices are each compared with a plain model on generated books, and the page tests read back figures that were worked out by hand.
 
