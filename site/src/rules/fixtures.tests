@@ -82,3 +82,11 @@ pub fn giants(gives: Extreme, count: Int, weight: Weight, price: Price) -> List<
     })
   })
 }
+
+// A finished block of 24 slabs of the standard thickness, of which the rest were rejects.
+pub fn block_of_24(quarry: Str, good: Count, day: Date = march(1)) -> Block {
+  block_after(
+    [sawn(good, 24 - good, thickness: 30, kerf: 7), :finished(:shape)],
+    purchase: Purchase { ..five_tonnes(), mark: "{quarry}-{day}", quarry, bought_on: day },
+  )
+}
