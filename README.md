@@ -18,6 +18,7 @@ Put your own rates, margin and standard slab in **Settings**, since the ones it 
     stet run --watch    # serves it at http://127.0.0.1:8080
     stet prove          # proves the claims
     stet test           # runs the tests, which need Node 22.15 or later, and Chromium
+    stet test --scripts # runs test/restore.py too, which needs Python 3
     stet release        # writes the site to site/dist
 
 A host has to serve the site at its top, and answer every address with index.html.
@@ -52,7 +53,9 @@ The reason that a refusal gives, and a form's refusal of a future date, are only
 
 **Nothing is sold twice.** It's proved that a sale takes just its count from just its batch, and that no batch sells more than its good slabs. So is that a sold piece can't then be sawn, scrapped or sold, and that a block's stock lists all that's unsold and nothing else. What the sales brought in is only tested. So is that a form closes if another tab changes the slabs or the piece that it was opened for. (ledger.stet, stock.stet)
 
-**A correction or a removal touches only the entry that it names.** It's proved that the others stay as they were written, in their order, that the change is accepted just when every entry can still stand, and that a refused one changes nothing. What the others come to can still change. Correcting a slab's size reprices its sales, and stone that's freed in a block that you've finished becomes waste, which counts against the quarry. Undo, deleting a block and restoring a backup are only tested. (block.stet)
+**A correction or a removal touches only the entry that it names.** It's proved that the others stay as they were written, in their order, that the change is accepted just when every entry can still stand, and that a refused one changes nothing. What the others come to can still change. Correcting a slab's size reprices its sales, and stone that's freed in a block that you've finished becomes waste, which counts against the quarry. Undo and deleting a block are only tested. (block.stet)
+
+**After a restore, the blocks and the settings are all the old ones or all the backup's.** The page says that it's restored only once all of it is saved, and otherwise says that it failed, and keeps the old book. That's only tested: over books that have unreadable blocks or unsaved changes, with two tabs open, and in a Chromium that's short of room or killed partway. It rests on the browser's saving one batch of changes all or none. A change that another tab couldn't save is still that tab's to save, and can land on the restored book. (site/src/book.stet, leaf.stet, test/restore.py)
 
 **Each quarry is judged on its own latest finished blocks,** by the day that they were bought. It's proved that its figures come from the total of just those blocks, except that the trend compares them with its earlier ones, and the highest price allows for its newest freight. It's also proved that every block is listed once, under the quarry that has its name, and that the quarry with the cheapest slab comes first. Which spellings count as one name is only tested. (quarry.stet, evidence.stet, grain.stet)
 
@@ -112,6 +115,7 @@ A block's claims are part of its saved type, so changing them, `ledger_for` or h
 - **Saving a block of your own clears the sample,** and the form says so first. It takes no number, spelling or freight from the sample. A sample block's purchase can't be corrected, nor its quarry renamed, but its log is free to try.
 - **Undo doesn't mix the two kinds.** Putting back your own block clears a sample that has been opened since, and a sample block isn't put back among yours. An older book or backup that has both keeps both until the sample is next cleared, which keeps all of your own. There, a rename moves only your blocks.
 - **An absurd figure is worked out and shown in full.** A backup is refused as damaged if a block's id couldn't be part of an address. A log whose ids have been edited past a million million is numbered afresh.
+- **The settings are saved with the blocks.** Those that an earlier version of the page saved count until you next save settings or restore a backup. A restore needs room for the whole backup, beside the book that it replaces.
 - **What can't be read is left out, with a warning on every screen.** Such settings give way to the starting guesses. Such a block is in no new backup, and restoring one erases it, after saying so.
 
 ## Stet's parts

@@ -7,25 +7,38 @@ import unicode
 import widgets/toasts
 import ./rules/backup { Backup }
 import ./rules/block { Block, Change, Purchase, QuarryName }
+import ./rules/leaf { Leaf, terms_key }
 import ./rules/quarry { Quarry }
 import ./rules/terms { Terms }
 import ./sample
 
-live saved_blocks = storage.records<Block>("blocks", shows_notice: false)
-live saved_terms = storage.slot("terms", Terms {}, area: :unsent, shows_notice: false)
+const collection = "blocks"
+
+live saved = storage.records<Leaf>(collection, shows_notice: false)
 live has_visited = storage.slot("has_visited", false)
 
-pub live is_loading = @saved_blocks.is_loading
+// Earlier versions of the page kept the terms here. They count until the book has its own.
+live older_terms = storage.slot("terms", Terms {}, area: :unsent)
+live has_terms = @saved.all.has(terms_key) or @saved.unreadable.has(terms_key)
 
-pub live cannot_save =
-  @saved_blocks.has_failed or @saved_blocks.is_unavailable or @saved_terms.has_failed
+pub live is_loading = @saved.is_loading
+pub live cannot_save = @saved.has_failed or @saved.is_unavailable
+pub live unreadable_count = @saved.unreadable.count(key => key != terms_key)
 
-pub live unreadable_count = @saved_blocks.unreadable.size
-pub live has_unreadable_terms = @saved_terms.is_unreadable
+pub live has_unreadable_terms = if @has_terms {
+  @saved.unreadable.has(terms_key)
+} else {
+  @older_terms.is_unreadable
+}
+
+pub live yard_terms = match @saved.all.get(terms_key) {
+  some(:terms(kept)) => kept
+  else => if @has_terms { Terms {} } else { @older_terms.value }
+}
+
 pub live has_sample = @blocks.any(sample.is_sample)
-pub live blocks = @saved_blocks.all.values()
+pub live blocks = @saved.all.values().filter_map(leaf => leaf.as_block())
 live short_of_ids = @blocks.filter(block => block.is_short_of_ids())
-pub live yard_terms = @saved_terms.value
 pub live quarries = quarry.rank(@blocks, @yard_terms)
 
 // A real purchase takes no number, spelling or freight from the sample.
@@ -48,11 +61,25 @@ fn local_date() -> Date {
 
 // Returns false if the browser couldn't save them.
 pub fn set_terms(new: Terms) -> Bool {
-  @saved_terms.set(new)
-  not @saved_terms.has_failed
+  @saved.set(terms_key, :terms(new))
+  await is_on_disk(@saved)
 }
 
-pub fn find(id: Str) -> Block? { @saved_blocks.all.get(id) }
+// Waits for the latest changes, and returns whether they were saved.
+fn is_on_disk(leaves: storage.records<Leaf>) -> Bool {
+  if leaves.has_failed {
+    // That stays true until a save works, so nothing but time shows that this one hasn't.
+    await race(() => await until leaves.is_saved, () => await sleep(3s))
+  } else {
+    await until leaves.is_saved or leaves.has_failed
+  }
+
+  leaves.is_saved
+}
+
+pub fn find(id: Str) -> Block? { (try @saved.all.get(id)).as_block() }
+
+fn put(block: Block) { @saved.set(block.id, :block(block)) }
 
 pub fn find_quarry(name: Str) -> Quarry? { @quarries.first_where(quarry => quarry.is_named(name)) }
 
@@ -79,12 +106,13 @@ pub fn is_mark_taken(mark: Str, own_id: Str) -> Bool {
 pub fn add(purchase: Purchase) -> Text {
   id = page.uuid()
   clear_sample()
-  @saved_blocks.set(id, Block(id, purchase))
+  put(Block(id, purchase))
   id
 }
 
 pub fn change(id: Str, wanted: Change) {
-  @saved_blocks.change(id, block => {
+  @saved.change(id, leaf => {
+    :block(block) = edit leaf else return
     if wanted is :correct_purchase(_) and sample.is_sample(block) {
       panic("a sample block's purchase can't be corrected")
     }
@@ -108,7 +136,7 @@ pub fn strike(block: Block, entry_id: Int) {
 }
 
 pub fn remove(block: Block) {
-  @saved_blocks.remove(block.id)
+  @saved.remove(block.id)
   offer_undo("Deleted block {block.purchase.mark}.", block, none)
 }
 
@@ -120,9 +148,9 @@ action offer_undo(message: Text, before: Block, after: Block?) {
   was_shared = is_mark_taken(before.purchase.mark, before.id)
 
   // Nor does putting an older book that has both kinds of block back just as it was.
-  mixed_book = if would_mix(before) { some(@saved_blocks.all) } else { none }
+  mixed_book = if would_mix(before) { some(blocks_by_id()) } else { none }
   if not await toasts.show_with_button(message, "Undo") { return }
-  mixes = would_mix(before) and mixed_book != @saved_blocks.all
+  mixes = would_mix(before) and mixed_book != blocks_by_id()
   if find(before.id) != after {
     toasts.show("That can't be undone, because the block has changed since.", kind: :error)
   } else if not was_shared and is_mark_taken(before.purchase.mark, before.id) {
@@ -135,9 +163,11 @@ action offer_undo(message: Text, before: Block, after: Block?) {
       toasts.show("Your block is back, so the sample yard has been cleared.")
     }
 
-    @saved_blocks.set(before.id, before)
+    put(before)
   }
 }
+
+fn blocks_by_id() -> Map<Text, Block> { Map.of(@blocks, block => (block.id, block)) }
 
 // Whether the book has blocks, and none of them is real or made up as this one is.
 fn would_mix(block: Block) -> Bool {
@@ -145,32 +175,64 @@ fn would_mix(block: Block) -> Bool {
     and @blocks.all(other => sample.is_sample(other) != sample.is_sample(block))
 }
 
-pub fn restore(from: Backup) {
-  for id in @saved_blocks.all.keys() + @saved_blocks.unreadable { @saved_blocks.remove(id) }
-  for block in from.blocks { @saved_blocks.set(block.id, block) }
-  @saved_terms.set(from.yard_terms)
+// Restores a backup when it's drawn, and ends by saying whether that was saved.
+pub view Restorer(from: Backup, on.end: Bool) {
+  // Records go on showing a change that couldn't be saved, and try it again with the next. So the
+  // backup is written through a second set, which goes with this view.
+  live scratch = storage.records<Leaf>(collection, shows_notice: false)
+
+  task restore {
+    await until not @scratch.is_loading
+    if @scratch.is_unavailable or not await write_over(@scratch, from) {
+      return await on.end(false)
+    }
+
+    // The old book's unsaved changes would otherwise land on the backup.
+    if not @saved.is_saved { _ = await write_over(@saved, from) }
+    await until @saved.all == @scratch.all or @scratch.has_failed or @cannot_save
+    await on.end(true)
+  }
+}
+
+// Replaces the whole book in one save, and returns whether that worked. A browser that's full may
+// refuse every write and still carry out a removal, so nothing is removed until then.
+fn write_over(leaves: storage.records<Leaf>, from: Backup) -> Bool {
+  for key in leaves.all.keys() + leaves.unreadable { leaves.set(key, :blank) }
+  for block in from.blocks { leaves.set(block.id, :block(block)) }
+  leaves.set(terms_key, :terms(from.yard_terms))
+  if not await is_on_disk(leaves) { return false }
+
+  for key in leaves.all.keys() {
+    if leaves.all.get(key) is some(:blank) { leaves.remove(key) }
+  }
+
+  // A blank that's left does no harm.
+  _ = await is_on_disk(leaves)
+  true
 }
 
 // It isn't part of restoring, since an earlier version of the page may have restored the block.
 task keep_ids_to_spare {
   restart on @short_of_ids
 
-  for block in @short_of_ids { @saved_blocks.set(block.id, block.renumbered()) }
+  for block in @short_of_ids { put(block.renumbered()) }
 }
 
 task greet_with_sample {
-  run while not @saved_blocks.is_loading
+  run while not @saved.is_loading
 
   if @has_visited.value { return }
   @has_visited.set(true)
-  add_sample()
+
+  // A browser that's killed may forget a visit, and keep a restored book that has no blocks.
+  if not @has_terms { add_sample() }
 }
 
 pub fn add_sample() {
   if not @blocks.is_empty() { return }
-  for block in sample.blocks(@today) { @saved_blocks.set(block.id, block) }
+  for block in sample.blocks(@today) { put(block) }
 }
 
 pub fn clear_sample() {
-  for block in @blocks.filter(sample.is_sample) { @saved_blocks.remove(block.id) }
+  for block in @blocks.filter(sample.is_sample) { @saved.remove(block.id) }
 }

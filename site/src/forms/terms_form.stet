@@ -10,14 +10,14 @@ pub view TermsForm() {
   var draft = Draft.of(book.yard_terms)
 
   fn save(edited: calls.Edit<Terms>) {
-    if book.set_terms(form_state.typed(edited)) {
+    if await book.set_terms(form_state.typed(edited)) {
       toasts.show("Saved. Every quarry has been priced again.", kind: :success)
     } else {
       toasts.show("This browser couldn't keep those terms.", kind: :error)
     }
   }
 
-  <form class="card" edits={edit @draft} key="terms" on.submit={save(form)}>
+  <form class="card" edits={edit @draft} key="terms" on.submit={await save(form)}>
     <hgroup>
       <h2>"The standard slab"</h2>
       <p>"Quarries are compared as if all their stone had been sawn to this."</p>

@@ -8,6 +8,8 @@ import widgets/toasts
 import ../book
 import ../rules/backup { Backup }
 
+var under_way: Backup? = none
+
 pub view Safekeeping() {
   var chosen: Backup? = none
 
@@ -53,8 +55,7 @@ fn download_backup() {
 
 view RestoreQuestion(chosen: Backup, on.close) {
   fn restore() {
-    book.restore(chosen)
-    toasts.show("The backup is restored.", kind: :success)
+    @under_way = chosen
     on.close()
   }
 
@@ -72,6 +73,29 @@ view RestoreQuestion(chosen: Backup, on.close) {
       <button on.click={on.close()}>"Cancel"</button>
       <button class="danger" on.click={restore()}>"Replace my book"</button>
     </div>
+  </dialog.AlertDialog>
+}
+
+// The layout draws this, so that a restore goes on whichever screen is open.
+pub view RestoreUnderWay() {
+  fn end(is_restored: Bool) {
+    @under_way = none
+    if is_restored {
+      toasts.show("The backup is restored.", kind: :success)
+    } else {
+      toasts.show(
+        "The restore failed, because this browser couldn't save it. Nothing has changed.",
+        kind: :error,
+        duration: 10s,
+      )
+    }
+  }
+
+  from = @under_way else return
+
+  <book.Restorer from={from} on.end={end(value)}/>
+  <dialog.AlertDialog class="confirm" aria-label="Restoring the backup" on.close={}>
+    <p aria-busy="true">"Restoring the backup…"</p>
   </dialog.AlertDialog>
 }
 

@@ -1,8 +1,9 @@
-import test_tabs { BrowserTab, css, open_tab }
+import test_tabs { BrowserTab, css, open_tab, wait }
 import ../rules/block { Block }
 import ../rules/fixtures { five_tonnes }
 import ../steps {
-  choose_backup, download, open_empty_book, open_new_block, saw, sell_slabs, set_aside, volumes,
+  choose_backup, download, open_empty_book, open_new_block, restore_book, saw, sell_slabs,
+  set_aside, volumes,
 }
 
 with test_tabs
@@ -65,6 +66,37 @@ test "the page says when its prices aren't from the rates that were saved" {
   tab.store(:unsent, "terms", `{"selling_rate":50,"margin":95}`)
   tab.visit("/")
   expect tab.texts(css("main [role=alert]")).any(text => text.contains("settings couldn't be read"))
+}
+
+test "settings that the book has, but can't read, don't give way to an earlier version's" {
+  tab = open_new_block()
+  tab.store(:unsent, "terms", `{"margin":40}`)
+  tab.click("Settings")
+  expect tab.value("Margin on slab sales (%)") == "40"
+  tab.store_file("blocks/", `{"yard_terms":{"margin":95}}`.bytes)
+  expect tab.value("Margin on slab sales (%)") == "20"
+  expect tab.texts(css("main [role=alert]")).map(text => text.first_bytes(30))
+    == ["Your settings couldn't be read"]
+}
+
+test "a restored book that has no blocks doesn't get the sample, if the visit is forgotten" {
+  tab = open_tab("/")
+  restore_book(tab, [])
+  tab.store(:local, "has_visited", none)
+  tab.visit("/")
+  expect tab.is_visible("Explore a sample yard")
+}
+
+test "settings that can't be saved say so each time" {
+  tab = open_empty_book()
+  tab.set_storage_full(true)
+  for _ in 0..2 {
+    save_margin(tab)
+    wait(3s)
+    expect tab.has_text(css(".toasts"), "couldn't keep")
+    wait(10s)
+    expect not tab.has_text(css("body"), "couldn't keep")
+  }
 }
 
 fn save_margin(tab: BrowserTab) {

@@ -3,6 +3,7 @@ import router
 import widgets/toasts
 import widgets/tooltips
 import ../book
+import ../parts/safekeeping { RestoreUnderWay }
 
 pub view Layout(children: view()) {
   <div class="shell">
@@ -30,6 +31,7 @@ pub view Layout(children: view()) {
       }
     </main>
   </div>
+  <RestoreUnderWay/>
   <toasts.ToastList/>
   <tooltips.Tooltips/>
 }
