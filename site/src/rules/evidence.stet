@@ -41,6 +41,22 @@ pub spec fn recent_among(all: [Evidence], count: Int) -> [Evidence] {
   all.filter(one => one.is_recent(all, count))
 }
 
+// The finished blocks that aren't recent.
+pub spec fn past_among(all: [Evidence], count: Int) -> [Evidence] {
+  all.filter(one => one.is_finished and not one.is_recent(all, count))
+}
+
+// A trend compares the recent blocks with these, which are the latest of the others.
+pub spec fn previous_among(all: [Evidence], count: Int) -> [Evidence] {
+  recent_among(past_among(all, count), count)
+}
+
+pub spec fn are_all_before(older: [Evidence], newer: [Evidence]) -> Bool {
+  every first in older {
+    every second in newer { first.purchase.bought_on < second.purchase.bought_on }
+  }
+}
+
 pub proof fn evidence_of_recent(blocks: [Block], count: Int) {
   spec all = evidence_of(blocks)
   claim evidence_of(blocks.filter(block => Evidence.of(block).is_recent(all, count)))

@@ -2,7 +2,10 @@
 import time
 import unicode
 import ./block { Block, Purchase }
-import ./evidence { Evidence, evidence_of, evidence_of_recent, evidence_of_some, recent_among }
+import ./evidence {
+  Evidence, are_all_before, evidence_of, evidence_of_recent, evidence_of_some, past_among,
+  previous_among, recent_among,
+}
 import ./grain { Grain, big_pieces, big_stone_in, remnants }
 import ./measures { Cut, Rupees, Tonnes, Volume }
 import ./money { Paise, nearest }
@@ -206,7 +209,6 @@ pub spec fn is_assessed(
 ) -> Bool {
   found = assessment else return all.all(one => not one.is_finished)
   lot = found.lot
-  earlier = all.filter(one => one.is_finished and not one.is_recent(all, terms.recent_blocks))
   all.any(one => one.is_finished)
     and lot.is_total_of(recent_among(all, terms.recent_blocks), terms.standard)
     and lot.has_quality(found.quality.units)
@@ -214,7 +216,7 @@ pub spec fn is_assessed(
     and found.cost == lot.cost_per_square_foot(terms)
     and found.ceiling == lot.ceiling(freight, terms)
     and found.waste == nearest(lot.waste_cost, lot.weight.units * 100)
-    and is_change(found.change, found.quality, earlier, terms)
+    and is_change(found.change, found.quality, previous_among(all, terms.recent_blocks), terms)
 }
 
 spec fn is_change(change: Percent?, now: Percent, earlier: [Evidence], terms: Terms) -> Bool {
@@ -224,6 +226,26 @@ spec fn is_change(change: Percent?, now: Percent, earlier: [Evidence], terms: Te
   not earlier.is_empty() and any before: Lot {
     before.is_total_of(earlier, terms.standard) and before.has_quality(now.units - points.units)
   }
+}
+
+// Once a quarry has enough blocks for both of the groups that its trend compares, no number of
+// older ones changes the trend, or any other figure.
+pub proof fn older_blocks_change_nothing(
+  older: [Evidence],
+  newer: [Evidence],
+  found: Assessment?,
+  freight: Rupees,
+  terms: Terms,
+) {
+  spec count = terms.recent_blocks
+
+  require are_all_before(older, newer) and past_among(newer, count).size >= count
+
+  claim is_assessed(found, older + newer, freight, terms)
+    == is_assessed(found, newer, freight, terms)
+
+  older_are_past(older, newer, count)
+  older_are_past(older.filter(one => one.is_finished), past_among(newer, count), count)
 }
 
 fn assess(blocks: [Block], freight: Rupees, terms: Terms) -> Assessment? {

@@ -124,6 +124,22 @@ test "the ranking agrees with a plain model" (book: Book) {
   }
 }
 
+test "the trend compares the latest blocks with those just before, and with no others" (
+  book: Book,
+) {
+  finished = book.map(one => Bought { ..one, is_finished: true })
+  judged = judged_plainly(finished)
+  previous = judged_plainly(finished.filter(one => not judged.has(one)))
+  if judged.is_empty() { return }
+  change = assessed(finished.map(one => bought("Q", one.day, giving(one.good)))).change
+  expect (change is none) == previous.is_empty()
+  points = change else return
+
+  // Each quality is rounded to a tenth of a point.
+  slabs = [judged, previous].map(group => F64(group.sum(one => Int(one.good))) / F64(group.size))
+  expect (F64(points) - 5.0 * (slabs[0] - slabs[1])).abs() < 0.11
+}
+
 type Few = Int where 0 <= it <= 8
 
 test "a partly sawn block changes nothing about its quarry" (good: Few, cracked: Few) {

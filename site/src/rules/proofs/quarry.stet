@@ -114,6 +114,34 @@ proof fn splits_by_recency(blocks: [Block], count: Int, since: time.Date) {
   )
 }
 
+proof fn older_are_past(older: [Evidence], newer: [Evidence], count: Int) {
+  require are_all_before(older, newer) and newer.count(one => one.is_finished) >= count
+  claim recent_among(older + newer, count) == recent_among(newer, count)
+  claim past_among(older + newer, count)
+    == older.filter(one => one.is_finished) + past_among(newer, count)
+
+  prove every one in older { not one.is_recent(older + newer, count) }
+  prove every one in newer {
+    one.is_recent(older + newer, count) == one.is_recent(newer, count)
+  }
+
+  all = older + newer
+  filter_join(older, newer, one => one.is_recent(all, count))
+  filter_none(older, one => one.is_recent(all, count))
+  filter_same(newer, one => one.is_recent(all, count), one => one.is_recent(newer, count))
+  filter_join(older, newer, one => one.is_finished and not one.is_recent(all, count))
+  filter_same(
+    older,
+    one => one.is_finished and not one.is_recent(all, count),
+    one => one.is_finished,
+  )
+  filter_same(
+    newer,
+    one => one.is_finished and not one.is_recent(all, count),
+    one => one.is_finished and not one.is_recent(newer, count),
+  )
+}
+
 proof fn last_is_newest(blocks: [Block]) {
   spec last = blocks.size - 1
 
@@ -240,9 +268,12 @@ proof fn one_assessment(
   if first is some(mine) and second is some(theirs) {
     one_total(recent_among(a, count), recent_among(b, count), mine.lot, theirs.lot, terms.standard)
     prove mine.quality == theirs.quality
+    (past, other_past) = (past_among(a, count), past_among(b, count))
+    prove is_permutation(past, other_past)
+    filter_same(past, one => one.is_recent(past, count), one => one.is_recent(other_past, count))
     one_change(
-      a.filter(one => one.is_finished and not one.is_recent(a, count)),
-      b.filter(one => one.is_finished and not one.is_recent(b, count)),
+      previous_among(a, count),
+      previous_among(b, count),
       mine.change,
       theirs.change,
       mine.quality,
