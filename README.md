@@ -57,7 +57,7 @@ The reason that a refusal gives, and a form's refusal of a future date, are only
 
 **After a restore, the blocks and the settings are all the old ones or all the backup's.** The page says that it's restored only once all of it is saved, and otherwise says that it failed, and keeps the old book. That's only tested: over books that have unreadable blocks or unsaved changes, with two tabs open, and in a Chromium that's short of room or killed partway. It rests on the browser's saving one batch of changes all or none. A change that another tab couldn't save is still that tab's to save, and can land on the restored book. (site/src/book.stet, leaf.stet, test/restore.py)
 
-**Each quarry is judged on its own latest finished blocks,** by the day that they were bought. It's proved that its figures come from the total of just those blocks, except that the trend compares them with its earlier ones, and the highest price allows for its newest freight. It's also proved that every block is listed once, under the quarry that has its name, and that the quarry with the cheapest slab comes first. Which spellings count as one name is only tested. (quarry.stet, evidence.stet, grain.stet)
+**Each quarry is judged on its own latest finished blocks,** by the day that they were bought. It's proved that its figures come from the total of just those blocks, except that the trend compares them with the finished ones just before, and the highest price allows for its newest freight. So is that blocks older than those two groups never change the trend. It's also proved that every block is listed once, under the quarry that has its name, and that the quarry with the cheapest slab comes first. Which spellings count as one name is only tested. (quarry.stet, evidence.stet, grain.stet)
 
 **The highest price keeps your margin,** if the next load is like the recent blocks and sells at your rates. These are proved:
 
@@ -109,6 +109,7 @@ A block's claims are part of its saved type, so changing them, `ledger_for` or h
 - **Each slab costs one pass of the blade** across its face. Cuts that square a block count with its trim.
 - **A block's volume is length × width × height,** so the air around a lumpy one ends up as awkward shape. Prices go by weight, and aren't affected.
 - **A quarry is judged on its last four finished blocks,** with any others bought the same day. A partly sawn block would flatter it, since most trim is written off last. Its highest price allows for the freight of its newest block, finished or not. Among one day's blocks that's the one with the highest mark, or if a mark is there twice, the dearer.
+- **A trend compares the quality of those blocks with that of the finished ones just before them:** as many as Settings says, with any others bought on the same day as the oldest. If there are fewer it uses them all, and with none there's no trend. A change of under three points is "Steady".
 - **Prices use the rates in Settings, and not past sales,** because thin slabs sell for less, and that isn't the quarry's doing. Next load recalls the last sale of slabs of the standard thickness, cut down or not, and takes another rate.
 - **Sold slabs and pieces stay in the tally,** as stone that the block gave.
 - **A deleted block has a ten-second Undo,** and nothing asks first.

@@ -136,7 +136,7 @@ pub fn recent(blocks: [Block], count: Window) -> List<Block> {
 pub data Assessment {
   lot: Lot,
   quality: Percent,
-  change: Percent?,    // In points of quality, since the finished blocks that came before.
+  change: Percent?,    // In points of quality, since the finished blocks just before these.
   price_paid: Rupees,  // For a tonne, at the quarry.
   cost: Paise?,        // For a usable square foot. It's none if there were no good slabs.
   ceiling: Int?,
@@ -255,8 +255,12 @@ fn assess(blocks: [Block], freight: Rupees, terms: Terms) -> Assessment? {
   judged = recent(blocks, terms.recent_blocks)
   since = (try judged.first()).purchase.bought_on
   earlier = blocks.filter(block => block.stage() == :finished and block.purchase.bought_on < since)
+  previous = recent(earlier, terms.recent_blocks)
   proof splits_by_recency(blocks, terms.recent_blocks, since)
   proof evidence_of_recent(blocks, terms.recent_blocks)
+  proof evidence_of_recent(earlier, terms.recent_blocks)
+  prove evidence_of(previous) == recent_among(evidence_of(earlier), terms.recent_blocks)
+  prove evidence_of(previous) == previous_among(evidence_of(blocks), terms.recent_blocks)
   lot = Lot.of(judged, terms.standard)
   prove lot.is_total_of(recent_among(evidence_of(blocks), terms.recent_blocks), terms.standard)
   prove evidence_of(blocks).any(one => one.is_finished)
@@ -264,7 +268,7 @@ fn assess(blocks: [Block], freight: Rupees, terms: Terms) -> Assessment? {
   Assessment {
     lot,
     quality,
-    change: change_since(earlier, quality, terms),
+    change: change_since(previous, quality, terms),
     price_paid: money.per_tonne(lot.stone_cost, lot.weight),
     cost: lot.cost_per_square_foot(terms),
     ceiling: lot.ceiling(freight, terms),

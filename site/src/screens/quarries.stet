@@ -21,6 +21,7 @@ view Comparison() {
   live offers = book.quarries.filter_map(quarry => quarry.offer())
   live news = headline.write(@offers, book.yard_terms.standard)
   live worst = most_wasteful(book.quarries)
+  live group = book.yard_terms.recent_blocks.with_noun("finished block", "finished blocks")
 
   <div class="lead">
     <div class="stack">
@@ -34,8 +35,11 @@ view Comparison() {
     <hgroup>
       <h2>"Quarry by quarry"</h2>
       <p>
-        "Each is judged on its last {book.yard_terms.recent_blocks.with_noun("finished block", "finished blocks")}, sawn again on paper into slabs of {words.slab(book.yard_terms.standard)}. So the blade's loss from cutting thinner never counts against a quarry. Pieces that are big enough are priced as those slabs too. The prices use "
+        "Each is judged on its last {@group}, sawn again on paper into slabs of {words.slab(book.yard_terms.standard)}. So the blade's loss from cutting thinner never counts against a quarry. Pieces that are big enough are priced as those slabs too. The prices use "
         <a href="/settings">"your rates and margin"</a>"."
+      </p>
+      <p class="trend-note">
+        "A trend compares how sound that stone is with the {@group} bought just before, or as many as there are. Blocks that were bought on the same day stay together."
       </p>
     </hgroup>
     <div class="cards">

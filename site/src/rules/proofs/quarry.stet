@@ -100,7 +100,7 @@ proof fn splits_by_recency(blocks: [Block], count: Int, since: time.Date) {
 
   claim evidence_of(
     blocks.filter(block => block.stage() == :finished and block.purchase.bought_on < since)
-  ) == all.filter(one => one.is_finished and not one.is_recent(all, count))
+  ) == past_among(all, count)
 
   prove every block in judged { since <= block.purchase.bought_on }
   prove every one in all {
