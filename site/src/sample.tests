@@ -3,7 +3,7 @@ import test_tabs { BrowserTab, css, open_tab }
 import ./rules/fixtures { five_tonnes }
 import ./rules/quarry
 import ./rules/terms { Terms }
-import ./steps { add_block, fill_in_block, restore_book, saw }
+import ./steps { add_block, fill_in_block, finish, restore_book, saw }
 
 with test_tabs
 
@@ -193,4 +193,26 @@ test "my first block takes no number, spelling or freight from the sample" {
   tab.type("Block number", "S-99")
   tab.click("Save block")
   expect tab.texts(css("h1, hgroup a")) == ["Block S-99 Not sawn", "RED HILL"]
+}
+
+test "a rate that's tried on the sample stays, and the first screen says so and shows it" {
+  set_time_limit(120s)
+  tab = open_tab("/")
+  expect tab.has_text(css(".sample"), "Any settings that you save will stay")
+  expect tab.texts(css(".rates")) == [
+    "The prices use starting guesses: slabs sell at ₹75 a sq ft, sawing costs ₹12 a sq ft, and the margin is 20%. Put your own in Settings.",
+  ]
+
+  tab.click(css(".rates a"))
+  tab.type("Slabs sell at (₹/sq ft)", "150")
+  tab.click("Save terms")
+  tab.click("Start my own book")
+  add_block(tab, "Q")
+  saw(tab, 24, 0, thickness: 27)  // With its cut, that's the standard 37 mm.
+  finish(tab)
+  tab.click("Quarries")
+  expect tab.texts(css(".ceiling strong")) == ["Pay at most ₹10,660 a tonne"]
+  expect tab.texts(css(".rates")) == [
+    "The prices use your rates and margin: slabs sell at ₹150 a sq ft, sawing costs ₹12 a sq ft, and the margin is 20%.",
+  ]
 }
