@@ -3,7 +3,9 @@ import test_tabs { BrowserTab, css }
 import ../rules/block { Purchase }
 import ../rules/entry { Count, PieceSale, Sawing, Work }
 import ../rules/fixtures { block_after, five_tonnes, sawn }
-import ../rules/measures { Cuboid, Cut, Price }
+import ../rules/leaf { Leaf, terms_key }
+import ../rules/measures { Cuboid, Cut, Price, Rate }
+import ../rules/terms { Margin, Terms }
 import ../steps { add_block, add_finished_block, finish, open_empty_book, percents, saw }
 
 with test_tabs
@@ -163,4 +165,25 @@ test "only stone that gave good slabs or pieces is called sound" {
   expect card_after(tab, [thirties(10, 10)]).contains(", 37.0% sound")
   expect card_after(tab, [thirties(11, 0)]).contains(", 40.7% sound")
   expect card_after(tab, [thirties(7, 7), big_piece]).contains(", 62.9% sound")
+}
+
+test "whatever the rates are, they're shown exactly, and are guesses just while all three are" {
+  set_time_limit(120s)
+  tab = open_empty_book()
+  _ = card_after(tab, [thirties(24, 0)])
+  for (selling_rate, selling) in [(Rate(75), Text("₹75")), (75.05, "₹75.05"), (10_000, "₹10,000")] {
+    for (sawing_rate, sawing) in [(Rate(12), Text("₹12")), (0.50, "₹0.50")] {
+      for margin in [Margin(20), 0] {
+        // The other settings make no difference.
+        yard_terms = Terms { selling_rate, sawing_rate, margin, piece_rate: 1, recent_blocks: 9 }
+        tab.store_file("blocks/{terms_key}", json.encode(Leaf.terms(yard_terms)).bytes)
+        said = tab.texts(css(".rates")).join("")
+        expect said.contains("sell at {selling} a sq ft, sawing costs {sawing} a sq ft")
+        expect said.contains("the margin is {margin}%")
+        expect said.contains("starting guesses")
+          == (selling_rate == 75 and sawing_rate == 12 and margin == 20)
+        expect tab.attribute(css(".rates a"), "href") == "/settings"
+      }
+    }
+  }
 }
