@@ -114,6 +114,7 @@ A block's claims are part of its saved type, so changing them, `ledger_for` or h
 - **Sold slabs and pieces stay in the tally,** as stone that the block gave.
 - **A deleted block has a ten-second Undo,** and nothing asks first.
 - **Saving a block of your own clears the sample,** and the form says so first. It takes no number, spelling or freight from the sample. A sample block's purchase can't be corrected, nor its quarry renamed, but its log is free to try.
+- **Settings stay when the sample goes,** since the book can't tell a trial from a real rate, and the sample's notice says so. Quarries gives the selling rate, the sawing rate and the margin, and calls them starting guesses while they're ₹75, ₹12 and 20%, even if you saved those yourself.
 - **Undo doesn't mix the two kinds.** Putting back your own block clears a sample that has been opened since, and a sample block isn't put back among yours. An older book or backup that has both keeps both until the sample is next cleared, which keeps all of your own. There, a rename moves only your blocks.
 - **An absurd figure is worked out and shown in full.** A backup is refused as damaged if a block's id couldn't be part of an address. A log whose ids have been edited past a million million is numbered afresh.
 - **The settings are saved with the blocks.** Those that an earlier version of the page saved count until you next save settings or restore a backup. A restore needs room for the whole backup, beside the book that it replaces.

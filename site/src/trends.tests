@@ -33,7 +33,7 @@ test "a quarry that's getting worse is down, however bad its first blocks were" 
   expect card_for(tab, year) == card
   expect card_for(tab, year[4..]) == card
   expect card_for(tab, year, yard_terms: Terms { recent_blocks: 2 }).contains("Down 14.8 points")
-  expect tab.has_text(css(".trend-note"), "with the 2 finished blocks bought just before")
+  expect tab.has_text(css(".trend-note"), "in the 2 finished blocks bought just before them")
 }
 
 test "a trend looks back to a whole day's blocks, or to as many as there are" {

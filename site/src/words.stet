@@ -10,6 +10,11 @@ pub fn whole_rupees(amount: i128) -> Text { locale.money(amount, "INR", decimals
 
 pub fn rupees_and_paise(amount: Rupees) -> Text { locale.money(amount, "INR", decimals: 2) }
 
+// It has paise only if there are some.
+pub fn rate(amount: Rupees) -> Text {
+  if amount.units % 100 == 0 { rupees(amount) } else { rupees_and_paise(amount) }
+}
+
 pub fn tonnes(weight: Tonnes) -> Text { "{locale.number(weight)} t" }
 
 pub fn millimetres(length: Millimetres) -> Text { "{locale.number(length)} mm" }

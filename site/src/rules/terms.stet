@@ -15,3 +15,8 @@ pub data Terms {
 }
 
 pub Terms is Json
+
+pub fn Terms.has_starting_rates(self) -> Bool {
+  start = Terms {}
+  (@selling_rate, @sawing_rate, @margin) == (start.selling_rate, start.sawing_rate, start.margin)
+}

@@ -47,7 +47,10 @@ view NavLink(to: Href, sections: [Str], children: view()) {
 
 view SampleNotice() {
   <aside class="sample">
-    <p><strong>"This is a sample yard."</strong>" Its figures are made up, so try anything."</p>
+    <p>
+      <strong>"This is a sample yard."</strong>
+      " Its figures are made up, so try anything. Any settings that you save will stay when the sample goes."
+    </p>
     <button
       class="small"
       on.click={

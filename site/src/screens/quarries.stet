@@ -9,6 +9,7 @@ import ../parts/stone { Stone }
 import ../parts/tally_views { Legend, TallyBar }
 import ../rules/quarry { most_wasteful }
 import ../rules/tally { Tally }
+import ../rules/terms { Terms }
 import ../words
 import ./layout { Layout }
 
@@ -35,12 +36,12 @@ view Comparison() {
     <hgroup>
       <h2>"Quarry by quarry"</h2>
       <p>
-        "Each is judged on its last {@group}, sawn again on paper into slabs of {words.slab(book.yard_terms.standard)}. So the blade's loss from cutting thinner never counts against a quarry. Pieces that are big enough are priced as those slabs too. The prices use "
-        <a href="/settings">"your rates and margin"</a>"."
+        "Each is judged on its last {@group}, sawn again on paper into slabs of {words.slab(book.yard_terms.standard)}. So the blade's loss from cutting thinner never counts against a quarry. Pieces that are big enough are priced as those slabs too."
       </p>
       <p class="trend-note">
-        "A trend compares how sound that stone is with the {@group} bought just before, or as many as there are. Blocks that were bought on the same day stay together."
+        "A trend compares the sound stone in those blocks with that in the {@group} bought just before them, or as many as there are. Blocks that were bought on the same day stay together."
       </p>
+      <Rates yard={book.yard_terms}/>
     </hgroup>
     <div class="cards">
       for i, quarry in book.quarries {
@@ -50,6 +51,19 @@ view Comparison() {
   </section>
   <QualityChart quarries={book.quarries}/>
   <OpenBlocks/>
+}
+
+view Rates(yard: Terms) {
+  figures = "slabs sell at {words.rate(yard.selling_rate)} a sq ft, sawing costs {words.rate(yard.sawing_rate)} a sq ft, and the margin is {yard.margin}%"
+
+  <p class="rates">
+    if yard.has_starting_rates() {
+      "The prices use "<strong>"starting guesses"</strong>": {figures}. "
+      <a href="/settings">"Put your own in Settings"</a>"."
+    } else {
+      "The prices use "<a href="/settings">"your rates and margin"</a>": {figures}."
+    }
+  </p>
 }
 
 // The foreman's way back to the blocks that still need logging.
