@@ -1,7 +1,7 @@
 import json
-import test_tabs { css, open_tab }
-import ../rules/entry { Sawing }
-import ../rules/fixtures { block_after }
+import test_tabs { css, in_row, open_tab, wait }
+import ../rules/entry { Count, PieceSale, Sawing, Scrapping }
+import ../rules/fixtures { block_after, broke, offcut, sawn }
 import ../rules/measures { Centimetres, Cuboid, Cut }
 import ../steps {
   drawing, fill_in_sawing, finish, open_empty_book, open_new_block, saw, set_aside, type_size,
@@ -140,4 +140,56 @@ test "a form for any goods stays open just while the entry that made them stands
   expect tab.is_visible("Save entry")
   tab.store_file("blocks/B-1", saved_with(use.is_piece, [90]).bytes)
   expect not tab.is_visible("Save entry")
+}
+
+// Its first two entries are pieces, and its third is two slabs. `more` follows those.
+fn saved_after(more: [Work]) -> Text {
+  works: List<Work> = [:set_aside(Cuboid { ..offcut, length: 120 }), :set_aside(offcut), sawn(2, 0)]
+  json.encode(block_after(works + more))
+}
+
+fn sawn_from(piece: Int, good: Count, cracked: Count = 0) -> Work {
+  cut = Cut { length: 100, width: 50, thickness: 20, kerf: 5 }
+  :sawn(Sawing { cut, good, cracked, piece })
+}
+
+test "whatever another tab logs or removes, a piece's form closes just if what's left changes" {
+  set_time_limit(180s)
+  (address, is_piece) = (each("/blocks/B-1", "/stock"), each(true, false))
+  tab = open_empty_book()
+  tab.visit(address)
+
+  // Each is what becomes of a log that ends with two slabs sawn from the first piece.
+  two = sawn_from(1, 2)
+  outcomes: List<(List<Work>, Bool)> = [
+    ([two, sawn_from(1, 1)], true),
+    ([], true),
+    ([sawn_from(1, 3)], true),
+    ([two, :piece_scrapped(Scrapping { piece: 1, cause: :flaws })], true),
+    ([two, :piece_sold(PieceSale { piece: 1, amount: 100 })], true),
+    ([sawn_from(1, 1, cracked: 1)], false),
+    ([two, sawn_from(2, 1), sawn(1, 0), broke(3, 1, :handling), :finished(:shape)], false),
+  ]
+  verbs: List<Text> = if is_piece {
+    ["Sell", "Saw", "Scrap"]
+  } else {
+    ["Sell", "Broke", "Cut down"]
+  }
+
+  for verb in verbs {
+    for (log, changes_piece) in outcomes {
+      tab.store_file("blocks/B-1", saved_after([two]).bytes)
+      tab.click(
+        in_row(
+          if is_piece { "Part of a piece" } else { "200 × 100 cm × 40 mm" },
+          css("button", text: verb),
+        )
+      )
+      tab.store_file("blocks/B-1", saved_after(log).bytes)
+      closes = is_piece and changes_piece
+      expect tab.is_visible("Save entry") == not closes
+      expect tab.has_text(css("body"), "how much of that piece is left") == closes
+      if closes { wait(10s) } else { tab.click("Cancel") }
+    }
+  }
 }
