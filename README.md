@@ -51,7 +51,7 @@ The rules are in site/src/rules, which has no vars or views. Longer proofs are i
 
 The reason that a refusal gives, and a form's refusal of a future date, are only tested. (ledger.stet, block.stet, measures.stet)
 
-**Nothing is sold twice.** It's proved that a sale takes just its count from just its batch, and that no batch sells more than its good slabs. So is that a sold piece can't then be sawn, scrapped or sold, and that a block's stock lists all that's unsold and nothing else. What the sales brought in is only tested. So is that a form closes if another tab changes the slabs or the piece that it was opened for. (ledger.stet, stock.stet)
+**Nothing is sold twice.** It's proved that a sale takes just its count from just its batch, and that no batch sells more than its good slabs. So is that a sold piece can't then be sawn, scrapped or sold, and that a block's stock lists all that's unsold and nothing else. What the sales brought in is only tested. So is that a form closes if another tab changes the entry that made its slabs or its piece, or how much of that piece is left. (ledger.stet, stock.stet)
 
 **A correction or a removal touches only the entry that it names.** It's proved that the others stay as they were written, in their order, that the change is accepted just when every entry can still stand, and that a refused one changes nothing. What the others come to can still change. Correcting a slab's size reprices its sales, and stone that's freed in a block that you've finished becomes waste, which counts against the quarry. Undo and deleting a block are only tested. (block.stet)
 
@@ -111,7 +111,8 @@ A block's claims are part of its saved type, so changing them, `ledger_for` or h
 - **A quarry is judged on its last four finished blocks,** with any others bought the same day. A partly sawn block would flatter it, since most trim is written off last. Its highest price allows for the freight of its newest block, finished or not. Among one day's blocks that's the one with the highest mark, or if a mark is there twice, the dearer.
 - **A trend compares the quality of those blocks with that of the finished ones just before them:** as many as Settings says, with any others bought on the same day as the oldest. If there are fewer it uses them all, and with none there's no trend. A change of under three points is "Steady".
 - **Prices use the rates in Settings, and not past sales,** because thin slabs sell for less, and that isn't the quarry's doing. Next load recalls the last sale of slabs of the standard thickness, cut down or not, and takes another rate.
-- **Sold slabs and pieces stay in the tally,** as stone that the block gave.
+- **Sold slabs and pieces stay in the tally,** as stone that the block gave. The log gives what was left of a partly sawn piece that's sold or scrapped, as Stock did.
+- **A form to sell, saw or scrap a piece closes, and says why, if another tab changes how much of it is left.** Selling it there counts, since none is then left in the yard. A form for slabs stays open as their number changes, and so does a correction.
 - **A deleted block has a ten-second Undo,** and nothing asks first.
 - **Saving a block of your own clears the sample,** and the form says so first. It takes no number, spelling or freight from the sample. A sample block's purchase can't be corrected, nor its quarry renamed, but its log is free to try.
 - **Settings stay when the sample goes,** since the book can't tell a trial from a real rate, and the sample's notice says so. Quarries gives the selling rate, the sawing rate and the margin, and calls them starting guesses while they're ₹75, ₹12 and 20%, even if you saved those yourself.

@@ -3,6 +3,7 @@ import locale
 import ./rules/block { Block, Change, Conflict }
 import ./rules/entry { Cause, Pile, Work }
 import ./rules/ledger { Refusal }
+import ./rules/measures { Cuboid }
 import ./rules/stock { Goods }
 import ./words
 
@@ -54,11 +55,11 @@ pub fn line(block: Block, work: Work) -> Line {
     }
     :piece_sold(sale) => Line {
       title: "Sold a piece for {words.rupees(sale.amount)}",
-      detail: words.size(block.piece(sale.piece).size),
+      detail: last_of_piece(block, sale.piece),
     }
     :piece_scrapped(scrapping) => Line {
       title: "Scrapped a piece for {reason(scrapping.cause)}",
-      detail: words.size(block.piece(scrapping.piece).size),
+      detail: last_of_piece(block, scrapping.piece),
     }
     :slabs_broke(breakage) => {
       (count, cut) = (breakage.count.with_noun("slab", "slabs"), block.batch(breakage.batch).cut)
@@ -86,15 +87,27 @@ pub fn goods(held: Goods) -> Line {
       title: batch.in_stock.with_noun("slab", "slabs"),
       detail: words.slab(batch.cut),
     }
-    :piece(piece) if piece.left == piece.size.volume() => Line {
-      title: "A piece",
-      detail: words.size(piece.size),
-    }
     :piece(piece) => Line {
-      title: "Part of a piece",
-      detail: "{words.volume(piece.left)} left of {words.size(piece.size)}",
+      title: if piece.left == piece.size.volume() { "A piece" } else { "Part of a piece" },
+      detail: remains(piece.size, piece.left),
     }
   }
+}
+
+fn remains(size: Cuboid, left: Int) -> Text {
+  if left == size.volume() { return words.size(size) }
+  "{words.volume(left)} left of {words.size(size)}"
+}
+
+// What went when a piece was sold or scrapped. That's all that was never sawn from it, since
+// nothing can be afterwards.
+fn last_of_piece(block: Block, id: Int) -> Text {
+  size = block.piece(id).size
+  sawn = block.entries.sum(entry => {
+    if entry.work is :sawn(sawing) and sawing.piece == id { sawing.stone() } else { 0 }
+  })
+
+  remains(size, size.volume() - sawn)
 }
 
 // Which slabs a breakage or a cutting takes. It's none for other work, or if their batch has gone.

@@ -17,13 +17,18 @@ pub type Request = add(Work) | correct(Int)
 
 pub view EntryDialog(block: Block, request: Request, on.close) {
   var sources = if request is :add(work) { sources_of(block, work) } else { [] }
+  live piece = block.ledger.pieces.get((try @sources.first()).id)
+  var piece_at_first = @piece
 
   // Another tab may remove the entry that this is about, and then give its id to a new one.
-  task close_if_gone {
-    run while (request is :correct(id) and not block.entries.any(entry => entry.id == id))
-      or @sources.any(source => not block.entries.has(source))
+  live is_gone = (request is :correct(id) and not block.entries.any(entry => entry.id == id))
+    or @sources.any(source => not block.entries.has(source))
 
-    toasts.show("Another tab has changed that entry, so nothing was saved.", kind: :warning)
+  task close_if_changed {
+    run while @is_gone or @piece != @piece_at_first
+
+    what = if @is_gone { "that entry" } else { "how much of that piece is left" }
+    toasts.show("Another tab has changed {what}, so nothing was saved.", kind: :warning)
     await on.close()
   }
 
