@@ -1,6 +1,8 @@
 import test_tabs { BrowserTab, css, open_tab, wait }
+import ../rules/block { Purchase }
 import ../rules/entry { Count }
-import ../rules/fixtures { block_of_24, march }
+import ../rules/fixtures { block_after, block_of_24, five_tonnes, march, offcut, sawn, speck }
+import ../rules/measures { Cuboid, Cut }
 import ../steps { restore_book }
 
 with test_tabs
@@ -29,4 +31,36 @@ test "blocks are found and sorted by the cost of a slab that they show" {
   expect search(tab, "") == "₹477 ₹1,908 ₹954"
   tab.click(css("th button", showing: "Cost a slab"))
   expect costs(tab) == "₹477 ₹954 ₹1,908"
+}
+
+test "whatever a slab costs, its block is found by that figure, and not by a square foot's" {
+  set_time_limit(180s)
+  yard_terms = each(
+    Terms {},
+    Terms { standard: Cut { ..speck, length: 1000, width: 1000 }, sawing_rate: 10_000 },
+    Terms { piece_rate: 1_000_000 },  // The piece is then worth more than the block cost.
+  )
+  blocks = [Count(0), 1, 7, 19].map(
+    good => block_after(
+      [sawn(good, 19 - good), :set_aside(Cuboid { ..offcut, height: 10 }), :finished(:shape)],
+      purchase: Purchase { ..five_tonnes(), mark: "B-{good}" },
+    )
+  )
+
+  tab = open_tab("/settings")
+  restore_book(tab, blocks, yard_terms: yard_terms)
+  tab.click("Blocks")
+  shown = tab.texts(css("tbody td:last-child"))
+  expect shown.size == 4
+  for cost in shown {
+    for typed in [cost, cost.replace(",", "").replace("₹", "")] {
+      expect search(tab, typed).contains(cost)
+    }
+  }
+
+  // A shorter number could be part of a price or a date.
+  for block in blocks {
+    paise = Lot.of([block], yard_terms.standard).cost_per_square_foot(yard_terms) else continue
+    if paise.abs() >= 10_000 { expect search(tab, "{paise.abs()}") == "" }
+  }
 }
