@@ -113,6 +113,7 @@ A block's claims are part of its saved type, so changing them, `ledger_for` or h
 - **Prices use the rates in Settings, and not past sales,** because thin slabs sell for less, and that isn't the quarry's doing. Next load recalls the last sale of slabs of the standard thickness, cut down or not, and takes another rate.
 - **Sold slabs and pieces stay in the tally,** as stone that the block gave. The log gives what was left of a partly sawn piece that's sold or scrapped, as Stock did.
 - **A form to sell, saw or scrap a piece closes, and says why, if another tab changes how much of it is left.** Selling it there counts, since none is then left in the yard. A form for slabs stays open as their number changes, and so does a correction.
+- **Searching the blocks goes by the cost of a slab as it's shown,** with or without its commas.
 - **A deleted block has a ten-second Undo,** and nothing asks first.
 - **Saving a block of your own clears the sample,** and the form says so first. It takes no number, spelling or freight from the sample. A sample block's purchase can't be corrected, nor its quarry renamed, but its log is free to try.
 - **Settings stay when the sample goes,** since the book can't tell a trial from a real rate, and the sample's notice says so. Quarries gives the selling rate, the sawing rate and the margin, and calls them starting guesses while they're ₹75, ₹12 and 20%, even if you saved those yourself.

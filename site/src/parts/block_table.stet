@@ -21,6 +21,10 @@ data Row {
   stage: Text,
   quality: Percent? = none,
   cost: Int? = none,  // In paise for a square foot. One block's always fits.
+
+  // The table is sorted by `cost`, and searched by what's shown, with or without its commas.
+  slab_cost: Text = "",
+  slab_cost_digits: Text = "",
 }
 
 Row is fields.Fields
@@ -41,6 +45,8 @@ fn Row.of(block: Block, yard: Terms) -> Row {
     lot = Lot.of([block], yard.standard)
     row.quality = lot.grain.quality()
     row.cost = lot.cost_per_square_foot(yard).map(paise => Int(paise))
+    row.slab_cost = words.slab_cost(row.cost, yard.standard)
+    row.slab_cost_digits = row.slab_cost.replace(",", "").replace("₹", "")
   }
 
   row
@@ -57,7 +63,9 @@ pub view BlockTable(blocks: List<Block>) {
     data_table.column("stage", "Stage", filter: true),
     data_table.column("tally", "Where the stone went", has_data: false),
     data_table.column("quality", "Sound"),
-    data_table.column("cost", "Cost a slab"),
+    data_table.column("cost", "Cost a slab", searchable: false, also_shows: [
+      "slab_cost", "slab_cost_digits",
+    ]),
   ]
   live table = data_table.table(@rows, row => row.id, @columns, default_sort: "-bought_on")
 
@@ -71,9 +79,7 @@ pub view BlockTable(blocks: List<Block>) {
       match field {
         "mark" => <a class="row-link" href="/blocks/{row.id}">{row.mark}</a>
         "quality" => if row.quality is some(quality) { "{quality}%" }
-        "cost" => if row.quality is not none {
-          "{words.slab_cost(row.cost, book.yard_terms.standard)}"
-        }
+        "cost" => "{row.slab_cost}"
         "stage" => <StageBadge stage={block.stage()}/>
         "tally" => <TallyBar tally={block.tally()}/>
         "bought_on" => "{locale.date(row.bought_on)}"
