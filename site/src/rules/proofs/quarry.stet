@@ -120,26 +120,10 @@ proof fn older_are_past(older: [Evidence], newer: [Evidence], count: Int) {
   claim past_among(older + newer, count)
     == older.filter(one => one.is_finished) + past_among(newer, count)
 
-  prove every one in older { not one.is_recent(older + newer, count) }
-  prove every one in newer {
-    one.is_recent(older + newer, count) == one.is_recent(newer, count)
-  }
-
+  // No older block is recent, and none of them affects whether a newer one is.
   all = older + newer
-  filter_join(older, newer, one => one.is_recent(all, count))
-  filter_none(older, one => one.is_recent(all, count))
+  prove every one in older { not one.is_recent(all, count) }
   filter_same(newer, one => one.is_recent(all, count), one => one.is_recent(newer, count))
-  filter_join(older, newer, one => one.is_finished and not one.is_recent(all, count))
-  filter_same(
-    older,
-    one => one.is_finished and not one.is_recent(all, count),
-    one => one.is_finished,
-  )
-  filter_same(
-    newer,
-    one => one.is_finished and not one.is_recent(all, count),
-    one => one.is_finished and not one.is_recent(newer, count),
-  )
 }
 
 proof fn last_is_newest(blocks: [Block]) {
