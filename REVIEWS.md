@@ -1,5 +1,7 @@
 # Reviews
 
+The three bugs below have since been fixed, and so have the second review's points 3, 5 and 7. The other points still stand.
+
 ## 9 January 2027, at be37b02
 
 One bug, which needs a browser that's short of space. Unless an example says otherwise, the settings are the starting ones, and a block is 200 × 100 × 100 cm and 5 t, at ₹2,500 plus ₹500 freight. Its slabs are 200 × 100 cm × 30 mm with a 7 mm cut, and it's finished as awkward shape.
