@@ -17,7 +17,6 @@ import threading
 import time
 
 CHROMIUM = os.environ.get("CHROME_PATH") or shutil.which("chromium")
-URL = f"http://127.0.0.1:{os.environ['PORT']}"
 
 RESTORED, FAILED = "The backup is restored.", "The restore failed"
 OLD = "Q: Pay at most ₹3,220 a tonne: 1 block bought, weighing 5 t"
@@ -162,7 +161,8 @@ if not CHROMIUM:
         reason.write("It needs Chromium.")
     sys.exit()
 
-server = http.server.ThreadingHTTPServer(("127.0.0.1", int(os.environ["PORT"])), Site)
+server = http.server.ThreadingHTTPServer(("127.0.0.1", 0), Site)
+URL = f"http://127.0.0.1:{server.server_port}"
 server.handle_error = lambda *_: None  # A browser that's killed hangs up.
 threading.Thread(target=server.serve_forever, daemon=True).start()
 
