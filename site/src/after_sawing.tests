@@ -1,33 +1,14 @@
 // What happens to slabs after the saw, with the figures that the yard's owner worked out.
 import test_tabs { BrowserTab, css, open_tab }
-import ./steps { choose_backup, download, finish, open_new_block, sell_slabs, volumes }
+import ./steps {
+  choose_backup, download, fill_in_sawing, finish, open_finished_block, open_new_block, press, saw,
+  saw_thirties, sell_slabs, volumes,
+}
 
 with test_tabs
 
 const hidden_crack = "A hidden crack, which is the quarry's fault"
 const handling = "Handling, which is the yard's"
-
-// At 30 mm, each slab is 60 litres, and its cut is 14.
-fn open_sawn_block(good: Int, cracked: Int, thickness: Str = "30") -> BrowserTab {
-  tab = open_new_block()
-  tab.click("Log sawing")
-  tab.type("Good slabs", "{good}")
-  tab.type("Cracked rejects", "{cracked}")
-  tab.type("Thickness (mm)", thickness)
-  tab.type("Date", "2024-03-05")
-  tab.click("Save entry")
-  tab
-}
-
-fn open_finished_block(good: Int, cracked: Int, thickness: Str = "30") -> BrowserTab {
-  tab = open_sawn_block(good, cracked, thickness: thickness)
-  finish(tab)
-  tab
-}
-
-fn press(tab: BrowserTab, start_of_label: Str) {
-  tab.click(css("button[aria-label^='{start_of_label}']"))
-}
 
 fn fill_in_breakage(tab: BrowserTab, batch: Str, count: Int, fault: Str) {
   press(tab, "Slabs broke: {batch}")
@@ -135,7 +116,11 @@ test "slabs with a hidden crack count as if the sawing had rejected them" {
 
 test "slabs can break while their block is partly sawn" {
   set_time_limit(120s)
-  tab = open_sawn_block(10, 0)
+  tab = open_new_block()
+  tab.click("Log sawing")
+  fill_in_sawing(tab, 10, 0, thickness: 30, kerf: 7)
+  tab.type("Date", "2024-03-05")
+  tab.click("Save entry")
   break_slabs(tab, "10 slabs", 2, handling)
   break_slabs(tab, "8 slabs", 1, hidden_crack)
   expect volumes(tab) == "0.420 0.000 0.140 0.000 0.060 0.120 1.260 = 2.000"
@@ -161,7 +146,8 @@ test "slabs can break while their block is partly sawn" {
 
 test "nobody is blamed for a breakage until the foreman says why it happened" {
   set_time_limit(120s)
-  tab = open_sawn_block(10, 0)
+  tab = open_new_block()
+  saw_thirties(tab, 10, 0)
   press(tab, "Slabs broke: 10 slabs")
   tab.type("Slabs that broke", "2")
   tab.click("Save entry")
@@ -219,7 +205,9 @@ test "what's saved from rejects is sound stone, however they came to be rejects"
 
 test "the same rejects, sawn thinner and cut down, give the same card" {
   set_time_limit(120s)
-  tab = open_finished_block(24, 24, thickness: "11.5")
+  tab = open_new_block()
+  saw(tab, 24, 24, thickness: 11.5, kerf: 7)
+  finish(tab)
   cut_down(tab, "24 rejects", 24, 1, 120, 100)
   expect tab.texts(css(".tally [data-fate=blade] dd:last-child")) == ["33.6%"]
   expect card(tab) == rejects_saved
@@ -290,7 +278,8 @@ test "good slabs are cut down from Stock, and what's been sold of them holds the
 
 test "a cutting can be corrected, removed and put back, and the next sawing isn't its size" {
   set_time_limit(120s)
-  tab = open_sawn_block(10, 0)
+  tab = open_new_block()
+  saw_thirties(tab, 10, 0)
   cut_down(tab, "10 slabs", 1, 1, 100, 100)
   press(tab, "Correct: Cut down")
   fill_in_size(tab, 20_000, 1, 1)
@@ -306,7 +295,8 @@ test "a cutting can be corrected, removed and put back, and the next sawing isn'
 
 test "two tabs can't both use the same slabs, or sell ones whose thickness has changed" {
   set_time_limit(120s)
-  first = open_sawn_block(10, 0)
+  first = open_new_block()
+  saw_thirties(first, 10, 0)
   second = open_tab(first.address())
   fill_in_cutting(first, "10 slabs", 6, 1, 100, 100)
   fill_in_breakage(second, "10 slabs", 6, handling)

@@ -9,7 +9,7 @@ import ./rules/fixtures {
 }
 import ./rules/measures { Cuboid, Cut, Price, Weight }
 import ./rules/terms { Terms }
-import ./steps { choose_backup, download, restore_book, saw, volumes }
+import ./steps { choose_backup, download, press, restore_book, saw, store_block, volumes }
 
 with test_tabs
 
@@ -25,8 +25,7 @@ test "every screen fits a phone, even with the longest name" {
 
   // It's stored as in an older book, since the form would clear the sample's quarries.
   bought = Purchase { ..five_tonnes(), quarry: name, price: 100 }
-  saved = block_after([sawn(19, 0), :finished(:shape)], purchase: bought)
-  tab.store_file("blocks/B-1", json.encode(saved).bytes)
+  store_block(tab, block_after([sawn(19, 0), :finished(:shape)], purchase: bought))
   tab.resize(360, 740)
   for address in [
     "/blocks/B-1",
@@ -177,7 +176,7 @@ test "every screen works on the most slabs that one block can be cut down to" {
   tab = open_tab("/settings")
   restore_book(tab, [block])
   tab.click("Stock")
-  tab.click(css("button[aria-label^=Sell]"))
+  press(tab, "Sell")
   tab.type("Rate (₹/sq ft)", "10000")
   tab.click("Save entry")
   tab.visit("/blocks/B-1")

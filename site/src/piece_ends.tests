@@ -1,30 +1,22 @@
-import json
 import test_tabs { BrowserTab, css, open_tab }
 import ./rules/entry { Work }
-import ./rules/fixtures { block_after }
+import ./rules/fixtures { big_piece, block_after }
 import ./rules/measures { Cuboid }
-import ./steps { open_empty_book }
+import ./steps { open_empty_book, press, store_block }
 
 with test_tabs
 
-const big_piece = Work.set_aside(Cuboid { length: 200, width: 100, height: 37 })
 const closed = "Another tab has changed how much of that piece is left, so nothing was saved."
-
-fn store_block(tab: BrowserTab, works: [Work]) {
-  tab.store_file("blocks/B-1", json.encode(block_after(works)).bytes)
-}
 
 fn open_block(works: [Work]) -> BrowserTab {
   tab = open_empty_book()
-  store_block(tab, works)
+  store_block(tab, block_after(works))
   tab.visit("/blocks/B-1")
   tab
 }
 
-fn start(tab: BrowserTab, button: Str) { tab.click(css("button[aria-label^='{button} ']")) }
-
 fn saw_nine(tab: BrowserTab, is_from_piece: Bool) {
-  if is_from_piece { start(tab, "Saw") } else { tab.click("Log sawing") }
+  if is_from_piece { press(tab, "Saw A piece") } else { tab.click("Log sawing") }
   tab.type("Good slabs", "9")
   tab.click("Save entry")
 }
@@ -35,7 +27,7 @@ test "a piece isn't sold as whole once another tab has sawn most of it" {
   set_time_limit(120s)
   is_from_piece = each(true, false)
   tab = open_block([big_piece])
-  start(tab, "Sell")
+  press(tab, "Sell A piece")
   tab.type("Sold for (₹)", "2200")
   other = open_tab("/blocks/B-1")
   saw_nine(other, is_from_piece)

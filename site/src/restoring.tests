@@ -1,9 +1,8 @@
-import json
 import test_tabs { BrowserTab, css, open_tab }
 import ./rules/backup { Backup }
 import ./rules/fixtures { block_of_24 }
 import ./rules/terms { Terms }
-import ./steps { download, open_empty_book, restore_book }
+import ./steps { download, open_empty_book, restore_book, store_block }
 
 with test_tabs
 
@@ -65,10 +64,7 @@ test "whatever is restored over whatever book, every tab has all of the one that
   tab = open_empty_book()
   tab.store(:unsent, "terms", `{"selling_rate":60}`)
   mine = Backup { yard_terms: Terms { selling_rate: 60 }, blocks: [shared, block_of_24("Q", 24)] }
-  for block in mine.blocks {
-    tab.store_file("blocks/{block.id}", json.encode(block).bytes)
-  }
-
+  for block in mine.blocks { store_block(tab, block) }
   if trouble == :unreadable_block { tab.store_file("blocks/{unreadable.id}", "torn".bytes) }
   if trouble == :unsaved_change {
     tab.visit("/blocks/{shared.id}")

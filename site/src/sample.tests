@@ -1,9 +1,8 @@
-import json
 import test_tabs { BrowserTab, css, open_tab }
 import ./rules/fixtures { five_tonnes }
 import ./rules/quarry
 import ./rules/terms { Terms }
-import ./steps { add_block, fill_in_block, finish, restore_book, saw }
+import ./steps { add_block, fill_in_block, finish, restore_book, saw, store_block }
 
 with test_tabs
 
@@ -30,7 +29,7 @@ test "an older book keeps both kinds until the sample is cleared, which keeps mi
   set_time_limit(120s)
   tab = open_tab("/blocks")
   expect tab.is_visible("1–25 of 36")
-  tab.store_file("blocks/B-9", json.encode(block_marked("B-9")).bytes)
+  store_block(tab, block_marked("B-9"))
   tab.visit("/blocks/B-9")
   delete_open_block(tab)
   tab.click("Undo")

@@ -3,6 +3,7 @@ import json
 import test_tabs { BrowserTab, css, open_tab }
 import ./rules/backup { Backup }
 import ./rules/block { Block }
+import ./rules/measures { Kerf, Thickness }
 import ./rules/tally { Fate }
 import ./rules/terms { Terms }
 
@@ -12,6 +13,16 @@ pub fn open_empty_book() -> BrowserTab {
   tab = open_tab("/")
   tab.click("Start my own book")
   tab
+}
+
+// Puts a block in the browser's storage, as another tab or an earlier version of the page would.
+pub fn store_block(tab: BrowserTab, block: Block) {
+  tab.store_file("blocks/{block.id}", json.encode(block).bytes)
+}
+
+// A button in a list has a long label, which names its row.
+pub fn press(tab: BrowserTab, start_of_label: Str) {
+  tab.click(css("button[aria-label^='{start_of_label}']"))
 }
 
 pub fn type_size(tab: BrowserTab, length: Str, width: Str, height: Str) {
@@ -59,17 +70,28 @@ pub fn drawing(tab: BrowserTab) -> Text {
 }
 
 // With a 10 mm cut, a 40 mm slab takes 100 litres of the block, and a 15 mm slab takes 50.
-pub fn fill_in_sawing(tab: BrowserTab, good: Int, cracked: Int, thickness: Int = 40) {
+pub fn fill_in_sawing(
+  tab: BrowserTab,
+  good: Int,
+  cracked: Int,
+  thickness: Thickness = 40,
+  kerf: Kerf = 10,
+) {
   tab.type("Good slabs", "{good}")
   tab.type("Cracked rejects", "{cracked}")
   tab.type("Thickness (mm)", "{thickness}")
-  tab.type("Blade cut (mm)", "10")
+  tab.type("Blade cut (mm)", "{kerf}")
 }
 
-pub fn saw(tab: BrowserTab, good: Int, cracked: Int, thickness: Int = 40) {
+pub fn saw(tab: BrowserTab, good: Int, cracked: Int, thickness: Thickness = 40, kerf: Kerf = 10) {
   tab.click("Log sawing")
-  fill_in_sawing(tab, good, cracked, thickness: thickness)
+  fill_in_sawing(tab, good, cracked, thickness: thickness, kerf: kerf)
   tab.click("Save entry")
+}
+
+// The standard thickness and cut. Each slab is 60 litres, and its cut is 14.
+pub fn saw_thirties(tab: BrowserTab, good: Int, cracked: Int) {
+  saw(tab, good, cracked, thickness: 30, kerf: 7)
 }
 
 // The piece is 100 litres.
@@ -87,6 +109,14 @@ pub fn finish(tab: BrowserTab) {
 pub fn open_new_block() -> BrowserTab {
   tab = open_empty_book()
   add_block(tab, "Red Hill")
+  tab
+}
+
+// The book's only block gave these standard slabs, and the rest of it was lost to shape.
+pub fn open_finished_block(good: Int, cracked: Int) -> BrowserTab {
+  tab = open_new_block()
+  saw_thirties(tab, good, cracked)
+  finish(tab)
   tab
 }
 

@@ -1,22 +1,11 @@
 // What waste costs in rupees, with the figures that the yard's owner worked out.
 import test_tabs { BrowserTab, css, open_tab }
 import ./steps {
-  add_block, fill_in_block, finish, open_empty_book, open_new_block, sell_slabs, type_size,
+  add_block, fill_in_block, finish, open_empty_book, open_finished_block, open_new_block, press,
+  saw_thirties, sell_slabs, type_size,
 }
 
 with test_tabs
-
-// The form starts at 200 × 100 cm × 30 mm, with a 7 mm cut.
-fn saw(tab: BrowserTab, good: Int, cracked: Int) {
-  tab.click("Log sawing")
-  tab.type("Good slabs", "{good}")
-  tab.type("Cracked rejects", "{cracked}")
-  tab.click("Save entry")
-}
-
-fn press(tab: BrowserTab, start_of_label: Str) {
-  tab.click(css("button[aria-label^='{start_of_label}']"))
-}
 
 fn paid(tab: BrowserTab) -> Text { tab.texts(css(".stats .waste > *")).join(", ") }
 
@@ -35,7 +24,7 @@ test "a block's waste is paid for as it's made" {
   set_time_limit(120s)
   tab = open_new_block()
   expect paid(tab) == "Paid for waste, ₹0, So far. Uncut stone isn't waste"
-  saw(tab, 24, 0)
+  saw_thirties(tab, 24, 0)
   expect paid(tab) == "Paid for waste, ₹2,520, Blade ₹2,520, So far. Uncut stone isn't waste"
   expect quarry_line(tab) == ""
   finish(tab)
@@ -47,9 +36,7 @@ test "a block's waste is paid for as it's made" {
 
 test "cutting down rejects takes back some of their cost, until it's removed" {
   set_time_limit(120s)
-  tab = open_new_block()
-  saw(tab, 12, 12)
-  finish(tab)
+  tab = open_finished_block(12, 12)
   half_cracked = "Paid for waste, ₹9,600, Blade ₹2,520, Awkward shape ₹1,680, Flaws ₹5,400"
   expect paid(tab) == half_cracked
   expect quarry_line(tab) == "Waste costs ₹1,920 a tonne"
@@ -71,7 +58,7 @@ test "cutting down rejects takes back some of their cost, until it's removed" {
 test "a piece isn't waste, kept or sold, until it's scrapped" {
   set_time_limit(120s)
   tab = open_new_block()
-  saw(tab, 14, 0)
+  saw_thirties(tab, 14, 0)
   tab.click("Set aside a piece")
   type_size(tab, "200", "100", "37")
   tab.click("Save entry")
@@ -101,7 +88,7 @@ test "the kinds of waste are rounded so that they add up" {
   set_time_limit(120s)
   tab = open_empty_book()
   add_block(tab, "Red Hill", price: "2502")
-  saw(tab, 12, 12)
+  saw_thirties(tab, 12, 12)
   finish(tab)
   expect paid(tab) == "Paid for waste, ₹9,606, Blade ₹2,522, Awkward shape ₹1,681, Flaws ₹5,403"
   expect quarry_line(tab) == "Waste costs ₹1,921 a tonne"
@@ -109,13 +96,11 @@ test "the kinds of waste are rounded so that they add up" {
 
 test "a quarry's waste is that of the blocks that it's judged on, each at its own price" {
   set_time_limit(120s)
-  tab = open_new_block()
-  saw(tab, 24, 0)
-  finish(tab)
+  tab = open_finished_block(24, 0)
   fill_in_block(tab, "Red Hill", price: "1500", day: "2024-03-02")
   tab.type("Weight (t)", "4")
   tab.click("Save block")
-  saw(tab, 12, 12)
+  saw_thirties(tab, 12, 12)
   expect quarry_line(tab) == "Waste costs ₹840 a tonne"
   finish(tab)
   expect paid(tab) == "Paid for waste, ₹5,120, Blade ₹1,344, Awkward shape ₹896, Flaws ₹2,880"
@@ -133,7 +118,7 @@ test "the one card with the highest figure is marked, and the cards keep their o
   tab = open_empty_book()
   for (name, price, good) in [("A", "2500", 24), ("B", "2500", 12), ("C", "800", 12)] {
     add_block(tab, name, price: price)
-    saw(tab, good, 24 - good)
+    saw_thirties(tab, good, 24 - good)
     finish(tab)
   }
 
@@ -166,9 +151,7 @@ test "the one card with the highest figure is marked, and the cards keep their o
 
 test "thin slabs and the yard's losses cost the block more, and never its quarry" {
   set_time_limit(120s)
-  tab = open_new_block()
-  saw(tab, 24, 0)
-  finish(tab)
+  tab = open_finished_block(24, 0)
   press(tab, "Correct: Sawed")
   tab.type("Good slabs", "48")
   tab.type("Thickness (mm)", "11.5")

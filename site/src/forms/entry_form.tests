@@ -1,11 +1,10 @@
-import json
 import test_tabs { css, in_row, open_tab, wait }
 import ../rules/entry { Count, PieceSale, Sawing, Scrapping }
 import ../rules/fixtures { block_after, broke, offcut, sawn }
 import ../rules/measures { Centimetres, Cuboid, Cut }
 import ../steps {
-  drawing, fill_in_sawing, finish, open_empty_book, open_new_block, saw, set_aside, type_size,
-  volumes,
+  drawing, fill_in_sawing, finish, open_empty_book, open_new_block, press, saw, set_aside,
+  store_block, type_size, volumes,
 }
 
 with test_tabs
@@ -51,6 +50,13 @@ test "the form shows what a sawing will take, and refuses more than there is" {
   tab.press_in("Good slabs", "enter")
   tab.click("Cancel")
   expect volumes(tab) == "0.000 0.000 0.000 0.000 0.000 0.000 2.000 = 2.000"
+}
+
+test "a block's first sawing starts from its face, and the standard thickness and cut" {
+  tab = open_new_block()
+  tab.click("Log sawing")
+  fields = ["Slab length (cm)", "Slab width (cm)", "Thickness (mm)", "Blade cut (mm)"]
+  expect fields.map(field => tab.value(field)) == ["200", "100", "30.0", "7.0"]
 }
 
 test "the next sawing starts from the last one's size, with no count" {
@@ -101,21 +107,10 @@ test "two tabs can't both saw the same stone" {
   expect volumes(first) == "1.520 0.000 0.380 0.000 0.000 0.000 0.100 = 2.000"
 }
 
-// A saved block that has given a piece, or else two slabs, of each length.
-fn saved_with(is_piece: Bool, lengths: [Centimetres]) -> Text {
-  var works = List<Work>()
-  for length in lengths {
-    cut = Cut { length, width: 50, thickness: 40, kerf: 10 }
-    works.push(
-      if is_piece {
-        :set_aside(Cuboid { length, width: 50, height: 20 })
-      } else {
-        :sawn(Sawing { cut, good: 2, cracked: 0 })
-      }
-    )
-  }
-
-  json.encode(block_after(works))
+// The work that gives a piece of this length, or else two slabs.
+fn goods(is_piece: Bool, length: Centimetres) -> Work {
+  if is_piece { return :set_aside(Cuboid { length, width: 50, height: 20 }) }
+  :sawn(Sawing { cut: Cut { length, width: 50, thickness: 40, kerf: 10 }, good: 2, cracked: 0 })
 }
 
 table Use    | is_piece: Bool | button: Str {
@@ -131,21 +126,15 @@ test "a form for any goods stays open just while the entry that made them stands
   set_time_limit(120s)
   use = each(Use.all)
   tab = open_empty_book()
-  tab.store_file("blocks/B-1", saved_with(use.is_piece, [100]).bytes)
+  store_block(tab, block_after([goods(use.is_piece, 100)]))
   tab.visit(each("/blocks/B-1", "/stock"))
-  tab.click(css("button[aria-label^='{use.button}']"))
+  press(tab, use.button)
 
   // A tab that's in the background may hear of a removal and a new entry at once.
-  tab.store_file("blocks/B-1", saved_with(use.is_piece, [100, 80]).bytes)
+  store_block(tab, block_after([goods(use.is_piece, 100), goods(use.is_piece, 80)]))
   expect tab.is_visible("Save entry")
-  tab.store_file("blocks/B-1", saved_with(use.is_piece, [90]).bytes)
+  store_block(tab, block_after([goods(use.is_piece, 90)]))
   expect not tab.is_visible("Save entry")
-}
-
-// Its first two entries are pieces, and its third is two slabs. `more` follows those.
-fn saved_after(more: [Work]) -> Text {
-  works: List<Work> = [:set_aside(Cuboid { ..offcut, length: 120 }), :set_aside(offcut), sawn(2, 0)]
-  json.encode(block_after(works + more))
 }
 
 fn sawn_from(piece: Int, good: Count, cracked: Count = 0) -> Work {
@@ -158,8 +147,9 @@ test "whatever another tab logs or removes, a piece's form closes just if what's
   (address, is_piece) = (each("/blocks/B-1", "/stock"), each(true, false))
   tab = open_empty_book()
   tab.visit(address)
+  start: List<Work> = [:set_aside(Cuboid { ..offcut, length: 120 }), :set_aside(offcut), sawn(2, 0)]
 
-  // Each is what becomes of a log that ends with two slabs sawn from the first piece.
+  // Each is what becomes of a log that goes on with two slabs sawn from the first piece.
   two = sawn_from(1, 2)
   outcomes: List<(List<Work>, Bool)> = [
     ([two, sawn_from(1, 1)], true),
@@ -178,14 +168,14 @@ test "whatever another tab logs or removes, a piece's form closes just if what's
 
   for verb in verbs {
     for (log, changes_piece) in outcomes {
-      tab.store_file("blocks/B-1", saved_after([two]).bytes)
+      store_block(tab, block_after(start + [two]))
       tab.click(
         in_row(
           if is_piece { "Part of a piece" } else { "200 × 100 cm × 40 mm" },
           css("button", text: verb),
         )
       )
-      tab.store_file("blocks/B-1", saved_after(log).bytes)
+      store_block(tab, block_after(start + log))
       closes = is_piece and changes_piece
       expect tab.is_visible("Save entry") == not closes
       expect tab.has_text(css("body"), "how much of that piece is left") == closes

@@ -1,8 +1,7 @@
-import json
 import test_tabs { css }
 import ../rules/fixtures { five_tonnes }
 import ../rules/measures { Price }
-import ../steps { add_block, fill_in_block, open_empty_book }
+import ../steps { add_block, fill_in_block, open_empty_book, store_block }
 
 with test_tabs
 
@@ -94,8 +93,7 @@ test "the freight is the named quarry's or else blank, unless the foreman has ty
   set_time_limit(120s)
   tab = open_empty_book()
   for (quarry, freight) in [("Red Hill", Price(500)), ("Vale", 650)] {
-    saved = Block(quarry, Purchase { ..five_tonnes(), mark: quarry, quarry, freight })
-    tab.store_file("blocks/{quarry}", json.encode(saved).bytes)
+    store_block(tab, Block(quarry, Purchase { ..five_tonnes(), mark: quarry, quarry, freight }))
   }
 
   tab.click("Add a block")

@@ -1,7 +1,6 @@
-import json
 import test_tabs { BrowserTab, css, open_tab }
 import ../rules/fixtures { five_tonnes }
-import ../steps { finish, open_new_block, saw, set_aside, volumes }
+import ../steps { finish, open_new_block, saw, set_aside, store_block, volumes }
 
 with test_tabs
 
@@ -62,7 +61,7 @@ test "a correction closes if another tab removes its entry" {
 // The forms refuse a mark that's taken, but a backup can have one twice.
 fn open_block_with_twin() -> BrowserTab {
   tab = open_new_block()
-  tab.store_file("blocks/twin", json.encode(Block("twin", five_tonnes())).bytes)
+  store_block(tab, Block("twin", five_tonnes()))
   saw(tab, 10, 0)
   tab
 }

@@ -19,6 +19,12 @@ pub fn sawn(good: Count, cracked: Count, thickness: Thickness = 40, kerf: Kerf =
   :sawn(Sawing { cut: Cut { length: 200, width: 100, thickness, kerf }, good, cracked })
 }
 
+// Slabs of the standard thickness and cut. Each takes 74 litres.
+pub fn thirties(good: Count, cracked: Count) -> Work { sawn(good, cracked, thickness: 30, kerf: 7) }
+
+// It's as much stone as ten of those.
+pub const big_piece = Work.set_aside(Cuboid { length: 200, width: 100, height: 37 })
+
 pub fn broke(batch: Int, count: Slabs, fault: Fault) -> Work {
   :slabs_broke(Breakage { batch, count, fault })
 }
@@ -50,6 +56,11 @@ pub fn block_after(works: [Work], purchase: Purchase = five_tonnes()) -> Block {
   var block = Block(purchase.mark, purchase)
   for work in works { block.apply(:log(purchase.bought_on, work)) }
   block
+}
+
+// It's bought as `five_tonnes` is, and its mark is its quarry's name.
+pub fn block_from(quarry: Str, works: [Work], price: Price = 2500) -> Block {
+  block_after(works, purchase: Purchase { ..five_tonnes(), mark: quarry, quarry, price })
 }
 
 // The smallest slab that the forms take.
@@ -85,8 +96,10 @@ pub fn giants(gives: Extreme, count: Int, weight: Weight, price: Price) -> List<
 
 // A finished block of 24 slabs of the standard thickness, of which the rest were rejects.
 pub fn block_of_24(quarry: Str, good: Count, day: Date = march(1)) -> Block {
-  block_after(
-    [sawn(good, 24 - good, thickness: 30, kerf: 7), :finished(:shape)],
-    purchase: Purchase { ..five_tonnes(), mark: "{quarry}-{day}", quarry, bought_on: day },
-  )
+  block_after([thirties(good, 24 - good), :finished(:shape)], purchase: Purchase {
+    ..five_tonnes(),
+    mark: "{quarry}-{day}",
+    quarry,
+    bought_on: day,
+  })
 }

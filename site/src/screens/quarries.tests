@@ -1,12 +1,13 @@
 import json
 import test_tabs { BrowserTab, css }
-import ../rules/block { Purchase }
 import ../rules/entry { Count, PieceSale, Sawing, Work }
-import ../rules/fixtures { block_after, five_tonnes, sawn }
+import ../rules/fixtures { big_piece, block_from, sawn, thirties }
 import ../rules/leaf { Leaf, terms_key }
 import ../rules/measures { Cuboid, Cut, Price, Rate }
 import ../rules/terms { Margin, Terms }
-import ../steps { add_block, add_finished_block, finish, open_empty_book, percents, saw }
+import ../steps {
+  add_block, add_finished_block, finish, open_empty_book, percents, saw, store_block,
+}
 
 with test_tabs
 
@@ -81,28 +82,15 @@ test "the headline doesn't deny that a quarry with no slabs charged less" {
     == ["Of the quarries that can be priced, none charges less for a tonne, either."]
 }
 
-fn saved_block(quarry: Str, price: Price, works: [Work]) -> Text {
-  json.encode(block_after(works, purchase: Purchase {
-    ..five_tonnes(),
-    mark: quarry,
-    quarry,
-    price,
-  }))
-}
-
 test "whichever quarry is left out of the comparison, the headline is true of the whole book" {
   set_time_limit(120s)
   unpriced: List<List<Work>> = [[], [sawn(5, 0)], [sawn(0, 20)], [:finished(:flaws)]]
   is_best_cheaper = each(true, false)
   tab = open_empty_book()
-  for (name, text) in [
-    ("Out", saved_block("Out", 900, each(unpriced))),
-    ("Best", saved_block("Best", 2500, [sawn(20, 0)])),
-    ("Worse", saved_block("Worse", if is_best_cheaper { 2600 } else { 2000 }, [sawn(10, 10)])),
-  ] {
-    tab.store_file("blocks/{name}", text.bytes)
-  }
-
+  store_block(tab, block_from("Out", each(unpriced), price: 900))
+  store_block(tab, block_from("Best", [sawn(20, 0)]))
+  price: Price = if is_best_cheaper { 2600 } else { 2000 }
+  store_block(tab, block_from("Worse", [sawn(10, 10)], price: price))
   expect tab.texts(css(".lead h1 + p"))[0].starts_with(
     if is_best_cheaper {
       "Of the quarries that can be priced, none charges less"
@@ -112,15 +100,9 @@ test "whichever quarry is left out of the comparison, the headline is true of th
   )
 }
 
-// Each takes 74 litres.
-fn thirties(good: Count, cracked: Count) -> Work { sawn(good, cracked, thickness: 30, kerf: 7) }
-
-// It's as much stone as ten of those.
-const big_piece = Work.set_aside(Cuboid { length: 200, width: 100, height: 37 })
-
 // Makes this the book's only block, with the rest of it lost to shape, and reads its quarry's card.
 fn card_after(tab: BrowserTab, works: [Work]) -> Text {
-  tab.store_file("blocks/Q", saved_block("Q", 2500, works + [:finished(:shape)]).bytes)
+  store_block(tab, block_from("Q", works + [:finished(:shape)]))
   tab.texts(css(".cost strong, .quality, .ceiling strong")).join(", ")
 }
 
