@@ -1,56 +1,14 @@
 // What happens to slabs after the saw, with the figures that the yard's owner worked out.
 import test_tabs { BrowserTab, css, open_tab }
 import ./steps {
-  choose_backup, download, fill_in_sawing, finish, open_finished_block, open_new_block, press, saw,
-  saw_thirties, sell_slabs, volumes,
+  CardPart, break_slabs, cards, choose_backup, cut_slabs_down, download, fill_in_breakage,
+  fill_in_cutting, fill_in_sawing, finish, handling, hidden_crack, open_finished_block,
+  open_new_block, press, refusal, saw, saw_thirties, sell_slabs, type_new_size, volumes,
 }
 
 with test_tabs
 
-const hidden_crack = "A hidden crack, which is the quarry's fault"
-const handling = "Handling, which is the yard's"
-
-fn fill_in_breakage(tab: BrowserTab, batch: Str, count: Int, fault: Str) {
-  press(tab, "Slabs broke: {batch}")
-  tab.type("Slabs that broke", "{count}")
-  tab.click(fault)
-}
-
-fn break_slabs(tab: BrowserTab, batch: Str, count: Int, fault: Str) {
-  fill_in_breakage(tab, batch, count, fault)
-  tab.click("Save entry")
-}
-
-fn fill_in_size(tab: BrowserTab, per_slab: Int, length: Int, width: Int) {
-  tab.type("New slabs from each", "{per_slab}")
-  tab.type("New length (cm)", "{length}")
-  tab.type("New width (cm)", "{width}")
-}
-
-fn fill_in_cutting(tab: BrowserTab, pile: Str, count: Int, per_slab: Int, length: Int, width: Int) {
-  press(tab, "Cut down {pile}")
-  tab.type("Slabs cut down", "{count}")
-  fill_in_size(tab, per_slab, length, width)
-}
-
-fn cut_down(tab: BrowserTab, pile: Str, count: Int, per_slab: Int, length: Int, width: Int) {
-  fill_in_cutting(tab, pile, count, per_slab, length, width)
-  tab.click("Save entry")
-}
-
-fn refusal(tab: BrowserTab) -> Text {
-  if not tab.is_disabled("Save entry") { return "It can be saved." }
-  tab.texts(css("dialog .alert")).join(" ")
-}
-
-// These two come back to the screen that they were called on.
-fn card(tab: BrowserTab) -> Text {
-  tab.click("Quarries")
-  text = tab.texts(css(".cost strong, .fates, .quality, .ceiling strong")).join(" | ")
-  tab.back()
-  text
-}
-
+// It comes back to this screen.
 fn stock(tab: BrowserTab) -> List<Text> {
   tab.click("Stock")
   rows = tab.texts(css("tbody td:nth-child(-n+2)")).chunks(2).map(cells => cells.join(", "))
@@ -60,16 +18,18 @@ fn stock(tab: BrowserTab) -> List<Text> {
 
 fn good_slabs(tab: BrowserTab) -> Text { tab.texts(css(".stats > div"))[1] }
 
-const all_sound = "₹477 | Slabs 72.0% Reusable pieces 0.0% Blade 16.8% Awkward shape 11.2% Flaws 0.0% | 88.8% sound | Pay at most ₹4,460 a tonne"
+const with_fates: List<CardPart> = [:cost, :fates, :quality, :ceiling]
 
-const half_cracked = "₹954 | Slabs 36.0% Reusable pieces 0.0% Blade 16.8% Awkward shape 11.2% Flaws 36.0% | 44.4% sound | Pay at most ₹1,360 a tonne"
+const all_sound = "₹477, Slabs 72.0% Reusable pieces 0.0% Blade 16.8% Awkward shape 11.2% Flaws 0.0%, 88.8% sound, Pay at most ₹4,460 a tonne"
 
-const rejects_saved = "₹596 | Slabs 57.6% Reusable pieces 0.0% Blade 16.8% Awkward shape 11.2% Flaws 14.4% | 71.0% sound | Pay at most ₹3,220 a tonne"
+const half_cracked = "₹954, Slabs 36.0% Reusable pieces 0.0% Blade 16.8% Awkward shape 11.2% Flaws 36.0%, 44.4% sound, Pay at most ₹1,360 a tonne"
+
+const rejects_saved = "₹596, Slabs 57.6% Reusable pieces 0.0% Blade 16.8% Awkward shape 11.2% Flaws 14.4%, 71.0% sound, Pay at most ₹3,220 a tonne"
 
 test "slabs that break in handling leave the stock, and don't count against the quarry" {
   set_time_limit(120s)
   tab = open_finished_block(24, 0)
-  expect card(tab) == all_sound
+  expect cards(tab, parts: with_fates) == all_sound
   tab.click("Stock")
   fill_in_breakage(tab, "24 slabs", 4, handling)
   expect tab.texts(css(".preview"))
@@ -86,7 +46,7 @@ test "slabs that break in handling leave the stock, and don't count against the 
   expect good_slabs(tab) == "Good slabs 20 430.6 sq ft, and 0 rejects"
   expect tab.texts(css(".log li > div"))[2]
     == "Broke 4 slabs in handling 200 × 100 cm × 30 mm · 0.240 m³"
-  expect card(tab) == all_sound
+  expect cards(tab, parts: with_fates) == all_sound
 
   tab.click("Red Hill")
   expect volumes(tab) == "1.440 0.000 0.336 0.224 0.000 0.000 = 2.000"
@@ -100,18 +60,18 @@ test "slabs with a hidden crack count as if the sawing had rejected them" {
   expect good_slabs(tab) == "Good slabs 12 258.3 sq ft, and 12 rejects"
   expect volumes(tab) == "0.720 0.000 0.336 0.224 0.720 0.000 0.000 = 2.000"
   expect stock(tab) == ["12 slabs, 200 × 100 cm × 30 mm"]
-  expect card(tab) == half_cracked
+  expect cards(tab, parts: with_fates) == half_cracked
 
   tab.click("Remove: Found a hidden crack in 12 slabs")
-  expect card(tab) == all_sound
+  expect cards(tab, parts: with_fates) == all_sound
   tab.click("Undo")
-  expect card(tab) == half_cracked
+  expect cards(tab, parts: with_fates) == half_cracked
 
   tab.click("Correct: Found a hidden crack in 12 slabs")
   tab.click(handling)
   tab.click("Save entry")
   expect volumes(tab) == "0.720 0.000 0.336 0.224 0.000 0.720 0.000 = 2.000"
-  expect card(tab) == all_sound
+  expect cards(tab, parts: with_fates) == all_sound
 }
 
 test "slabs can break while their block is partly sawn" {
@@ -179,7 +139,7 @@ fn open_half_cracked(how: Rejects) -> BrowserTab {
 test "what's saved from rejects is sound stone, however they came to be rejects" {
   set_time_limit(180s)
   tab = open_half_cracked(each(Rejects.all))
-  expect card(tab) == half_cracked
+  expect cards(tab, parts: with_fates) == half_cracked
   expect volumes(tab) == "0.720 0.000 0.336 0.224 0.720 0.000 0.000 = 2.000"
   expect tab.texts(css(".spoiled li > div")) == ["12 rejects 200 × 100 cm × 30 mm"]
 
@@ -194,7 +154,7 @@ test "what's saved from rejects is sound stone, however they came to be rejects"
   expect good_slabs(tab) == "Good slabs 24 413.3 sq ft, and 0 rejects"
   expect tab.texts(css(".tally dd:last-child"))
     == ["57.6%", "0.0%", "16.8%", "11.2%", "14.4%", "0.0%", "0.0%", "100.0%"]
-  expect card(tab) == rejects_saved
+  expect cards(tab, parts: with_fates) == rejects_saved
   expect not tab.is_visible("Can still be cut down")
 
   tab.click("Red Hill")
@@ -208,9 +168,9 @@ test "the same rejects, sawn thinner and cut down, give the same card" {
   tab = open_new_block()
   saw(tab, 24, 24, thickness: 11.5, kerf: 7)
   finish(tab)
-  cut_down(tab, "24 rejects", 24, 1, 120, 100)
+  cut_slabs_down(tab, "24 rejects", 24, 1, 120, 100)
   expect tab.texts(css(".tally [data-fate=blade] dd:last-child")) == ["33.6%"]
-  expect card(tab) == rejects_saved
+  expect cards(tab, parts: with_fates) == rejects_saved
 }
 
 test "broken slabs are cut down to what fits, and the new ones can crack in their turn" {
@@ -219,17 +179,17 @@ test "broken slabs are cut down to what fits, and the new ones can crack in thei
   break_slabs(tab, "24 slabs", 4, handling)
   fill_in_cutting(tab, "4 broken slabs", 4, 4, 60, 60)
   expect refusal(tab) == "The old slab has room for only 3 of that size, in rows and columns."
-  fill_in_size(tab, 1, 210, 50)
+  type_new_size(tab, 1, 210, 50)
   expect refusal(tab) == "That size doesn't fit in the old slab, either way round."
-  fill_in_size(tab, 1, 100, 200)
+  type_new_size(tab, 1, 100, 200)
   expect refusal(tab) == "The new slabs have to be smaller than the old one."
-  fill_in_size(tab, 5, 100, 40)
+  type_new_size(tab, 5, 100, 40)
   expect refusal(tab) == "It can be saved."
-  fill_in_size(tab, 4, 100, 40)
+  type_new_size(tab, 4, 100, 40)
   tab.click("Save entry")
   expect stock(tab) == ["20 slabs, 200 × 100 cm × 30 mm", "16 slabs, 100 × 40 cm × 30 mm"]
   expect volumes(tab) == "1.392 0.000 0.336 0.224 0.000 0.048 0.000 = 2.000"
-  expect card(tab) == all_sound
+  expect cards(tab, parts: with_fates) == all_sound
 
   break_slabs(tab, "16 slabs", 5, hidden_crack)
   tab.reload()
@@ -241,8 +201,8 @@ test "broken slabs are cut down to what fits, and the new ones can crack in thei
     shown.click("B-1")
     expect volumes(shown) == "1.332 0.000 0.336 0.224 0.060 0.048 0.000 = 2.000"
     expect shown.texts(css(".spoiled li > div")) == ["5 rejects 100 × 40 cm × 30 mm"]
-    expect card(shown)
-      == "₹498 | Slabs 69.0% Reusable pieces 0.0% Blade 16.8% Awkward shape 11.2% Flaws 3.0% | 85.1% sound | Pay at most ₹4,201 a tonne"
+    expect cards(shown, parts: with_fates)
+      == "₹498, Slabs 69.0% Reusable pieces 0.0% Blade 16.8% Awkward shape 11.2% Flaws 3.0%, 85.1% sound, Pay at most ₹4,201 a tonne"
   }
 }
 
@@ -250,7 +210,7 @@ test "good slabs are cut down from Stock, and what's been sold of them holds the
   set_time_limit(180s)
   tab = open_finished_block(24, 0)
   tab.click("Stock")
-  cut_down(tab, "24 slabs", 10, 1, 180, 60)
+  cut_slabs_down(tab, "24 slabs", 10, 1, 180, 60)
   sell_slabs(tab, "Sell 10 slabs from B-1", "10", "75")
   tab.click("B-1")
   expect tab.texts(css(".log li > div"))[2..] == [
@@ -259,7 +219,7 @@ test "good slabs are cut down from Stock, and what's been sold of them holds the
   ]
   expect stock(tab) == ["14 slabs, 200 × 100 cm × 30 mm"]
   expect volumes(tab) == "1.164 0.000 0.336 0.224 0.000 0.276 0.000 = 2.000"
-  expect card(tab) == all_sound
+  expect cards(tab, parts: with_fates) == all_sound
 
   press(tab, "Remove: Cut down")
   expect tab.has_text(css(".toasts"), "That would break “Sold 10 slabs for ₹8,719”")
@@ -280,9 +240,9 @@ test "a cutting can be corrected, removed and put back, and the next sawing isn'
   set_time_limit(120s)
   tab = open_new_block()
   saw_thirties(tab, 10, 0)
-  cut_down(tab, "10 slabs", 1, 1, 100, 100)
+  cut_slabs_down(tab, "10 slabs", 1, 1, 100, 100)
   press(tab, "Correct: Cut down")
-  fill_in_size(tab, 20_000, 1, 1)
+  type_new_size(tab, 20_000, 1, 1)
   tab.click("Save entry")
   press(tab, "Remove: Cut down")
   expect stock(tab) == ["10 slabs, 200 × 100 cm × 30 mm"]

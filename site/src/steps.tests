@@ -127,6 +127,57 @@ pub fn sell_slabs(tab: BrowserTab, button: Str, count: Str, rate: Str) {
   tab.click("Save entry")
 }
 
+pub const hidden_crack = "A hidden crack, which is the quarry's fault"
+pub const handling = "Handling, which is the yard's"
+
+pub fn fill_in_breakage(tab: BrowserTab, batch: Str, count: Int, fault: Str) {
+  press(tab, "Slabs broke: {batch}")
+  tab.type("Slabs that broke", "{count}")
+  tab.click(fault)
+}
+
+pub fn break_slabs(tab: BrowserTab, batch: Str, count: Int, fault: Str) {
+  fill_in_breakage(tab, batch, count, fault)
+  tab.click("Save entry")
+}
+
+pub fn type_new_size(tab: BrowserTab, per_slab: Int, length: Int, width: Int) {
+  tab.type("New slabs from each", "{per_slab}")
+  tab.type("New length (cm)", "{length}")
+  tab.type("New width (cm)", "{width}")
+}
+
+pub fn fill_in_cutting(
+  tab: BrowserTab,
+  pile: Str,
+  count: Int,
+  per_slab: Int,
+  length: Int,
+  width: Int,
+) {
+  press(tab, "Cut down {pile}")
+  tab.type("Slabs cut down", "{count}")
+  type_new_size(tab, per_slab, length, width)
+}
+
+pub fn cut_slabs_down(
+  tab: BrowserTab,
+  pile: Str,
+  count: Int,
+  per_slab: Int,
+  length: Int,
+  width: Int,
+) {
+  fill_in_cutting(tab, pile, count, per_slab, length, width)
+  tab.click("Save entry")
+}
+
+// Why the open form's entry can't be saved.
+pub fn refusal(tab: BrowserTab) -> Text {
+  if not tab.is_disabled("Save entry") { return "It can be saved." }
+  tab.texts(css("dialog .alert")).join(" ")
+}
+
 // Of its twenty 100-litre slices, those that aren't sawn are lost to shape.
 pub fn add_finished_block(
   tab: BrowserTab,
@@ -139,6 +190,24 @@ pub fn add_finished_block(
   add_block(tab, quarry, price: price, day: day)
   saw(tab, good, cracked)
   finish(tab)
+}
+
+pub table CardPart | selector: Str {
+  title            | "article h3"
+  cost             | ".cost strong"
+  fates            | ".fates"
+  quality          | ".quality"
+  waste            | ".waste"
+  ceiling          | ".ceiling strong"
+}
+
+// Reads these parts of every quarry's card, in the page's order, and comes back to this screen.
+pub fn cards(tab: BrowserTab, parts: [CardPart] = [:cost, :quality, :ceiling]) -> Text {
+  is_elsewhere = tab.address() != "/"
+  if is_elsewhere { tab.click("Quarries") }
+  found = tab.texts(css(parts.map(part => part.selector).join(", ")))
+  if is_elsewhere { tab.back() }
+  found.join(", ")
 }
 
 // The percentages in an element's style, such as its width or its place, to the nearest whole one.

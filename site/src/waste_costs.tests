@@ -1,8 +1,8 @@
 // What waste costs in rupees, with the figures that the yard's owner worked out.
 import test_tabs { BrowserTab, css, open_tab }
 import ./steps {
-  add_block, fill_in_block, finish, open_empty_book, open_finished_block, open_new_block, press,
-  saw_thirties, sell_slabs, type_size,
+  CardPart, add_block, break_slabs, cards, cut_slabs_down, fill_in_block, finish, handling,
+  open_empty_book, open_finished_block, open_new_block, press, saw_thirties, sell_slabs, type_size,
 }
 
 with test_tabs
@@ -12,12 +12,10 @@ fn paid(tab: BrowserTab) -> Text { tab.texts(css(".stats .waste > *")).join(", "
 // From a block's page, this reads its quarry's page and the only card, and comes back.
 fn quarry_line(tab: BrowserTab) -> Text {
   tab.click(css("hgroup a"))
-  on_page = tab.texts(css(".waste"))
-  tab.click("Quarries")
-  expect tab.texts(css(".waste")) == on_page
+  on_page = tab.texts(css(".waste")).join(", ")
+  expect cards(tab, parts: [:waste]) == on_page
   tab.back()
-  tab.back()
-  on_page.join(", ")
+  on_page
 }
 
 test "a block's waste is paid for as it's made" {
@@ -30,8 +28,7 @@ test "a block's waste is paid for as it's made" {
   finish(tab)
   expect paid(tab) == "Paid for waste, ₹4,200, Blade ₹2,520, Awkward shape ₹1,680"
   expect quarry_line(tab) == "Waste costs ₹840 a tonne"
-  tab.click("Quarries")
-  expect tab.texts(css(".cost strong, .ceiling strong")) == ["₹477", "Pay at most ₹4,460 a tonne"]
+  expect cards(tab, parts: [:cost, :ceiling]) == "₹477, Pay at most ₹4,460 a tonne"
 }
 
 test "cutting down rejects takes back some of their cost, until it's removed" {
@@ -41,12 +38,7 @@ test "cutting down rejects takes back some of their cost, until it's removed" {
   expect paid(tab) == half_cracked
   expect quarry_line(tab) == "Waste costs ₹1,920 a tonne"
 
-  press(tab, "Cut down 12 rejects")
-  tab.type("Slabs cut down", "12")
-  tab.type("New slabs from each", "1")
-  tab.type("New length (cm)", "120")
-  tab.type("New width (cm)", "100")
-  tab.click("Save entry")
+  cut_slabs_down(tab, "12 rejects", 12, 1, 120, 100)
   expect paid(tab) == "Paid for waste, ₹6,360, Blade ₹2,520, Awkward shape ₹1,680, Flaws ₹2,160"
   expect quarry_line(tab) == "Waste costs ₹1,272 a tonne"
 
@@ -123,30 +115,24 @@ test "the one card with the highest figure is marked, and the cards keep their o
   }
 
   // This tab only watches, and has to follow the other at once.
-  cards = open_tab("/")
-  shown = css("article h3, .waste")
-  expect cards.texts(shown) == [
-    "A",
-    "Waste costs ₹840 a tonne",
-    "C",
-    "Waste costs ₹832 a tonne",
-    "B",
-    "Waste costs ₹1,920 a tonne Most wasteful",
-  ]
+  watcher = open_tab("/")
+  shown = [CardPart.title, :waste]
+  expect cards(watcher, parts: shown)
+    == "A, Waste costs ₹840 a tonne, C, Waste costs ₹832 a tonne, B, Waste costs ₹1,920 a tonne Most wasteful"
 
   tab.click("Blocks")
   tab.click("B-2")
   tab.click("Change")
   tab.click("Delete the block")
-  expect cards.texts(shown)
-    == ["A", "Waste costs ₹840 a tonne Most wasteful", "C", "Waste costs ₹832 a tonne"]
+  expect cards(watcher, parts: shown)
+    == "A, Waste costs ₹840 a tonne Most wasteful, C, Waste costs ₹832 a tonne"
 
   tab.click("B-3")
   tab.click("Change")
   tab.click("Correct the details")
   tab.type("Price (₹/t)", "812.50")
   tab.click("Save block")
-  expect cards.texts(shown) == ["A", "Waste costs ₹840 a tonne", "C", "Waste costs ₹840 a tonne"]
+  expect cards(watcher, parts: shown) == "A, Waste costs ₹840 a tonne, C, Waste costs ₹840 a tonne"
 }
 
 test "thin slabs and the yard's losses cost the block more, and never its quarry" {
@@ -156,10 +142,7 @@ test "thin slabs and the yard's losses cost the block more, and never its quarry
   tab.type("Good slabs", "48")
   tab.type("Thickness (mm)", "11.5")
   tab.click("Save entry")
-  press(tab, "Slabs broke")
-  tab.type("Slabs that broke", "4")
-  tab.click("Handling, which is the yard's")
-  tab.click("Save entry")
+  break_slabs(tab, "48 slabs", 4, handling)
   expect paid(tab)
     == "Paid for waste, ₹7,410, Blade ₹5,040, Awkward shape ₹1,680, Lost in the yard ₹690"
   expect quarry_line(tab) == "Waste costs ₹840 a tonne"
