@@ -1,8 +1,11 @@
-// What a foreman does on the page, for the page tests to share.
+// What a foreman does and reads on the page, for the page tests to share. Each of those goes beside
+// the screen, part or form that it's about, or in app.tests if it goes through them all.
 import json
 import test_tabs { BrowserTab, css, open_tab }
 import ./rules/backup { Backup }
 import ./rules/block { Block }
+import ./rules/entry { Work }
+import ./rules/fixtures { block_after }
 import ./rules/measures { Kerf, Thickness }
 import ./rules/tally { Fate }
 import ./rules/terms { Terms }
@@ -56,6 +59,8 @@ pub fn volumes(tab: BrowserTab) -> Text {
   "{lines[..last].join(" ")} = {lines[last]}"
 }
 
+pub fn log_lines(tab: BrowserTab) -> List<Text> { tab.texts(css(".log li > div:first-of-type")) }
+
 // The length of each section of the drawn block, out of 520.
 pub fn drawing(tab: BrowserTab) -> Text {
   var sections = List<Text>()
@@ -94,6 +99,13 @@ pub fn saw_thirties(tab: BrowserTab, good: Int, cracked: Int) {
   saw(tab, good, cracked, thickness: 30, kerf: 7)
 }
 
+// The form starts from the piece's face, and the standard thickness and cut.
+pub fn saw_piece(tab: BrowserTab, good: Int) {
+  press(tab, "Saw A piece")
+  tab.type("Good slabs", "{good}")
+  tab.click("Save entry")
+}
+
 // The piece is 100 litres.
 pub fn set_aside(tab: BrowserTab) {
   tab.click("Set aside a piece")
@@ -109,6 +121,14 @@ pub fn finish(tab: BrowserTab) {
 pub fn open_new_block() -> BrowserTab {
   tab = open_empty_book()
   add_block(tab, "Red Hill")
+  tab
+}
+
+// The book's only block is `five_tonnes`, after this work.
+pub fn open_stored_block(works: [Work]) -> BrowserTab {
+  tab = open_empty_book()
+  store_block(tab, block_after(works))
+  tab.visit("/blocks/B-1")
   tab
 }
 

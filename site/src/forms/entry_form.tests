@@ -1,10 +1,11 @@
 import test_tabs { css, in_row, open_tab, wait }
 import ../rules/entry { Count, PieceSale, Sawing, Scrapping }
-import ../rules/fixtures { block_after, broke, offcut, sawn }
+import ../rules/fixtures { big_piece, block_after, broke, offcut, sawn }
 import ../rules/measures { Centimetres, Cuboid, Cut }
 import ../steps {
-  drawing, fill_in_sawing, finish, open_empty_book, open_new_block, press, saw, set_aside,
-  store_block, type_size, volumes,
+  drawing, fill_in_breakage, fill_in_cutting, fill_in_sawing, finish, handling, log_lines,
+  open_empty_book, open_new_block, open_stored_block, press, refusal, saw, saw_piece, saw_thirties,
+  set_aside, store_block, type_size, volumes,
 }
 
 with test_tabs
@@ -29,7 +30,7 @@ test "a block is sawn over several entries, and the rest is waste only once it's
   tab.reload()
   expect volumes(tab) == "0.800 0.100 0.260 0.400 0.440 0.000 0.000 = 2.000"
   expect not tab.is_visible("Log sawing")
-  expect tab.texts(css(".log li > div:first-of-type")) == [
+  expect log_lines(tab) == [
     "Sawed 10 good slabs and 3 rejects 200 × 100 cm × 40 mm, with a 10 mm cut · 1.300 m³",
     "Set aside a piece 100 × 50 × 20 cm · 0.100 m³",
     "Threw out stone for flaws 100 × 100 × 20 cm · 0.200 m³",
@@ -69,6 +70,17 @@ test "the next sawing starts from the last one's size, with no count" {
   expect tab.texts(css(".field-error")) == ["This is required."]
 }
 
+test "nobody is blamed for a breakage until the foreman says why it happened" {
+  set_time_limit(120s)
+  tab = open_new_block()
+  saw_thirties(tab, 10, 0)
+  press(tab, "Slabs broke: 10 slabs")
+  tab.type("Slabs that broke", "2")
+  tab.click("Save entry")
+  expect tab.texts(css(".field-error")) == ["This is required."]
+  expect tab.count(css(".log li")) == 1
+}
+
 test "an entry can't be older than its block" {
   tab = open_new_block()
   tab.click("Finish the block")
@@ -105,6 +117,24 @@ test "two tabs can't both saw the same stone" {
   second.type("Good slabs", "4")
   second.click("Save entry")
   expect volumes(first) == "1.520 0.000 0.380 0.000 0.000 0.000 0.100 = 2.000"
+}
+
+test "two tabs can't both use the same slabs, or sell ones whose thickness has changed" {
+  set_time_limit(120s)
+  first = open_new_block()
+  saw_thirties(first, 10, 0)
+  second = open_tab(first.address())
+  fill_in_cutting(first, "10 slabs", 6, 1, 100, 100)
+  fill_in_breakage(second, "10 slabs", 6, handling)
+  first.click("Save entry")
+  expect refusal(second) == "The batch has only 4 slabs left to sell."
+  second.click("Cancel")
+
+  press(second, "Sell 6 slabs")
+  press(first, "Correct: Sawed")
+  first.type("Thickness (mm)", "25")
+  first.click("Save entry")
+  expect not second.is_visible("Save entry")
 }
 
 // The work that gives a piece of this length, or else two slabs.
@@ -181,5 +211,26 @@ test "whatever another tab logs or removes, a piece's form closes just if what's
       expect tab.has_text(css("body"), "how much of that piece is left") == closes
       if closes { wait(10s) } else { tab.click("Cancel") }
     }
+  }
+}
+
+const closed = "Another tab has changed how much of that piece is left, so nothing was saved."
+
+test "a piece isn't sold as whole once another tab has sawn most of it" {
+  set_time_limit(120s)
+  is_from_piece = each(true, false)
+  tab = open_stored_block([big_piece])
+  press(tab, "Sell A piece")
+  tab.type("Sold for (₹)", "2200")
+  other = open_tab("/blocks/B-1")
+  if is_from_piece { saw_piece(other, 9) } else { saw_thirties(other, 9, 0) }
+  expect tab.is_visible("Save entry") == not is_from_piece
+  expect tab.has_text(css("body"), closed) == is_from_piece
+  expect not other.has_text(css("body"), closed)
+  if is_from_piece {
+    expect tab.count(css(".log li")) == 2 and not tab.has_text(css(".log"), "Sold")
+  } else {
+    tab.click("Save entry")
+    expect log_lines(other).last() == "Sold a piece for ₹2,200 200 × 100 × 37 cm"
   }
 }

@@ -1,6 +1,9 @@
 import test_tabs { BrowserTab, css, open_tab }
-import ../rules/fixtures { five_tonnes }
-import ../steps { finish, open_new_block, saw, set_aside, store_block, volumes }
+import ../rules/fixtures { big_piece, five_tonnes }
+import ../steps {
+  finish, log_lines, open_new_block, open_stored_block, saw, saw_piece, set_aside, store_block,
+  volumes,
+}
 
 with test_tabs
 
@@ -91,4 +94,18 @@ test "whatever is removed, an Undo straight after puts back just what was saved"
     tab.click("Undo")
     expect tab.stored_file(key) == saved
   }
+}
+
+test "the log says what was left of a piece that's sold or scrapped" {
+  set_time_limit(120s)
+  (is_sawn, is_sold) = (each(true, false), each(true, false))
+  tab = open_stored_block([big_piece])
+  if is_sawn { saw_piece(tab, 9) }
+  tab.click(css(".stock li:last-child button", text: if is_sold { "Sell" } else { "Scrap" }))
+  if is_sold { tab.type("Sold for (₹)", "200") }
+  tab.click("Save entry")
+  title = if is_sold { "Sold a piece for ₹200" } else { "Scrapped a piece for awkward shape" }
+  expect log_lines(tab).last()
+    == "{title} {if is_sawn { "0.074 m³ left of " } else { "" }}200 × 100 × 37 cm"
+  expect not tab.has_text(css("body"), "Another tab has changed")
 }

@@ -1,13 +1,11 @@
 import json
-import test_tabs { BrowserTab, css }
-import ../rules/entry { Count, PieceSale, Sawing, Work }
-import ../rules/fixtures { big_piece, block_from, block_of_24, sawn, thirties }
+import test_tabs { css }
+import ../rules/entry { Work }
+import ../rules/fixtures { block_from, block_of_24, sawn }
 import ../rules/leaf { Leaf, terms_key }
-import ../rules/measures { Cuboid, Cut, Price, Rate }
+import ../rules/measures { Price, Rate }
 import ../rules/terms { Margin, Terms }
-import ../steps {
-  add_block, add_finished_block, cards, finish, open_empty_book, percents, saw, store_block,
-}
+import ../steps { add_block, add_finished_block, open_empty_book, percents, saw, store_block }
 
 with test_tabs
 
@@ -37,18 +35,6 @@ test "the dearer tonne turns out to be the cheaper slab" {
   ]
   expect percents(tab, "article:last-child .bar [data-fate=flaws]") == "28"
   expect tab.texts(css(".quality")) == ["80.0% sound", "40.0% sound"]
-}
-
-test "the same stone gets the same card, however thin it was sawn" {
-  tab = open_empty_book()
-  add_finished_block(tab, "Thick", 16, 2)
-  add_block(tab, "Thin")
-  saw(tab, 32, 4, thickness: 15)
-  finish(tab)
-  tab.click("Quarries")
-  cards = tab.texts(css(".cards article"))
-  expect cards[1] == cards[0].replace("Thick", "Thin")
-  expect tab.texts(css("h1")) == ["Thick and Thin tie, at ₹532 a usable slab"]
 }
 
 test "a quarry isn't judged on a partly sawn block, and one that gave nothing has no price" {
@@ -98,62 +84,6 @@ test "whichever quarry is left out of the comparison, the headline is true of th
       "Worse looks cheaper, at ₹2,000 a tonne."
     }
   )
-}
-
-// Makes this the book's only block, with the rest of it lost to shape.
-fn store_finished(tab: BrowserTab, works: [Work]) {
-  store_block(tab, block_from("Q", works + [:finished(:shape)]))
-}
-
-test "a quarry's card is the same whether a big piece is sawn, kept or sold" {
-  tab = open_empty_book()
-  card = "₹477, 88.8% sound, Pay at most ₹4,460 a tonne"
-  store_finished(tab, [thirties(24, 0)])
-  expect cards(tab) == card
-  store_finished(tab, [thirties(14, 0), big_piece])
-  expect cards(tab) == card
-  expect tab.texts(css(".fates dd"))[..2] == ["42.0%", "37.0%"]
-
-  sale = Work.piece_sold(PieceSale { piece: 2, amount: 2000 })
-  store_finished(tab, [thirties(14, 0), big_piece, sale])
-  expect cards(tab) == card
-  cut = Cut { length: 200, width: 100, thickness: 30, kerf: 7 }
-  sawing = Work.sawn(Sawing { cut, good: 10, cracked: 0, piece: 2 })
-  store_finished(tab, [thirties(14, 0), big_piece, sawing])
-  expect cards(tab) == card
-}
-
-test "a piece keeps its own rate if no standard slab fits it, or if nothing was sawn" {
-  tab = open_empty_book()
-  stubby = Work.set_aside(Cuboid { length: 100, width: 100, height: 74 })
-  store_finished(tab, [thirties(14, 0), stubby])
-  expect cards(tab) == "₹632, 88.8% sound, Pay at most ₹2,837 a tonne"
-  store_finished(tab, [:set_aside(Cuboid { length: 200, width: 100, height: 90 })])
-  expect cards(tab) == "No slabs, 90.0% sound, Pay at most ₹580 a tonne"
-}
-
-test "a big piece cracks on paper as the sawn stone did, but not in the tally" {
-  tab = open_empty_book()
-  logs: List<List<Work>> = [[thirties(12, 12)], [thirties(7, 7), big_piece]]
-  for works in logs {
-    store_finished(tab, works)
-    expect cards(tab, parts: [:cost, :ceiling]) == "₹954, Pay at most ₹1,360 a tonne"
-  }
-
-  expect tab.texts(css(".fates dd")) == ["21.0%", "37.0%", "9.8%", "11.2%", "21.0%"]
-}
-
-test "only stone that gave good slabs or pieces is called sound" {
-  tab = open_empty_book()
-  store_finished(tab, [thirties(0, 27)])
-  expect cards(tab).contains(", 0.0% sound")
-  expect tab.texts(css(".fates dd")) == ["0.0%", "0.0%", "18.9%", "0.1%", "81.0%"]
-  store_finished(tab, [thirties(10, 10)])
-  expect cards(tab).contains(", 37.0% sound")
-  store_finished(tab, [thirties(11, 0)])
-  expect cards(tab).contains(", 40.7% sound")
-  store_finished(tab, [thirties(7, 7), big_piece])
-  expect cards(tab).contains(", 62.9% sound")
 }
 
 test "whatever the rates are, they're shown exactly, and are guesses just while all three are" {

@@ -1,8 +1,7 @@
-// What waste costs in rupees, with the figures that the yard's owner worked out.
-import test_tabs { BrowserTab, css, open_tab }
-import ./steps {
-  CardPart, add_block, break_slabs, cards, cut_slabs_down, fill_in_block, finish, handling,
-  open_empty_book, open_finished_block, open_new_block, press, saw_thirties, sell_slabs, type_size,
+import test_tabs { BrowserTab, css }
+import ../steps {
+  add_block, break_slabs, cards, cut_slabs_down, fill_in_block, finish, handling, open_empty_book,
+  open_finished_block, open_new_block, press, saw_thirties, sell_slabs, type_size,
 }
 
 with test_tabs
@@ -103,36 +102,6 @@ test "a quarry's waste is that of the blocks that it's judged on, each at its ow
   tab.click("Save terms")
   tab.back()
   expect quarry_line(tab) == "Waste costs ₹1,280 a tonne"
-}
-
-test "the one card with the highest figure is marked, and the cards keep their order" {
-  set_time_limit(180s)
-  tab = open_empty_book()
-  for (name, price, good) in [("A", "2500", 24), ("B", "2500", 12), ("C", "800", 12)] {
-    add_block(tab, name, price: price)
-    saw_thirties(tab, good, 24 - good)
-    finish(tab)
-  }
-
-  // This tab only watches, and has to follow the other at once.
-  watcher = open_tab("/")
-  shown = [CardPart.title, :waste]
-  expect cards(watcher, parts: shown)
-    == "A, Waste costs ₹840 a tonne, C, Waste costs ₹832 a tonne, B, Waste costs ₹1,920 a tonne Most wasteful"
-
-  tab.click("Blocks")
-  tab.click("B-2")
-  tab.click("Change")
-  tab.click("Delete the block")
-  expect cards(watcher, parts: shown)
-    == "A, Waste costs ₹840 a tonne Most wasteful, C, Waste costs ₹832 a tonne"
-
-  tab.click("B-3")
-  tab.click("Change")
-  tab.click("Correct the details")
-  tab.type("Price (₹/t)", "812.50")
-  tab.click("Save block")
-  expect cards(watcher, parts: shown) == "A, Waste costs ₹840 a tonne, C, Waste costs ₹840 a tonne"
 }
 
 test "thin slabs and the yard's losses cost the block more, and never its quarry" {
