@@ -9,9 +9,42 @@ import ./rules/fixtures {
 }
 import ./rules/measures { Cuboid, Cut, Price, Weight }
 import ./rules/terms { Terms }
-import ./steps { choose_backup, download, press, restore_book, saw, store_block, volumes }
+import ./steps {
+  add_block, cards, choose_backup, download, finish, press, restore_book, saw, saw_thirties,
+  store_block, volumes,
+}
 
 with test_tabs
+
+// README.md's example, which is kept in step with this.
+test "two blocks show that the cheaper tonne is the dearer slab" {
+  set_time_limit(120s)
+  tab = open_tab("/")
+  add_block(tab, "Red Hill")
+  saw_thirties(tab, 22, 2)
+  finish(tab)
+  expect tab.texts(css(".stats .waste > dt + dd")) == ["₹5,100"]
+  add_block(tab, "Bargain", price: "1800")
+  saw_thirties(tab, 14, 10)
+  finish(tab)
+
+  tab.click("Quarries")
+  expect tab.texts(css(".lead h1, .lead h1 + p")) == [
+    "Red Hill is really cheapest, at ₹520 a usable slab",
+    "Bargain looks cheaper, at ₹1,800 a tonne. After freight and waste, its slabs cost ₹683 each.",
+  ]
+  expect cards(tab, parts: [:title, :ceiling])
+    == "Red Hill, Pay at most ₹3,943 a tonne, Bargain, Pay at most ₹1,876 a tonne"
+  expect cards(tab, parts: [:waste])
+    == "Waste costs ₹1,020 a tonne, Waste costs ₹1,334 a tonne Most wasteful"
+
+  tab.click("Next load")
+  tab.type("Quarry", "Bargain")
+  tab.type("Asking price (₹/t)", "2000")
+  expect tab.texts(css(".advice .alert"))
+    == ["At ₹2,000, this load covers its costs, but misses your 20% margin."]
+  expect tab.texts(css(".prices > div:first-child")) == ["To just break even ₹2,780"]
+}
 
 test "an unknown address leads back to the book" {
   tab = open_tab("/nowhere")

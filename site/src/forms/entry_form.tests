@@ -234,3 +234,16 @@ test "a piece isn't sold as whole once another tab has sawn most of it" {
     expect log_lines(other).last() == "Sold a piece for ₹2,200 200 × 100 × 37 cm"
   }
 }
+
+test "a piece's correction stays open while another tab saws it, and has to leave room for that" {
+  set_time_limit(120s)
+  tab = open_stored_block([big_piece])
+  tab.click("Correct: Set aside a piece")
+  saw_piece(open_tab("/blocks/B-1"), 9)
+  tab.type("Height (cm)", "33")
+  expect refusal(tab).ends_with("It needs 0.666 m³ of stone, and only 0.660 m³ is left.")
+  tab.type("Height (cm)", "34")
+  tab.click("Save entry")
+  expect tab.texts(css(".stock li > div")).last()
+    == "Part of a piece 0.014 m³ left of 200 × 100 × 34 cm"
+}

@@ -1,8 +1,8 @@
 import test_tabs { BrowserTab, css, open_tab }
-import ../rules/fixtures { big_piece, five_tonnes }
+import ../rules/fixtures { big_piece, five_tonnes, thirties }
 import ../steps {
-  finish, log_lines, open_new_block, open_stored_block, saw, saw_piece, set_aside, store_block,
-  volumes,
+  cards, finish, log_lines, open_new_block, open_stored_block, press, saw, saw_piece, set_aside,
+  store_block, volumes,
 }
 
 with test_tabs
@@ -108,4 +108,43 @@ test "the log says what was left of a piece that's sold or scrapped" {
   expect log_lines(tab).last()
     == "{title} {if is_sawn { "0.074 m³ left of " } else { "" }}200 × 100 × 37 cm"
   expect not tab.has_text(css("body"), "Another tab has changed")
+}
+
+test "a scrapping takes whatever a corrected sawing leaves of its piece" {
+  set_time_limit(120s)
+  tab = open_stored_block([big_piece])
+  saw_piece(tab, 9)
+  press(tab, "Scrap Part of a piece")
+  tab.click("Flaws, such as cracks or clay seams")
+  tab.click("Save entry")
+  press(tab, "Correct: Sawed 9 good slabs")
+  tab.type("Good slabs", "5")
+  tab.click("Save entry")
+  expect log_lines(tab).last() == "Scrapped a piece for flaws 0.370 m³ left of 200 × 100 × 37 cm"
+  expect volumes(tab) == "0.300 0.000 0.070 0.000 0.370 0.000 1.260 = 2.000"
+}
+
+test "two removals are undone from the latest backwards" {
+  set_time_limit(120s)
+  tab = open_stored_block([thirties(10, 0), thirties(14, 0), :finished(:shape)])
+  watcher = open_tab("/")
+  expect cards(watcher, parts: [:ceiling]) == "Pay at most ₹4,460 a tonne"
+  tab.click("Remove: Sawed 10 good slabs")
+  only_the_14 = "0.840 0.000 0.196 0.964 0.000 0.000 0.000 = 2.000"
+  expect volumes(tab) == only_the_14
+  expect cards(watcher, parts: [:ceiling]) == "Pay at most ₹2,393 a tonne"
+  tab.click("Remove: Sawed 14 good slabs")
+
+  is_newer_first = each(true, false)
+  toast = if is_newer_first { "first-child" } else { "last-child" }  // The newest is on top.
+  tab.click(css(".toasts [data-kind]:{toast} button", text: "Undo"))
+  expect tab.is_visible("That can't be undone, because the block has changed since.")
+    == not is_newer_first
+  tab.click("Undo")
+  expect volumes(tab)
+    == if is_newer_first {
+      "1.440 0.000 0.336 0.224 0.000 0.000 0.000 = 2.000"
+    } else {
+      only_the_14
+    }
 }

@@ -1,8 +1,10 @@
 import test_tabs { BrowserTab, css, open_tab }
 import time { Date }
-import ../rules/block { Block, replay }
+import ../rules/block { Block, Purchase, replay }
 import ../rules/entry { Count, PieceSale, Sawing, Work }
-import ../rules/fixtures { big_piece, block_from, block_of_24, thirties }
+import ../rules/fixtures {
+  big_piece, block_after, block_from, block_of_24, five_tonnes, march, thirties,
+}
 import ../rules/measures { Cuboid, Cut }
 import ../rules/terms { Terms }
 import ../steps {
@@ -54,6 +56,17 @@ test "a piece keeps its own rate if no standard slab fits it, or if nothing was 
   expect cards(tab) == "₹632, 88.8% sound, Pay at most ₹2,837 a tonne"
   store_finished(tab, [:set_aside(Cuboid { length: 200, width: 100, height: 90 })])
   expect cards(tab) == "No slabs, 90.0% sound, Pay at most ₹580 a tonne"
+}
+
+test "a very high rate for pieces gives a cost below nothing, which comes first" {
+  tab = open_tab("/")
+  stubby = Work.set_aside(Cuboid { length: 100, width: 100, height: 74 })
+  blocks = [block_of_24("Q", 24), block_from("P", [thirties(14, 0), stubby, :finished(:shape)])]
+  restore_book(tab, blocks, yard_terms: Terms { piece_rate: 30_000 })
+  tab.click("Quarries")
+  expect cards(tab, parts: [:title, :cost, :ceiling])
+    == "P, -₹138, Pay at most ₹6,833 a tonne, Q, ₹477, Pay at most ₹4,460 a tonne"
+  expect tab.texts(css(".cost"))[0] == "-₹138 a slab · -₹11.89 a sq ft"
 }
 
 test "a big piece cracks on paper as the sawn stone did, but not in the tally" {
@@ -153,4 +166,21 @@ test "a trend looks back to a whole day's blocks, or to as many as there are" {
   year[3] = replay("late", late.purchase, late.entries)
   show_trend(tab, year)
   expect cards(tab).contains("Down 6.7 points")
+}
+
+test "three points is the least change that's a trend, up or down" {
+  set_time_limit(120s)
+  (height, piece_day, trend) =
+    each((30, 2, "Up 3.0 points"), (30, 1, "Down 3.0 points"), (29, 2, "Steady"), (29, 1, "Steady"))
+  piece = Work.set_aside(Cuboid { length: 100, width: 20, height })
+  logs: List<(Int, List<Work>)> = [(piece_day, [piece]), (3 - piece_day, [])]
+  blocks = logs.map(
+    ((day, more)) => block_after(
+      [thirties(20, 0)] + more + [:finished(:shape)],
+      purchase: Purchase { ..five_tonnes(), mark: "B-{day}", quarry: "Q", bought_on: march(day) },
+    )
+  )
+  tab = open_tab("/")
+  show_trend(tab, blocks, yard_terms: Terms { recent_blocks: 1 })
+  expect tab.texts(css(".quality .badge")) == [trend]
 }

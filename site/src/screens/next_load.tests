@@ -1,7 +1,10 @@
 import test_tabs { BrowserTab, css, open_tab }
+import ../rules/block { Purchase }
+import ../rules/fixtures { block_after, five_tonnes, thirties }
+import ../rules/measures { Cuboid }
 import ../steps {
-  add_finished_block, fill_in_block, finish, open_empty_book, open_new_block, percents, saw,
-  sell_slabs, set_aside,
+  add_finished_block, fill_in_block, finish, open_empty_book, open_new_block, open_stored_block,
+  percents, saw, sell_slabs, set_aside, store_block,
 }
 
 with test_tabs
@@ -182,4 +185,17 @@ test "a load that loses money isn't summed up as a profit" {
   tab.type("Asking price (₹/t)", "4998")
   expect tab.has_text(css(".advice .alert"), "loses money")
   expect tab.texts(css(".forecast .total")) == ["About even ₹1"]
+}
+
+test "a big piece can put the worst block's price above its quarry's own" {
+  tab = open_stored_block([
+    thirties(2, 0),
+    :set_aside(Cuboid { length: 200, width: 100, height: 60 }),
+    :finished(:shape),
+  ])
+  second = Purchase { ..five_tonnes(), mark: "B-2" }
+  store_block(tab, block_after([thirties(18, 9), :finished(:shape)], purchase: second))
+  tab.click("Next load")
+  expect tab.texts(css(".advice h2, .prices dd"))
+    == ["Pay at most ₹2,359 a tonne", "₹3,366", "₹2,755"]
 }
