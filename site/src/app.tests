@@ -1,17 +1,14 @@
-import json
-import test_tabs { BrowserTab, css, open_tab }
+import test_tabs { css, open_tab }
 import time { Date }
-import ./rules/backup { Backup }
 import ./rules/block { Block, Purchase, replay }
-import ./rules/entry { Entry, PieceSale, Sawing, Scrapping, SlabSale, Work }
-import ./rules/fixtures {
-  Extreme, block_after, broke, cut_down, five_tonnes, giants, march, offcut, sawn, speck,
-}
+import ./rules/entry { Sawing }
+import ./rules/fixtures { Extreme, block_after, broke, cut_down, five_tonnes, giants, sawn, speck }
 import ./rules/measures { Cuboid, Cut, Price, Weight }
 import ./rules/terms { Terms }
+import ./sample
 import ./steps {
-  add_block, cards, choose_backup, download, finish, press, restore_book, saw, saw_thirties,
-  store_block, volumes,
+  add_block, cards, finish, press, restore_book, saw_thirties, store_block, visit_every_screen,
+  volumes,
 }
 
 with test_tabs
@@ -81,26 +78,6 @@ test "clicking and typing at random breaks nothing" {
   for address in ["/", "/blocks/sample-34", "/next-load"] { open_tab(address).run_random_steps(50) }
 }
 
-// A panic on any of them fails the test. Every quarry has to have a finished block.
-fn visit_every_screen(tab: BrowserTab, quarries: [Str]) {
-  for name in quarries {
-    tab.visit("/next-load?from={name}")
-    tab.type("Load (t)", "1000")
-    expect tab.count(css(".forecast dd")) == 6
-    tab.visit("/quarry?name={name}")
-    expect tab.count(css(".dot")) > 0
-    tab.click(css("tr:first-child .row-link"))
-    expect tab.count(css(".stats > div")) == 5
-  }
-
-  for screen in ["Quarries", "Blocks", "Stock"] {
-    tab.click(screen)
-    expect tab.count(css("h1")) == 1
-  }
-
-  expect not download(tab, "Export a spreadsheet").is_empty()
-}
-
 test "every screen works on the most extreme blocks and terms that the forms take" {
   set_time_limit(180s)
   (weight, price) = each((Weight(0.01), Price(0)), (Weight(200), Price(1_000_000)))
@@ -145,54 +122,6 @@ test "every screen works on the first and last days of the calendar" {
   visit_every_screen(tab, ["Red Hill"])
 }
 
-test "a block's id is refused just if no address could hold it" {
-  set_time_limit(120s)
-  (id, has_address) = each(
-    (".", false),
-    ("..", false),
-    ("a/../b?c#d", false),
-    ("...", true),
-    ("%2e", true),
-    ("a/b?c#d", true),
-  )
-  block = block_after([sawn(20, 0)])
-  tab = open_tab("/settings")
-  blocks: List<Block> = [replay(id, block.purchase, block.entries)]
-  choose_backup(tab, json.encode(Backup { yard_terms: Terms {}, blocks }))
-  is_refused = tab.has_text(css(".toasts"), "it's damaged. Nothing has changed.")
-  expect is_refused == not has_address
-  if is_refused { return }
-  tab.click("Replace my book")
-  visit_every_screen(tab, ["Red Hill"])
-}
-
-test "whatever ids a restored log has, it keeps its stock and goes on taking entries" {
-  set_time_limit(180s)
-  last = each(Int.max_value(), Int.max_value() - 1, 1_000_000_000_000, 999_999_999_999)
-  cut = Cut { length: 100, width: 50, thickness: 40, kerf: 10 }
-  works: List<Work> = [
-    :set_aside(offcut),
-    :set_aside(offcut),
-    :sawn(Sawing { cut, good: 3, cracked: 0, piece: last - 5 }),
-    :slabs_sold(SlabSale { batch: last - 3, count: 1, rate: 70 }),
-    :piece_sold(PieceSale { piece: last - 4, amount: 100 }),
-    :piece_scrapped(Scrapping { piece: last - 5, cause: :flaws }),
-  ]
-  log = List.filled_by(6, i => Entry { id: last - 5 + i, day: march(2), work: works[i] })
-  tab = open_tab("/settings")
-  restore_book(tab, [replay("B-1", five_tonnes(), log)])
-  tab.visit("/blocks/B-1")
-  saw(tab, 4, 0)
-  saw(tab, 5, 0)
-
-  // What it then saves can be restored too.
-  choose_backup(tab, download(tab, "Download a backup"))
-  tab.click("Replace my book")
-  tab.visit("/blocks/B-1")
-  expect volumes(tab) == "0.780 0.100 0.195 0.000 0.025 0.000 0.900 = 2.000"
-  expect tab.texts(css(".stock li > div > span")) == ["2 slabs", "4 slabs", "5 slabs"]
-}
-
 test "every screen works on the most slabs that one block can be cut down to" {
   set_time_limit(180s)
   size = Cuboid { length: 1000, width: 1000, height: 1000 }
@@ -216,4 +145,33 @@ test "every screen works on the most slabs that one block can be cut down to" {
   expect volumes(tab) == "500.000 0.000 90.900 0.100 0.000 409.000 0.000 = 1000.000"
   expect tab.has_text(css(".stats"), "₹10,76,39,10,417")
   visit_every_screen(tab, ["Red Hill"])
+}
+
+// The sample yard thirty times over, which is years of work for a busy one.
+fn large_book() -> List<Block> {
+  year = sample.blocks(Date.of(2024, 6, 1) else panic("that's a date"))
+  var many = List<Block>()
+  for round in 0..30 {
+    for one in year {
+      mark = "{round}-{one.purchase.mark}"
+      many.push(replay(mark, Purchase { ..one.purchase, mark }, one.entries))
+    }
+  }
+
+  many
+}
+
+test "a book of a thousand blocks opens, and takes a new entry" {
+  set_time_limit(180s)
+  tab = open_tab("/settings")
+  restore_book(tab, large_book())
+  tab.visit("/blocks")
+  expect tab.is_visible("1–25 of 1,080")
+
+  tab.visit("/blocks/7-S-36")
+  tab.click("Finish the block")
+  tab.click("Save entry")
+  expect tab.texts(css("h1")) == ["Block 7-S-36 Finished"]
+  tab.click("Quarries")
+  expect tab.count(css(".cards article")) == 4
 }

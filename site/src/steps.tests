@@ -255,3 +255,23 @@ pub fn restore_book(tab: BrowserTab, blocks: List<Block>, yard_terms: Terms = Te
   choose_backup(tab, json.encode(Backup { yard_terms, blocks }))
   tab.click("Replace my book")
 }
+
+// A panic on any of them fails the test. Every quarry has to have a finished block.
+pub fn visit_every_screen(tab: BrowserTab, quarries: [Str]) {
+  for name in quarries {
+    tab.visit("/next-load?from={name}")
+    tab.type("Load (t)", "1000")
+    expect tab.count(css(".forecast dd")) == 6
+    tab.visit("/quarry?name={name}")
+    expect tab.count(css(".dot")) > 0
+    tab.click(css("tr:first-child .row-link"))
+    expect tab.count(css(".stats > div")) == 5
+  }
+
+  for screen in ["Quarries", "Blocks", "Stock"] {
+    tab.click(screen)
+    expect tab.count(css("h1")) == 1
+  }
+
+  expect not download(tab, "Export a spreadsheet").is_empty()
+}

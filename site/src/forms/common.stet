@@ -1,8 +1,8 @@
 // Fields that several forms share.
 import editing { Draft }
 import time { Date }
-import ../book
 import ../rules/measures { Cuboid, Cut }
+import ../state/book
 
 // A field's error is drawn after its label, and the box keeps the two in one cell of a grid.
 pub view Field(label: Str, children: view(), hint: Str = "") {

@@ -4,9 +4,9 @@ import editing { Draft }
 import form_state
 import widgets/dialog
 import widgets/toasts
-import ../book
 import ../rules/block { Block, Change }
 import ../rules/entry { Entry, Work }
+import ../state/book
 import ../story
 import ./common { Buttons, DayField }
 import ./entry_preview { Preview }

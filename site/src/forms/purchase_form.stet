@@ -7,10 +7,10 @@ import text_search
 import unicode
 import widgets/combobox
 import widgets/dialog
-import ../book
 import ../rules/block { Block, Change, Purchase }
 import ../rules/intake
 import ../rules/measures { Tonnes }
+import ../state/book
 import ../story
 import ../words
 import ./common { Buttons, DayField, Field, SizeFields }

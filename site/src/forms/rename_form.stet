@@ -2,10 +2,10 @@
 import router
 import unicode
 import widgets/dialog
-import ../book
 import ../rules/block { QuarryName }
 import ../rules/quarry { Quarry }
 import ../sample
+import ../state/book
 import ./common { Buttons, Field }
 
 pub view RenameButton(quarry: Quarry) {

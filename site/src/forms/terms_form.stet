@@ -2,8 +2,8 @@ import calls
 import editing { Draft }
 import form_state
 import widgets/toasts
-import ../book
 import ../rules/terms { Terms }
+import ../state/book
 import ./common { CutFields, Field }
 
 pub view TermsForm() {

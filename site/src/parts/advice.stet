@@ -1,9 +1,9 @@
-import ../book
 import ../rules/load { Advice, Forecast, Load }
 import ../rules/measures { Rupees }
 import ../rules/outlook { Verdict }
 import ../rules/quarry { Quarry }
 import ../rules/terms { Terms }
+import ../state/book
 import ../words { whole_rupees }
 
 pub view AdviceSheet(quarry: Quarry, offer: Load, yard: Terms) {

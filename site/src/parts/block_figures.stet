@@ -1,8 +1,8 @@
-import ../book
 import ../rules/block { Block }
 import ../rules/quarry { Lot }
 import ../rules/stock
 import ../rules/waste { Bill }
+import ../state/book
 import ../words
 
 pub view BlockFigures(block: Block) {

@@ -1,8 +1,8 @@
 import icons { Icon }
 import locale
 import widgets/toasts
-import ../book
 import ../rules/block { Block }
+import ../state/book
 import ../story
 
 pub view BlockLog(block: Block, on.correct: Int) {

@@ -2,12 +2,12 @@ import fields
 import locale
 import time { Date }
 import extra/data_table { DataTable }
-import ../book
 import ../rules/block { Block, Stage }
 import ../rules/measures { Rupees, Tonnes }
 import ../rules/quarry { Lot }
 import ../rules/tally { Percent }
 import ../rules/terms { Terms }
+import ../state/book
 import ../words
 import ./tally_views { TallyBar }
 

@@ -1,6 +1,6 @@
 // Ranks the quarries twice, by the tonne and by the slab, and joins each one's two places.
-import ../book
 import ../rules/quarry { Offer }
+import ../state/book
 import ../words
 import ./quarry_name { QuarryName, color_of }
 

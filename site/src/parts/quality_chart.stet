@@ -1,10 +1,10 @@
 // Each quarry's quality over time. Only the lines are SVG, so that the words keep their size on a
 // phone.
 import locale
-import ../book
 import ../rules/history { Delivery, Scales }
 import ../rules/quarry { Quarry }
 import ../rules/tally { Percent }
+import ../state/book
 import ./quarry_name { QuarryName, color_of }
 
 data Series { key name: Text, deliveries: List<Delivery> }

@@ -1,7 +1,7 @@
 import icons { Icon }
-import ../book
 import ../rules/quarry { Assessment, Quarry }
 import ../rules/tally { Fate, Percent }
+import ../state/book
 import ../words
 import ./quarry_name { QuarryName }
 import ./tally_views { TallyBar }

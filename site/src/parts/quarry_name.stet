@@ -1,4 +1,4 @@
-import ../book
+import ../state/book
 
 // There are eight colors, which go to the quarries in alphabetical order.
 pub fn color_of(name: Str) -> Int { book.quarries.count(quarry => quarry.name < name) % 8 + 1 }

@@ -1,8 +1,8 @@
-import ../book
 import ../rules/block { Block }
 import ../rules/entry { PieceSale, Scrapping, Work }
 import ../rules/stock { Item }
 import ../rules/suggest
+import ../state/book
 import ../story
 import ../words
 

@@ -1,7 +1,7 @@
-import ../book
 import ../forms/purchase_form { AddBlockButton }
 import ../parts/block_table { BlockTable }
 import ../parts/tally_views { Legend }
+import ../state/book
 import ./layout { Layout }
 
 view Blocks() at "/blocks" in Layout {

@@ -2,8 +2,8 @@ import icons { Icon }
 import router
 import widgets/toasts
 import widgets/tooltips
-import ../book
-import ../parts/safekeeping { RestoreUnderWay }
+import ../state/book
+import ../state/restore { RestoreUnderWay }
 
 pub view Layout(children: view()) {
   <div class="shell">

@@ -1,12 +1,12 @@
 // Weighs a quarry's asking price against what its stone has been giving.
 import editing { Draft }
-import ../book
 import ../forms/common { Field }
 import ../parts/advice { AdviceSheet }
 import ../rules/load { Load, Tonnage }
 import ../rules/measures { Rate }
 import ../rules/quarry { Quarry }
 import ../rules/terms { Terms }
+import ../state/book
 import ../words
 import ./layout { Layout }
 

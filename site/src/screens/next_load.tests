@@ -1,10 +1,11 @@
 import test_tabs { BrowserTab, css, open_tab }
 import ../rules/block { Purchase }
-import ../rules/fixtures { block_after, five_tonnes, thirties }
-import ../rules/measures { Cuboid }
+import ../rules/entry { Sawing, Work }
+import ../rules/fixtures { block_after, five_tonnes, speck, thirties }
+import ../rules/measures { Cuboid, Cut }
 import ../steps {
   add_finished_block, fill_in_block, finish, open_empty_book, open_new_block, open_stored_block,
-  percents, saw, sell_slabs, set_aside, store_block,
+  percents, restore_book, saw, sell_slabs, set_aside, store_block,
 }
 
 with test_tabs
@@ -198,4 +199,33 @@ test "a big piece can put the worst block's price above its quarry's own" {
   tab.click("Next load")
   expect tab.texts(css(".advice h2, .prices dd"))
     == ["Pay at most ₹2,359 a tonne", "₹3,366", "₹2,755"]
+}
+
+test "a rival whose one slab cost a fortune can still be matched" {
+  face = Cut { length: 400, width: 400, thickness: 30, kerf: 7 }
+  size = Cuboid { length: 400, width: 400, height: 400 }
+  logs: List<(Text, List<Work>)> = [
+    ("Big", [:sawn(Sawing { cut: face, good: 100, cracked: 0 })]),
+    (
+      "Tile",
+      [
+        :sawn(Sawing { cut: face, good: 0, cracked: 100 }),
+        :sawn(Sawing { cut: speck, good: 1, cracked: 0 }),
+      ],
+    ),
+  ]
+  cubes = logs.map(((name, works)) => block_after(works + [:finished(:shape)], purchase: Purchase {
+    ..five_tonnes(),
+    mark: name,
+    quarry: name,
+    weight: 150,
+    size,
+  }))
+
+  tab = open_tab("/settings")
+  standard = Cut { length: 180, width: 60, thickness: 5, kerf: 0.5 }
+  restore_book(tab, cubes, yard_terms: Terms { standard, sawing_rate: 10_000 })
+  tab.visit("/next-load?from=Big")
+  expect tab.texts(css(".prices dt")).last() == "To match the cost of Tile's slabs"
+  expect tab.texts(css(".prices dd")).last() == "₹83,16,97,70,26,49,587"
 }

@@ -3,7 +3,6 @@ import icons { Icon }
 import locale
 import router
 import widgets/menus
-import ../book
 import ../forms/entry_form { EntryDialog, Request }
 import ../forms/purchase_form { PurchaseForm }
 import ../parts/block_figures { BlockFigures }
@@ -15,6 +14,7 @@ import ../rules/block { Block }
 import ../rules/entry { Lump, Work }
 import ../rules/suggest
 import ../sample
+import ../state/book
 import ../words
 import ./layout { Layout }
 

@@ -1,5 +1,4 @@
 // One quarry: what its recent stone gave, how that has changed, and its blocks.
-import ../book
 import ../forms/rename_form { RenameButton }
 import ../parts/block_table { BlockTable }
 import ../parts/quality_chart { QualityChart }
@@ -10,6 +9,7 @@ import ../rules/block { Block }
 import ../rules/outlook { Outlook }
 import ../rules/quarry { Assessment, recent }
 import ../sample
+import ../state/book
 import ../words
 import ./layout { Layout }
 

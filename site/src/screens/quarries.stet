@@ -1,5 +1,4 @@
 // The first screen, which says whose stone is really cheapest.
-import ../book
 import ../forms/purchase_form { AddBlockButton }
 import ../headline
 import ../parts/crossover { Crossover }
@@ -10,6 +9,7 @@ import ../parts/tally_views { Legend, TallyBar }
 import ../rules/quarry { most_wasteful }
 import ../rules/tally { Tally }
 import ../rules/terms { Terms }
+import ../state/book
 import ../words
 import ./layout { Layout }
 

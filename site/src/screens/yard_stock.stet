@@ -3,12 +3,12 @@ import fields
 import locale
 import time { Date }
 import extra/data_table { DataTable }
-import ../book
 import ../forms/entry_form { EntryDialog }
 import ../parts/stock_views { StockButtons }
 import ../rules/block { Block }
 import ../rules/entry { Work }
 import ../rules/stock { Item }
+import ../state/book
 import ../story
 import ../words
 import ./layout { Layout }

@@ -5,39 +5,38 @@ import storage
 import time { Date }
 import unicode
 import widgets/toasts
-import ./rules/backup { Backup }
-import ./rules/block { Block, Change, Purchase, QuarryName }
-import ./rules/leaf { Leaf, terms_key }
-import ./rules/quarry { Quarry }
-import ./rules/terms { Terms }
-import ./sample
+import ../rules/block { Block, Change, Purchase, QuarryName }
+import ../rules/leaf { Leaf, terms_key }
+import ../rules/quarry { Quarry }
+import ../rules/terms { Terms }
+import ../sample
 
-const collection = "blocks"
+internal const collection = "blocks"
 
-live saved = storage.records<Leaf>(collection, shows_notice: false)
+internal live leaves = storage.records<Leaf>(collection, shows_notice: false)
 live has_visited = storage.slot("has_visited", false)
 
 // Earlier versions of the page kept the terms here. They count until the book has its own.
 live older_terms = storage.slot("terms", Terms {}, area: :unsent)
-live has_terms = @saved.all.has(terms_key) or @saved.unreadable.has(terms_key)
+live has_terms = @leaves.all.has(terms_key) or @leaves.unreadable.has(terms_key)
 
-pub live is_loading = @saved.is_loading
-pub live cannot_save = @saved.has_failed or @saved.is_unavailable
-pub live unreadable_count = @saved.unreadable.count(key => key != terms_key)
+pub live is_loading = @leaves.is_loading
+pub live cannot_save = @leaves.has_failed or @leaves.is_unavailable
+pub live unreadable_count = @leaves.unreadable.count(key => key != terms_key)
 
 pub live has_unreadable_terms = if @has_terms {
-  @saved.unreadable.has(terms_key)
+  @leaves.unreadable.has(terms_key)
 } else {
   @older_terms.is_unreadable
 }
 
-pub live yard_terms = match @saved.all.get(terms_key) {
+pub live yard_terms = match @leaves.all.get(terms_key) {
   some(:terms(kept)) => kept
   else => if @has_terms { Terms {} } else { @older_terms.value }
 }
 
 pub live has_sample = @blocks.any(sample.is_sample)
-pub live blocks = @saved.all.values().filter_map(leaf => leaf.as_block())
+pub live blocks = @leaves.all.values().filter_map(leaf => leaf.as_block())
 live short_of_ids = @blocks.filter(block => block.is_short_of_ids())
 pub live quarries = quarry.rank(@blocks, @yard_terms)
 
@@ -61,25 +60,25 @@ fn local_date() -> Date {
 
 // Returns false if the browser couldn't save them.
 pub fn set_terms(new: Terms) -> Bool {
-  @saved.set(terms_key, :terms(new))
-  await is_on_disk(@saved)
+  @leaves.set(terms_key, :terms(new))
+  await is_on_disk(@leaves)
 }
 
 // Waits for the latest changes, and returns whether they were saved.
-fn is_on_disk(leaves: storage.records<Leaf>) -> Bool {
-  if leaves.has_failed {
+internal fn is_on_disk(kept: storage.records<Leaf>) -> Bool {
+  if kept.has_failed {
     // That stays true until a save works, so nothing but time shows that this one hasn't.
-    await race(() => await until leaves.is_saved, () => await sleep(3s))
+    await race(() => await until kept.is_saved, () => await sleep(3s))
   } else {
-    await until leaves.is_saved or leaves.has_failed
+    await until kept.is_saved or kept.has_failed
   }
 
-  leaves.is_saved
+  kept.is_saved
 }
 
-pub fn find(id: Str) -> Block? { (try @saved.all.get(id)).as_block() }
+pub fn find(id: Str) -> Block? { (try @leaves.all.get(id)).as_block() }
 
-fn put(block: Block) { @saved.set(block.id, :block(block)) }
+fn put(block: Block) { @leaves.set(block.id, :block(block)) }
 
 pub fn find_quarry(name: Str) -> Quarry? { @quarries.first_where(quarry => quarry.is_named(name)) }
 
@@ -111,7 +110,7 @@ pub fn add(purchase: Purchase) -> Text {
 }
 
 pub fn change(id: Str, wanted: Change) {
-  @saved.change(id, leaf => {
+  @leaves.change(id, leaf => {
     :block(block) = edit leaf else return
     if wanted is :correct_purchase(_) and sample.is_sample(block) {
       panic("a sample block's purchase can't be corrected")
@@ -136,7 +135,7 @@ pub fn strike(block: Block, entry_id: Int) {
 }
 
 pub fn remove(block: Block) {
-  @saved.remove(block.id)
+  @leaves.remove(block.id)
   offer_undo("Deleted block {block.purchase.mark}.", block, none)
 }
 
@@ -175,42 +174,6 @@ fn would_mix(block: Block) -> Bool {
     and @blocks.all(other => sample.is_sample(other) != sample.is_sample(block))
 }
 
-// Restores a backup when it's drawn, and ends by saying whether that was saved.
-pub view Restorer(from: Backup, on.end: Bool) {
-  // Records go on showing a change that couldn't be saved, and try it again with the next. So the
-  // backup is written through a second set, which goes with this view.
-  live scratch = storage.records<Leaf>(collection, shows_notice: false)
-
-  task restore {
-    await until not @scratch.is_loading
-    if @scratch.is_unavailable or not await write_over(@scratch, from) {
-      return await on.end(false)
-    }
-
-    // The old book's unsaved changes would otherwise land on the backup.
-    if not @saved.is_saved { _ = await write_over(@saved, from) }
-    await until @saved.all == @scratch.all or @scratch.has_failed or @cannot_save
-    await on.end(true)
-  }
-}
-
-// Replaces the whole book in one save, and returns whether that worked. A browser that's full may
-// refuse every write and still carry out a removal, so nothing is removed until then.
-fn write_over(leaves: storage.records<Leaf>, from: Backup) -> Bool {
-  for key in leaves.all.keys() + leaves.unreadable { leaves.set(key, :blank) }
-  for block in from.blocks { leaves.set(block.id, :block(block)) }
-  leaves.set(terms_key, :terms(from.yard_terms))
-  if not await is_on_disk(leaves) { return false }
-
-  for key in leaves.all.keys() {
-    if leaves.all.get(key) is some(:blank) { leaves.remove(key) }
-  }
-
-  // A blank that's left does no harm.
-  _ = await is_on_disk(leaves)
-  true
-}
-
 // It isn't part of restoring, since an earlier version of the page may have restored the block.
 task keep_ids_to_spare {
   restart on @short_of_ids
@@ -219,7 +182,7 @@ task keep_ids_to_spare {
 }
 
 task greet_with_sample {
-  run while not @saved.is_loading
+  run while not @leaves.is_loading
 
   if @has_visited.value { return }
   @has_visited.set(true)
@@ -234,5 +197,5 @@ pub fn add_sample() {
 }
 
 pub fn clear_sample() {
-  for block in @blocks.filter(sample.is_sample) { @saved.remove(block.id) }
+  for block in @blocks.filter(sample.is_sample) { @leaves.remove(block.id) }
 }
