@@ -2,7 +2,9 @@ import test_tabs { BrowserTab, css, open_tab }
 import ./rules/fixtures { five_tonnes }
 import ./rules/quarry
 import ./rules/terms { Terms }
-import ./steps { add_block, fill_in_block, finish, restore_book, saw, store_block }
+import ./steps {
+  add_block, delete_open_block, fill_in_block, finish, restore_book, saw, store_block,
+}
 
 with test_tabs
 
@@ -110,11 +112,6 @@ fn contents(tab: BrowserTab) -> Text {
   marks = tab.texts(css(".row-link")).sorted()
   own = marks.filter(mark => not mark.starts_with("S"))
   (if own == marks { own } else { own + ["sample"] }).join(" ")
-}
-
-fn delete_open_block(tab: BrowserTab) {
-  tab.click("Change")
-  tab.click("Delete the block")
 }
 
 // Every way to put blocks in the book but Undo, with what the book then has.

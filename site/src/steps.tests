@@ -118,6 +118,11 @@ pub fn finish(tab: BrowserTab) {
   tab.click("Save entry")
 }
 
+pub fn delete_open_block(tab: BrowserTab) {
+  tab.click("Change")
+  tab.click("Delete the block")
+}
+
 pub fn open_new_block() -> BrowserTab {
   tab = open_empty_book()
   add_block(tab, "Red Hill")

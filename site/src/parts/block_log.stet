@@ -2,12 +2,12 @@ import icons { Icon }
 import locale
 import widgets/toasts
 import ../rules/block { Block }
-import ../state/book
+import ../state/undo
 import ../story
 
 pub view BlockLog(block: Block, on.correct: Int) {
   fn strike(id: Int) {
-    book.strike(block, id) catch conflict {
+    undo.strike_entry(block, id) catch conflict {
       toasts.show(story.explain(block, :strike(id), conflict), kind: :error, duration: 10s)
     }
   }

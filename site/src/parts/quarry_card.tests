@@ -8,8 +8,8 @@ import ../rules/fixtures {
 import ../rules/measures { Cuboid, Cut }
 import ../rules/terms { Terms }
 import ../steps {
-  CardPart, add_block, add_finished_block, cards, finish, open_empty_book, restore_book, saw,
-  saw_thirties, store_block,
+  CardPart, add_block, add_finished_block, cards, delete_open_block, finish, open_empty_book,
+  restore_book, saw, saw_thirties, store_block,
 }
 
 with test_tabs
@@ -110,8 +110,7 @@ test "the one card with the highest figure is marked, and the cards keep their o
 
   tab.click("Blocks")
   tab.click("B-2")
-  tab.click("Change")
-  tab.click("Delete the block")
+  delete_open_block(tab)
   expect cards(watcher, parts: shown)
     == "A, Waste costs ₹840 a tonne Most wasteful, C, Waste costs ₹832 a tonne"
 

@@ -15,6 +15,7 @@ import ../rules/entry { Lump, Work }
 import ../rules/suggest
 import ../sample
 import ../state/book
+import ../state/undo
 import ../words
 import ./layout { Layout }
 
@@ -71,7 +72,7 @@ view BlockMenu(block: Block) {
   var is_correcting = false
 
   fn delete() {
-    book.remove(block)
+    undo.delete_block(block)
     router.replace("/blocks")
   }
 

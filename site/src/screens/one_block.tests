@@ -30,24 +30,3 @@ test "a block's size can be corrected, but not to less than has been cut from it
   tab.click("Save block")
   expect volumes(tab) == "0.800 0.000 0.200 0.000 0.000 0.000 0.600 = 1.600"
 }
-
-test "a deleted block can be put back, with its log" {
-  tab = open_new_block()
-  saw(tab, 10, 0)
-  tab.click("Change")
-  tab.click("Delete the block")
-  expect tab.is_visible("No blocks yet. Add one as it comes off the truck.")
-  tab.click("Undo")
-  tab.click("B-1")
-  expect volumes(tab) == "0.800 0.000 0.200 0.000 0.000 0.000 1.000 = 2.000"
-}
-
-test "a deleted block isn't put back if its number has been given to another" {
-  tab = open_new_block()
-  tab.click("Change")
-  tab.click("Delete the block")
-  add_block(open_tab("/"), "Bluff")
-  tab.click("Undo")
-  expect tab.is_visible("That can't be undone, because another block now has its number.")
-  expect tab.texts(css("tbody td:nth-child(2)")) == ["Bluff"]
-}

@@ -4,7 +4,6 @@ import page
 import storage
 import time { Date }
 import unicode
-import widgets/toasts
 import ../rules/block { Block, Change, Purchase, QuarryName }
 import ../rules/leaf { Leaf, terms_key }
 import ../rules/quarry { Quarry }
@@ -78,7 +77,9 @@ internal fn is_on_disk(kept: storage.records<Leaf>) -> Bool {
 
 pub fn find(id: Str) -> Block? { (try @leaves.all.get(id)).as_block() }
 
-fn put(block: Block) { @leaves.set(block.id, :block(block)) }
+internal fn put(block: Block) { @leaves.set(block.id, :block(block)) }
+
+internal fn remove(block: Block) { @leaves.remove(block.id) }
 
 pub fn find_quarry(name: Str) -> Quarry? { @quarries.first_where(quarry => quarry.is_named(name)) }
 
@@ -129,51 +130,6 @@ pub fn rename_quarry(renamed: Quarry, name: QuarryName) {
   }
 }
 
-pub fn strike(block: Block, entry_id: Int) {
-  change(block.id, :strike(entry_id))
-  offer_undo("Removed an entry from block {block.purchase.mark}.", block, find(block.id))
-}
-
-pub fn remove(block: Block) {
-  @leaves.remove(block.id)
-  offer_undo("Deleted block {block.purchase.mark}.", block, none)
-}
-
-// Undo puts back the whole block, so it's refused if that would erase anything done since.
-action offer_undo(message: Text, before: Block, after: Block?) {
-  overlap if running
-
-  // A backup can have a mark twice, and putting that back as it was does no harm.
-  was_shared = is_mark_taken(before.purchase.mark, before.id)
-
-  // Nor does putting an older book that has both kinds of block back just as it was.
-  mixed_book = if would_mix(before) { some(blocks_by_id()) } else { none }
-  if not await toasts.show_with_button(message, "Undo") { return }
-  mixes = would_mix(before) and mixed_book != blocks_by_id()
-  if find(before.id) != after {
-    toasts.show("That can't be undone, because the block has changed since.", kind: :error)
-  } else if not was_shared and is_mark_taken(before.purchase.mark, before.id) {
-    toasts.show("That can't be undone, because another block now has its number.", kind: :error)
-  } else if mixes and sample.is_sample(before) {
-    toasts.show("That can't be undone, because the book now has blocks of your own.", kind: :error)
-  } else {
-    if mixes {
-      clear_sample()
-      toasts.show("Your block is back, so the sample yard has been cleared.")
-    }
-
-    put(before)
-  }
-}
-
-fn blocks_by_id() -> Map<Text, Block> { Map.of(@blocks, block => (block.id, block)) }
-
-// Whether the book has blocks, and none of them is real or made up as this one is.
-fn would_mix(block: Block) -> Bool {
-  not @blocks.is_empty()
-    and @blocks.all(other => sample.is_sample(other) != sample.is_sample(block))
-}
-
 // It isn't part of restoring, since an earlier version of the page may have restored the block.
 task keep_ids_to_spare {
   restart on @short_of_ids
@@ -197,5 +153,5 @@ pub fn add_sample() {
 }
 
 pub fn clear_sample() {
-  for block in @blocks.filter(sample.is_sample) { @leaves.remove(block.id) }
+  for block in @blocks.filter(sample.is_sample) { remove(block) }
 }
