@@ -1,7 +1,7 @@
 // A made-up yard for the first visit. Its blocks go through the same rules as real ones.
 import random
 import time { Date }
-import ./rules/block { Block, Purchase }
+import ./rules/block { Block, Change, Purchase }
 import ./rules/entry { Breakage, Cutting, Fault, Lump, PieceSale, Pile, Sawing, SlabSale, Work }
 import ./rules/measures { Cuboid, Cut, Millimetres, Rupees, Tonnes }
 
@@ -19,6 +19,11 @@ table Source | label: Str | price: Int | freight: Int | flaws: (Int, Int) | shap
 }
 
 pub fn is_sample(block: Block) -> Bool { block.id.starts_with(id_prefix) }
+
+// A sample block's log is free to try, but real details typed over its purchase would be erased.
+pub fn allows(block: Block, change: Change) -> Bool {
+  not (is_sample(block) and change is :correct_purchase(_))
+}
 
 // Each quarry sends a block about every five weeks, and the newest are still on the saw.
 pub fn blocks(today: Date) -> List<Block> {

@@ -2,7 +2,7 @@
 import editing { Draft }
 import time { Date }
 import ../rules/measures { Cuboid, Cut }
-import ../state/book
+import ../state/calendar
 
 // A field's error is drawn after its label, and the box keeps the two in one cell of a grid.
 pub view Field(label: Str, children: view(), hint: Str = "") {
@@ -34,7 +34,7 @@ pub view CutFields(edit cut: Draft<Cut>) {
 
 // The book records what has happened, so a day in the future is a mistake.
 pub view DayField(label: Str, edit day: Draft<Date>) {
-  <Field label={label}><input type="date" max={book.today} value={edit @day}/></Field>
+  <Field label={label}><input type="date" max={calendar.today} value={edit @day}/></Field>
 }
 
 pub view Buttons(save: Str, can_save: Bool = true, on.cancel) {

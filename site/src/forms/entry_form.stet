@@ -7,6 +7,7 @@ import widgets/toasts
 import ../rules/block { Block, Change }
 import ../rules/entry { Entry, Work }
 import ../state/book
+import ../state/calendar
 import ../story
 import ./common { Buttons, DayField }
 import ./entry_preview { Preview }
@@ -35,7 +36,7 @@ pub view EntryDialog(block: Block, request: Request, on.close) {
   match request {
     :add(work) => <EntryForm
       block={block}
-      entry={Entry { id: 0, day: book.today, work }}
+      entry={Entry { id: 0, day: calendar.today, work }}
       is_new={true}
       on.close={on.close()}
     />

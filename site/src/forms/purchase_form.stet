@@ -11,6 +11,10 @@ import ../rules/block { Block, Change, Purchase }
 import ../rules/intake
 import ../rules/measures { Tonnes }
 import ../state/book
+import ../state/calendar
+import ../state/lookup
+import ../state/purchases
+import ../state/sample_yard
 import ../story
 import ../words
 import ./common { Buttons, DayField, Field, SizeFields }
@@ -25,32 +29,32 @@ pub view AddBlockButton() {
 fn suggest(edit draft: Draft<Purchase?>) {
   editing.enter(
     edit draft.mark,
-    intake.next_mark(book.own_blocks.map(block => block.purchase.mark)),
+    intake.next_mark(lookup.own_blocks.map(block => block.purchase.mark)),
   )
-  draft.bought_on.set(book.today)
+  draft.bought_on.set(calendar.today)
 }
 
 // Trims what was typed, and refuses a number that any block but the one with `own_id` has.
 fn tidy(typed: Purchase, own_id: Str) -> Purchase {
-  if book.is_mark_taken(typed.mark, own_id) {
+  if lookup.is_mark_taken(typed.mark, own_id) {
     fail calls.invalid("Another block has this number.", field: "mark")
   }
 
   Purchase {
     ..typed,
     mark: unicode.trim(typed.mark),
-    quarry: book.spelling_of(typed.quarry, own_id: own_id),
+    quarry: lookup.spelling_of(typed.quarry, own_id: own_id),
   }
 }
 
-fn add(typed: Purchase) { router.push("/blocks/{book.add(tidy(typed, ""))}") }
+fn add(typed: Purchase) { router.push("/blocks/{purchases.add(tidy(typed, ""))}") }
 
 // It corrects `block`, or adds a new one if that's none.
 pub view PurchaseForm(block: Block?, on.close) {
   var draft = Draft.of(block?.purchase).preset((edit new) => if block is none { suggest(edit new) })
   var suggested_freight = ""
   live title = if block is none { "Add a block" } else { "Correct this block" }
-  live matches = book.own_quarries
+  live matches = lookup.own_quarries
     .map(quarry => quarry.name)
     .filter(name => text_search.contains(name, @draft.quarry.text()))
 
@@ -59,7 +63,7 @@ pub view PurchaseForm(block: Block?, on.close) {
     editing.enter(edit @draft.quarry, name)
     typed = @draft.freight.text()
     if not typed.is_empty() and typed != @suggested_freight { return }
-    if book.find_own_quarry(name) is some(known) {
+    if lookup.find_own_quarry(name) is some(known) {
       @draft.freight.set(known.freight)
     } else {
       editing.enter(edit @draft.freight, "")
@@ -84,7 +88,7 @@ pub view PurchaseForm(block: Block?, on.close) {
       on.submit={if block is some(known) { correct(known, form) } else { add(form) }}
     >
       <h2>{@title}</h2>
-      if block is none and book.has_sample {
+      if block is none and sample_yard.is_shown {
         <p class="alert warning">"Saving your own block clears the sample yard."</p>
       }
       <label>

@@ -5,7 +5,8 @@ import widgets/dialog
 import ../rules/block { QuarryName }
 import ../rules/quarry { Quarry }
 import ../sample
-import ../state/book
+import ../state/lookup
+import ../state/purchases
 import ./common { Buttons, Field }
 
 pub view RenameButton(quarry: Quarry) {
@@ -21,12 +22,12 @@ pub view RenameButton(quarry: Quarry) {
 
 view RenameForm(quarry: Quarry, on.close) {
   var typed = quarry.name
-  live other = book.find_quarry(@typed).map(found => found.name)
+  live other = lookup.find_quarry(@typed).map(found => found.name)
   live will_merge = @other is some(name) and name != quarry.name
 
   fn save(name: QuarryName) {
-    spelling = if @will_merge { book.spelling_of(name) } else { Text(unicode.trim(name)) }
-    book.rename_quarry(quarry, spelling)
+    spelling = if @will_merge { lookup.spelling_of(name) } else { Text(unicode.trim(name)) }
+    purchases.rename_quarry(quarry, spelling)
     router.replace("/quarry?name={spelling}")
     on.close()
   }

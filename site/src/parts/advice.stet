@@ -4,6 +4,7 @@ import ../rules/outlook { Verdict }
 import ../rules/quarry { Quarry }
 import ../rules/terms { Terms }
 import ../state/book
+import ../state/lookup
 import ../words { whole_rupees }
 
 pub view AdviceSheet(quarry: Quarry, offer: Load, yard: Terms) {
@@ -63,7 +64,7 @@ view Gauge(advice: Advice, price: Int) {
 
 // The rival is the cheapest of the other quarries.
 view RivalPrice(quarry: Quarry, freight: Rupees) {
-  others = book.quarries.filter(other => other.name != quarry.name)
+  others = lookup.quarries.filter(other => other.name != quarry.name)
   rival = others.filter_map(other => other.offer()).first() else return
   outlook = (quarry.assessment else return).lot.outlook(book.yard_terms)
 

@@ -6,6 +6,7 @@ import uploads
 import widgets/toasts
 import ../rules/backup { Backup }
 import ../state/book
+import ../state/calendar
 import ../state/restore { RestoreQuestion }
 
 pub view Safekeeping() {
@@ -36,7 +37,9 @@ pub view Safekeeping() {
       <Icon name={icons.upload}/>"Restore a backup"
     </uploads.FileButton>
     <button
-      on.click={Files.download(File([backup.spreadsheet(book.blocks)], "blocks-{book.today}.csv"))}
+      on.click={Files.download(
+        File([backup.spreadsheet(book.blocks)], "blocks-{calendar.today}.csv")
+      )}
     >
       <Icon name={icons.sheet}/>"Export a spreadsheet"
     </button>
@@ -48,5 +51,5 @@ pub view Safekeeping() {
 
 fn download_backup() {
   text = json.encode(Backup { yard_terms: book.yard_terms, blocks: book.blocks })
-  Files.download(File([text], "yield-book-{book.today}.json"))
+  Files.download(File([text], "yield-book-{calendar.today}.json"))
 }

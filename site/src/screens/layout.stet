@@ -4,6 +4,7 @@ import widgets/toasts
 import widgets/tooltips
 import ../state/book
 import ../state/restore { RestoreUnderWay }
+import ../state/sample_yard
 
 pub view Layout(children: view()) {
   <div class="shell">
@@ -23,7 +24,7 @@ pub view Layout(children: view()) {
     </header>
     <main class="flow">
       <StorageWarnings/>
-      if book.has_sample { <SampleNotice/> }
+      if sample_yard.is_shown { <SampleNotice/> }
       if book.is_loading {
         <p class="muted" aria-busy="true">"Opening the book…"</p>
       } else {
@@ -54,7 +55,7 @@ view SampleNotice() {
     <button
       class="small"
       on.click={
-        book.clear_sample()
+        sample_yard.clear()
         router.push("/")
       }
     >

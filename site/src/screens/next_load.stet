@@ -7,6 +7,7 @@ import ../rules/measures { Rate }
 import ../rules/quarry { Quarry }
 import ../rules/terms { Terms }
 import ../state/book
+import ../state/lookup
 import ../words
 import ./layout { Layout }
 
@@ -14,7 +15,7 @@ import ./layout { Layout }
 const usual_load: Tonnage = 25
 
 view NextLoad(edit from: Text = "") at "/next-load" in Layout {
-  live judged = book.quarries.filter(quarry => quarry.assessment is not none)
+  live judged = lookup.quarries.filter(quarry => quarry.assessment is not none)
   live chosen = @judged.first_where(quarry => quarry.is_named(@from)) else @judged.first()
 
   <title>"Next load · Yield Book"</title>

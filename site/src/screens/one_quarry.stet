@@ -10,13 +10,14 @@ import ../rules/outlook { Outlook }
 import ../rules/quarry { Assessment, recent }
 import ../sample
 import ../state/book
+import ../state/lookup
 import ../words
 import ./layout { Layout }
 
 // The name is in the query, since a path can't hold every name.
 view QuarryScreen(name: Text = "") at "/quarry" in Layout {
   <title>"{name} · Yield Book"</title>
-  if book.find_quarry(name) is some(quarry) {
+  if lookup.find_quarry(name) is some(quarry) {
     <header>
       <hgroup>
         <h1><QuarryName name={quarry.name}/>" " <Trend change={quarry.assessment?.change}/></h1>

@@ -10,18 +10,20 @@ import ../rules/quarry { most_wasteful }
 import ../rules/tally { Tally }
 import ../rules/terms { Terms }
 import ../state/book
+import ../state/lookup
+import ../state/sample_yard
 import ../words
 import ./layout { Layout }
 
 view Quarries() at "/" in Layout {
   <title>"Yield Book"</title>
-  if book.quarries.is_empty() { <Welcome/> } else { <Comparison/> }
+  if lookup.quarries.is_empty() { <Welcome/> } else { <Comparison/> }
 }
 
 view Comparison() {
-  live offers = book.quarries.filter_map(quarry => quarry.offer())
+  live offers = lookup.quarries.filter_map(quarry => quarry.offer())
   live news = headline.write(@offers, book.yard_terms.standard)
-  live worst = most_wasteful(book.quarries)
+  live worst = most_wasteful(lookup.quarries)
   live group = book.yard_terms.recent_blocks.with_noun("finished block", "finished blocks")
 
   <div class="lead">
@@ -44,12 +46,12 @@ view Comparison() {
       <Rates yard={book.yard_terms}/>
     </hgroup>
     <div class="cards">
-      for i, quarry in book.quarries {
+      for i, quarry in lookup.quarries {
         <QuarryCard quarry={quarry} is_most_wasteful={@worst == i}/>
       }
     </div>
   </section>
-  <QualityChart quarries={book.quarries}/>
+  <QualityChart quarries={lookup.quarries}/>
   <OpenBlocks/>
 }
 
@@ -96,7 +98,7 @@ view Welcome() {
       </p>
       <div class="row">
         <AddBlockButton/>
-        <button on.click={book.add_sample()}>"Explore a sample yard"</button>
+        <button on.click={sample_yard.show()}>"Explore a sample yard"</button>
       </div>
     </div>
     <div class="stack">

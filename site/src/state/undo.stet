@@ -3,6 +3,8 @@ import widgets/toasts
 import ../rules/block { Block }
 import ../sample { is_sample }
 import ./book
+import ./lookup
+import ./sample_yard
 
 pub fn strike_entry(block: Block, entry_id: Int) {
   book.change(block.id, :strike(entry_id))
@@ -39,7 +41,7 @@ fn Surroundings.of(block: Block) -> Surroundings {
     not book.blocks.is_empty() and book.blocks.all(other => is_sample(other) != is_sample(block))
   Surroundings {
     in_its_place: book.find(block.id),
-    is_mark_taken: book.is_mark_taken(block.purchase.mark, block.id),
+    is_mark_taken: lookup.is_mark_taken(block.purchase.mark, block.id),
     other_kind: if is_other_kind { Map.of(book.blocks, other => (other.id, other)) } else { none },
   }
 }
@@ -65,7 +67,7 @@ action offer(message: Text, before: Block) {
     :refused(reason) => toasts.show("That can't be undone, because {reason}.", kind: :error)
     :put_back => book.put(before)
     :replace_sample => {
-      book.clear_sample()
+      sample_yard.clear()
       toasts.show("Your block is back, so the sample yard has been cleared.")
       book.put(before)
     }

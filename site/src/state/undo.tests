@@ -1,4 +1,4 @@
-// Undo beside the sample yard is tested with the other ways to mix it up, in sample.tests.
+// That Undo never mixes the sample with the yard's own blocks is tested in sample_yard.tests.
 import test_tabs { BrowserTab, css, open_tab }
 import ../rules/fixtures { five_tonnes, thirties }
 import ../steps {
