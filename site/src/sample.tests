@@ -1,4 +1,5 @@
 import ./rules/quarry
+import ./rules/recency { recent }
 import ./rules/terms { Terms }
 
 test "the sample shows that the cheapest tonne can be the dearest slab" {
@@ -10,8 +11,7 @@ test "the sample shows that the cheapest tonne can be the dearest slab" {
 
 test "each sample quarry shows slabs that broke for both causes, and some that were cut down" {
   for source in quarry.rank(blocks(Date.of(2027, 1, 9) else panic("that's a date")), Terms {}) {
-    works =
-      quarry.recent(source.blocks, 4).flat_map(block => block.entries.map(entry => entry.work))
+    works = recent(source.blocks, 4).flat_map(block => block.entries.map(entry => entry.work))
     for fault in Fault.all {
       expect works.any(work => work is :slabs_broke(breakage) and breakage.fault == fault)
     }

@@ -1,5 +1,5 @@
 import ../rules/block { Block }
-import ../rules/quarry { Lot }
+import ../rules/lot { Lot }
 import ../rules/stock
 import ../rules/waste { Bill }
 import ../state/book

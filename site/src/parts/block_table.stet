@@ -3,8 +3,8 @@ import locale
 import time { Date }
 import extra/data_table { DataTable }
 import ../rules/block { Block, Stage }
+import ../rules/lot { Lot }
 import ../rules/measures { Rupees, Tonnes }
-import ../rules/quarry { Lot }
 import ../rules/tally { Percent }
 import ../rules/terms { Terms }
 import ../state/book

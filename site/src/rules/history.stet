@@ -1,8 +1,9 @@
 // A quarry's quality over time, and the scales that it's drawn on.
 import time { Date }
 import ./block { Block }
+import ./lot { Lot }
 import ./measures { Cut }
-import ./quarry { Lot, Quarry }
+import ./quarry { Quarry }
 import ./tally { Percent }
 
 // The finished blocks that were bought on one day.

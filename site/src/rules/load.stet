@@ -1,10 +1,12 @@
 // Advice on a load that a quarry is offering.
 import ./block { Block }
 import ./evidence { evidence_of, evidence_of_recent, recent_among }
+import ./lot { Lot }
 import ./measures { Price, Rupees, Thickness, Tonnes }
 import ./money
 import ./outlook { Outlook, Quote, Verdict, exact_profit }
-import ./quarry { Lot, Quarry, recent }
+import ./quarry { Quarry }
+import ./recency { recent }
 import ./terms { Terms }
 
 pub type Tonnage = Int where 1 <= it <= 1000, "Enter whole tonnes, from 1 to 1000."

@@ -1,137 +1,17 @@
 // Gathers blocks by quarry, and judges each quarry on what its recent ones gave.
-import time
 import unicode
 import ./block { Block, Purchase }
 import ./evidence {
-  Evidence, are_all_before, evidence_of, evidence_of_recent, evidence_of_some, past_among,
-  previous_among, recent_among,
+  Evidence, are_all_before, evidence_of, evidence_of_some, past_among, previous_among, recent_among,
 }
-import ./grain { Grain, big_pieces, big_stone_in, remnants }
-import ./measures { Cut, Rupees, Tonnes, Volume }
+import ./lot { Lot }
+import ./measures { Cut, Rupees }
 import ./money { Paise, nearest }
-import ./outlook { Outlook, keeps_margin }
+import ./recency { Groups, is_oldest_first, older_are_past }
 import ./tally { Percent }
-import ./terms { Terms, Window }
+import ./terms { Terms }
 
 part proofs/quarry
-
-// Some blocks taken together, so that a large one counts for more than a small one.
-pub data Lot {
-  count: Int = 0,
-  grain: Grain = Grain {},
-  big_pieces: Volume = 0,  // As much of the grain's pieces as could give standard slabs.
-  weight: Tonnes = 0,
-  stone_cost: Rupees = 0,
-  freight_cost: Rupees = 0,
-  waste_cost: i128 = 0,  // In thousandths of a paisa.
-}
-
-pub spec fn Lot.is_total_of(self, all: [Evidence], standard: Cut) -> Bool {
-  @count == all.size
-    and @grain.sound == all.sum(one => one.grain.sound)
-    and @grain.cracked == all.sum(one => one.grain.cracked)
-    and @grain.pieces == all.sum(one => one.grain.pieces)
-    and @grain.misshapen == all.sum(one => one.grain.misshapen)
-    and @grain.flawed == all.sum(one => one.grain.flawed)
-    and @big_pieces == all.sum(one => big_stone_in(one.pieces, standard))
-    and @weight.units == all.sum(one => one.purchase.weight.units)
-    and @stone_cost.units
-      == all.sum(one => nearest(one.purchase.price.units * one.purchase.weight.units, 1000))
-    and @freight_cost.units
-      == all.sum(one => nearest(one.purchase.freight.units * one.purchase.weight.units, 1000))
-    and @waste_cost == all.sum(one => one.waste_cost(standard))
-}
-
-pub fn Lot.of(blocks: [Block], standard: Cut) -> Lot {
-  claim result.is_total_of(evidence_of(blocks), standard)
-
-  var lot = Lot {}
-  for i, block in blocks {
-    invariant lot.is_total_of(evidence_of(blocks[..i]), standard)
-
-    lot.count += 1
-    lot.grain = lot.grain.plus(Grain.of(block.ledger))
-    lot.big_pieces += big_pieces(remnants(block.ledger), standard)
-    lot.weight += block.purchase.weight
-    lot.stone_cost += block.purchase.stone_cost()
-    lot.freight_cost += block.purchase.freight_cost()
-    lot.waste_cost += waste_cost(block, standard)
-    prove evidence_of(blocks[..i + 1]) == evidence_of(blocks[..i]) + [Evidence.of(block)]
-    prove lot.waste_cost == evidence_of(blocks[..i + 1]).sum(one => one.waste_cost(standard))
-  }
-
-  lot
-}
-
-// It goes by the block's grain, so thin slabs and the yard's losses can't reach it. Rounding up
-// keeps a total that comes to just half a rupee a tonne from falling short of that.
-fn waste_cost(block: Block, standard: Cut) -> Int {
-  claim result == Evidence.of(block).waste_cost(standard)
-
-  // A quarry is never charged for more than its stone cost.
-  claim 0 <= result <= block.purchase.delivered_cost().units * 1000
-
-  wasted = Grain.of(block.ledger).resawn(standard).waste()
-  money.share_rounded_up(
-    block.purchase.delivered_cost().units * 1000,
-    wasted,
-    block.purchase.size.volume(),
-  )
-}
-
-pub fn Lot.outlook(self, terms: Terms) -> Outlook {
-  claim result.weight == @weight and result.is_for(@grain.with_pieces_sawn(@big_pieces), terms)
-
-  Outlook.of(@grain.with_pieces_sawn(@big_pieces), @weight, terms)
-}
-
-pub fn Lot.cost_per_square_foot(self, terms: Terms) -> Paise? {
-  claim @outlook(terms).has_cost(result, @stone_cost.units + @freight_cost.units)
-
-  @outlook(terms).cost_per_square_foot(@stone_cost + @freight_cost)
-}
-
-pub fn Lot.ceiling(self, freight: Rupees, terms: Terms) -> Int? {
-  spec highest = result else -1
-  claim result is none
-    or (highest >= 0 and keeps_margin(@outlook(terms), highest, freight, terms.margin))
-  claim not keeps_margin(@outlook(terms), highest + 1, freight, terms.margin)
-
-  @outlook(terms).ceiling(freight, terms.margin)
-}
-
-// The blocks that a quarry is judged on: the last `count` finished ones to have been bought, with
-// any others from the same day. A partly sawn block would mislead, since most of a block's trim is
-// only written off at the end.
-pub fn recent(blocks: [Block], count: Window) -> List<Block> {
-  claim identical(
-    result,
-    blocks.filter(block => Evidence.of(block).is_recent(evidence_of(blocks), count)),
-  )
-  claim result.all(block => block.ledger.uncut == 0)
-  claim result.is_empty() == blocks.all(block => block.ledger.uncut > 0)
-
-  // A quarry is never judged on fewer blocks than it could be, or on old ones in place of new.
-  claim result.size >= min(count, blocks.count(block => block.ledger.uncut == 0))
-  claim every picked in result {
-    every other in blocks {
-      if other.ledger.uncut == 0 and other.purchase.bought_on >= picked.purchase.bought_on {
-        result.any(block => identical(block, other))
-      }
-    }
-  }
-
-  finished = blocks.filter(block => block.stage() == :finished)
-  if finished.size <= count {
-    proof all_are_recent(blocks, count)
-    return finished
-  }
-
-  days = finished.map(block => block.purchase.bought_on.day_number()).sorted()
-  cutoff = days[days.size - count]
-  proof recent_from_cutoff(blocks, count, days, cutoff)
-  finished.filter(block => block.purchase.bought_on.day_number() >= cutoff)
-}
 
 pub data Assessment {
   lot: Lot,
@@ -147,12 +27,6 @@ pub fn Assessment.is_overpriced(self) -> Bool { @price_paid > Rupees(@ceiling el
 
 // `blocks` has the oldest first, and `freight` is what the newest cost to carry, for a tonne.
 pub data Quarry { key name: Text, blocks: List<Block>, freight: Rupees, assessment: Assessment? }
-
-spec fn is_oldest_first(blocks: [Block]) -> Bool {
-  every j in 0..blocks.size {
-    every i in 0..j { blocks[i].purchase.bought_on <= blocks[j].purchase.bought_on }
-  }
-}
 
 // Of blocks that were bought on one day, the newest has the highest mark, so B-10 follows B-9. If
 // a backup has a mark twice, it's the one with the dearer freight, which gives the safer price.
@@ -195,10 +69,6 @@ fn Quarry.of(take blocks: List<Block>, terms: Terms) -> Quarry {
   Quarry { name, blocks, freight, assessment }
 }
 
-spec fn Lot.has_quality(self, tenths: Int) -> Bool {
-  @grain.total() > 0 and @grain.quality() returns _ and @grain.quality().units == tenths
-}
-
 // Whether these are the findings on a quarry whose blocks gave `all`. Every figure comes from the
 // total of the recent ones, and only `change` looks further back.
 pub spec fn is_assessed(
@@ -219,12 +89,12 @@ pub spec fn is_assessed(
     and is_change(found.change, found.quality, previous_among(all, terms.recent_blocks), terms)
 }
 
-spec fn is_change(change: Percent?, now: Percent, earlier: [Evidence], terms: Terms) -> Bool {
+spec fn is_change(change: Percent?, now: Percent, previous: [Evidence], terms: Terms) -> Bool {
   opaque
 
-  points = change else return earlier.is_empty()
-  not earlier.is_empty() and any before: Lot {
-    before.is_total_of(earlier, terms.standard) and before.has_quality(now.units - points.units)
+  points = change else return previous.is_empty()
+  not previous.is_empty() and any before: Lot {
+    before.is_total_of(previous, terms.standard) and before.has_quality(now.units - points.units)
   }
 }
 
@@ -252,16 +122,9 @@ fn assess(blocks: [Block], freight: Rupees, terms: Terms) -> Assessment? {
   proved require is_oldest_first(blocks)
   claim is_assessed(result, evidence_of(blocks), freight, terms)
 
-  judged = recent(blocks, terms.recent_blocks)
-  since = (try judged.first()).purchase.bought_on
-  earlier = blocks.filter(block => block.stage() == :finished and block.purchase.bought_on < since)
-  previous = recent(earlier, terms.recent_blocks)
-  proof splits_by_recency(blocks, terms.recent_blocks, since)
-  proof evidence_of_recent(blocks, terms.recent_blocks)
-  proof evidence_of_recent(earlier, terms.recent_blocks)
-  prove evidence_of(previous) == recent_among(evidence_of(earlier), terms.recent_blocks)
-  prove evidence_of(previous) == previous_among(evidence_of(blocks), terms.recent_blocks)
-  lot = Lot.of(judged, terms.standard)
+  Groups { recent, previous } = Groups.of(blocks, terms.recent_blocks)
+  if recent.is_empty() { return none }
+  lot = Lot.of(recent, terms.standard)
   prove lot.is_total_of(recent_among(evidence_of(blocks), terms.recent_blocks), terms.standard)
   prove evidence_of(blocks).any(one => one.is_finished)
   quality = lot.grain.quality()
@@ -276,11 +139,11 @@ fn assess(blocks: [Block], freight: Rupees, terms: Terms) -> Assessment? {
   }
 }
 
-fn change_since(earlier: [Block], now: Percent, terms: Terms) -> Percent? {
-  claim is_change(result, now, evidence_of(earlier), terms)
+fn change_since(previous: [Block], now: Percent, terms: Terms) -> Percent? {
+  claim is_change(result, now, evidence_of(previous), terms)
 
-  if earlier.is_empty() { return none }
-  now - Lot.of(earlier, terms.standard).grain.quality()
+  if previous.is_empty() { return none }
+  now - Lot.of(previous, terms.standard).grain.quality()
 }
 
 pub fn Quarry.cost(self) -> Paise? { (try @assessment).cost }

@@ -7,7 +7,8 @@ import ../parts/quarry_name { QuarryName }
 import ../parts/tally_views { TallySheet }
 import ../rules/block { Block }
 import ../rules/outlook { Outlook }
-import ../rules/quarry { Assessment, recent }
+import ../rules/quarry { Assessment }
+import ../rules/recency { recent }
 import ../sample
 import ../state/book
 import ../state/lookup
