@@ -1,5 +1,6 @@
 import icons { Icon }
-import ../rules/quarry { Assessment, Quarry }
+import ../rules/assessment { Assessment }
+import ../rules/quarry { Quarry }
 import ../rules/tally { Fate, Percent }
 import ../state/book
 import ../words

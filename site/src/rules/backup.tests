@@ -1,6 +1,6 @@
 import ./history
 import ./load { Load }
-import ./quarry
+import ./ranking { rank }
 
 const two_quarries: [u8] = embed "golden/backup.json"
 
@@ -8,7 +8,7 @@ const two_quarries: [u8] = embed "golden/backup.json"
 fn findings(text: Str) -> List<Text>? {
   book = try Backup.read(text)
   _ = spreadsheet(book.blocks)
-  quarry.rank(book.blocks, book.yard_terms).map(ranked => {
+  rank(book.blocks, book.yard_terms).map(ranked => {
     offer = Load { price: 2000, weight: 25, freight: ranked.freight }
     advice = load.advise(ranked, offer, book.yard_terms)
     quality = history.deliveries(ranked, book.yard_terms.standard).map(one => "{one.quality}%")

@@ -1,7 +1,8 @@
 import ./block { Purchase }
 import ./entry { PieceSale, Sawing, SlabSale, Work }
-import ./measures { Cuboid, Cut, Rate }
 import ./fixtures { Extreme, block_after, five_tonnes, giants, march, sawn, speck }
+import ./measures { Cuboid, Cut, Rate }
+import ./ranking { rank }
 
 fn sold(batch: Int, rate: Rate) -> Work { :slabs_sold(SlabSale { batch, count: 1, rate }) }
 
@@ -39,7 +40,7 @@ test "the largest and smallest figures that the forms take can be priced" {
     piece_rate: price,
   }
 
-  ranked = quarry.rank([block], yard)[0]
+  ranked = rank([block], yard)[0]
   expect advise(ranked, Load { price: 1_000_000, weight: 1000, freight: price }, yard) is not none
   if ranked.cost() is some(cost) { expect money.cost_of_area(yard.standard.area(), cost) >= 0 }
 }
@@ -48,7 +49,7 @@ test "a slab that bears the cost of thousands of the largest blocks can still be
   set_time_limit(120s)
   count = each(1, 6000)
   yard = Terms { standard: speck, sawing_rate: 10_000 }
-  ranked = quarry.rank(Extreme.all.flat_map(gives => giants(gives, count, 0.01, 0)), yard)
+  ranked = rank(Extreme.all.flat_map(gives => giants(gives, count, 0.01, 0)), yard)
   expect ranked[2].name == "cracked"
   rival = ranked[2].cost() else panic("it gave a slab")
   sound = ranked.first_where(one => one.name == "sound")?.assessment else panic("it's finished")
@@ -85,7 +86,7 @@ test "a load's other prices and its forecast agree with a plain model" (
   counts = sawings.map(((good, cracked)) => (good + 1, Int(cracked)))
   blocks = counts.map(((good, cracked)) => block_after([sawn(good, cracked), :finished(:shape)]))
   offer = Load { price: 1000, weight, freight: Rupees(freight) }
-  advice = advise(quarry.rank(blocks, yard)[0], offer, yard) else panic("its blocks are finished")
+  advice = advise(rank(blocks, yard)[0], offer, yard) else panic("its blocks are finished")
 
   lefts = [75.0, 60.0, 50.0].map(
     rate => counts.map(((good, cracked)) => left_for_stone(good, cracked, rate, freight))
@@ -161,7 +162,7 @@ test "whatever pieces are kept, sawn or sold, every price agrees with a plain mo
   worked: Worklist,
 ) {
   yard = Terms { standard: Cut { length: 180, width: 60, thickness: 40, kerf: 10 } }
-  ranked = quarry.rank(worked.map(block_for), yard)[0]
+  ranked = rank(worked.map(block_for), yard)[0]
   offer = Load { price: 0, weight: 10, freight: 0 }
   advice = advise(ranked, offer, yard) else panic("its blocks are finished")
 

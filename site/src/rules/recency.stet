@@ -49,9 +49,9 @@ pub spec fn is_oldest_first(blocks: [Block]) -> Bool {
 }
 
 // A finished block is either recent or past. The previous ones are the latest of the past.
-pub data Groups { recent: List<Block> = [], previous: List<Block> = [] }
+internal data Groups { recent: List<Block> = [], previous: List<Block> = [] }
 
-pub fn Groups.of(blocks: [Block], count: Window) -> Groups {
+internal fn Groups.of(blocks: [Block], count: Window) -> Groups {
   proved require is_oldest_first(blocks)
   claim evidence_of(result.recent) == recent_among(evidence_of(blocks), count)
   claim evidence_of(result.previous) == previous_among(evidence_of(blocks), count)

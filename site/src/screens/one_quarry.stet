@@ -5,9 +5,9 @@ import ../parts/quality_chart { QualityChart }
 import ../parts/quarry_card { Trend }
 import ../parts/quarry_name { QuarryName }
 import ../parts/tally_views { TallySheet }
+import ../rules/assessment { Assessment }
 import ../rules/block { Block }
 import ../rules/outlook { Outlook }
-import ../rules/quarry { Assessment }
 import ../rules/recency { recent }
 import ../sample
 import ../state/book

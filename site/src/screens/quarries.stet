@@ -6,7 +6,7 @@ import ../parts/quality_chart { QualityChart }
 import ../parts/quarry_card { QuarryCard }
 import ../parts/stone { Stone }
 import ../parts/tally_views { Legend, TallyBar }
-import ../rules/quarry { most_wasteful }
+import ../rules/ranking { most_wasteful }
 import ../rules/tally { Tally }
 import ../rules/terms { Terms }
 import ../state/book

@@ -1,17 +1,18 @@
 // What the screens look up in the book: its quarries, and the marks and spellings in use.
 import unicode
 import ../rules/quarry { Quarry }
+import ../rules/ranking { rank }
 import ../sample { is_sample }
 import ./book
 import ./sample_yard
 
-pub live quarries = quarry.rank(book.blocks, book.yard_terms)
+pub live quarries = rank(book.blocks, book.yard_terms)
 
 // A real purchase takes no number, spelling or freight from the sample.
 pub live own_blocks = book.blocks.filter(block => not is_sample(block))
 
 pub live own_quarries = if sample_yard.is_shown {
-  quarry.rank(@own_blocks, book.yard_terms)
+  rank(@own_blocks, book.yard_terms)
 } else {
   @quarries
 }
