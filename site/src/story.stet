@@ -2,8 +2,7 @@
 import locale
 import ./rules/block { Block, Change, Conflict }
 import ./rules/entry { Cause, Pile, Work }
-import ./rules/ledger { Refusal }
-import ./rules/measures { Cuboid }
+import ./rules/ledger { Piece, Refusal }
 import ./rules/stock { Goods }
 import ./words
 
@@ -55,11 +54,11 @@ pub fn line(block: Block, work: Work) -> Line {
     }
     :piece_sold(sale) => Line {
       title: "Sold a piece for {words.rupees(sale.amount)}",
-      detail: last_of_piece(block, sale.piece),
+      detail: remains(block.piece(sale.piece)),
     }
     :piece_scrapped(scrapping) => Line {
       title: "Scrapped a piece for {reason(scrapping.cause)}",
-      detail: last_of_piece(block, scrapping.piece),
+      detail: remains(block.piece(scrapping.piece)),
     }
     :slabs_broke(breakage) => {
       (count, cut) = (breakage.count.with_noun("slab", "slabs"), block.batch(breakage.batch).cut)
@@ -88,26 +87,15 @@ pub fn goods(held: Goods) -> Line {
       detail: words.slab(batch.cut),
     }
     :piece(piece) => Line {
-      title: if piece.left == piece.size.volume() { "A piece" } else { "Part of a piece" },
-      detail: remains(piece.size, piece.left),
+      title: if piece.is_whole() { "A piece" } else { "Part of a piece" },
+      detail: remains(piece),
     }
   }
 }
 
-fn remains(size: Cuboid, left: Int) -> Text {
-  if left == size.volume() { return words.size(size) }
-  "{words.volume(left)} left of {words.size(size)}"
-}
-
-// What went when a piece was sold or scrapped. That's all that was never sawn from it, since
-// nothing can be afterwards.
-fn last_of_piece(block: Block, id: Int) -> Text {
-  size = block.piece(id).size
-  sawn = block.entries.sum(entry => {
-    if entry.work is :sawn(sawing) and sawing.piece == id { sawing.stone() } else { 0 }
-  })
-
-  remains(size, size.volume() - sawn)
+fn remains(piece: Piece) -> Text {
+  if piece.is_whole() { return words.size(piece.size) }
+  "{words.volume(piece.unsawn())} left of {words.size(piece.size)}"
 }
 
 // Which slabs a breakage or a cutting takes. It's none for other work, or if their batch has gone.

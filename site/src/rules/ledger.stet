@@ -8,10 +8,22 @@ import ./entry {
 import ./measures { Cuboid, Cut, Volume }
 import ./tally { Tally }
 
-// A reusable piece. `left` goes down as it's sawn or scrapped, but a sale doesn't change it.
-pub data Piece { day: Date, size: Cuboid, left: Volume, is_sold: Bool = false }
+// A reusable piece. Sawing takes from `left`, scrapping moves the rest to `scrapped`, and a sale
+// changes neither.
+pub data Piece {
+  day: Date,
+  size: Cuboid,
+  left: Volume,
+  scrapped: Volume = 0,
+  is_sold: Bool = false,
+}
 
 pub fn Piece.is_in_stock(self) -> Bool { @left > 0 and not @is_sold }
+
+// What's in stock, or else what went when the piece was sold or scrapped.
+pub fn Piece.unsawn(self) -> Volume { @left + @scrapped }
+
+pub fn Piece.is_whole(self) -> Bool { @unsawn() == @size.volume() }
 
 pub type Refusal =
   | no_slabs
@@ -138,6 +150,7 @@ spec fn is_batch_posted(before: Ledger, entry: Entry, id: Int, after: Batch?) ->
 }
 
 // A piece keeps the day and the size that it was set aside with, and only its own sale sells it.
+// Its scrapping takes all that was left.
 spec fn is_piece_posted(before: Piece?, entry: Entry, id: Int, after: Piece?) -> Bool {
   if entry.work is :set_aside(size) and entry.id == id {
     return after == Piece { day: entry.day, size, left: size.volume() }
@@ -145,10 +158,12 @@ spec fn is_piece_posted(before: Piece?, entry: Entry, id: Int, after: Piece?) ->
 
   was = before else return after is none
   is_selling = entry.work is :piece_sold(sale) and sale.piece == id
+  is_scrapping = entry.work is :piece_scrapped(scrapping) and scrapping.piece == id
   after is some(now)
     and now.day == was.day
     and now.size == was.size
     and now.is_sold == (was.is_sold or is_selling)
+    and now.scrapped == if is_scrapping { was.left } else { was.scrapped }
 }
 
 // All that an entry does.
@@ -405,6 +420,6 @@ fn Ledger.sell_piece(edit self, day: Date, sale: PieceSale) {
 
 fn Ledger.scrap(edit self, day: Date, scrapping: Scrapping) {
   piece = @piece_in_stock(scrapping.piece, day)
-  @pieces[scrapping.piece] = Piece { ..piece, left: 0 }
+  @pieces[scrapping.piece] = Piece { ..piece, left: 0, scrapped: piece.left }
   if scrapping.cause == :shape { @misshapen += piece.left } else { @flawed += piece.left }
 }
