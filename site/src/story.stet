@@ -1,5 +1,6 @@
 // Puts a block's log into words.
 import locale
+import ./rules/basis { Upset }
 import ./rules/block { Block, Change, Conflict }
 import ./rules/entry { Cause, Pile, Work }
 import ./rules/ledger { Piece, Refusal }
@@ -120,6 +121,11 @@ pub table heading(work: Work) -> Str {
   :piece_scrapped(_) => "Scrap a piece"
   :slabs_broke(_)    => "Slabs broke"
   :cut_down(_)       => "Cut down"
+}
+
+pub table changed(upset: Upset) -> Str {
+  :entry_changed => "that entry"
+  :piece_changed => "how much of that piece is left"
 }
 
 // Why `change` can't be made to `block`. It names the entry at fault, if that's another one.

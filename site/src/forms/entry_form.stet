@@ -4,6 +4,7 @@ import editing { Draft }
 import form_state
 import widgets/dialog
 import widgets/toasts
+import ../rules/basis { Basis }
 import ../rules/block { Block, Change }
 import ../rules/entry { Entry, Work }
 import ../state/book
@@ -17,19 +18,18 @@ import ./work_fields { WorkFields, clear_unknowns }
 pub type Request = add(Work) | correct(Int)
 
 pub view EntryDialog(block: Block, request: Request, on.close) {
-  var sources = if request is :add(work) { sources_of(block, work) } else { [] }
-  live piece = block.ledger.pieces.get((try @sources.first()).id)
-  var piece_at_first = @piece
-
-  // Another tab may remove the entry that this is about, and then give its id to a new one.
-  live is_gone = (request is :correct(id) and not block.entries.any(entry => entry.id == id))
-    or @sources.any(source => not block.entries.has(source))
+  var basis = match request {
+    :add(work) => Basis.of(block, work)
+    :correct(id) => Basis.entry(id)
+  }
 
   task close_if_changed {
-    run while @is_gone or @piece != @piece_at_first
+    run while @basis.upset_in(block) is some(upset)
 
-    what = if @is_gone { "that entry" } else { "how much of that piece is left" }
-    toasts.show("Another tab has changed {what}, so nothing was saved.", kind: :warning)
+    toasts.show(
+      "Another tab has changed {story.changed(upset)}, so nothing was saved.",
+      kind: :warning,
+    )
     await on.close()
   }
 
@@ -44,30 +44,6 @@ pub view EntryDialog(block: Block, request: Request, on.close) {
       <EntryForm block={block} entry={entry} is_new={false} on.close={on.close()}/>
     }
   }
-}
-
-// The entry that made the slabs or the piece that the work uses.
-fn source_of(block: Block, work: Work) -> Entry? {
-  id = match work {
-    :sawn(sawing) => try sawing.piece
-    :slabs_sold(_) | :slabs_broke(_) | :cut_down(_) => try work.batch()
-    :piece_sold(sale) => sale.piece
-    :piece_scrapped(scrapping) => scrapping.piece
-    :set_aside(_) | :discarded(_) | :finished(_) => return none
-  }
-
-  block.entries.first_where(entry => entry.id == id)
-}
-
-// Slabs that were cut down get their thickness from further back, so those entries count too.
-fn sources_of(block: Block, work: Work) -> List<Entry> {
-  var found = List<Entry>(), next = source_of(block, work)
-  while next is some(source) {
-    found.push(source)
-    next = if source.work is :cut_down(_) { source_of(block, source.work) } else { none }
-  }
-
-  found
 }
 
 fn change_for(entry: Entry, is_new: Bool) -> Change {
