@@ -32,12 +32,16 @@ pub fn area(square_centimetres: Int) -> Text {
 }
 
 pub fn slab_cost(per_square_foot: Paise?, standard: Cut) -> Text {
-  cost = money.cost_of_area(standard.area(), per_square_foot else return "No slabs")
-  rupees(Rupees.units(Int.of(cost) else return whole_rupees(cost / 100)))
+  cost(money.cost_of_area(standard.area(), per_square_foot else return "No slabs"), decimals: 0)
 }
 
-pub fn square_foot_cost(cost: Paise) -> Text {
-  rupees_and_paise(Rupees.units(Int.of(cost) else return whole_rupees(cost / 100)))
+pub fn square_foot_cost(per_square_foot: Paise) -> Text { cost(per_square_foot, decimals: 2) }
+
+// If a great deal of stone gave next to no slab, its cost is too large for Rupees. It's then shown
+// in full, without its paise.
+fn cost(amount: Paise, decimals: Int) -> Text {
+  units = Int.of(amount) else return whole_rupees(amount / 100)
+  locale.money(Rupees.units(units), "INR", decimals: decimals)
 }
 
 pub fn ceiling(per_tonne: Int?) -> Text {

@@ -123,10 +123,8 @@ pub view PurchaseForm(block: Block?, on.close) {
 }
 
 view Summary(purchase: Purchase) {
-  cost = purchase.stone_cost() + purchase.freight_cost()
-
   <p class="preview">
-    "That's {words.volume(purchase.size.volume())} of stone for {words.rupees(cost)}, delivered."
+    "That's {words.volume(purchase.size.volume())} of stone for {words.rupees(purchase.delivered_cost())}, delivered."
   </p>
   if intake.has_odd_density(purchase) {
     <p class="alert warning">

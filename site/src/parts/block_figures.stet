@@ -1,5 +1,5 @@
 import ../rules/block { Block }
-import ../rules/lot { Lot }
+import ../rules/lot { Outturn }
 import ../rules/stock
 import ../rules/waste { Bill }
 import ../state/book
@@ -27,12 +27,9 @@ pub view BlockFigures(block: Block) {
     </div>
     <div>
       <dt>"Cost of a standard slab"</dt>
-      if block.stage() == :finished {
-        lot = Lot.of([block], book.yard_terms.standard)
-        <dd>
-          {words.slab_cost(lot.cost_per_square_foot(book.yard_terms), book.yard_terms.standard)}
-        </dd>
-        <dd>"{lot.grain.quality()}% sound stone"</dd>
+      if Outturn.of(block, book.yard_terms) is some(outturn) {
+        <dd>{words.slab_cost(outturn.cost, book.yard_terms.standard)}</dd>
+        <dd>"{outturn.quality}% sound stone"</dd>
       } else {
         <dd>"—"</dd>
         <dd>"Known once the block is finished"</dd>

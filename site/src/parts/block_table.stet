@@ -3,7 +3,7 @@ import locale
 import time { Date }
 import extra/data_table { DataTable }
 import ../rules/block { Block, Stage }
-import ../rules/lot { Lot }
+import ../rules/lot { Outturn }
 import ../rules/measures { Rupees, Tonnes }
 import ../rules/tally { Percent }
 import ../rules/terms { Terms }
@@ -41,10 +41,9 @@ fn Row.of(block: Block, yard: Terms) -> Row {
     stage: block.stage().label,
   }
 
-  if block.stage() == :finished {
-    lot = Lot.of([block], yard.standard)
-    row.quality = lot.grain.quality()
-    row.cost = lot.cost_per_square_foot(yard).map(paise => Int(paise))
+  if Outturn.of(block, yard) is some(outturn) {
+    row.quality = outturn.quality
+    row.cost = outturn.cost.map(paise => Int(paise))
     row.slab_cost = words.slab_cost(row.cost, yard.standard)
     row.slab_cost_digits = row.slab_cost.replace(",", "").replace("₹", "")
   }

@@ -2,6 +2,7 @@ import test_tabs { BrowserTab, css, open_tab, wait }
 import ../rules/block { Purchase }
 import ../rules/entry { Count }
 import ../rules/fixtures { block_after, block_of_24, five_tonnes, march, offcut, sawn, speck }
+import ../rules/lot { Lot }
 import ../rules/measures { Cuboid, Cut }
 import ../steps { restore_book }
 

@@ -6,6 +6,7 @@ import ./grain { Grain, big_pieces, big_stone_in, remnants }
 import ./measures { Cut, Rupees, Tonnes, Volume }
 import ./money { Paise, nearest }
 import ./outlook { Outlook, keeps_margin }
+import ./tally { Percent }
 import ./terms { Terms }
 
 // Some blocks taken together, so that a large one counts for more than a small one.
@@ -95,4 +96,15 @@ pub fn Lot.ceiling(self, freight: Rupees, terms: Terms) -> Int? {
   claim not keeps_margin(@outlook(terms), highest + 1, freight, terms.margin)
 
   @outlook(terms).ceiling(freight, terms.margin)
+}
+
+// What one block came to by itself. The cost is for a usable square foot, and is none if it gave no
+// slab.
+pub data Outturn { quality: Percent, cost: Paise? }
+
+// It's none until the block is finished.
+pub fn Outturn.of(block: Block, terms: Terms) -> Outturn? {
+  if block.stage() != :finished { return none }
+  lot = Lot.of([block], terms.standard)
+  Outturn { quality: lot.grain.quality(), cost: lot.cost_per_square_foot(terms) }
 }
