@@ -1,132 +1,161 @@
 # Yield Book
 
-A sandstone yard's log. It follows each block through sawing and sale, and shows which quarry's stone is really cheapest for a usable slab, and the most that's worth paying for the next load. It runs in the browser with no server, and keeps the book there. The first visit opens on a made-up sample yard, which is cleared when you save a block of your own.
+A sandstone yard buys rough blocks by weight, and finds the cracks only on the saw. This book follows each block through sawing and sale. It shows which quarry's stone is really cheapest for a usable slab, and the most that's worth paying for the next load.
 
-It's written in Stet, whose pages are experimental. It has been tried only in Chromium.
+It's a web page with no server, and it keeps the book in your browser. It's written in Stet, whose pages are experimental, and it has been tried only in Chromium.
 
-## Using it
+## Start it
 
-1. **Add a block** as it arrives, with its quarry, size, weight, price and freight.
-2. On the block's page, **log sawing** (good slabs and cracked rejects), **set aside** reusable pieces, and **throw out** lumps for their shape or their flaws. The blade's loss is worked out for you.
-3. **Finish the block** once only trim is left. It then counts toward its quarry.
-4. Sell slabs, and sell, saw or scrap pieces, from the block or from **Stock**.
-5. Log slabs that **broke**, and **cut down** good ones, from the same two places. Rejects and broken slabs are cut down from the block's page.
-6. **Quarries** ranks them, charts their quality, and says what their waste costs a tonne. A block's page has what you **paid for waste**. **Next load** weighs an asking price.
+You need Stet, and Node 22.15 or later. Run this here, and open http://127.0.0.1:8080.
 
-Put your own rates, margin and standard slab in **Settings**, since the ones it starts with are guesses. Backups and a spreadsheet are there too. Any entry can be corrected or removed, unless a later one depends on it.
+    stet run --watch
 
-    stet run --watch    # serves it at http://127.0.0.1:8080
+The first visit opens on a made-up sample yard.
+
+## An example
+
+This compares two quarries, at the starting settings. Leave any field that isn't named as it is.
+
+1. Press **Add a block**. Enter the quarry `Red Hill`, a length of `200`, a width of `100`, a height of `100`, a weight of `5`, a price of `2500` and freight of `500`. Press **Save block**.
+2. Press **Log sawing**, enter `22` good slabs and `2` cracked rejects, and press **Save entry**. The slabs are 200 × 100 cm × 30 mm, with a 7 mm cut.
+3. Press **Finish the block**, and then **Save entry**. What was left is lost to awkward shape, and "Paid for waste" is ₹5,100.
+4. Open **Blocks**, and do the same for a block from `Bargain`, with a price of `1800`, `14` good slabs and `10` rejects.
+5. Open **Quarries**. It says "Red Hill is really cheapest, at ₹520 a usable slab". Bargain looks cheaper, but its slabs cost ₹683, and its card is marked "Most wasteful".
+
+   | Quarry | You've been paying | Pay at most | Waste costs |
+   |-|-|-|-|
+   | Red Hill | ₹2,500 a tonne | ₹3,943 a tonne | ₹1,020 a tonne |
+   | Bargain | ₹1,800 a tonne | ₹1,876 a tonne | ₹1,334 a tonne |
+
+6. Open **Next load**, pick Bargain, and enter an asking price of `2000`. That load covers its costs but misses your margin, and it breaks even at ₹2,780.
+
+On a block's page you can also set aside a reusable piece, throw out a lump, and correct or remove an entry. There or in **Stock**, you can sell, saw or scrap a piece, and sell slabs, cut them down or log that they broke. Rejects and broken slabs are cut down from the block's page.
+
+Put your own rates, margin and standard slab in **Settings**, which also has backups and a spreadsheet.
+
+## The rules
+
+A rule that's *proved* holds for every book. One that's *only tested* has held for the examples that were tried.
+
+### A block's log
+
+A block's volume is length × width × height. Its *tally* shares that among slabs, pieces, uncut stone and four kinds of waste: the blade, awkward shape, flaws, and what's lost in the yard. Each slab, good or cracked, costs one pass across its face, which is the blade's loss. Cuts that square a block count with its trim. Entries count in the order that they're made, whatever their dates.
+
+These are proved:
+
+- **The tally adds up to the block's volume,** to the cubic millimetre, even after a correction or a restore. So do its rounded figures, and each line is just what the log says. Sold stone stays in it, and a piece isn't waste until it's scrapped or sawn.
+- **Uncut stone is never waste.** Until you finish a block, all that its entries haven't measured off is uncut.
+- **An entry is accepted just when the stone for it is there.** It has to take some stone or slabs, and no more than is left, and its size has to fit. It can't be dated before its block was bought, or its piece or its batch of slabs was made. No other date is too early.
+- **Every slab is in just one place:** in stock, sold, a reject, broken or cut down. Each batch's counts are just what the log says. A hidden crack turns a slab into a reject, and one that breaks in handling is lost in the yard.
+- **Cutting down never makes stone.** It gives a new batch of good slabs, with the old thickness and cut. They have to be smaller than the old slab, and fit it in rows and columns, all the same way round. What's saved from rejects or broken slabs is no longer waste, the offcuts of good slabs are lost in the yard, and no offcut can be cut again. Neither cutting down nor a breakage changes the uncut stone or the blade's loss.
+- **Nothing is sold twice.** A sale takes just its count from just its batch, and a sold piece can't be used again. A block's stock lists just what's unsold, and "Can still be cut down" just the rejects and broken slabs.
+- **A correction or a removal touches only the entry that it names.** It's accepted just when every entry can still stand, and otherwise nothing changes. What the others come to can still change, so correcting a slab's size reprices its sales.
+- **"Paid for waste" is the waste's share of the block's delivered cost,** without sawing or sales. It's rounded to the nearest rupee, unless that would pass the cost. Each kind of waste that the block has is listed within a rupee of its exact amount, and they add up.
+
+These are only tested:
+
+- Each kind of waste is rounded down, and the spare rupees go to those that lost most.
+- A block's "Good slabs" are those sold or in stock, and its rejects are those not yet cut down. The spreadsheet agrees, and has "Lost in the yard" last.
+- The log says what was left of a piece that's sold or scrapped.
+- A form refuses a future date, and says why it refuses an entry. A breakage's form starts with no cause chosen. Correcting a cutting can't change which slabs it took.
+- A form closes, and says why, if another tab changes the entry that made its slabs or its piece, or how much of that piece is left in the yard. It stays open as the number of slabs changes. A correction closes only if its entry is removed.
+
+### A quarry's figures
+
+A quarry's *figures* are its quality, its trend, its cost for a slab, its cost of waste and its highest price. They treat its stone as if it had all been sawn to the standard slab, so its tally and its cost of waste needn't be the sum of its blocks'.
+
+These are proved:
+
+- **A quarry is judged on its own latest finished blocks,** by the day that they were bought. It takes as many as Settings says, which starts at four, with any others from the same day. An unfinished block has no part in the figures, apart from its freight, below.
+- **Quality is the share of the stone that gave good slabs, with their cuts, or remains as pieces,** to the nearest tenth of a point. No other stone ever adds to it. A slab that shows a hidden crack leaves that share, with its cut, and what's saved from rejects joins it.
+- **The trend compares that quality with the group of finished blocks just before,** which is chosen in the same way. It uses fewer if it has to, and with none there's no trend. Older blocks never change it.
+- **Thinner slabs are never blamed on the quarry.** The same stone gives the same figures at any thickness, with any blade, and a sawing with no rejects adds nothing to the stone that counts against quality. "The same stone" means that the logs match entry for entry, with the same volumes sawn sound, found cracked and saved from rejects. So it does count if thinner slabs crack more, or leave more trim.
+- **Selling a piece never changes the figures,** at any price. **Nor does what the yard breaks or trims,** which is slabs broken in handling, and good or broken ones that are cut down.
+- **The cost of waste is what you paid for the blade, awkward shape and flaws, for each tonne.** Each judged block counts at its own price and freight, rounded up to a thousandth of a paisa, and never for more than it cost. Their total is divided by their weight, to the nearest rupee.
+- **"Most wasteful" goes to the quarry that alone has the highest such cost,** if two or more are judged.
+- **The cheapest slab comes first,** and every block is listed once, under the quarry that has its name.
+
+These are only tested:
+
+- Names that differ only in their capitals, or the spaces around them, are one quarry.
+- A block's quality and the chart's are worked out as a quarry's is. A trend of under three points is "Steady".
+- A quarry's page gives the yard's losses apart.
+- Searching the blocks goes by a slab's cost as it's shown, with or without its commas.
+
+### Prices
+
+Prices use the rates in Settings, and not past sales. They allow nothing for the yard's losses or for edge cutting, and price every slab by its area, however small it is. A very high rate for pieces can give a cost below nothing.
+
+These are proved:
+
+- **The highest price is the most whole rupees that keep your margin,** if the next load is like the judged blocks. The expected sales, sawing and cost follow from that stone and your rates, and on those figures, paying it loses no money. Turning good slabs into rejects never raises it.
+- **It allows for the freight of the quarry's newest block,** finished or not. Of one day's blocks that's the one with the highest mark, or the dearer if a mark is there twice.
+- **A big piece is priced as standard slabs,** sold or not. It's big if the standard slab fits the size that it was set aside at, and what's left covers one such slab with its cut. On paper it pays for its sawing, leaves no trim, and cracks in the same proportion as the stone really sawn from the blocks being priced. If none was sawn, it keeps the rate for pieces, as smaller ones do.
+- **Next load gives the price on the quarry's card,** at the same freight and rates, and its verdict agrees with that price. Its forecast never says "Profit" of a load that loses money, or "Loss" of one that doesn't. Within two rupees, it says "About even".
+
+These are only tested:
+
+- A block's own cost, and the price for the worst recent block, take that block alone.
+- A big piece is still a piece in tallies, quality, the cost of waste, Stock and "Slab from a tonne".
+- Next load opens on the card's freight and rates, and follows them until they're typed over. It recalls the last sale of slabs of the standard thickness, cut down or not.
+- Quarries gives the selling rate, the sawing rate and the margin. It calls them starting guesses while they're ₹75, ₹12 and 20%, even if you saved those yourself.
+
+### The sample, Undo and backups
+
+These are all only tested:
+
+- **Nothing mixes sample blocks with your own.** Saving a block of your own clears the sample, as the form warns, and takes no number, spelling or freight from it. Settings stay, as the sample's notice says. A sample block's log is free to try, but its purchase can't be corrected, nor its quarry renamed.
+- An older book or backup that has both kinds keeps both until the sample is next cleared. There, a rename moves only your blocks.
+- **Removing an entry or deleting a block asks nothing, and has a ten-second Undo.** That's refused if the block has changed since, if another has taken its number, or if it would put a sample block among yours. Putting back your own block clears a sample that has been opened since.
+- **After a restore, the blocks and the settings are all the old ones or all the backup's.** The page says that it's restored only once it's all saved, and otherwise says that it failed. That needs room for both books, and rests on the browser's saving a batch of changes all or none.
+- A backup is refused as damaged if a block's id couldn't be part of an address. A log whose ids have been edited past a million million is numbered afresh.
+- Settings that an earlier version of the page saved count until you next save settings or restore a backup.
+- **What can't be read is left out, with a warning on every screen.** Such settings give way to the starting guesses. Such a block is in no new backup, and restoring one erases it, after saying so.
+
+### Where the proofs stop
+
+The proofs don't rule out a crash on a number that's too large. The limits on a measurement or a price are checked as it's typed or loaded, and tests take every screen through the most extreme ones. An absurd figure is shown in full.
+
+These are only tested too: turning measurements into volumes, what sales brought in, the forecast's amounts, the price that matches a rival, the chart, the headline, the totals, the spreadsheet, two tabs at once, and all that the page draws and saves.
+
+## Limits
+
+- **Big pieces are a guess.** One slab can decide a whole piece, flaws that are thrown out don't count against it, and the price for the worst block can be above the quarry's own.
+- **The cost of waste includes the standard blade,** even for flawless stone, and the air around a lumpy block, which counts as awkward shape.
+- **Slabs that are logged at their trimmed size charge the trim to the quarry,** so log them as sawn and then cut them down. Tiles cut from rejects count as sound, by area.
+- **"You've been paying" covers only the judged blocks.**
+- **Removing a sawing from a finished block makes its stone waste,** which counts against the quarry.
+- **Two tabs that save in the same instant can lose an entry,** without a word.
+- **Undo works only from a block's latest removal backwards.**
+- **Fit goes by the block as it was bought,** or the piece as it was set aside, and not by the shape of what's left. The last slab is charged a cut too.
+- **An old block can get into a restored book,** by another tab's unsaved change, or by Undo of a deletion.
+- **A doubled space in a name makes another quarry.** Renaming one merges them.
+- **Stock has no filter for thickness.**
+
+## Working on it
+
     stet prove          # proves the claims
-    stet test           # runs the tests, which need Node 22.15 or later, and Chromium
+    stet test           # runs the tests, which need Chromium
     stet test --scripts # runs test/restore.py too, which needs Python 3
     stet release        # writes the site to site/dist
 
 A host has to serve the site at its top, and answer every address with index.html.
 
-## The rules, and what's proved
+| In site/src | What's there |
+|-|-|
+| rules/ | The rules and their claims, with no vars or views. A log is posted in ledger.stet and block.stet. Blocks are chosen in recency.stet, added up in lot.stet, judged in assessment.stet and compared in ranking.stet. The three rules about the yard's own doings are in fairness.stet, and longer proofs are in proofs/. |
+| state/ | The saved book, and a module each for lookups, purchases, Undo, restoring, the sample and the date. |
+| screens/, parts/, forms/ | What's drawn. Its wording is in words.stet, story.stet and headline.stet. |
 
-The rules are in site/src/rules, which has no vars or views. Longer proofs are in its proofs/ folder. Below, *a quarry's figures* are its quality, its trend, its cost for a slab, its cost of waste and its highest price.
+A test goes beside the file that it's about, or in app.tests if it goes through several screens, as the example above does. Page tests share the steps in steps.tests and the blocks in rules/fixtures.tests, and read back figures that were worked out by hand. The ledger, each slab's fate, the ranking and the prices are also compared with plain models on generated books. test/restore.py restores a backup in a Chromium that's short of room or killed partway.
 
-**Slabs, pieces, waste and uncut stone always add up to the block's volume.** That's proved to the cubic millimetre for every block, even one that's been corrected or loaded from a file. It's also proved that each line of a block's tally is just what its log says, and that the rounded volumes and percentages add up. (ledger.stet, block.stet, logged.stet, tally.stet)
+A block's claims are part of its saved type, so changing them, `ledger_for` or how a log is replayed needs `stet accept`, which can take some minutes.
 
-**A partly sawn block never has its uncut stone counted as waste.** It's proved that until you finish a block, all the stone that its entries haven't measured off is uncut. It's also proved that a block with any uncut stone has no part in its quarry's figures, except that the highest price allows for its freight if it's the newest. (block.stet, quarry.stet)
+### Stet's parts
 
-**Blade losses from thinner slabs are never blamed on the quarry.** A quarry is judged as if its stone had been sawn into the standard slab. It's proved that slicing the same stone to any thickness, with any blade, gives each quarry the same figures. "The same stone" means that the logs match entry for entry, with the same volumes sawn sound, found cracked and saved from rejects. So if thinner slabs leave more trim, or crack more, that does count. It's also proved that a sawing with no rejects adds nothing to the stone that counts against quality. The blade's loss at the standard thickness does count in a quarry's cost of waste, even for flawless stone. (slicing.stet, grain.stet, evidence.stet)
+The page uses the look, extra/data_table, icons, uploads' file button, and the dialog, toasts, menus, tooltips and combobox widgets. It leaves these:
 
-**Selling a piece never changes a quarry's figures.** That's proved for logging a sale at any price. So is that a piece isn't waste until it's scrapped or sawn. (slicing.stet, block.stet)
-
-**What the yard breaks or trims never changes a quarry's figures.** That's proved for logging slabs broken in handling, and for cutting down good or broken ones. Hidden cracks and rejects do count. It's proved that a hidden crack moves just those slabs, with their cuts, from sound stone to cracked, and that cutting down rejects moves back just the new slabs, with theirs. The total of the yard's losses on a quarry's page is only tested. (slicing.stet, entry.stet, block.stet)
-
-**Every slab is in just one place:** in stock, sold, a reject, broken or cut down. It's proved that each batch's counts are just what the log says, and that its slabs keep the thickness and cut that they were sawn with. It's also proved that cutting down never makes stone, and that neither it nor a breakage changes a block's uncut stone or blade loss. So is that "Can still be cut down" lists all the rejects and broken slabs, and nothing else. A block's totals of good slabs and rejects are only tested. (batch.stet, ledger.stet, block.stet, stock.stet)
-
-**Stone that gave no good slab and no piece never adds to quality.** That's proved, and so is that quality is the share that gave good slabs, with their cuts, or remains as pieces, to the nearest tenth of a point. (grain.stet)
-
-**Nothing mixes sample blocks with your own,** short of opening an older book or backup that has both. That's only tested, for each way to fill the book and to undo a deletion, with two tabs open. (site/src/book.stet)
-
-**An entry is accepted just when the stone for it is there.** For every kind of entry, it's proved that this means three things:
-
-- It takes some stone or slabs, and at least that much is left.
-- The size fits the block as it was bought, or the piece as it was set aside. The book doesn't know the shape of what's left. Slabs that are cut down have to be smaller, and fit the old slab in rows and columns.
-- The date isn't before the block was bought, or before the piece or the batch was made.
-
-The reason that a refusal gives, and a form's refusal of a future date, are only tested. (ledger.stet, block.stet, measures.stet)
-
-**Nothing is sold twice.** It's proved that a sale takes just its count from just its batch, and that no batch sells more than its good slabs. So is that a sold piece can't then be sawn, scrapped or sold, and that a block's stock lists all that's unsold and nothing else. What the sales brought in is only tested. So is that a form closes if another tab changes the entry that made its slabs or its piece, or how much of that piece is left. (ledger.stet, stock.stet)
-
-**A correction or a removal touches only the entry that it names.** It's proved that the others stay as they were written, in their order, that the change is accepted just when every entry can still stand, and that a refused one changes nothing. What the others come to can still change. Correcting a slab's size reprices its sales, and stone that's freed in a block that you've finished becomes waste, which counts against the quarry. Undo and deleting a block are only tested. (block.stet)
-
-**After a restore, the blocks and the settings are all the old ones or all the backup's.** The page says that it's restored only once all of it is saved, and otherwise says that it failed, and keeps the old book. That's only tested: over books that have unreadable blocks or unsaved changes, with two tabs open, and in a Chromium that's short of room or killed partway. It rests on the browser's saving one batch of changes all or none. A change that another tab couldn't save is still that tab's to save, and can land on the restored book. (site/src/book.stet, leaf.stet, test/restore.py)
-
-**Each quarry is judged on its own latest finished blocks,** by the day that they were bought. It's proved that its figures come from the total of just those blocks, except that the trend compares them with the finished ones just before, and the highest price allows for its newest freight. So is that blocks older than those two groups never change the trend. It's also proved that every block is listed once, under the quarry that has its name, and that the quarry with the cheapest slab comes first. Which spellings count as one name is only tested. (quarry.stet, evidence.stet, grain.stet)
-
-**The highest price keeps your margin,** if the next load is like the recent blocks and sells at your rates. These are proved:
-
-- The expected sales, sawing and cost follow from that stone and those rates. Big pieces are taken to crack as the sawn slabs did, which is a guess.
-- The price is the highest whole rupee that keeps the margin, and paying it loses no money on those figures.
-- Turning good slabs into rejects never raises it. That doesn't cover flaws that are thrown out unsawn, so of two quarries with big pieces, the more flawed can get the higher price.
-- The verdict on an asking price agrees with it. The forecast never says "Profit" of a load that loses money, or "Loss" of one that doesn't. Within two rupees, it says "About even".
-- At the same freight and rates, Next load gives the price on the quarry's card.
-
-That Next load opens on that freight and those rates, and follows them until they're typed over, is only tested. (grain.stet, outlook.stet, quarry.stet, load.stet)
-
-**A block's amounts for waste add up to its "Paid for waste", which is never more than its delivered cost.** That's proved, and so is that uncut stone has no part in it, and that it's rounded to the nearest rupee unless that would pass the cost. It's also proved that just the kinds of waste that the block has are listed, each within a rupee of its exact amount. Which kind gets a spare rupee is only tested. (waste.stet)
-
-**A quarry's cost of waste comes from just the blocks that it's judged on.** It's proved that each counts at its own price and freight, at the standard thickness, and never for more than it cost, and that their total is divided by their weight, to the nearest rupee. It's also proved that a quarry is picked as "Most wasteful" just when two or more are judged, and it alone has the highest figure. (evidence.stet, quarry.stet)
-
-**Where the proofs stop.** They don't rule out a crash on a number that's too large. Tests cover that, by taking every screen through the most extreme sizes, rates, dates and ids that a form or a restore accepts, and by pricing 6,000 of the largest blocks from each of three quarries. The limits on a measurement or a price are checked as it's typed or loaded. These are only tested too:
-
-- turning measurements into volumes
-- the forecast's amounts, the worst-block price and the rival's price on Next load
-- the quality chart, the headline, the yard's totals and the spreadsheet
-- all that the page draws and saves, and two tabs at once
-
-None of these rules covers two tabs that save in the same instant, when one tab's entry can be lost without a word. REVIEWS.md has that and other known gaps, with examples.
-
-The ledger, each slab's fate, the ranking, the pricing of pieces and Next load's other prices are each compared with a plain model on generated books, and the page tests read back figures that were worked out by hand.
-
-A block's claims are part of its saved type, so changing them, `ledger_for` or how a log is replayed needs `stet accept`, which takes some minutes.
-
-## How the book reckons
-
-- **A big piece is priced as standard slabs.** It's big if the standard slab fits the size that it was set aside at, and what's left is at least one standard slab with its cut. Selling it makes no difference. On paper it pays for its sawing, and turns out sound and cracked in the same proportion, by volume, as all the stone really sawn from the blocks being priced together. That's a quarry's recent blocks, or one block alone for its own cost and for the worst-block price. If nothing was sawn from them, it keeps the rate for pieces, as every smaller piece does.
-- **Such a piece's cracks are a guess, and no trim is allowed for.** It changes money alone: a slab's cost, the ranking, every price and the forecast. In tallies, quality, the cost of waste, Stock and "Slab from a tonne" it's still a piece.
-- **Quality is the share of the stone that gave good slabs, with their cuts, or remains as pieces,** sold or not. A slab that the yard then lost still counts, and one that showed a crack doesn't. That goes for blocks, quarries, trends and the chart.
-- **A reject's cut counts as blade loss,** both in a block's tally and in its quarry's, though it isn't sound. A quarry's tally is at the standard thickness, so it differs from the sum of its blocks' if they were sawn to another.
-- **The last sliver of a block counts against its quarry,** as trim, though its size depends on the thickness. So do thin slabs that crack on the saw, as flaws.
-- **A very high rate for pieces can give a cost below nothing,** which ranks first.
-- **Entries count in the order that they're made,** whatever their dates.
-- **A slab that shows a hidden crack becomes one of its batch's rejects,** everywhere. One that breaks in handling is "Lost in the yard" in its block's tally, and still a good slab for its quarry, whose page gives that loss apart.
-- **Cutting down makes a new batch of good slabs,** with the old thickness and saw cut. Each has to be smaller in area than the old slab, and they have to fit it in rows and columns, all the same way round. What's saved from rejects becomes sound stone, with its share of the saw's cut. What's saved from broken slabs leaves "Lost in the yard", and the offcuts of good slabs go there. Other offcuts stay where they were, and can't be cut again.
-- **Prices allow nothing for the yard's losses or for edge cutting,** neither its cost nor its blade. **Small slabs are priced by area like any others,** however small they are.
-- **A breakage's form starts with no cause chosen,** since that decides who's blamed. Correcting a cutting can't change which slabs it took, so remove it and log it again.
-- **Breaking and cutting down can't be dated before the batch was made.** That's the only limit on the past, so a cutting may be dated before the breakage that it follows in the log.
-- **A block's "Good slabs" are those sold or in stock,** and its rejects are the cracked slabs not yet cut down. The spreadsheet agrees. "Lost in the yard" is its last column, so the older ones haven't moved.
-- **A block's "Paid for waste" is its delivered cost, times the share of its volume that its tally calls waste:** the blade, awkward shape, flaws and what's lost in the yard. Uncut stone isn't waste, so a partly sawn block shows its waste so far. Sawing charges and sales play no part.
-- **That's rounded to the nearest rupee, unless it would then be more than the block cost.** So a block of ₹100.60 that was all wasted shows ₹100, beside a cost that's shown as ₹101.
-- **Each kind of waste that the block has gets whole rupees, which add up to that.** Each is rounded down, and the rupees left over go to those that lost most by it, so each is within a rupee of its exact amount.
-- **A quarry's "Waste costs … a tonne" is what was paid for the waste in the blocks that it's judged on, divided by their weight,** to the nearest rupee. Each block counts at its own price and freight, and is rounded first only up to a thousandth of a paisa. Its waste is as in the quarry's tally: the blade, awkward shape and flaws at the standard thickness and cut, with pieces left as pieces. Thinner slabs and the yard's losses are the yard's doing, so they move a block's figure and never its quarry's, and the blocks' pages needn't add up to it.
-- **"Most wasteful" marks the card that shows the highest of those figures.** None is marked if another card shows the same rupees, or if only one quarry is judged.
-- **Each slab costs one pass of the blade** across its face. Cuts that square a block count with its trim.
-- **A block's volume is length × width × height,** so the air around a lumpy one ends up as awkward shape. Prices go by weight, and aren't affected.
-- **A quarry is judged on its last four finished blocks,** with any others bought the same day. A partly sawn block would flatter it, since most trim is written off last. Its highest price allows for the freight of its newest block, finished or not. Among one day's blocks that's the one with the highest mark, or if a mark is there twice, the dearer.
-- **A trend compares the quality of those blocks with that of the finished ones just before them:** as many as Settings says, with any others bought on the same day as the oldest. If there are fewer it uses them all, and with none there's no trend. A change of under three points is "Steady".
-- **Prices use the rates in Settings, and not past sales,** because thin slabs sell for less, and that isn't the quarry's doing. Next load recalls the last sale of slabs of the standard thickness, cut down or not, and takes another rate.
-- **Sold slabs and pieces stay in the tally,** as stone that the block gave. The log gives what was left of a partly sawn piece that's sold or scrapped, as Stock did.
-- **A form to sell, saw or scrap a piece closes, and says why, if another tab changes how much of it is left.** Selling it there counts, since none is then left in the yard. A form for slabs stays open as their number changes, and so does a correction.
-- **Searching the blocks goes by the cost of a slab as it's shown,** with or without its commas.
-- **A deleted block has a ten-second Undo,** and nothing asks first.
-- **Saving a block of your own clears the sample,** and the form says so first. It takes no number, spelling or freight from the sample. A sample block's purchase can't be corrected, nor its quarry renamed, but its log is free to try.
-- **Settings stay when the sample goes,** since the book can't tell a trial from a real rate, and the sample's notice says so. Quarries gives the selling rate, the sawing rate and the margin, and calls them starting guesses while they're ₹75, ₹12 and 20%, even if you saved those yourself.
-- **Undo doesn't mix the two kinds.** Putting back your own block clears a sample that has been opened since, and a sample block isn't put back among yours. An older book or backup that has both keeps both until the sample is next cleared, which keeps all of your own. There, a rename moves only your blocks.
-- **An absurd figure is worked out and shown in full.** A backup is refused as damaged if a block's id couldn't be part of an address. A log whose ids have been edited past a million million is numbered afresh.
-- **The settings are saved with the blocks.** Those that an earlier version of the page saved count until you next save settings or restore a backup. A restore needs room for the whole backup, beside the book that it replaces.
-- **What can't be read is left out, with a warning on every screen.** Such settings give way to the starting guesses. Such a block is in no new backup, and restoring one erases it, after saying so.
-
-## Stet's parts
-
-It uses the look, extra/data_table, icons, uploads' file button, and the dialog, toasts, menus, tooltips and combobox widgets. It leaves these:
-
-- **extra/undo** keeps versions of one value, and here each block is its own record, which other tabs may change. Undo is a toast that puts one block back.
-- **dialog.confirm** declined its own question when Settings was opened by its address, so restoring a backup asks with an AlertDialog.
+- **extra/undo** keeps versions of one value, and here each block is its own record, which other tabs may change.
+- **dialog.confirm** declined its own question when Settings was opened by its address, so restoring asks with an AlertDialog.
 - **widgets/tabs** isn't needed, since each screen has an address.
-- **extra/data_table** isn't used for a block's log, the chart's figures or the short sums, which have a fixed order and nothing to sort or filter.
+- **extra/data_table** isn't used for a block's log, the chart's figures or the short sums, which have nothing to sort or filter.
